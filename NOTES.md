@@ -1,0 +1,14 @@
+# Notes
+
+## Open questions
+- **May a transmitter use a protected channel itself?** SPEC.md only keeps false signals off those channels. A real signal there would do more harm than a false one, so it's refused too, even for a fixed transmitter.
+- **Is a channel "used" while its transmitter is off the air?** Here it isn't. A false signal only counts if the transmitters that make it, and the one that it lands on, are all on air in the same minute. A protected channel is protected all day.
+- **What about a result below zero?** 2 × 3200 − 15000 is −8600, which is no channel, so it's ignored, as SPEC.md's wording has it. A real mixer would put that signal on 8600 kHz. It can only happen where one frequency is more than twice another. Harmonics, plain sums and higher orders aren't looked at either.
+
+## Rules that must always hold
+1. Among transmitters that are on air together, neither twice one channel minus another, nor two added minus a third, lands on a channel that's in use or protected.
+2. Every transmitter gets one of its allowed channels, and never a protected one.
+3. A fixed assignment never moves.
+4. I'm only told that it's impossible if no assignment exists. Running out of time is never reported as impossibility.
+5. An audit passes an assignment exactly when it keeps rules 1 to 3.
+6. A mistake in my file is refused, with its line, and never guessed at.
