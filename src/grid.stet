@@ -1,0 +1,43 @@
+// The evenly spaced channels of a site. Files give frequencies, and the rest of the program numbers
+// channels from 0. That changes no answer, as a + b - c moves along with a, b and c.
+
+// Radio ends at 3,000 GHz.
+const max_hertz = 3_000_000_000_000
+
+pub type Hertz = Int where 0 <= it <= max_hertz
+pub type Channel = Int where 0 <= it <= max_hertz
+type Kilohertz = Decimal(3)
+
+pub type Grid { first: Hertz, last: Hertz, step: Hertz } where step > 0
+
+// Reads a number of kHz, such as 5900 or 6002.5.
+pub fn parse_frequency(text: Str) -> Hertz? { Hertz.of((try Kilohertz.read(text)).units) }
+
+// Returns none unless a whole number of steps leads up from the first frequency to the last.
+pub fn Grid.of(first: Hertz, last: Hertz, step: Hertz) -> Grid? {
+  if step == 0 or last < first or (last - first) % step != 0 { return none }
+  Grid { first, last, step }
+}
+
+// Returns none for a frequency that's outside the grid, or between two of its channels.
+pub fn Grid.channel_at(self, frequency: Hertz) -> Channel? {
+  claim if result is some(channel) { @first + channel * @step == frequency <= @last }
+
+  if not (@first <= frequency <= @last) or (frequency - @first) % @step != 0 { return none }
+  (frequency - @first) / @step
+}
+
+// Returns the channel's frequency in kHz.
+pub fn Grid.label(self, channel: Channel) -> Text {
+  Kilohertz.units(@first + channel * @step).text().without_trailing_zeros()
+}
+
+// The channels from first to last, including both.
+pub data Run { first: Channel, last: Channel } where first <= last
+
+// The runs may overlap, and be in any order.
+pub data Channels { runs: List<Run> = [] }
+
+pub fn Channels.has(self, channel: Int) -> Bool {
+  @runs.any(run => run.first <= channel <= run.last)
+}
