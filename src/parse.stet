@@ -1,0 +1,146 @@
+// Reads the engineer's files. README.md describes them.
+import ./grid { Channel, Channels, Grid, Hertz, Run, parse_frequency }
+import ./hours { Hours }
+import ./site { Site, Transmitter }
+
+// `line` is none if the mistake is something that the file lacks.
+pub data Mistake { line: Int?, message: Text }
+
+// A mistake in the line that's being read.
+data BadLine { message: Text }
+
+pub fn site(text: Str) -> Site {
+  var grid: Grid? = none, protected = Channels {}
+  var transmitters = List<Transmitter>(), names = Set<Text>()
+  each_statement(text, words => match (words[0], grid) {
+    ("grid", none) => grid = parse_grid(words[1..])
+    ("grid", some(_)) => fail BadLine { message: "there's already a grid" }
+    ("protect" | "transmitter", none) => fail BadLine { message: "the grid has to come first" }
+    ("protect", some(known)) => protected.runs.append(parse_runs(known, "protect", words[1..]))
+    ("transmitter", some(known)) => {
+      transmitter = parse_transmitter(known, words[1..])
+      if names.has(transmitter.name) {
+        fail BadLine { message: "there's already a transmitter named {transmitter.name}" }
+      }
+
+      names.add(transmitter.name)
+      transmitters.push(transmitter)
+    }
+    else => fail BadLine { message: "expected grid, protect or transmitter, but found {words[0]}" }
+  })
+
+  Site {
+    grid: grid else fail Mistake { line: none, message: "there's no grid" },
+    protected,
+    transmitters,
+  }
+}
+
+// Passes on the words of each line that has any, apart from its comment.
+fn each_statement(text: Str, handle: fn([Text]) fails BadLine) {
+  for index, line in text.lines() {
+    words = line.cut('#').0.words().map(word => copy word)
+    if words.is_empty() { continue }
+    handle(words) catch bad { fail Mistake { line: index + 1, message: bad.message } }
+  }
+}
+
+fn parse_grid(words: [Text]) -> Grid {
+  [range, "step", step] = words else fail BadLine { message: "expected grid FIRST-LAST step STEP" }
+  (first, last) = ends(range)
+  Grid.of(parse_hertz(first), parse_hertz(last), parse_hertz(step))
+    else fail BadLine { message: "steps of {step} don't lead up from {first} to {last}" }
+}
+
+type Setting = channels | fixed | hours
+
+fn parse_transmitter(grid: Grid, words: [Text]) -> Transmitter {
+  [name, ..] = words else fail BadLine { message: "expected the transmitter's name" }
+  if name.chars.any(char => char.is_unsafe_to_print()) {
+    fail BadLine { message: "a name can't have control characters" }
+  }
+
+  settings = group_settings(words[1..])
+  fixed: Channel? = match settings.get(:fixed) {
+    none => none
+    some([word]) => parse_channel(grid, word)
+    some(_) => fail BadLine { message: "expected one frequency after fixed" }
+  }
+
+  runs: List<Run> = match (settings.get(:channels), fixed) {
+    (some(ranges), _) => parse_runs(grid, "channels", ranges)
+    (none, some(channel)) => [Run { first: channel, last: channel }]
+    (none, none) => fail BadLine { message: "{name} needs channels, or a fixed one" }
+  }
+
+  allowed = Channels { runs }
+  if fixed is some(channel) and not allowed.has(channel) {
+    fail BadLine { message: "{name} is fixed on {grid.label(channel)}, outside its channels" }
+  }
+
+  hours = if settings.get(:hours) is some(spans) { parse_hours(spans) } else { Hours.all_day() }
+  Transmitter { name, allowed, fixed, hours }
+}
+
+// Returns the words that follow each setting's name.
+fn group_settings(words: [Text]) -> Map<Setting, List<Text>> {
+  var settings = Map<Setting, List<Text>>(), current: Setting? = none
+  for word in words {
+    if Setting.from_name(word) is some(setting) {
+      if settings.has(setting) { fail BadLine { message: "{word} is given twice" } }
+      settings[setting] = []
+      current = setting
+    } else {
+      setting = current
+        else fail BadLine { message: "expected channels, fixed or hours, but found {word}" }
+      settings.get_or_insert(setting, []).push(word)
+    }
+  }
+
+  settings
+}
+
+fn parse_hours(spans: [Text]) -> Hours {
+  if spans.is_empty() {
+    fail BadLine { message: "expected a span such as 0600-0930 after hours" }
+  }
+
+  var hours = Hours.none_at_all()
+  for span in spans {
+    if not hours.add_span(span) {
+      fail BadLine { message: "expected two different times, as in 0600-0930, but found {span}" }
+    }
+  }
+
+  hours
+}
+
+fn parse_runs(grid: Grid, keyword: Str, ranges: [Text]) -> List<Run> {
+  if ranges.is_empty() {
+    fail BadLine { message: "expected frequencies after {keyword}" }
+  }
+
+  ranges.map(range => {
+    (low, high) = ends(range)
+    first = parse_channel(grid, low)
+    last = parse_channel(grid, high)
+    if last < first { fail BadLine { message: "{range} runs backward" } }
+    Run { first, last }
+  })
+}
+
+// Splits a range such as 5900-6200. A single frequency is both ends of its range.
+fn ends(range: Str) -> (Str, Str) {
+  (low, high) = range.cut('-')
+  (low, high else low)
+}
+
+fn parse_channel(grid: Grid, word: Str) -> Channel {
+  grid.channel_at(parse_hertz(word)) else fail BadLine { message: "{word} isn't on the grid" }
+}
+
+fn parse_hertz(word: Str) -> Hertz {
+  parse_frequency(word) else fail BadLine {
+    message: "expected 0 to 3000000000 kHz, with at most three decimals, but found \"{word}\"",
+  }
+}

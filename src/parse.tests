@@ -1,0 +1,64 @@
+const sample = """
+  # The 49 m band
+  grid 5900-6200 step 5
+  protect 6000 6085-6095   # receivers
+  protect 6200
+
+  transmitter north channels 5900-5950 6100 hours 0600-1200 2200-0200
+  transmitter east hours 0000-0100 fixed 5910 channels 5900-6000
+  transmitter beacon fixed 5905
+  """
+
+test "a site is read" {
+  Site { protected, transmitters, .. } = site(sample)
+  expect protected.runs.map(run => (run.first, run.last)) == [(20, 20), (37, 39), (60, 60)]
+  expect transmitters.map(one => "{one.name} {one.fixed else -1} {one.hours.text()}")
+    == ["north -1 0600-1200 2200-0200", "east 2 0000-0100", "beacon 1 0000-2400"]
+  expect transmitters.map(one => one.allowed.runs.map(run => (run.first, run.last)))
+    == [[(0, 10), (40, 40)], [(0, 20)], [(1, 1)]]
+}
+
+test "a file from Windows reads the same" {
+  expect site("\u{feff}" + sample.replace("\n", "\r\n")).transmitters == site(sample).transmitters
+}
+
+// Returns what's wrong with a line that follows a grid and a transmitter named a.
+fn complaint(line: Str) -> Text {
+  _ = site("grid 10-50 step 5\ntransmitter a fixed 10\n\n{line}") catch mistake {
+    expect mistake.line == 4
+    return mistake.message
+  }
+
+  "accepted"
+}
+
+test complaint {
+  "grid 10-50 step 5"                     => "there's already a grid"
+  "protects 10"                           => "expected grid, protect or transmitter, but found protects"
+  "protect"                               => "expected frequencies after protect"
+  "protect 12"                            => "12 isn't on the grid"
+  "protect 10-55"                         => "55 isn't on the grid"
+  "protect 20-10"                         => "20-10 runs backward"
+  "protect 10-"                           => `expected 0 to 3000000000 kHz, with at most three decimals, but found ""`
+  "transmitter"                           => "expected the transmitter's name"
+  "transmitter a fixed 15"                => "there's already a transmitter named a"
+  "transmitter \u{1b}b fixed 15"          => "a name can't have control characters"
+  "transmitter b"                         => "b needs channels, or a fixed one"
+  "transmitter b 10-20"                   => "expected channels, fixed or hours, but found 10-20"
+  "transmitter b channels"                => "expected frequencies after channels"
+  "transmitter b fixed 10 15"             => "expected one frequency after fixed"
+  "transmitter b fixed 10 fixed 15"       => "fixed is given twice"
+  "transmitter b fixed 10 channels 15-20" => "b is fixed on 10, outside its channels"
+  "transmitter b fixed 10 hours"          => "expected a span such as 0600-0930 after hours"
+  "transmitter b fixed 10 hours 6"        => "expected two different times, as in 0600-0930, but found 6"
+}
+
+test "a site needs a sound grid, before anything else" {
+  expect site("# nothing") fails Mistake { line: none, message: "there's no grid" }
+  expect site("protect 10") fails Mistake { line: 1, message: "the grid has to come first" }
+  expect site("grid 1 9 2") fails Mistake { line: 1, message: "expected grid FIRST-LAST step STEP" }
+  expect site("grid 1-8 step 2") fails Mistake {
+    line: 1,
+    message: "steps of 2 don't lead up from 1 to 8",
+  }
+}
