@@ -1,0 +1,171 @@
+// Finds what's wrong with an assignment, by plain arithmetic. It shares no code with the search, so
+// that it can also check the search's answers.
+import ./grid { Channel }
+import ./hours { Hours, minutes_per_day }
+import ./validity
+import ./site { Site }
+
+// Transmitters are named by their positions in the site.
+pub type Fault =
+  | moved(from: Channel)
+  | not_allowed
+  | on_protected
+  | shared_with(other: Int)
+  // With no victim, it's on a protected channel.
+  | false_signal(plus: Int, minus: Int, victim: Int?)
+
+pub fn passes(site: Site, channels: [Channel]) -> Bool {
+  require channels.size == site.transmitters.size
+  claim result == validity.is_valid(site, channels)
+
+  for a in 0..channels.size {
+    invariant every done in 0..a { is_blameless(site, channels, done) }
+
+    if not faults_of(site, channels, a).is_empty() { return false }
+  }
+
+  true
+}
+
+// A fault that involves several transmitters is listed under just one of them.
+pub fn faults_of(site: Site, channels: [Channel], a: Int) -> List<Fault> {
+  require channels.size == site.transmitters.size, 0 <= a < channels.size
+  claim result.is_empty() == is_blameless(site, channels, a)
+
+  placement_faults(site, channels[a], a)
+    + sharing_faults(site, channels, a)
+    + mixing_faults(site, channels, a)
+}
+
+fn placement_faults(site: Site, channel: Channel, a: Int) -> List<Fault> {
+  require 0 <= a < site.transmitters.size
+  claim result.is_empty() == validity.may_use(site, site.transmitters[a], channel)
+
+  transmitter = site.transmitters[a]
+  var faults = List<Fault>()
+  if transmitter.fixed is some(fixed) and fixed != channel {
+    faults.push(:moved(fixed))
+  } else if not transmitter.allowed.has(channel) {
+    faults.push(:not_allowed)
+  }
+
+  if site.protected.has(channel) { faults.push(:on_protected) }
+  faults
+}
+
+fn sharing_faults(site: Site, channels: [Channel], a: Int) -> List<Fault> {
+  require channels.size == site.transmitters.size, 0 <= a < channels.size
+  claim result.is_empty() == every b in a + 1..channels.size { not share(site, channels, a, b) }
+
+  var faults = List<Fault>()
+  for b in a + 1..channels.size {
+    invariant faults.is_empty() == every done in a + 1..b { not share(site, channels, a, done) }
+
+    if channels[a] == channels[b] and overlap(site, a, b) { faults.push(:shared_with(b)) }
+  }
+
+  faults
+}
+
+fn mixing_faults(site: Site, channels: [Channel], a: Int) -> List<Fault> {
+  require channels.size == site.transmitters.size, 0 <= a < channels.size
+  claim result.is_empty() == every b in a..channels.size { mix_cleanly(site, channels, a, b) }
+
+  used = Set.of(channels.map(channel => Int(channel)))
+  var faults = List<Fault>()
+  for b in a..channels.size {
+    invariant faults.is_empty() == every done in a..b { mix_cleanly(site, channels, a, done) }
+
+    if overlap(site, a, b) { faults.append(pair_faults(site, channels, used, a, b)) }
+  }
+
+  faults
+}
+
+// Finds the false signals in which a and b are added.
+fn pair_faults(site: Site, channels: [Channel], used: Set<Int>, a: Int, b: Int) -> List<Fault> {
+  require channels.size == site.transmitters.size, 0 <= a <= b < channels.size
+  proved require every channel in channels { used.has(channel) }
+  claim result.is_empty() == mix_cleanly(site, channels, a, b)
+
+  both = site.transmitters[a].hours.during(site.transmitters[b].hours)
+  var faults = List<Fault>()
+  for c in 0..channels.size {
+    invariant faults.is_empty() == every done in 0..c { not does_harm(site, channels, a, b, done) }
+
+    // A shared channel is reported once, and not again for each signal that follows from it.
+    if channels[c] == channels[a] or channels[c] == channels[b] { continue }
+    all_three = both.during(site.transmitters[c].hours)
+    if all_three.is_empty() { continue }
+
+    product = channels[a] + channels[b] - channels[c]
+    if site.protected.has(product) { faults.push(:false_signal(b, c, none)) }
+    if used.has(product) {
+      for victim in users(site, channels, product, all_three) {
+        faults.push(:false_signal(b, c, victim))
+      }
+    }
+  }
+
+  faults
+}
+
+// Finds the transmitters that are on a channel at any time in these hours.
+fn users(site: Site, channels: [Channel], channel: Int, hours: Hours) -> List<Int> {
+  require channels.size == site.transmitters.size
+  claim result.is_empty()
+    == every d in 0..channels.size { channels[d] != channel or not is_on_air_in(site, d, hours) }
+
+  var found = List<Int>()
+  for d in 0..channels.size {
+    invariant found.is_empty() == every done in 0..d {
+      channels[done] != channel or not is_on_air_in(site, done, hours)
+    }
+
+    if channels[d] == channel and not hours.during(site.transmitters[d].hours).is_empty() {
+      found.push(d)
+    }
+  }
+
+  found
+}
+
+fn overlap(site: Site, a: Int, b: Int) -> Bool {
+  require 0 <= a < site.transmitters.size, 0 <= b < site.transmitters.size
+  claim result == meet(site, a, b)
+
+  not site.transmitters[a].hours.during(site.transmitters[b].hours).is_empty()
+}
+
+pub spec fn is_blameless(site: Site, channels: [Channel], a: Int) -> Bool {
+  require channels.size == site.transmitters.size, 0 <= a < channels.size
+
+  validity.may_use(site, site.transmitters[a], channels[a])
+    and every b in a + 1..channels.size { not share(site, channels, a, b) }
+    and every b in a..channels.size { mix_cleanly(site, channels, a, b) }
+}
+
+spec fn share(site: Site, channels: [Channel], a: Int, b: Int) -> Bool {
+  channels[a] == channels[b] and meet(site, a, b)
+}
+
+spec fn mix_cleanly(site: Site, channels: [Channel], a: Int, b: Int) -> Bool {
+  every c in 0..channels.size { not does_harm(site, channels, a, b, c) }
+}
+
+spec fn does_harm(site: Site, channels: [Channel], a: Int, b: Int, c: Int) -> Bool {
+  channels[c] != channels[a] and channels[c] != channels[b] and any minute in 0..minutes_per_day {
+    validity.are_on_air(site, a, b, c, minute)
+      and validity.is_taken(site, channels, channels[a] + channels[b] - channels[c], minute)
+  }
+}
+
+spec fn meet(site: Site, a: Int, b: Int) -> Bool {
+  any minute in 0..minutes_per_day {
+    validity.is_on_air(site, a, minute) and validity.is_on_air(site, b, minute)
+  }
+}
+
+spec fn is_on_air_in(site: Site, a: Int, hours: Hours) -> Bool {
+  any minute in 0..minutes_per_day { hours.has(minute) and validity.is_on_air(site, a, minute) }
+}

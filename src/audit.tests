@@ -1,0 +1,56 @@
+import random
+import ./model
+import ./parse
+
+fn faults(statements: Str, channels: [Channel]) -> List<List<Fault>> {
+  site = parse.site("grid 0-99 step 1\n{statements}")
+  List.filled_by(channels.size, a => faults_of(site, channels, a))
+}
+
+// Writes a transmitter that may use any channel for each of these hours.
+fn on_air(hours: [Str]) -> Text {
+  List.filled_by(hours.size, i => "transmitter t{i} channels 0-99 hours {hours[i]}\n").join("")
+}
+
+const always = "0000-2400"
+
+test "twice one channel minus another lands on a third" {
+  expect faults(on_air([always, always, always]), [10, 13, 16])
+    == [[:false_signal(2, 1, 1)], [:false_signal(1, 0, 2), :false_signal(1, 2, 0)], []]
+}
+
+test "two added minus a third land on a protected channel" {
+  expect faults("protect 33\n" + on_air([always, always, always]), [20, 23, 10])
+    == [[:false_signal(1, 2, none)], [], []]
+}
+
+test "transmitters that only meet in pairs don't mix as three" {
+  expect faults(on_air(["0000-1600", "0800-2400", "1600-0800"]), [10, 13, 16]) == [[], [], []]
+  expect faults(on_air(["0000-1601", "0800-2400", "1600-0800"]), [10, 13, 16]) != [[], [], []]
+}
+
+test "a channel can be handed over, but not shared" {
+  expect faults(on_air(["0600-0900", "0900-1200"]), [10, 10]) == [[], []]
+  expect faults(on_air(["0600-0901", "0900-1200"]), [10, 10]) == [[:shared_with(1)], []]
+}
+
+test "a transmitter has to be where it may be" {
+  expect faults("transmitter a fixed 5 channels 0-9", [6]) == [[:moved(5)]]
+  expect faults("transmitter a channels 0-9", [10]) == [[:not_allowed]]
+  expect faults("protect 5\ntransmitter a fixed 5", [5]) == [[:on_protected]]
+}
+
+test "an audit agrees with the model" (seed: u32) {
+  sample = model.random_model(seed)
+  site = parse.site(sample.text())
+  var rng = random.new(seed)
+  for _ in 0..10 {
+    var channels = List<Channel>()
+    for station in sample.stations {
+      allowed = station.allowed[rng.below(station.allowed.size)]
+      channels.push(if rng.chance(0.05) { allowed + 1 } else { allowed })
+    }
+
+    expect passes(site, channels) == sample.accepts(channels.map(channel => Int(channel)))
+  }
+}

@@ -1,0 +1,44 @@
+// The rules of SPEC.md, as plainly as they can be put. Only claims use them. An assignment is a
+// list with a channel for each of the site's transmitters, in order.
+import ./grid { Channel }
+import ./hours { minutes_per_day }
+import ./site { Site, Transmitter }
+
+pub spec fn is_valid(site: Site, channels: [Channel]) -> Bool {
+  channels.size == site.transmitters.size
+    and every a in 0..channels.size { may_use(site, site.transmitters[a], channels[a]) }
+    and every minute in 0..minutes_per_day { is_clear_at(site, channels, minute) }
+}
+
+pub spec fn may_use(site: Site, transmitter: Transmitter, channel: Channel) -> Bool {
+  transmitter.allowed.has(channel)
+    and not site.protected.has(channel)
+    and if transmitter.fixed is some(fixed) { channel == fixed }
+}
+
+// Where a and b are the same transmitter, a + b - c is twice one channel minus another.
+pub spec fn is_clear_at(site: Site, channels: [Channel], minute: Int) -> Bool {
+  every a in 0..channels.size {
+    every b in 0..channels.size {
+      every c in 0..channels.size {
+        if c != a and c != b and are_on_air(site, a, b, c, minute) {
+          not is_taken(site, channels, channels[a] + channels[b] - channels[c], minute)
+        }
+      }
+    }
+  }
+}
+
+// Whether a channel is used or protected.
+pub spec fn is_taken(site: Site, channels: [Channel], channel: Int, minute: Int) -> Bool {
+  (any run in site.protected.runs { run.first <= channel <= run.last })
+    or any d in 0..channels.size { channels[d] == channel and is_on_air(site, d, minute) }
+}
+
+pub spec fn are_on_air(site: Site, a: Int, b: Int, c: Int, minute: Int) -> Bool {
+  is_on_air(site, a, minute) and is_on_air(site, b, minute) and is_on_air(site, c, minute)
+}
+
+pub spec fn is_on_air(site: Site, a: Int, minute: Int) -> Bool {
+  0 <= a < site.transmitters.size and site.transmitters[a].hours.has(minute)
+}
