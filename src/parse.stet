@@ -36,6 +36,22 @@ pub fn site(text: Str) -> Site {
   }
 }
 
+// Returns a channel for each of the site's transmitters, in the site's order.
+pub fn assignment(for_site: Site, text: Str) -> List<Channel> {
+  var given = Map<Text, Channel?>()
+  for transmitter in for_site.transmitters { given[transmitter.name] = none }
+  each_statement(text, words => {
+    [name, frequency] = words else fail BadLine { message: "expected a name and a frequency" }
+    edit channel = given.get(name)
+      else fail BadLine { message: "the site has no transmitter named {name}" }
+    if channel is not none { fail BadLine { message: "{name} is given twice" } }
+    channel = parse_channel(for_site.grid, frequency)
+  })
+
+  given.map((name, channel) => channel
+    else fail Mistake { line: none, message: "{name} has no frequency" })
+}
+
 // Passes on the words of each line that has any, apart from its comment.
 fn each_statement(text: Str, handle: fn([Text]) fails BadLine) {
   for index, line in text.lines() {
@@ -67,10 +83,11 @@ fn parse_transmitter(grid: Grid, words: [Text]) -> Transmitter {
     some(_) => fail BadLine { message: "expected one frequency after fixed" }
   }
 
-  runs: List<Run> = match (settings.get(:channels), fixed) {
-    (some(ranges), _) => parse_runs(grid, "channels", ranges)
-    (none, some(channel)) => [Run { first: channel, last: channel }]
-    (none, none) => fail BadLine { message: "{name} needs channels, or a fixed one" }
+  runs: List<Run> = if settings.get(:channels) is some(ranges) {
+    parse_runs(grid, "channels", ranges)
+  } else {
+    only = fixed else fail BadLine { message: "{name} needs channels, or a fixed one" }
+    [Run { first: only, last: only }]
   }
 
   allowed = Channels { runs }

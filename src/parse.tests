@@ -62,3 +62,28 @@ test "a site needs a sound grid, before anything else" {
     message: "steps of 2 don't lead up from 1 to 8",
   }
 }
+
+test "an assignment names each transmitter once, in any order" {
+  known = site(sample)
+  expect assignment(known, "beacon 5905\n# moved\nnorth 6100\neast 5910.0") == [40, 2, 1]
+  expect assignment(known, "north 6100\neast 5910") fails Mistake {
+    line: none,
+    message: "beacon has no frequency",
+  }
+
+  expect assignment(known, "east 5910\neast 5910") fails Mistake {
+    line: 2,
+    message: "east is given twice",
+  }
+
+  expect assignment(known, "west 5910") fails Mistake {
+    line: 1,
+    message: "the site has no transmitter named west",
+  }
+
+  expect assignment(known, "east 5911") fails Mistake { line: 1, message: "5911 isn't on the grid" }
+  expect assignment(known, "east") fails Mistake {
+    line: 1,
+    message: "expected a name and a frequency",
+  }
+}

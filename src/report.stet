@@ -1,0 +1,34 @@
+// Puts results into words.
+import ./audit { Fault }
+import ./grid { Channel }
+import ./site { Site }
+
+// Describes a fault that's listed under transmitter a.
+pub fn fault(site: Site, channels: [Channel], a: Int, found: Fault) -> Text {
+  transmitters = site.transmitters
+  subject = tuned(site, channels, a)
+  match found {
+    :moved(fixed) => "{subject} is fixed on {site.grid.label(fixed)}"
+    :not_allowed => "{subject} isn't on one of its channels"
+    :on_protected => "{subject} is on a protected channel"
+    :shared_with(b) => {
+      hours = transmitters[a].hours.during(transmitters[b].hours)
+      "{subject} shares its channel with {transmitters[b].name}, {hours.text()}"
+    }
+    :false_signal(b, c, victim) => {
+      var hours = transmitters[a].hours.during(transmitters[b].hours).during(transmitters[c].hours)
+      var target = "protected {site.grid.label(channels[a] + channels[b] - channels[c])}"
+      if victim is some(d) {
+        hours = hours.during(transmitters[d].hours)
+        target = tuned(site, channels, d)
+      }
+
+      sum = if a == b { "2 x {subject}" } else { "{subject} + {tuned(site, channels, b)}" }
+      "{sum} - {tuned(site, channels, c)} lands on {target}, {hours.text()}"
+    }
+  }
+}
+
+fn tuned(site: Site, channels: [Channel], a: Int) -> Text {
+  "{site.transmitters[a].name} ({site.grid.label(channels[a])})"
+}
