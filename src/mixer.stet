@@ -1,0 +1,123 @@
+// Works out which channels are lost to a group of transmitters that are on air together, each time
+// that one more of them is placed.
+//
+// Call a channel taken if it's placed or protected. When y is placed, with a placed earlier and t
+// taken earlier, nobody else can have y or:
+//
+//   y + (a - t) or y + (t - a)   the row of differences, shifted up by y
+//   (a + t) - y                  the row of sums, shifted down by y
+//   2y - t                       the row of taken channels, mirrored and shifted up by 2y
+//   (y + t) / 2                  the taken channels of y's parity, halved and shifted up by y / 2
+//
+// That's every way to solve p + q = r + t for a newcomer, with y as one of the other three. So four
+// shifts rule out all of those candidates at once.
+import ./grid { Channels }
+import ./row
+
+// The candidates lie in a window of `size` words, which is n bits, and channels are counted from
+// its start. Only a taken channel t from -n up to 2n can matter there.
+pub type Mixer {
+  pub readonly first_word: Size,
+  pub readonly size: Size,
+  taken: List<u64>,        // bit n + t
+  mirrored: List<u64>,     // bit 2n - 1 - t
+  halved: [List<u64>; 2],  // bit (n + t) / 2, in the row for t's parity
+  placed: List<Int>,
+  // Layer k covers the first k placed channels, so undoing a placement just drops a layer. Each is
+  // a row with bit n + d for each difference, followed by a row with bit s for each sum.
+  layers: List<u64>,
+  top_layer: Size,
+  pub readonly ruled_out: List<u64>,  // What the latest placement rules out, in the window.
+}
+
+pub fn Mixer.new(first_word: Size, size: Size, protected: Channels) -> Mixer {
+  blank = List.filled(3 * size + 1, u64(0))
+  var mixer = Mixer {
+    first_word,
+    size,
+    taken: blank,
+    mirrored: blank,
+    halved: [blank, blank],
+    placed: [],
+    layers: List.filled(4 * size + 1, u64(0)),
+    top_layer: 0,
+    ruled_out: List.filled(size, u64(0)),
+  }
+
+  origin = 64 * first_word
+  n = 64 * size
+  row.each_channel(protected, origin - n, origin + 2 * n, channel => mixer.mark(channel - origin))
+  row.set(edit mixer.layers, n)  // A difference of 0 has each placement rule out its own channel.
+  mixer
+}
+
+// The channel has to be in the window, and neither protected nor ruled out by those before it.
+pub inline fn Mixer.place(edit self, channel: Int) {
+  // Many placements are undone at once, so a layer isn't built until the next one needs it.
+  if @top_layer < @placed.size { @build_layer() }
+
+  size = @size
+  n = 64 * size
+  y = channel - 64 * @first_word
+  layer = @layers[4 * size * @top_layer..]
+  differences = row.shifted(layer, n - y, size)
+  sums = row.shifted(layer, 2 * n + y, size)
+  doubles = row.shifted(@mirrored, 2 * n - 1 - 2 * y, size)
+  midpoints = row.shifted(@halved[y & 1], (n - y) >> 1, size)
+  edit ruled_out = @ruled_out[..size]
+  for i in 0..size {
+    ruled_out[i] = differences.word(i) | sums.word(i) | doubles.word(i) | midpoints.word(i)
+  }
+
+  @mark(y)
+  @placed.push(y)
+}
+
+// Takes back the latest placement.
+pub inline fn Mixer.undo(edit self) {
+  y = @placed.pop() else panic("nothing is placed")
+  n = 64 * @size
+  row.clear(edit @taken, n + y)
+  row.clear(edit @mirrored, 2 * n - 1 - y)
+  row.clear(edit @halved[y & 1], (n + y) >> 1)
+  @top_layer = min(@top_layer, @placed.size)
+}
+
+inline fn Mixer.mark(edit self, t: Int) {
+  n = 64 * @size
+  row.set(edit @taken, n + t)
+  row.set(edit @mirrored, 2 * n - 1 - t)
+  row.set(edit @halved[t & 1], (n + t) >> 1)
+}
+
+// Adds the differences and sums that the latest placement makes with each taken channel.
+inline fn Mixer.build_layer(edit self) {
+  y = @placed[@top_layer]
+  n = 64 * @size
+  half = 2 * @size
+  @top_layer += 1
+  start = 2 * half * @top_layer
+  @layers.grow_to(start + 2 * half + 1, 0)
+  merge(
+    @layers[start - 2 * half..start],
+    edit @layers[start..start + 2 * half],
+    half,
+    above: row.shifted(@taken, y, half),
+    below: row.shifted(@mirrored, n - 1 - y, half),
+    sums: row.shifted(@taken, n - y, half),
+  )
+}
+
+inline fn merge(
+  before: [u64],
+  edit after: [u64],
+  half: Size,
+  above: row.Shifted,
+  below: row.Shifted,
+  sums: row.Shifted,
+) {
+  for i in 0..half {
+    after[i] = before[i] | above.word(i) | below.word(i)
+    after[half + i] = before[half + i] | sums.word(i)
+  }
+}

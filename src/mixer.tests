@@ -1,0 +1,45 @@
+import random
+import ./grid { Run }
+import ./model
+
+// Places and takes back channels at random. After each step, the channels that haven't been ruled
+// out have to be exactly those that the model would accept.
+test "the shifted rows rule out what the rule does, and no more" (seed: u32) {
+  var rng = random.new(seed)
+  (first_word, size) = (rng.below(4), rng.between(1, 5))
+  window = List.filled_by(64 * size, i => 64 * first_word + i)
+  var protected = List<Int>()
+  for _ in 0..rng.below(5) { protected.push(rng.below(64 * (first_word + 3 * size))) }
+  runs = protected.map(channel => Run { first: channel, last: channel })
+
+  var mixer = Mixer.new(first_word, size, Channels { runs }), placed = List<Int>()
+  var open = [window.filter(channel => not protected.has(channel))].map(channels => copy channels)
+  for _ in 0..12 {
+    candidates = copy open[placed.size]
+    if candidates.is_empty() or (not placed.is_empty() and rng.chance(0.3)) {
+      mixer.undo()
+      _ = placed.pop()
+      _ = open.pop()
+      continue
+    }
+
+    // The ends of the window make the longest shifts.
+    at = [0, candidates.size - 1, rng.below(candidates.size), rng.below(candidates.size)]
+    placed.push(candidates[at[rng.below(4)]])
+    mixer.place(placed[placed.size - 1])
+    open.push(candidates.filter(channel => {
+      (mixer.ruled_out[channel / 64 - first_word] >> (channel % 64)) & 1 == 0
+    }))
+
+    expect open[placed.size] == window.filter(channel => {
+      not protected.has(channel) and model.is_clear(placed + [channel], protected)
+    })
+  }
+}
+
+test "a protected channel counts from as far away as a signal can reach" {
+  far = Channels { runs: [Run { first: 1, last: 1 }, Run { first: 190, last: 190 }] }
+  var mixer = Mixer.new(1, 1, far)
+  mixer.place(each(64, 127))
+  expect mixer.ruled_out == [1 << 63 | 1]
+}

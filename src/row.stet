@@ -1,0 +1,39 @@
+// Rows of bits. Bit i of a row is bit i % 64 of word i / 64.
+import ./grid { Channels }
+
+pub type BitCount = Int where 0 <= it < 64
+
+pub inline fn set(edit row: [u64], bit: Int) { row[bit >> 6] |= u64(1) << (bit & 63) }
+
+pub inline fn clear(edit row: [u64], bit: Int) { row[bit >> 6] &= ~(u64(1) << (bit & 63)) }
+
+// Calls `visit` with each of the channels that's from `first` up to, but not including, `end`.
+pub fn each_channel(channels: Channels, first: Int, end: Int, visit: fn(Int)) {
+  for run in channels.runs {
+    for channel in max(run.first, first)..min(run.last + 1, end) { visit(channel) }
+  }
+}
+
+// A row as it would be if it were shifted down. Each word is only worked out when it's read, so one
+// loop can combine several shifted rows without storing any of them.
+pub type Shifted { words: [u64], by: BitCount }
+
+// Returns `size` words' worth of the row, from bit `start`. The row needs one word to spare.
+pub inline fn shifted(row: [u64], start: Int, size: Size) -> Shifted {
+  first = start >> 6
+  Shifted { words: row[first..first + size + 1], by: start & 63 }
+}
+
+pub inline fn Shifted.word(self, i: Int) -> u64 { straddle(@words[i], @words[i + 1], @by) }
+
+// Returns the 64 bits that begin partway through one word, and run on into the next.
+pub inline fn straddle(low: u64, high: u64, by: BitCount) -> u64 {
+  claim every i in 0..64 {
+    has(result, i) == if i + by < 64 { has(low, i + by) } else { has(high, i + by - 64) }
+  } by bits
+
+  // A word can't be shifted by 64, so the high one goes in two steps.
+  (low >> by) | ((high <<% 1) <<% (63 - by))
+}
+
+spec fn has(word: u64, bit: Int) -> Bool { 0 <= bit < 64 and (word >> bit) & 1 == 1 }
