@@ -1,0 +1,41 @@
+import ./parse
+
+fn problem_of(statements: [Str]) -> Problem {
+  Problem.of(parse.site("grid 0-999 step 1\n" + statements.join("\n")))
+}
+
+test "a group that's part of a larger one is left out" {
+  problem = problem_of([
+    "transmitter a fixed 1 hours 2200-0600",
+    "transmitter b fixed 2 hours 0100-0200 0300-0400",
+    "transmitter c fixed 3 hours 0500-0700",
+    "transmitter d fixed 4 hours 0700-0800",
+  ])
+
+  expect problem.groups.map(group => "{group.transmitters} {group.hours.text()}")
+    == ["[0, 1] 0100-0200 0300-0400", "[0, 2] 0500-0600", "[3] 0700-0800"]
+}
+
+test "transmitters are one kind if they have the same candidates and company" {
+  problem = problem_of([
+    "transmitter a channels 10-20 hours 0100-0300",
+    "transmitter b channels 15-20 10-16 hours 0200-0400",
+    "transmitter c channels 10-21 hours 0100-0300",
+    "transmitter d channels 10-20 hours 0500-0600",
+  ])
+
+  expect problem.kinds.map(kind => copy kind.transmitters) == [[0, 1], [2], [3]]
+  expect problem.groups.map(group => copy group.kinds) == [[0, 1], [2]]
+}
+
+test "candidates leave out what's protected, and all but a fixed channel" {
+  problem = problem_of([
+    "protect 127 500",
+    "transmitter a channels 126-129",
+    "transmitter b channels 0-999 fixed 257",
+  ])
+
+  expect problem.kinds[0].candidates == Candidates { first_word: 1, words: [1 << 62, 0b11] }
+  expect problem.kinds[1].candidates == Candidates { first_word: 4, words: [0b10] }
+  expect problem.window(problem.groups[0]) == (1, 4)
+}
