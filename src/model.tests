@@ -80,3 +80,18 @@ pub fn is_clear(on_air: [Int], protected: [Int]) -> Bool {
 
   true
 }
+
+// Tries every allowed channel for each station after those that have one.
+pub fn Model.can_complete(self, channels: [Int]) -> Bool {
+  if not @accepts(channels) { return false }
+  next = @stations.get(channels.size) else return true
+  next.allowed.any(channel => @can_complete(channels + [channel]))
+}
+
+// Writes a site whose transmitters are all alike, and always on air. Its assignments are the Golomb
+// rulers with that many marks.
+pub fn ruler_site(marks: Int, length: Int) -> Text {
+  var text = "grid 0-{length} step 1\n"
+  for i in 0..marks { text.add("transmitter t{i} channels 0-{length}\n") }
+  text
+}
