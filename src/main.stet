@@ -4,18 +4,29 @@ import io
 import system
 import ./audit
 import ./parse
+import ./planner
 import ./report
 
 // Chooses channels for transmitters that share a site, so that they don't mix into false signals.
 type Command =
+  | plan(site: cli.FileOrDash, PlanOptions)                  // print a channel for each transmitter
   | audit(site: cli.FileOrDash, assignment: cli.FileOrDash)  // list an assignment's faults
 
+data PlanOptions {
+  time: TimeLimit = 10s,  // how long to search
+  stats: Bool,            // say how many placements were tried, on standard error
+}
+
+type TimeLimit = Duration where it >= 0s, "can't be negative"
+
 Command is cli.Cli
+PlanOptions is cli.Cli
 
 table Exit    | code: u8 {
   clear       | 0
   not_clear   | 1
   bad_input   | 2
+  out_of_time | 3
   output_lost | 4
 }
 
@@ -35,7 +46,40 @@ fn main() -> u8 {
 
 fn run(command: Command) -> Exit {
   match command {
+    :plan(site_file, options) => run_plan(site_file, options)
     :audit(site_file, assignment_file) => run_audit(site_file, assignment_file)
+  }
+}
+
+fn run_plan(site_file: cli.FileOrDash, options: PlanOptions) -> Exit {
+  site = load(site_file, text => parse.site(text))
+  start = Clock.monotonic()
+  plan = planner.plan(site, options.time)
+  if options.stats {
+    Log.line(
+      "clearfreq: tried {plan.placements_tried} placements in {(Clock.monotonic() - start).ms()} ms"
+    )
+  }
+
+  match plan.outcome {
+    :assigned(channels) => io.with_stdout(print => print(report.assignment(site, channels)))
+    :impossible => tell("impossible: every assignment has been ruled out")
+    :out_of_time => tell(
+      "out of time after {options.time}: there may still be an assignment, so try a longer --time"
+    )
+  }
+
+  exit_for(plan.outcome)
+}
+
+fn exit_for(outcome: planner.Outcome) -> Exit {
+  claim (result.code == 1) == (outcome is :impossible)
+  claim (result.code == 0) == (outcome is :assigned(_))
+
+  match outcome {
+    :assigned(_) => :clear
+    :impossible => :not_clear
+    :out_of_time => :out_of_time
   }
 }
 
@@ -75,6 +119,8 @@ fn load<T: Owned>(file: cli.FileOrDash, read: fn(Str) -> T fails parse.Mistake) 
 }
 
 fn complain(exit: Exit, message: Str) -> Exit {
-  Log.line("clearfreq: {system.unquoted_line(message)}")
+  tell(message)
   exit
 }
+
+fn tell(message: Str) { Log.line("clearfreq: {system.unquoted_line(message)}") }

@@ -1,5 +1,6 @@
 // These tests run the real main on a simulated machine.
 import server/scenarios { CommandResult, run_command, write_file }
+import ./model
 
 const station = """
   grid 5900-6200 step 5
@@ -21,6 +22,51 @@ fn printed(exit_code: u8, lines: [Str]) -> CommandResult {
 
 fn refused(exit_code: u8, message: Str) -> CommandResult {
   CommandResult { exit_code, stderr: "clearfreq: {message}\n" }
+}
+
+test "a plan is printed in a form that passes an audit" with scenarios {
+  with_tool(() => {
+    result = run_command("plan site")
+    expect result == printed(0, [
+      "north   5910  # 0600-1200 2200-0200",
+      "east    5905  # 1000-2300",
+      "beacon  5950  # 0000-2400, fixed",
+    ])
+
+    expect audit_of(result.stdout) == printed(0, ["clear"])
+  })
+}
+
+test "what's printed agrees with the model" (seed: u32) with scenarios {
+  sample = model.random_model(seed)
+  with_tool(() => {
+    result = run_command("plan -", input: sample.text())
+    if sample.can_complete([]) {
+      channels = result.stdout.lines().filter_map(line => line.words().get(1)?.to_int())
+      expect result.exit_code == 0 and channels.size == sample.stations.size
+      expect sample.accepts(channels)
+    } else {
+      expect result.exit_code == 1 and result.stdout == ""
+    }
+  })
+}
+
+test "an impossible site is called impossible" with scenarios {
+  site = "grid 0-9 step 1\nprotect 4\ntransmitter a channels 0 2\ntransmitter b channels 0 2"
+  with_tool(() => {
+    expect run_command("plan -", input: site)
+      == refused(1, "impossible: every assignment has been ruled out")
+  })
+}
+
+// Thirteen transmitters do fit in these channels, in two ways.
+test "running out of time isn't called impossible" with scenarios {
+  with_tool(() => {
+    expect run_command("plan - --time 0s", input: model.ruler_site(13, 106)) == refused(
+      3,
+      "out of time after 0s: there may still be an assignment, so try a longer --time",
+    )
+  })
 }
 
 test "an audit passes a clear assignment" with scenarios {

@@ -1,7 +1,23 @@
 // Puts results into words.
+import unicode
 import ./audit { Fault }
 import ./grid { Channel }
 import ./site { Site }
+
+// Writes an assignment as the audit command reads it, with the hours in comments.
+pub fn assignment(site: Site, channels: [Channel]) -> Text {
+  var rows = List<List<Text>>()
+  for a, transmitter in site.transmitters {
+    note = if transmitter.fixed is none { "" } else { ", fixed" }
+    rows.push([
+      transmitter.name,
+      site.grid.label(channels[a]),
+      "# {transmitter.hours.text()}{note}",
+    ])
+  }
+
+  unicode.format_table(rows, [:left, :right])
+}
 
 // Describes a fault that's listed under transmitter a.
 pub fn fault(site: Site, channels: [Channel], a: Int, found: Fault) -> Text {

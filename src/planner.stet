@@ -1,0 +1,56 @@
+// Runs the search against the clock, and checks what it finds.
+import ./audit
+import ./grid { Channel }
+import ./problem { Problem }
+import ./search { Search }
+import ./site { Site }
+import ./validity
+
+// The clock is read after this much work, which takes a few milliseconds.
+const effort_per_round = 1 << 20
+
+pub type Outcome = assigned(List<Channel>) | impossible | out_of_time
+
+pub data Plan { outcome: Outcome, placements_tried: Int }
+
+// There's always one round of search, however short the time limit is.
+pub fn plan(site: Site, time_limit: Duration) -> Plan {
+  claim if result.outcome is :assigned(channels) { validity.is_valid(site, channels) }
+
+  // Only the search can call a site impossible, and it never sees the clock.
+  claim if result.outcome is :impossible { Planner.advance returned some(:impossible) }
+
+  deadline = Clock.monotonic() + time_limit
+  var planner = Planner.new(site)
+  loop {
+    if planner.advance() is some(outcome) {
+      if outcome is :assigned(channels) and not audit.passes(site, channels) {
+        panic("the search's assignment failed its audit")
+      }
+
+      return Plan { outcome, placements_tried: planner.tried() }
+    }
+
+    if Clock.monotonic() >= deadline {
+      return Plan { outcome: :out_of_time, placements_tried: planner.tried() }
+    }
+  }
+}
+
+type Planner { problem: Problem, search: Search }
+
+fn Planner.new(site: Site) -> Planner uses nothing {
+  problem = Problem.of(site)
+  Planner { search: Search.new(problem), problem }
+}
+
+// Searches for one round, and returns the outcome if that settled it.
+fn Planner.advance(edit self) -> Outcome? uses nothing {
+  match @search.run(@problem, effort_per_round) {
+    :found(channels) => :assigned(channels)
+    :exhausted => :impossible
+    :paused => none
+  }
+}
+
+fn Planner.tried(self) -> Int { @search.tried }
