@@ -3,66 +3,74 @@
 import ./grid { Channel }
 import ./mixer { Mixer }
 import ./problem { Problem }
+import ./row
 
-// The state of one kind of transmitter. Its open channels are `size` words of the board's `open`.
-pub data Pool { start: Size, size: Size, first_word: Size, open_count: Int, waiting: Int }
+// The state of one kind of transmitter. Its open channels are in start..end of the board's `open`.
+pub data Pool { start: Size, end: Size, open_count: Int, waiting: Int }
 
 // The placement reached the first `groups_done` of its kind's groups. The losses after the first
 // `losses_before` are due to it, or to later steps.
 pub data Placement { kind: Int, channel: Int, groups_done: Int, losses_before: Size }
 
-// Channels that a kind has lost from one word of `open`.
-data Loss { kind: Int, at: Int, bits: u64 }
+// One word of a kind's row of open channels.
+data OpenWord { kind: Size, index: Size, bits: u64 }
 
-data GroupState { mixer: Mixer, waiting: Int }
+// Channels that have been closed in one word of `open`.
+data Loss { at: Size, bits: u64 }
+
+// `waiting` has the positions in `open` of the words of the group's waiting kinds, a kind at a
+// time.
+data GroupState { mixer: Mixer, waiting: List<Size> }
 
 pub type Board {
   pub readonly pools: List<Pool>,
+  pub readonly waiting_kinds: List<Int>,
   pub readonly placements: List<Placement>,
   pub readonly work: Int,  // Roughly how many words have been handled.
-  open: List<u64>,
+  open: List<OpenWord>,
   losses: List<Loss>,
   groups: List<GroupState>,
+  hits: List<Size>,  // Scratch space for `strike`.
 }
 
 pub fn Board.new(problem: Problem) -> Board {
-  var pools = List<Pool>(), open = List<u64>()
-  for kind in problem.kinds {
-    words = kind.candidates.words
+  var pools = List<Pool>(), open = List<OpenWord>()
+  for number, kind in problem.kinds {
     pools.push(Pool {
       start: open.size,
-      size: words.size,
-      first_word: kind.candidates.first_word,
-      open_count: words.sum(word => word.count_ones()),
+      end: open.size + kind.candidates.size,
+      open_count: kind.candidates.sum(word => word.bits.count_ones()),
       waiting: kind.transmitters.size,
     })
 
-    open.extend(words)
+    for word in kind.candidates {
+      open.push(OpenWord { kind: number, index: word.index, bits: word.bits })
+    }
   }
 
   groups = problem.groups.map(group => {
     (first_word, size) = problem.window(group)
-    GroupState {
-      mixer: Mixer.new(first_word, size, problem.protected),
-      waiting: group.transmitters.size,
-    }
+    var state = GroupState { mixer: Mixer.new(first_word, size, problem.protected), waiting: [] }
+    for kind in group.kinds { state.admit(pools[kind]) }
+    state
   })
 
-  Board { pools, placements: [], work: 0, open, losses: [], groups }
+  waiting_kinds = List.filled_by(pools.size, kind => kind)
+  hits = List.filled(open.size, Size(0))
+  Board { pools, waiting_kinds, placements: [], work: 0, open, losses: [], groups, hits }
 }
 
 // Returns one of a kind's open channels, counting from the lowest as 0.
 pub inline fn Board.open_channel(self, kind: Int, rank: Int) -> Int {
-  pool = @pools[kind]
   var left = rank
-  for i, word in @open[pool.start..pool.start + pool.size] {
-    if left < word.count_ones() {
-      var bits = word
+  for word in @open[@pools[kind].start..@pools[kind].end] {
+    if left < word.bits.count_ones() {
+      var bits = word.bits
       for _ in 0..left { bits &= bits -% 1 }
-      return 64 * (pool.first_word + i) + bits.trailing_zeros()
+      return 64 * word.index + bits.trailing_zeros()
     }
 
-    left -= word.count_ones()
+    left -= word.bits.count_ones()
   }
 
   panic("the kind has too few open channels")
@@ -79,14 +87,22 @@ pub inline fn Board.place(edit self, problem: Problem, kind: Int, channel: Int) 
   var placement = Placement { kind, channel, groups_done: 0, losses_before: @losses.size }
   var starved: Int? = none
   @pools[kind].waiting -= 1
+  is_last_of_kind = @pools[kind].waiting == 0
+  if is_last_of_kind {
+    _ = @waiting_kinds.swap_remove(@waiting_kinds.find(kind) else panic("the kind is waiting"))
+  }
+
+  @work += @waiting_kinds.size
+
   for group in problem.kinds[kind].groups {
     placement.groups_done += 1
-    @groups[group].waiting -= 1
-    if @groups[group].waiting == 0 { continue }
+    edit state = @groups[group]
+    if is_last_of_kind { state.dismiss(@pools[kind]) }
+    if state.waiting.is_empty() { continue }
 
-    @groups[group].mixer.place(channel)
-    @work += 4 * @groups[group].mixer.size
-    starved = @strike_all(group, problem.groups[group].kinds)
+    state.mixer.place(channel)
+    @work += 2 * state.mixer.size + 2 * state.waiting.size + 32
+    starved = @strike(group)
     if starved is not none { break }
   }
 
@@ -97,34 +113,30 @@ pub inline fn Board.place(edit self, problem: Problem, kind: Int, channel: Int) 
 // Takes back the latest placement, and all that has been lost since.
 pub inline fn Board.undo(edit self, problem: Problem) -> Placement {
   placement = @placements.pop() else panic("nothing is placed")
-  for group in problem.kinds[placement.kind].groups[..placement.groups_done] {
+  kind = placement.kind
+  was_last_of_kind = @pools[kind].waiting == 0
+  for group in problem.kinds[kind].groups[..placement.groups_done] {
     edit state = @groups[group]
-    if state.waiting > 0 { state.mixer.undo() }
-    state.waiting += 1
+    if not state.waiting.is_empty() { state.mixer.undo() }
+    if was_last_of_kind { state.admit(@pools[kind]) }
   }
 
   for loss in @losses[placement.losses_before..] {
-    @open[loss.at] |= loss.bits
-    @pools[loss.kind].open_count += loss.bits.count_ones()
+    @open[loss.at].bits |= loss.bits
+    @pools[@open[loss.at].kind].open_count += loss.bits.count_ones()
   }
 
   @losses.truncate(placement.losses_before)
-  @pools[placement.kind].waiting += 1
+  @pools[kind].waiting += 1
+  if was_last_of_kind { @waiting_kinds.push(kind) }
   placement
 }
 
 // Closes an open channel to a kind, for as long as the placements so far stand.
 pub inline fn Board.close(edit self, kind: Int, channel: Int) {
-  edit pool = @pools[kind]
-  loss = Loss {
-    kind,
-    at: pool.start + (channel >> 6) - pool.first_word,
-    bits: u64(1) << (channel & 63),
-  }
-
-  @open[loss.at] &= ~loss.bits
-  pool.open_count -= 1
-  @losses.push(loss)
+  var at = @pools[kind].start
+  while @open[at].index != channel >> 6 { at += 1 }
+  @lose(at, row.bit(channel))
 }
 
 // Returns each transmitter's channel, once all of them are placed.
@@ -141,29 +153,36 @@ pub fn Board.assignment(self, problem: Problem) -> List<Channel> {
 }
 
 // Takes what a group's latest placement ruled out from its kinds, until one is left without room.
-inline fn Board.strike_all(edit self, group: Int, kinds: [Int]) -> Int? {
-  @work += kinds.size
-  for kind in kinds {
-    if @pools[kind].waiting == 0 { continue }
-    @strike(group, kind)
-    if not @has_room(kind) { return kind }
+inline fn Board.strike(edit self, group: Int) -> Int? {
+  mixer = @groups[group].mixer
+
+  // Which words are hit is too random for a branch, so they're first listed without one.
+  var count = 0
+  for at in @groups[group].waiting {
+    @hits[count] = at
+    count += Int(mixer.rules_out(@open[at].index) & @open[at].bits != 0)
+  }
+
+  for i in 0..count {
+    word = @open[@hits[i]]
+    @lose(@hits[i], mixer.rules_out(word.index) & word.bits)
+    if not @has_room(word.kind) { return word.kind }
   }
 
   none
 }
 
-inline fn Board.strike(edit self, group: Int, kind: Int) {
-  edit pool = @pools[kind]
-  mixer = @groups[group].mixer
-  offset = pool.first_word - mixer.first_word
-  for i, ruled_out in mixer.ruled_out[offset..offset + pool.size] {
-    at = pool.start + i
-    bits = @open[at] & ruled_out
-    if bits == 0 { continue }
-    @open[at] ^= bits
-    pool.open_count -= bits.count_ones()
-    @losses.push(Loss { kind, at, bits })
-  }
+inline fn Board.lose(edit self, at: Size, bits: u64) {
+  @open[at].bits ^= bits
+  @pools[@open[at].kind].open_count -= bits.count_ones()
+  @losses.push(Loss { at, bits })
+}
 
-  @work += pool.size
+inline fn GroupState.admit(edit self, pool: Pool) {
+  for at in pool.start..pool.end { @waiting.push(at) }
+}
+
+inline fn GroupState.dismiss(edit self, pool: Pool) {
+  from = @waiting.find(pool.start) else panic("the kind is waiting")
+  @waiting.remove_range(from, from + pool.end - pool.start)
 }

@@ -17,7 +17,7 @@ import ./row
 // The candidates lie in a window of `size` words, which is n bits, and channels are counted from
 // its start. Only a taken channel t from -n up to 2n can matter there.
 pub type Mixer {
-  pub readonly first_word: Size,
+  first_word: Size,
   pub readonly size: Size,
   taken: List<u64>,        // bit n + t
   mirrored: List<u64>,     // bit 2n - 1 - t
@@ -27,7 +27,7 @@ pub type Mixer {
   // a row with bit n + d for each difference, followed by a row with bit s for each sum.
   layers: List<u64>,
   top_layer: Size,
-  pub readonly ruled_out: List<u64>,  // What the latest placement rules out, in the window.
+  ruled_out: List<u64>,
 }
 
 pub fn Mixer.new(first_word: Size, size: Size, protected: Channels) -> Mixer {
@@ -72,6 +72,9 @@ pub inline fn Mixer.place(edit self, channel: Int) {
   @mark(y)
   @placed.push(y)
 }
+
+// Returns the channels from 64 * index on that the latest placement ruled out.
+pub inline fn Mixer.rules_out(self, index: Size) -> u64 { @ruled_out[index - @first_word] }
 
 // Takes back the latest placement.
 pub inline fn Mixer.undo(edit self) {

@@ -28,7 +28,7 @@ test "the shifted rows rule out what the rule does, and no more" (seed: u32) {
     placed.push(candidates[at[rng.below(4)]])
     mixer.place(placed[placed.size - 1])
     open.push(candidates.filter(channel => {
-      (mixer.ruled_out[channel / 64 - first_word] >> (channel % 64)) & 1 == 0
+      (mixer.rules_out(channel / 64) >> (channel % 64)) & 1 == 0
     }))
 
     expect open[placed.size] == window.filter(channel => {

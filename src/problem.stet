@@ -8,10 +8,11 @@ pub data Problem { kinds: List<Kind>, groups: List<Group>, protected: Channels }
 
 // Transmitters that could swap channels in any assignment. The search never tells them apart, which
 // saves trying every order of them.
-pub data Kind { transmitters: List<Int>, candidates: Candidates, groups: List<Int> }
+pub data Kind { transmitters: List<Int>, candidates: List<Word>, groups: List<Int> }
 
-// The channels that a transmitter may use, as a row that starts at channel 64 * first_word.
-pub data Candidates { first_word: Size, words: List<u64> }
+// Channels from 64 * index on. A kind's candidates are in a few narrow bands of a wide grid, so it
+// only lists the words of its row that have any, in order.
+pub data Word { index: Size, bits: u64 }
 
 // Transmitters that are all on air together, and that nobody else ever joins. Whatever is on air in
 // any minute is part of some group, so it's enough to keep each group clear.
@@ -24,7 +25,7 @@ pub fn Problem.of(site: Site) -> Problem {
     for member in group.transmitters { groups_of[member].push(index) }
   }
 
-  var alike = Map<(Candidates, List<Int>), List<Int>>()
+  var alike = Map<(List<Word>, List<Int>), List<Int>>()
   for index, transmitter in site.transmitters {
     alike.get_or_insert((candidates_of(transmitter, site.protected), groups_of[index]), [])
       .push(index)
@@ -42,14 +43,9 @@ pub fn Problem.transmitter_count(self) -> Int { @kinds.sum(kind => kind.transmit
 
 // Returns the first word of the window that holds all of a group's candidates, and its size.
 pub fn Problem.window(self, group: Group) -> (Size, Size) {
-  var first = Int.max_value(), end = 0
-  for kind in group.kinds {
-    candidates = @kinds[kind].candidates
-    first = min(first, candidates.first_word)
-    end = max(end, candidates.first_word + candidates.words.size)
-  }
-
-  (first, end - first)
+  indexes = group.kinds.flat_map(kind => @kinds[kind].candidates.map(word => word.index))
+  (some(first), some(last)) = (indexes.min(), indexes.max()) else return (0, 0)
+  (first, last - first + 1)
 }
 
 fn find_groups(transmitters: [Transmitter]) -> List<Group> {
@@ -72,25 +68,18 @@ fn find_groups(transmitters: [Transmitter]) -> List<Group> {
   groups
 }
 
-fn candidates_of(transmitter: Transmitter, protected: Channels) -> Candidates {
+fn candidates_of(transmitter: Transmitter, protected: Channels) -> List<Word> {
   var usable = copy transmitter.allowed
   if transmitter.fixed is some(channel) { usable.runs = [Run { first: channel, last: channel }] }
 
-  lowest = usable.runs.map(run => run.first).min() else panic("a transmitter has channels")
-  highest = usable.runs.map(run => run.last).max() else panic("a transmitter has channels")
-  first_word = lowest / 64
-  var words = List.filled(highest / 64 - first_word + 1, u64(0))
-  row.each_channel(
-    usable,
-    lowest,
-    highest + 1,
-    channel => row.set(edit words, channel - 64 * first_word),
-  )
-  row.each_channel(
-    protected,
-    lowest,
-    highest + 1,
-    channel => row.clear(edit words, channel - 64 * first_word),
-  )
-  Candidates { first_word, words }
+  var words = Map<Int, u64>()
+  for run in usable.runs {
+    for channel in run.first..=run.last { words.get_or_insert(channel >> 6, 0) |= row.bit(channel) }
+    row.each_channel(protected, run.first, run.last + 1, channel => {
+      words.get_or_insert(channel >> 6, 0) &= ~row.bit(channel)
+    })
+  }
+
+  words.retain((_, bits) => bits != 0)
+  words.map((index, bits) => Word { index, bits }).sorted_by(word => word.index)
 }

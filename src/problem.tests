@@ -35,7 +35,8 @@ test "candidates leave out what's protected, and all but a fixed channel" {
     "transmitter b channels 0-999 fixed 257",
   ])
 
-  expect problem.kinds[0].candidates == Candidates { first_word: 1, words: [1 << 62, 0b11] }
-  expect problem.kinds[1].candidates == Candidates { first_word: 4, words: [0b10] }
+  expect problem.kinds[0].candidates
+    == [Word { index: 1, bits: 1 << 62 }, Word { index: 2, bits: 0b11 }]
+  expect problem.kinds[1].candidates == [Word { index: 4, bits: 0b10 }]
   expect problem.window(problem.groups[0]) == (1, 4)
 }

@@ -3,9 +3,12 @@ import ./grid { Channels }
 
 pub type BitCount = Int where 0 <= it < 64
 
-pub inline fn set(edit row: [u64], bit: Int) { row[bit >> 6] |= u64(1) << (bit & 63) }
+// Returns bit i's place in its word.
+pub inline fn bit(i: Int) -> u64 { u64(1) << (i & 63) }
 
-pub inline fn clear(edit row: [u64], bit: Int) { row[bit >> 6] &= ~(u64(1) << (bit & 63)) }
+pub inline fn set(edit row: [u64], i: Int) { row[i >> 6] |= bit(i) }
+
+pub inline fn clear(edit row: [u64], i: Int) { row[i >> 6] &= ~bit(i) }
 
 // Calls `visit` with each of the channels that's from `first` up to, but not including, `end`.
 pub fn each_channel(channels: Channels, first: Int, end: Int, visit: fn(Int)) {

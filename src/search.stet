@@ -40,9 +40,10 @@ pub simd fn Search.run(edit self, problem: Problem, effort: Int) -> Progress {
 // Returns the waiting kind with the fewest channels to spare.
 inline fn Search.tightest_kind(self) -> Int? {
   var best: Int? = none, least_spare = Int.max_value()
-  for kind, pool in @board.pools {
+  for kind in @board.waiting_kinds {
+    pool = @board.pools[kind]
     spare = pool.open_count - pool.waiting
-    if pool.waiting > 0 and spare < least_spare { (best, least_spare) = (kind, spare) }
+    if spare < least_spare { (best, least_spare) = (kind, spare) }
   }
 
   best
