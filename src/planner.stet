@@ -41,7 +41,7 @@ type Planner { problem: Problem, search: Search }
 
 fn Planner.new(site: Site) -> Planner uses nothing {
   problem = Problem.of(site)
-  Planner { search: Search.new(problem), problem }
+  Planner { search: Search.new(problem, search.thorough), problem }
 }
 
 // Searches for one round, and returns the outcome if that settled it.
