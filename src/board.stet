@@ -76,6 +76,11 @@ pub inline fn Board.open_channel(self, kind: Int, rank: Int) -> Int {
   panic("the kind has too few open channels")
 }
 
+// The channel has to be one of the kind's candidates.
+pub inline fn Board.is_open(self, kind: Int, channel: Int) -> Bool {
+  @open[@word_of(kind, channel)].bits & row.bit(channel) != 0
+}
+
 // Whether a kind might still find channels for all of its waiting transmitters.
 pub inline fn Board.has_room(self, kind: Int) -> Bool {
   @pools[kind].open_count >= @pools[kind].waiting
@@ -134,9 +139,7 @@ pub inline fn Board.undo(edit self, problem: Problem) -> Placement {
 
 // Closes an open channel to a kind, for as long as the placements so far stand.
 pub inline fn Board.close(edit self, kind: Int, channel: Int) {
-  var at = @pools[kind].start
-  while @open[at].index != channel >> 6 { at += 1 }
-  @lose(at, row.bit(channel))
+  @lose(@word_of(kind, channel), row.bit(channel))
 }
 
 // Returns each transmitter's channel, once all of them are placed.
@@ -170,6 +173,12 @@ inline fn Board.strike(edit self, group: Int) -> Int? {
   }
 
   none
+}
+
+inline fn Board.word_of(self, kind: Int, channel: Int) -> Size {
+  var at = @pools[kind].start
+  while @open[at].index != channel >> 6 { at += 1 }
+  at
 }
 
 inline fn Board.lose(edit self, at: Size, bits: u64) {

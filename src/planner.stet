@@ -2,8 +2,9 @@
 import ./audit
 import ./grid { Channel }
 import ./problem { Problem }
-import ./search { Search }
+import ./search { Progress, Search }
 import ./site { Site }
+import ./style { Style }
 import ./validity
 
 // The clock is read after this much work, which takes a few milliseconds.
@@ -37,20 +38,37 @@ pub fn plan(site: Site, time_limit: Duration) -> Plan {
   }
 }
 
-type Planner { problem: Problem, search: Search }
+// A search in each style, on as many cores. They keep in step, and the first in order wins a tie,
+// so a site gets the same answer on any machine.
+type Planner { problem: Problem, runners: List<Runner> }
+
+data Runner { search: Search, progress: Progress }
 
 fn Planner.new(site: Site) -> Planner uses nothing {
-  problem = Problem.of(site)
-  Planner { search: Search.new(problem, search.thorough), problem }
+  Planner { problem: Problem.of(site), runners: [] }
 }
 
 // Searches for one round, and returns the outcome if that settled it.
 fn Planner.advance(edit self) -> Outcome? uses nothing {
-  match @search.run(@problem, effort_per_round) {
-    :found(channels) => :assigned(channels)
-    :exhausted => :impossible
-    :paused => none
+  // Most sites are easy, so the first style has the first round to itself.
+  styles = if @runners.is_empty() { Style.all[..1] } else { Style.all[@runners.size..] }
+  for style in styles {
+    @runners.push(Runner { search: Search.new(@problem, style, style.patience), progress: :paused })
   }
+
+  @runners.parallel_each((_, edit runner) => {
+    runner.progress = runner.search.run(@problem, effort_per_round)
+  })
+
+  for runner in @runners {
+    match runner.progress {
+      :found(channels) => return :assigned(channels)
+      :exhausted => return :impossible
+      :paused => {}
+    }
+  }
+
+  none
 }
 
-fn Planner.tried(self) -> Int { @search.tried }
+fn Planner.tried(self) -> Int { @runners.sum(runner => runner.search.tried) }

@@ -4,18 +4,14 @@
 // A bad early choice can take ages to back out of. So the search notes which kinds cause its dead
 // ends, and now and then starts over with those first. Each attempt is longer than the last, so in
 // the end one of them runs to completion.
+import random
 import ./board { Board }
 import ./grid { Channel }
 import ./problem { Problem }
+import ./style { Style }
 
-// A style only changes the order in which things are tried, and never whether there's an answer.
-pub data Style {
-  patience: F64,  // How many dead ends the first attempt puts up with.
-  growth: F64,    // Each attempt is this many times as patient as the last. It's more than 1.
-  grudge: F64,    // How much of the blame is carried over to the next attempt.
-}
-
-pub const thorough = Style { patience: 1000.0, growth: 2.0, grudge: 0.5 }
+// A wobble picks among this many channels.
+const wobble_width = 4
 
 pub type Progress = found(List<Channel>) | exhausted | paused
 
@@ -27,10 +23,12 @@ pub type Search {
   blame: List<F64>,         // How many dead ends each kind has had a part in.
   culprit: Int?,            // A kind whose placement failed, until it's been placed.
   patience: F64,
-  dead_ends: Int,  // How many there have been in this attempt.
+  dead_ends: Int,            // How many there have been in this attempt.
+  memory: List<List<Int?>>,  // By kind, and by how many were left waiting, the last good channel.
+  rng: random.Rng,
 }
 
-pub fn Search.new(problem: Problem, style: Style) -> Search {
+pub fn Search.new(problem: Problem, style: Style, patience: F64) -> Search {
   board = Board.new(problem)
   Search {
     style,
@@ -39,8 +37,10 @@ pub fn Search.new(problem: Problem, style: Style) -> Search {
     tried: 0,
     blame: List.filled(problem.kinds.size, 0.0),
     culprit: none,
-    patience: style.patience,
+    patience,
     dead_ends: 0,
+    memory: problem.kinds.map(kind => List<Int?>.filled(kind.transmitters.size, none)),
+    rng: random.new(Int(style)),
   }
 }
 
@@ -57,7 +57,7 @@ pub simd fn Search.run(edit self, problem: Problem, effort: Int) -> Progress {
 
     if F64(@dead_ends) >= @patience { @start_over(problem) }
     kind = @culprit else @tightest_kind() else return :found(@board.assignment(problem))
-    @place(problem, kind, @board.open_channel(kind, 0))
+    @place(problem, kind, @next_channel(kind))
   }
 
   :paused
@@ -67,6 +67,7 @@ inline fn Search.place(edit self, problem: Problem, kind: Int, channel: Int) {
   @tried += 1
   starved = @board.place(problem, kind, channel) else {
     @culprit = none
+    @memory[kind][@board.pools[kind].waiting] = channel
     return
   }
 
@@ -95,4 +96,16 @@ inline fn Search.tightest_kind(self) -> Int? {
   }
 
   best
+}
+
+inline fn Search.next_channel(edit self, kind: Int) -> Int {
+  pool = @board.pools[kind]
+  if @style.remembers and @memory[kind][pool.waiting - 1] is some(channel) {
+    if @board.is_open(kind, channel) { return channel }
+  }
+
+  var rank = 0
+  if @rng.chance(@style.wobble) { rank = @rng.below(min(wobble_width, pool.open_count)) }
+  if @style.both_ends and @rng.chance(0.5) { rank = pool.open_count - 1 - rank }
+  @board.open_channel(kind, rank)
 }

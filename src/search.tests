@@ -1,15 +1,11 @@
 import ./audit
 import ./model
 import ./parse
-import ./site { Site }
-
-// It starts over at nearly every dead end, at first.
-const restless = Style { ..thorough, patience: 1.0, growth: 1.1 }
 
 // Pauses as often as it can, since that mustn't change the answer.
-fn solve(site: Site, style: Style) -> List<Channel>? {
-  problem = Problem.of(site)
-  var search = Search.new(problem, style)
+fn solve(site_text: Str, style: Style, patience: F64) -> List<Channel>? {
+  problem = Problem.of(parse.site(site_text))
+  var search = Search.new(problem, style, patience)
   loop {
     match search.run(problem, 1) {
       :found(channels) => return channels
@@ -19,24 +15,38 @@ fn solve(site: Site, style: Style) -> List<Channel>? {
   }
 }
 
-test "it finds an assignment exactly when trying everything does" (seed: u32) {
+// With so little patience, even these small sites take many attempts.
+test "every style finds an assignment exactly when trying everything does" (seed: u32) {
   sample = model.random_model(seed)
-  if solve(parse.site(sample.text()), each(thorough, restless)) is some(channels) {
-    expect channels.size == sample.stations.size
-    expect sample.accepts(channels.map(channel => Int(channel)))
-  } else {
-    expect not sample.can_complete([])
+  is_possible = sample.can_complete([])
+  for style in Style.all {
+    for patience in [1.0, style.patience] {
+      if solve(sample.text(), style, patience) is some(channels) {
+        expect channels.size == sample.stations.size
+        expect sample.accepts(channels.map(channel => Int(channel)))
+      } else {
+        expect not is_possible
+      }
+    }
   }
 }
 
-test "it finds the shortest Golomb rulers, and none shorter" {
-  (marks, length) = each((2, 1), (3, 3), (4, 6), (5, 11), (6, 17), (7, 25), (8, 34))
-  style = each(thorough, restless)
-  site = parse.site(model.ruler_site(marks, length))
-  expect solve(site, style) is some(channels) and audit.passes(site, channels)
-  expect solve(parse.site(model.ruler_site(marks, length - 1)), style) is none
+fn expect_shortest_ruler(marks: Int, length: Int, style: Style) {
+  patience = each(1.0, style.patience)
+  site = model.ruler_site(marks, length)
+  expect solve(site, style, patience) is some(channels) and audit.passes(parse.site(site), channels)
+  expect solve(model.ruler_site(marks, length - 1), style, patience) is none
 }
 
-test "a site with no transmitters needs no channels" {
-  expect solve(parse.site("grid 1-2 step 1"), thorough) is some([])
+test "every style finds the shortest Golomb rulers, and none shorter" {
+  (marks, length) = each((2, 1), (3, 3), (4, 6), (5, 11), (6, 17), (7, 25))
+  expect_shortest_ruler(marks, length, each(Style.all))
 }
+
+test "the thorough style goes further" { expect_shortest_ruler(8, 34, :thorough) }
+
+test "a site with no transmitters needs no channels" {
+  expect solve("grid 1-2 step 1", each(Style.all), 1.0) is some([])
+}
+
+expect Style.all.all(style => style.growth > 1.0)
