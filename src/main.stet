@@ -63,7 +63,7 @@ fn run_plan(site_file: cli.FileOrDash, options: PlanOptions) -> Exit {
 
   match plan.outcome {
     :assigned(channels) => io.with_stdout(print => print(report.assignment(site, channels)))
-    :impossible => tell("impossible: every assignment has been ruled out")
+    :impossible(reason) => tell("impossible: {report.impossibility(site, reason)}")
     :out_of_time => tell(
       "out of time after {options.time}: there may still be an assignment, so try a longer --time"
     )
@@ -73,12 +73,12 @@ fn run_plan(site_file: cli.FileOrDash, options: PlanOptions) -> Exit {
 }
 
 fn exit_for(outcome: planner.Outcome) -> Exit {
-  claim (result.code == 1) == (outcome is :impossible)
+  claim (result.code == 1) == (outcome is :impossible(_))
   claim (result.code == 0) == (outcome is :assigned(_))
 
   match outcome {
     :assigned(_) => :clear
-    :impossible => :not_clear
+    :impossible(_) => :not_clear
     :out_of_time => :out_of_time
   }
 }

@@ -1,5 +1,6 @@
 // Runs the search against the clock, and checks what it finds.
 import ./audit
+import ./crowding { Crowd }
 import ./grid { Channel }
 import ./problem { Problem }
 import ./search { Progress, Search }
@@ -10,7 +11,9 @@ import ./validity
 // The clock is read after this much work, which takes a few milliseconds.
 const effort_per_round = 1 << 20
 
-pub type Outcome = assigned(List<Channel>) | impossible | out_of_time
+pub type Outcome = assigned(List<Channel>) | impossible(Reason) | out_of_time
+
+pub type Reason = crowded(Crowd) | exhausted
 
 pub data Plan { outcome: Outcome, placements_tried: Int }
 
@@ -18,8 +21,8 @@ pub data Plan { outcome: Outcome, placements_tried: Int }
 pub fn plan(site: Site, time_limit: Duration) -> Plan {
   claim if result.outcome is :assigned(channels) { validity.is_valid(site, channels) }
 
-  // Only the search can call a site impossible, and it never sees the clock.
-  claim if result.outcome is :impossible { Planner.advance returned some(:impossible) }
+  // Only the planner can call a site impossible, and it never sees the clock.
+  claim if result.outcome is :impossible(_) { Planner.advance returned some(:impossible(_)) }
 
   deadline = Clock.monotonic() + time_limit
   var planner = Planner.new(site)
@@ -50,6 +53,10 @@ fn Planner.new(site: Site) -> Planner uses nothing {
 
 // Searches for one round, and returns the outcome if that settled it.
 fn Planner.advance(edit self) -> Outcome? uses nothing {
+  if @runners.is_empty() and crowding.find(@problem) is some(crowd) {
+    return :impossible(:crowded(crowd))
+  }
+
   // Most sites are easy, so the first style has the first round to itself.
   styles = if @runners.is_empty() { Style.all[..1] } else { Style.all[@runners.size..] }
   for style in styles {
@@ -63,7 +70,7 @@ fn Planner.advance(edit self) -> Outcome? uses nothing {
   for runner in @runners {
     match runner.progress {
       :found(channels) => return :assigned(channels)
-      :exhausted => return :impossible
+      :exhausted => return :impossible(:exhausted)
       :paused => {}
     }
   }

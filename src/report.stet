@@ -1,7 +1,9 @@
 // Puts results into words.
 import unicode
 import ./audit { Fault }
+import ./crowding
 import ./grid { Channel }
+import ./planner { Reason }
 import ./site { Site }
 
 // Writes an assignment as the audit command reads it, with the hours in comments.
@@ -17,6 +19,19 @@ pub fn assignment(site: Site, channels: [Channel]) -> Text {
   }
 
   unicode.format_table(rows, [:left, :right])
+}
+
+pub fn impossibility(site: Site, reason: Reason) -> Text {
+  match reason {
+    :crowded(crowd) => {
+      names = crowd.transmitters.map(a => site.transmitters[a].name).join(", ")
+      needed = crowding.least_span(crowd.transmitters.size) + 1
+      stretch = "{site.grid.label(crowd.first)}-{site.grid.label(crowd.last)}"
+      "{names} are all on air {crowd.hours.text()}, so they need to spread over at least {needed} "
+        + "channels, but {stretch} has only {crowd.last - crowd.first + 1}"
+    }
+    :exhausted => "every assignment has been ruled out"
+  }
 }
 
 // Describes a fault that's listed under transmitter a.
