@@ -63,7 +63,9 @@ fn run_plan(site_file: cli.FileOrDash, options: PlanOptions) -> Exit {
 
   match plan.outcome {
     :assigned(channels) => io.with_stdout(print => print(report.assignment(site, channels)))
-    :impossible(reason) => tell("impossible: {report.impossibility(site, reason)}")
+    :impossible(reason) => {
+      for line in report.impossibility(site, reason) { tell("impossible: {line}") }
+    }
     :out_of_time => tell(
       "out of time after {options.time}: there may still be an assignment, so try a longer --time"
     )

@@ -59,6 +59,25 @@ test "an impossible site is called impossible" with scenarios {
   })
 }
 
+test "if fixed transmitters or protected channels are to blame, it says so" with scenarios {
+  site = """
+    grid 0-20 step 1
+    protect 4 10-12
+    transmitter a fixed 0
+    transmitter b channels 4 10-11
+    transmitter c fixed 2 hours 0600-0700
+    transmitter d channels 13-20
+    """
+
+  with_tool(() => {
+    expect run_command("plan -", input: site) == refused(
+      1,
+      "impossible: all of b's channels are protected\nclearfreq: impossible: among those that are "
+        + "fixed, 2 x c (2) - a (0) lands on protected 4, 0600-0700",
+    )
+  })
+}
+
 test "a crowded site is called impossible at once, with the reason" with scenarios {
   with_tool(() => {
     expect run_command("plan - --time 0s", input: model.ruler_site(13, 105)) == refused(

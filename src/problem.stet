@@ -68,7 +68,8 @@ fn find_groups(transmitters: [Transmitter]) -> List<Group> {
   groups
 }
 
-fn candidates_of(transmitter: Transmitter, protected: Channels) -> List<Word> {
+// Returns the channels that a transmitter could have if it were alone.
+pub fn candidates_of(transmitter: Transmitter, protected: Channels) -> List<Word> {
   var usable = copy transmitter.allowed
   if transmitter.fixed is some(channel) { usable.runs = [Run { first: channel, last: channel }] }
 

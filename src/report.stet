@@ -1,9 +1,10 @@
 // Puts results into words.
 import unicode
 import ./audit { Fault }
-import ./crowding
+import ./crowding { Crowd }
 import ./grid { Channel }
 import ./planner { Reason }
+import ./problem
 import ./site { Site }
 
 // Writes an assignment as the audit command reads it, with the hours in comments.
@@ -21,17 +22,43 @@ pub fn assignment(site: Site, channels: [Channel]) -> Text {
   unicode.format_table(rows, [:left, :right])
 }
 
-pub fn impossibility(site: Site, reason: Reason) -> Text {
+// Says why there's no assignment, in one line or more.
+pub fn impossibility(site: Site, reason: Reason) -> List<Text> {
   match reason {
-    :crowded(crowd) => {
-      names = crowd.transmitters.map(a => site.transmitters[a].name).join(", ")
-      needed = crowding.least_span(crowd.transmitters.size) + 1
-      stretch = "{site.grid.label(crowd.first)}-{site.grid.label(crowd.last)}"
-      "{names} are all on air {crowd.hours.text()}, so they need to spread over at least {needed} "
-        + "channels, but {stretch} has only {crowd.last - crowd.first + 1}"
+    :crowded(crowd) => [crowded(site, crowd)]
+    :exhausted => {
+      causes = shut_out(site) + fixed_faults(site)
+      if causes.is_empty() { ["every assignment has been ruled out"] } else { causes }
     }
-    :exhausted => "every assignment has been ruled out"
   }
+}
+
+fn crowded(site: Site, crowd: Crowd) -> Text {
+  names = crowd.transmitters.map(a => site.transmitters[a].name).join(", ")
+  needed = crowding.least_span(crowd.transmitters.size) + 1
+  stretch = "{site.grid.label(crowd.first)}-{site.grid.label(crowd.last)}"
+  "{names} are all on air {crowd.hours.text()}, so they need to spread over at least {needed} "
+    + "channels, but {stretch} has only {crowd.last - crowd.first + 1}"
+}
+
+fn shut_out(site: Site) -> List<Text> {
+  site.transmitters
+    .filter(each => each.fixed is none and problem.candidates_of(each, site.protected).is_empty())
+    .map(each => "all of {each.name}'s channels are protected")
+}
+
+// Audits the fixed transmitters by themselves.
+fn fixed_faults(site: Site) -> List<Text> {
+  fixed = Site { ..site, transmitters: site.transmitters.filter(each => each.fixed is not none) }
+  channels = site.transmitters.filter_map(each => each.fixed)
+  var lines = List<Text>()
+  for a in 0..channels.size {
+    for found in audit.faults_of(fixed, channels, a) {
+      lines.push("among those that are fixed, {fault(fixed, channels, a, found)}")
+    }
+  }
+
+  lines
 }
 
 // Describes a fault that's listed under transmitter a.
