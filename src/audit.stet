@@ -18,6 +18,13 @@ pub fn passes(site: Site, channels: [Channel]) -> Bool {
   require channels.size == site.transmitters.size
   claim result == validity.is_valid(site, channels)
 
+  // The plainest harm, which SPEC.md's rule only implies: two on air at once on the same channel.
+  claim if result {
+    every a in 0..channels.size {
+      every b in a + 1..channels.size { not share(site, channels, a, b) }
+    }
+  }
+
   for a in 0..channels.size {
     invariant every done in 0..a { is_blameless(site, channels, done) }
 

@@ -1,6 +1,6 @@
 // The rules of SPEC.md, as plainly as they can be put. Only claims use them. An assignment is a
 // list with a channel for each of the site's transmitters, in order.
-import ./grid { Channel }
+import ./grid { Channel, Channels }
 import ./hours { minutes_per_day }
 import ./site { Site, Transmitter }
 
@@ -11,8 +11,8 @@ pub spec fn is_valid(site: Site, channels: [Channel]) -> Bool {
 }
 
 pub spec fn may_use(site: Site, transmitter: Transmitter, channel: Channel) -> Bool {
-  transmitter.allowed.has(channel)
-    and not site.protected.has(channel)
+  is_among(transmitter.allowed, channel)
+    and not is_among(site.protected, channel)
     and if transmitter.fixed is some(fixed) { channel == fixed }
 }
 
@@ -31,7 +31,7 @@ pub spec fn is_clear_at(site: Site, channels: [Channel], minute: Int) -> Bool {
 
 // Whether a channel is used or protected.
 pub spec fn is_taken(site: Site, channels: [Channel], channel: Int, minute: Int) -> Bool {
-  (any run in site.protected.runs { run.first <= channel <= run.last })
+  is_among(site.protected, channel)
     or any d in 0..channels.size { channels[d] == channel and is_on_air(site, d, minute) }
 }
 
@@ -41,4 +41,8 @@ pub spec fn are_on_air(site: Site, a: Int, b: Int, c: Int, minute: Int) -> Bool 
 
 pub spec fn is_on_air(site: Site, a: Int, minute: Int) -> Bool {
   0 <= a < site.transmitters.size and site.transmitters[a].hours.has(minute)
+}
+
+pub spec fn is_among(channels: Channels, channel: Int) -> Bool {
+  any run in channels.runs { run.first <= channel <= run.last }
 }
