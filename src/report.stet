@@ -22,14 +22,14 @@ pub fn assignment(site: Site, channels: [Channel]) -> Text {
   unicode.format_table(rows, [:left, :right])
 }
 
-// Says why there's no assignment, in one line or more.
+// Says why there's no assignment, in one line or more. The plainest causes are the most use,
+// however the planner found out.
 pub fn impossibility(site: Site, reason: Reason) -> List<Text> {
+  causes = shut_out(site) + fixed_faults(site)
+  if not causes.is_empty() { return causes }
   match reason {
     :crowded(crowd) => [crowded(site, crowd)]
-    :exhausted => {
-      causes = shut_out(site) + fixed_faults(site)
-      if causes.is_empty() { ["every assignment has been ruled out"] } else { causes }
-    }
+    :exhausted => ["every assignment has been ruled out"]
   }
 }
 

@@ -36,7 +36,53 @@ expect_text out 'lands on protected 6000'
 expect_exit 2 "$PROGRAM" audit site missing
 expect_text err 'no such file or folder'
 
+expect_exit 0 "$PROGRAM" plan site
+mv out planned
+expect_exit 0 "$PROGRAM" audit site planned
+
+echo 'transmitter twin fixed 5950' | cat site - > clashing
+expect_exit 1 "$PROGRAM" plan clashing
+expect_text err 'beacon (5950) shares its channel with twin'
+
+# Writes a site with $1 transmitters that are always on air, on channels 0 to $2.
+ruler_site() {
+  echo "grid 0-$2 step 1"
+  for i in $(seq "$1"); do echo "transmitter t$i channels 0-$2"; done
+}
+
+# These do fit, but it took years of computing to find out how.
+ruler_site 27 553 > hard
+start=$(date +%s)
+expect_exit 3 "$PROGRAM" plan hard --time 2s --stats
+seconds=$(($(date +%s) - start))
+expect_text err 'out of time after 2s'
+[ "$seconds" -ge 2 ] && [ "$seconds" -le 10 ] || { echo "2s took $seconds seconds"; exit 1; }
+tried=$(sed -n 's/.*tried \([0-9]*\) placements.*/\1/p' err)
+[ "$tried" -ge 2000000 ] || { echo "only $tried placements were tried in 2s"; exit 1; }
+
+# Ten fit in 0-55, but only with one of them on 1 or 54. It takes many rounds to rule out the rest.
+{ ruler_site 10 55; echo 'protect 1 54'; } > tight
+expect_exit 1 "$PROGRAM" plan tight --time 1h
+expect_text err 'every assignment has been ruled out'
+
+# A day of 1,000 ten-minute broadcasts, each with two of the shortwave bands to choose from.
+awk 'function clock(minute) { return sprintf("%02d%02d", minute % 1440 / 60, minute % 60) }
+BEGIN {
+  split("3200-3400 4750-5060 5900-6200 7200-7450 9400-9900 11600-12100 15100-15800 25670-26100", band)
+  print "grid 3200-26100 step 5\nprotect 5000 10000 15000 20000 25000"
+  for (i = 0; i < 1000; i++) {
+    start = i * i * 7 % 1439
+    print "transmitter t" i, "channels", band[i % 8 + 1], band[i % 7 + 1],
+      "hours", clock(start) "-" clock(start + 10)
+  }
+}' > day
+expect_exit 0 "$PROGRAM" plan day --time 1h
+mv out planned
+[ "$(wc -l < planned)" -eq 1000 ] || { echo "the day's plan is incomplete"; exit 1; }
+expect_exit 0 "$PROGRAM" audit day planned
+
 if [ -w /dev/full ]; then
+  expect_exit 4 sh -c '"$PROGRAM" plan site > /dev/full'
   expect_exit 4 sh -c '"$PROGRAM" audit site good > /dev/full'
   expect_text err 'the output is incomplete'
 fi
