@@ -12,3 +12,13 @@
 4. I'm only told that it's impossible if no assignment exists. Running out of time is never reported as impossibility.
 5. An audit passes an assignment exactly when it keeps rules 1 to 3.
 6. A mistake in my file is refused, with its line, and never guessed at.
+
+## Other rules
+- A plan is the first assignment that's found, and isn't the best by any measure. The same file always gets the same plan, on any number of cores, given the time.
+- `--time` bounds only the search. Reading the file, setting up and auditing the answer always run to the end, and so does the search's first round, even with `--time 0s`.
+- When a site is impossible, the reason goes to standard error. It names any fixed transmitters that clash and any transmitter whose channels are all protected. Failing that, it names a set that's too crowded, if it found one.
+- A fixed frequency outside the transmitter's own `channels` is a mistake in the file. Fixed transmitters that clash are no mistake, and make the site impossible.
+- A span with equal ends, such as 0600-0600, is refused, since it could mean always or never. All day is 0000-2400.
+- A name is one word, without control characters, and no two transmitters have the same one.
+- An audit lists a shared channel once, and not again for each false signal that follows from it.
+- Frequencies go up to 3,000 GHz, where radio ends. There's no limit on the number of channels or transmitters, so a grid that's far too fine runs out of memory.
