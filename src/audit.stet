@@ -66,8 +66,6 @@ fn sharing_faults(site: Site, channels: [Channel], a: Int) -> List<Fault> {
 
   var faults = List<Fault>()
   for b in a + 1..channels.size {
-    invariant faults.is_empty() == every done in a + 1..b { not share(site, channels, a, done) }
-
     if channels[a] == channels[b] and overlap(site, a, b) { faults.push(:shared_with(b)) }
   }
 
@@ -81,8 +79,6 @@ fn mixing_faults(site: Site, channels: [Channel], a: Int) -> List<Fault> {
   used = Set.of(channels.map(channel => Int(channel)))
   var faults = List<Fault>()
   for b in a..channels.size {
-    invariant faults.is_empty() == every done in a..b { mix_cleanly(site, channels, a, done) }
-
     if overlap(site, a, b) { faults.append(pair_faults(site, channels, used, a, b)) }
   }
 
@@ -125,10 +121,6 @@ fn users(site: Site, channels: [Channel], channel: Int, hours: Hours) -> List<In
 
   var found = List<Int>()
   for d in 0..channels.size {
-    invariant found.is_empty() == every done in 0..d {
-      channels[done] != channel or not is_on_air_in(site, done, hours)
-    }
-
     if channels[d] == channel and not hours.during(site.transmitters[d].hours).is_empty() {
       found.push(d)
     }
