@@ -1,4 +1,5 @@
 // The minutes of the day in which something is on air, as a row of bits.
+import ./row
 
 pub const minutes_per_day = 1440
 const word_count = minutes_per_day / 32
@@ -40,25 +41,53 @@ pub fn Hours.add_span(edit self, span: Str) -> Bool {
   end = parse_time(to) else return false
   if start == end or start == minutes_per_day { return false }
 
-  for elapsed in start..if end > start { end } else { end + minutes_per_day } {
-    minute = elapsed % minutes_per_day
-    @words[minute / 32] |= u32(1) << (minute % 32)
+  if end > start {
+    @add_minutes(start, end)
+  } else {
+    @add_minutes(start, minutes_per_day)
+    @add_minutes(0, end)
   }
 
   true
 }
 
+fn Hours.add_minutes(edit self, start: Int, end: Int) {
+  for i in start / 32..end.ceil_div(32) {
+    (from, to) = (max(start - 32 * i, 0), min(end - 32 * i, 32))
+    @words[i] |= u32((u64(1) << to) - (u64(1) << from))
+  }
+}
+
+pub fn Hours.add(edit self, other: Hours) {
+  for i in 0..word_count { @words[i] |= other.words[i] }
+}
+
+// Returns the first minute of each span, and the minute after its last.
+pub fn Hours.changes(self) -> Hours {
+  var words = @words
+  words[0] ^= (@words[0] <<% 1) | (@words[word_count - 1] >> 31)
+  for i in 1..word_count { words[i] ^= (@words[i] <<% 1) | (@words[i - 1] >> 31) }
+  Hours { words }
+}
+
+pub fn Hours.minutes(self) -> List<Int> {
+  var minutes = List<Int>()
+  for i, word in @words { row.each_bit(word, bit => minutes.push(32 * i + bit)) }
+  minutes
+}
+
 // Writes the spans as `add_span` reads them, in the order that they start.
 pub fn Hours.text(self) -> Text {
-  var spans = List<Text>()
-  for start in 0..minutes_per_day {
-    if not @has(start) or @has((start - 1).floor_mod(minutes_per_day)) { continue }
-    var last = start
-    while @has((last + 1) % minutes_per_day) { last = (last + 1) % minutes_per_day }
-    spans.push("{time_text(start)}-{time_text(last + 1)}")
+  changes = @changes().minutes()
+  var text = ""
+  for i, start in changes {
+    if not @has(start) { continue }
+    end = changes[(i + 1) % changes.size]
+    if not text.is_empty() { text.push(' ') }
+    text.add("{time_text(start)}-{time_text(if end == 0 { minutes_per_day } else { end })}")
   }
 
-  if spans.is_empty() and @has(0) { "0000-2400" } else { spans.join(" ") }
+  if text.is_empty() and @has(0) { "0000-2400" } else { text }
 }
 
 fn parse_time(text: Str) -> Int? {

@@ -28,3 +28,28 @@ test "anything else is refused" {
 test "hours read back as they were written" (hours: Hours) {
   expect hours_of(hours.text()) == hours
 }
+
+fn Hours.plain_text(self) -> Text {
+  var spans = List<Text>()
+  for start in 0..minutes_per_day {
+    if not @has(start) or @has((start - 1).floor_mod(minutes_per_day)) { continue }
+    var last = start
+    while @has((last + 1) % minutes_per_day) { last = (last + 1) % minutes_per_day }
+    spans.push("{time_text(start)}-{time_text(last + 1)}")
+  }
+
+  if spans.is_empty() and @has(0) { "0000-2400" } else { spans.join(" ") }
+}
+
+test "hours are written as they would be a minute at a time" (hours: Hours) {
+  expect hours.text() == hours.plain_text()
+}
+
+test "a span has just the minutes between its ends" (from: u16, minutes: u16) {
+  (start, length) = (Int(from) % minutes_per_day, 1 + Int(minutes) % (minutes_per_day - 1))
+  hours = hours_of("{time_text(start)}-{time_text((start + length) % minutes_per_day)}")
+  expect hours.text() == hours.plain_text()
+  for elapsed in 0..minutes_per_day {
+    expect hours.has((start + elapsed) % minutes_per_day) == (elapsed < length)
+  }
+}

@@ -53,15 +53,15 @@ pub fn assignment(for_site: Site, text: Str) -> List<Channel> {
 }
 
 // Passes on the words of each line that has any, apart from its comment.
-fn each_statement(text: Str, handle: fn([Text]) fails BadLine) {
+fn each_statement(text: Str, handle: fn([Str]) fails BadLine) {
   for index, line in text.lines() {
-    words = line.cut('#').0.words().map(word => copy word)
+    words = line.cut('#').0.words().list()
     if words.is_empty() { continue }
     handle(words) catch bad { fail Mistake { line: index + 1, message: bad.message } }
   }
 }
 
-fn parse_grid(words: [Text]) -> Grid {
+fn parse_grid(words: [Str]) -> Grid {
   [range, "step", step] = words else fail BadLine { message: "expected grid FIRST-LAST step STEP" }
   (first, last) = ends(range)
   Grid.of(parse_hertz(first), parse_hertz(last), parse_hertz(step))
@@ -70,7 +70,7 @@ fn parse_grid(words: [Text]) -> Grid {
 
 type Setting = channels | fixed | hours
 
-fn parse_transmitter(grid: Grid, words: [Text]) -> Transmitter {
+fn parse_transmitter(grid: Grid, words: [Str]) -> Transmitter {
   [name, ..] = words else fail BadLine { message: "expected the transmitter's name" }
   if name.chars.any(char => char.is_unsafe_to_print()) {
     fail BadLine { message: "a name can't have control characters" }
@@ -99,25 +99,31 @@ fn parse_transmitter(grid: Grid, words: [Text]) -> Transmitter {
   Transmitter { name, allowed, fixed, hours }
 }
 
-// Returns the words that follow each setting's name.
-fn group_settings(words: [Text]) -> Map<Setting, List<Text>> {
-  var settings = Map<Setting, List<Text>>(), current: Setting? = none
-  for word in words {
-    if Setting.from_name(word) is some(setting) {
-      if settings.has(setting) { fail BadLine { message: "{word} is given twice" } }
-      settings[setting] = []
-      current = setting
-    } else {
-      setting = current
-        else fail BadLine { message: "expected channels, fixed or hours, but found {word}" }
-      settings.get_or_insert(setting, []).push(word)
+// Where the words after each setting's name start and end.
+type Settings { words: [Str], places: [(Int, Int)?; 3] }
+
+fn group_settings(words: [Str]) -> Settings {
+  var places: [(Int, Int)?; 3] = [none; 3], current: (Setting, Int)? = none
+  for i, word in words {
+    if Setting.from_name(word) is some(named) {
+      if places[Int(named)] is not none { fail BadLine { message: "{word} is given twice" } }
+      current = (named, i + 1)
     }
+
+    (setting, start) = current
+      else fail BadLine { message: "expected channels, fixed or hours, but found {word}" }
+    places[Int(setting)] = (start, i + 1)
   }
 
-  settings
+  Settings { words, places }
 }
 
-fn parse_hours(spans: [Text]) -> Hours {
+fn Settings.get(self, setting: Setting) -> [Str]? {
+  (start, end) = try @places[Int(setting)]
+  @words[start..end]
+}
+
+fn parse_hours(spans: [Str]) -> Hours {
   if spans.is_empty() {
     fail BadLine { message: "expected a span such as 0600-0930 after hours" }
   }
@@ -132,7 +138,7 @@ fn parse_hours(spans: [Text]) -> Hours {
   hours
 }
 
-fn parse_runs(grid: Grid, keyword: Str, ranges: [Text]) -> List<Run> {
+fn parse_runs(grid: Grid, keyword: Str, ranges: [Str]) -> List<Run> {
   if ranges.is_empty() {
     fail BadLine { message: "expected frequencies after {keyword}" }
   }

@@ -25,10 +25,13 @@ pub fn Problem.of(site: Site) -> Problem {
     for member in group.transmitters { groups_of[member].push(index) }
   }
 
-  var alike = Map<(List<Word>, List<Int>), List<Int>>()
+  var known = Map<List<Run>, List<Word>>(), alike = Map<(List<Word>, List<Int>), List<Int>>()
   for index, transmitter in site.transmitters {
-    alike.get_or_insert((candidates_of(transmitter, site.protected), groups_of[index]), [])
-      .push(index)
+    candidates = known.get_or_insert_by(usable_runs(transmitter), () => {
+      candidates_of(transmitter, site.protected)
+    })
+
+    alike.get_or_insert((candidates, groups_of[index]), []).push(index)
   }
 
   kinds = alike.map((key, transmitters) => Kind { transmitters, candidates: key.0, groups: key.1 })
@@ -48,39 +51,72 @@ pub fn Problem.window(self, group: Group) -> (Size, Size) {
   (first, last - first + 1)
 }
 
+// The transmitters that are on air from a minute until the next change.
+data Shift { minute: Int, on_air: List<Int> }
+
+// The groups are in the order that they're first on air, from midnight.
 fn find_groups(transmitters: [Transmitter]) -> List<Group> {
-  var groups = List<Group>(), seen = Set<List<Int>>()
-  for minute in 0..minutes_per_day {
-    var on_air = List<Int>()
-    for index, transmitter in transmitters {
-      if transmitter.hours.has(minute) { on_air.push(index) }
-    }
-
-    if on_air.is_empty() or seen.has(on_air) { continue }
-    seen.add(on_air)
-
+  shifts = find_shifts(transmitters)
+  var groups = List<Group>()
+  for shift in shifts {
     var hours = Hours.all_day()
-    for member in on_air { hours = hours.during(transmitters[member].hours) }
-    company = transmitters.count(transmitter => not hours.during(transmitter.hours).is_empty())
-    if company == on_air.size { groups.push(Group { transmitters: on_air, hours }) }
+    for member in shift.on_air { hours = hours.during(transmitters[member].hours) }
+
+    // A shift in those hours has all of this one's transmitters.
+    is_covered = shifts.any(other => {
+      hours.has(other.minute)
+        and (other.minute < shift.minute or other.on_air.size > shift.on_air.size)
+    })
+
+    if not is_covered { groups.push(Group { transmitters: shift.on_air, hours }) }
   }
 
   groups
 }
 
-// Returns the channels that a transmitter could have if it were alone.
-pub fn candidates_of(transmitter: Transmitter, protected: Channels) -> List<Word> {
-  var usable = copy transmitter.allowed
-  if transmitter.fixed is some(channel) { usable.runs = [Run { first: channel, last: channel }] }
+fn find_shifts(transmitters: [Transmitter]) -> List<Shift> {
+  var changes = Hours.none_at_all()
+  for transmitter in transmitters { changes.add(transmitter.hours.changes()) }
 
-  var words = Map<Int, u64>()
-  for run in usable.runs {
-    for channel in run.first..=run.last { words.get_or_insert(channel >> 6, 0) |= row.bit(channel) }
-    row.each_channel(protected, run.first, run.last + 1, channel => {
-      words.get_or_insert(channel >> 6, 0) &= ~row.bit(channel)
-    })
+  var shifts = List<Shift>(), on_air = List.filled(transmitters.size, 0)
+  for minute in 0..minutes_per_day {
+    if minute > 0 and not changes.has(minute) { continue }
+    var count = 0
+    for index, transmitter in transmitters {
+      on_air[count] = index
+      count += Int(transmitter.hours.has(minute))
+    }
+
+    if count > 0 { shifts.push(Shift { minute, on_air: on_air[..count] }) }
   }
 
-  words.retain((_, bits) => bits != 0)
-  words.map((index, bits) => Word { index, bits }).sorted_by(word => word.index)
+  shifts
+}
+
+// Returns the channels that a transmitter could have if it were alone.
+pub fn candidates_of(transmitter: Transmitter, protected: Channels) -> List<Word> {
+  var words = List<Word>()
+  for run in usable_runs(transmitter).sorted_by(each => each.first) {
+    // Earlier runs have covered whatever this one has below their last word.
+    for index in max(run.first >> 6, words.last()?.index else 0)..=run.last >> 6 {
+      if words.last()?.index != index { words.push(Word { index, bits: 0 }) }
+      words[words.size - 1].bits |= row.word_of(run, index)
+    }
+  }
+
+  for run in protected.runs {
+    first = words.partition_point(word => word.index < run.first >> 6)
+    for edit word in words[first..] {
+      if word.index > run.last >> 6 { break }
+      word.bits &= ~row.word_of(run, word.index)
+    }
+  }
+
+  words.retain(word => word.bits != 0)
+  words
+}
+
+fn usable_runs(transmitter: Transmitter) -> List<Run> {
+  channel = transmitter.fixed else return transmitter.allowed.runs
+  [Run { first: channel, last: channel }]
 }

@@ -1,4 +1,6 @@
+import ./model
 import ./parse
+import ./samples
 
 fn problem_of(statements: [Str]) -> Problem {
   Problem.of(parse.site("grid 0-999 step 1\n" + statements.join("\n")))
@@ -39,4 +41,52 @@ test "candidates leave out what's protected, and all but a fixed channel" {
     == [Word { index: 1, bits: 1 << 62 }, Word { index: 2, bits: 0b11 }]
   expect problem.kinds[1].candidates == [Word { index: 4, bits: 0b10 }]
   expect problem.window(problem.groups[0]) == (1, 4)
+}
+
+test "groups and candidates are those that a minute and a channel at a time would give" (
+  seed: u32,
+) {
+  for text in [model.random_model(seed).text(), samples.any_site(seed)] {
+    Site { transmitters, protected, .. } = parse.site(text)
+    expect find_groups(transmitters) == plain_groups(transmitters)
+    for transmitter in transmitters {
+      expect candidates_of(transmitter, protected) == plain_candidates(transmitter, protected)
+    }
+  }
+}
+
+fn plain_groups(transmitters: [Transmitter]) -> List<Group> {
+  var groups = List<Group>(), seen = Set<List<Int>>()
+  for minute in 0..minutes_per_day {
+    var on_air = List<Int>()
+    for index, transmitter in transmitters {
+      if transmitter.hours.has(minute) { on_air.push(index) }
+    }
+
+    if on_air.is_empty() or seen.has(on_air) { continue }
+    seen.add(on_air)
+
+    var hours = Hours.all_day()
+    for member in on_air { hours = hours.during(transmitters[member].hours) }
+    company = transmitters.count(transmitter => not hours.during(transmitter.hours).is_empty())
+    if company == on_air.size { groups.push(Group { transmitters: on_air, hours }) }
+  }
+
+  groups
+}
+
+fn plain_candidates(transmitter: Transmitter, protected: Channels) -> List<Word> {
+  var usable = copy transmitter.allowed
+  if transmitter.fixed is some(channel) { usable.runs = [Run { first: channel, last: channel }] }
+
+  var words = Map<Int, u64>()
+  for run in usable.runs {
+    for channel in run.first..=run.last { words.get_or_insert(channel >> 6, 0) |= row.bit(channel) }
+    row.each_channel(protected, run.first, run.last + 1, channel => {
+      words.get_or_insert(channel >> 6, 0) &= ~row.bit(channel)
+    })
+  }
+
+  words.retain((_, bits) => bits != 0)
+  words.map((index, bits) => Word { index, bits }).sorted_by(word => word.index)
 }

@@ -1,5 +1,6 @@
 // Rows of bits. Bit i of a row is bit i % 64 of word i / 64.
-import ./grid { Channels }
+import masks
+import ./grid { Channels, Run }
 
 pub type BitCount = Int where 0 <= it < 64
 
@@ -9,6 +10,21 @@ pub inline fn bit(i: Int) -> u64 { u64(1) << (i & 63) }
 pub inline fn set(edit row: [u64], i: Int) { row[i >> 6] |= bit(i) }
 
 pub inline fn clear(edit row: [u64], i: Int) { row[i >> 6] &= ~bit(i) }
+
+// Calls `visit` with the place of each bit that's set, from the lowest up.
+pub inline fn each_bit(word: u64, visit: fn(BitCount)) {
+  var left = word
+  while left != 0 {
+    visit(masks.first_set_bit(left))
+    left = masks.clear_first_set_bit(left)
+  }
+}
+
+// Returns word `index` of a row that has just this run's channels. The run has to reach that word.
+pub fn word_of(run: Run, index: Int) -> u64 {
+  (low, high) = (max(run.first - 64 * index, 0), min(run.last - 64 * index, 63))
+  (u64.max_value() <<% low) & (u64.max_value() >> (63 - high))
+}
 
 // Calls `visit` with each of the channels that's from `first` up to, but not including, `end`.
 pub fn each_channel(channels: Channels, first: Int, end: Int, visit: fn(Int)) {
