@@ -2,6 +2,7 @@
 // that it can also check the search's answers.
 import ./grid { Channel }
 import ./hours { Hours, minutes_per_day }
+import ./screen
 import ./validity
 import ./site { Site }
 
@@ -16,26 +17,40 @@ pub type Fault =
 
 pub fn passes(site: Site, channels: [Channel]) -> Bool {
   require channels.size == site.transmitters.size
-  claim result == validity.is_valid(site, channels)
+  tested claim result == validity.is_valid(site, channels)
 
   // The plainest harm, which SPEC.md's rule only implies: two on air at once on the same channel.
-  claim if result {
+  tested claim if result {
     every a in 0..channels.size {
       every b in a + 1..channels.size { not share(site, channels, a, b) }
     }
   }
 
+  is_suspect = screen.suspects(site, channels)
   for a in 0..channels.size {
-    invariant every done in 0..a { is_blameless(site, channels, done) }
-
-    if not faults_of(site, channels, a).is_empty() { return false }
+    if not screened_faults(site, channels, a, is_suspect[a]).is_empty() { return false }
   }
 
   true
 }
 
+// Passes on each fault, with the transmitter that it's listed under.
+pub fn each_fault<E>(site: Site, channels: [Channel], visit: fn(Int, Fault) fails E) {
+  require channels.size == site.transmitters.size
+
+  for a, is_suspect in screen.suspects(site, channels) {
+    for fault in screened_faults(site, channels, a, is_suspect) { visit(a, fault) }
+  }
+}
+
+fn screened_faults(site: Site, channels: [Channel], a: Int, is_suspect: Bool) -> List<Fault> {
+  require channels.size == site.transmitters.size, 0 <= a < channels.size
+
+  if is_suspect { faults_of(site, channels, a) } else { placement_faults(site, channels[a], a) }
+}
+
 // A fault that involves several transmitters is listed under just one of them.
-pub fn faults_of(site: Site, channels: [Channel], a: Int) -> List<Fault> {
+fn faults_of(site: Site, channels: [Channel], a: Int) -> List<Fault> {
   require channels.size == site.transmitters.size, 0 <= a < channels.size
   claim result.is_empty() == is_blameless(site, channels, a)
 

@@ -1,6 +1,7 @@
 import random
 import ./model
 import ./parse
+import ./samples
 
 fn faults(statements: Str, channels: [Channel]) -> List<List<Fault>> {
   site = parse.site("grid 0-99 step 1\n{statements}")
@@ -53,4 +54,28 @@ test "an audit agrees with the model" (seed: u32) {
 
     expect passes(site, channels) == sample.accepts(channels.map(channel => Int(channel)))
   }
+}
+
+fn expect_same_faults_unscreened(site: Site, channels: [Channel]) {
+  var found = List.filled(channels.size, List<Fault>())
+  each_fault(site, channels, (a, fault) => found[a].push(fault))
+  expect found == List.filled_by(channels.size, a => faults_of(site, channels, a))
+}
+
+test "the screen hides no fault" (seed: u32) {
+  var rng = random.new(seed)
+  wide = if rng.chance(0.3) { "protect 100-{rng.between(100, 340)}" } else { "" }
+  for text in [model.random_model(seed).text(), samples.any_site(seed) + wide] {
+    site = parse.site(text)
+    expect_same_faults_unscreened(site, site.transmitters.map(transmitter => {
+      run = transmitter.allowed.runs[rng.below(transmitter.allowed.runs.size)]
+      Channel(rng.between(run.first, run.last))
+    }))
+  }
+}
+
+test "distances that the screen can't tell apart are no fault" {
+  site = parse.site(model.ruler_site(3, 9_000_000))
+  expect screen.suspects(site, [0, 5, (1 << 20) + 10]) == [true, true, true]
+  expect passes(site, [0, 5, (1 << 20) + 10]) and not passes(site, [0, 4_000_000, 8_000_000])
 }

@@ -70,6 +70,17 @@ pub fn Hours.changes(self) -> Hours {
   Hours { words }
 }
 
+// Returns the last minute of each span, with one that runs past midnight counted as two.
+pub fn Hours.last_minutes(self) -> Hours {
+  var words = @words
+  for i in 0..word_count {
+    next = if i + 1 < word_count { @words[i + 1] } else { 0 }
+    words[i] &= ~((@words[i] >> 1) | (next <<% 31))
+  }
+
+  Hours { words }
+}
+
 pub fn Hours.minutes(self) -> List<Int> {
   var minutes = List<Int>()
   for i, word in @words { row.each_bit(word, bit => minutes.push(32 * i + bit)) }

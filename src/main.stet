@@ -94,12 +94,10 @@ fn run_audit(site_file: cli.FileOrDash, assignment_file: cli.FileOrDash) -> Exit
   channels = load(assignment_file, text => parse.assignment(site, text))
   var count = 0
   io.with_stdout(print => {
-    for a in 0..channels.size {
-      for fault in audit.faults_of(site, channels, a) {
-        print("{report.fault(site, channels, a, fault)}\n")
-        count += 1
-      }
-    }
+    audit.each_fault(site, channels, (a, fault) => {
+      print("{report.fault(site, channels, a, fault)}\n")
+      count += 1
+    })
 
     print(if count == 0 { "clear\n" } else { "{count.with_noun("fault", "faults")}\n" })
   })

@@ -52,11 +52,9 @@ fn fixed_faults(site: Site) -> List<Text> {
   fixed = Site { ..site, transmitters: site.transmitters.filter(each => each.fixed is not none) }
   channels = site.transmitters.filter_map(each => each.fixed)
   var lines = List<Text>()
-  for a in 0..channels.size {
-    for found in audit.faults_of(fixed, channels, a) {
-      lines.push("among those that are fixed, {fault(fixed, channels, a, found)}")
-    }
-  }
+  audit.each_fault(fixed, channels, (a, found) => {
+    lines.push("among those that are fixed, {fault(fixed, channels, a, found)}")
+  })
 
   lines
 }
