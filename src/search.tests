@@ -1,6 +1,8 @@
 import ./audit
 import ./model
 import ./parse
+import ./plain_search
+import ./samples
 
 // Pauses as often as it can, since that mustn't change the answer.
 fn solve(site_text: Str, style: Style, patience: F64) -> List<Channel>? {
@@ -50,3 +52,15 @@ test "a site with no transmitters needs no channels" {
 }
 
 expect Style.all.all(style => style.growth > 1.0)
+
+test "every style keeps in step with the plain search" (seed: u32) {
+  site_text = samples.any_site(seed)
+  problem = Problem.of(parse.site(site_text))
+  style = Style.all[seed % 4]
+  var fast = Search.new(problem, style, 10.0), plain = plain_search.Search.new(problem, style, 10.0)
+  for _ in 0..30 {
+    progress = fast.run(problem, 2000)
+    expect progress == plain.run(problem, 2000) and fast.tried == plain.tried
+    if progress is not :paused { break }
+  }
+}
