@@ -1,145 +1,252 @@
 // A partial assignment, and the channels that are still open to the transmitters that are waiting.
 // Every step can be taken back.
+//
+// A kind's open channels in one stretch are a block of bits, which is kept in a slot. Slots are in
+// pages of 64, so that a set of them is a word, and kinds that are on air together are close by.
 import ./grid { Channel }
+import ./layout { Layout }
 import ./mixer { Mixer }
-import ./problem { Problem }
-import ./row
+import ./problem { Kind, Problem }
+import ./row { Block, block_bits, block_size }
 
-// The state of one kind of transmitter. Its open channels are in start..end of the board's `open`.
-pub data Pool { start: Size, end: Size, open_count: Int, waiting: Int }
+// A channel of one kind, as a bit among all of the slots' bits.
+pub type Spot = Size
 
-// The placement reached the first `groups_done` of its kind's groups. The losses after the first
-// `losses_before` are due to it, or to later steps.
-pub data Placement { kind: Int, channel: Int, groups_done: Int, losses_before: Size }
+// The state of one kind of transmitter. `words` is how many words its candidates have.
+pub data Pool { first_slot: Size, end_slot: Size, waiting: Size, words: Size, seats: List<Seat> }
 
-// One word of a kind's row of open channels.
-data OpenWord { kind: Size, index: Size, bits: u64 }
+// A group that a kind is in, and which of the group's `turns` is the kind's.
+pub data Seat { group: Size, turn: Size }
 
-// Channels that have been closed in one word of `open`.
-data Loss { at: Size, bits: u64 }
+// The losses after the first `losses_before` are due to the placement, or to later steps.
+pub data Placement { kind: Size, spot: Spot, spare_before: F64, losses_before: Size }
 
-// `waiting` has the positions in `open` of the words of the group's waiting kinds, a kind at a
-// time.
-data GroupState { mixer: Mixer, waiting: List<Size> }
+// A slot's channels before `count` of them were closed.
+data Loss { bits: Block, slot: Size, count: F64 }
+
+// Most placements fail, so each is first worked out as a draft, which costs nothing to drop.
+const settled = 0
+const draft = 1
+
+data Page {
+  open: [[Block; 64]; 2] = [[[0; block_size]; 64]; 2],
+  stretches: [Size; 64] = [0; 64],
+  kinds: [Size; 64] = [0; 64],
+  waiting: u64 = 0,  // The slots of kinds that have a transmitter waiting.
+  shared: u64 = 0,   // Those of kinds that have several transmitters.
+  filled: u64 = 0,   // Those that have an open channel.
+  drafted: u64 = 0,  // Those that have a draft.
+  emptied: u64 = 0,  // Those whose draft has no channel.
+}
+
+// A group's slots in one page, and how many it has in earlier pages.
+data Roster { page: Size, slots: u64, slots_before: Size }
+
+// If a placement leaves several of a group's kinds without room, the one with the earliest turn is
+// blamed. A kind goes to the back of the line whenever it has to wait again.
+data GroupState {
+  mixer: Mixer,
+  window_words: Size,
+  waiting_words: Int = 0,
+  rosters: List<Roster> = [],
+  turns: List<Int> = [],  // One for each slot. A kind uses its first slot's.
+}
 
 pub type Board {
   pub readonly pools: List<Pool>,
-  pub readonly waiting_kinds: List<Int>,
+  // By kind, its open channels less its waiting transmitters, or infinity if none is waiting.
+  pub readonly spare: List<F64>,
+  pub readonly waiting_kinds: List<Size>,
+  pub readonly positions: List<Size>,  // By kind, where it is in `waiting_kinds`.
   pub readonly placements: List<Placement>,
-  pub readonly work: Int,  // Roughly how many words have been handled.
-  open: List<OpenWord>,
-  losses: List<Loss>,
+  // How many words the plain search would have handled. It decides which style gets an answer
+  // first, so counting it another way would change plans.
+  pub readonly work: Int,
+  origin: Channel,
+  stretches: List<Size>,
+  pages: List<Page>,
   groups: List<GroupState>,
-  hits: List<Size>,  // Scratch space for `strike`.
+  losses: List<Loss>,
+  last_turn: Int,
+  drafted_pages: List<Size>,
+  ruled_out: List<Block>,  // Scratch space, with a block for each stretch.
 }
 
 pub fn Board.new(problem: Problem) -> Board {
-  var pools = List<Pool>(), open = List<OpenWord>()
-  for number, kind in problem.kinds {
-    pools.push(Pool {
-      start: open.size,
-      end: open.size + kind.candidates.size,
-      open_count: kind.candidates.sum(word => word.bits.count_ones()),
+  layout = Layout.of(problem)
+  kinds = List.filled_by(problem.kinds.size, kind => Size(kind))
+  var board = Board {
+    pools: problem.kinds.map(kind => Pool {
+      first_slot: 0,
+      end_slot: 0,
       waiting: kind.transmitters.size,
-    })
-
-    for word in kind.candidates {
-      open.push(OpenWord { kind: number, index: word.index, bits: word.bits })
-    }
+      words: kind.candidates.size,
+      seats: [],
+    }),
+    spare: problem.kinds.map(kind => {
+      F64(kind.candidates.sum(word => word.bits.count_ones()) - kind.transmitters.size)
+    }),
+    waiting_kinds: kinds,
+    positions: kinds,
+    placements: [],
+    work: 0,
+    origin: layout.origin,
+    stretches: layout.stretches,
+    pages: List.filled(layout.pieces.sum(pieces => pieces.size).ceil_div(64), Page {}),
+    groups: problem.groups.map(group => GroupState {
+      mixer: Mixer.new(
+        layout.origin,
+        layout.stretches,
+        layout.stretches_of(group),
+        problem.protected,
+      ),
+      window_words: problem.window(group).1,
+    }),
+    losses: [],
+    last_turn: kinds.size,
+    drafted_pages: [],
+    ruled_out: List.filled(layout.stretches.size, [0; block_size]),
   }
 
-  groups = problem.groups.map(group => {
-    (first_word, size) = problem.window(group)
-    var state = GroupState { mixer: Mixer.new(first_word, size, problem.protected), waiting: [] }
-    for kind in group.kinds { state.admit(pools[kind]) }
-    state
-  })
-
-  waiting_kinds = List.filled_by(pools.size, kind => kind)
-  hits = List.filled(open.size, Size(0))
-  Board { pools, waiting_kinds, placements: [], work: 0, open, losses: [], groups, hits }
-}
-
-// Returns one of a kind's open channels, counting from the lowest as 0.
-pub inline fn Board.open_channel(self, kind: Int, rank: Int) -> Int {
-  var left = rank
-  for word in @open[@pools[kind].start..@pools[kind].end] {
-    if left < word.bits.count_ones() {
-      var bits = word.bits
-      for _ in 0..left { bits &= bits -% 1 }
-      return 64 * word.index + bits.trailing_zeros()
-    }
-
-    left -= word.bits.count_ones()
+  var slot = 0
+  for kind in kinds.sorted_by(each => opening_group(problem.kinds[each])) {
+    board.add_kind(problem, layout, kind, slot)
+    slot = board.pools[kind].end_slot
   }
 
-  panic("the kind has too few open channels")
+  board
 }
 
-// The channel has to be one of the kind's candidates.
-pub inline fn Board.is_open(self, kind: Int, channel: Int) -> Bool {
-  @open[@word_of(kind, channel)].bits & row.bit(channel) != 0
+// Returns the group in which a kind last comes on air. Its first might be carried over midnight.
+fn opening_group(kind: Kind) -> Int {
+  var at = kind.groups.size - 1
+  while at > 0 and kind.groups[at - 1] == kind.groups[at] - 1 { at -= 1 }
+  kind.groups[at]
+}
+
+fn Board.add_kind(edit self, problem: Problem, layout: Layout, kind: Size, first_slot: Size) {
+  edit pool = @pools[kind]
+  pool.first_slot = first_slot
+  pool.end_slot = first_slot + layout.pieces[kind].size
+  pool.seats =
+    problem.kinds[kind].groups.map(group => Seat { group, turn: @groups[group].turns.size })
+  for seat in pool.seats { @groups[seat.group].waiting_words += pool.words }
+
+  for i, piece in layout.pieces[kind] {
+    slot = first_slot + i
+    edit page = @pages[slot >> 6]
+    page.open[settled][slot & 63] = piece.bits
+    page.stretches[slot & 63] = piece.stretch
+    page.kinds[slot & 63] = kind
+    page.waiting |= row.bit(slot)
+    page.filled |= row.bit(slot)
+    if pool.waiting > 1 { page.shared |= row.bit(slot) }
+    for seat in pool.seats { @groups[seat.group].add_slot(slot, kind) }
+  }
+}
+
+fn GroupState.add_slot(edit self, slot: Size, turn: Int) {
+  if @rosters.last()?.page != slot >> 6 {
+    @rosters.push(Roster { page: slot >> 6, slots: 0, slots_before: @turns.size })
+  }
+
+  @rosters[@rosters.size - 1].slots |= row.bit(slot)
+  @turns.push(turn)
+}
+
+// The kind has to have a transmitter waiting.
+pub inline fn Board.open_count(self, kind: Int) -> Int {
+  (@spare[kind].to_int() else panic("the kind is waiting")) + @pools[kind].waiting
+}
+
+// Returns one of a kind's open channels, counting from 0 at the lowest or the highest.
+pub inline fn Board.open_spot(self, kind: Int, from_top: Bool, rank: Int) -> Spot {
+  pool = @pools[kind]
+  var slot = pool.first_slot + Int(from_top) * (pool.end_slot - 1 - pool.first_slot), left = rank
+  loop {
+    bits = @pages[slot >> 6].open[settled][slot & 63]
+    if left < row.count(bits) { return slot * block_bits + row.pick(bits, from_top, left) }
+    left -= row.count(bits)
+    slot += 1 - 2 * Int(from_top)
+  }
+}
+
+pub inline fn Board.is_open(self, spot: Spot) -> Bool {
+  slot = spot / block_bits
+  @pages[slot >> 6].open[settled][slot & 63][spot % block_bits / 64] & row.bit(spot) != 0
 }
 
 // Whether a kind might still find channels for all of its waiting transmitters.
-pub inline fn Board.has_room(self, kind: Int) -> Bool {
-  @pools[kind].open_count >= @pools[kind].waiting
-}
+pub inline fn Board.has_room(self, kind: Int) -> Bool { @spare[kind] >= 0.0 }
 
-// Puts a waiting transmitter on an open channel. If that leaves a kind without room, this stops and
-// returns that kind, and the next step has to be `undo`.
-pub inline fn Board.place(edit self, problem: Problem, kind: Int, channel: Int) -> Int? {
-  var placement = Placement { kind, channel, groups_done: 0, losses_before: @losses.size }
-  var starved: Int? = none
-  @pools[kind].waiting -= 1
-  is_last_of_kind = @pools[kind].waiting == 0
-  if is_last_of_kind {
-    _ = @waiting_kinds.swap_remove(@waiting_kinds.find(kind) else panic("the kind is waiting"))
-  }
-
+// Puts a waiting transmitter on an open channel. If that would leave a kind without room, it places
+// nothing, and returns that kind.
+pub inline fn Board.place(edit self, kind: Size, spot: Spot) -> Size? {
+  channel = @channel_at(spot)
+  words = @call(kind)
   @work += @waiting_kinds.size
-
-  for group in problem.kinds[kind].groups {
-    placement.groups_done += 1
-    edit state = @groups[group]
-    if is_last_of_kind { state.dismiss(@pools[kind]) }
-    if state.waiting.is_empty() { continue }
-
-    state.mixer.place(channel)
-    @work += 2 * state.mixer.size + 2 * state.waiting.size + 32
-    starved = @strike(group)
-    if starved is not none { break }
+  if @draft_placement(kind, channel, words) is some(starved) {
+    for number in @drafted_pages { @pages[number].drop_drafts() }
+    _ = @send_back(kind)
+    return starved
   }
 
-  @placements.push(placement)
-  starved
+  @placements.push(Placement {
+    kind,
+    spot,
+    spare_before: @spare[kind],
+    losses_before: @losses.size,
+  })
+
+  @spare[kind] += if words == 0 { 1.0 } else { F64.infinity() }
+  @settle_drafts()
+  for seat in @pools[kind].seats {
+    edit group = @groups[seat.group]
+    group.mixer.place(channel)
+    group.waiting_words -= words
+  }
+
+  none
 }
 
 // Takes back the latest placement, and all that has been lost since.
-pub inline fn Board.undo(edit self, problem: Problem) -> Placement {
+pub inline fn Board.undo(edit self) -> Placement {
   placement = @placements.pop() else panic("nothing is placed")
-  kind = placement.kind
-  was_last_of_kind = @pools[kind].waiting == 0
-  for group in problem.kinds[kind].groups[..placement.groups_done] {
-    edit state = @groups[group]
-    if not state.waiting.is_empty() { state.mixer.undo() }
-    if was_last_of_kind { state.admit(@pools[kind]) }
-  }
-
-  for loss in @losses[placement.losses_before..] {
-    @open[loss.at].bits |= loss.bits
-    @pools[@open[loss.at].kind].open_count += loss.bits.count_ones()
-  }
-
+  restore(@losses[placement.losses_before..], edit @pages, edit @spare)
   @losses.truncate(placement.losses_before)
-  @pools[kind].waiting += 1
-  if was_last_of_kind { @waiting_kinds.push(kind) }
+  @spare[placement.kind] = placement.spare_before
+
+  words = @send_back(placement.kind)
+  @last_turn += 1
+  for seat in @pools[placement.kind].seats {
+    edit group = @groups[seat.group]
+    group.mixer.undo()
+    group.waiting_words += words
+    if words > 0 { group.turns[seat.turn] = @last_turn }
+  }
+
   placement
 }
 
+inline fn restore(losses: [Loss], edit pages: [Page], edit spare: [F64]) {
+  for loss in reverse losses {
+    edit page = pages[loss.slot >> 6]
+    page.open[settled][loss.slot & 63] = loss.bits
+    page.filled |= row.bit(loss.slot)
+    spare[page.kinds[loss.slot & 63]] += loss.count
+  }
+}
+
 // Closes an open channel to a kind, for as long as the placements so far stand.
-pub inline fn Board.close(edit self, kind: Int, channel: Int) {
-  @lose(@word_of(kind, channel), row.bit(channel))
+pub inline fn Board.close(edit self, kind: Int, spot: Spot) {
+  slot = spot / block_bits
+  edit page = @pages[slot >> 6]
+  bits = page.open[settled][slot & 63]
+  left = row.without(bits, row.only<block_size>(spot % block_bits))
+  @losses.push(Loss { bits, slot, count: 1.0 })
+  @spare[kind] -= 1.0
+  page.open[settled][slot & 63] = left
+  page.filled ^= u64(row.is_empty(left)) << (slot & 63)
 }
 
 // Returns each transmitter's channel, once all of them are placed.
@@ -147,51 +254,121 @@ pub fn Board.assignment(self, problem: Problem) -> List<Channel> {
   require @placements.size == problem.transmitter_count()
 
   var channels = List.filled(@placements.size, Channel(0)), served = List.filled(@pools.size, 0)
-  for placement in @placements.sorted_by(each => each.channel) {
-    channels[problem.kinds[placement.kind].transmitters[served[placement.kind]]] = placement.channel
+  for placement in @placements.sorted_by(each => each.spot) {
+    transmitter = problem.kinds[placement.kind].transmitters[served[placement.kind]]
+    channels[transmitter] = @origin + @channel_at(placement.spot)
     served[placement.kind] += 1
   }
 
   channels
 }
 
-// Takes what a group's latest placement ruled out from its kinds, until one is left without room.
-inline fn Board.strike(edit self, group: Int) -> Int? {
-  mixer = @groups[group].mixer
+inline fn Board.channel_at(self, spot: Spot) -> Channel {
+  slot = spot / block_bits
+  64 * @stretches[@pages[slot >> 6].stretches[slot & 63]] + spot % block_bits
+}
 
-  // Which words are hit is too random for a branch, so they're first listed without one.
-  var count = 0
-  for at in @groups[group].waiting {
-    @hits[count] = at
-    count += Int(mixer.rules_out(@open[at].index) & @open[at].bits != 0)
-  }
+// Takes one of a kind's transmitters from those that wait. Returns how many words stop waiting,
+// which is none unless it was the last.
+inline fn Board.call(edit self, kind: Size) -> Size {
+  @pools[kind].waiting -= 1
+  if @pools[kind].waiting > 0 { return 0 }
 
-  for i in 0..count {
-    word = @open[@hits[i]]
-    @lose(@hits[i], mixer.rules_out(word.index) & word.bits)
-    if not @has_room(word.kind) { return word.kind }
+  @positions[@waiting_kinds[@waiting_kinds.size - 1]] = @positions[kind]
+  _ = @waiting_kinds.swap_remove(@positions[kind])
+  @flip_waiting(kind)
+}
+
+// Reverses `call`, and returns how many words wait again.
+inline fn Board.send_back(edit self, kind: Size) -> Size {
+  @pools[kind].waiting += 1
+  if @pools[kind].waiting > 1 { return 0 }
+
+  @positions[kind] = @waiting_kinds.size
+  @waiting_kinds.push(kind)
+  @flip_waiting(kind)
+}
+
+inline fn Board.flip_waiting(edit self, kind: Size) -> Size {
+  pool = @pools[kind]
+  for slot in pool.first_slot..pool.end_slot { @pages[slot >> 6].waiting ^= row.bit(slot) }
+  pool.words
+}
+
+// Drafts what a placement rules out, a group at a time, until some kind is left without room.
+inline fn Board.draft_placement(edit self, kind: Size, channel: Channel, words: Size) -> Size? {
+  @drafted_pages.clear()
+  @last_turn += 1
+  for seat in @pools[kind].seats {
+    edit group = @groups[seat.group]
+    if words > 0 { group.turns[seat.turn] = @last_turn }
+    if group.waiting_words == words { continue }
+
+    @work += 2 * (group.window_words + group.waiting_words - words) + 32
+    group.mixer.rule_out(channel, edit @ruled_out)
+    var starved: Size? = none, earliest = Int.max_value()
+    for roster in group.rosters {
+      edit page = @pages[roster.page]
+      slots = roster.slots & page.waiting & page.filled & ~page.emptied
+      if slots == 0 { continue }
+      if page.drafted == 0 { @drafted_pages.push(roster.page) }
+
+      row.each_bit(page.strike(slots, @ruled_out), i => {
+        other = @pages[roster.page].kinds[i]
+        pool = @pools[other]
+        if drafted_count(pool, @pages) < pool.waiting {
+          place = roster.slots_before + (roster.slots & (row.bit(i) - 1)).count_ones()
+          turn = group.turns[place - (64 * roster.page + i - pool.first_slot)]
+          if turn < earliest { (starved, earliest) = (other, turn) }
+        }
+      })
+    }
+
+    if starved is not none { return starved }
   }
 
   none
 }
 
-inline fn Board.word_of(self, kind: Int, channel: Int) -> Size {
-  var at = @pools[kind].start
-  while @open[at].index != channel >> 6 { at += 1 }
-  at
+// Takes what's ruled out from these slots' drafts. Returns those whose kinds may now lack room.
+inline fn Page.strike(edit self, slots: u64, ruled_out: [Block]) -> u64 {
+  drafted = @drafted
+  var emptied: u64 = 0
+  row.each_bit(slots, i => {
+    left = row.without(@open[Int((drafted >> i) & 1)][i], ruled_out[@stretches[i]])
+    @open[draft][i] = left
+    emptied |= u64(row.is_empty(left)) << i
+  })
+
+  @drafted |= slots
+  @emptied |= emptied
+  emptied | (slots & @shared)
 }
 
-inline fn Board.lose(edit self, at: Size, bits: u64) {
-  @open[at].bits ^= bits
-  @pools[@open[at].kind].open_count -= bits.count_ones()
-  @losses.push(Loss { at, bits })
+inline fn drafted_count(pool: Pool, pages: [Page]) -> Int {
+  var count = 0
+  for slot in pool.first_slot..pool.end_slot {
+    page = pages[slot >> 6]
+    count += row.count(page.open[Int((page.drafted >> (slot & 63)) & 1)][slot & 63])
+  }
+
+  count
 }
 
-inline fn GroupState.admit(edit self, pool: Pool) {
-  for at in pool.start..pool.end { @waiting.push(at) }
+inline fn Board.settle_drafts(edit self) {
+  for number in @drafted_pages {
+    edit page = @pages[number]
+    row.each_bit(page.drafted, i => {
+      bits = page.open[settled][i]
+      count = F64(row.count(row.without(bits, page.open[draft][i])))
+      @losses.push(Loss { bits, slot: 64 * number + i, count })
+      @spare[page.kinds[i]] -= count
+      page.open[settled][i] = page.open[draft][i]
+    })
+
+    page.filled &= ~page.emptied
+    page.drop_drafts()
+  }
 }
 
-inline fn GroupState.dismiss(edit self, pool: Pool) {
-  from = @waiting.find(pool.start) else panic("the kind is waiting")
-  @waiting.remove_range(from, from + pool.end - pool.start)
-}
+inline fn Page.drop_drafts(edit self) { (@drafted, @emptied) = (0, 0) }

@@ -37,13 +37,7 @@ pub fn find(problem: Problem) -> Crowd? {
 data Reach { transmitters: List<Int>, first: Channel, last: Channel }
 
 fn reach_of(kind: Kind) -> Reach? {
-  low = try kind.candidates.first()
-  high = try kind.candidates.last()
-  Reach {
-    transmitters: kind.transmitters,
-    first: 64 * low.index + low.bits.trailing_zeros(),
-    last: 64 * high.index + 63 - high.bits.leading_zeros(),
-  }
+  Reach { transmitters: kind.transmitters, first: try kind.lowest(), last: try kind.highest() }
 }
 
 // Tries each stretch of channels that begins where one reach does, and ends where another does.

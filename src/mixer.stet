@@ -11,116 +11,183 @@
 //
 // That's every way to solve p + q = r + t for a newcomer, with y as one of the other three. So four
 // shifts rule out all of those candidates at once.
-import ./grid { Channels }
-import ./row
-
+//
 // The candidates lie in a window of `size` words, which is n bits, and channels are counted from
-// its start. Only a taken channel t from -n up to 2n can matter there.
-pub type Mixer {
-  first_word: Size,
-  pub readonly size: Size,
-  taken: List<u64>,        // bit n + t
-  mirrored: List<u64>,     // bit 2n - 1 - t
-  halved: [List<u64>; 2],  // bit (n + t) / 2, in the row for t's parity
-  placed: List<Int>,
-  // Layer k covers the first k placed channels, so undoing a placement just drops a layer. Each is
-  // a row with bit n + d for each difference, followed by a row with bit s for each sum.
-  layers: List<u64>,
-  top_layer: Size,
-  ruled_out: List<u64>,
+// its start. Only a taken channel t from -n up to 2n can matter there. The rows are in two sets:
+//
+//   singles   taken         bit n + t
+//             mirrored      bit 2n - 1 - t
+//             halved        bit (n + t) / 2, in one row for each parity of t
+//   pairs     differences   bit n + d
+//             sums          bit s
+import ./grid { Channels }
+import ./row { Block, Shifted, block_size }
+
+// Each set's size, in windows.
+const singles_size = 10
+const pairs_size = 4
+
+// A size in words. The widest grid has fewer.
+type Words = Int where 0 <= it < 1 << 40
+type Offset = Int where -(1 << 48) < it < 1 << 48
+
+// Calls `visit` with each bit of the singles that stands for a taken channel.
+inline fn each_single(size: Words, t: Offset, visit: fn(Int)) {
+  n = 64 * size
+  visit(n + t)
+  visit(5 * n - 1 - t)
+  visit((6 + 2 * (t & 1)) * n + ((n + t) >> 1))
 }
 
-pub fn Mixer.new(first_word: Size, size: Size, protected: Channels) -> Mixer {
-  blank = List.filled(3 * size + 1, u64(0))
-  var mixer = Mixer {
-    first_word,
-    size,
-    taken: blank,
-    mirrored: blank,
-    halved: [blank, blank],
-    placed: [],
-    layers: List.filled(4 * size + 1, u64(0)),
-    top_layer: 0,
-    ruled_out: List.filled(size, u64(0)),
+fn protect(edit singles: [u64], size: Words, start: Int, protected: Channels) {
+  row.each_channel(protected, start - 64 * size, start + 128 * size, channel => {
+    each_single(size, channel - start, bit => row.set(edit singles, bit))
+  })
+}
+
+// The four shifted rows of the channels that a placement rules out.
+type RuledOut { differences: Shifted, sums: Shifted, doubles: Shifted, midpoints: Shifted }
+
+inline fn ruled_out_by(y: Offset, size: Words, singles: [u64], pairs: [u64]) -> RuledOut {
+  n = 64 * size
+  RuledOut {
+    differences: row.shifted(pairs, n - y, size),
+    sums: row.shifted(pairs, 2 * n + y, size),
+    doubles: row.shifted(singles, 5 * n - 1 - 2 * y, size),
+    midpoints: row.shifted(singles, (6 + 2 * (y & 1)) * n + ((n - y) >> 1), size),
+  }
+}
+
+inline fn RuledOut.words<width>(self, at: Size) -> [u64; width] {
+  var words = [u64(0); width]
+  @differences.add_to(edit words, at)
+  @sums.add_to(edit words, at)
+  @doubles.add_to(edit words, at)
+  @midpoints.add_to(edit words, at)
+  words
+}
+
+// Adds the differences and sums that y makes with each taken channel, `width` words at a time.
+inline fn add_pairs<width>(
+  y: Offset,
+  size: Words,
+  singles: [u64],
+  before: [u64],
+  edit after: [u64],
+) {
+  require before.size == pairs_size * size, after.size == before.size, 2 * size % width == 0
+
+  n = 64 * size
+  half = 2 * size
+  above = row.shifted(singles, y, half)
+  below = row.shifted(singles, 4 * n - 1 - y, half)
+  added = row.shifted(singles, n - y, half)
+  var at: Size = 0
+  while at + width <= half {
+    var differences = [u64(0); width], sums = [u64(0); width]
+    for k in 0..width { differences[k] = before[at + k] }
+    for k in 0..width { sums[k] = before[half + at + k] }
+    above.add_to(edit differences, at)
+    below.add_to(edit differences, at)
+    added.add_to(edit sums, at)
+    for k in 0..width { after[at + k] = differences[k] }
+    for k in 0..width { after[half + at + k] = sums[k] }
+    at += width
   }
 
-  origin = 64 * first_word
-  n = 64 * size
-  row.each_channel(protected, origin - n, origin + 2 * n, channel => mixer.mark(channel - origin))
-  row.set(edit mixer.layers, n)  // A difference of 0 has each placement rule out its own channel.
+  row.set(edit after, 2 * n + 2 * y)
+}
+
+// A search seldom backs up further than this in one group, and then the layers are built again.
+const layers_kept = 8
+
+// A block of the window, and which of the site's stretches it is.
+pub data Stretch { number: Size, at: Words }
+
+pub type Mixer {
+  start: Offset,
+  size: Words,
+  stretches: List<Stretch>,
+  placed: List<Offset>,
+  singles: List<u64>,
+  // Layer k is the pairs of the first k placed channels, so undoing a placement just drops a layer.
+  // Those from `oldest` to `newest` are kept in a ring, and the singles go with the newest.
+  layers: List<u64>,
+  oldest: Size,
+  newest: Size,
+}
+
+// Channels are counted from `origin`. `first_words` says where each of the site's stretches begins,
+// and `used` which of them the group's candidates are in.
+pub fn Mixer.new(origin: Int, first_words: [Size], used: [Size], protected: Channels) -> Mixer {
+  first_word = used.first().map(number => first_words[number]) else 0
+  stretches = used.map(number => Stretch { number, at: first_words[number] - first_word })
+  size = ((stretches.last()?.at else 0) + block_size).round_up(block_size)
+
+  var singles = List.filled(singles_size * size, u64(0))
+  protect(edit singles, size, origin + 64 * first_word, protected)
+  var mixer = Mixer {
+    start: 64 * first_word,
+    size,
+    stretches,
+    placed: [],
+    singles,
+    layers: List.filled(layers_kept * pairs_size * size, u64(0)),
+    oldest: 0,
+    newest: 0,
+  }
+
+  mixer.drop_layers()
   mixer
 }
 
-// The channel has to be in the window, and neither protected nor ruled out by those before it.
-pub inline fn Mixer.place(edit self, channel: Int) {
-  // Many placements are undone at once, so a layer isn't built until the next one needs it.
-  if @top_layer < @placed.size { @build_layer() }
+// Works out what placing a channel would rule out, in each of the group's stretches. The channel
+// has to be in one of them, and neither protected nor ruled out already.
+pub inline fn Mixer.rule_out(edit self, channel: Offset, edit ruled_out: [Block]) {
+  // Many placements are undone before anyone asks, so a layer isn't built until it's needed.
+  if @newest < @oldest { @drop_layers() }
+  while @newest < @placed.size { @build_layer() }
 
-  size = @size
-  n = 64 * size
-  y = channel - 64 * @first_word
-  layer = @layers[4 * size * @top_layer..]
-  differences = row.shifted(layer, n - y, size)
-  sums = row.shifted(layer, 2 * n + y, size)
-  doubles = row.shifted(@mirrored, 2 * n - 1 - 2 * y, size)
-  midpoints = row.shifted(@halved[y & 1], (n - y) >> 1, size)
-  edit ruled_out = @ruled_out[..size]
-  for i in 0..size {
-    ruled_out[i] = differences.word(i) | sums.word(i) | doubles.word(i) | midpoints.word(i)
+  pairs = @layers[@layer_start(@newest)..]
+  rows = ruled_out_by(channel - @start, @size, @singles, pairs)
+  for stretch in @stretches {
+    ruled_out[stretch.number] = rows.words<block_size>(stretch.at)
   }
-
-  @mark(y)
-  @placed.push(y)
 }
 
-// Returns the channels from 64 * index on that the latest placement ruled out.
-pub inline fn Mixer.rules_out(self, index: Size) -> u64 { @ruled_out[index - @first_word] }
+pub inline fn Mixer.place(edit self, channel: Offset) { @placed.push(channel - @start) }
 
 // Takes back the latest placement.
 pub inline fn Mixer.undo(edit self) {
-  y = @placed.pop() else panic("nothing is placed")
-  n = 64 * @size
-  row.clear(edit @taken, n + y)
-  row.clear(edit @mirrored, 2 * n - 1 - y)
-  row.clear(edit @halved[y & 1], (n + y) >> 1)
-  @top_layer = min(@top_layer, @placed.size)
+  if @newest == @placed.size { @drop_layer() }
+  _ = @placed.pop()
 }
 
-inline fn Mixer.mark(edit self, t: Int) {
-  n = 64 * @size
-  row.set(edit @taken, n + t)
-  row.set(edit @mirrored, 2 * n - 1 - t)
-  row.set(edit @halved[t & 1], (n + t) >> 1)
-}
+inline fn Mixer.layer_start(self, layer: Size) -> Size { layer % layers_kept * pairs_size * @size }
 
-// Adds the differences and sums that the latest placement makes with each taken channel.
 inline fn Mixer.build_layer(edit self) {
-  y = @placed[@top_layer]
-  n = 64 * @size
-  half = 2 * @size
-  @top_layer += 1
-  start = 2 * half * @top_layer
-  @layers.grow_to(start + 2 * half + 1, 0)
-  merge(
-    @layers[start - 2 * half..start],
-    edit @layers[start..start + 2 * half],
-    half,
-    above: row.shifted(@taken, y, half),
-    below: row.shifted(@mirrored, n - 1 - y, half),
-    sums: row.shifted(@taken, n - y, half),
-  )
+  y = @placed[@newest]
+  length = pairs_size * @size
+  (from, to) = (@layer_start(@newest), @layer_start(@newest + 1))
+  if to == 0 {
+    add_pairs<8>(y, @size, @singles, @layers[length..][from - length..from], edit @layers[..length])
+  } else {
+    add_pairs<8>(y, @size, @singles, @layers[from..to], edit @layers[to..to + length])
+  }
+
+  each_single(@size, y, bit => row.set(edit @singles, bit))
+  @newest += 1
+  @oldest = max(@oldest, @newest - layers_kept + 1)
 }
 
-inline fn merge(
-  before: [u64],
-  edit after: [u64],
-  half: Size,
-  above: row.Shifted,
-  below: row.Shifted,
-  sums: row.Shifted,
-) {
-  for i in 0..half {
-    after[i] = before[i] | above.word(i) | below.word(i)
-    after[half + i] = before[half + i] | sums.word(i)
-  }
+inline fn Mixer.drop_layer(edit self) {
+  @newest -= 1
+  each_single(@size, @placed[@newest], bit => row.clear(edit @singles, bit))
+}
+
+fn Mixer.drop_layers(edit self) {
+  while @newest > 0 { @drop_layer() }
+  @oldest = 0
+  @layers[..pairs_size * @size].fill(0)
+  row.set(edit @layers, 64 * @size)  // A difference of 0 has a placement rule out its own channel.
 }

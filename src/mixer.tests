@@ -6,13 +6,16 @@ import ./model
 // out have to be exactly those that the model would accept.
 test "the shifted rows rule out what the rule does, and no more" (seed: u32) {
   var rng = random.new(seed)
-  (first_word, size) = (rng.below(4), rng.between(1, 5))
+  (first_word, size) = (rng.below(4), block_size * rng.between(1, 2))
   window = List.filled_by(64 * size, i => 64 * first_word + i)
   var protected = List<Int>()
   for _ in 0..rng.below(5) { protected.push(rng.below(64 * (first_word + 3 * size))) }
   runs = protected.map(channel => Run { first: channel, last: channel })
 
-  var mixer = Mixer.new(first_word, size, Channels { runs }), placed = List<Int>()
+  stretches = List.filled_by(size / block_size, i => Size(i))
+  first_words = stretches.map(i => Size(first_word + block_size * i))
+  var mixer = Mixer.new(0, first_words, stretches, Channels { runs }), placed = List<Int>()
+  var ruled_out = List.filled(stretches.size, [u64(0); block_size])
   var open = [window.filter(channel => not protected.has(channel))].map(channels => copy channels)
   for _ in 0..12 {
     candidates = copy open[placed.size]
@@ -26,9 +29,11 @@ test "the shifted rows rule out what the rule does, and no more" (seed: u32) {
     // The ends of the window make the longest shifts.
     at = [0, candidates.size - 1, rng.below(candidates.size), rng.below(candidates.size)]
     placed.push(candidates[at[rng.below(4)]])
+    mixer.rule_out(placed[placed.size - 1], edit ruled_out)
     mixer.place(placed[placed.size - 1])
     open.push(candidates.filter(channel => {
-      (mixer.rules_out(channel / 64) >> (channel % 64)) & 1 == 0
+      word = channel / 64 - first_word
+      (ruled_out[word / block_size][word % block_size] >> (channel % 64)) & 1 == 0
     }))
 
     expect open[placed.size] == window.filter(channel => {
@@ -38,8 +43,8 @@ test "the shifted rows rule out what the rule does, and no more" (seed: u32) {
 }
 
 test "a protected channel counts from as far away as a signal can reach" {
-  far = Channels { runs: [Run { first: 1, last: 1 }, Run { first: 190, last: 190 }] }
-  var mixer = Mixer.new(1, 1, far)
-  mixer.place(each(64, 127))
-  expect mixer.ruled_out == [1 << 63 | 1]
+  far = Channels { runs: [Run { first: 1, last: 1 }, Run { first: 766, last: 766 }] }
+  var mixer = Mixer.new(256, [0], [0], far), ruled_out = [[u64(0); block_size]]
+  mixer.rule_out(each(0, 255), edit ruled_out)
+  expect ruled_out[0] == [1, 0, 0, 1 << 63]
 }

@@ -48,10 +48,10 @@ pub fn Mixer.place(edit self, channel: Int) {
   n = 64 * size
   y = channel - 64 * @first_word
   layer = @layers[4 * size * @top_layer..]
-  differences = row.shifted(layer, n - y, size)
-  sums = row.shifted(layer, 2 * n + y, size)
-  doubles = row.shifted(@mirrored, 2 * n - 1 - 2 * y, size)
-  midpoints = row.shifted(@halved[y & 1], (n - y) >> 1, size)
+  differences = shifted(layer, n - y, size)
+  sums = shifted(layer, 2 * n + y, size)
+  doubles = shifted(@mirrored, 2 * n - 1 - 2 * y, size)
+  midpoints = shifted(@halved[y & 1], (n - y) >> 1, size)
   edit ruled_out = @ruled_out[..size]
   for i in 0..size {
     ruled_out[i] = differences.word(i) | sums.word(i) | doubles.word(i) | midpoints.word(i)
@@ -93,9 +93,9 @@ fn Mixer.build_layer(edit self) {
     @layers[start - 2 * half..start],
     edit @layers[start..start + 2 * half],
     half,
-    above: row.shifted(@taken, y, half),
-    below: row.shifted(@mirrored, n - 1 - y, half),
-    sums: row.shifted(@taken, n - y, half),
+    above: shifted(@taken, y, half),
+    below: shifted(@mirrored, n - 1 - y, half),
+    sums: shifted(@taken, n - y, half),
   )
 }
 
@@ -103,12 +103,21 @@ fn merge(
   before: [u64],
   edit after: [u64],
   half: Size,
-  above: row.Shifted,
-  below: row.Shifted,
-  sums: row.Shifted,
+  above: Shifted,
+  below: Shifted,
+  sums: Shifted,
 ) {
   for i in 0..half {
     after[i] = before[i] | above.word(i) | below.word(i)
     after[half + i] = before[half + i] | sums.word(i)
   }
 }
+
+type Shifted { words: [u64], by: row.BitCount }
+
+fn shifted(bits: [u64], start: Int, size: Size) -> Shifted {
+  first = start >> 6
+  Shifted { words: bits[first..first + size + 1], by: start & 63 }
+}
+
+fn Shifted.word(self, i: Int) -> u64 { row.straddle(@words[i], @words[i + 1], @by) }

@@ -1,5 +1,5 @@
 // Restates a site for the search, with groups in place of hours and bit rows in place of ranges.
-import ./grid { Channels, Run }
+import ./grid { Channel, Channels, Run }
 import ./hours { Hours, minutes_per_day }
 import ./row
 import ./site { Site, Transmitter }
@@ -42,13 +42,23 @@ pub fn Problem.of(site: Site) -> Problem {
   Problem { kinds, groups, protected: site.protected }
 }
 
+pub fn Kind.lowest(self) -> Channel? {
+  word = try @candidates.first()
+  64 * word.index + word.bits.trailing_zeros()
+}
+
+pub fn Kind.highest(self) -> Channel? {
+  word = try @candidates.last()
+  64 * word.index + 63 - word.bits.leading_zeros()
+}
+
 pub fn Problem.transmitter_count(self) -> Int { @kinds.sum(kind => kind.transmitters.size) }
 
 // Returns the first word of the window that holds all of a group's candidates, and its size.
 pub fn Problem.window(self, group: Group) -> (Size, Size) {
-  indexes = group.kinds.flat_map(kind => @kinds[kind].candidates.map(word => word.index))
-  (some(first), some(last)) = (indexes.min(), indexes.max()) else return (0, 0)
-  (first, last - first + 1)
+  first = group.kinds.filter_map(kind => @kinds[kind].lowest()).min() else return (0, 0)
+  last = group.kinds.filter_map(kind => @kinds[kind].highest()).max() else return (0, 0)
+  (first >> 6, (last >> 6) - (first >> 6) + 1)
 }
 
 // The transmitters that are on air from a minute until the next change.

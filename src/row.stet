@@ -4,12 +4,77 @@ import ./grid { Channels, Run }
 
 pub type BitCount = Int where 0 <= it < 64
 
+// As much of a row as one vector instruction handles.
+pub const block_size = 4
+pub const block_bits = 64 * block_size
+pub type Block = [u64; block_size]
+
 // Returns bit i's place in its word.
 pub inline fn bit(i: Int) -> u64 { u64(1) << (i & 63) }
 
 pub inline fn set(edit row: [u64], i: Int) { row[i >> 6] |= bit(i) }
 
 pub inline fn clear(edit row: [u64], i: Int) { row[i >> 6] &= ~bit(i) }
+
+pub inline fn count<n>(row: [u64; n]) -> Int {
+  var total = 0
+  for k in 0..n { total += row[k].count_ones() }
+  total
+}
+
+pub inline fn is_empty<n>(row: [u64; n]) -> Bool {
+  var bits: u64 = 0
+  for k in 0..n { bits |= row[k] }
+  bits == 0
+}
+
+pub inline fn without<n>(row: [u64; n], other: [u64; n]) -> [u64; n] {
+  var left = row
+  for k in 0..n { left[k] &= ~other[k] }
+  left
+}
+
+// Returns a row with just bit i, or with none if i is outside it.
+pub inline fn only<n>(i: Int) -> [u64; n] {
+  var row = [u64(0); n]
+  for k in 0..n {
+    row[k] = if k == i >> 6 { bit(i) } else { 0 }
+  }
+
+  row
+}
+
+// Returns the place of a set bit, counting from 0 at one end of the row. It has to have that many.
+pub inline fn pick<n>(row: [u64; n], from_top: Bool, rank: Int) -> Int {
+  var left = row
+  for _ in 0..rank { left = without(left, only<n>(end_bit(left, from_top))) }
+  end_bit(left, from_top)
+}
+
+// Which end is wanted is too random for a branch, so this finds both.
+inline fn end_bit<n>(row: [u64; n], from_top: Bool) -> Int {
+  low = lowest(row)
+  low + Int(from_top) * (highest(row) - low)
+}
+
+pub inline fn lowest<n>(row: [u64; n]) -> Int {
+  k = filled_words(row).trailing_zeros()
+  64 * k + row[k].trailing_zeros()
+}
+
+pub inline fn highest<n>(row: [u64; n]) -> Int {
+  k = 63 - filled_words(row).leading_zeros()
+  64 * k + 63 - row[k].leading_zeros()
+}
+
+inline fn filled_words<n>(row: [u64; n]) -> u64 {
+  var filled: u64 = 0
+  for k in 0..n {
+    filled |= if row[k] != 0 { u64(1) << k } else { 0 }
+  }
+
+  filled
+}
 
 // Calls `visit` with the place of each bit that's set, from the lowest up.
 pub inline fn each_bit(word: u64, visit: fn(BitCount)) {
@@ -43,7 +108,11 @@ pub inline fn shifted(row: [u64], start: Int, size: Size) -> Shifted {
   Shifted { words: row[first..first + size + 1], by: start & 63 }
 }
 
-pub inline fn Shifted.word(self, i: Int) -> u64 { straddle(@words[i], @words[i + 1], @by) }
+// Adds its words from `at` on to a row.
+pub inline fn Shifted.add_to<n>(self, edit row: [u64; n], at: Size) {
+  words = @words[at..at + n + 1]
+  for k in 0..n { row[k] |= straddle(words[k], words[k + 1], @by) }
+}
 
 // Returns the 64 bits that begin partway through one word, and run on into the next.
 pub inline fn straddle(low: u64, high: u64, by: BitCount) -> u64 {

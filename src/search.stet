@@ -5,13 +5,10 @@
 // ends, and now and then starts over with those first. Each attempt is longer than the last, so in
 // the end one of them runs to completion.
 import random
-import ./board { Board }
+import ./board { Board, Spot }
 import ./grid { Channel }
 import ./problem { Problem }
 import ./style { Style }
-
-// A wobble picks among this many channels.
-const wobble_width = 4
 
 pub type Progress = found(List<Channel>) | exhausted | paused
 
@@ -23,8 +20,8 @@ pub type Search {
   blame: List<F64>,         // How many dead ends each kind has had a part in.
   culprit: Int?,            // A kind whose placement failed, until it's been placed.
   patience: F64,
-  dead_ends: Int,            // How many there have been in this attempt.
-  memory: List<List<Int?>>,  // By kind, and by how many were left waiting, the last good channel.
+  dead_ends: Int,             // How many there have been in this attempt.
+  memory: List<List<Spot?>>,  // By kind, and by how many were left waiting, the last good channel.
   rng: random.Rng,
 }
 
@@ -39,7 +36,7 @@ pub fn Search.new(problem: Problem, style: Style, patience: F64) -> Search {
     culprit: none,
     patience,
     dead_ends: 0,
-    memory: problem.kinds.map(kind => List<Int?>.filled(kind.transmitters.size, none)),
+    memory: problem.kinds.map(kind => List<Spot?>.filled(kind.transmitters.size, none)),
     rng: random.new(Int(style)),
   }
 }
@@ -50,28 +47,29 @@ pub simd fn Search.run(edit self, problem: Problem, effort: Int) -> Progress {
   while @board.work < pause_at {
     while @is_stuck {
       if @board.placements.is_empty() { return :exhausted }
-      failed = @board.undo(problem)
-      @board.close(failed.kind, failed.channel)
+      failed = @board.undo()
+      @board.close(failed.kind, failed.spot)
       @is_stuck = not @board.has_room(failed.kind)
     }
 
-    if F64(@dead_ends) >= @patience { @start_over(problem) }
+    if F64(@dead_ends) >= @patience { @start_over() }
     kind = @culprit else @tightest_kind() else return :found(@board.assignment(problem))
-    @place(problem, kind, @next_channel(kind))
+    @place(kind, @next_spot(kind))
   }
 
   :paused
 }
 
-inline fn Search.place(edit self, problem: Problem, kind: Int, channel: Int) {
+inline fn Search.place(edit self, kind: Int, spot: Spot) {
   @tried += 1
-  starved = @board.place(problem, kind, channel) else {
+  starved = @board.place(kind, spot) else {
     @culprit = none
-    @memory[kind][@board.pools[kind].waiting] = channel
+    @memory[kind][@board.pools[kind].waiting] = spot
     return
   }
 
-  @is_stuck = true
+  @board.close(kind, spot)
+  @is_stuck = not @board.has_room(kind)
   @dead_ends += 1
   @blame[kind] += 1.0
   @blame[starved] += 1.0
@@ -79,8 +77,8 @@ inline fn Search.place(edit self, problem: Problem, kind: Int, channel: Int) {
 }
 
 // Channels that were closed before any placement stay closed, since no assignment can use them.
-fn Search.start_over(edit self, problem: Problem) {
-  while not @board.placements.is_empty() { _ = @board.undo(problem) }
+fn Search.start_over(edit self) {
+  while not @board.placements.is_empty() { _ = @board.undo() }
   for edit blame in @blame { blame *= @style.grudge }
   @patience *= @style.growth
   @dead_ends = 0
@@ -90,22 +88,18 @@ fn Search.start_over(edit self, problem: Problem) {
 inline fn Search.tightest_kind(self) -> Int? {
   var best: Int? = none, least_score = F64.infinity()
   for kind in @board.waiting_kinds {
-    pool = @board.pools[kind]
-    score = F64(pool.open_count - pool.waiting) / (1.0 + @blame[kind])
+    score = @board.spare[kind] / (1.0 + @blame[kind])
     if score < least_score { (best, least_score) = (kind, score) }
   }
 
   best
 }
 
-inline fn Search.next_channel(edit self, kind: Int) -> Int {
-  pool = @board.pools[kind]
-  if @style.remembers and @memory[kind][pool.waiting - 1] is some(channel) {
-    if @board.is_open(kind, channel) { return channel }
+inline fn Search.next_spot(edit self, kind: Int) -> Spot {
+  if @style.remembers and @memory[kind][@board.pools[kind].waiting - 1] is some(spot) {
+    if @board.is_open(spot) { return spot }
   }
 
-  var rank = 0
-  if @rng.chance(@style.wobble) { rank = @rng.below(min(wobble_width, pool.open_count)) }
-  if @style.both_ends and @rng.chance(0.5) { rank = pool.open_count - 1 - rank }
-  @board.open_channel(kind, rank)
+  (from_top, rank) = @style.choose(edit @rng, @board.open_count(kind))
+  @board.open_spot(kind, from_top, rank)
 }

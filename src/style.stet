@@ -1,5 +1,9 @@
 // Ways to search. No one of them suits every site. A style only changes the order in which things
 // are tried, and never whether there's an answer.
+import random { Rng }
+
+// A wobble picks among this many channels.
+const wobble_width = 4
 
 // - `patience` is how many dead ends the first attempt puts up with.
 // - `growth` is how many times as patient each attempt is as the last. It's more than 1.
@@ -15,4 +19,11 @@ pub table Style | patience: F64 | growth: F64 | grudge: F64 | both_ends: Bool | 
   mending   | 20.0   | 1.001 | 0.99 | true  | 0.25 | true
   spreading | 100.0  | 1.01  | 0.9  | true  | 0.25 | false
   packing   | 100.0  | 1.01  | 0.9  | false | 0.25 | false
+}
+
+// Chooses one of `count` open channels. Returns whether to count from the highest, and how far.
+pub inline fn Style.choose(self, edit rng: Rng, count: Int) -> (Bool, Int) {
+  wobbles = @wobble > 0.0 and rng.chance(@wobble)
+  rank = if wobbles { rng.below(min(wobble_width, count)) } else { 0 }
+  (@both_ends and rng.chance(0.5), rank)
 }
