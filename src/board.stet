@@ -3,6 +3,7 @@
 //
 // A kind's open channels in one stretch are a block of bits, which is kept in a slot. Slots are in
 // pages of 64, so that a set of them is a word, and kinds that are on air together are close by.
+import ./blame
 import ./grid { Channel }
 import ./layout { Layout }
 import ./mixer { Mixer }
@@ -108,6 +109,7 @@ pub fn Board.new(problem: Problem) -> Board {
     ruled_out: List.filled(layout.stretches.size, [0; block_size]),
   }
 
+  board.spare.grow_to(kinds.size.round_up(blame.batch_size), F64.infinity())
   var slot = 0
   for kind in kinds.sorted_by(each => opening_group(problem.kinds[each])) {
     board.add_kind(problem, layout, kind, slot)
@@ -155,12 +157,12 @@ fn GroupState.add_slot(edit self, slot: Size, turn: Int) {
 }
 
 // The kind has to have a transmitter waiting.
-pub inline fn Board.open_count(self, kind: Int) -> Int {
+pub inline fn Board.open_count(self, kind: Size) -> Int {
   (@spare[kind].to_int() else panic("the kind is waiting")) + @pools[kind].waiting
 }
 
 // Returns one of a kind's open channels, counting from 0 at the lowest or the highest.
-pub inline fn Board.open_spot(self, kind: Int, from_top: Bool, rank: Int) -> Spot {
+pub inline fn Board.open_spot(self, kind: Size, from_top: Bool, rank: Int) -> Spot {
   pool = @pools[kind]
   var slot = pool.first_slot + Int(from_top) * (pool.end_slot - 1 - pool.first_slot), left = rank
   loop {
@@ -177,7 +179,7 @@ pub inline fn Board.is_open(self, spot: Spot) -> Bool {
 }
 
 // Whether a kind might still find channels for all of its waiting transmitters.
-pub inline fn Board.has_room(self, kind: Int) -> Bool { @spare[kind] >= 0.0 }
+pub inline fn Board.has_room(self, kind: Size) -> Bool { @spare[kind] >= 0.0 }
 
 // Puts a waiting transmitter on an open channel. If that would leave a kind without room, it places
 // nothing, and returns that kind.
@@ -238,7 +240,7 @@ inline fn restore(losses: [Loss], edit pages: [Page], edit spare: [F64]) {
 }
 
 // Closes an open channel to a kind, for as long as the placements so far stand.
-pub inline fn Board.close(edit self, kind: Int, spot: Spot) {
+pub inline fn Board.close(edit self, kind: Size, spot: Spot) {
   slot = spot / block_bits
   edit page = @pages[slot >> 6]
   bits = page.open[settled][slot & 63]

@@ -22,11 +22,7 @@ pub inline fn count<n>(row: [u64; n]) -> Int {
   total
 }
 
-pub inline fn is_empty<n>(row: [u64; n]) -> Bool {
-  var bits: u64 = 0
-  for k in 0..n { bits |= row[k] }
-  bits == 0
-}
+pub inline fn is_empty<n>(row: [u64; n]) -> Bool { filled_words(row) == 0 }
 
 pub inline fn without<n>(row: [u64; n], other: [u64; n]) -> [u64; n] {
   var left = row

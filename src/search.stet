@@ -5,6 +5,8 @@
 // ends, and now and then starts over with those first. Each attempt is longer than the last, so in
 // the end one of them runs to completion.
 import random
+import cpu/simd512
+import ./blame { Blame }
 import ./board { Board, Spot }
 import ./grid { Channel }
 import ./problem { Problem }
@@ -17,8 +19,8 @@ pub type Search {
   board: Board,
   pub readonly tried: Int,  // How many placements it has made.
   is_stuck: Bool,           // Whether the placements so far are known to lead nowhere.
-  blame: List<F64>,         // How many dead ends each kind has had a part in.
-  culprit: Int?,            // A kind whose placement failed, until it's been placed.
+  blame: Blame,
+  culprit: Size?,  // A kind whose placement failed, until it's been placed.
   patience: F64,
   dead_ends: Int,             // How many there have been in this attempt.
   memory: List<List<Spot?>>,  // By kind, and by how many were left waiting, the last good channel.
@@ -32,7 +34,7 @@ pub fn Search.new(problem: Problem, style: Style, patience: F64) -> Search {
     is_stuck: List.filled_by(problem.kinds.size, kind => board.has_room(kind)).has(false),
     board,
     tried: 0,
-    blame: List.filled(problem.kinds.size, 0.0),
+    blame: Blame.new(problem.kinds.size),
     culprit: none,
     patience,
     dead_ends: 0,
@@ -43,6 +45,7 @@ pub fn Search.new(problem: Problem, style: Style, patience: F64) -> Search {
 
 // Carries on until there's an answer, or about `effort` words have been handled.
 pub simd fn Search.run(edit self, problem: Problem, effort: Int) -> Progress {
+  simd512.enable()
   pause_at = @board.work + effort
   while @board.work < pause_at {
     while @is_stuck {
@@ -53,14 +56,16 @@ pub simd fn Search.run(edit self, problem: Problem, effort: Int) -> Progress {
     }
 
     if F64(@dead_ends) >= @patience { @start_over() }
-    kind = @culprit else @tightest_kind() else return :found(@board.assignment(problem))
+    kind = @culprit
+      else @blame.tightest(@board.spare, @board.positions)
+      else return :found(@board.assignment(problem))
     @place(kind, @next_spot(kind))
   }
 
   :paused
 }
 
-inline fn Search.place(edit self, kind: Int, spot: Spot) {
+inline fn Search.place(edit self, kind: Size, spot: Spot) {
   @tried += 1
   starved = @board.place(kind, spot) else {
     @culprit = none
@@ -71,31 +76,20 @@ inline fn Search.place(edit self, kind: Int, spot: Spot) {
   @board.close(kind, spot)
   @is_stuck = not @board.has_room(kind)
   @dead_ends += 1
-  @blame[kind] += 1.0
-  @blame[starved] += 1.0
+  @blame.add(kind)
+  @blame.add(starved)
   @culprit = kind
 }
 
 // Channels that were closed before any placement stay closed, since no assignment can use them.
 fn Search.start_over(edit self) {
   while not @board.placements.is_empty() { _ = @board.undo() }
-  for edit blame in @blame { blame *= @style.grudge }
+  @blame.fade(@style.grudge)
   @patience *= @style.growth
   @dead_ends = 0
 }
 
-// Returns the waiting kind with the fewest channels to spare, for the trouble that it has caused.
-inline fn Search.tightest_kind(self) -> Int? {
-  var best: Int? = none, least_score = F64.infinity()
-  for kind in @board.waiting_kinds {
-    score = @board.spare[kind] / (1.0 + @blame[kind])
-    if score < least_score { (best, least_score) = (kind, score) }
-  }
-
-  best
-}
-
-inline fn Search.next_spot(edit self, kind: Int) -> Spot {
+inline fn Search.next_spot(edit self, kind: Size) -> Spot {
   if @style.remembers and @memory[kind][@board.pools[kind].waiting - 1] is some(spot) {
     if @board.is_open(spot) { return spot }
   }
