@@ -7,7 +7,7 @@ import ./blame
 import ./grid { Channel }
 import ./layout { Layout }
 import ./mixer { Mixer }
-import ./problem { Kind, Problem }
+import ./problem { Group, Kind, Problem }
 import ./row { Block, block_bits, block_size }
 
 // A channel of one kind, as a bit among all of the slots' bits.
@@ -45,15 +45,15 @@ data Roster { page: Size, slots: u64, slots_before: Size }
 
 // If a placement leaves several of a group's kinds without room, the one with the earliest turn is
 // blamed. A kind goes to the back of the line whenever it has to wait again.
-data GroupState {
-  mixer: Mixer,
+data GroupState<M> {
+  mixer: M,
   window_words: Size,
   waiting_words: Int = 0,
   rosters: List<Roster> = [],
   turns: List<Int> = [],  // One for each slot. A kind uses its first slot's.
 }
 
-pub type Board {
+pub type Board<M> {
   pub readonly pools: List<Pool>,
   // By kind, its open channels less its waiting transmitters, or infinity if none is waiting.
   pub readonly spare: List<F64>,
@@ -66,15 +66,18 @@ pub type Board {
   origin: Channel,
   stretches: List<Size>,
   pages: List<Page>,
-  groups: List<GroupState>,
+  groups: List<GroupState<M>>,
   losses: List<Loss>,
   last_turn: Int,
   drafted_pages: List<Size>,
   ruled_out: List<Block>,  // Scratch space, with a block for each stretch.
 }
 
-pub fn Board.new(problem: Problem) -> Board {
-  layout = Layout.of(problem)
+pub fn Board.new<M: Mixer>(
+  problem: Problem,
+  layout: Layout,
+  mixer_for: fn(Group) -> M,
+) -> Board<M> {
   kinds = List.filled_by(problem.kinds.size, kind => Size(kind))
   var board = Board {
     pools: problem.kinds.map(kind => Pool {
@@ -95,12 +98,7 @@ pub fn Board.new(problem: Problem) -> Board {
     stretches: layout.stretches,
     pages: List.filled(layout.pieces.sum(pieces => pieces.size).ceil_div(64), Page {}),
     groups: problem.groups.map(group => GroupState {
-      mixer: Mixer.new(
-        layout.origin,
-        layout.stretches,
-        layout.stretches_of(group),
-        problem.protected,
-      ),
+      mixer: mixer_for(group),
       window_words: problem.window(group).1,
     }),
     losses: [],
@@ -126,7 +124,13 @@ fn opening_group(kind: Kind) -> Int {
   kind.groups[at]
 }
 
-fn Board.add_kind(edit self, problem: Problem, layout: Layout, kind: Size, first_slot: Size) {
+fn Board.add_kind<M: Mixer>(
+  edit self,
+  problem: Problem,
+  layout: Layout,
+  kind: Size,
+  first_slot: Size,
+) {
   edit pool = @pools[kind]
   pool.first_slot = first_slot
   pool.end_slot = first_slot + layout.pieces[kind].size
@@ -147,7 +151,7 @@ fn Board.add_kind(edit self, problem: Problem, layout: Layout, kind: Size, first
   }
 }
 
-fn GroupState.add_slot(edit self, slot: Size, turn: Int) {
+fn GroupState.add_slot<M: Mixer>(edit self, slot: Size, turn: Int) {
   if @rosters.last()?.page != slot >> 6 {
     @rosters.push(Roster { page: slot >> 6, slots: 0, slots_before: @turns.size })
   }
@@ -157,12 +161,12 @@ fn GroupState.add_slot(edit self, slot: Size, turn: Int) {
 }
 
 // The kind has to have a transmitter waiting.
-pub inline fn Board.open_count(self, kind: Size) -> Int {
+pub inline fn Board.open_count<M: Mixer>(self, kind: Size) -> Int {
   (@spare[kind].to_int() else panic("the kind is waiting")) + @pools[kind].waiting
 }
 
 // Returns one of a kind's open channels, counting from 0 at the lowest or the highest.
-pub inline fn Board.open_spot(self, kind: Size, from_top: Bool, rank: Int) -> Spot {
+pub inline fn Board.open_spot<M: Mixer>(self, kind: Size, from_top: Bool, rank: Int) -> Spot {
   pool = @pools[kind]
   var slot = pool.first_slot + Int(from_top) * (pool.end_slot - 1 - pool.first_slot), left = rank
   loop {
@@ -173,17 +177,17 @@ pub inline fn Board.open_spot(self, kind: Size, from_top: Bool, rank: Int) -> Sp
   }
 }
 
-pub inline fn Board.is_open(self, spot: Spot) -> Bool {
+pub inline fn Board.is_open<M: Mixer>(self, spot: Spot) -> Bool {
   slot = spot / block_bits
   @pages[slot >> 6].open[settled][slot & 63][spot % block_bits / 64] & row.bit(spot) != 0
 }
 
 // Whether a kind might still find channels for all of its waiting transmitters.
-pub inline fn Board.has_room(self, kind: Size) -> Bool { @spare[kind] >= 0.0 }
+pub inline fn Board.has_room<M: Mixer>(self, kind: Size) -> Bool { @spare[kind] >= 0.0 }
 
 // Puts a waiting transmitter on an open channel. If that would leave a kind without room, it places
 // nothing, and returns that kind.
-pub inline fn Board.place(edit self, kind: Size, spot: Spot) -> Size? {
+pub inline fn Board.place<M: Mixer>(edit self, kind: Size, spot: Spot) -> Size? {
   channel = @channel_at(spot)
   words = @call(kind)
   @work += @waiting_kinds.size
@@ -212,7 +216,7 @@ pub inline fn Board.place(edit self, kind: Size, spot: Spot) -> Size? {
 }
 
 // Takes back the latest placement, and all that has been lost since.
-pub inline fn Board.undo(edit self) -> Placement {
+pub inline fn Board.undo<M: Mixer>(edit self) -> Placement {
   placement = @placements.pop() else panic("nothing is placed")
   restore(@losses[placement.losses_before..], edit @pages, edit @spare)
   @losses.truncate(placement.losses_before)
@@ -240,7 +244,7 @@ inline fn restore(losses: [Loss], edit pages: [Page], edit spare: [F64]) {
 }
 
 // Closes an open channel to a kind, for as long as the placements so far stand.
-pub inline fn Board.close(edit self, kind: Size, spot: Spot) {
+pub inline fn Board.close<M: Mixer>(edit self, kind: Size, spot: Spot) {
   slot = spot / block_bits
   edit page = @pages[slot >> 6]
   bits = page.open[settled][slot & 63]
@@ -252,7 +256,7 @@ pub inline fn Board.close(edit self, kind: Size, spot: Spot) {
 }
 
 // Returns each transmitter's channel, once all of them are placed.
-pub fn Board.assignment(self, problem: Problem) -> List<Channel> {
+pub fn Board.assignment<M: Mixer>(self, problem: Problem) -> List<Channel> {
   require @placements.size == problem.transmitter_count()
 
   var channels = List.filled(@placements.size, Channel(0)), served = List.filled(@pools.size, 0)
@@ -265,14 +269,14 @@ pub fn Board.assignment(self, problem: Problem) -> List<Channel> {
   channels
 }
 
-inline fn Board.channel_at(self, spot: Spot) -> Channel {
+inline fn Board.channel_at<M: Mixer>(self, spot: Spot) -> Channel {
   slot = spot / block_bits
   64 * @stretches[@pages[slot >> 6].stretches[slot & 63]] + spot % block_bits
 }
 
 // Takes one of a kind's transmitters from those that wait. Returns how many words stop waiting,
 // which is none unless it was the last.
-inline fn Board.call(edit self, kind: Size) -> Size {
+inline fn Board.call<M: Mixer>(edit self, kind: Size) -> Size {
   @pools[kind].waiting -= 1
   if @pools[kind].waiting > 0 { return 0 }
 
@@ -282,7 +286,7 @@ inline fn Board.call(edit self, kind: Size) -> Size {
 }
 
 // Reverses `call`, and returns how many words wait again.
-inline fn Board.send_back(edit self, kind: Size) -> Size {
+inline fn Board.send_back<M: Mixer>(edit self, kind: Size) -> Size {
   @pools[kind].waiting += 1
   if @pools[kind].waiting > 1 { return 0 }
 
@@ -291,14 +295,19 @@ inline fn Board.send_back(edit self, kind: Size) -> Size {
   @flip_waiting(kind)
 }
 
-inline fn Board.flip_waiting(edit self, kind: Size) -> Size {
+inline fn Board.flip_waiting<M: Mixer>(edit self, kind: Size) -> Size {
   pool = @pools[kind]
   for slot in pool.first_slot..pool.end_slot { @pages[slot >> 6].waiting ^= row.bit(slot) }
   pool.words
 }
 
 // Drafts what a placement rules out, a group at a time, until some kind is left without room.
-inline fn Board.draft_placement(edit self, kind: Size, channel: Channel, words: Size) -> Size? {
+inline fn Board.draft_placement<M: Mixer>(
+  edit self,
+  kind: Size,
+  channel: Channel,
+  words: Size,
+) -> Size? {
   @drafted_pages.clear()
   @last_turn += 1
   for seat in @pools[kind].seats {
@@ -357,7 +366,7 @@ inline fn drafted_count(pool: Pool, pages: [Page]) -> Int {
   count
 }
 
-inline fn Board.settle_drafts(edit self) {
+inline fn Board.settle_drafts<M: Mixer>(edit self) {
   for number in @drafted_pages {
     edit page = @pages[number]
     row.each_bit(page.drafted, i => {

@@ -24,6 +24,12 @@ pub fn Layout.of(problem: Problem) -> Layout {
   Layout { origin, pieces: rows.map(words => cut(words, stretches)), stretches }
 }
 
+// Whether all the candidates are in the first `size` words, which is at most a block.
+pub fn Layout.fits_in(self, size: Size) -> Bool {
+  @stretches.size <= 1
+    and @pieces.all(pieces => pieces.all(piece => piece.bits[size..].all(word => word == 0)))
+}
+
 // Returns the stretches in which a group has candidates, in order.
 pub fn Layout.stretches_of(self, group: Group) -> List<Size> {
   var found = List<Size>()

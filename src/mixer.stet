@@ -29,7 +29,7 @@ const pairs_size = 4
 
 // A size in words. The widest grid has fewer.
 type Words = Int where 0 <= it < 1 << 40
-type Offset = Int where -(1 << 48) < it < 1 << 48
+pub type Offset = Int where -(1 << 48) < it < 1 << 48
 
 // Calls `visit` with each bit of the singles that stands for a taken channel.
 inline fn each_single(size: Words, t: Offset, visit: fn(Int)) {
@@ -44,6 +44,9 @@ fn protect(edit singles: [u64], size: Words, start: Int, protected: Channels) {
     each_single(size, channel - start, bit => row.set(edit singles, bit))
   })
 }
+
+// It has each placement rule out its own channel.
+fn add_zero_difference(edit pairs: [u64], size: Words) { row.set(edit pairs, 64 * size) }
 
 // The four shifted rows of the channels that a placement rules out.
 type RuledOut { differences: Shifted, sums: Shifted, doubles: Shifted, midpoints: Shifted }
@@ -98,13 +101,80 @@ inline fn add_pairs<width>(
   row.set(edit after, 2 * n + 2 * y)
 }
 
+// All the rows of a window that's small enough for its size to be part of the type.
+pub type Rows<size> { singles: [u64; singles_size * size], pairs: [u64; pairs_size * size] }
+
+// Returns the rows with nothing placed, for the window that begins at channel `start`.
+pub fn blank_rows<size>(start: Int, protected: Channels) -> Rows<size> {
+  var rows = Rows<size> { singles: [0; singles_size * size], pairs: [0; pairs_size * size] }
+  protect(edit rows.singles, size, start, protected)
+  add_zero_difference(edit rows.pairs, size)
+  rows
+}
+
+pub inline fn Rows.ruled_out<size>(self, y: Int) -> [u64; size] {
+  require 0 <= y < 64 * size
+
+  ruled_out_by(y, size, @singles, @pairs).words<size>(0)
+}
+
+// Becomes the rows that there are once y is placed.
+pub inline fn Rows.follow<size>(edit self, before: Rows<size>, y: Int) {
+  require 0 <= y < 64 * size
+
+  add_pairs<2 * size>(y, size, before.singles, before.pairs, edit @pairs)
+  @singles = before.singles
+  each_single(size, y, bit => row.set(edit @singles, bit))
+}
+
+// One group's rows, as a search places its channels and takes them back.
+pub trait Mixer {
+  // Works out what a placement would rule out, in each of the group's stretches. The channel has to
+  // be in one of them, and neither protected nor ruled out already.
+  rule_out(edit self, channel: Offset, edit ruled_out: [Block])
+  place(edit self, channel: Offset)
+  undo(edit self)
+}
+
+pub const narrow_size = 2
+
+// For a site whose candidates all fit in `narrow_size` words. Layer k covers the first k placed
+// channels, and those up to `newest` have been built.
+pub type NarrowMixer { placed: List<Offset>, layers: List<Rows<narrow_size>>, newest: Size }
+
+pub fn NarrowMixer.new(origin: Int, protected: Channels) -> NarrowMixer {
+  NarrowMixer { placed: [], layers: [blank_rows<narrow_size>(origin, protected)], newest: 0 }
+}
+
+pub NarrowMixer is Mixer {
+  inline fn rule_out(edit self, channel: Offset, edit ruled_out: [Block]) {
+    for i in @newest..@placed.size {
+      if i + 1 == @layers.size { @layers.push(@layers[i]) }
+      @layers[i + 1].follow(@layers[i], @placed[i])
+    }
+
+    @newest = @placed.size
+    words = @layers[@newest].ruled_out(channel)
+    var block = [u64(0); block_size]
+    for k in 0..block_size { block[k] = words[k % narrow_size] }
+    ruled_out[0] = block
+  }
+
+  inline fn place(edit self, channel: Offset) { @placed.push(channel) }
+
+  inline fn undo(edit self) {
+    _ = @placed.pop()
+    @newest = min(@newest, @placed.size)
+  }
+}
+
 // A search seldom backs up further than this in one group, and then the layers are built again.
 const layers_kept = 8
 
 // A block of the window, and which of the site's stretches it is.
 pub data Stretch { number: Size, at: Words }
 
-pub type Mixer {
+pub type WideMixer {
   start: Offset,
   size: Words,
   stretches: List<Stretch>,
@@ -119,14 +189,19 @@ pub type Mixer {
 
 // Channels are counted from `origin`. `first_words` says where each of the site's stretches begins,
 // and `used` which of them the group's candidates are in.
-pub fn Mixer.new(origin: Int, first_words: [Size], used: [Size], protected: Channels) -> Mixer {
+pub fn WideMixer.new(
+  origin: Int,
+  first_words: [Size],
+  used: [Size],
+  protected: Channels,
+) -> WideMixer {
   first_word = used.first().map(number => first_words[number]) else 0
   stretches = used.map(number => Stretch { number, at: first_words[number] - first_word })
   size = ((stretches.last()?.at else 0) + block_size).round_up(block_size)
 
   var singles = List.filled(singles_size * size, u64(0))
   protect(edit singles, size, origin + 64 * first_word, protected)
-  var mixer = Mixer {
+  var mixer = WideMixer {
     start: 64 * first_word,
     size,
     stretches,
@@ -141,31 +216,32 @@ pub fn Mixer.new(origin: Int, first_words: [Size], used: [Size], protected: Chan
   mixer
 }
 
-// Works out what placing a channel would rule out, in each of the group's stretches. The channel
-// has to be in one of them, and neither protected nor ruled out already.
-pub inline fn Mixer.rule_out(edit self, channel: Offset, edit ruled_out: [Block]) {
-  // Many placements are undone before anyone asks, so a layer isn't built until it's needed.
-  if @newest < @oldest { @drop_layers() }
-  while @newest < @placed.size { @build_layer() }
+pub WideMixer is Mixer {
+  inline fn rule_out(edit self, channel: Offset, edit ruled_out: [Block]) {
+    // Many placements are undone before anyone asks, so a layer isn't built until it's needed.
+    if @newest < @oldest { @drop_layers() }
+    while @newest < @placed.size { @build_layer() }
 
-  pairs = @layers[@layer_start(@newest)..]
-  rows = ruled_out_by(channel - @start, @size, @singles, pairs)
-  for stretch in @stretches {
-    ruled_out[stretch.number] = rows.words<block_size>(stretch.at)
+    pairs = @layers[@layer_start(@newest)..]
+    rows = ruled_out_by(channel - @start, @size, @singles, pairs)
+    for stretch in @stretches {
+      ruled_out[stretch.number] = rows.words<block_size>(stretch.at)
+    }
+  }
+
+  inline fn place(edit self, channel: Offset) { @placed.push(channel - @start) }
+
+  inline fn undo(edit self) {
+    if @newest == @placed.size { @drop_layer() }
+    _ = @placed.pop()
   }
 }
 
-pub inline fn Mixer.place(edit self, channel: Offset) { @placed.push(channel - @start) }
-
-// Takes back the latest placement.
-pub inline fn Mixer.undo(edit self) {
-  if @newest == @placed.size { @drop_layer() }
-  _ = @placed.pop()
+inline fn WideMixer.layer_start(self, layer: Size) -> Size {
+  layer % layers_kept * pairs_size * @size
 }
 
-inline fn Mixer.layer_start(self, layer: Size) -> Size { layer % layers_kept * pairs_size * @size }
-
-inline fn Mixer.build_layer(edit self) {
+inline fn WideMixer.build_layer(edit self) {
   y = @placed[@newest]
   length = pairs_size * @size
   (from, to) = (@layer_start(@newest), @layer_start(@newest + 1))
@@ -180,14 +256,14 @@ inline fn Mixer.build_layer(edit self) {
   @oldest = max(@oldest, @newest - layers_kept + 1)
 }
 
-inline fn Mixer.drop_layer(edit self) {
+inline fn WideMixer.drop_layer(edit self) {
   @newest -= 1
   each_single(@size, @placed[@newest], bit => row.clear(edit @singles, bit))
 }
 
-fn Mixer.drop_layers(edit self) {
+fn WideMixer.drop_layers(edit self) {
   while @newest > 0 { @drop_layer() }
   @oldest = 0
   @layers[..pairs_size * @size].fill(0)
-  row.set(edit @layers, 64 * @size)  // A difference of 0 has a placement rule out its own channel.
+  add_zero_difference(edit @layers, @size)
 }

@@ -14,7 +14,7 @@ test "the shifted rows rule out what the rule does, and no more" (seed: u32) {
 
   stretches = List.filled_by(size / block_size, i => Size(i))
   first_words = stretches.map(i => Size(first_word + block_size * i))
-  var mixer = Mixer.new(0, first_words, stretches, Channels { runs }), placed = List<Int>()
+  var mixer = WideMixer.new(0, first_words, stretches, Channels { runs }), placed = List<Int>()
   var ruled_out = List.filled(stretches.size, [u64(0); block_size])
   var open = [window.filter(channel => not protected.has(channel))].map(channels => copy channels)
   for _ in 0..12 {
@@ -44,7 +44,7 @@ test "the shifted rows rule out what the rule does, and no more" (seed: u32) {
 
 test "a protected channel counts from as far away as a signal can reach" {
   far = Channels { runs: [Run { first: 1, last: 1 }, Run { first: 766, last: 766 }] }
-  var mixer = Mixer.new(256, [0], [0], far), ruled_out = [[u64(0); block_size]]
+  var mixer = WideMixer.new(256, [0], [0], far), ruled_out = [[u64(0); block_size]]
   mixer.rule_out(each(0, 255), edit ruled_out)
   expect ruled_out[0] == [1, 0, 0, 1 << 63]
 }

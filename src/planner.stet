@@ -1,9 +1,11 @@
 // Runs the search against the clock, and checks what it finds.
 import ./audit
 import ./crowding { Crowd }
+import ./engine { Engine }
 import ./grid { Channel }
+import ./layout { Layout }
 import ./problem { Problem }
-import ./search { Progress, Search }
+import ./search { Progress }
 import ./site { Site }
 import ./style { Style }
 import ./validity
@@ -43,12 +45,14 @@ pub fn plan(site: Site, time_limit: Duration) -> Plan {
 
 // A search in each style, on as many cores. They keep in step, and the first in order wins a tie,
 // so a site gets the same answer on any machine.
-type Planner { problem: Problem, runners: List<Runner> }
+type Planner { problem: Problem, layout: Layout, runners: List<Runner> }
 
-data Runner { search: Search, progress: Progress }
+// The gap keeps two cores from writing to one cache line.
+data Runner { search: Engine, progress: Progress, _gap: [u64; 16] = [0; 16] }
 
 fn Planner.new(site: Site) -> Planner uses nothing {
-  Planner { problem: Problem.of(site), runners: [] }
+  problem = Problem.of(site)
+  Planner { layout: Layout.of(problem), problem, runners: [] }
 }
 
 // Searches for one round, and returns the outcome if that settled it.
@@ -60,7 +64,10 @@ fn Planner.advance(edit self) -> Outcome? uses nothing {
   // Most sites are easy, so the first style has the first round to itself.
   styles = if @runners.is_empty() { Style.all[..1] } else { Style.all[@runners.size..] }
   for style in styles {
-    @runners.push(Runner { search: Search.new(@problem, style, style.patience), progress: :paused })
+    @runners.push(Runner {
+      search: Engine.new(@problem, @layout, style, style.patience),
+      progress: :paused,
+    })
   }
 
   @runners.parallel_each((_, edit runner) => {
@@ -78,4 +85,4 @@ fn Planner.advance(edit self) -> Outcome? uses nothing {
   none
 }
 
-fn Planner.tried(self) -> Int { @runners.sum(runner => runner.search.tried) }
+fn Planner.tried(self) -> Int { @runners.sum(runner => runner.search.tried()) }

@@ -9,14 +9,15 @@ import cpu/simd512
 import ./blame { Blame }
 import ./board { Board, Spot }
 import ./grid { Channel }
+import ./mixer { Mixer }
 import ./problem { Problem }
 import ./style { Style }
 
 pub type Progress = found(List<Channel>) | exhausted | paused
 
-pub type Search {
+pub type Search<M> {
   style: Style,
-  board: Board,
+  board: Board<M>,
   pub readonly tried: Int,  // How many placements it has made.
   is_stuck: Bool,           // Whether the placements so far are known to lead nowhere.
   blame: Blame,
@@ -27,8 +28,12 @@ pub type Search {
   rng: random.Rng,
 }
 
-pub fn Search.new(problem: Problem, style: Style, patience: F64) -> Search {
-  board = Board.new(problem)
+pub fn Search.new<M: Mixer>(
+  problem: Problem,
+  take board: Board<M>,
+  style: Style,
+  patience: F64,
+) -> Search<M> {
   Search {
     style,
     is_stuck: List.filled_by(problem.kinds.size, kind => board.has_room(kind)).has(false),
@@ -44,7 +49,7 @@ pub fn Search.new(problem: Problem, style: Style, patience: F64) -> Search {
 }
 
 // Carries on until there's an answer, or about `effort` words have been handled.
-pub simd fn Search.run(edit self, problem: Problem, effort: Int) -> Progress {
+pub simd fn Search.run<M: Mixer>(edit self, problem: Problem, effort: Int) -> Progress {
   simd512.enable()
   pause_at = @board.work + effort
   while @board.work < pause_at {
@@ -65,7 +70,7 @@ pub simd fn Search.run(edit self, problem: Problem, effort: Int) -> Progress {
   :paused
 }
 
-inline fn Search.place(edit self, kind: Size, spot: Spot) {
+inline fn Search.place<M: Mixer>(edit self, kind: Size, spot: Spot) {
   @tried += 1
   starved = @board.place(kind, spot) else {
     @culprit = none
@@ -82,14 +87,14 @@ inline fn Search.place(edit self, kind: Size, spot: Spot) {
 }
 
 // Channels that were closed before any placement stay closed, since no assignment can use them.
-fn Search.start_over(edit self) {
+fn Search.start_over<M: Mixer>(edit self) {
   while not @board.placements.is_empty() { _ = @board.undo() }
   @blame.fade(@style.grudge)
   @patience *= @style.growth
   @dead_ends = 0
 }
 
-inline fn Search.next_spot(edit self, kind: Size) -> Spot {
+inline fn Search.next_spot<M: Mixer>(edit self, kind: Size) -> Spot {
   if @style.remembers and @memory[kind][@board.pools[kind].waiting - 1] is some(spot) {
     if @board.is_open(spot) { return spot }
   }

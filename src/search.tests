@@ -1,4 +1,6 @@
 import ./audit
+import ./engine { Engine }
+import ./layout { Layout }
 import ./model
 import ./parse
 import ./plain_search
@@ -7,7 +9,7 @@ import ./samples
 // Pauses as often as it can, since that mustn't change the answer.
 fn solve(site_text: Str, style: Style, patience: F64) -> List<Channel>? {
   problem = Problem.of(parse.site(site_text))
-  var search = Search.new(problem, style, patience)
+  var search = Engine.new(problem, Layout.of(problem), style, patience)
   loop {
     match search.run(problem, 1) {
       :found(channels) => return channels
@@ -57,10 +59,11 @@ test "every style keeps in step with the plain search" (seed: u32) {
   site_text = samples.any_site(seed)
   problem = Problem.of(parse.site(site_text))
   style = Style.all[seed % 4]
-  var fast = Search.new(problem, style, 10.0), plain = plain_search.Search.new(problem, style, 10.0)
+  var fast = Engine.new(problem, Layout.of(problem), style, 10.0)
+  var plain = plain_search.Search.new(problem, style, 10.0)
   for _ in 0..30 {
     progress = fast.run(problem, 2000)
-    expect progress == plain.run(problem, 2000) and fast.tried == plain.tried
+    expect progress == plain.run(problem, 2000) and fast.tried() == plain.tried
     if progress is not :paused { break }
   }
 }
