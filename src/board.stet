@@ -165,21 +165,31 @@ pub inline fn Board.open_count<M: Mixer>(self, kind: Size) -> Int {
   (@spare[kind].to_int() else panic("the kind is waiting")) + @pools[kind].waiting
 }
 
-// Returns one of a kind's open channels, counting from 0 at the lowest or the highest.
-pub inline fn Board.open_spot<M: Mixer>(self, kind: Size, from_top: Bool, rank: Int) -> Spot {
-  pool = @pools[kind]
-  var slot = pool.first_slot + Int(from_top) * (pool.end_slot - 1 - pool.first_slot), left = rank
-  loop {
-    bits = @pages[slot >> 6].open[settled][slot & 63]
-    if left < row.count(bits) { return slot * block_bits + row.pick(bits, from_top, left) }
-    left -= row.count(bits)
-    slot += 1 - 2 * Int(from_top)
+// Returns one of a kind's open channels, counting from the lowest as 0.
+pub inline fn Board.open_spot<M: Mixer>(self, kind: Size, rank: Int) -> Spot {
+  var slot = @pools[kind].first_slot, left = rank
+  while slot + 1 < @pools[kind].end_slot and left >= row.count(@open_in(slot)) {
+    left -= row.count(@open_in(slot))
+    slot += 1
   }
+
+  slot * block_bits + row.pick(@open_in(slot), left)
+}
+
+// Returns a kind's lowest and highest open channels. It has to have one.
+pub inline fn Board.end_spots<M: Mixer>(self, kind: Size) -> (Int, Int) {
+  var low = @pools[kind].first_slot, high = @pools[kind].end_slot - 1
+  while low < high and row.is_empty(@open_in(low)) { low += 1 }
+  while low < high and row.is_empty(@open_in(high)) { high -= 1 }
+  (low * block_bits + row.lowest(@open_in(low)), high * block_bits + row.highest(@open_in(high)))
+}
+
+inline fn Board.open_in<M: Mixer>(self, slot: Size) -> read Block {
+  @pages[slot >> 6].open[settled][slot & 63]
 }
 
 pub inline fn Board.is_open<M: Mixer>(self, spot: Spot) -> Bool {
-  slot = spot / block_bits
-  @pages[slot >> 6].open[settled][slot & 63][spot % block_bits / 64] & row.bit(spot) != 0
+  @open_in(spot / block_bits)[spot % block_bits / 64] & row.bit(spot) != 0
 }
 
 // Whether a kind might still find channels for all of its waiting transmitters.
@@ -315,7 +325,7 @@ inline fn Board.draft_placement<M: Mixer>(
     if words > 0 { group.turns[seat.turn] = @last_turn }
     if group.waiting_words == words { continue }
 
-    @work += 2 * (group.window_words + group.waiting_words - words) + 32
+    @work += group_work(group.window_words, group.waiting_words - words)
     group.mixer.rule_out(channel, edit @ruled_out)
     var starved: Size? = none, earliest = Int.max_value()
     for roster in group.rosters {
@@ -339,6 +349,11 @@ inline fn Board.draft_placement<M: Mixer>(
   }
 
   none
+}
+
+// What a placement adds to `work` for each group that it reaches.
+pub inline fn group_work(window_words: Int, waiting_words: Int) -> Int {
+  2 * (window_words + waiting_words) + 32
 }
 
 // Takes what's ruled out from these slots' drafts. Returns those whose kinds may now lack room.

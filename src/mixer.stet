@@ -123,7 +123,7 @@ pub inline fn Rows.follow<size>(edit self, before: Rows<size>, y: Int) {
   require 0 <= y < 64 * size
 
   add_pairs<2 * size>(y, size, before.singles, before.pairs, edit @pairs)
-  @singles = before.singles
+  @singles.copy_from(before.singles)
   each_single(size, y, bit => row.set(edit @singles, bit))
 }
 

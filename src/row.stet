@@ -40,28 +40,67 @@ pub inline fn only<n>(i: Int) -> [u64; n] {
   row
 }
 
-// Returns the place of a set bit, counting from 0 at one end of the row. It has to have that many.
-pub inline fn pick<n>(row: [u64; n], from_top: Bool, rank: Int) -> Int {
-  var left = row
-  for _ in 0..rank { left = without(left, only<n>(end_bit(left, from_top))) }
-  end_bit(left, from_top)
+pub inline fn with_bit<n>(row: [u64; n], i: Int) -> [u64; n] {
+  var both = only<n>(i)
+  for k in 0..n { both[k] |= row[k] }
+  both
 }
 
-// Which end is wanted is too random for a branch, so this finds both.
-inline fn end_bit<n>(row: [u64; n], from_top: Bool) -> Int {
-  low = lowest(row)
-  low + Int(from_top) * (highest(row) - low)
+pub inline fn holds<n>(row: [u64; n], i: Int) -> Bool {
+  var both = only<n>(i)
+  for k in 0..n { both[k] &= row[k] }
+  not is_empty(both)
+}
+
+// Returns the place of a set bit, counting the lowest as 0. The row has to have that many. The rank
+// is too random for a branch.
+pub inline fn pick<n>(row: [u64; n], rank: Int) -> Int {
+  var at = 0, below = 0, total = 0
+  for k in 0..n - 1 {
+    total += row[k].count_ones()
+    at += Int(total <= rank)
+    below += Int(total <= rank) * row[k].count_ones()
+  }
+
+  64 * at + pick_in_word(row[at], rank - below)
+}
+
+const each_byte: u64 = 0x0101_0101_0101_0101
+
+// At 8 * byte + rank, the place of that one of the byte's set bits.
+const places_in_byte: List<u8> = List.filled_by(8 * 256, i => place_in_byte(u8(i / 8), i % 8))
+
+fn place_in_byte(byte: u8, rank: Int) -> u8 {
+  var left = byte
+  for _ in 0..rank { left &= left -% 1 }
+  u8(left.trailing_zeros())
+}
+
+// Keeps a running count of bits in each byte, and compares all of those with the rank at once.
+inline fn pick_in_word(word: u64, rank: BitCount) -> Int {
+  in_twos = word -% ((word >> 1) & (0x55 * each_byte))
+  in_fours = (in_twos & (0x33 * each_byte)) + ((in_twos >> 2) & (0x33 * each_byte))
+  totals = ((in_fours + (in_fours >> 4)) & (0x0f * each_byte)) *% each_byte
+  passed = ((u64(rank + 0x80) * each_byte) -% totals) & (0x80 * each_byte)
+  start = 8 * passed.count_ones()
+  left = rank - Int(((totals <<% 8) >> start) & 0xff)
+  start + places_in_byte[8 * Int((word >> start) & 0xff) + left]
 }
 
 pub inline fn lowest<n>(row: [u64; n]) -> Int {
-  k = filled_words(row).trailing_zeros()
-  64 * k + row[k].trailing_zeros()
+  var zeros = 0
+  for k in reverse 0..n { zeros = zeros_from(row[k].trailing_zeros(), zeros) }
+  zeros
 }
 
 pub inline fn highest<n>(row: [u64; n]) -> Int {
-  k = 63 - filled_words(row).leading_zeros()
-  64 * k + 63 - row[k].leading_zeros()
+  var zeros = 0
+  for k in 0..n { zeros = zeros_from(row[k].leading_zeros(), zeros) }
+  64 * n - 1 - zeros
 }
+
+// The zeros beyond a word only count if all 64 of its own bits are zeros.
+inline fn zeros_from(in_word: Int, beyond: Int) -> Int { in_word + (-(in_word >> 6) & beyond) }
 
 inline fn filled_words<n>(row: [u64; n]) -> u64 {
   var filled: u64 = 0

@@ -99,6 +99,10 @@ inline fn Search.next_spot<M: Mixer>(edit self, kind: Size) -> Spot {
     if @board.is_open(spot) { return spot }
   }
 
-  (from_top, rank) = @style.choose(edit @rng, @board.open_count(kind))
-  @board.open_spot(kind, from_top, rank)
+  @style.choose(
+    edit @rng,
+    count: () => @board.open_count(kind),
+    nth: rank => @board.open_spot(kind, rank),
+    ends: () => @board.end_spots(kind),
+  )
 }

@@ -21,9 +21,25 @@ pub table Style | patience: F64 | growth: F64 | grudge: F64 | both_ends: Bool | 
   packing   | 100.0  | 1.01  | 0.9  | false | 0.25 | false
 }
 
-// Chooses one of `count` open channels. Returns whether to count from the highest, and how far.
-pub inline fn Style.choose(self, edit rng: Rng, count: Int) -> (Bool, Int) {
-  wobbles = @wobble > 0.0 and rng.chance(@wobble)
-  rank = if wobbles { rng.below(min(wobble_width, count)) } else { 0 }
-  (@both_ends and rng.chance(0.5), rank)
+// Chooses one of `count` open channels. `nth` finds one by its rank, with the lowest as 0, and
+// `ends` is a quicker way to the lowest and the highest.
+pub inline fn Style.choose(
+  self,
+  edit rng: Rng,
+  count: fn() -> Size,
+  nth: fn(Int) -> Int,
+  ends: fn() -> (Int, Int),
+) -> Int {
+  if @wobble > 0.0 and rng.chance(@wobble) {
+    rank = rng.below(min(wobble_width, count()))
+    return nth(@either_end(edit rng, (rank, count() - 1 - rank)))
+  }
+
+  @either_end(edit rng, ends())
+}
+
+// The choice is too random for a branch. The top bit is what `rng.chance(0.5)` would go by.
+inline fn Style.either_end(self, edit rng: Rng, ends: (Int, Int)) -> Int {
+  (low, high) = ends
+  if @both_ends { high ^ ((low ^ high) & (Int.wrap(rng.next()) >> 63)) } else { low }
 }

@@ -1,0 +1,108 @@
+// The search for a site whose transmitters are all of one kind, in `size` words of channels. It
+// takes the same steps as search.stet would, but has no kinds to choose among or to blame.
+import random
+import cpu/simd512
+import ./board
+import ./grid { Channel }
+import ./layout { Layout }
+import ./mixer { Rows }
+import ./problem { Problem }
+import ./row
+import ./search { Progress }
+import ./style { Style }
+
+// The state after some placements. `last_good` is the latest channel that worked as the next one.
+// While it's placed, `open` is what there would be left to try.
+data Level<size> { rows: Rows<size>, open: [u64; size], last_good: Int = -1 }
+
+pub type UniformSearch<size> {
+  style: Style,
+  origin: Channel,
+  count: Size,
+  work_per_placement: Int,  // As Board.work counts it.
+  pub readonly tried: Int,
+  levels: List<Level<size>>,
+  depth: Size,
+  patience: F64,
+  dead_ends: F64,
+  rng: random.Rng,
+}
+
+// The problem has to have one kind, with some candidates, and its layout has to fit.
+pub fn new<size>(
+  problem: Problem,
+  layout: Layout,
+  style: Style,
+  patience: F64,
+) -> UniformSearch<size> {
+  kind = problem.kinds[0]
+  var open = [u64(0); size]
+  for k in 0..size { open[k] = layout.pieces[0][0].bits[k] }
+  root = Level<size> { rows: mixer.blank_rows<size>(layout.origin, problem.protected), open }
+  UniformSearch<size> {
+    style,
+    origin: layout.origin,
+    count: kind.transmitters.size,
+    work_per_placement: 1
+      + board.group_work(problem.window(problem.groups[0]).1, kind.candidates.size),
+    tried: 0,
+    levels: List.filled(kind.transmitters.size + 1, root),
+    depth: 0,
+    patience,
+    dead_ends: 0.0,
+    rng: random.new(Int(style)),
+  }
+}
+
+// Carries on until there's an answer, or about `effort` more work has been done.
+pub simd fn UniformSearch.run<size>(edit self, effort: Int) -> Progress {
+  simd512.enable()
+  var open = copy @levels[@depth].open, depth = @depth, rng = @rng
+  var placements_left = effort.ceil_div(@work_per_placement)
+  while placements_left > 0 {
+    while row.count(open) < @count - depth {
+      if depth == 0 { return :exhausted }
+      depth -= 1
+      open = @levels[depth].open
+    }
+
+    if @dead_ends >= @patience {
+      if depth > 0 { open = row.with_bit(@levels[0].open, @levels[0].last_good) }
+      depth = 0
+      (@patience, @dead_ends) = (@patience * @style.growth, 0.0)
+    }
+
+    channel = if @style.remembers and row.holds(open, @levels[depth].last_good) {
+      @levels[depth].last_good
+    } else {
+      @style.choose(
+        edit rng,
+        count: () => row.count(open),
+        nth: rank => row.pick(open, rank),
+        ends: () => (row.lowest(open), row.highest(open)),
+      )
+    }
+
+    @tried += 1
+    if depth + 1 == @count { return :found(@assignment(channel)) }
+    placements_left -= 1
+    left = row.without(open, @levels[depth].rows.ruled_out(channel))
+    open = row.without(open, row.only<size>(channel))
+    if row.count(left) < @count - depth - 1 {
+      @dead_ends += 1.0
+      continue
+    }
+
+    (@levels[depth].open, @levels[depth].last_good) = (open, channel)
+    @levels[depth + 1].rows.follow(@levels[depth].rows, channel)
+    (open, depth) = (left, depth + 1)
+  }
+
+  (@levels[depth].open, @depth, @rng) = (open, depth, rng)
+  :paused
+}
+
+fn UniformSearch.assignment<size>(self, last: Int) -> List<Channel> {
+  placed = @levels[..@count - 1].map(level => level.last_good) + [last]
+  placed.sorted().map(channel => Channel(@origin + channel))
+}
