@@ -39,7 +39,7 @@ inline fn each_single(size: Words, t: Offset, visit: fn(Int)) {
   visit((6 + 2 * (t & 1)) * n + ((n + t) >> 1))
 }
 
-fn protect(edit singles: [u64], size: Words, start: Int, protected: Channels) {
+fn protect_all(edit singles: [u64], size: Words, start: Int, protected: Channels) {
   row.each_channel(protected, start - 64 * size, start + 128 * size, channel => {
     each_single(size, channel - start, bit => row.set(edit singles, bit))
   })
@@ -104,12 +104,33 @@ inline fn add_pairs<width>(
 // All the rows of a window that's small enough for its size to be part of the type.
 pub type Rows<size> { singles: [u64; singles_size * size], pairs: [u64; pairs_size * size] }
 
-// Returns the rows with nothing placed, for the window that begins at channel `start`.
-pub fn blank_rows<size>(start: Int, protected: Channels) -> Rows<size> {
+// Returns the rows with nothing placed or protected.
+pub fn blank_rows<size>() -> Rows<size> {
   var rows = Rows<size> { singles: [0; singles_size * size], pairs: [0; pairs_size * size] }
-  protect(edit rows.singles, size, start, protected)
   add_zero_difference(edit rows.pairs, size)
   rows
+}
+
+// Returns the rows with nothing placed, for the window that begins at channel `start`.
+pub fn protected_rows<size>(start: Int, protected: Channels) -> Rows<size> {
+  var rows = blank_rows<size>()
+  protect_all(edit rows.singles, size, start, protected)
+  rows
+}
+
+// Nothing may have been placed yet.
+pub fn Rows.protect<size>(edit self, t: Int) {
+  if -64 * size <= t < 128 * size { each_single(size, t, bit => row.set(edit @singles, bit)) }
+}
+
+// Returns the differences from 0 to 63 that there would be with y placed.
+pub inline fn Rows.short_distances<size>(self, y: Int) -> u64 {
+  require 0 <= y < 64 * size
+
+  var distances = [@pairs[size]]
+  row.shifted(@singles, 64 * size + y, 1).add_to(edit distances, 0)
+  row.shifted(@singles, 5 * 64 * size - 1 - y, 1).add_to(edit distances, 0)
+  distances[0]
 }
 
 pub inline fn Rows.ruled_out<size>(self, y: Int) -> [u64; size] {
@@ -143,7 +164,7 @@ pub const narrow_size = 2
 pub type NarrowMixer { placed: List<Offset>, layers: List<Rows<narrow_size>>, newest: Size }
 
 pub fn NarrowMixer.new(origin: Int, protected: Channels) -> NarrowMixer {
-  NarrowMixer { placed: [], layers: [blank_rows<narrow_size>(origin, protected)], newest: 0 }
+  NarrowMixer { placed: [], layers: [protected_rows<narrow_size>(origin, protected)], newest: 0 }
 }
 
 pub NarrowMixer is Mixer {
@@ -200,7 +221,7 @@ pub fn WideMixer.new(
   size = ((stretches.last()?.at else 0) + block_size).round_up(block_size)
 
   var singles = List.filled(singles_size * size, u64(0))
-  protect(edit singles, size, origin + 64 * first_word, protected)
+  protect_all(edit singles, size, origin + 64 * first_word, protected)
   var mixer = WideMixer {
     start: 64 * first_word,
     size,

@@ -38,7 +38,7 @@ pub fn new<size>(
   kind = problem.kinds[0]
   var open = [u64(0); size]
   for k in 0..size { open[k] = layout.pieces[0][0].bits[k] }
-  root = Level<size> { rows: mixer.blank_rows<size>(layout.origin, problem.protected), open }
+  root = Level<size> { rows: mixer.protected_rows<size>(layout.origin, problem.protected), open }
   UniformSearch<size> {
     style,
     origin: layout.origin,
