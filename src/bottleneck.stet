@@ -24,7 +24,7 @@ pub fn find_all(problem: Problem) -> List<Bottleneck> {
     free = reaches.filter(reach => 0 < reach.last - reach.first < block_bits)
     for (first, last) in bands_of(free) {
       inside = free.filter(reach => first <= reach.first and reach.last <= last)
-      edit count = largest.get_or_insert((candidates_of(problem, inside), fixed), 0)
+      edit count = largest.get_or_insert((candidates_of(problem, inside), copy fixed), 0)
       count = max(count, inside.sum(reach => problem.kinds[reach.kind].transmitters.size))
     }
   }

@@ -5,13 +5,19 @@ import ./engine { Engine }
 import ./grid { Channel }
 import ./layout { Layout }
 import ./problem { Problem }
+import ./refuter { Refuter }
 import ./search { Progress }
 import ./site { Site }
 import ./style { Style }
 import ./validity
 
-// The clock is read after this much work, which takes a few milliseconds.
+// The styles race in rounds of this much work, which takes a millisecond or two. It decides which
+// of them wins, so changing it would change plans.
 const effort_per_round = 1 << 20
+
+// The refuter gets this many more placements in each round than in the last, up to a limit.
+const refuter_step = 1 << 15
+const max_refuter_effort = 1 << 18
 
 pub type Outcome = assigned(List<Channel>) | impossible(Reason) | out_of_time
 
@@ -27,7 +33,7 @@ pub fn plan(site: Site, time_limit: Duration) -> Plan {
   claim if result.outcome is :impossible(_) { Planner.advance returned some(:impossible(_)) }
 
   deadline = Clock.monotonic() + time_limit
-  var planner = Planner.new(site)
+  var planner = Planner.new(site, effort_per_round)
   loop {
     if planner.advance() is some(outcome) {
       if outcome is :assigned(channels) and not audit.passes(site, channels) {
@@ -45,34 +51,39 @@ pub fn plan(site: Site, time_limit: Duration) -> Plan {
 
 // A search in each style, on as many cores. They keep in step, and the first in order wins a tie,
 // so a site gets the same answer on any machine.
-type Planner { problem: Problem, layout: Layout, runners: List<Runner> }
+type Planner {
+  problem: Problem,
+  layout: Layout,
+  effort: Int,
+  runners: List<Runner>,
+  refuter: Refuter? = none,
+  rounds: Int = 0,
+}
 
-// The gap keeps two cores from writing to one cache line.
-data Runner { search: Engine, progress: Progress, _gap: [u64; 16] = [0; 16] }
+data Runner { style: Style, engine: Engine? = none, progress: Progress = :paused }
 
-fn Planner.new(site: Site) -> Planner uses nothing {
+fn Planner.new(site: Site, effort: Int) -> Planner uses nothing {
   problem = Problem.of(site)
-  Planner { layout: Layout.of(problem), problem, runners: [] }
+  Planner {
+    layout: Layout.of(problem),
+    problem,
+    effort,
+    runners: Style.all.map(style => Runner { style }),
+  }
 }
 
 // Searches for one round, and returns the outcome if that settled it.
 fn Planner.advance(edit self) -> Outcome? uses nothing {
-  if @runners.is_empty() and crowding.find(@problem) is some(crowd) {
-    return :impossible(:crowded(crowd))
-  }
+  @rounds += 1
+  if @rounds == 1 {
+    if crowding.find(@problem) is some(crowd) { return :impossible(:crowded(crowd)) }
 
-  // Most sites are easy, so the first style has the first round to itself.
-  styles = if @runners.is_empty() { Style.all[..1] } else { Style.all[@runners.size..] }
-  for style in styles {
-    @runners.push(Runner {
-      search: Engine.new(@problem, @layout, style, style.patience),
-      progress: :paused,
-    })
+    // Most sites are easy, so the first style has the first round to itself.
+    @runners[0].run(@problem, @layout, @effort)
+  } else {
+    if @rounds > 2 and @refutes() { return :impossible(:exhausted) }
+    @runners.parallel_each((_, edit runner) => runner.run(@problem, @layout, @effort))
   }
-
-  @runners.parallel_each((_, edit runner) => {
-    runner.progress = runner.search.run(@problem, effort_per_round)
-  })
 
   for runner in @runners {
     match runner.progress {
@@ -85,4 +96,20 @@ fn Planner.advance(edit self) -> Outcome? uses nothing {
   none
 }
 
-fn Planner.tried(self) -> Int { @runners.sum(runner => runner.search.tried()) }
+fn Planner.refutes(edit self) -> Bool {
+  var refuter = @refuter.take() else Refuter.new(@problem)
+  is_refuted = refuter.advance(min(refuter_step * (@rounds - 2), max_refuter_effort))
+  @refuter = refuter
+  is_refuted
+}
+
+// The engine is made and run on its own core's stack, so that no two write to one cache line.
+fn Runner.run(edit self, problem: Problem, layout: Layout, effort: Int) {
+  var engine = @engine.take() else Engine.new(problem, layout, @style, @style.patience)
+  @progress = engine.run(problem, effort)
+  @engine = engine
+}
+
+fn Planner.tried(self) -> Int {
+  @runners.sum(runner => runner.engine?.tried() else 0) + (@refuter?.tried else 0)
+}

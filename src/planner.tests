@@ -1,5 +1,7 @@
 import ./model
 import ./parse
+import ./plain_search
+import ./samples
 
 fn plan_of(site_text: Str) -> Plan { plan(parse.site(site_text), 1h) }
 
@@ -10,4 +12,28 @@ test "a site that one style struggles with is left to another, with the same ans
   expect first.outcome is :assigned(channels) and model.is_clear(channels.map(c => Int(c)), [])
   expect first.placements_tried < 1_000_000
   expect plan_of(site) == first
+}
+
+// The race as it was before it was tuned, with no refuter.
+fn plain_race(problem: Problem, effort: Int, rounds: Int) -> Progress {
+  var searches = Style.all.map(style => plain_search.Search.new(problem, style, style.patience))
+  for round in 0..rounds {
+    for edit racer in searches[..if round == 0 { 1 } else { searches.size }] {
+      progress = racer.run(problem, effort)
+      if progress is not :paused { return progress }
+    }
+  }
+
+  :paused
+}
+
+test "a site gets the plan that the plain race would give it" (seed: u32) {
+  text = if seed % 2 == 0 { samples.any_site(seed) } else { model.ruler_site(9, 46 + seed % 21) }
+  var planner = Planner.new(parse.site(text), effort: 4000), outcome: Outcome? = none
+  while outcome is none and planner.rounds < 6 { outcome = planner.advance() }
+  match plain_race(planner.problem, 4000, 6) {
+    :found(channels) => expect outcome == :assigned(channels)
+    :exhausted => expect outcome is some(:impossible(_))
+    :paused => expect outcome is not some(:assigned(_))
+  }
 }

@@ -1,0 +1,31 @@
+import ./model
+import ./parse
+
+fn refutes(site_text: Str) -> Bool {
+  var refuter = Refuter.new(Problem.of(parse.site(site_text)))
+  while not (refuter.queue.is_empty() and refuter.cases.is_empty()) {
+    if refuter.advance(4000) { return true }
+  }
+
+  false
+}
+
+test "a site that has an assignment is never refuted" (seed: u32) {
+  sample = model.random_model(seed)
+  expect not (refutes(sample.text()) and sample.can_complete([]))
+}
+
+// Eight only fit in 35 channels with one of them next to an end.
+test "a full band is found among others, unless someone can leave it or is off the air" {
+  var site = "grid 0-2000 step 1\ntransmitter roomy channels 500-700\n"
+  for i in 0..7 {
+    site.add("transmitter t{i} channels 0 2-32 34 hours 0{i}00-1{i}00\n")
+  }
+
+  expect refutes(site + "transmitter last channels 0 2-32 34 hours 0959-1200")
+  expect refutes(site + "transmitter last channels 2-20")
+  expect not refutes(site + "transmitter last channels 0 2-32 34 hours 1000-1200")
+  expect not refutes(site + "transmitter last channels 0 2-32 34 1900")
+  expect not refutes(site + "transmitter last channels 32-33")
+  expect not refutes(site + "transmitter last fixed 1")
+}
