@@ -382,11 +382,14 @@ inline fn drafted_count(pool: Pool, pages: [Page]) -> Int {
 }
 
 inline fn Board.settle_drafts<M: Mixer>(edit self) {
+  // Leaving out the slots that lose nothing saves memory, but its branch slows a small draft.
+  is_large = @drafted_pages.size > 4
   for number in @drafted_pages {
     edit page = @pages[number]
     row.each_bit(page.drafted, i => {
       bits = page.open[settled][i]
       count = F64(row.count(row.without(bits, page.open[draft][i])))
+      if is_large and count == 0.0 { return }
       @losses.push(Loss { bits, slot: 64 * number + i, count })
       @spare[page.kinds[i]] -= count
       page.open[settled][i] = page.open[draft][i]

@@ -190,7 +190,7 @@ pub NarrowMixer is Mixer {
 }
 
 // A search seldom backs up further than this in one group, and then the layers are built again.
-const layers_kept = 8
+const layers_kept = 6
 
 // A block of the window, and which of the site's stretches it is.
 pub data Stretch { number: Size, at: Words }
