@@ -17,10 +17,10 @@ pub type Fault =
 
 pub fn passes(site: Site, channels: [Channel]) -> Bool {
   require channels.size == site.transmitters.size
-  tested claim result == validity.is_valid(site, channels)
+  claim result == validity.is_valid(site, channels)
 
   // The plainest harm, which SPEC.md's rule only implies: two on air at once on the same channel.
-  tested claim if result {
+  claim if result {
     every a in 0..channels.size {
       every b in a + 1..channels.size { not share(site, channels, a, b) }
     }
@@ -28,6 +28,8 @@ pub fn passes(site: Site, channels: [Channel]) -> Bool {
 
   is_suspect = screen.suspects(site, channels)
   for a in 0..channels.size {
+    invariant every done in 0..a { is_blameless(site, channels, done) }
+
     if not screened_faults(site, channels, a, is_suspect[a]).is_empty() { return false }
   }
 
@@ -45,6 +47,8 @@ pub fn each_fault<E>(site: Site, channels: [Channel], visit: fn(Int, Fault) fail
 
 fn screened_faults(site: Site, channels: [Channel], a: Int, is_suspect: Bool) -> List<Fault> {
   require channels.size == site.transmitters.size, 0 <= a < channels.size
+  proved require is_suspect or screen.is_cleared(site, channels, a)
+  claim result.is_empty() == is_blameless(site, channels, a)
 
   if is_suspect { faults_of(site, channels, a) } else { placement_faults(site, channels[a], a) }
 }

@@ -59,6 +59,10 @@ fn Hours.add_minutes(edit self, start: Int, end: Int) {
 }
 
 pub fn Hours.add(edit self, other: Hours) {
+  claim every minute in 0..minutes_per_day {
+    @has(minute) == ((old self).has(minute) or other.has(minute))
+  }
+
   for i in 0..word_count { @words[i] |= other.words[i] }
 }
 
@@ -72,6 +76,10 @@ pub fn Hours.changes(self) -> Hours {
 
 // Returns the last minute of each span, with one that runs past midnight counted as two.
 pub fn Hours.last_minutes(self) -> Hours {
+  claim every minute in 0..minutes_per_day {
+    result.has(minute) == (@has(minute) and not @has(minute + 1))
+  }
+
   var words = @words
   for i in 0..word_count {
     next = if i + 1 < word_count { @words[i + 1] } else { 0 }

@@ -6,6 +6,7 @@
 import ./grid { Channel, Channels, Run }
 import ./hours { Hours, minutes_per_day }
 import ./site { Site }
+import ./validity
 
 // Distances share a slot on a grid that's wider than this, which can only add suspects.
 const max_slots = 1 << 20
@@ -13,71 +14,267 @@ const max_slots = 1 << 20
 // Says for each transmitter whether it may be on air with a false signal or a shared channel.
 pub fn suspects(site: Site, channels: [Channel]) -> List<Bool> {
   require channels.size == site.transmitters.size
+  claim result.size == channels.size
+  claim every a in 0..channels.size { result[a] or is_cleared(site, channels, a) }
 
-  var last_minutes = Hours.none_at_all()
-  for transmitter in site.transmitters { last_minutes.add(transmitter.hours.last_minutes()) }
-
-  span = (channels.max() else 0) - (channels.min() else 0)
-  var distances = Distances { list: [], slots: List.filled(slots_for(span), false), span }
+  ends = last_minutes(site)
+  var distances = Distances.new((channels.max() else 0) - (channels.min() else 0))
   var is_suspect = List.filled(channels.size, false)
-  for minute in 0..minutes_per_day {
-    // Otherwise, all that are on air are still there in the next minute.
-    if not last_minutes.has(minute) { continue }
-    if distances.are_clear(on_air(site, channels, minute), site.protected) { continue }
-    for a, transmitter in site.transmitters {
-      if transmitter.hours.has(minute) { is_suspect[a] = true }
+  for minute in reverse 0..minutes_per_day {
+    invariant is_suspect.size == channels.size
+    invariant every later in minute..minutes_per_day {
+      is_covered(site, channels, is_suspect, later)
+    }
+
+    // Unless someone goes off the air, all that are on it are still there in the next minute.
+    if ends.has(minute) and not is_clear(site, channels, minute, edit distances) {
+      accuse(site, minute, edit is_suspect)
     }
   }
 
   is_suspect
 }
 
-fn slots_for(span: Int) -> Size { min(1 << u64(span).bit_width(), max_slots) }
+pub spec fn is_cleared(site: Site, channels: [Channel], a: Int) -> Bool {
+  every minute in 0..minutes_per_day {
+    if validity.is_on_air(site, a, minute) { validity.is_clear_at(site, channels, minute) }
+  }
+}
 
-fn on_air(site: Site, channels: [Channel], minute: Int) -> List<Channel> {
-  require channels.size == site.transmitters.size
+spec fn is_covered(site: Site, channels: [Channel], is_suspect: [Bool], minute: Int) -> Bool {
+  validity.is_clear_at(site, channels, minute)
+    or every a in 0..is_suspect.size { is_suspect[a] or not validity.is_on_air(site, a, minute) }
+}
 
-  var found = List<Channel>()
+fn last_minutes(site: Site) -> Hours {
+  claim every a in 0..site.transmitters.size { only_leaves_in(site, a, result) }
+
+  var ends = Hours.none_at_all()
   for a, transmitter in site.transmitters {
-    if transmitter.hours.has(minute) { found.push(channels[a]) }
+    invariant every done in 0..a { only_leaves_in(site, done, ends) }
+
+    ends.add(transmitter.hours.last_minutes())
+  }
+
+  ends
+}
+
+spec fn only_leaves_in(site: Site, a: Int, ends: Hours) -> Bool {
+  every minute in 0..minutes_per_day {
+    if validity.is_on_air(site, a, minute) {
+      ends.has(minute) or validity.is_on_air(site, a, minute + 1)
+    }
+  }
+}
+
+fn accuse(site: Site, minute: Int, edit is_suspect: [Bool]) {
+  require is_suspect.size == site.transmitters.size
+  claim every a in 0..is_suspect.size {
+    is_suspect[a] == ((old is_suspect)[a] or validity.is_on_air(site, a, minute))
+  }
+
+  for a in 0..is_suspect.size {
+    if site.transmitters[a].hours.has(minute) { is_suspect[a] = true }
+  }
+}
+
+fn is_clear(site: Site, channels: [Channel], minute: Int, edit distances: Distances) -> Bool {
+  require channels.size == site.transmitters.size
+  claim if result { validity.is_clear_at(site, channels, minute) }
+
+  members = on_air(site, minute)
+  used = members.map(a => channels[a])
+  if not distances.measure(used) { return false }
+  if not site.protected.runs.all(run => distances.miss(run, used)) { return false }
+
+  prove every i in 0..used.size {
+    every j in 0..used.size {
+      every k in 0..used.size { is_harmless(used, site.protected, i, j, k) }
+    }
+  } by {
+    signal_misses(distances, used, site.protected, i, j, k)
+  }
+
+  proof minute_is_clear(site, channels, minute, members, used)
+  true
+}
+
+spec fn is_harmless(used: [Channel], protected: Channels, i: Int, j: Int, k: Int) -> Bool {
+  signal = used[i] + used[j] - used[k]
+  k == i
+    or k == j
+    or (not validity.is_among(protected, signal) and every t in 0..used.size { used[t] != signal })
+}
+
+proof fn signal_misses(
+  distances: Distances,
+  used: [Channel],
+  protected: Channels,
+  i: Int,
+  j: Int,
+  k: Int,
+) {
+  require 0 <= i < used.size, 0 <= j < used.size, 0 <= k < used.size
+  require distances.has_pairs(used, used.size, 0), differ(used, used.size, 0)
+  require every run in protected.runs { distances.avoid(run, used) }
+  claim is_harmless(used, protected, i, j, k)
+
+  if k == i or k == j { return }
+  prove distances.has_pair(used[j], used[k]) and distances.has_pair(used[i], used[k])
+  signal = used[i] + used[j] - used[k]
+  prove every run in protected.runs { not (run.first <= signal <= run.last) } by {
+    prove distances.avoid(run, used)
+    prove if run.first <= signal <= run.last { distances.has_pair(used[i], signal) }
+  }
+
+  prove every t in 0..used.size { used[t] != signal } by {
+    prove t == i or is_new(used, max(t, i), min(t, i))
+    prove is_new(used, max(j, k), min(j, k))
+  }
+}
+
+proof fn minute_is_clear(
+  site: Site,
+  channels: [Channel],
+  minute: Int,
+  members: [Size],
+  used: [Channel],
+) {
+  require channels.size == site.transmitters.size, used.size == members.size
+  require every i in 0..used.size {
+    members[i] < channels.size and used[i] == channels[members[i]]
+  }
+
+  require every a in 0..channels.size { members.has(a) or not validity.is_on_air(site, a, minute) }
+  require every i in 0..used.size {
+    every j in 0..used.size {
+      every k in 0..used.size { is_harmless(used, site.protected, i, j, k) }
+    }
+  }
+
+  claim validity.is_clear_at(site, channels, minute)
+}
+
+fn on_air(site: Site, minute: Int) -> List<Size> {
+  claim every a in result { a < site.transmitters.size }
+  claim every a in 0..site.transmitters.size {
+    result.has(a) or not validity.is_on_air(site, a, minute)
+  }
+
+  var found = List<Size>()
+  for a, transmitter in site.transmitters {
+    if transmitter.hours.has(minute) { found.push(a) }
   }
 
   found
 }
 
-// Distances between channels, none of which is over `span`. The slots are a power of two.
-type Distances { list: List<Int>, slots: List<Bool>, span: Int }
+// A list of distances, and a table that can say at once that one isn't in it.
+type Distances { list: List<Int>, longest: Int, slots: List<Bool> } where slots.size > 0
 
-fn Distances.are_clear(edit self, channels: [Channel], protected: Channels) -> Bool {
-  for distance in @list { @slots[distance & (@slots.size - 1)] = false }
-  @list.clear()
-  for i, a in channels {
-    for b in channels[..i] {
-      distance = (a - b).abs()
-      if distance == 0 or @may_have(distance) { return false }
-      @slots[distance & (@slots.size - 1)] = true
-      @list.push(distance)
-    }
-  }
+fn Distances.new(span: Int) -> Distances {
+  size = min(1 << u64(span).bit_width(), max_slots)
+  Distances { list: [], longest: 0, slots: List.filled(size, false) }
+}
 
-  not protected.runs.any(run => @may_reach(run, channels))
+inline fn Distances.slot(self, distance: Int) -> Size {
+  claim result < @slots.size
+
+  distance & (@slots.size - 1)
 }
 
 inline fn Distances.may_have(self, distance: Int) -> Bool {
-  @slots[distance & (@slots.size - 1)] and distance <= @span
+  @slots[@slot(distance)] and distance <= @longest
 }
 
-// Goes through the run's channels or through the distances, whichever are fewer.
-fn Distances.may_reach(self, run: Run, channels: [Channel]) -> Bool {
+spec fn Distances.has_pair(self, a: Channel, b: Channel) -> Bool {
+  a != b and @list.has(gap(a, b)) and @may_have(gap(a, b))
+}
+
+inline fn gap(a: Channel, b: Channel) -> Int { (a - b).abs() }
+
+// Replaces the distances with those between these channels. Returns true only if they all differ.
+fn Distances.measure(edit self, used: [Channel]) -> Bool {
+  claim if result {
+    @has_pairs(used, used.size, 0) and differ(used, used.size, 0)
+  }
+
+  for distance in @list { @slots[distance & (@slots.size - 1)] = false }
+  @list.clear()
+  for i in 0..used.size {
+    invariant @has_pairs(used, i, 0)
+    invariant differ(used, i, 0)
+
+    for j in 0..i {
+      invariant @has_pairs(used, i, j)
+      invariant differ(used, i, j)
+
+      if not @add(used[i], used[j]) { return false }
+    }
+  }
+
+  true
+}
+
+inline fn Distances.add(edit self, a: Channel, b: Channel) -> Bool {
+  distance = gap(a, b)
+  if distance == 0 or @may_have(distance) { return false }
+  slot = @slot(distance)
+  @slots[slot] = true
+  @longest = max(@longest, distance)
+  @list.push(distance)
+  true
+}
+
+// Whether the pair (p, q) comes before (i, j), in the order that `measure` takes them.
+spec fn is_before(p: Int, q: Int, i: Int, j: Int) -> Bool {
+  q < p and (p < i or (p == i and q < j))
+}
+
+spec fn Distances.has_pairs(self, used: [Channel], i: Int, j: Int) -> Bool {
+  every p in 0..used.size {
+    every q in 0..used.size {
+      if is_before(p, q, i, j) { @has_pair(used[p], used[q]) }
+    }
+  }
+}
+
+spec fn differ(used: [Channel], i: Int, j: Int) -> Bool {
+  every p in 0..used.size {
+    every q in 0..used.size {
+      if is_before(p, q, i, j) { is_new(used, p, q) }
+    }
+  }
+}
+
+spec fn is_new(used: [Channel], i: Int, j: Int) -> Bool {
+  every p in 0..used.size {
+    every q in 0..used.size {
+      if is_before(p, q, i, j) { gap(used[p], used[q]) != gap(used[i], used[j]) }
+    }
+  }
+}
+
+// Returns true only if the run is at none of the distances from any of these channels. It goes
+// through the run's channels or through the distances, whichever are fewer.
+fn Distances.miss(self, run: Run, used: [Channel]) -> Bool {
+  claim if result { @avoid(run, used) }
+
   if run.last - run.first > @list.size {
-    return channels.any(a => @list.any(distance => {
+    return not used.any(a => @list.any(distance => {
       run.first <= a + distance <= run.last or run.first <= a - distance <= run.last
     }))
   }
 
-  for target in run.first..=run.last {
-    if channels.any(a => @may_have((target - a).abs())) { return true }
+  for target in run.first..run.last + 1 {
+    if used.any(a => @may_have(gap(a, target))) { return false }
   }
 
-  false
+  true
+}
+
+spec fn Distances.avoid(self, run: Run, used: [Channel]) -> Bool {
+  every a in used {
+    every target in run.first..=run.last { not @has_pair(a, target) }
+  }
 }
