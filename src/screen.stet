@@ -50,11 +50,7 @@ fn last_minutes(site: Site) -> Hours {
   claim every a in 0..site.transmitters.size { only_leaves_in(site, a, result) }
 
   var ends = Hours.none_at_all()
-  for a, transmitter in site.transmitters {
-    invariant every done in 0..a { only_leaves_in(site, done, ends) }
-
-    ends.add(transmitter.hours.last_minutes())
-  }
+  for transmitter in site.transmitters { ends.add(transmitter.hours.last_minutes()) }
 
   ends
 }
@@ -120,13 +116,12 @@ proof fn signal_misses(
   claim is_harmless(used, protected, i, j, k)
 
   if k == i or k == j { return }
-  prove distances.has_pair(used[j], used[k]) and distances.has_pair(used[i], used[k])
   signal = used[i] + used[j] - used[k]
   prove every run in protected.runs { not (run.first <= signal <= run.last) } by {
-    prove distances.avoid(run, used)
     prove if run.first <= signal <= run.last { distances.has_pair(used[i], signal) }
   }
 
+  // If it landed on t, then t would be as far from i as j is from k.
   prove every t in 0..used.size { used[t] != signal } by {
     prove t == i or is_new(used, max(t, i), min(t, i))
     prove is_new(used, max(j, k), min(j, k))
@@ -202,9 +197,6 @@ fn Distances.measure(edit self, used: [Channel]) -> Bool {
   for distance in @list { @slots[distance & (@slots.size - 1)] = false }
   @list.clear()
   for i in 0..used.size {
-    invariant @has_pairs(used, i, 0)
-    invariant differ(used, i, 0)
-
     for j in 0..i {
       invariant @has_pairs(used, i, j)
       invariant differ(used, i, j)
