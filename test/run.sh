@@ -65,6 +65,47 @@ tried=$(sed -n 's/.*tried \([0-9]*\) placements.*/\1/p' err)
 expect_exit 1 "$PROGRAM" plan tight --time 1h
 expect_text err 'every assignment has been ruled out'
 
+# Writes a schedule of $1 broadcasts that start on the half hour, each with up to two of the bands
+# in $2.
+schedule() {
+  awk -v count="$1" -v bands="$2" '
+  function clock(half) { return sprintf("%02d%02d", half % 48 / 2, half % 2 * 30) }
+  BEGIN {
+    n = split(bands, band)
+    print "grid 3200-26100 step 5"
+    for (i = 0; i < 4 * n; i++) print "protect", band[i % n + 1] + 5 * ((i * i * 7 + 3) % 41)
+    for (i = 0; i < count; i++) {
+      start = i * i * 7 % 1439
+      print "transmitter t" i, "channels", band[i % n + 1], band[i % 7 % n + 1],
+        "hours", clock(start) "-" clock(start + 1 + i * 5 % 11 % 8)
+    }
+  }'
+}
+
+bands='3200-3400 4750-5060 5900-6200 7200-7450 9400-9900 11600-12100 15100-15800 25670-26100'
+
+# Each of these takes several rounds. The checksums are of the plans that the plain search gave.
+expect_plan() {
+  for cores in 1 4; do
+    expect_exit 0 env STET_CORES=$cores "$PROGRAM" plan "$1" --time 1h
+    [ "$(cksum < out)" = "$2" ] || { echo "the plan for $1 changed, on $cores cores"; exit 1; }
+  done
+}
+
+schedule 210 "$bands" > station
+expect_plan station '3757872440 5250'
+schedule 60 9400-9900 > band
+expect_plan band '3447851033 1380'
+ruler_site 13 122 > narrow
+expect_plan narrow '3998789983 286'
+ruler_site 14 150 > wider
+expect_plan wider '3539532817 308'
+
+# Only the search of its bottleneck can settle this in time.
+{ ruler_site 13 112; echo 'protect 30 70'; } > full
+expect_exit 1 "$PROGRAM" plan full --time 30s
+expect_text err 'every assignment has been ruled out'
+
 # A day of 1,000 ten-minute broadcasts, each with two of the shortwave bands to choose from.
 awk 'function clock(minute) { return sprintf("%02d%02d", minute % 1440 / 60, minute % 60) }
 BEGIN {
