@@ -15,6 +15,10 @@ import ./validity
 // of them wins, so changing it would change plans.
 const effort_per_round = 1 << 20
 
+// Cores lose time whenever they wait for each other, so a long race runs several rounds at a go.
+const rounds_per_extra = 24
+const max_rounds_at_once = 8
+
 // The refuter gets this many more placements in each round than in the last, up to a limit.
 const refuter_step = 1 << 15
 const max_refuter_effort = 1 << 18
@@ -60,7 +64,13 @@ type Planner {
   rounds: Int = 0,
 }
 
-data Runner { style: Style, engine: Engine? = none, progress: Progress = :paused }
+// `rounds_taken` is how many of the latest rounds it ran before it had an answer.
+data Runner {
+  style: Style,
+  engine: Engine? = none,
+  progress: Progress = :paused,
+  rounds_taken: Int = 0,
+}
 
 fn Planner.new(site: Site, effort: Int) -> Planner uses nothing {
   problem = Problem.of(site)
@@ -72,41 +82,44 @@ fn Planner.new(site: Site, effort: Int) -> Planner uses nothing {
   }
 }
 
-// Searches for one round, and returns the outcome if that settled it.
+// Searches for a round or a few, and returns the outcome if that settled it.
 fn Planner.advance(edit self) -> Outcome? uses nothing {
-  @rounds += 1
-  if @rounds == 1 {
+  rounds = (@rounds / rounds_per_extra).clamp(1, max_rounds_at_once)
+  if @rounds == 0 {
     if crowding.find(@problem) is some(crowd) { return :impossible(:crowded(crowd)) }
 
     // Most sites are easy, so the first style has the first round to itself.
-    @runners[0].run(@problem, @layout, @effort)
+    @runners[0].run(@problem, @layout, @effort, rounds)
   } else {
-    if @rounds > 2 and @refutes() { return :impossible(:exhausted) }
-    @runners.parallel_each((_, edit runner) => runner.run(@problem, @layout, @effort))
+    if @rounds > 1 and @refutes(rounds) { return :impossible(:exhausted) }
+    @runners.parallel_each((_, edit runner) => runner.run(@problem, @layout, @effort, rounds))
   }
 
-  for runner in @runners {
-    match runner.progress {
-      :found(channels) => return :assigned(channels)
-      :exhausted => return :impossible(:exhausted)
-      :paused => {}
-    }
+  @rounds += rounds
+  leader = try @runners.min_by(runner => (runner.progress is :paused, runner.rounds_taken))
+  match leader.progress {
+    :found(channels) => :assigned(channels)
+    :exhausted => :impossible(:exhausted)
+    :paused => none
   }
-
-  none
 }
 
-fn Planner.refutes(edit self) -> Bool {
+fn Planner.refutes(edit self, rounds: Int) -> Bool {
   var refuter = @refuter.take() else Refuter.new(@problem)
-  is_refuted = refuter.advance(min(refuter_step * (@rounds - 2), max_refuter_effort))
+  is_refuted = refuter.advance(rounds * min(refuter_step * (@rounds - 1), max_refuter_effort))
   @refuter = refuter
   is_refuted
 }
 
 // The engine is made and run on its own core's stack, so that no two write to one cache line.
-fn Runner.run(edit self, problem: Problem, layout: Layout, effort: Int) {
+fn Runner.run(edit self, problem: Problem, layout: Layout, effort: Int, rounds: Int) {
   var engine = @engine.take() else Engine.new(problem, layout, @style, @style.patience)
-  @progress = engine.run(problem, effort)
+  @rounds_taken = 0
+  while @rounds_taken < rounds and @progress is :paused {
+    @progress = engine.run(problem, effort)
+    @rounds_taken += 1
+  }
+
   @engine = engine
 }
 

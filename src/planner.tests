@@ -29,9 +29,10 @@ fn plain_race(problem: Problem, effort: Int, rounds: Int) -> Progress {
 
 test "a site gets the plan that the plain race would give it" (seed: u32) {
   text = if seed % 2 == 0 { samples.any_site(seed) } else { model.ruler_site(9, 46 + seed % 21) }
-  var planner = Planner.new(parse.site(text), effort: 4000), outcome: Outcome? = none
-  while outcome is none and planner.rounds < 6 { outcome = planner.advance() }
-  match plain_race(planner.problem, 4000, 6) {
+  (effort, rounds) = each((4000, 6), (300, 100))
+  var planner = Planner.new(parse.site(text), effort), outcome: Outcome? = none
+  while outcome is none and planner.rounds < rounds { outcome = planner.advance() }
+  match plain_race(planner.problem, effort, max(rounds, planner.rounds)) {
     :found(channels) => expect outcome == :assigned(channels)
     :exhausted => expect outcome is some(:impossible(_))
     :paused => expect outcome is not some(:assigned(_))
