@@ -49,13 +49,23 @@ spoils (src/mixer.stet). Four searches run at once, each in its own style. On fo
 
 | Site | Placements a second |
 |-|-|
-| 12 transmitters, always on air, in 91 channels | 20 million |
-| 60 broadcasts a day, in one band of 101 channels | 7 million |
-| 240 broadcasts a day, across the shortwave bands, on a grid of 4,581 channels | 1.4 million |
+| 12 transmitters, always on air, in 100 channels | 100 million |
+| 80 broadcasts a day, in one band of 101 channels | 17 million |
+| 200 broadcasts a day, across the shortwave bands, on a grid of 4,581 channels | 3 million |
 
-A site that's nearly full can still outlast any time limit. Auditing 2,000 ten-minute broadcasts
-takes 2 seconds, and 10,000 two-minute ones take 30. Memory grows with the number of channels: 200
-broadcasts on a 100 Hz grid over all of shortwave need 600 MB.
+Between their rounds, a different search takes the transmitters that are confined to one band of up
+to 256 channels, and tries to show that they can't fit (src/refuter.stet). That usually settles an
+overfull band in well under a second.
+
+A roomy site is planned in a few milliseconds, and 10,000 two-minute broadcasts in 0.2 seconds. A
+site that's nearly full can still outlast any time limit, and so can one that's overfull across
+several bands. A hard site of 220 broadcasts needs 9 MB. Memory grows with the number of channels:
+200 broadcasts on a 100 Hz grid over all of shortwave need 400 MB.
+
+To time two builds on drawn sites, and check that they give the same answers:
+
+    python3 bench/draw.py tmp/sites
+    python3 bench/run.py tmp/sites 3s ./old ./clearfreq
 
 ## How far to trust it
 **Proved,** for the site as it was read, against the rules in src/validity.stet:
@@ -69,7 +79,10 @@ broadcasts on a 100 Hz grid over all of shortwave need 600 MB.
 isn't proved, and the program would stop with an error sooner than print a bad plan.
 
 **Only tested:**
-- That a site which is called impossible really has no assignment. On small random sites, the search
-  is compared with trying everything. Calling a site too crowded relies on the published lengths of
-  the shortest Golomb rulers, which the tests only work out again for up to eight marks.
+- That a site which is called impossible really has no assignment. On small random sites, both kinds
+  of search are compared with trying everything. Calling a site too crowded, or a band overfull,
+  relies on the published lengths of the shortest Golomb rulers, which the tests only work out again
+  for up to eight marks.
+- That the tuned search takes the same steps as the plain one in src/plain_search.tests, and so gives
+  the same plan.
 - Reading the files, and counting and printing the results, including which faults an audit lists.

@@ -25,7 +25,8 @@ pub data Placement { kind: Size, spot: Spot, spare_before: F64, losses_before: S
 // A slot's channels before `count` of them were closed.
 data Loss { bits: Block, slot: Size, count: F64 }
 
-// Most placements fail, so each is first worked out as a draft, which costs nothing to drop.
+// Over half of all placements fail, so each is first worked out as a draft, which costs nothing to
+// drop.
 const settled = 0
 const draft = 1
 

@@ -8,7 +8,8 @@ import ./hours { Hours, minutes_per_day }
 import ./site { Site }
 import ./validity
 
-// Distances share a slot on a grid that's wider than this, which can only add suspects.
+// Distances share a slot on a grid that's wider than this power of two, which can only add
+// suspects.
 const max_slots = 1 << 20
 
 // Says for each transmitter whether it may be on air with a false signal or a shared channel.

@@ -48,7 +48,7 @@ pub fn Search.new<M: Mixer>(
   }
 }
 
-// Carries on until there's an answer, or about `effort` words have been handled.
+// Carries on until there's an answer, or about `effort` more work has been done.
 pub simd fn Search.run<M: Mixer>(edit self, problem: Problem, effort: Int) -> Progress {
   simd512.enable()
   pause_at = @board.work + effort
