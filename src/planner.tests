@@ -1,6 +1,7 @@
 import ./model
 import ./parse
 import ./plain_search
+import ./planted
 import ./samples
 
 fn plan_of(site_text: Str) -> Plan { plan(parse.site(site_text), 1h) }
@@ -28,13 +29,27 @@ fn plain_race(problem: Problem, effort: Int, rounds: Int) -> Progress {
 }
 
 test "a site gets the plan that the plain race would give it" (seed: u32) {
-  text = if seed % 2 == 0 { samples.any_site(seed) } else { model.ruler_site(9, 46 + seed % 21) }
+  is_ruler = seed % 2 == 1
+  text = if is_ruler { model.ruler_site(9, 46 + seed % 21) } else { samples.any_site(seed) }
   (effort, rounds) = each((4000, 6), (300, 100))
   var planner = Planner.new(parse.site(text), effort), outcome: Outcome? = none
   while outcome is none and planner.rounds < rounds { outcome = planner.advance() }
   match plain_race(planner.problem, effort, max(rounds, planner.rounds)) {
     :found(channels) => expect outcome == :assigned(channels)
     :exhausted => expect outcome is some(:impossible(_))
+    :paused if is_ruler => expect outcome is none  // Nine fit in all of these.
     :paused => expect outcome is not some(:assigned(_))
   }
+}
+
+// Rounds are short here, so that the refuter has its turns before a search can find a plan.
+test "a full site that has an assignment is never called impossible" (seed: u32) {
+  drawn = planted.site(seed, [8, 10, 21][seed % 3])
+  site = parse.site(drawn.text)
+  expect audit.passes(site, drawn.channels.map(channel => Channel(channel)))
+
+  var planner = Planner.new(site, 2000), outcome: Outcome? = none
+  while outcome is none and planner.rounds < 4 { outcome = planner.advance() }
+  expect outcome is not some(:impossible(_))
+  expect outcome is not some(:assigned(channels)) or audit.passes(site, channels)
 }

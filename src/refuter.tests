@@ -3,6 +3,7 @@ import ./engine { Engine }
 import ./layout { Layout }
 import ./model
 import ./parse
+import ./planted
 
 fn refutes(site_text: Str) -> Bool {
   var refuter = Refuter.new(Problem.of(parse.site(site_text)))
@@ -16,6 +17,10 @@ fn refutes(site_text: Str) -> Bool {
 test "a site that has an assignment is never refuted" (seed: u32) {
   sample = model.random_model(seed)
   expect not (refutes(sample.text()) and sample.can_complete([]))
+}
+
+test "a full site that has an assignment is never refuted" (seed: u32) {
+  expect not refutes(planted.site(seed, 9).text)
 }
 
 // Eight only fit in 35 channels with one of them next to an end.

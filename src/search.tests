@@ -4,6 +4,7 @@ import ./layout { Layout }
 import ./model
 import ./parse
 import ./plain_search
+import ./planted
 import ./samples
 
 // Pauses as often as it can, since that mustn't change the answer.
@@ -65,5 +66,20 @@ test "every style keeps in step with the plain search" (seed: u32) {
     progress = fast.run(problem, 2000)
     expect progress == plain.run(problem, 2000) and fast.tried() == plain.tried
     if progress is not :paused { break }
+  }
+}
+
+// Nine in ten are pinned to their planted channels, so that a search can get to the end.
+test "every style completes a full site's assignment" (seed: u32) {
+  drawn = planted.site(seed, [8, 21][seed % 2])
+  var site = parse.site(drawn.text), rng = random.new(seed)
+  for a, edit transmitter in site.transmitters {
+    if rng.chance(0.9) { transmitter.fixed = Channel(drawn.channels[a]) }
+  }
+
+  problem = Problem.of(site)
+  for style in Style.all {
+    var search = Engine.new(problem, Layout.of(problem), style, 3.0)
+    expect search.run(problem, 1 << 40) is :found(channels) and audit.passes(site, channels)
   }
 }
