@@ -36,13 +36,22 @@ pub fn passes(site: Site, channels: [Channel]) -> Bool {
   true
 }
 
-// Passes on each fault, with the transmitter that it's listed under.
-pub fn each_fault<E>(site: Site, channels: [Channel], visit: fn(Int, Fault) fails E) {
+// Passes on each fault, with the transmitter that it's listed under. Returns how many there were.
+pub fn each_fault<E>(site: Site, channels: [Channel], visit: fn(Int, Fault) fails E) -> Size {
   require channels.size == site.transmitters.size
+  claim if succeeds { (result == 0) == validity.is_valid(site, channels) }
 
-  for a, is_suspect in screen.suspects(site, channels) {
-    for fault in screened_faults(site, channels, a, is_suspect) { visit(a, fault) }
+  is_suspect = screen.suspects(site, channels)
+  var count: Size = 0
+  for a in 0..channels.size {
+    invariant (count == 0) == every done in 0..a { is_blameless(site, channels, done) }
+
+    faults = screened_faults(site, channels, a, is_suspect[a])
+    for fault in faults { visit(a, fault) }
+    count += faults.size
   }
+
+  count
 }
 
 fn screened_faults(site: Site, channels: [Channel], a: Int, is_suspect: Bool) -> List<Fault> {

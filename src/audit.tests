@@ -58,7 +58,7 @@ test "an audit agrees with the model" (seed: u32) {
 
 fn expect_same_faults_unscreened(site: Site, channels: [Channel]) {
   var found = List.filled(channels.size, List<Fault>())
-  each_fault(site, channels, (a, fault) => found[a].push(fault))
+  _ = each_fault(site, channels, (a, fault) => found[a].push(fault))
   expect found == List.filled_by(channels.size, a => faults_of(site, channels, a))
 }
 

@@ -3,9 +3,12 @@ import cli
 import io
 import system
 import ./audit
+import ./grid { Channel }
 import ./parse
 import ./planner
 import ./report
+import ./site { Site }
+import ./validity
 
 // Chooses channels for transmitters that share a site, so that they don't mix into false signals.
 type Command =
@@ -33,6 +36,13 @@ table Exit    | code: u8 {
 data BadInput { message: Text }
 
 fn main() -> u8 {
+  claim never uses Stdout except [cli.read, cli.report, run_plan, print_audit]
+
+  // Unless output is lost, an audit exits with 0 if the assignment keeps the rules, or else with 1.
+  claim after parse.assignment(site, _) returned channels {
+    result == audit_code(site, channels) or (result == 4 and print_audit failed _)
+  }
+
   command = cli.read<Command>("clearfreq") catch e { return cli.report(e) }
   exit = run(command) catch failure {
     match failure {
@@ -92,17 +102,30 @@ fn run_audit(site_file: cli.FileOrDash, assignment_file: cli.FileOrDash) -> Exit
 
   site = load(site_file, text => parse.site(text))
   channels = load(assignment_file, text => parse.assignment(site, text))
+  print_audit(site, channels)
+}
+
+fn print_audit(site: Site, channels: [Channel]) -> Exit {
+  claim if succeeds { result.code == audit_code(site, channels) }
+  claim if succeeds and validity.is_valid(site, channels) { io.printed() == "clear\n" }
+  claim if succeeds and not validity.is_valid(site, channels) {
+    io.printed() is some(out) and (out.ends_with(" fault\n") or out.ends_with(" faults\n"))
+  }
+
   var count = 0
   io.with_stdout(print => {
-    audit.each_fault(site, channels, (a, fault) => {
+    count = audit.each_fault(site, channels, (a, fault) => {
       print("{report.fault(site, channels, a, fault)}\n")
-      count += 1
     })
 
     print(if count == 0 { "clear\n" } else { "{count.with_noun("fault", "faults")}\n" })
   })
 
   if count == 0 { :clear } else { :not_clear }
+}
+
+spec fn audit_code(site: Site, channels: [Channel]) -> Int {
+  if validity.is_valid(site, channels) { 0 } else { 1 }
 }
 
 fn load<T: Owned>(file: cli.FileOrDash, read: fn(Str) -> T fails parse.Mistake) -> T {

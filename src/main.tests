@@ -1,4 +1,5 @@
 // These tests run the real main on a simulated machine.
+import random
 import server/scenarios { CommandResult, run_command, write_file }
 import ./model
 
@@ -101,6 +102,28 @@ test "running out of time isn't called impossible" with scenarios {
 test "an audit passes a clear assignment" with scenarios {
   with_tool(() => {
     expect audit_of("north 5905\neast 5910\nbeacon 5950") == printed(0, ["clear"])
+  })
+}
+
+test "an audit's verdict agrees with the model, and counts the lines above it" (seed: u32)
+    with scenarios {
+  sample = model.random_model(seed)
+  var rng = random.new(seed), channels = List<Int>(), assignment = ""
+  for i, one in sample.stations {
+    channels.push(one.allowed[rng.below(one.allowed.size)] + Int(rng.chance(0.05)))
+    assignment.add("t{i} {channels[i]}\n")
+  }
+
+  with_tool(() => {
+    write_file("site", sample.text())
+    result = audit_of(assignment)
+    if sample.accepts(channels) {
+      expect result == printed(0, ["clear"])
+    } else {
+      count = result.stdout.lines().size - 1
+      expect result.exit_code == 1 and count > 0
+      expect result.stdout.lines()[count] == if count == 1 { "1 fault" } else { "{count} faults" }
+    }
   })
 }
 

@@ -52,7 +52,7 @@ fn fixed_faults(site: Site) -> List<Text> {
   fixed = Site { ..site, transmitters: site.transmitters.filter(each => each.fixed is not none) }
   channels = site.transmitters.filter_map(each => each.fixed)
   var lines = List<Text>()
-  audit.each_fault(fixed, channels, (a, found) => {
+  _ = audit.each_fault(fixed, channels, (a, found) => {
     lines.push("among those that are fixed, {fault(fixed, channels, a, found)}")
   })
 
