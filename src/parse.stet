@@ -72,7 +72,9 @@ type Setting = channels | fixed | hours
 
 fn parse_transmitter(grid: Grid, words: [Str]) -> Transmitter {
   [name, ..] = words else fail BadLine { message: "expected the transmitter's name" }
-  if name.chars.any(char => char.is_unsafe_to_print()) {
+
+  // A byte order mark would be dropped from the start of a plan, when that's read back.
+  if name.chars.any(char => char.is_unsafe_to_print() or char == '\u{feff}') {
     fail BadLine { message: "a name can't have control characters" }
   }
 

@@ -43,6 +43,7 @@ test complaint {
   "transmitter"                           => "expected the transmitter's name"
   "transmitter a fixed 15"                => "there's already a transmitter named a"
   "transmitter \u{1b}b fixed 15"          => "a name can't have control characters"
+  "transmitter \u{feff}b fixed 15"        => "a name can't have control characters"
   "transmitter b"                         => "b needs channels, or a fixed one"
   "transmitter b 10-20"                   => "expected channels, fixed or hours, but found 10-20"
   "transmitter b channels"                => "expected frequencies after channels"
