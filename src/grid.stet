@@ -8,7 +8,7 @@ pub type Hertz = Int where 0 <= it <= max_hertz
 pub type Channel = Int where 0 <= it <= max_hertz
 type Kilohertz = Decimal(3)
 
-pub type Grid { first: Hertz, last: Hertz, step: Hertz } where step > 0
+pub type Grid { pub readonly first: Hertz, last: Hertz, pub readonly step: Hertz } where step > 0
 
 // Reads a number of kHz, such as 5900 or 6002.5.
 pub fn parse_frequency(text: Str) -> Hertz? { Hertz.of((try Kilohertz.read(text)).units) }
@@ -29,7 +29,23 @@ pub fn Grid.channel_at(self, frequency: Hertz) -> Channel? {
 
 // Returns the channel's frequency in kHz.
 pub fn Grid.label(self, channel: Channel) -> Text {
-  Kilohertz.units(@first + channel * @step).text().without_trailing_zeros()
+  claim spells(result, @first + channel * @step)
+
+  hertz = @first + channel * @step
+  (whole, rest) = (hertz / 1000, hertz % 1000)
+  if rest == 0 { return "{whole}" }
+  if rest % 100 == 0 { return "{whole}.{rest / 100}" }
+  if rest % 10 == 0 { return "{whole}.{(rest / 10).zero_pad(2)}" }
+  "{whole}.{rest.zero_pad(3)}"
+}
+
+// Whether a text, read as a decimal number of kHz, is exactly this frequency.
+pub spec fn spells(text: [u8], hertz: Int) -> Bool {
+  (before, after) = text.cut('.')
+  whole = parsed_int(before) else return false
+  digits = after else return 1000 * whole == hertz
+  fraction = parsed_int(digits) else return false
+  1 <= digits.size <= 3 and 1000 * whole + [100, 10, 1][digits.size - 1] * fraction == hertz
 }
 
 // The channels from first to last, including both.

@@ -36,11 +36,25 @@ table Exit    | code: u8 {
 data BadInput { message: Text }
 
 fn main() -> u8 {
-  claim never uses Stdout except [cli.read, cli.report, run_plan, print_audit]
+  claim never uses Stdout except [cli.read, cli.report, print_plan, print_audit]
 
-  // Unless output is lost, an audit exits with 0 if the assignment keeps the rules, or else with 1.
-  claim after parse.assignment(site, _) returned channels {
-    result == audit_code(site, channels) or (result == 4 and print_audit failed _)
+  // What's printed is about the files that were read.
+  claim before print_plan(site, _) { last parse.site returned read and identical(read, site) }
+  claim before print_audit(site, channels) {
+    last parse.site returned read
+      and identical(read, site)
+      and last parse.assignment returned given
+      and given == channels
+  }
+
+  // Apart from help, only an answer has exit code 0 or 1.
+  claim if result <= 1 {
+    planner.plan returned _ or print_audit returned _ or cli.report called
+  }
+
+  claim after print_audit(site, channels) returned _ { result == audit_code(site, channels) }
+  claim after planner.plan returned plan {
+    (result == 0) == (print_plan returned _) and (result == 1) == (plan.outcome is :impossible(_))
   }
 
   command = cli.read<Command>("clearfreq") catch e { return cli.report(e) }
@@ -72,7 +86,7 @@ fn run_plan(site_file: cli.FileOrDash, options: PlanOptions) -> Exit {
   }
 
   match plan.outcome {
-    :assigned(channels) => io.with_stdout(print => print(report.assignment(site, channels)))
+    :assigned(channels) => print_plan(site, channels)
     :impossible(reason) => {
       for line in report.impossibility(site, reason) { tell("impossible: {line}") }
     }
@@ -82,6 +96,21 @@ fn run_plan(site_file: cli.FileOrDash, options: PlanOptions) -> Exit {
   }
 
   exit_for(plan.outcome)
+}
+
+// The table's layout isn't proved, so it's read back before it's printed.
+fn print_plan(site: Site, channels: [Channel]) {
+  proved require validity.is_valid(site, channels)
+  claim if succeeds {
+    any parse.assignment(for_site, text) returned read {
+      for_site == site and read == channels and io.printed() == text
+    }
+  }
+
+  text = report.assignment(site, channels)
+  read = parse.assignment(site, text) catch _ { panic("the plan can't be read back") }
+  if read != channels { panic("the plan reads back as other channels") }
+  io.with_stdout(print => print(text))
 }
 
 fn exit_for(outcome: planner.Outcome) -> Exit {

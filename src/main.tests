@@ -52,6 +52,33 @@ test "what's printed agrees with the model" (seed: u32) with scenarios {
   })
 }
 
+// Writes a frequency in kHz, with all three decimals.
+fn kilohertz(hertz: Int) -> Text { "{hertz / 1000}.{(hertz % 1000).zero_pad(3)}" }
+
+test "the frequencies that are printed keep the rule, on any grid" (seed: u32) with scenarios {
+  var rng = random.new(seed)
+  first = rng.below([1000, 30_000_000, 2_999_999_000_000][rng.below(3)])
+  step = [1, 10, 125, 2500, 8333, 9000][rng.below(6)]
+  (last, protected) = (first + 40 * step, first + rng.below(41) * step)
+  band = "{kilohertz(first)}-{kilohertz(last)}"
+  var site = "grid {band} step {kilohertz(step)}\nprotect {kilohertz(protected)}\n"
+  names = ["a", "Zürich", "東京", "6000", "hours"]
+  for name in names { site.add("transmitter {name} channels {band}\n") }
+
+  with_tool(() => {
+    result = run_command("plan -", input: site)
+    rows = result.stdout.lines().map(line => line.words().list())
+    expect result.exit_code == 0 and rows.map(row => row[0]) == names
+    printed_hertz = rows.filter_map(row => {
+      (whole, decimals) = row[1].cut('.')
+      "{whole}{(decimals else "").pad_end(3, '0')}".to_int()
+    })
+
+    expect printed_hertz.size == names.size and model.is_clear(printed_hertz, [protected])
+    expect printed_hertz.all(hertz => first <= hertz <= last and (hertz - first) % step == 0)
+  })
+}
+
 test "an impossible site is called impossible" with scenarios {
   site = "grid 0-9 step 1\nprotect 4\ntransmitter a channels 0 2\ntransmitter b channels 0 2"
   with_tool(() => {

@@ -9,6 +9,18 @@ import ./site { Site }
 
 // Writes an assignment as the audit command reads it, with the hours in comments.
 pub fn assignment(site: Site, channels: [Channel]) -> Text {
+  unicode.format_table(assignment_rows(site, channels), [:left, :right])
+}
+
+fn assignment_rows(site: Site, channels: [Channel]) -> List<List<Text>> {
+  // Each transmitter has a row, in order, with its name and the frequency of its own channel.
+  claim result.size == site.transmitters.size
+  claim every a, cells in result {
+    cells is [name, frequency, _]
+      and name == site.transmitters[a].name
+      and grid.spells(frequency, site.grid.first + channels[a] * site.grid.step)
+  }
+
   var rows = List<List<Text>>()
   for a, transmitter in site.transmitters {
     note = if transmitter.fixed is none { "" } else { ", fixed" }
@@ -19,7 +31,7 @@ pub fn assignment(site: Site, channels: [Channel]) -> Text {
     ])
   }
 
-  unicode.format_table(rows, [:left, :right])
+  rows
 }
 
 // Says why there's no assignment, in one line or more. The plainest causes are the most use,
