@@ -1,6 +1,7 @@
 // Spots transmitters that can't possibly fit in their channels, which a search could take years to
 // find out. If a - b = c - d, then a + d - b lands on c. So no two pairs of a group may be equally
 // far apart, and its channels are the marks of what's called a Golomb ruler.
+import ./golomb
 import ./grid { Channel }
 import ./hours { Hours }
 import ./problem { Group, Kind, Problem }
@@ -17,6 +18,7 @@ pub data Crowd { transmitters: List<Int>, hours: Hours, first: Channel, last: Ch
 // That many transmitters need at least this many steps from their lowest channel to their highest.
 pub fn least_span(count: Int) -> Int {
   require count >= 1
+  claim result == golomb.least_span(count)
 
   // Past the table's end, each pair still needs a distance of its own.
   shortest_rulers.get(count - 1)

@@ -1,0 +1,76 @@
+// Channels that are clear of each other's false signals, as the marks of a Golomb ruler. Only
+// claims use this.
+part proofs/golomb
+
+import ./grid { Channels }
+
+// Any list of numbers, for a claim to range over.
+pub spec data Marks { list: List<Int> }
+
+// No mark is there twice, and no false signal lands on one.
+pub spec fn is_ruler(marks: [Int]) -> Bool {
+  opaque
+  are_distinct(marks) and every mark in marks { misses(marks, mark) }
+}
+
+// No false signal of these marks lands on the target.
+pub spec fn misses(marks: [Int], target: Int) -> Bool {
+  opaque
+  every a in marks {
+    every b in marks {
+      every c in marks { c == a or c == b or a + b - c != target }
+    }
+  }
+}
+
+// The target could be protected.
+pub spec fn spares(marks: [Int], target: Int) -> Bool {
+  not marks.has(target) and misses(marks, target)
+}
+
+pub spec fn spares_all(marks: [Int], protected: Channels) -> Bool {
+  every run in protected.runs {
+    every target in run.first..run.last + 1 { spares(marks, target) }
+  }
+}
+
+pub spec fn are_distinct(numbers: [Int]) -> Bool {
+  every j in 0..numbers.size {
+    every i in 0..j { numbers[i] != numbers[j] }
+  }
+}
+
+pub spec fn is_part(part: [Int], whole: [Int]) -> Bool {
+  every mark in part { whole.has(mark) }
+}
+
+pub spec fn lie_within(marks: [Int], first: Int, last: Int) -> Bool {
+  every mark in marks { first <= mark <= last }
+}
+
+// For 1 to 28 marks. crowding.stet has its own copy, so that a slip there can't change what's
+// assumed.
+const published_lengths = [
+  0, 1, 3, 6, 11, 17, 25, 34, 44, 55, 72, 85, 106, 127, 151, 177, 199, 216, 246, 283, 333, 356, 372,
+  425, 480, 492, 553, 585,
+]
+
+// The one thing that the proofs take on trust: no ruler is shorter than the shortest that has been
+// published. Only a search of every ruler can show that, and for 28 marks it took years.
+pub spec fn records_stand() -> Bool {
+  opaque
+  every marks: Marks {
+    if 1 <= marks.list.size <= 28 and is_ruler(marks.list) {
+      any low in marks.list {
+        any high in marks.list { high - low >= published_lengths[marks.list.size - 1] }
+      }
+    }
+  }
+}
+
+// If the records stand, no ruler with this many marks is shorter. `span_is_enough` shows that.
+pub spec fn least_span(count: Int) -> Int {
+  require count >= 1
+
+  if count <= 28 { published_lengths[count - 1] } else { max(585, count * (count - 1) / 2) }
+}

@@ -1,0 +1,104 @@
+part of golomb
+
+pub proof fn signal_misses(marks: [Int], a: Int, b: Int, c: Int) {
+  require is_ruler(marks), marks.has(a), marks.has(b), marks.has(c), c != a, c != b
+  claim not marks.has(a + b - c)
+
+  if marks.has(a + b - c) { target_is_missed(marks, a + b - c, a, b, c) }
+}
+
+pub proof fn target_is_missed(marks: [Int], target: Int, a: Int, b: Int, c: Int) {
+  require misses(marks, target), marks.has(a), marks.has(b), marks.has(c), c != a, c != b
+  claim a + b - c != target
+}
+
+pub proof fn ruler_is_distinct(marks: [Int]) {
+  require is_ruler(marks)
+  claim are_distinct(marks)
+}
+
+pub proof fn part_misses(part: [Int], whole: [Int], target: Int) {
+  require is_part(part, whole), misses(whole, target)
+  claim misses(part, target)
+
+  prove every a in part {
+    every b in part {
+      every c in part { c == a or c == b or a + b - c != target }
+    }
+  } by {
+    if c != a and c != b { target_is_missed(whole, target, a, b, c) }
+  }
+}
+
+pub proof fn part_is_ruler(part: [Int], whole: [Int]) {
+  require is_ruler(whole), is_part(part, whole), are_distinct(part)
+  claim is_ruler(part)
+
+  prove every mark in part { misses(part, mark) } by { part_misses(part, whole, mark) }
+}
+
+pub proof fn span_is_enough(marks: [Int], first: Int, last: Int) {
+  require records_stand(), marks.size >= 1, is_ruler(marks), lie_within(marks, first, last)
+  claim last - first >= least_span(marks.size)
+
+  if marks.size <= 28 {
+    record_stands(Marks { list: marks }, first, last)
+    return
+  }
+
+  ruler_is_distinct(marks)
+  part_is_ruler(marks[..28], marks)
+  record_stands(Marks { list: marks[..28] }, first, last)
+
+  // Each pair needs a distance of its own.
+  distances_differ(marks, marks.size, first, last)
+  pigeonhole_in_range(distances(marks, marks.size), distance => distance, 1, last - first + 1)
+}
+
+proof fn record_stands(marks: Marks, first: Int, last: Int) {
+  require records_stand(), 1 <= marks.list.size <= 28, is_ruler(marks.list)
+  require lie_within(marks.list, first, last)
+  claim last - first >= published_lengths[marks.list.size - 1]
+}
+
+spec fn gap(a: Int, b: Int) -> Int { max(a - b, b - a) }
+
+// The distances between the first `count` marks.
+spec fn distances(marks: [Int], count: Int) -> List<Int> {
+  require 0 <= count <= marks.size
+  claim 2 * result.size == count * (count - 1)
+  claim every distance in result {
+    any j in 0..count {
+      any i in 0..j { distance == gap(marks[i], marks[j]) }
+    }
+  }
+
+  if count == 0 { return [] }
+  distances(marks, count - 1) + marks[..count - 1].map(mark => gap(mark, marks[count - 1]))
+}
+
+proof fn distances_differ(marks: [Int], count: Int, first: Int, last: Int) {
+  require 0 <= count <= marks.size, is_ruler(marks), lie_within(marks, first, last)
+  claim are_distinct(distances(marks, count)), lie_within(distances(marks, count), 1, last - first)
+
+  ruler_is_distinct(marks)
+  if count == 0 { return }
+  distances_differ(marks, count - 1, first, last)
+  prove every k in 0..count - 1 {
+    every j in 0..count {
+      every i in 0..j {
+        (i == k and j == count - 1) or gap(marks[i], marks[j]) != gap(marks[k], marks[count - 1])
+      }
+    }
+  } by {
+    gaps_differ(marks, marks[i], marks[j], marks[k], marks[count - 1])
+  }
+}
+
+proof fn gaps_differ(marks: [Int], a: Int, b: Int, c: Int, d: Int) {
+  require is_ruler(marks), marks.has(a), marks.has(b), marks.has(c), marks.has(d), a != b
+  claim gap(a, b) != gap(c, d) or (a == c and b == d) or (a == d and b == c)
+
+  if b != d { signal_misses(marks, a, d, b) }
+  if b != c { signal_misses(marks, a, c, b) }
+}
