@@ -122,6 +122,10 @@ pub inline fn each_bit(word: u64, visit: fn(BitCount)) {
 
 // Returns word `index` of a row that has just this run's channels. The run has to reach that word.
 pub fn word_of(run: Run, index: Int) -> u64 {
+  claim every i in 0..64 {
+    has_bit(result, i) == (run.first <= 64 * index + i <= run.last)
+  }
+
   (low, high) = (max(run.first - 64 * index, 0), min(run.last - 64 * index, 63))
   (u64.max_value() <<% low) & (u64.max_value() >> (63 - high))
 }
@@ -152,11 +156,10 @@ pub inline fn Shifted.add_to<n>(self, edit row: [u64; n], at: Size) {
 // Returns the 64 bits that begin partway through one word, and run on into the next.
 pub inline fn straddle(low: u64, high: u64, by: BitCount) -> u64 {
   claim every i in 0..64 {
-    has(result, i) == if i + by < 64 { has(low, i + by) } else { has(high, i + by - 64) }
+    has_bit(result, i)
+      == if i + by < 64 { has_bit(low, i + by) } else { has_bit(high, i + by - 64) }
   } by bits
 
   // A word can't be shifted by 64, so the high one goes in two steps.
   (low >> by) | ((high <<% 1) <<% (63 - by))
 }
-
-spec fn has(word: u64, bit: Int) -> Bool { 0 <= bit < 64 and (word >> bit) & 1 == 1 }
