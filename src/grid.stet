@@ -2,7 +2,7 @@
 // channels from 0. That changes no answer, as a + b - c moves along with a, b and c.
 
 // Radio ends at 3,000 GHz.
-const max_hertz = 3_000_000_000_000
+pub const max_hertz = 3_000_000_000_000
 
 pub type Hertz = Int where 0 <= it <= max_hertz
 pub type Channel = Int where 0 <= it <= max_hertz

@@ -1,8 +1,10 @@
 // Restates a site for the search, with groups in place of hours and bit rows in place of ranges.
+import ./golomb { is_part }
 import ./grid { Channel, Channels, Run }
 import ./hours { Hours, minutes_per_day }
 import ./row
 import ./site { Site, Transmitter }
+import ./solution { are_apart, is_linked, rise }
 import ./validity
 
 pub data Problem { kinds: List<Kind>, groups: List<Group>, protected: Channels }
@@ -32,27 +34,127 @@ pub spec fn are_in_order(words: [Word]) -> Bool {
 pub data Group { transmitters: List<Int>, hours: Hours, kinds: List<Int> = [] }
 
 pub fn Problem.of(site: Site) -> Problem {
-  var groups = find_groups(site.transmitters)
-  var groups_of = List.filled(site.transmitters.size, List<Int>())
-  for index, group in groups {
-    for member in group.transmitters { groups_of[member].push(index) }
+  claim result.restates(site)
+
+  var groups = find_groups(site)
+  groups_of = invert(groups.map(group => copy group.transmitters), site.transmitters.size)
+  if groups_of.any(own => own.is_empty()) { panic("every transmitter has some hours") }
+  kinds = find_kinds(site, groups_of)
+  kinds_of = invert(kinds.map(kind => copy kind.groups), groups.size)
+  for index, edit group in groups { group.kinds = kinds_of[index] }
+
+  Problem { kinds, groups, protected: site.protected }
+}
+
+// Whether the problem asks no more than the site does.
+pub spec fn Problem.restates(self, site: Site) -> Bool {
+  @protected == site.protected
+    and is_linked(@kinds, @groups)
+    and are_separate(@kinds)
+    and every group in @groups { are_together(site, group.transmitters) }
+    and every kind in @kinds {
+      kind.stands_for(site)
+        and every g in kind.groups { is_part(kind.transmitters, @groups[g].transmitters) }
+    }
+}
+
+pub spec fn are_separate(kinds: [Kind]) -> Bool {
+  every k in 0..kinds.size {
+    every other in 0..kinds.size {
+      other == k or are_apart(kinds[k].transmitters, kinds[other].transmitters)
+    }
+  }
+}
+
+pub spec fn Kind.stands_for(self, site: Site) -> Bool {
+  not @transmitters.is_empty() and rise(@transmitters) and every t in @transmitters {
+    0 <= t < site.transmitters.size and offer(@candidates, site, site.transmitters[t])
+  }
+}
+
+// Whether the words have every channel that the transmitter may use.
+spec fn offer(words: [Word], site: Site, transmitter: Transmitter) -> Bool {
+  are_in_order(words) and every channel: Channel {
+    if validity.may_use(site, transmitter, channel) { is_listed(words, channel) }
+  }
+}
+
+pub spec fn are_together(site: Site, members: [Int]) -> Bool {
+  rise(members) and any minute in 0..minutes_per_day { are_on_air_at(site, members, minute) }
+}
+
+pub spec fn are_on_air_at(site: Site, members: [Int], minute: Int) -> Bool {
+  every member in members { validity.is_on_air(site, member, minute) }
+}
+
+// Returns, for each number below `size`, the positions of the lists that have it.
+fn invert(lists: [List<Int>], size: Size) -> List<List<Int>> {
+  proved require every list in lists { rise(list) }
+  claim result.size == size
+  claim every n in 0..size { are_holders(result[n], lists, lists.size, n) }
+
+  var holders = List.filled(size, List<Int>())
+  for index, list in lists {
+    invariant holders.size == size
+    invariant every n in 0..size { are_holders(holders[n], lists, index, n) }
+
+    enroll(edit holders, list, index)
+  }
+
+  holders
+}
+
+fn enroll(edit holders: [List<Int>], list: [Int], index: Int) {
+  proved require rise(list)
+  claim every n in 0..holders.size {
+    holders[n] == if list.has(n) { (old holders)[n] + [index] } else { (old holders)[n] }
+  }
+
+  for at, member in list {
+    invariant every n in 0..holders.size {
+      holders[n] == if list[..at].has(n) { (old holders)[n] + [index] } else { (old holders)[n] }
+    }
+
+    holders[member].push(index)
+  }
+}
+
+// Whether these are the positions of the lists that have n, among the first `count`.
+spec fn are_holders(positions: [Int], lists: [List<Int>], count: Int, n: Int) -> Bool {
+  require count <= lists.size
+
+  rise(positions)
+    and every at in positions { 0 <= at < count and lists[at].has(n) }
+    and every at in 0..count { positions.has(at) or not lists[at].has(n) }
+}
+
+fn find_kinds(site: Site, groups_of: [List<Int>]) -> List<Kind> {
+  require groups_of.size == site.transmitters.size
+  claim are_separate(result)
+  claim every kind in result {
+    kind.stands_for(site) and every t in kind.transmitters { groups_of[t] == kind.groups }
   }
 
   var known = Map<List<Run>, List<Word>>(), alike = Map<(List<Word>, List<Int>), List<Int>>()
   for index, transmitter in site.transmitters {
-    candidates = known.get_or_insert_by(usable_runs(transmitter), () => {
-      candidates_of(transmitter, site.protected)
-    })
+    invariant every runs, words in known { cover(words, runs, site.protected) }
+    invariant every key, members in alike {
+      not members.is_empty() and rise(members) and every t in members {
+        0 <= t < index and groups_of[t] == key.1 and offer(key.0, site, site.transmitters[t])
+      }
+    }
 
+    invariant every key, members in alike {
+      every other_key, others in alike { key == other_key or are_apart(members, others) }
+    }
+
+    runs = usable_runs(transmitter)
+    candidates = known.get_or_insert_by(runs, () => unprotected(runs, site.protected))
+    prove offer(candidates, site, transmitter)
     alike.get_or_insert((candidates, groups_of[index]), []).push(index)
   }
 
-  kinds = alike.map((key, transmitters) => Kind { transmitters, candidates: key.0, groups: key.1 })
-  for index, kind in kinds {
-    for group in kind.groups { groups[group].kinds.push(index) }
-  }
-
-  Problem { kinds, groups, protected: site.protected }
+  alike.map((key, transmitters) => Kind { transmitters, candidates: key.0, groups: key.1 })
 }
 
 pub fn Kind.lowest(self) -> Channel? {
@@ -90,12 +192,14 @@ pub fn Problem.window(self, group: Group) -> (Size, Size) {
 data Shift { minute: Int, on_air: List<Int> }
 
 // The groups are in the order that they're first on air, from midnight.
-fn find_groups(transmitters: [Transmitter]) -> List<Group> {
-  shifts = find_shifts(transmitters)
+fn find_groups(site: Site) -> List<Group> {
+  claim every group in result { are_together(site, group.transmitters) }
+
+  shifts = find_shifts(site)
   var groups = List<Group>()
   for shift in shifts {
     var hours = Hours.all_day()
-    for member in shift.on_air { hours = hours.during(transmitters[member].hours) }
+    for member in shift.on_air { hours = hours.during(site.transmitters[member].hours) }
 
     // A shift in those hours has all of this one's transmitters.
     is_covered = shifts.any(other => {
@@ -109,19 +213,31 @@ fn find_groups(transmitters: [Transmitter]) -> List<Group> {
   groups
 }
 
-fn find_shifts(transmitters: [Transmitter]) -> List<Shift> {
+fn find_shifts(site: Site) -> List<Shift> {
+  claim every shift in result { are_together(site, shift.on_air) }
+
+  transmitters = site.transmitters
   var changes = Hours.none_at_all()
   for transmitter in transmitters { changes.add(transmitter.hours.changes()) }
 
   var shifts = List<Shift>(), on_air = List.filled(transmitters.size, 0)
   for minute in 0..minutes_per_day {
+    invariant on_air.size == transmitters.size
+    invariant every shift in shifts { are_together(site, shift.on_air) }
+
     if minute > 0 and not changes.has(minute) { continue }
     var count = 0
     for index, transmitter in transmitters {
+      invariant 0 <= count <= index, on_air.size == transmitters.size, rise(on_air[..count])
+      invariant every i in 0..count {
+        on_air[i] < index and validity.is_on_air(site, on_air[i], minute)
+      }
+
       on_air[count] = index
       count += Int(transmitter.hours.has(minute))
     }
 
+    prove are_on_air_at(site, on_air[..count], minute)
     if count > 0 { shifts.push(Shift { minute, on_air: on_air[..count] }) }
   }
 

@@ -47,8 +47,9 @@ test "groups and candidates are those that a minute and a channel at a time woul
   seed: u32,
 ) {
   for text in [model.random_model(seed).text(), samples.any_site(seed)] {
-    Site { transmitters, protected, .. } = parse.site(text)
-    expect find_groups(transmitters) == plain_groups(transmitters)
+    site = parse.site(text)
+    Site { transmitters, protected, .. } = site
+    expect find_groups(site) == plain_groups(transmitters)
     for transmitter in transmitters {
       expect candidates_of(transmitter, protected) == plain_candidates(transmitter, protected)
     }

@@ -1,0 +1,134 @@
+part of solution
+
+pub proof fn assignment_solves(site: Site, channels: [Channel], problem: Problem) {
+  require validity.is_valid(site, channels), problem.restates(site)
+  claim has_solution(problem)
+
+  solution = Solution {
+    by_kind: problem.kinds.map(kind => channels_of(kind.transmitters, channels)),
+    by_group: problem.groups.map(group => channels_of(group.transmitters, channels)),
+  }
+
+  prove every g, group in problem.groups {
+    is_ruler(solution.by_group[g]) and spares_all(solution.by_group[g], problem.protected)
+  } by {
+    group_is_clear(site, channels, group.transmitters)
+  }
+
+  prove every k, kind in problem.kinds { suits(solution.by_kind[k], kind) } by {
+    members = problem.groups[kind.groups[0]].transmitters
+    group_is_clear(site, channels, members)
+    kind_is_suited(site, channels, kind, members)
+  }
+
+  prove every g, group in problem.groups {
+    share_out(solution.by_kind, group.kinds, solution.by_group[g])
+  } by {
+    group_is_clear(site, channels, group.transmitters)
+    kinds_share_out(channels, problem.kinds, group, solution.by_kind)
+  }
+
+  prove solves(solution, problem)
+}
+
+spec fn channels_of(transmitters: [Int], channels: [Channel]) -> List<Int> {
+  claim result.size == transmitters.size
+  claim every i, t in transmitters {
+    if 0 <= t < channels.size { result[i] == channels[t] }
+  }
+
+  transmitters.map(t => Int(channels.get(t) else 0))
+}
+
+spec fn have_own_channels(members: [Int], channels: [Channel]) -> Bool {
+  every a in members { 0 <= a < channels.size } and every a in members {
+    every b in members { a == b or channels[a] != channels[b] }
+  }
+}
+
+proof fn group_is_clear(site: Site, channels: [Channel], members: [Int]) {
+  require validity.is_valid(site, channels), are_together(site, members)
+  claim have_own_channels(members, channels)
+  claim is_ruler(channels_of(members, channels))
+  claim spares_all(channels_of(members, channels), site.protected)
+
+  prove every minute in 0..minutes_per_day {
+    if are_on_air_at(site, members, minute) {
+      have_own_channels(members, channels)
+        and is_ruler(channels_of(members, channels))
+        and spares_all(channels_of(members, channels), site.protected)
+    }
+  } by {
+    minute_is_clear(site, channels, members, minute)
+  }
+}
+
+proof fn minute_is_clear(site: Site, channels: [Channel], members: [Int], minute: Int) {
+  require validity.is_valid(site, channels), 0 <= minute < minutes_per_day
+  require rise(members), are_on_air_at(site, members, minute)
+
+  spec marks = channels_of(members, channels)
+  claim have_own_channels(members, channels), is_ruler(marks), spares_all(marks, site.protected)
+
+  prove every a in members {
+    every b in members { a == b or channels[a] != channels[b] }
+  } by {
+    if a != b { signal_is_free(site, channels, minute, a, a, b) }
+  }
+
+  prove every mark in marks { golomb.misses(marks, mark) } by {
+    taken_is_missed(site, channels, members, minute, mark)
+  }
+
+  prove every run in site.protected.runs {
+    every target in run.first..run.last + 1 { golomb.spares(marks, target) }
+  } by {
+    taken_is_missed(site, channels, members, minute, target)
+  }
+}
+
+proof fn taken_is_missed(
+  site: Site,
+  channels: [Channel],
+  members: [Int],
+  minute: Int,
+  target: Int,
+) {
+  require channels.size == site.transmitters.size, validity.is_clear_at(site, channels, minute)
+  require are_on_air_at(site, members, minute), validity.is_taken(site, channels, target, minute)
+  claim golomb.misses(channels_of(members, channels), target)
+
+  marks = channels_of(members, channels)
+  prove every i in 0..marks.size {
+    every j in 0..marks.size {
+      every k in 0..marks.size {
+        marks[k] == marks[i] or marks[k] == marks[j] or marks[i] + marks[j] - marks[k] != target
+      }
+    }
+  } by {
+    signal_is_free(site, channels, minute, members[i], members[j], members[k])
+  }
+}
+
+proof fn signal_is_free(site: Site, channels: [Channel], minute: Int, a: Int, b: Int, c: Int) {
+  require channels.size == site.transmitters.size, validity.is_clear_at(site, channels, minute)
+  require validity.are_on_air(site, a, b, c, minute), c != a, c != b
+  claim not validity.is_taken(site, channels, channels[a] + channels[b] - channels[c], minute)
+}
+
+proof fn kind_is_suited(site: Site, channels: [Channel], kind: Kind, members: [Int]) {
+  require validity.is_valid(site, channels), kind.stands_for(site)
+  require is_part(kind.transmitters, members), have_own_channels(members, channels)
+  claim suits(channels_of(kind.transmitters, channels), kind)
+}
+
+proof fn kinds_share_out(channels: [Channel], kinds: [Kind], group: Group, by_kind: [List<Int>]) {
+  require have_own_channels(group.transmitters, channels), by_kind.size == kinds.size
+  require every k, kind in kinds { by_kind[k] == channels_of(kind.transmitters, channels) }
+  require every k in group.kinds {
+    0 <= k < kinds.size and is_part(kinds[k].transmitters, group.transmitters)
+  }
+
+  require are_separate(kinds)
+  claim share_out(by_kind, group.kinds, channels_of(group.transmitters, channels))
+}
