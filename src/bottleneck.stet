@@ -1,7 +1,7 @@
 // Finds parts of a site that are small enough to search in full. Each asks less than the site does,
 // so if one has no assignment, neither has the site.
 import ./grid { Channel, Channels, Run }
-import ./problem { Group, Problem, Word }
+import ./problem { Problem, Reach, Word }
 import ./row { block_bits }
 
 // `count` transmitters that are on air together, and with others that are on the `fixed` channels.
@@ -13,13 +13,10 @@ pub data Bottleneck {
   protected: Channels,
 }
 
-// A kind's lowest and highest candidates.
-data Reach { kind: Int, first: Channel, last: Channel }
-
 pub fn find_all(problem: Problem) -> List<Bottleneck> {
   var largest = Map<(List<Word>, List<Channel>), Size>()
   for group in problem.groups {
-    reaches = reaches_in(problem, group)
+    reaches = problem.reaches_in(group)
     fixed = reaches.filter(reach => reach.first == reach.last).map(reach => reach.first)
     free = reaches.filter(reach => 0 < reach.last - reach.first < block_bits)
     for (first, last) in bands_of(free) {
@@ -31,12 +28,6 @@ pub fn find_all(problem: Problem) -> List<Bottleneck> {
 
   largest.map((key, count) => {
     Bottleneck { count, candidates: channels_in(key.0), fixed: key.1, protected: problem.protected }
-  })
-}
-
-fn reaches_in(problem: Problem, group: Group) -> List<Reach> {
-  group.kinds.filter_map(kind => {
-    Reach { kind, first: try problem.kinds[kind].lowest(), last: try problem.kinds[kind].highest() }
   })
 }
 

@@ -4,7 +4,8 @@
 import ./golomb
 import ./grid { Channel }
 import ./hours { Hours }
-import ./problem { Group, Kind, Problem }
+import ./problem { Group, Problem, Reach }
+import ./solution { has_solution }
 
 // The published lengths of the shortest rulers with 1 to 28 marks.
 const shortest_rulers: List<Int> = [
@@ -26,31 +27,35 @@ pub fn least_span(count: Int) -> Int {
 }
 
 pub fn find(problem: Problem) -> Crowd? {
-  reaches = problem.kinds.map(kind => reach_of(kind))
+  claim if golomb.records_stand() and has_solution(problem) { result is none }
+
   for group in problem.groups {
-    members = group.kinds.filter_map(kind => reaches[kind])
-    if find_among(members, group) is some(crowd) { return crowd }
+    if find_in(problem, group) is some(crowd) { return crowd }
   }
 
   none
 }
 
-// A kind's transmitters, and its lowest and highest candidates.
-data Reach { transmitters: List<Int>, first: Channel, last: Channel }
-
-fn reach_of(kind: Kind) -> Reach? {
-  Reach { transmitters: kind.transmitters, first: try kind.lowest(), last: try kind.highest() }
-}
-
 // Tries each stretch of channels that begins where one reach does, and ends where another does.
-fn find_among(reaches: [Reach], group: Group) -> Crowd? {
+fn find_in(problem: Problem, group: Group) -> Crowd? {
+  proved require problem.groups.has(group)
+  claim if golomb.records_stand() and has_solution(problem) { result is none }
+
+  reaches = problem.reaches_in(group)
   by_last = reaches.sorted_by(reach => reach.last)
+  prove if has_solution(problem) { problem.are_reaches(by_last, group) }
   for first in Set.of(reaches.map(reach => reach.first)) {
     var inside = List<Int>()
-    for reach in by_last {
+    for at, reach in by_last {
+      invariant inside.size == problem.count_in(solution.from_on(by_last[..at], first))
+
       if reach.first < first { continue }
-      inside.extend(reach.transmitters)
+      inside.extend(problem.kinds[reach.kind].transmitters)
       if reach.last - first < least_span(inside.size) {
+        proof if golomb.records_stand() and has_solution(problem) {
+          solution.room_is_enough(problem, group, by_last[..at + 1], first, reach.last)
+        }
+
         return Crowd { transmitters: inside.sorted(), hours: group.hours, first, last: reach.last }
       }
     }

@@ -2,12 +2,14 @@
 import ./audit
 import ./crowding { Crowd }
 import ./engine { Engine }
+import ./golomb
 import ./grid { Channel }
 import ./layout { Layout }
 import ./problem { Problem }
 import ./refuter { Refuter }
 import ./search { Progress }
 import ./site { Site }
+import ./solution { has_solution }
 import ./style { Style }
 import ./validity
 
@@ -33,12 +35,19 @@ pub data Plan { outcome: Outcome, placements_tried: Int }
 pub fn plan(site: Site, time_limit: Duration) -> Plan {
   claim if result.outcome is :assigned(channels) { validity.is_valid(site, channels) }
 
+  // No site that has an assignment is called too crowded.
+  claim if golomb.records_stand() and validity.has_assignment(site) {
+    result.outcome is not :impossible(:crowded(_))
+  }
+
   // Only the planner can call a site impossible, and it never sees the clock.
   claim if result.outcome is :impossible(_) { Planner.advance returned some(:impossible(_)) }
 
   deadline = Clock.monotonic() + time_limit
   var planner = Planner.new(site, effort_per_round)
   loop {
+    invariant if validity.has_assignment(site) { has_solution(planner.problem) }
+
     if planner.advance() is some(outcome) {
       if outcome is :assigned(channels) and not audit.passes(site, channels) {
         panic("the search's assignment failed its audit")
@@ -73,6 +82,8 @@ data Runner {
 }
 
 fn Planner.new(site: Site, effort: Int) -> Planner uses nothing {
+  claim if validity.has_assignment(site) { has_solution(result.problem) }
+
   problem = Problem.of(site)
   Planner {
     layout: Layout.of(problem),
@@ -84,6 +95,11 @@ fn Planner.new(site: Site, effort: Int) -> Planner uses nothing {
 
 // Searches for a round or a few, and returns the outcome if that settled it.
 fn Planner.advance(edit self) -> Outcome? uses nothing {
+  claim identical(@problem, old @problem)
+  claim if golomb.records_stand() and has_solution(@problem) {
+    result is not some(:impossible(:crowded(_)))
+  }
+
   rounds = (@rounds / rounds_per_extra).clamp(1, max_rounds_at_once)
   if @rounds == 0 {
     if crowding.find(@problem) is some(crowd) { return :impossible(:crowded(crowd)) }

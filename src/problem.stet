@@ -34,7 +34,7 @@ pub spec fn are_in_order(words: [Word]) -> Bool {
 pub data Group { transmitters: List<Int>, hours: Hours, kinds: List<Int> = [] }
 
 pub fn Problem.of(site: Site) -> Problem {
-  claim result.restates(site)
+  claim if validity.has_assignment(site) { solution.has_solution(result) }
 
   var groups = find_groups(site)
   groups_of = invert(groups.map(group => copy group.transmitters), site.transmitters.size)
@@ -43,7 +43,15 @@ pub fn Problem.of(site: Site) -> Problem {
   kinds_of = invert(kinds.map(kind => copy kind.groups), groups.size)
   for index, edit group in groups { group.kinds = kinds_of[index] }
 
-  Problem { kinds, groups, protected: site.protected }
+  problem = Problem { kinds, groups, protected: site.protected }
+  prove problem.restates(site)
+  prove every channels: List<Channel> {
+    if validity.is_valid(site, channels) { solution.has_solution(problem) }
+  } by {
+    solution.assignment_solves(site, channels, problem)
+  }
+
+  problem
 }
 
 // Whether the problem asks no more than the site does.
@@ -177,6 +185,47 @@ pub fn Kind.highest(self) -> Channel? {
 
   word = try @candidates.last()
   64 * word.index + 63 - word.bits.leading_zeros()
+}
+
+// A kind's lowest and highest candidates.
+pub data Reach { kind: Int, first: Channel, last: Channel }
+
+// Leaves out any kind that has no candidates.
+pub fn Problem.reaches_in(self, group: Group) -> List<Reach> {
+  claim if rise(group.kinds) { @are_reaches(result, group) }
+
+  var reaches = List<Reach>()
+  for at, kind in group.kinds {
+    invariant if rise(group.kinds) { @are_reaches(reaches, group) }
+    invariant every reach in reaches { group.kinds[..at].has(reach.kind) }
+
+    first = @kinds[kind].lowest() else continue
+    last = @kinds[kind].highest() else continue
+    reaches.push(Reach { kind, first, last })
+  }
+
+  reaches
+}
+
+// Whether each is the reach of a different one of the group's kinds.
+pub spec fn Problem.are_reaches(self, reaches: [Reach], group: Group) -> Bool {
+  reaches.all_distinct(reach => reach.kind) and every reach in reaches {
+    group.kinds.has(reach.kind)
+      and 0 <= reach.kind < @kinds.size
+      and reach.bounds(@kinds[reach.kind])
+  }
+}
+
+pub spec fn Reach.bounds(self, kind: Kind) -> Bool {
+  every channel: Channel {
+    if are_in_order(kind.candidates) and is_listed(kind.candidates, channel) {
+      @first <= channel <= @last
+    }
+  }
+}
+
+pub spec fn Problem.count_in(self, reaches: [Reach]) -> Int {
+  reaches.sum(reach => @kinds.get(reach.kind)?.transmitters.size else 0)
 }
 
 pub fn Problem.transmitter_count(self) -> Int { @kinds.sum(kind => kind.transmitters.size) }

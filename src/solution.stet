@@ -6,7 +6,7 @@ import ./golomb { are_distinct, is_part, is_ruler, spares_all }
 import ./grid { Channel }
 import ./hours { minutes_per_day }
 import ./problem {
-  Group, Kind, Problem, are_in_order, are_on_air_at, are_separate, are_together, is_listed,
+  Group, Kind, Problem, Reach, are_in_order, are_on_air_at, are_separate, are_together, is_listed,
 }
 import ./site { Site }
 import ./validity

@@ -10,6 +10,10 @@ pub spec fn is_valid(site: Site, channels: [Channel]) -> Bool {
     and every minute in 0..minutes_per_day { is_clear_at(site, channels, minute) }
 }
 
+pub spec fn has_assignment(site: Site) -> Bool {
+  any channels: List<Channel> { is_valid(site, channels) }
+}
+
 pub spec fn may_use(site: Site, transmitter: Transmitter, channel: Channel) -> Bool {
   is_among(transmitter.allowed, channel)
     and not is_among(site.protected, channel)

@@ -132,3 +132,73 @@ proof fn kinds_share_out(channels: [Channel], kinds: [Kind], group: Group, by_ki
   require are_separate(kinds)
   claim share_out(by_kind, group.kinds, channels_of(group.transmitters, channels))
 }
+
+// All the channels of these reaches' kinds.
+pub spec fn Solution.channels_in(self, reaches: [Reach]) -> List<Int> {
+  last = reaches.last() else return []
+  @channels_in(reaches[..reaches.size - 1]) + (@by_kind.get(last.kind) else [])
+}
+
+pub proof fn channels_are_apart(solved: Solution, problem: Problem, g: Int, reaches: [Reach]) {
+  require solves(solved, problem), 0 <= g < problem.groups.size
+  require problem.are_reaches(reaches, problem.groups[g])
+
+  spec marks = solved.channels_in(reaches)
+  claim marks.size == problem.count_in(reaches), are_distinct(marks)
+  claim is_part(marks, solved.by_group[g])
+  claim every mark in marks {
+    any reach in reaches {
+      solved.by_kind[reach.kind].has(mark) and reach.first <= mark <= reach.last
+    }
+  }
+
+  if reaches.size > 0 {
+    channels_are_apart(solved, problem, g, reaches[..reaches.size - 1])
+  }
+}
+
+pub spec fn from_on(reaches: [Reach], first: Int) -> List<Reach> {
+  reaches.filter(reach => reach.first >= first)
+}
+
+pub proof fn room_is_enough(
+  problem: Problem,
+  group: Group,
+  reaches: [Reach],
+  first: Int,
+  last: Int,
+) {
+  spec inside = from_on(reaches, first)
+
+  require golomb.records_stand(), has_solution(problem), problem.groups.has(group)
+  require problem.are_reaches(reaches, group), every reach in reaches { reach.last <= last }
+
+  claim problem.count_in(inside) < 1 or last - first >= golomb.least_span(problem.count_in(inside))
+
+  if problem.count_in(inside) < 1 { return }
+  prove problem.are_reaches(inside, group)
+  prove every solved: Solution {
+    if solves(solved, problem) { last - first >= golomb.least_span(problem.count_in(inside)) }
+  } by {
+    solution_has_room(solved, problem, group, inside, first, last)
+  }
+}
+
+proof fn solution_has_room(
+  solved: Solution,
+  problem: Problem,
+  group: Group,
+  reaches: [Reach],
+  first: Int,
+  last: Int,
+) {
+  require golomb.records_stand(), solves(solved, problem), problem.groups.has(group)
+  require problem.are_reaches(reaches, group), problem.count_in(reaches) >= 1
+  require every reach in reaches { first <= reach.first and reach.last <= last }
+  claim last - first >= golomb.least_span(problem.count_in(reaches))
+
+  g = problem.groups.find(group) else 0
+  channels_are_apart(solved, problem, g, reaches)
+  golomb.part_is_ruler(solved.channels_in(reaches), solved.by_group[g])
+  golomb.span_is_enough(solved.channels_in(reaches), first, last)
+}
