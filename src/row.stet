@@ -1,5 +1,8 @@
 // Rows of bits. Bit i of a row is bit i % 64 of word i / 64.
+part proofs/row
+
 import masks
+import ./golomb { are_distinct }
 import ./grid { Channels, Run }
 
 pub type BitCount = Int where 0 <= it < 64
@@ -9,14 +12,34 @@ pub const block_size = 4
 pub const block_bits = 64 * block_size
 pub type Block = [u64; block_size]
 
+pub spec fn has(row: [u64], i: Int) -> Bool {
+  0 <= i < 64 * row.size and has_bit(row[i / 64], i % 64)
+}
+
+pub spec fn has_all(row: [u64], bits: [Int]) -> Bool {
+  every i in bits { has(row, i) }
+}
+
+pub spec fn ones(row: [u64]) -> Int { row.sum(word => word.count_ones()) }
+
 // Returns bit i's place in its word.
 pub inline fn bit(i: Int) -> u64 { u64(1) << (i & 63) }
 
-pub inline fn set(edit row: [u64], i: Int) { row[i >> 6] |= bit(i) }
+pub inline fn set(edit row: [u64], i: Int) {
+  claim every j in 0..64 * row.size { has(row, j) == (has(old row, j) or j == i) }
 
-pub inline fn clear(edit row: [u64], i: Int) { row[i >> 6] &= ~bit(i) }
+  row[i >> 6] |= bit(i)
+}
+
+pub inline fn clear(edit row: [u64], i: Int) {
+  claim every j in 0..64 * row.size { has(row, j) == (has(old row, j) and j != i) }
+
+  row[i >> 6] &= ~bit(i)
+}
 
 pub inline fn count<n>(row: [u64; n]) -> Int {
+  claim result == ones(row)
+
   var total = 0
   for k in 0..n { total += row[k].count_ones() }
   total
@@ -25,6 +48,8 @@ pub inline fn count<n>(row: [u64; n]) -> Int {
 pub inline fn is_empty<n>(row: [u64; n]) -> Bool { filled_words(row) == 0 }
 
 pub inline fn without<n>(row: [u64; n], other: [u64; n]) -> [u64; n] {
+  claim every i in 0..64 * n { has(result, i) == (has(row, i) and not has(other, i)) }
+
   var left = row
   for k in 0..n { left[k] &= ~other[k] }
   left
@@ -32,6 +57,8 @@ pub inline fn without<n>(row: [u64; n], other: [u64; n]) -> [u64; n] {
 
 // Returns a row with just bit i, or with none if i is outside it.
 pub inline fn only<n>(i: Int) -> [u64; n] {
+  claim every j in 0..64 * n { has(result, j) == (j == i) }
+
   var row = [u64(0); n]
   for k in 0..n {
     row[k] = if k == i >> 6 { bit(i) } else { 0 }
@@ -41,6 +68,8 @@ pub inline fn only<n>(i: Int) -> [u64; n] {
 }
 
 pub inline fn with_bit<n>(row: [u64; n], i: Int) -> [u64; n] {
+  claim every j in 0..64 * n { has(result, j) == (has(row, j) or j == i) }
+
   var both = only<n>(i)
   for k in 0..n { both[k] |= row[k] }
   both
@@ -88,12 +117,16 @@ inline fn pick_in_word(word: u64, rank: BitCount) -> Int {
 }
 
 pub inline fn lowest<n>(row: [u64; n]) -> Int {
+  claim every i in 0..result { not has(row, i) }
+
   var zeros = 0
   for k in reverse 0..n { zeros = zeros_from(row[k].trailing_zeros(), zeros) }
   zeros
 }
 
 pub inline fn highest<n>(row: [u64; n]) -> Int {
+  claim every i in result + 1..64 * n { not has(row, i) }
+
   var zeros = 0
   for k in 0..n { zeros = zeros_from(row[k].leading_zeros(), zeros) }
   64 * n - 1 - zeros
@@ -141,14 +174,22 @@ pub fn each_channel(channels: Channels, first: Int, end: Int, visit: fn(Int)) {
 // loop can combine several shifted rows without storing any of them.
 pub type Shifted { words: [u64], by: BitCount }
 
+pub spec fn Shifted.has(self, i: Int) -> Bool { has(@words, @by + i) }
+
 // Returns `size` words' worth of the row, from bit `start`. The row needs one word to spare.
 pub inline fn shifted(row: [u64], start: Int, size: Size) -> Shifted {
+  claim result.words.size == size + 1
+  claim every i in 0..64 * size { result.has(i) == has(row, start + i) }
+
   first = start >> 6
   Shifted { words: row[first..first + size + 1], by: start & 63 }
 }
 
 // Adds its words from `at` on to a row.
 pub inline fn Shifted.add_to<n>(self, edit row: [u64; n], at: Size) {
+  claim at + n < @words.size
+  claim every i in 0..64 * n { has(row, i) == (has(old row, i) or @has(64 * at + i)) }
+
   words = @words[at..at + n + 1]
   for k in 0..n { row[k] |= straddle(words[k], words[k + 1], @by) }
 }
