@@ -7,6 +7,15 @@ import ./grid { Channels }
 // Any list of numbers, for a claim to range over.
 pub spec data Marks { list: List<Int> }
 
+pub spec fn Marks.without(self, mark: Int) -> Marks {
+  claim every other in result.list { other != mark and @list.has(other) }
+  claim every other in @list { other == mark or result.list.has(other) }
+  claim if are_distinct(@list) { are_distinct(result.list) }
+  claim if are_distinct(@list) and @list.has(mark) { result.list.size == @list.size - 1 }
+
+  Marks { list: @list.filter(other => other != mark) }
+}
+
 // No mark is there twice, and no false signal lands on one.
 pub spec fn is_ruler(marks: [Int]) -> Bool {
   opaque
@@ -31,6 +40,13 @@ pub spec fn spares(marks: [Int], target: Int) -> Bool {
 pub spec fn spares_all(marks: [Int], protected: Channels) -> Bool {
   every run in protected.runs {
     every target in run.first..run.last + 1 { spares(marks, target) }
+  }
+}
+
+// The same, for marks that are counted from the channel `origin`.
+pub spec fn keep_off(marks: [Int], origin: Int, protected: Channels) -> Bool {
+  every run in protected.runs {
+    every target in run.first - origin..run.last + 1 - origin { spares(marks, target) }
   }
 }
 

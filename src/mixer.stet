@@ -20,8 +20,12 @@
 //             halved        bit (n + t) / 2, in one row for each parity of t
 //   pairs     differences   bit n + d
 //             sums          bit s
+part proofs/mixer
+
+import ./golomb { Marks, is_part, is_ruler, lie_within, spares }
 import ./grid { Channels }
 import ./row { Block, Shifted, block_size }
+import ./validity
 
 // Each set's size, in windows.
 const singles_size = 10
@@ -39,9 +43,38 @@ inline fn each_single(size: Words, t: Offset, visit: fn(Int)) {
   visit((6 + 2 * (t & 1)) * n + ((n + t) >> 1))
 }
 
+// The channel that a bit of the singles stands for.
+spec fn channel_of(size: Int, bit: Int) -> Int {
+  n = 64 * size
+  if bit < 3 * n { return bit - n }
+  if bit < 6 * n { return 5 * n - 1 - bit }
+  if bit < 8 * n { 2 * (bit - 6 * n) - n } else { 2 * (bit - 8 * n) + 1 - n }
+}
+
+inline fn take_channel(edit singles: [u64], size: Words, t: Offset) {
+  proved require -64 * size <= t < 128 * size
+  claim every bit in 0..64 * singles.size {
+    if row.has(singles, bit) { row.has(old singles, bit) or channel_of(size, bit) == t }
+  }
+
+  each_single(size, t, bit => row.set(edit singles, bit))
+}
+
 fn protect_all(edit singles: [u64], size: Words, start: Int, protected: Channels) {
+  claim every bit in 0..64 * singles.size {
+    if row.has(singles, bit) {
+      row.has(old singles, bit) or validity.is_among(protected, start + channel_of(size, bit))
+    }
+  }
+
   row.each_channel(protected, start - 64 * size, start + 128 * size, channel => {
-    each_single(size, channel - start, bit => row.set(edit singles, bit))
+    invariant every bit in 0..64 * singles.size {
+      if row.has(singles, bit) {
+        row.has(old singles, bit) or validity.is_among(protected, start + channel_of(size, bit))
+      }
+    }
+
+    take_channel(edit singles, size, channel - start)
   })
 }
 
@@ -51,7 +84,13 @@ fn add_zero_difference(edit pairs: [u64], size: Words) { row.set(edit pairs, 64 
 // The four shifted rows of the channels that a placement rules out.
 type RuledOut { differences: Shifted, sums: Shifted, doubles: Shifted, midpoints: Shifted }
 
+spec fn RuledOut.has(self, x: Int) -> Bool {
+  @differences.has(x) or @sums.has(x) or @doubles.has(x) or @midpoints.has(x)
+}
+
 inline fn ruled_out_by(y: Offset, size: Words, singles: [u64], pairs: [u64]) -> RuledOut {
+  claim every x in 0..64 * size { result.has(x) == is_ruled_out(size, singles, pairs, y, x) }
+
   n = 64 * size
   RuledOut {
     differences: row.shifted(pairs, n - y, size),
@@ -62,6 +101,8 @@ inline fn ruled_out_by(y: Offset, size: Words, singles: [u64], pairs: [u64]) -> 
 }
 
 inline fn RuledOut.words<width>(self, at: Size) -> [u64; width] {
+  claim every i in 0..64 * width { row.has(result, i) == @has(64 * at + i) }
+
   var words = [u64(0); width]
   @differences.add_to(edit words, at)
   @sums.add_to(edit words, at)
@@ -79,6 +120,7 @@ inline fn add_pairs<width>(
   edit after: [u64],
 ) {
   require before.size == pairs_size * size, after.size == before.size, 2 * size % width == 0
+  claim are_pairs_with(y, size, singles, before, after)
 
   n = 64 * size
   half = 2 * size
@@ -87,6 +129,15 @@ inline fn add_pairs<width>(
   added = row.shifted(singles, n - y, half)
   var at: Size = 0
   while at + width <= half {
+    invariant at % width == 0, at <= half
+    invariant every i in 0..64 * at {
+      row.has(after, i) == (row.has(before, i) or above.has(i) or below.has(i))
+    }
+
+    invariant every i in 0..64 * at {
+      row.has(after, 2 * n + i) == (row.has(before, 2 * n + i) or added.has(i))
+    }
+
     var differences = [u64(0); width], sums = [u64(0); width]
     for k in 0..width { differences[k] = before[at + k] }
     for k in 0..width { sums[k] = before[half + at + k] }
@@ -104,8 +155,21 @@ inline fn add_pairs<width>(
 // All the rows of a window that's small enough for its size to be part of the type.
 pub type Rows<size> { singles: [u64; singles_size * size], pairs: [u64; pairs_size * size] }
 
+// Whether these channels, which are still to be placed, are clear of each other and of all that the
+// rows stand for. Then the rows rule none of them out, in whatever order they're placed.
+pub spec fn Rows.allow<size>(self, rest: Marks) -> Bool {
+  opaque
+  fits_window(size, rest)
+    and singles_allow(size, @singles, rest)
+    and pairs_allow(size, @pairs, rest)
+}
+
 // Returns the rows with nothing placed or protected.
 pub fn blank_rows<size>() -> Rows<size> {
+  claim every rest: Marks {
+    if fits_window(size, rest) { result.allow(rest) }
+  }
+
   var rows = Rows<size> { singles: [0; singles_size * size], pairs: [0; pairs_size * size] }
   add_zero_difference(edit rows.pairs, size)
   rows
@@ -113,6 +177,12 @@ pub fn blank_rows<size>() -> Rows<size> {
 
 // Returns the rows with nothing placed, for the window that begins at channel `start`.
 pub fn protected_rows<size>(start: Int, protected: Channels) -> Rows<size> {
+  claim every rest: Marks {
+    if fits_window(size, rest) and golomb.keep_off(rest.list, start, protected) {
+      result.allow(rest)
+    }
+  }
+
   var rows = blank_rows<size>()
   protect_all(edit rows.singles, size, start, protected)
   rows
@@ -120,21 +190,41 @@ pub fn protected_rows<size>(start: Int, protected: Channels) -> Rows<size> {
 
 // Nothing may have been placed yet.
 pub fn Rows.protect<size>(edit self, t: Int) {
-  if -64 * size <= t < 128 * size { each_single(size, t, bit => row.set(edit @singles, bit)) }
+  claim every rest: Marks {
+    if (old self).allow(rest) and spares(rest.list, t) { @allow(rest) }
+  }
+
+  if -64 * size <= t < 128 * size { take_channel(edit @singles, size, t) }
 }
 
 // Returns the differences from 0 to 63 that there would be with y placed.
 pub inline fn Rows.short_distances<size>(self, y: Int) -> u64 {
   require 0 <= y < 64 * size
+  claim every rest: Marks {
+    if @allow(rest) and rest.list.has(y) { are_unused(result, rest.list) }
+  }
 
   var distances = [@pairs[size]]
   row.shifted(@singles, 64 * size + y, 1).add_to(edit distances, 0)
   row.shifted(@singles, 5 * 64 * size - 1 - y, 1).add_to(edit distances, 0)
+  prove every rest: Marks {
+    if @allow(rest) and rest.list.has(y) { are_unused(distances[0], rest.list) }
+  } by {
+    distances_are_unused(size, @singles, @pairs, rest, y, distances[0])
+  }
+
   distances[0]
 }
 
 pub inline fn Rows.ruled_out<size>(self, y: Int) -> [u64; size] {
   require 0 <= y < 64 * size
+  claim every rest: Marks {
+    if @allow(rest) and rest.list.has(y) {
+      every x in rest.list { x == y or not row.has(result, x) }
+    }
+  } by {
+    none_is_ruled_out(size, @singles, @pairs, rest, y)
+  }
 
   ruled_out_by(y, size, @singles, @pairs).words<size>(0)
 }
@@ -142,10 +232,16 @@ pub inline fn Rows.ruled_out<size>(self, y: Int) -> [u64; size] {
 // Becomes the rows that there are once y is placed.
 pub inline fn Rows.follow<size>(edit self, before: Rows<size>, y: Int) {
   require 0 <= y < 64 * size
+  claim every rest: Marks {
+    if before.allow(rest) and rest.list.has(y) { @allow(rest.without(y)) }
+  } by {
+    pairs_follow(size, before.singles, before.pairs, @pairs, rest, y)
+    singles_follow(size, before.singles, @singles, rest, y)
+  }
 
   add_pairs<2 * size>(y, size, before.singles, before.pairs, edit @pairs)
   @singles.copy_from(before.singles)
-  each_single(size, y, bit => row.set(edit @singles, bit))
+  take_channel(edit @singles, size, y)
 }
 
 // One group's rows, as a search places its channels and takes them back.
