@@ -15,7 +15,7 @@ pub type Finding = fits | exhausted | paused
 // One of `of` searches that between them cover one side's rulers.
 pub data Share { is_mirrored: Bool, number: Size, of: Size }
 
-// The shares take turns at the choices for this mark.
+// The choices for this mark are dealt out among the shares.
 const shared_mark = 3
 
 // The state before a mark is placed. It can't be above `limit`.
@@ -26,7 +26,6 @@ pub type RulerSearch<size> {
   levels: List<Level<size>>,  // One for each mark.
   least_spans: List<Int>,     // By the number of gaps.
   depth: Size = 0,
-  turn: Size = 0,
   pub readonly tried: Int = 0,
 }
 
@@ -84,7 +83,7 @@ pub simd fn RulerSearch.run<size>(edit self, placements: Int) -> Finding {
     if waiting == 0 { return :fits }
     mark = row.lowest(open)
     open = row.without(open, row.only<size>(mark))
-    if depth == shared_mark and not @takes_turn() { continue }
+    if depth == shared_mark and not @share.has(@levels[depth - 1].mark, mark) { continue }
 
     left = row.without(open, @levels[depth].rows.ruled_out(mark))
     if row.count(left) < waiting { continue }
@@ -102,10 +101,8 @@ pub simd fn RulerSearch.run<size>(edit self, placements: Int) -> Finding {
   :paused
 }
 
-inline fn RulerSearch.takes_turn<size>(edit self) -> Bool {
-  @turn = (@turn + 1) % @share.of
-  @turn == @share.number
-}
+// It goes by the marks alone, so the shares don't have to keep in step to cover every ruler.
+inline fn Share.has(self, previous: Int, mark: Int) -> Bool { (previous + mark) % @of == @number }
 
 // Returns how high a mark after the first can be, if none is above `top`.
 inline fn RulerSearch.limit<size>(self, index: Size, top: Int, distances: u64) -> Int {
