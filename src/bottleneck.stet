@@ -1,8 +1,10 @@
 // Finds parts of a site that are small enough to search in full. Each asks less than the site does,
 // so if one has no assignment, neither has the site.
+import ./golomb { Marks, is_ruler, spares_all }
 import ./grid { Channel, Channels, Run }
 import ./problem { Problem, Reach, Word }
 import ./row { block_bits }
+import ./solution { rise }
 
 // `count` transmitters that are on air together, and with others that are on the `fixed` channels.
 // Each may have any of the candidates, which are in order and fit in a block.
@@ -12,6 +14,21 @@ pub data Bottleneck {
   fixed: List<Channel>,
   protected: Channels,
 }
+
+// Whether these channels, from the lowest up, are an assignment for it.
+pub spec fn Bottleneck.fits(self, marks: Marks) -> Bool {
+  are_clear(marks, @count, @fixed, @protected)
+    and every mark in marks.list { is_in(@candidates, mark) }
+}
+
+spec fn are_clear(marks: Marks, count: Int, fixed: [Int], protected: Channels) -> Bool {
+  marks.list.size == count
+    and rise(marks.list)
+    and is_ruler(marks.list + fixed)
+    and spares_all(marks.list + fixed, protected)
+}
+
+spec fn is_in(channels: [Int], channel: Int) -> Bool { channels.has(channel) }
 
 pub fn find_all(problem: Problem) -> List<Bottleneck> {
   var largest = Map<(List<Word>, List<Channel>), Size>()

@@ -16,6 +16,12 @@ pub spec fn Marks.without(self, mark: Int) -> Marks {
   Marks { list: @list.filter(other => other != mark) }
 }
 
+pub spec fn Marks.from(self, index: Int) -> Marks {
+  require 0 <= index <= @list.size
+
+  Marks { list: @list[index..] }
+}
+
 // No mark is there twice, and no false signal lands on one.
 pub spec fn is_ruler(marks: [Int]) -> Bool {
   opaque

@@ -37,6 +37,15 @@ pub proof fn part_is_ruler(part: [Int], whole: [Int]) {
   prove every mark in part { misses(part, mark) } by { part_misses(part, whole, mark) }
 }
 
+pub proof fn mark_is_dropped(before: [Int], mark: Int, after: [Int]) {
+  require are_distinct(before + [mark] + after)
+  claim Marks { list: before + [mark] + after }.without(mark).list == before + after
+
+  prove not before.has(mark) and not after.has(mark)
+  prove before.filter(other => other != mark) == before
+  prove after.filter(other => other != mark) == after
+}
+
 pub proof fn span_is_enough(marks: [Int], first: Int, last: Int) {
   require records_stand(), marks.size >= 1, is_ruler(marks), lie_within(marks, first, last)
   claim last - first >= least_span(marks.size)
@@ -101,4 +110,42 @@ proof fn gaps_differ(marks: [Int], a: Int, b: Int, c: Int, d: Int) {
 
   if b != d { signal_misses(marks, a, d, b) }
   if b != c { signal_misses(marks, a, c, b) }
+}
+
+// The channel at a position that's counted up or down from `origin`.
+pub spec fn channel_at(position: Int, origin: Int, is_mirrored: Bool) -> Int {
+  if is_mirrored { origin - position } else { origin + position }
+}
+
+pub spec fn are_moved(positions: [Int], marks: [Int], origin: Int, is_mirrored: Bool) -> Bool {
+  every position in positions { marks.has(channel_at(position, origin, is_mirrored)) }
+}
+
+pub proof fn moved_misses(positions: [Int], marks: [Int], origin: Int, is_mirrored: Bool, t: Int) {
+  require are_moved(positions, marks, origin, is_mirrored)
+  require misses(marks, channel_at(t, origin, is_mirrored))
+  claim misses(positions, t)
+
+  prove every a in positions {
+    every b in positions {
+      every c in positions { c == a or c == b or a + b - c != t }
+    }
+  } by {
+    target_is_missed(
+      marks,
+      channel_at(t, origin, is_mirrored),
+      channel_at(a, origin, is_mirrored),
+      channel_at(b, origin, is_mirrored),
+      channel_at(c, origin, is_mirrored),
+    )
+  }
+}
+
+pub proof fn moved_is_ruler(positions: [Int], marks: [Int], origin: Int, is_mirrored: Bool) {
+  require are_moved(positions, marks, origin, is_mirrored), are_distinct(positions), is_ruler(marks)
+  claim is_ruler(positions)
+
+  prove every t in positions { misses(positions, t) } by {
+    moved_misses(positions, marks, origin, is_mirrored, t)
+  }
 }
