@@ -62,6 +62,12 @@ pub spec fn are_distinct(numbers: [Int]) -> Bool {
   }
 }
 
+pub spec fn rise(numbers: [Int]) -> Bool {
+  every j in 0..numbers.size {
+    every i in 0..j { numbers[i] < numbers[j] }
+  }
+}
+
 pub spec fn is_part(part: [Int], whole: [Int]) -> Bool {
   every mark in part { whole.has(mark) }
 }

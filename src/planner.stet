@@ -35,9 +35,9 @@ pub data Plan { outcome: Outcome, placements_tried: Int }
 pub fn plan(site: Site, time_limit: Duration) -> Plan {
   claim if result.outcome is :assigned(channels) { validity.is_valid(site, channels) }
 
-  // No site that has an assignment is called too crowded.
+  // No site that has an assignment is called too crowded, or refuted.
   claim if golomb.records_stand() and validity.has_assignment(site) {
-    result.outcome is not :impossible(:crowded(_))
+    result.outcome is not :impossible(:crowded(_)) and Planner.refutes never returned true
   }
 
   // Only the planner can call a site impossible, and it never sees the clock.
@@ -46,7 +46,9 @@ pub fn plan(site: Site, time_limit: Duration) -> Plan {
   deadline = Clock.monotonic() + time_limit
   var planner = Planner.new(site, effort_per_round)
   loop {
-    invariant if validity.has_assignment(site) { has_solution(planner.problem) }
+    invariant if golomb.records_stand() and validity.has_assignment(site) {
+      planner.is_hopeful() and Planner.refutes never returned true
+    }
 
     if planner.advance() is some(outcome) {
       if outcome is :assigned(channels) and not audit.passes(site, channels) {
@@ -81,8 +83,14 @@ data Runner {
   rounds_taken: Int = 0,
 }
 
+spec fn Planner.is_hopeful(self) -> Bool {
+  golomb.records_stand()
+    and has_solution(@problem)
+    and if @refuter is some(refuter) { refuter.is_hopeful() }
+}
+
 fn Planner.new(site: Site, effort: Int) -> Planner uses nothing {
-  claim if validity.has_assignment(site) { has_solution(result.problem) }
+  claim if golomb.records_stand() and validity.has_assignment(site) { result.is_hopeful() }
 
   problem = Problem.of(site)
   Planner {
@@ -95,9 +103,10 @@ fn Planner.new(site: Site, effort: Int) -> Planner uses nothing {
 
 // Searches for a round or a few, and returns the outcome if that settled it.
 fn Planner.advance(edit self) -> Outcome? uses nothing {
-  claim identical(@problem, old @problem)
-  claim if golomb.records_stand() and has_solution(@problem) {
-    result is not some(:impossible(:crowded(_)))
+  claim if (old self).is_hopeful() {
+    @is_hopeful()
+      and result is not some(:impossible(:crowded(_)))
+      and Planner.refutes never returned true
   }
 
   rounds = (@rounds / rounds_per_extra).clamp(1, max_rounds_at_once)
@@ -121,6 +130,8 @@ fn Planner.advance(edit self) -> Outcome? uses nothing {
 }
 
 fn Planner.refutes(edit self, rounds: Int) -> Bool {
+  claim if (old self).is_hopeful() { not result and @is_hopeful() }
+
   var refuter = @refuter.take() else Refuter.new(@problem)
   is_refuted = refuter.advance(rounds * min(refuter_step * (@rounds - 1), max_refuter_effort))
   @refuter = refuter

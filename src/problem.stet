@@ -1,10 +1,10 @@
 // Restates a site for the search, with groups in place of hours and bit rows in place of ranges.
-import ./golomb { is_part }
+import ./golomb { is_part, rise }
 import ./grid { Channel, Channels, Run }
 import ./hours { Hours, minutes_per_day }
 import ./row
 import ./site { Site, Transmitter }
-import ./solution { are_apart, is_linked, rise }
+import ./solution { are_apart, is_linked }
 import ./validity
 
 pub data Problem { kinds: List<Kind>, groups: List<Group>, protected: Channels }

@@ -9,11 +9,10 @@ part proofs/ruler
 import cpu/simd512
 import ./bottleneck { Bottleneck }
 import ./crowding
-import ./golomb { Marks, is_part, is_ruler, spares }
+import ./golomb { Marks, is_part, is_ruler, rise, spares }
 import ./grid { Channel, Channels }
 import ./mixer { Rows, are_unused }
 import ./row
-import ./solution { rise }
 import ./validity
 
 pub type Finding = fits | exhausted | paused
@@ -43,11 +42,7 @@ pub spec fn RulerSearch.is_hopeful<size>(self) -> Bool {
 
 // The candidates have to fit in `size` words.
 pub fn new<size>(bottleneck: Bottleneck, share: Share) -> RulerSearch<size> {
-  claim every marks: Marks {
-    if golomb.records_stand() and bottleneck.fits(marks) and is_dealt(bottleneck, marks, share) {
-      result.is_hopeful()
-    }
-  }
+  claim if golomb.records_stand() and share.has_ruler(bottleneck) { result.is_hopeful() }
 
   view = View.of(bottleneck, share.is_mirrored)
   var search = RulerSearch<size> {
@@ -244,7 +239,9 @@ pub simd fn RulerSearch.run<size>(edit self, placements: Int) -> Finding {
 }
 
 // It goes by the marks alone, so the shares don't have to keep in step to cover every ruler.
-inline fn Share.has(self, previous: Int, mark: Int) -> Bool { (previous + mark) % @of == @number }
+inline fn Share.has(self, previous: Int, mark: Int) -> Bool {
+  (previous + mark).floor_mod(@of) == @number
+}
 
 // Returns how high a mark after the first can be, if none is above `top`.
 inline fn RulerSearch.limit<size>(self, index: Size, top: Int, distances: u64) -> Int {

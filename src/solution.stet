@@ -2,7 +2,7 @@
 // that has a solution, and `Problem.of` that a site's assignment is one. Only claims use this.
 part proofs/solution
 
-import ./golomb { are_distinct, is_part, is_ruler, spares_all }
+import ./golomb { are_distinct, is_part, is_ruler, rise, spares_all }
 import ./grid { Channel }
 import ./hours { minutes_per_day }
 import ./problem {
@@ -42,12 +42,6 @@ pub spec fn is_linked(kinds: [Kind], groups: [Group]) -> Bool {
       rise(group.kinds)
         and every k in group.kinds { 0 <= k < kinds.size and kinds[k].groups.has(g) }
     }
-}
-
-pub spec fn rise(numbers: [Int]) -> Bool {
-  every j in 0..numbers.size {
-    every i in 0..j { numbers[i] < numbers[j] }
-  }
 }
 
 // There's a different candidate for each of the kind's transmitters.

@@ -149,3 +149,25 @@ pub proof fn moved_is_ruler(positions: [Int], marks: [Int], origin: Int, is_mirr
     moved_misses(positions, marks, origin, is_mirrored, t)
   }
 }
+
+pub proof fn part_is_clear(part: [Int], whole: [Int], protected: Channels) {
+  require is_ruler(whole), spares_all(whole, protected), is_part(part, whole), are_distinct(part)
+  claim is_ruler(part), spares_all(part, protected)
+
+  part_is_ruler(part, whole)
+  prove every run in protected.runs {
+    every target in run.first..run.last + 1 { spares(part, target) }
+  } by {
+    part_misses(part, whole, target)
+  }
+}
+
+pub spec fn in_order(marks: [Int]) -> List<Int> {
+  require are_distinct(marks)
+  claim result.size == marks.size, is_part(result, marks), rise(result)
+
+  last = marks.last() else return []
+  others = in_order(marks[..marks.size - 1])
+  at = others.find_where(mark => mark > last) else others.size
+  others[..at] + [last] + others[at..]
+}

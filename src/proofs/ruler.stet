@@ -30,14 +30,60 @@ spec fn Share.covers(self, marks: [Int]) -> Bool {
   count >= 1
     and marks[(count - 1) / 2] + marks[count / 2] <= marks[0] + marks[count - 1]
     and @of >= 1
-    and (count <= shared_mark or (marks[shared_mark - 1] + marks[shared_mark]) % @of == @number)
+    and (count <= shared_mark
+      or (marks[shared_mark - 1] + marks[shared_mark]).floor_mod(@of) == @number)
 }
 
-pub spec fn is_dealt(bottleneck: Bottleneck, marks: Marks, share: Share) -> Bool {
+spec fn is_dealt(bottleneck: Bottleneck, marks: Marks, share: Share) -> Bool {
   opaque
   at = if share.is_mirrored { bottleneck.candidates.size - 1 } else { 0 }
   origin = bottleneck.candidates.get(at) else return false
   share.covers(View { origin, is_mirrored: share.is_mirrored }.ruler(marks).list)
+}
+
+// Whether one of the bottleneck's assignments falls to this share.
+pub spec fn Share.has_ruler(self, bottleneck: Bottleneck) -> Bool {
+  opaque
+  any marks: Marks { bottleneck.fits(marks) and is_dealt(bottleneck, marks, self) }
+}
+
+// Whether one falls to the first `count` shares, from either side.
+pub spec fn is_found_by(bottleneck: Bottleneck, count: Int, of: Size) -> Bool {
+  any number in 0..min(count, of) {
+    Share { is_mirrored: false, number, of }.has_ruler(bottleneck)
+      or Share { is_mirrored: true, number, of }.has_ruler(bottleneck)
+  }
+}
+
+pub proof fn shares_cover_all(bottleneck: Bottleneck, of: Size) {
+  require bottleneck.has_room(), bottleneck.count >= 1, of >= 1
+  claim is_found_by(bottleneck, of, of)
+
+  prove every marks: Marks {
+    if bottleneck.fits(marks) { is_found_by(bottleneck, of, of) }
+  } by {
+    ruler_is_dealt(bottleneck, marks, of)
+  }
+}
+
+proof fn ruler_is_dealt(bottleneck: Bottleneck, marks: Marks, of: Size) {
+  require bottleneck.fits(marks), bottleneck.count >= 1, of >= 1
+  claim is_found_by(bottleneck, of, of)
+
+  (list, count) = (marks.list, marks.list.size)
+  is_mirrored = list[(count - 1) / 2] + list[count / 2] > list[0] + list[count - 1]
+  prove bottleneck.candidates.has(list[0])
+  origin = bottleneck.candidates[if is_mirrored { bottleneck.candidates.size - 1 } else { 0 }]
+  seen = View { origin, is_mirrored }.ruler(marks).list
+  number = if count <= shared_mark {
+    0
+  } else {
+    (seen[shared_mark - 1] + seen[shared_mark]).floor_mod(of)
+  }
+
+  share = Share { is_mirrored, number, of }
+  prove is_dealt(bottleneck, marks, share)
+  prove share.has_ruler(bottleneck)
 }
 
 spec fn RulerSearch.wants<size>(self, ruler: Marks) -> Bool {
