@@ -1,14 +1,18 @@
 // The search for a site whose transmitters are all of one kind, in `size` words of channels. It
 // takes the same steps as search.stet would, but has no kinds to choose among or to blame.
+part proofs/uniform
+
 import random
 import cpu/simd512
 import ./board
+import ./golomb { Marks }
 import ./grid { Channel }
 import ./layout { Layout }
 import ./mixer { Rows }
 import ./problem { Problem }
 import ./row
 import ./search { Progress }
+import ./solution { Solution }
 import ./style { Style }
 
 // The state after some placements. `last_good` is the latest channel that worked as the next one.
@@ -28,17 +32,38 @@ pub type UniformSearch<size> {
   rng: random.Rng,
 }
 
-// The problem has to have one kind, with some candidates, and its layout has to fit.
+// Whether an assignment is still ahead of the search, even if it starts over.
+pub spec fn UniformSearch.is_hopeful<size>(self) -> Bool {
+  @depth < @levels.size and is_ahead(@levels, @count, @depth, @levels[@depth].open)
+}
+
 pub fn new<size>(
   problem: Problem,
   layout: Layout,
   style: Style,
   patience: F64,
 ) -> UniformSearch<size> {
+  require layout.pieces is [[_]], layout.fits_in(size)
+  claim if layout.has_solution(problem) { result.is_hopeful() }
+
   kind = problem.kinds[0]
   var open = [u64(0); size]
   for k in 0..size { open[k] = layout.pieces[0][0].bits[k] }
   root = Level<size> { rows: mixer.protected_rows<size>(layout.origin, problem.protected), open }
+  prove every solved: Solution {
+    if layout.is_solved_by(solved, problem) { can_finish(root.rows, open, kind.transmitters.size) }
+  } by {
+    rest = Marks { list: solved.by_kind[0] }
+    golomb.part_keeps_off(
+      rest.list,
+      solved.by_group[kind.groups[0]],
+      layout.origin,
+      problem.protected,
+    )
+    prove row.has_all(open, rest.list)
+    prove root.rows.allow(rest)
+  }
+
   UniformSearch<size> {
     style,
     origin: layout.origin,
@@ -56,11 +81,18 @@ pub fn new<size>(
 
 // Carries on until there's an answer, or about `effort` more work has been done.
 pub simd fn UniformSearch.run<size>(edit self, effort: Int) -> Progress {
+  claim if (old self).is_hopeful() { result is :found(_) or (result is :paused and @is_hopeful()) }
+
   simd512.enable()
   var open = copy @levels[@depth].open, depth = @depth, rng = @rng
   var placements_left = effort.ceil_div(@work_per_placement)
   while placements_left > 0 {
+    invariant if (old self).is_hopeful() { is_ahead(@levels, @count, depth, open) }
+
     while row.count(open) < @count - depth {
+      invariant if (old self).is_hopeful() { is_ahead(@levels, @count, depth, open) }
+
+      proof open_is_enough(@levels[depth].rows, open, @count - depth)
       if depth == 0 { return :exhausted }
       depth -= 1
       open = @levels[depth].open
@@ -86,8 +118,11 @@ pub simd fn UniformSearch.run<size>(edit self, effort: Int) -> Progress {
     @tried += 1
     if depth + 1 == @count { return :found(@assignment(channel)) }
     placements_left -= 1
+    prove if (old self).is_hopeful() { is_ahead(@levels, @count, depth, open) }
+    spec (levels, before) = (@levels, open)
     left = row.without(open, @levels[depth].rows.ruled_out(channel))
     open = row.without(open, row.only<size>(channel))
+    proof channel_is_tried(@levels[depth].rows, before, @count - depth, channel, open, left)
     if row.count(left) < @count - depth - 1 {
       @dead_ends += 1.0
       continue
@@ -95,6 +130,14 @@ pub simd fn UniformSearch.run<size>(edit self, effort: Int) -> Progress {
 
     (@levels[depth].open, @levels[depth].last_good) = (open, channel)
     @levels[depth + 1].rows.follow(@levels[depth].rows, channel)
+    prove if can_go_on(levels[depth].rows, channel, left, @count - depth) {
+      can_finish(@levels[depth + 1].rows, left, @count - depth - 1)
+    }
+
+    prove if depth == 0 and can_finish(levels[0].rows, before, @count) {
+      can_start_over(@levels[0], @count)
+    }
+
     (open, depth) = (left, depth + 1)
   }
 

@@ -171,3 +171,18 @@ pub spec fn in_order(marks: [Int]) -> List<Int> {
   at = others.find_where(mark => mark > last) else others.size
   others[..at] + [last] + others[at..]
 }
+
+pub proof fn part_keeps_off(part: [Int], whole: [Int], origin: Int, protected: Channels) {
+  require is_ruler(whole),
+    keep_off(whole, origin, protected),
+    is_part(part, whole),
+    are_distinct(part)
+  claim is_ruler(part), keep_off(part, origin, protected)
+
+  part_is_ruler(part, whole)
+  prove every run in protected.runs {
+    every target in run.first - origin..run.last + 1 - origin { spares(part, target) }
+  } by {
+    part_misses(part, whole, target)
+  }
+}
