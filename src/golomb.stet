@@ -22,6 +22,32 @@ pub spec fn Marks.from(self, index: Int) -> Marks {
   Marks { list: @list[index..] }
 }
 
+// Whether these are some of the marks, once each.
+pub spec fn Marks.has_each(self, placed: [Int]) -> Bool {
+  are_distinct(placed) and is_part(placed, @list)
+}
+
+pub spec fn Marks.without_each(self, placed: [Int]) -> Marks {
+  claim every mark in result.list { @list.has(mark) and not placed.has(mark) }
+  claim every mark in @list { result.list.has(mark) or placed.has(mark) }
+  claim if are_distinct(@list) { are_distinct(result.list) }
+
+  last = placed.last() else return self
+  @without_each(placed[..placed.size - 1]).without(last)
+}
+
+pub spec fn Marks.lowered(self, origin: Int) -> Marks { Marks { list: lowered(@list, origin) } }
+
+pub spec fn lowered(channels: [Int], origin: Int) -> List<Int> {
+  opaque
+
+  claim result.size == channels.size
+  claim every i, channel in result { channel == channels[i] - origin }
+  claim every channel in channels { result.has(channel - origin) }
+
+  channels.map(channel => channel - origin)
+}
+
 // No mark is there twice, and no false signal lands on one.
 pub spec fn is_ruler(marks: [Int]) -> Bool {
   opaque

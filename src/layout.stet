@@ -2,7 +2,7 @@
 // Candidates lie in a few narrow bands of a wide grid, so only stretches that have some are kept.
 part proofs/layout
 
-import ./golomb { are_distinct, is_part, is_ruler, keep_off }
+import ./golomb { are_distinct, is_part, is_ruler, keep_off, lowered }
 import ./grid { Channel }
 import ./problem { Group, Kind, Problem, Word, is_listed }
 import ./row { Block, block_size }

@@ -20,7 +20,7 @@
 //             halved        bit (n + t) / 2, in one row for each parity of t
 //   pairs     differences   bit n + d
 //             sums          bit s
-part proofs/mixer
+part proofs/mixer, proofs/layers
 
 import ./golomb { Marks, is_part, is_ruler, lie_within, spares }
 import ./grid { Channels }
@@ -52,12 +52,17 @@ spec fn channel_of(size: Int, bit: Int) -> Int {
 }
 
 inline fn take_channel(edit singles: [u64], size: Words, t: Offset) {
-  proved require -64 * size <= t < 128 * size
-  claim every bit in 0..64 * singles.size {
-    if row.has(singles, bit) { row.has(old singles, bit) or channel_of(size, bit) == t }
-  }
+  claim if -64 * size <= t < 128 * size { only_gain(singles, old singles, size, t) }
 
   each_single(size, t, bit => row.set(edit singles, bit))
+}
+
+inline fn free_channel(edit singles: [u64], size: Words, t: Offset) {
+  claim every bit in 0..64 * singles.size {
+    if row.has(singles, bit) { row.has(old singles, bit) and channel_of(size, bit) != t }
+  }
+
+  each_single(size, t, bit => row.clear(edit singles, bit))
 }
 
 fn protect_all(edit singles: [u64], size: Words, start: Int, protected: Channels) {
@@ -244,13 +249,49 @@ pub inline fn Rows.follow<size>(edit self, before: Rows<size>, y: Int) {
   take_channel(edit @singles, size, y)
 }
 
+// A group's channels in some assignment. `first_words` says where each of the site's stretches
+// begins, and `used` which of them the channels are in.
+pub spec data Air { marks: Marks, first_words: List<Size>, used: List<Size> }
+
 // One group's rows, as a search places its channels and takes them back.
 pub trait Mixer {
+  spec placements(self) -> List<Int>
+
+  // Whether the rows will leave this assignment open, as long as only its own channels are placed.
+  spec serves(self, air: Air) -> Bool
+
   // Works out what a placement would rule out, in each of the group's stretches. The channel has to
   // be in one of them, and neither protected nor ruled out already.
   rule_out(edit self, channel: Offset, edit ruled_out: [Block])
+    claim @placements() == (old self).placements()
+    claim every air: Air {
+      if (old self).serves(air) {
+        @serves(air) and air.is_left_open(ruled_out, @placements() + [channel])
+      }
+    }
+
   place(edit self, channel: Offset)
+    claim @placements() == (old self).placements() + [channel]
+    claim every air: Air {
+      if (old self).serves(air) { @serves(air) }
+    }
+
   undo(edit self)
+    claim @placements() == (old self).placements()[..max((old self).placements().size - 1, 0)]
+    claim every air: Air {
+      if (old self).serves(air) { @serves(air) }
+    }
+}
+
+// If what's placed is part of the assignment, none of the rest of it is ruled out.
+pub spec fn Air.is_left_open(self, ruled_out: [Block], placed: [Int]) -> Bool {
+  if @marks.has_each(placed) {
+    every stretch in @used {
+      stretch < @first_words.size and stretch < ruled_out.size and every x in @marks.list {
+        placed.has(x) or not row.has(ruled_out[stretch], x - 64 * @first_words[stretch])
+      }
+    }
+  }
 }
 
 pub const narrow_size = 2
@@ -260,12 +301,27 @@ pub const narrow_size = 2
 pub type NarrowMixer { placed: List<Offset>, layers: List<Rows<narrow_size>>, newest: Size }
 
 pub fn NarrowMixer.new(origin: Int, protected: Channels) -> NarrowMixer {
+  claim result.placements().is_empty()
+  claim every air: Air {
+    if air.is_narrow() and golomb.keep_off(air.marks.list, origin, protected) { result.serves(air) }
+  }
+
   NarrowMixer { placed: [], layers: [protected_rows<narrow_size>(origin, protected)], newest: 0 }
 }
 
 pub NarrowMixer is Mixer {
+  spec fn placements(self) -> List<Int> { @placed }
+
+  spec fn serves(self, air: Air) -> Bool {
+    air.is_narrow() and are_built(@layers, @newest, @placed, air.marks)
+  }
+
   inline fn rule_out(edit self, channel: Offset, edit ruled_out: [Block]) {
     for i in @newest..@placed.size {
+      invariant every air: Air {
+        if (old self).serves(air) { are_built(@layers, i, @placed, air.marks) }
+      }
+
       if i + 1 == @layers.size { @layers.push(@layers[i]) }
       @layers[i + 1].follow(@layers[i], @placed[i])
     }
@@ -274,6 +330,7 @@ pub NarrowMixer is Mixer {
     words = @layers[@newest].ruled_out(channel)
     var block = [u64(0); block_size]
     for k in 0..block_size { block[k] = words[k % narrow_size] }
+    prove every x in 0..64 * narrow_size { row.has(block, x) == row.has(words, x) }
     ruled_out[0] = block
   }
 
@@ -312,9 +369,18 @@ pub fn WideMixer.new(
   used: [Size],
   protected: Channels,
 ) -> WideMixer {
+  claim result.placements().is_empty()
+  claim every air: Air {
+    if air.first_words == first_words
+        and air.lies_in(used)
+        and golomb.keep_off(air.marks.list, origin, protected) {
+      result.serves(air)
+    }
+  }
+
   first_word = used.first().map(number => first_words[number]) else 0
   stretches = used.map(number => Stretch { number, at: first_words[number] - first_word })
-  size = ((stretches.last()?.at else 0) + block_size).round_up(block_size)
+  size = ((stretches.map(stretch => stretch.at).max() else 0) + block_size).round_up(block_size)
 
   var singles = List.filled(singles_size * size, u64(0))
   protect_all(edit singles, size, origin + 64 * first_word, protected)
@@ -329,20 +395,56 @@ pub fn WideMixer.new(
     newest: 0,
   }
 
+  prove every air: Air {
+    if air.first_words == first_words
+        and air.lies_in(used)
+        and golomb.keep_off(air.marks.list, origin, protected) {
+      mixer.frames(air) and mixer.holds_singles(air.marks.lowered(mixer.start))
+    }
+  } by {
+    prove mixer.frames(air)
+    singles_are_protected(size, mixer.singles, air.marks, origin, mixer.start, protected)
+  }
+
   mixer.drop_layers()
   mixer
 }
 
 pub WideMixer is Mixer {
+  spec fn placements(self) -> List<Int> { @placed.map(y => y + @start) }
+
+  spec fn serves(self, air: Air) -> Bool { @frames(air) and @holds(air.marks.lowered(@start)) }
+
   inline fn rule_out(edit self, channel: Offset, edit ruled_out: [Block]) {
     // Many placements are undone before anyone asks, so a layer isn't built until it's needed.
     if @newest < @oldest { @drop_layers() }
-    while @newest < @placed.size { @build_layer() }
+    while @newest < @placed.size {
+      invariant @oldest <= @newest, @has_frame_of(old self)
+      invariant every marks: Marks {
+        if (old self).holds(marks) { @holds(marks) }
+      }
+
+      @build_layer()
+    }
 
     pairs = @layers[@layer_start(@newest)..]
     rows = ruled_out_by(channel - @start, @size, @singles, pairs)
-    for stretch in @stretches {
+    for at, stretch in @stretches {
+      invariant every done in @stretches[..at] { done.number < ruled_out.size }
+      invariant every done in @stretches[..at] {
+        any same in @stretches {
+          same.number == done.number and rows.fills(ruled_out[done.number], same.at)
+        }
+      }
+
       ruled_out[stretch.number] = rows.words<block_size>(stretch.at)
+    }
+
+    prove every air: Air {
+      if @serves(air) { air.is_left_open(ruled_out, @placements() + [channel]) }
+    } by {
+      prove @is_newest(pairs)
+      wide_leaves_open(self, air, channel, pairs, rows, ruled_out)
     }
   }
 
@@ -359,7 +461,16 @@ inline fn WideMixer.layer_start(self, layer: Size) -> Size {
 }
 
 inline fn WideMixer.build_layer(edit self) {
+  proved require @oldest <= @newest
+  claim @has_frame_of(old self), @newest == old @newest + 1, @oldest <= @newest
+  claim every marks: Marks {
+    if (old self).holds(marks) { @holds(marks) }
+  } by {
+    layer_is_built(old self, self, marks)
+  }
+
   y = @placed[@newest]
+  if not (0 <= y < 64 * @size) { panic("a placement is in the window") }
   length = pairs_size * @size
   (from, to) = (@layer_start(@newest), @layer_start(@newest + 1))
   if to == 0 {
@@ -368,19 +479,40 @@ inline fn WideMixer.build_layer(edit self) {
     add_pairs<8>(y, @size, @singles, @layers[from..to], edit @layers[to..to + length])
   }
 
-  each_single(@size, y, bit => row.set(edit @singles, bit))
+  take_channel(edit @singles, @size, y)
   @newest += 1
   @oldest = max(@oldest, @newest - layers_kept + 1)
+  prove @follows(old self)
 }
 
 inline fn WideMixer.drop_layer(edit self) {
+  claim @has_frame_of(old self), @newest == old @newest - 1, @oldest == old @oldest
+  claim @layers == old @layers
+  claim every marks: Marks {
+    if (old self).holds_singles(marks) { @holds_singles(marks) }
+  }
+
   @newest -= 1
-  each_single(@size, @placed[@newest], bit => row.clear(edit @singles, bit))
+  free_channel(edit @singles, @size, @placed[@newest])
 }
 
 fn WideMixer.drop_layers(edit self) {
-  while @newest > 0 { @drop_layer() }
+  claim @has_frame_of(old self), @newest == 0, @oldest == 0
+  claim every marks: Marks {
+    if (old self).holds_singles(marks) { @holds(marks) }
+  }
+
+  while @newest > 0 {
+    invariant @has_frame_of(old self)
+    invariant every marks: Marks {
+      if (old self).holds_singles(marks) { @holds_singles(marks) }
+    }
+
+    @drop_layer()
+  }
+
   @oldest = 0
   @layers[..pairs_size * @size].fill(0)
   add_zero_difference(edit @layers, @size)
+  prove every bit in 0..256 * @size { row.has(@layer(0), bit) == (bit == 64 * @size) }
 }

@@ -14,16 +14,6 @@ spec fn Layout.has_candidates(self, problem: Problem) -> Bool {
   }
 }
 
-spec fn lowered(channels: [Int], origin: Int) -> List<Int> {
-  opaque
-
-  claim result.size == channels.size
-  claim every i, channel in result { channel == channels[i] - origin }
-  claim every channel in channels { result.has(channel - origin) }
-
-  channels.map(channel => channel - origin)
-}
-
 spec fn owned_part(on_air: [Int], by_kind: [List<Int>], kinds: [Int]) -> List<Int> {
   opaque
 

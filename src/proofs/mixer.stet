@@ -28,6 +28,12 @@ spec fn is_ruled_out(size: Int, singles: [u64], pairs: [u64], y: Int, x: Int) ->
     or row.has(singles, (if y & 1 == 0 { 6 * n } else { 8 * n }) + ((n - y) >> 1) + x)
 }
 
+spec fn only_gain(singles: [u64], before: [u64], size: Int, t: Int) -> Bool {
+  every bit in 0..64 * singles.size {
+    if row.has(singles, bit) { row.has(before, bit) or channel_of(size, bit) == t }
+  }
+}
+
 spec fn are_pairs_with(y: Int, size: Int, singles: [u64], before: [u64], after: [u64]) -> Bool {
   n = 64 * size
   (every i in 0..2 * n {
@@ -89,10 +95,7 @@ proof fn pairs_follow(size: Int, singles: [u64], before: [u64], after: [u64], re
 
 proof fn singles_follow(size: Int, before: [u64], after: [u64], rest: Marks, y: Int) {
   require fits_window(size, rest), singles_allow(size, before, rest), rest.list.has(y)
-  require every bit in 0..64 * after.size {
-    if row.has(after, bit) { row.has(before, bit) or channel_of(size, bit) == y }
-  }
-
+  require only_gain(after, before, size, y)
   claim fits_window(size, rest.without(y)), singles_allow(size, after, rest.without(y))
 
   left = rest.without(y).list
