@@ -3,7 +3,11 @@
 //
 // A kind's open channels in one stretch are a block of bits, which is kept in a slot. Slots are in
 // pages of 64, so that a set of them is a word, and kinds that are on air together are close by.
+part proofs/drafts
+
+import masks
 import ./blame
+import ./golomb { Marks, are_distinct }
 import ./grid { Channel }
 import ./layout { Layout }
 import ./mixer { Mixer }
@@ -193,8 +197,9 @@ pub inline fn Board.is_open<M: Mixer>(self, spot: Spot) -> Bool {
   @open_in(spot / block_bits)[spot % block_bits / 64] & row.bit(spot) != 0
 }
 
-// Whether a kind might still find channels for all of its waiting transmitters.
-pub inline fn Board.has_room<M: Mixer>(self, kind: Size) -> Bool { @spare[kind] >= 0.0 }
+// Whether a kind might still find channels for all of its waiting transmitters. It counts them, as
+// nothing is proved of `spare`.
+pub inline fn Board.has_room<M: Mixer>(self, kind: Size) -> Bool { has_room(@pools[kind], @pages) }
 
 // Puts a waiting transmitter on an open channel. If that would leave a kind without room, it places
 // nothing, and returns that kind.
@@ -246,7 +251,17 @@ pub inline fn Board.undo<M: Mixer>(edit self) -> Placement {
 }
 
 inline fn restore(losses: [Loss], edit pages: [Page], edit spare: [F64]) {
-  for loss in reverse losses {
+  claim same_labels(pages, old pages), same_drafted(pages, old pages)
+  claim every slot in 0..64 * pages.size {
+    block_at(pages, slot) == rewound(losses, old pages, slot)
+  }
+
+  for at, loss in reverse losses {
+    invariant same_labels(pages, old pages), same_drafted(pages, old pages)
+    invariant every slot in 0..64 * pages.size {
+      block_at(pages, slot) == rewound(losses[at..], old pages, slot)
+    }
+
     edit page = pages[loss.slot >> 6]
     page.open[settled][loss.slot & 63] = loss.bits
     page.filled |= row.bit(loss.slot)
@@ -328,28 +343,72 @@ inline fn Board.draft_placement<M: Mixer>(
 
     @work += group_work(group.window_words, group.waiting_words - words)
     group.mixer.rule_out(channel, edit @ruled_out)
-    var starved: Size? = none, earliest = Int.max_value()
-    for roster in group.rosters {
-      edit page = @pages[roster.page]
-      slots = roster.slots & page.waiting & page.filled & ~page.emptied
-      if slots == 0 { continue }
-      if page.drafted == 0 { @drafted_pages.push(roster.page) }
-
-      row.each_bit(page.strike(slots, @ruled_out), i => {
-        other = @pages[roster.page].kinds[i]
-        pool = @pools[other]
-        if drafted_count(pool, @pages) < pool.waiting {
-          place = roster.slots_before + (roster.slots & (row.bit(i) - 1)).count_ones()
-          turn = group.turns[place - (64 * roster.page + i - pool.first_slot)]
-          if turn < earliest { (starved, earliest) = (other, turn) }
-        }
-      })
-    }
-
+    starved = group.strike(@pools, @ruled_out, edit @pages, edit @drafted_pages)
     if starved is not none { return starved }
   }
 
   none
+}
+
+// Takes what's ruled out from the drafts of the group's kinds. Returns one that's left without
+// room.
+inline fn GroupState.strike<M: Mixer>(
+  self,
+  pools: [Pool],
+  ruled_out: [Block],
+  edit pages: [Page],
+  edit drafted_pages: List<Size>,
+) -> Size? {
+  claim only_draft(pages, old pages)
+  claim if are_listed(old pages, old drafted_pages) { are_listed(pages, drafted_pages) }
+  claim every rest: Rest {
+    if rest.fills(pools)
+        and rest.is_open_in(old pages)
+        and rest.escapes(@rosters, old pages, ruled_out) {
+      result is none and rest.is_open_in(pages)
+    }
+  }
+
+  var starved: Size? = none, earliest = Int.max_value()
+  for roster in @rosters {
+    invariant only_draft(pages, old pages)
+    invariant if are_listed(old pages, old drafted_pages) { are_listed(pages, drafted_pages) }
+    invariant every rest: Rest {
+      if rest.fills(pools)
+          and rest.is_open_in(old pages)
+          and rest.escapes(@rosters, old pages, ruled_out) {
+        starved is none and rest.is_open_in(pages)
+      }
+    }
+
+    spec before = pages
+    edit page = pages[roster.page]
+    slots = roster.slots & page.waiting & page.filled & ~page.emptied
+    if slots == 0 { continue }
+    if page.drafted == 0 { drafted_pages.push(roster.page) }
+
+    suspects = page.strike(slots, ruled_out)
+    proof rest_stays_open(@rosters, roster, slots, ruled_out, old pages, before, pages)
+    row.each_bit(suspects, i => {
+      invariant every rest: Rest {
+        if rest.fills(pools)
+            and rest.is_open_in(old pages)
+            and rest.escapes(@rosters, old pages, ruled_out) {
+          starved is none
+        }
+      }
+
+      other = pages[roster.page].kinds[i]
+      pool = pools[other]
+      if not has_room(pool, pages) {
+        place = roster.slots_before + (roster.slots & (row.bit(i) - 1)).count_ones()
+        turn = @turns[place - (64 * roster.page + i - pool.first_slot)]
+        if turn < earliest { (starved, earliest) = (other, turn) }
+      }
+    })
+  }
+
+  starved
 }
 
 // What a placement adds to `work` for each group that it reaches.
@@ -359,46 +418,107 @@ pub inline fn group_work(window_words: Int, waiting_words: Int) -> Int {
 
 // Takes what's ruled out from these slots' drafts. Returns those whose kinds may now lack room.
 inline fn Page.strike(edit self, slots: u64, ruled_out: [Block]) -> u64 {
+  claim @is_struck(old self, slots, ruled_out)
+
   drafted = @drafted
-  var emptied: u64 = 0
-  row.each_bit(slots, i => {
+  var emptied: u64 = 0, waiting = slots
+  while waiting != 0 {
+    invariant @drafted == drafted, @open[settled] == old @open[settled]
+    invariant every i in 0..64 {
+      if has_bit(waiting, i) { has_bit(slots, i) }
+    }
+
+    invariant every i in 0..64 {
+      if has_bit(slots, i) and not has_bit(waiting, i) {
+        (old self).only_loses(i, @open[draft][i], ruled_out)
+      } else {
+        @open[draft][i] == (old @open)[draft][i]
+      }
+    }
+
+    i = masks.first_set_bit(waiting)
     left = row.without(@open[Int((drafted >> i) & 1)][i], ruled_out[@stretches[i]])
     @open[draft][i] = left
     emptied |= u64(row.is_empty(left)) << i
-  })
+    waiting = masks.clear_first_set_bit(waiting)
+  }
 
   @drafted |= slots
   @emptied |= emptied
   emptied | (slots & @shared)
 }
 
-inline fn drafted_count(pool: Pool, pages: [Page]) -> Int {
-  var count = 0
-  for slot in pool.first_slot..pool.end_slot {
-    page = pages[slot >> 6]
-    count += row.count(page.open[Int((page.drafted >> (slot & 63)) & 1)][slot & 63])
+// It goes by the drafts, where there are any.
+inline fn has_room(pool: Pool, pages: [Page]) -> Bool {
+  claim every spots: Marks {
+    if pool.is_filled_by(spots) and are_open(pages, spots) { result }
   }
 
-  count
+  var count = 0
+  for slot in pool.first_slot..pool.end_slot {
+    invariant every spots: Marks {
+      if pool.is_filled_by(spots) and are_open(pages, spots) { count >= count_below(spots, slot) }
+    }
+
+    page = pages[slot >> 6]
+    count += row.count(page.open[Int((page.drafted >> (slot & 63)) & 1)][slot & 63])
+    proof slot_is_counted(pages, slot)
+  }
+
+  count >= pool.waiting
 }
 
 inline fn Board.settle_drafts<M: Mixer>(edit self) {
+  claim same_labels(@pages, old @pages), logs(@losses, @pages, old @losses, old @pages)
+  claim if are_listed(old @pages, @drafted_pages) { are_settled(@pages) }
+  claim every spot: Spot {
+    if is_sure(old @pages, spot) { is_sure(@pages, spot) }
+  }
+
   // Leaving out the slots that lose nothing saves memory, but its branch slows a small draft.
   is_large = @drafted_pages.size > 4
-  for number in @drafted_pages {
-    edit page = @pages[number]
-    row.each_bit(page.drafted, i => {
-      bits = page.open[settled][i]
-      count = F64(row.count(row.without(bits, page.open[draft][i])))
-      if is_large and count == 0.0 { return }
-      @losses.push(Loss { bits, slot: 64 * number + i, count })
-      @spare[page.kinds[i]] -= count
-      page.open[settled][i] = page.open[draft][i]
-    })
+  for at, number in @drafted_pages {
+    invariant same_labels(@pages, old @pages), logs(@losses, @pages, old @losses, old @pages)
+    invariant if are_listed(old @pages, @drafted_pages) { are_listed(@pages, @drafted_pages[at..]) }
+    invariant every spot: Spot {
+      if is_sure(old @pages, spot) { is_sure(@pages, spot) }
+    }
 
-    page.filled &= ~page.emptied
-    page.drop_drafts()
+    spec (losses, pages) = (@losses, @pages)
+    @pages[number].settle(64 * number, is_large, edit @losses, edit @spare)
+    proof page_is_logged(@losses, @pages, losses, pages, number)
+    proof logs_add_up(@losses, @pages, losses, pages, old @losses, old @pages)
   }
+}
+
+inline fn Page.settle(
+  edit self,
+  first_slot: Size,
+  is_large: Bool,
+  edit losses: List<Loss>,
+  edit spare: [F64],
+) {
+  claim @kinds == old @kinds, @stretches == old @stretches, @drafted == 0
+  claim @is_settled_from(old self), @is_logged(losses, old self, old losses, first_slot)
+
+  row.each_bit(@drafted, i => {
+    invariant @kinds == old @kinds, @stretches == old @stretches, @drafted == old @drafted
+    invariant @open[draft] == old @open[draft]
+    invariant @is_settled_from(old self), @is_logged(losses, old self, old losses, first_slot)
+
+    bits = @open[settled][i]
+    count = F64(row.count(row.without(bits, @open[draft][i])))
+    if is_large and count == 0.0 { return }
+    spec log = losses[(old losses).size..]
+    losses.push(Loss { bits, slot: first_slot + i, count })
+    prove identical(losses[(old losses).size..], log + [losses[losses.size - 1]])
+    proof loss_is_added(log, losses[losses.size - 1])
+    spare[@kinds[i]] -= count
+    @open[settled][i] = @open[draft][i]
+  })
+
+  @filled &= ~@emptied
+  @drop_drafts()
 }
 
 inline fn Page.drop_drafts(edit self) { (@drafted, @emptied) = (0, 0) }

@@ -148,6 +148,10 @@ inline fn filled_words<n>(row: [u64; n]) -> u64 {
 pub inline fn each_bit(word: u64, visit: fn(BitCount)) {
   var left = word
   while left != 0 {
+    invariant every i in 0..64 {
+      if has_bit(left, i) { has_bit(word, i) }
+    }
+
     visit(masks.first_set_bit(left))
     left = masks.clear_first_set_bit(left)
   }
