@@ -3,14 +3,14 @@
 //
 // A kind's open channels in one stretch are a block of bits, which is kept in a slot. Slots are in
 // pages of 64, so that a set of them is a word, and kinds that are on air together are close by.
-part proofs/drafts
+part proofs/drafts, proofs/goal
 
 import masks
 import ./blame
 import ./golomb { Marks, are_distinct }
 import ./grid { Channel }
 import ./layout { Layout }
-import ./mixer { Mixer }
+import ./mixer { Air, Mixer }
 import ./problem { Group, Kind, Problem }
 import ./row { Block, block_bits, block_size }
 
@@ -199,17 +199,38 @@ pub inline fn Board.is_open<M: Mixer>(self, spot: Spot) -> Bool {
 
 // Whether a kind might still find channels for all of its waiting transmitters. It counts them, as
 // nothing is proved of `spare`.
-pub inline fn Board.has_room<M: Mixer>(self, kind: Size) -> Bool { has_room(@pools[kind], @pages) }
+pub inline fn Board.has_room<M: Mixer>(self, kind: Size) -> Bool {
+  claim every goal: Goal {
+    if @keeps(goal) and goal.is_right(@trail()) { result }
+  } by {
+    rest_is_open(self, goal, @trail())
+    rest_fills(goal, @pools, @trail())
+  }
+
+  has_room(@pools[kind], @pages)
+}
 
 // Puts a waiting transmitter on an open channel. If that would leave a kind without room, it places
 // nothing, and returns that kind.
 pub inline fn Board.place<M: Mixer>(edit self, kind: Size, spot: Spot) -> Size? {
-  channel = @channel_at(spot)
+  require @pages[(spot / block_bits) >> 6].kinds[(spot / block_bits) & 63] == kind
+  spec trail = (old self).trail()
+  claim @trail() == if result is none { trail + [spot] } else { trail }
+  claim every goal: Goal {
+    if (old self).keeps(goal) {
+      @keeps(goal) and (result is none or not goal.is_right(trail + [spot]))
+    }
+  }
+
   words = @call(kind)
   @work += @waiting_kinds.size
-  if @draft_placement(kind, channel, words) is some(starved) {
-    for number in @drafted_pages { @pages[number].drop_drafts() }
+  proof placement_can_be_drafted(old self, self, kind, spot)
+  starved = @draft_placement(kind, spot, words)
+  spec drafted = self
+  if starved is not none {
+    @drop_drafts()
     _ = @send_back(kind)
+    proof failure_changes_nothing(old self, self)
     return starved
   }
 
@@ -222,17 +243,37 @@ pub inline fn Board.place<M: Mixer>(edit self, kind: Size, spot: Spot) -> Size? 
 
   @spare[kind] += if words == 0 { 1.0 } else { F64.infinity() }
   @settle_drafts()
-  for seat in @pools[kind].seats {
-    edit group = @groups[seat.group]
+  place_in_groups(@pools[kind].seats, @channel_at(spot), words, edit @groups)
+  proof placement_is_kept(old self, drafted, self, kind, spot)
+  none
+}
+
+inline fn place_in_groups<M: Mixer>(
+  seats: [Seat],
+  channel: Channel,
+  words: Size,
+  edit groups: [GroupState<M>],
+) {
+  claim if are_apart(seats) { have_placed(groups, old groups, seats, channel) }
+
+  for at, seat in seats {
+    invariant if are_apart(seats) { have_placed(groups, old groups, seats[..at], channel) }
+
+    edit group = groups[seat.group]
     group.mixer.place(channel)
     group.waiting_words -= words
   }
-
-  none
 }
 
 // Takes back the latest placement, and all that has been lost since.
 pub inline fn Board.undo<M: Mixer>(edit self) -> Placement {
+  claim (old self).trail() == @trail() + [result.spot]
+  claim every goal: Goal {
+    if (old self).keeps(goal) { @keeps(goal) }
+  } by {
+    undoing_is_kept(old self, self, goal)
+  }
+
   placement = @placements.pop() else panic("nothing is placed")
   restore(@losses[placement.losses_before..], edit @pages, edit @spare)
   @losses.truncate(placement.losses_before)
@@ -240,14 +281,27 @@ pub inline fn Board.undo<M: Mixer>(edit self) -> Placement {
 
   words = @send_back(placement.kind)
   @last_turn += 1
-  for seat in @pools[placement.kind].seats {
-    edit group = @groups[seat.group]
+  undo_in_groups(@pools[placement.kind].seats, words, @last_turn, edit @groups)
+  prove logs(old @losses, old @pages, @losses, @pages)
+  placement
+}
+
+inline fn undo_in_groups<M: Mixer>(
+  seats: [Seat],
+  words: Size,
+  turn: Int,
+  edit groups: [GroupState<M>],
+) {
+  claim if are_apart(seats) { have_undone(groups, old groups, seats) }
+
+  for at, seat in seats {
+    invariant if are_apart(seats) { have_undone(groups, old groups, seats[..at]) }
+
+    edit group = groups[seat.group]
     group.mixer.undo()
     group.waiting_words += words
-    if words > 0 { group.turns[seat.turn] = @last_turn }
+    if words > 0 { group.turns[seat.turn] = turn }
   }
-
-  placement
 }
 
 inline fn restore(losses: [Loss], edit pages: [Page], edit spare: [F64]) {
@@ -271,6 +325,13 @@ inline fn restore(losses: [Loss], edit pages: [Page], edit spare: [F64]) {
 
 // Closes an open channel to a kind, for as long as the placements so far stand.
 pub inline fn Board.close<M: Mixer>(edit self, kind: Size, spot: Spot) {
+  claim @trail() == (old self).trail()
+  claim every goal: Goal {
+    if (old self).keeps(goal) and not goal.is_right(@trail() + [spot]) { @keeps(goal) }
+  } by {
+    closing_is_kept(old self, self, goal, spot)
+  }
+
   slot = spot / block_bits
   edit page = @pages[slot >> 6]
   bits = page.open[settled][slot & 63]
@@ -279,6 +340,8 @@ pub inline fn Board.close<M: Mixer>(edit self, kind: Size, spot: Spot) {
   @spare[kind] -= 1.0
   page.open[settled][slot & 63] = left
   page.filled ^= u64(row.is_empty(left)) << (slot & 63)
+  prove identical(@losses[(old @losses).size..], [@losses[@losses.size - 1]])
+  prove logs(@losses, @pages, old @losses, old @pages)
 }
 
 // Returns each transmitter's channel, once all of them are placed.
@@ -296,6 +359,8 @@ pub fn Board.assignment<M: Mixer>(self, problem: Problem) -> List<Channel> {
 }
 
 inline fn Board.channel_at<M: Mixer>(self, spot: Spot) -> Channel {
+  claim result == channel_at(@pages, @stretches, spot)
+
   slot = spot / block_bits
   64 * @stretches[@pages[slot >> 6].stretches[slot & 63]] + spot % block_bits
 }
@@ -303,6 +368,8 @@ inline fn Board.channel_at<M: Mixer>(self, spot: Spot) -> Channel {
 // Takes one of a kind's transmitters from those that wait. Returns how many words stop waiting,
 // which is none unless it was the last.
 inline fn Board.call<M: Mixer>(edit self, kind: Size) -> Size {
+  claim same_rows(@pages, old @pages), have_waiting(@pools, old @pools, kind, -1)
+
   @pools[kind].waiting -= 1
   if @pools[kind].waiting > 0 { return 0 }
 
@@ -313,6 +380,8 @@ inline fn Board.call<M: Mixer>(edit self, kind: Size) -> Size {
 
 // Reverses `call`, and returns how many words wait again.
 inline fn Board.send_back<M: Mixer>(edit self, kind: Size) -> Size {
+  claim same_rows(@pages, old @pages), have_waiting(@pools, old @pools, kind, 1)
+
   @pools[kind].waiting += 1
   if @pools[kind].waiting > 1 { return 0 }
 
@@ -322,27 +391,52 @@ inline fn Board.send_back<M: Mixer>(edit self, kind: Size) -> Size {
 }
 
 inline fn Board.flip_waiting<M: Mixer>(edit self, kind: Size) -> Size {
+  claim same_rows(@pages, old @pages)
+
   pool = @pools[kind]
-  for slot in pool.first_slot..pool.end_slot { @pages[slot >> 6].waiting ^= row.bit(slot) }
+  for slot in pool.first_slot..pool.end_slot {
+    invariant same_rows(@pages, old @pages)
+
+    @pages[slot >> 6].waiting ^= row.bit(slot)
+  }
+
   pool.words
 }
 
 // Drafts what a placement rules out, a group at a time, until some kind is left without room.
-inline fn Board.draft_placement<M: Mixer>(
-  edit self,
-  kind: Size,
-  channel: Channel,
-  words: Size,
-) -> Size? {
+inline fn Board.draft_placement<M: Mixer>(edit self, kind: Size, spot: Spot, words: Size) -> Size? {
+  claim only_draft(@pages, old @pages), are_unchanged(@groups, old @groups)
+  claim if are_settled(old @pages) { are_listed(@pages, @drafted_pages) }
+  claim every goal: Goal {
+    if (old self).can_draft(goal, kind, spot) {
+      result is none and goal.rest(@trail() + [spot]).is_open_in(@pages)
+    }
+  }
+
+  channel = @channel_at(spot)
   @drafted_pages.clear()
   @last_turn += 1
   for seat in @pools[kind].seats {
+    invariant only_draft(@pages, old @pages), are_unchanged(@groups, old @groups)
+    invariant if are_settled(old @pages) { are_listed(@pages, @drafted_pages) }
+    invariant every goal: Goal {
+      if (old self).can_draft(goal, kind, spot) { goal.rest(@trail() + [spot]).is_open_in(@pages) }
+    }
+
     edit group = @groups[seat.group]
     if words > 0 { group.turns[seat.turn] = @last_turn }
     if group.waiting_words == words { continue }
 
     @work += group_work(group.window_words, group.waiting_words - words)
     group.mixer.rule_out(channel, edit @ruled_out)
+    prove every goal: Goal {
+      if (old self).can_draft(goal, kind, spot) {
+        goal.rest(@trail() + [spot]).escapes(group.rosters, @pages, @ruled_out)
+      }
+    } by {
+      rest_escapes(goal, seat.group, @trail(), spot, @pages, @ruled_out)
+    }
+
     starved = group.strike(@pools, @ruled_out, edit @pages, edit @drafted_pages)
     if starved is not none { return starved }
   }
@@ -466,6 +560,18 @@ inline fn has_room(pool: Pool, pages: [Page]) -> Bool {
   }
 
   count >= pool.waiting
+}
+
+inline fn Board.drop_drafts<M: Mixer>(edit self) {
+  claim only_draft(@pages, old @pages)
+  claim if are_listed(old @pages, @drafted_pages) { are_settled(@pages) }
+
+  for at, number in @drafted_pages {
+    invariant only_draft(@pages, old @pages)
+    invariant if are_listed(old @pages, @drafted_pages) { are_listed(@pages, @drafted_pages[at..]) }
+
+    @pages[number].drop_drafts()
+  }
 }
 
 inline fn Board.settle_drafts<M: Mixer>(edit self) {

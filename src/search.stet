@@ -7,7 +7,7 @@
 import random
 import cpu/simd512
 import ./blame { Blame }
-import ./board { Board, Spot }
+import ./board { Board, Goal, Spot }
 import ./grid { Channel }
 import ./mixer { Mixer }
 import ./problem { Problem }
@@ -28,12 +28,25 @@ pub type Search<M> {
   rng: random.Rng,
 }
 
+// Whether the search hasn't passed over this assignment.
+spec fn Search.seeks<M: Mixer>(self, goal: Goal) -> Bool {
+  @board.keeps(goal) and not (@is_stuck and goal.is_right(@board.trail()))
+}
+
+pub spec fn Search.is_hopeful<M: Mixer>(self) -> Bool {
+  any goal: Goal { @seeks(goal) }
+}
+
 pub fn Search.new<M: Mixer>(
   problem: Problem,
   take board: Board<M>,
   style: Style,
   patience: F64,
 ) -> Search<M> {
+  claim every goal: Goal {
+    if board.keeps(goal) { result.seeks(goal) }
+  }
+
   Search {
     style,
     is_stuck: List.filled_by(problem.kinds.size, kind => board.has_room(kind)).has(false),
@@ -50,10 +63,20 @@ pub fn Search.new<M: Mixer>(
 
 // Carries on until there's an answer, or about `effort` more work has been done.
 pub simd fn Search.run<M: Mixer>(edit self, problem: Problem, effort: Int) -> Progress {
+  claim if (old self).is_hopeful() { result is not :exhausted and @is_hopeful() }
+
   simd512.enable()
   pause_at = @board.work + effort
   while @board.work < pause_at {
+    invariant every goal: Goal {
+      if (old self).seeks(goal) { @seeks(goal) }
+    }
+
     while @is_stuck {
+      invariant every goal: Goal {
+        if (old self).seeks(goal) { @seeks(goal) }
+      }
+
       if @board.placements.is_empty() { return :exhausted }
       failed = @board.undo()
       @board.close(failed.kind, failed.spot)
@@ -71,6 +94,10 @@ pub simd fn Search.run<M: Mixer>(edit self, problem: Problem, effort: Int) -> Pr
 }
 
 inline fn Search.place<M: Mixer>(edit self, kind: Size, spot: Spot) {
+  claim every goal: Goal {
+    if (old @board).keeps(goal) and not old @is_stuck { @seeks(goal) }
+  }
+
   @tried += 1
   starved = @board.place(kind, spot) else {
     @culprit = none
@@ -88,7 +115,18 @@ inline fn Search.place<M: Mixer>(edit self, kind: Size, spot: Spot) {
 
 // Channels that were closed before any placement stay closed, since no assignment can use them.
 fn Search.start_over<M: Mixer>(edit self) {
-  while not @board.placements.is_empty() { _ = @board.undo() }
+  claim every goal: Goal {
+    if (old @board).keeps(goal) { @board.keeps(goal) }
+  }
+
+  while not @board.placements.is_empty() {
+    invariant every goal: Goal {
+      if (old @board).keeps(goal) { @board.keeps(goal) }
+    }
+
+    _ = @board.undo()
+  }
+
   @blame.fade(@style.grudge)
   @patience *= @style.growth
   @dead_ends = 0

@@ -23,6 +23,10 @@ spec fn stretch_at(pages: [Page], slot: Int) -> Int {
   if 0 <= slot < 64 * pages.size { pages[slot / 64].stretches[slot % 64] } else { -1 }
 }
 
+spec fn kind_at(pages: [Page], slot: Int) -> Int {
+  if 0 <= slot < 64 * pages.size { pages[slot / 64].kinds[slot % 64] } else { -1 }
+}
+
 spec fn is_in_draft(pages: [Page], spot: Int) -> Bool {
   0 <= spot and row.has(latest_at(pages, spot / block_bits), spot % block_bits)
 }
