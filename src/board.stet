@@ -3,22 +3,26 @@
 //
 // A kind's open channels in one stretch are a block of bits, which is kept in a slot. Slots are in
 // pages of 64, so that a set of them is a word, and kinds that are on air together are close by.
-part proofs/drafts, proofs/goal
+part proofs/drafts, proofs/goal, proofs/setup
 
 import masks
 import ./blame
 import ./golomb { Marks, are_distinct }
 import ./grid { Channel }
-import ./layout { Layout }
+import ./layout { Layout, Piece, is_cut }
 import ./mixer { Air, Mixer }
-import ./problem { Group, Kind, Problem }
+import ./problem { Kind, Problem }
 import ./row { Block, block_bits, block_size }
+import ./solution { Solution }
 
 // A channel of one kind, as a bit among all of the slots' bits.
 pub type Spot = Size
 
+// Few enough for each of their bits to be a Spot.
+pub type Slot = Int where 0 <= it <= 1 << 48
+
 // The state of one kind of transmitter. `words` is how many words its candidates have.
-pub data Pool { first_slot: Size, end_slot: Size, waiting: Size, words: Size, seats: List<Seat> }
+pub data Pool { first_slot: Slot, end_slot: Slot, waiting: Size, words: Size, seats: List<Seat> }
 
 // A group that a kind is in, and which of the group's `turns` is the kind's.
 pub data Seat { group: Size, turn: Size }
@@ -78,11 +82,26 @@ pub type Board<M> {
   ruled_out: List<Block>,  // Scratch space, with a block for each stretch.
 }
 
-pub fn Board.new<M: Mixer>(
-  problem: Problem,
-  layout: Layout,
-  mixer_for: fn(Group) -> M,
-) -> Board<M> {
+// There's a mixer for each of the problem's groups.
+pub fn Board.new<M: Mixer>(problem: Problem, layout: Layout, take mixers: List<M>) -> Board<M> {
+  require mixers.size == problem.groups.size
+  claim every solved: Solution {
+    if layout.is_solved_by(solved, problem) and are_ready(mixers, solved, problem, layout) {
+      any goal: Goal { result.keeps(goal) }
+    }
+  }
+
+  spec given = mixers
+  var groups = List<GroupState<M>>()
+  for index, mixer in take mixers {
+    invariant groups.size == index
+    invariant every g, group in groups {
+      identical(group.mixer, given[g]) and group.rosters.is_empty()
+    }
+
+    groups.push(GroupState { mixer, window_words: problem.window(problem.groups[index]).1 })
+  }
+
   kinds = List.filled_by(problem.kinds.size, kind => Size(kind))
   var board = Board {
     pools: problem.kinds.map(kind => Pool {
@@ -102,10 +121,7 @@ pub fn Board.new<M: Mixer>(
     origin: layout.origin,
     stretches: layout.stretches,
     pages: List.filled(layout.pieces.sum(pieces => pieces.size).ceil_div(64), Page {}),
-    groups: problem.groups.map(group => GroupState {
-      mixer: mixer_for(group),
-      window_words: problem.window(group).1,
-    }),
+    groups,
     losses: [],
     last_turn: kinds.size,
     drafted_pages: [],
@@ -113,10 +129,36 @@ pub fn Board.new<M: Mixer>(
   }
 
   board.spare.grow_to(kinds.size.round_up(blame.batch_size), F64.infinity())
-  var slot = 0
-  for kind in kinds.sorted_by(each => opening_group(problem.kinds[each])) {
+  spec all = kinds
+  order = kinds.sorted_by(each => opening_group(problem.kinds[each]))
+  var slot: Slot = 0
+  for at, kind in order {
+    invariant board.is_blank(problem, layout, given)
+    invariant every done in order[..at] {
+      has_slots(board.pools, board.pages, problem, layout, done, slot)
+    }
+
+    invariant every g, group in board.groups {
+      are_members(group.rosters, g, board.pages, problem, slot)
+    }
+
     board.add_kind(problem, layout, kind, slot)
     slot = board.pools[kind].end_slot
+  }
+
+  prove every kind in 0..problem.kinds.size {
+    has_slots(board.pools, board.pages, problem, layout, kind, slot)
+  } by {
+    prove all[kind] == kind
+    prove order.has(all[kind])
+  }
+
+  prove every solved: Solution {
+    if layout.is_solved_by(solved, problem) and are_ready(given, solved, problem, layout) {
+      any goal: Goal { board.keeps(goal) }
+    }
+  } by {
+    solution_is_kept(board, solved, problem, layout, given, slot)
   }
 
   board
@@ -136,33 +178,77 @@ fn Board.add_kind<M: Mixer>(
   kind: Size,
   first_slot: Size,
 ) {
+  claim @pools.size == old @pools.size, kind < @pools.size, @pools[kind].end_slot >= first_slot
+  claim every other, pool in @pools {
+    pool.waiting == (old @pools)[other].waiting and (other == kind or pool == (old @pools)[other])
+  }
+
+  claim has_slots(@pools, @pages, problem, layout, kind, @pools[kind].end_slot)
+  claim same_below(@pages, old @pages, first_slot), same_mixers(@groups, old @groups)
+  claim every g, group in @groups {
+    if are_members((old @groups)[g].rosters, g, old @pages, problem, first_slot) {
+      are_members(group.rosters, g, @pages, problem, @pools[kind].end_slot)
+    }
+  }
+
+  pieces = layout.pieces[kind]
   edit pool = @pools[kind]
   pool.first_slot = first_slot
-  pool.end_slot = first_slot + layout.pieces[kind].size
+  pool.end_slot = first_slot + pieces.size
   pool.seats =
     problem.kinds[kind].groups.map(group => Seat { group, turn: @groups[group].turns.size })
-  for seat in pool.seats { @groups[seat.group].waiting_words += pool.words }
+  fill_slots(pool, kind, pieces, edit @pages)
+  for seat in pool.seats {
+    invariant same_mixers(@groups, old @groups)
+    invariant every g, group in @groups {
+      only_gain(
+        group.rosters,
+        (old @groups)[g].rosters,
+        first_slot,
+        if sits_in(pool.seats, g) { pool.end_slot } else { first_slot },
+      )
+    }
 
-  for i, piece in layout.pieces[kind] {
-    slot = first_slot + i
-    edit page = @pages[slot >> 6]
+    @groups[seat.group].add_kind(pool, kind)
+  }
+}
+
+fn fill_slots(pool: Pool, kind: Size, pieces: [Piece], edit pages: [Page]) {
+  claim same_below(pages, old pages, pool.first_slot)
+  claim every i, piece in pieces { holds_piece(pages, pool.first_slot + i, kind, piece) }
+
+  for i, piece in pieces {
+    invariant same_below(pages, old pages, pool.first_slot)
+    invariant every done in 0..i {
+      holds_piece(pages, pool.first_slot + done, kind, pieces[done])
+    }
+
+    slot = pool.first_slot + i
+    edit page = pages[slot >> 6]
     page.open[settled][slot & 63] = piece.bits
     page.stretches[slot & 63] = piece.stretch
     page.kinds[slot & 63] = kind
     page.waiting |= row.bit(slot)
     page.filled |= row.bit(slot)
     if pool.waiting > 1 { page.shared |= row.bit(slot) }
-    for seat in pool.seats { @groups[seat.group].add_slot(slot, kind) }
   }
 }
 
-fn GroupState.add_slot<M: Mixer>(edit self, slot: Size, turn: Int) {
-  if @rosters.last()?.page != slot >> 6 {
-    @rosters.push(Roster { page: slot >> 6, slots: 0, slots_before: @turns.size })
-  }
+fn GroupState.add_kind<M: Mixer>(edit self, pool: Pool, turn: Int) {
+  claim identical(@mixer, old @mixer),
+    only_gain(@rosters, old @rosters, pool.first_slot, pool.end_slot)
 
-  @rosters[@rosters.size - 1].slots |= row.bit(slot)
-  @turns.push(turn)
+  @waiting_words += pool.words
+  for slot in pool.first_slot..pool.end_slot {
+    invariant only_gain(@rosters, old @rosters, pool.first_slot, pool.end_slot)
+
+    if @rosters.last()?.page != slot >> 6 {
+      @rosters.push(Roster { page: slot >> 6, slots: 0, slots_before: @turns.size })
+    }
+
+    @rosters[@rosters.size - 1].slots |= row.bit(slot)
+    @turns.push(turn)
+  }
 }
 
 // The kind has to have a transmitter waiting.

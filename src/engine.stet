@@ -1,10 +1,11 @@
 // Chooses the fastest form of the search that suits a problem. They all take the same steps.
-import ./board { Board }
+import ./board { Board, are_ready }
 import ./layout { Layout }
 import ./mixer { NarrowMixer, WideMixer, narrow_size }
 import ./problem { Problem }
 import ./row { block_size }
 import ./search { Progress, Search }
+import ./solution { Solution }
 import ./style { Style }
 import ./uniform { UniformSearch }
 
@@ -14,7 +15,19 @@ pub type Engine =
   | uniform(UniformSearch<block_size>)
   | narrow_uniform(UniformSearch<narrow_size>)
 
+// Whether an assignment is still ahead of the search.
+pub spec fn Engine.is_hopeful(self) -> Bool {
+  match self {
+    :wide(search) => search.is_hopeful()
+    :narrow(search) => search.is_hopeful()
+    :uniform(search) => search.is_hopeful()
+    :narrow_uniform(search) => search.is_hopeful()
+  }
+}
+
 pub fn Engine.new(problem: Problem, layout: Layout, style: Style, patience: F64) -> Engine {
+  claim if layout.has_solution(problem) { result.is_hopeful() }
+
   if layout.pieces is [[_]] {
     if layout.fits_in(narrow_size) {
       return :narrow_uniform(uniform.new<narrow_size>(problem, layout, style, patience))
@@ -24,19 +37,67 @@ pub fn Engine.new(problem: Problem, layout: Layout, style: Style, patience: F64)
   }
 
   if layout.fits_in(narrow_size) {
-    blank = NarrowMixer.new(layout.origin, problem.protected)
-    return :narrow(Search.new(problem, Board.new(problem, layout, _ => blank), style, patience))
+    return :narrow(
+      Search.new(
+        problem,
+        Board.new(problem, layout, narrow_mixers(problem, layout)),
+        style,
+        patience,
+      )
+    )
   }
 
-  board = Board.new(problem, layout, group => {
-    WideMixer.new(layout.origin, layout.stretches, layout.stretches_of(group), problem.protected)
-  })
+  :wide(
+    Search.new(problem, Board.new(problem, layout, wide_mixers(problem, layout)), style, patience)
+  )
+}
 
-  :wide(Search.new(problem, board, style, patience))
+fn narrow_mixers(problem: Problem, layout: Layout) -> List<NarrowMixer> {
+  proved require layout.lies_in(narrow_size)
+  claim every solved: Solution {
+    if layout.is_solved_by(solved, problem) { are_ready(result, solved, problem, layout) }
+  } by {
+    prove every g in 0..problem.groups.size {
+      board.air_of(solved, problem, layout, g).is_narrow()
+    } by {
+      board.air_is_narrow(solved, problem, layout, g)
+    }
+  }
+
+  List.filled(problem.groups.size, NarrowMixer.new(layout.origin, problem.protected))
+}
+
+fn wide_mixers(problem: Problem, layout: Layout) -> List<WideMixer> {
+  claim every solved: Solution {
+    if layout.is_solved_by(solved, problem) { are_ready(result, solved, problem, layout) }
+  }
+
+  var mixers = List<WideMixer>()
+  for g, group in problem.groups {
+    invariant mixers.size == g
+    invariant every solved: Solution {
+      if layout.is_solved_by(solved, problem) { are_ready(mixers, solved, problem, layout) }
+    }
+
+    used = layout.stretches_of(group)
+    prove every solved: Solution {
+      if layout.is_solved_by(solved, problem) {
+        board.air_of(solved, problem, layout, g).lies_in(used)
+      }
+    } by {
+      board.air_lies_in(solved, problem, layout, g, used)
+    }
+
+    mixers.push(WideMixer.new(layout.origin, layout.stretches, used, problem.protected))
+  }
+
+  mixers
 }
 
 // Carries on until there's an answer, or about `effort` more work has been done.
 pub fn Engine.run(edit self, problem: Problem, effort: Int) -> Progress {
+  claim if (old self).is_hopeful() { result is :found(_) or (result is :paused and @is_hopeful()) }
+
   match edit self {
     :wide(search) => search.run(problem, effort)
     :narrow(search) => search.run(problem, effort)

@@ -3,6 +3,7 @@ import cli
 import io
 import system
 import ./audit
+import ./golomb
 import ./grid { Channel }
 import ./parse
 import ./planner
@@ -39,6 +40,7 @@ fn main() -> u8 {
   claim never uses Stdout except [cli.read, cli.report, print_plan, print_audit]
 
   // What's printed is about the files that were read.
+  claim before planner.plan(site, _) { last parse.site returned read and identical(read, site) }
   claim before print_plan(site, _) { last parse.site returned read and identical(read, site) }
   claim before print_audit(site, channels) {
     last parse.site returned read
@@ -55,6 +57,10 @@ fn main() -> u8 {
   claim after print_audit(site, channels) returned _ { result == audit_code(site, channels) }
   claim after planner.plan returned plan {
     (result == 0) == (print_plan returned _) and (result == 1) == (plan.outcome is :impossible(_))
+  }
+
+  claim after planner.plan(site, _) returned _ {
+    if validity.has_assignment(site) and golomb.records_stand() { result != 1 }
   }
 
   command = cli.read<Command>("clearfreq") catch e { return cli.report(e) }

@@ -35,9 +35,9 @@ pub data Plan { outcome: Outcome, placements_tried: Int }
 pub fn plan(site: Site, time_limit: Duration) -> Plan {
   claim if result.outcome is :assigned(channels) { validity.is_valid(site, channels) }
 
-  // No site that has an assignment is called too crowded, or refuted.
-  claim if golomb.records_stand() and validity.has_assignment(site) {
-    result.outcome is not :impossible(:crowded(_)) and Planner.refutes never returned true
+  // A site that has an assignment is never called impossible.
+  claim if validity.has_assignment(site) and golomb.records_stand() {
+    result.outcome is not :impossible(_)
   }
 
   // Only the planner can call a site impossible, and it never sees the clock.
@@ -46,9 +46,7 @@ pub fn plan(site: Site, time_limit: Duration) -> Plan {
   deadline = Clock.monotonic() + time_limit
   var planner = Planner.new(site, effort_per_round)
   loop {
-    invariant if golomb.records_stand() and validity.has_assignment(site) {
-      planner.is_hopeful() and Planner.refutes never returned true
-    }
+    invariant if golomb.records_stand() and validity.has_assignment(site) { planner.is_hopeful() }
 
     if planner.advance() is some(outcome) {
       if outcome is :assigned(channels) and not audit.passes(site, channels) {
@@ -83,10 +81,21 @@ data Runner {
   rounds_taken: Int = 0,
 }
 
+// Whether the site has an assignment, which none of the searches has passed over.
 spec fn Planner.is_hopeful(self) -> Bool {
   golomb.records_stand()
     and has_solution(@problem)
+    and @layout.has_solution(@problem)
+    and (every runner in @runners { runner.is_hopeful() })
     and if @refuter is some(refuter) { refuter.is_hopeful() }
+}
+
+spec fn Runner.is_hopeful(self) -> Bool {
+  match @progress {
+    :found(_) => true
+    :exhausted => false
+    :paused => if @engine is some(engine) { engine.is_hopeful() } else { true }
+  }
 }
 
 fn Planner.new(site: Site, effort: Int) -> Planner uses nothing {
@@ -103,11 +112,7 @@ fn Planner.new(site: Site, effort: Int) -> Planner uses nothing {
 
 // Searches for a round or a few, and returns the outcome if that settled it.
 fn Planner.advance(edit self) -> Outcome? uses nothing {
-  claim if (old self).is_hopeful() {
-    @is_hopeful()
-      and result is not some(:impossible(:crowded(_)))
-      and Planner.refutes never returned true
-  }
+  claim if (old self).is_hopeful() { @is_hopeful() and result is not some(:impossible(_)) }
 
   rounds = (@rounds / rounds_per_extra).clamp(1, max_rounds_at_once)
   if @rounds == 0 {
@@ -140,6 +145,8 @@ fn Planner.refutes(edit self, rounds: Int) -> Bool {
 
 // The engine is made and run on its own core's stack, so that no two write to one cache line.
 fn Runner.run(edit self, problem: Problem, layout: Layout, effort: Int, rounds: Int) {
+  claim if layout.has_solution(problem) and (old self).is_hopeful() { @is_hopeful() }
+
   var engine = @engine.take() else Engine.new(problem, layout, @style, @style.patience)
   @rounds_taken = 0
   while @rounds_taken < rounds and @progress is :paused {
