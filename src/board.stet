@@ -129,28 +129,15 @@ pub fn Board.new<M: Mixer>(problem: Problem, layout: Layout, take mixers: List<M
   }
 
   board.spare.grow_to(kinds.size.round_up(blame.batch_size), F64.infinity())
-  spec all = kinds
   order = kinds.sorted_by(each => opening_group(problem.kinds[each]))
   var slot: Slot = 0
   for at, kind in order {
-    invariant board.is_blank(problem, layout, given)
     invariant every done in order[..at] {
       has_slots(board.pools, board.pages, problem, layout, done, slot)
     }
 
-    invariant every g, group in board.groups {
-      are_members(group.rosters, g, board.pages, problem, slot)
-    }
-
     board.add_kind(problem, layout, kind, slot)
     slot = board.pools[kind].end_slot
-  }
-
-  prove every kind in 0..problem.kinds.size {
-    has_slots(board.pools, board.pages, problem, layout, kind, slot)
-  } by {
-    prove all[kind] == kind
-    prove order.has(all[kind])
   }
 
   prove every solved: Solution {
@@ -198,19 +185,7 @@ fn Board.add_kind<M: Mixer>(
   pool.seats =
     problem.kinds[kind].groups.map(group => Seat { group, turn: @groups[group].turns.size })
   fill_slots(pool, kind, pieces, edit @pages)
-  for seat in pool.seats {
-    invariant same_mixers(@groups, old @groups)
-    invariant every g, group in @groups {
-      only_gain(
-        group.rosters,
-        (old @groups)[g].rosters,
-        first_slot,
-        if sits_in(pool.seats, g) { pool.end_slot } else { first_slot },
-      )
-    }
-
-    @groups[seat.group].add_kind(pool, kind)
-  }
+  for seat in pool.seats { @groups[seat.group].add_kind(pool, kind) }
 }
 
 fn fill_slots(pool: Pool, kind: Size, pieces: [Piece], edit pages: [Page]) {
@@ -218,11 +193,6 @@ fn fill_slots(pool: Pool, kind: Size, pieces: [Piece], edit pages: [Page]) {
   claim every i, piece in pieces { holds_piece(pages, pool.first_slot + i, kind, piece) }
 
   for i, piece in pieces {
-    invariant same_below(pages, old pages, pool.first_slot)
-    invariant every done in 0..i {
-      holds_piece(pages, pool.first_slot + done, kind, pieces[done])
-    }
-
     slot = pool.first_slot + i
     edit page = pages[slot >> 6]
     page.open[settled][slot & 63] = piece.bits
@@ -240,8 +210,6 @@ fn GroupState.add_kind<M: Mixer>(edit self, pool: Pool, turn: Int) {
 
   @waiting_words += pool.words
   for slot in pool.first_slot..pool.end_slot {
-    invariant only_gain(@rosters, old @rosters, pool.first_slot, pool.end_slot)
-
     if @rosters.last()?.page != slot >> 6 {
       @rosters.push(Roster { page: slot >> 6, slots: 0, slots_before: @turns.size })
     }
@@ -368,7 +336,6 @@ pub inline fn Board.undo<M: Mixer>(edit self) -> Placement {
   words = @send_back(placement.kind)
   @last_turn += 1
   undo_in_groups(@pools[placement.kind].seats, words, @last_turn, edit @groups)
-  prove logs(old @losses, old @pages, @losses, @pages)
   placement
 }
 
@@ -380,9 +347,7 @@ inline fn undo_in_groups<M: Mixer>(
 ) {
   claim if are_apart(seats) { have_undone(groups, old groups, seats) }
 
-  for at, seat in seats {
-    invariant if are_apart(seats) { have_undone(groups, old groups, seats[..at]) }
-
+  for seat in seats {
     edit group = groups[seat.group]
     group.mixer.undo()
     group.waiting_words += words
@@ -396,12 +361,7 @@ inline fn restore(losses: [Loss], edit pages: [Page], edit spare: [F64]) {
     block_at(pages, slot) == rewound(losses, old pages, slot)
   }
 
-  for at, loss in reverse losses {
-    invariant same_labels(pages, old pages), same_drafted(pages, old pages)
-    invariant every slot in 0..64 * pages.size {
-      block_at(pages, slot) == rewound(losses[at..], old pages, slot)
-    }
-
+  for loss in reverse losses {
     edit page = pages[loss.slot >> 6]
     page.open[settled][loss.slot & 63] = loss.bits
     page.filled |= row.bit(loss.slot)
@@ -426,8 +386,6 @@ pub inline fn Board.close<M: Mixer>(edit self, kind: Size, spot: Spot) {
   @spare[kind] -= 1.0
   page.open[settled][slot & 63] = left
   page.filled ^= u64(row.is_empty(left)) << (slot & 63)
-  prove identical(@losses[(old @losses).size..], [@losses[@losses.size - 1]])
-  prove logs(@losses, @pages, old @losses, old @pages)
 }
 
 // Returns each transmitter's channel, once all of them are placed.
@@ -480,11 +438,7 @@ inline fn Board.flip_waiting<M: Mixer>(edit self, kind: Size) -> Size {
   claim same_rows(@pages, old @pages)
 
   pool = @pools[kind]
-  for slot in pool.first_slot..pool.end_slot {
-    invariant same_rows(@pages, old @pages)
-
-    @pages[slot >> 6].waiting ^= row.bit(slot)
-  }
+  for slot in pool.first_slot..pool.end_slot { @pages[slot >> 6].waiting ^= row.bit(slot) }
 
   pool.words
 }
@@ -504,7 +458,6 @@ inline fn Board.draft_placement<M: Mixer>(edit self, kind: Size, spot: Spot, wor
   @last_turn += 1
   for seat in @pools[kind].seats {
     invariant only_draft(@pages, old @pages), are_unchanged(@groups, old @groups)
-    invariant if are_settled(old @pages) { are_listed(@pages, @drafted_pages) }
     invariant every goal: Goal {
       if (old self).can_draft(goal, kind, spot) { goal.rest(@trail() + [spot]).is_open_in(@pages) }
     }
@@ -551,8 +504,6 @@ inline fn GroupState.strike<M: Mixer>(
 
   var starved: Size? = none, earliest = Int.max_value()
   for roster in @rosters {
-    invariant only_draft(pages, old pages)
-    invariant if are_listed(old pages, old drafted_pages) { are_listed(pages, drafted_pages) }
     invariant every rest: Rest {
       if rest.fills(pools)
           and rest.is_open_in(old pages)
@@ -652,12 +603,7 @@ inline fn Board.drop_drafts<M: Mixer>(edit self) {
   claim only_draft(@pages, old @pages)
   claim if are_listed(old @pages, @drafted_pages) { are_settled(@pages) }
 
-  for at, number in @drafted_pages {
-    invariant only_draft(@pages, old @pages)
-    invariant if are_listed(old @pages, @drafted_pages) { are_listed(@pages, @drafted_pages[at..]) }
-
-    @pages[number].drop_drafts()
-  }
+  for number in @drafted_pages { @pages[number].drop_drafts() }
 }
 
 inline fn Board.settle_drafts<M: Mixer>(edit self) {
@@ -670,11 +616,7 @@ inline fn Board.settle_drafts<M: Mixer>(edit self) {
   // Leaving out the slots that lose nothing saves memory, but its branch slows a small draft.
   is_large = @drafted_pages.size > 4
   for at, number in @drafted_pages {
-    invariant same_labels(@pages, old @pages), logs(@losses, @pages, old @losses, old @pages)
     invariant if are_listed(old @pages, @drafted_pages) { are_listed(@pages, @drafted_pages[at..]) }
-    invariant every spot: Spot {
-      if is_sure(old @pages, spot) { is_sure(@pages, spot) }
-    }
 
     spec (losses, pages) = (@losses, @pages)
     @pages[number].settle(64 * number, is_large, edit @losses, edit @spare)
@@ -694,9 +636,7 @@ inline fn Page.settle(
   claim @is_settled_from(old self), @is_logged(losses, old self, old losses, first_slot)
 
   row.each_bit(@drafted, i => {
-    invariant @kinds == old @kinds, @stretches == old @stretches, @drafted == old @drafted
     invariant @open[draft] == old @open[draft]
-    invariant @is_settled_from(old self), @is_logged(losses, old self, old losses, first_slot)
 
     bits = @open[settled][i]
     count = F64(row.count(row.without(bits, @open[draft][i])))

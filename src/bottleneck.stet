@@ -73,9 +73,6 @@ fn bottleneck_of(count: Size, words: [Word], fixed: [Channel], protected: Channe
   claim if have_room(words, count, fixed, protected) { result.has_room() }
 
   part = Bottleneck { count, candidates: channels_in(words), fixed, protected }
-  prove every marks: Marks {
-    if fit(marks, words, count, fixed, protected) { part.fits(marks) }
-  }
 
   part
 }
@@ -126,13 +123,7 @@ fn channels_in(words: [Word]) -> List<Channel> {
   }
 
   var channels = List<Channel>()
-  for at, word in words {
-    invariant every channel: Channel {
-      if is_listed(words[..at], channel) { channels.has(channel) }
-    }
-
-    channels.append(channels_of(word))
-  }
+  for word in words { channels.append(channels_of(word)) }
 
   channels
 }

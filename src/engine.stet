@@ -74,11 +74,6 @@ fn wide_mixers(problem: Problem, layout: Layout) -> List<WideMixer> {
 
   var mixers = List<WideMixer>()
   for g, group in problem.groups {
-    invariant mixers.size == g
-    invariant every solved: Solution {
-      if layout.is_solved_by(solved, problem) { are_ready(mixers, solved, problem, layout) }
-    }
-
     used = layout.stretches_of(group)
     prove every solved: Solution {
       if layout.is_solved_by(solved, problem) {

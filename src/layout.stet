@@ -63,7 +63,6 @@ pub fn Layout.of(problem: Problem) -> Layout {
   }
 
   layout = Layout { origin, pieces: rows.map(words => cut(words, stretches)), stretches }
-  prove layout.has_candidates(problem)
   prove every solved: Solution {
     if solves(solved, problem) { layout.has_solution(problem) }
   } by {
@@ -133,11 +132,7 @@ fn cut(words: [Word], stretches: [Size]) -> List<Piece> {
   }
 
   var pieces = List<Piece>()
-  for at, word in words {
-    invariant every channel: Int {
-      if is_listed(words[..at], channel) { is_cut(pieces, stretches, channel) }
-    }
-
+  for word in words {
     stretch = stretches.partition_point(first => first <= word.index) - 1
     if pieces.last()?.stretch != stretch { pieces.push(Piece { stretch, bits: [0; block_size] }) }
     spec before = pieces

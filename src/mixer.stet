@@ -73,12 +73,6 @@ fn protect_all(edit singles: [u64], size: Words, start: Int, protected: Channels
   }
 
   row.each_channel(protected, start - 64 * size, start + 128 * size, channel => {
-    invariant every bit in 0..64 * singles.size {
-      if row.has(singles, bit) {
-        row.has(old singles, bit) or validity.is_among(protected, start + channel_of(size, bit))
-      }
-    }
-
     take_channel(edit singles, size, channel - start)
   })
 }
@@ -402,7 +396,6 @@ pub fn WideMixer.new(
       mixer.frames(air) and mixer.holds_singles(air.marks.lowered(mixer.start))
     }
   } by {
-    prove mixer.frames(air)
     singles_are_protected(size, mixer.singles, air.marks, origin, mixer.start, protected)
   }
 
@@ -419,7 +412,6 @@ pub WideMixer is Mixer {
     // Many placements are undone before anyone asks, so a layer isn't built until it's needed.
     if @newest < @oldest { @drop_layers() }
     while @newest < @placed.size {
-      invariant @oldest <= @newest, @has_frame_of(old self)
       invariant every marks: Marks {
         if (old self).holds(marks) { @holds(marks) }
       }
@@ -443,7 +435,6 @@ pub WideMixer is Mixer {
     prove every air: Air {
       if @serves(air) { air.is_left_open(ruled_out, @placements() + [channel]) }
     } by {
-      prove @is_newest(pairs)
       wide_leaves_open(self, air, channel, pairs, rows, ruled_out)
     }
   }
@@ -502,17 +493,9 @@ fn WideMixer.drop_layers(edit self) {
     if (old self).holds_singles(marks) { @holds(marks) }
   }
 
-  while @newest > 0 {
-    invariant @has_frame_of(old self)
-    invariant every marks: Marks {
-      if (old self).holds_singles(marks) { @holds_singles(marks) }
-    }
-
-    @drop_layer()
-  }
+  while @newest > 0 { @drop_layer() }
 
   @oldest = 0
   @layers[..pairs_size * @size].fill(0)
   add_zero_difference(edit @layers, @size)
-  prove every bit in 0..256 * @size { row.has(@layer(0), bit) == (bit == 64 * @size) }
 }

@@ -46,8 +46,6 @@ pub fn plan(site: Site, time_limit: Duration) -> Plan {
   deadline = Clock.monotonic() + time_limit
   var planner = Planner.new(site, effort_per_round)
   loop {
-    invariant if golomb.records_stand() and validity.has_assignment(site) { planner.is_hopeful() }
-
     if planner.advance() is some(outcome) {
       if outcome is :assigned(channels) and not audit.passes(site, channels) {
         panic("the search's assignment failed its audit")

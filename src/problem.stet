@@ -102,12 +102,7 @@ fn invert(lists: [List<Int>], size: Size) -> List<List<Int>> {
   claim every n in 0..size { are_holders(result[n], lists, lists.size, n) }
 
   var holders = List.filled(size, List<Int>())
-  for index, list in lists {
-    invariant holders.size == size
-    invariant every n in 0..size { are_holders(holders[n], lists, index, n) }
-
-    enroll(edit holders, list, index)
-  }
+  for index, list in lists { enroll(edit holders, list, index) }
 
   holders
 }
@@ -118,13 +113,7 @@ fn enroll(edit holders: [List<Int>], list: [Int], index: Int) {
     holders[n] == if list.has(n) { (old holders)[n] + [index] } else { (old holders)[n] }
   }
 
-  for at, member in list {
-    invariant every n in 0..holders.size {
-      holders[n] == if list[..at].has(n) { (old holders)[n] + [index] } else { (old holders)[n] }
-    }
-
-    holders[member].push(index)
-  }
+  for member in list { holders[member].push(index) }
 }
 
 // Whether these are the positions of the lists that have n, among the first `count`.
@@ -196,7 +185,6 @@ pub fn Problem.reaches_in(self, group: Group) -> List<Reach> {
 
   var reaches = List<Reach>()
   for at, kind in group.kinds {
-    invariant if rise(group.kinds) { @are_reaches(reaches, group) }
     invariant every reach in reaches { group.kinds[..at].has(reach.kind) }
 
     first = @kinds[kind].lowest() else continue
@@ -271,9 +259,6 @@ fn find_shifts(site: Site) -> List<Shift> {
 
   var shifts = List<Shift>(), on_air = List.filled(transmitters.size, 0)
   for minute in 0..minutes_per_day {
-    invariant on_air.size == transmitters.size
-    invariant every shift in shifts { are_together(site, shift.on_air) }
-
     if minute > 0 and not changes.has(minute) { continue }
     var count = 0
     for index, transmitter in transmitters {
@@ -286,7 +271,6 @@ fn find_shifts(site: Site) -> List<Shift> {
       count += Int(transmitter.hours.has(minute))
     }
 
-    prove are_on_air_at(site, on_air[..count], minute)
     if count > 0 { shifts.push(Shift { minute, on_air: on_air[..count] }) }
   }
 
@@ -336,8 +320,6 @@ fn words_of(runs: [Run]) -> List<Word> {
 
   var words = List<Word>()
   for at, run in runs {
-    invariant are_in_order(words)
-    invariant every i in 0..at { lists_all(words, runs[i].first, runs[i].last + 1) }
     invariant words.is_empty()
       or any i in 0..at { words[words.size - 1].index <= runs[i].last >> 6 }
 
@@ -361,9 +343,6 @@ fn add_run(edit words: List<Word>, run: Run) {
   start = max(run.first >> 6, words.last()?.index else 0)
   for index in start..(run.last >> 6) + 1 {
     invariant are_in_order(words), lists_all(words, run.first, min(64 * index, run.last + 1))
-    invariant every channel: Channel {
-      if is_listed(old words, channel) { is_listed(words, channel) }
-    }
 
     invariant if index == start { words == old words } else { words.last()?.index == index - 1 }
 

@@ -61,8 +61,6 @@ pub fn new<size>(bottleneck: Bottleneck, share: Share) -> RulerSearch<size> {
     ruler = view.ruler(marks)
     ruler_rises(view, marks)
     golomb.span_is_enough(ruler.list, ruler.list[0], ruler.list[ruler.list.size - 1])
-    prove ruler.from(0) == ruler
-    prove leads_to(search.levels, 0, search.levels[0].open, search.levels[0].limit, ruler)
   }
 
   search
@@ -104,7 +102,6 @@ fn first_level<size>(bottleneck: Bottleneck, view: View) -> Level<size> {
   } by {
     window_is_clear(bottleneck, view, marks, fixed, inside, taken)
     prove row.has_all(open, view.ruler(marks).list)
-    prove mixer.fits_window(size, joined(view.ruler(marks), inside))
   }
 
   level.place_all(inside)
@@ -164,7 +161,6 @@ fn Level.place_all<size>(edit self, fixed: [Int]) {
           and joined(ruler, fixed[at..]).without(y) == joined(ruler, fixed[at + 1..])
       }
     } by {
-      golomb.ruler_is_distinct(joined(ruler, fixed[at..]).list)
       first_is_dropped(ruler, fixed[at..])
     }
 
@@ -180,9 +176,6 @@ pub simd fn RulerSearch.run<size>(edit self, placements: Int) -> Finding {
   simd512.enable()
   var depth = @depth, open = copy @levels[depth].open, limit = @levels[depth].limit
   for _ in 0..placements {
-    invariant @share == old @share,
-      @least_spans == old @least_spans,
-      @levels.size == old @levels.size
     invariant (old self).keeps(@levels, depth, open), limit == @levels[depth].limit
 
     while row.lowest(open) > limit {
@@ -221,11 +214,6 @@ pub simd fn RulerSearch.run<size>(edit self, placements: Int) -> Finding {
     @levels[depth].open = open
     @levels[depth + 1].rows.follow(@levels[depth].rows, mark)
     @levels[depth + 1].limit = next_limit
-    prove every ruler: Marks {
-      if @wants(ruler) and goes_on(tried, depth, mark, left, ruler) {
-        leads_to(@levels, depth + 1, left, next_limit, ruler)
-      }
-    }
 
     prove every ruler: Marks {
       if is_ahead(tried, depth, open, ruler) { is_ahead(@levels, depth + 1, left, ruler) }

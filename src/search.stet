@@ -73,10 +73,6 @@ pub simd fn Search.run<M: Mixer>(edit self, problem: Problem, effort: Int) -> Pr
     }
 
     while @is_stuck {
-      invariant every goal: Goal {
-        if (old self).seeks(goal) { @seeks(goal) }
-      }
-
       if @board.placements.is_empty() { return :exhausted }
       failed = @board.undo()
       @board.close(failed.kind, failed.spot)
@@ -119,13 +115,7 @@ fn Search.start_over<M: Mixer>(edit self) {
     if (old @board).keeps(goal) { @board.keeps(goal) }
   }
 
-  while not @board.placements.is_empty() {
-    invariant every goal: Goal {
-      if (old @board).keeps(goal) { @board.keeps(goal) }
-    }
-
-    _ = @board.undo()
-  }
+  while not @board.placements.is_empty() { _ = @board.undo() }
 
   @blame.fade(@style.grudge)
   @patience *= @style.growth

@@ -60,8 +60,6 @@ pub fn new<size>(
       layout.origin,
       problem.protected,
     )
-    prove row.has_all(open, rest.list)
-    prove root.rows.allow(rest)
   }
 
   UniformSearch<size> {

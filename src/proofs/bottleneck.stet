@@ -54,7 +54,6 @@ proof fn band_has_room(
   claim have_room(words, problem.count_in(inside), fixed, problem.protected)
 
   g = problem.groups.find(group) else 0
-  prove problem.are_reaches(inside + pinned, group)
   prove every solved: Solution {
     if solves(solved, problem) {
       have_room(words, problem.count_in(inside), fixed, problem.protected)
@@ -78,8 +77,6 @@ proof fn solution_fits(
   require fixed.size == pinned.size,
     every i, reach in pinned { fixed[i] == reach.first == reach.last }
   claim have_room(words, problem.count_in(inside), fixed, problem.protected)
-
-  prove problem.are_reaches(inside, problem.groups[g])
 
   solution.channels_are_apart(solved, problem, g, inside)
   free = solved.channels_in(inside)

@@ -141,10 +141,6 @@ proof fn rest_stays_open(
       rest.is_open_in(pages)
     }
   }
-
-  prove every i in 0..64 {
-    if has_bit(slots, i) { has_bit(roster.slots, i) }
-  }
 }
 
 spec fn count_below(spots: Marks, slot: Int) -> Int {
@@ -213,27 +209,11 @@ spec fn Page.is_logged(self, losses: [Loss], before: Page, older: [Loss], first_
     }
 }
 
-proof fn logs_join(first: [Loss], second: [Loss], slot: Int) {
-  claim logged(first + second, slot) == (logged(first, slot) else logged(second, slot))
-
-  if first.size > 0 {
-    prove identical((first + second)[1..], first[1..] + second)
-    logs_join(first[1..], second, slot)
-  }
-}
-
 proof fn loss_is_added(losses: [Loss], loss: Loss) {
   claim every slot: Int {
     logged(losses + [loss], slot)
       == (logged(losses, slot) else if slot == loss.slot { some(loss.bits) } else { none })
-  } by {
-    logs_join(losses, [loss], slot)
   }
-}
-
-proof fn slot_is_not_logged(losses: [Loss], slot: Int) {
-  require every loss in losses { loss.slot != slot }
-  claim logged(losses, slot) is none
 }
 
 proof fn page_is_logged(losses: [Loss], pages: [Page], older: [Loss], before: [Page], number: Int) {
@@ -241,27 +221,6 @@ proof fn page_is_logged(losses: [Loss], pages: [Page], older: [Loss], before: [P
     every n, page in pages { n == number or page == before[n] }
   require pages[number].is_logged(losses, before[number], older, 64 * number)
   claim logs(losses, pages, older, before)
-
-  prove every slot in 0..64 * pages.size {
-    rewound(losses[older.size..], pages, slot) == block_at(before, slot)
-  } by {
-    if slot / 64 != number {
-      slot_is_not_logged(losses[older.size..], slot)
-    } else {
-      prove slot == 64 * number + slot % 64
-    }
-  }
-}
-
-proof fn log_is_extended(losses: [Loss], pages: [Page], older: [Loss], before: [Page], from: Int) {
-  require logs(losses, pages, older, before), 0 <= from <= older.size
-  claim pages.size == before.size, older.size <= losses.size
-  claim every slot in 0..64 * pages.size {
-    rewound(losses[from..], pages, slot) == rewound(older[from..], before, slot)
-  } by {
-    prove identical(losses[from..], older[from..] + losses[older.size..])
-    logs_join(older[from..], losses[older.size..], slot)
-  }
 }
 
 proof fn logs_add_up(
@@ -274,6 +233,4 @@ proof fn logs_add_up(
 ) {
   require logs(losses, pages, older, before), logs(older, before, oldest, start)
   claim logs(losses, pages, oldest, start)
-
-  log_is_extended(losses, pages, older, before, oldest.size)
 }

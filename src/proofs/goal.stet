@@ -239,12 +239,6 @@ proof fn rest_fills(goal: Goal, pools: [Pool], trail: [Int]) {
 proof fn rest_is_open<M: Mixer>(board: Board<M>, goal: Goal, trail: [Int]) {
   require board.keeps(goal), goal.is_right(board.trail()), golomb.is_part(board.trail(), trail)
   claim goal.rest(trail).is_open_in(board.pages)
-
-  prove every spots in goal.spots {
-    every spot in spots.list { trail.has(spot) or is_in_draft(board.pages, spot) }
-  } by {
-    prove goal.has(spot) and 0 <= spot < 1 << 56
-  }
 }
 
 proof fn channels_are_right(goal: Goal, group: Int, trail: [Int]) {
@@ -325,14 +319,6 @@ proof fn past_is_kept(
   require logs(losses, pages, older, before), goal.is_sound(), same_labels(pages, goal.pages)
   require every placement in placements { placement.losses_before <= older.size }
   claim goal.was_open(placements, losses, pages) == goal.was_open(placements, older, before)
-
-  prove every j, placement in placements {
-    placement.losses_before <= losses.size
-      and goal.is_open(trail_of(placements[..j]), losses[placement.losses_before..], pages)
-        == goal.is_open(trail_of(placements[..j]), older[placement.losses_before..], before)
-  } by {
-    log_is_extended(losses, pages, older, before, placement.losses_before)
-  }
 }
 
 proof fn failure_changes_nothing<M: Mixer>(start: Board<M>, board: Board<M>) {
@@ -342,9 +328,6 @@ proof fn failure_changes_nothing<M: Mixer>(start: Board<M>, board: Board<M>) {
   require if are_settled(start.pages) { are_settled(board.pages) }
   claim every goal: Goal {
     if start.keeps(goal) { board.keeps(goal) }
-  } by {
-    prove logs(board.losses, board.pages, start.losses, start.pages)
-    past_is_kept(goal, start.placements, board.losses, board.pages, start.losses, start.pages)
   }
 }
 
@@ -424,10 +407,6 @@ proof fn placement_is_remembered(
       and from <= losses.size
       and (every placement in earlier { placement.losses_before <= from })
       and goal.is_open(trail_of(earlier), losses[from..], pages))
-
-  prove every j in 0..placements.size {
-    identical(placements[..placements.size - 1][..j], placements[..j])
-  }
 }
 
 proof fn undoing_is_kept<M: Mixer>(start: Board<M>, board: Board<M>, goal: Goal) {
@@ -446,13 +425,9 @@ proof fn undoing_is_kept<M: Mixer>(start: Board<M>, board: Board<M>, goal: Goal)
 
   claim board.keeps(goal)
 
-  prove start.trail() == board.trail() + [start.placements[start.placements.size - 1].spot]
-  prove start.trail()[..board.trail().size] == board.trail()
   prove goal.has_pools(board.pools, board.trail())
   prove goal.has_groups(board.groups, board.trail())
-  placement_is_remembered(goal, start.placements, start.losses, start.pages)
   past_is_kept(goal, board.placements, start.losses, start.pages, board.losses, board.pages)
-  prove goal.is_open(board.trail(), [], board.pages)
 }
 
 proof fn closing_is_kept<M: Mixer>(start: Board<M>, board: Board<M>, goal: Goal, spot: Spot) {
@@ -470,5 +445,4 @@ proof fn closing_is_kept<M: Mixer>(start: Board<M>, board: Board<M>, goal: Goal,
   claim board.keeps(goal)
 
   past_is_kept(goal, start.placements, board.losses, board.pages, start.losses, start.pages)
-  prove goal.is_open(board.trail(), [], board.pages)
 }

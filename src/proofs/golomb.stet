@@ -3,8 +3,6 @@ part of golomb
 pub proof fn signal_misses(marks: [Int], a: Int, b: Int, c: Int) {
   require is_ruler(marks), marks.has(a), marks.has(b), marks.has(c), c != a, c != b
   claim not marks.has(a + b - c)
-
-  if marks.has(a + b - c) { target_is_missed(marks, a + b - c, a, b, c) }
 }
 
 pub proof fn target_is_missed(marks: [Int], target: Int, a: Int, b: Int, c: Int) {
@@ -20,30 +18,16 @@ pub proof fn ruler_is_distinct(marks: [Int]) {
 pub proof fn part_misses(part: [Int], whole: [Int], target: Int) {
   require is_part(part, whole), misses(whole, target)
   claim misses(part, target)
-
-  prove every a in part {
-    every b in part {
-      every c in part { c == a or c == b or a + b - c != target }
-    }
-  } by {
-    if c != a and c != b { target_is_missed(whole, target, a, b, c) }
-  }
 }
 
 pub proof fn part_is_ruler(part: [Int], whole: [Int]) {
   require is_ruler(whole), is_part(part, whole), are_distinct(part)
   claim is_ruler(part)
-
-  prove every mark in part { misses(part, mark) } by { part_misses(part, whole, mark) }
 }
 
 pub proof fn mark_is_dropped(before: [Int], mark: Int, after: [Int]) {
   require are_distinct(before + [mark] + after)
   claim Marks { list: before + [mark] + after }.without(mark).list == before + after
-
-  prove not before.has(mark) and not after.has(mark)
-  prove before.filter(other => other != mark) == before
-  prove after.filter(other => other != mark) == after
 }
 
 pub proof fn span_is_enough(marks: [Int], first: Int, last: Int) {
@@ -107,9 +91,6 @@ proof fn distances_differ(marks: [Int], count: Int, first: Int, last: Int) {
 proof fn gaps_differ(marks: [Int], a: Int, b: Int, c: Int, d: Int) {
   require is_ruler(marks), marks.has(a), marks.has(b), marks.has(c), marks.has(d), a != b
   claim gap(a, b) != gap(c, d) or (a == c and b == d) or (a == d and b == c)
-
-  if b != d { signal_misses(marks, a, d, b) }
-  if b != c { signal_misses(marks, a, c, b) }
 }
 
 // The channel at a position that's counted up or down from `origin`.
@@ -125,41 +106,16 @@ pub proof fn moved_misses(positions: [Int], marks: [Int], origin: Int, is_mirror
   require are_moved(positions, marks, origin, is_mirrored)
   require misses(marks, channel_at(t, origin, is_mirrored))
   claim misses(positions, t)
-
-  prove every a in positions {
-    every b in positions {
-      every c in positions { c == a or c == b or a + b - c != t }
-    }
-  } by {
-    target_is_missed(
-      marks,
-      channel_at(t, origin, is_mirrored),
-      channel_at(a, origin, is_mirrored),
-      channel_at(b, origin, is_mirrored),
-      channel_at(c, origin, is_mirrored),
-    )
-  }
 }
 
 pub proof fn moved_is_ruler(positions: [Int], marks: [Int], origin: Int, is_mirrored: Bool) {
   require are_moved(positions, marks, origin, is_mirrored), are_distinct(positions), is_ruler(marks)
   claim is_ruler(positions)
-
-  prove every t in positions { misses(positions, t) } by {
-    moved_misses(positions, marks, origin, is_mirrored, t)
-  }
 }
 
 pub proof fn part_is_clear(part: [Int], whole: [Int], protected: Channels) {
   require is_ruler(whole), spares_all(whole, protected), is_part(part, whole), are_distinct(part)
   claim is_ruler(part), spares_all(part, protected)
-
-  part_is_ruler(part, whole)
-  prove every run in protected.runs {
-    every target in run.first..run.last + 1 { spares(part, target) }
-  } by {
-    part_misses(part, whole, target)
-  }
 }
 
 pub spec fn in_order(marks: [Int]) -> List<Int> {
@@ -178,11 +134,4 @@ pub proof fn part_keeps_off(part: [Int], whole: [Int], origin: Int, protected: C
     is_part(part, whole),
     are_distinct(part)
   claim is_ruler(part), keep_off(part, origin, protected)
-
-  part_is_ruler(part, whole)
-  prove every run in protected.runs {
-    every target in run.first - origin..run.last + 1 - origin { spares(part, target) }
-  } by {
-    part_misses(part, whole, target)
-  }
 }

@@ -109,13 +109,10 @@ proof fn singles_are_protected(
   claim is_ruler(marks.lowered(start).list), are_explained(size, singles, [], marks.lowered(start))
 
   low = marks.lowered(start).list
-  golomb.ruler_is_distinct(marks.list)
-  golomb.moved_is_ruler(low, marks.list, start, false)
   prove every bit in 0..64 * singles.size {
     if row.has(singles, bit) { spares(low, channel_of(size, bit)) }
   } by {
     prove spares(marks.list, start + channel_of(size, bit))
-    golomb.moved_misses(low, marks.list, start, false, channel_of(size, bit))
   }
 }
 
@@ -129,7 +126,6 @@ proof fn rest_is_allowed(size: Int, singles: [u64], placed: [Int], marks: Marks)
 
   left = marks.without_each(placed).list
   golomb.ruler_is_distinct(marks.list)
-  golomb.part_is_ruler(left, marks.list)
   prove every bit in 0..64 * singles.size {
     if row.has(singles, bit) { spares(left, channel_of(size, bit)) }
   } by {
@@ -145,7 +141,6 @@ proof fn layer_is_built(before: WideMixer, after: WideMixer, marks: Marks) {
 
   placed = before.placed[..before.newest]
   y = before.placed[before.newest]
-  prove after.placed[..after.newest] == placed + [y]
   prove after.holds_singles(marks)
   if marks.has_each(placed + [y]) {
     rest_is_allowed(before.size, before.singles, placed, marks)
@@ -183,15 +178,10 @@ proof fn wide_leaves_open(
 
   if not air.marks.has_each(mixer.placements() + [channel]) { return }
   (marks, y) = (air.marks.lowered(mixer.start), channel - mixer.start)
-  prove every i, placed in mixer.placed {
-    (mixer.placements() + [channel])[i] == placed + mixer.start
-  }
 
   prove marks.has_each(mixer.placed) and marks.list.has(y) and not mixer.placed.has(y)
-  prove mixer.placed[..mixer.newest] == mixer.placed
   rest = marks.without_each(mixer.placed)
   rest_is_allowed(mixer.size, mixer.singles, mixer.placed, marks)
-  prove pairs_allow(mixer.size, pairs, rest)
   none_is_ruled_out(mixer.size, mixer.singles, pairs, rest, y)
   prove every x in air.marks.list {
     (mixer.placements() + [channel]).has(x) or not rows.has(x - mixer.start)

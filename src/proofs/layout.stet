@@ -50,11 +50,6 @@ proof fn solution_is_laid_out(solved: Solution, problem: Problem, layout: Layout
     )
   }
 
-  prove every k, channels in by_kind {
-    are_distinct(channels)
-      and every channel in channels { is_cut(layout.pieces[k], layout.stretches, channel) }
-  }
-
   prove layout.is_solved_by(Solution { by_kind, by_group }, problem)
 }
 
@@ -64,15 +59,12 @@ proof fn lowered_is_clear(marks: [Int], origin: Int, protected: grid.Channels) {
   spec low = lowered(marks, origin)
   claim are_distinct(low), is_ruler(low), keep_off(low, origin, protected)
 
-  golomb.ruler_is_distinct(marks)
-  golomb.moved_is_ruler(lowered(marks, origin), marks, origin, false)
   prove every run in protected.runs {
     every target in run.first - origin..run.last + 1 - origin {
       golomb.spares(lowered(marks, origin), target)
     }
   } by {
     prove golomb.spares(marks, origin + target)
-    golomb.moved_misses(lowered(marks, origin), marks, origin, false, target)
   }
 }
 

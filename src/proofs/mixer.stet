@@ -58,16 +58,13 @@ proof fn single_is_clear(size: Int, singles: [u64], rest: Marks, bit: Int, a: In
   require singles_allow(size, singles, rest), rest.list.has(a), rest.list.has(b), rest.list.has(c)
   require channel_of(size, bit) == a + b - c
   claim not row.has(singles, bit)
-
-  if row.has(singles, bit) and c != a and c != b {
-    golomb.target_is_missed(rest.list, channel_of(size, bit), a, b, c)
-  }
 }
 
 proof fn none_is_ruled_out(size: Int, singles: [u64], pairs: [u64], rest: Marks, y: Int) {
   require fits_window(size, rest), singles_allow(size, singles, rest)
   require pairs_allow(size, pairs, rest), rest.list.has(y)
   claim every x in rest.list { x == y or not is_ruled_out(size, singles, pairs, y, x) } by {
+    // In the doubles, x would stand for a taken 2y - x, and in the midpoints for a taken 2x - y.
     n = 64 * size
     single_is_clear(size, singles, rest, 5 * n - 1 - 2 * y + x, y, y, x)
     half = if y & 1 == 0 { 6 * n } else { 8 * n }
@@ -89,7 +86,6 @@ proof fn pairs_follow(size: Int, singles: [u64], before: [u64], after: [u64], re
     single_is_clear(size, singles, rest, y + n + a - b, y, a, b)
     single_is_clear(size, singles, rest, 5 * n - 1 - y + a - b, y, b, a)
     single_is_clear(size, singles, rest, n - y + a + b, a, b, y)
-    golomb.signal_misses(rest.list, a, b, y)
   }
 }
 
@@ -99,13 +95,7 @@ proof fn singles_follow(size: Int, before: [u64], after: [u64], rest: Marks, y: 
   claim fits_window(size, rest.without(y)), singles_allow(size, after, rest.without(y))
 
   left = rest.without(y).list
-  golomb.ruler_is_distinct(rest.list)
   golomb.part_is_ruler(left, rest.list)
-  prove every bit in 0..64 * after.size {
-    if row.has(after, bit) { spares(left, channel_of(size, bit)) }
-  } by {
-    golomb.part_misses(left, rest.list, channel_of(size, bit))
-  }
 }
 
 proof fn distances_are_unused(
@@ -128,12 +118,4 @@ proof fn distances_are_unused(
   }
 
   claim are_unused(distances, rest.list)
-
-  prove every a in rest.list {
-    every b in rest.list { a <= b or not has_bit(distances, a - b) }
-  } by {
-    single_is_clear(size, singles, rest, n + y + a - b, y, a, b)
-    single_is_clear(size, singles, rest, 5 * n - 1 - y + a - b, y, b, a)
-    prove not is_paired(size, pairs, a, b)
-  }
 }

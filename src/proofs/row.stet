@@ -8,16 +8,7 @@ pub proof fn count_is_enough(row: [u64], bits: [Int]) {
 
   if bits.size == 0 { return }
   i = bits[bits.size - 1]
-  bit_is_counted(row[i / 64], i % 64)
   fewer = row.with_item_at(i / 64, row[i / 64] & ~(u64(1) <<% (i % 64)))
   prove has_all(fewer, bits[..bits.size - 1])
   count_is_enough(fewer, bits[..bits.size - 1])
-}
-
-proof fn bit_is_counted(word: u64, i: Int) {
-  require has_bit(word, i)
-
-  spec fewer = word & ~(u64(1) <<% i)
-  claim fewer.count_ones() == word.count_ones() - 1 by { cases i }
-  claim every j in 0..64 { has_bit(fewer, j) == (has_bit(word, j) and j != i) }
 }

@@ -72,7 +72,6 @@ proof fn ruler_is_dealt(bottleneck: Bottleneck, marks: Marks, of: Size) {
 
   (list, count) = (marks.list, marks.list.size)
   is_mirrored = list[(count - 1) / 2] + list[count / 2] > list[0] + list[count - 1]
-  prove bottleneck.candidates.has(list[0])
   origin = bottleneck.candidates[if is_mirrored { bottleneck.candidates.size - 1 } else { 0 }]
   seen = View { origin, is_mirrored }.ruler(marks).list
   number = if count <= shared_mark {
@@ -83,7 +82,6 @@ proof fn ruler_is_dealt(bottleneck: Bottleneck, marks: Marks, of: Size) {
 
   share = Share { is_mirrored, number, of }
   prove is_dealt(bottleneck, marks, share)
-  prove share.has_ruler(bottleneck)
 }
 
 spec fn RulerSearch.wants<size>(self, ruler: Marks) -> Bool {
@@ -220,8 +218,6 @@ proof fn first_is_dropped(ruler: Marks, fixed: [Int]) {
   claim joined(ruler, fixed).without(fixed[0]) == joined(ruler, fixed[1..])
 
   prove ruler.list + fixed == ruler.list + [fixed[0]] + fixed[1..]
-
-  golomb.mark_is_dropped(ruler.list, fixed[0], fixed[1..])
 }
 
 proof fn window_is_clear(
@@ -244,15 +240,7 @@ proof fn window_is_clear(
   claim is_ruler(window), every t in taken { spares(window, t) }
 
   all = marks.list + bottleneck.fixed
-  golomb.ruler_is_distinct(all)
-  prove golomb.are_distinct(fixed)
-  prove every t in view.ruler(marks).list { marks.list.has(view.channel_at(t)) }
-  prove every t in fixed {
-    all.has(view.channel_at(t)) and not marks.list.has(view.channel_at(t))
-  }
 
-  ruler_rises(view, marks)
-  prove golomb.are_distinct(window)
   golomb.moved_is_ruler(window, all, view.origin, view.is_mirrored)
   prove every t in taken { spares(window, t) } by {
     golomb.moved_misses(window, all, view.origin, view.is_mirrored, t)

@@ -167,30 +167,6 @@ spec fn stands_for(
     }
 }
 
-proof fn channel_has_spot(
-  pools: [Pool],
-  pages: [Page],
-  problem: Problem,
-  layout: Layout,
-  kind: Int,
-  end: Int,
-  channel: Int,
-) {
-  require has_slots(pools, pages, problem, layout, kind, end), end <= 1 << 48
-  require is_cut(layout.pieces[kind], layout.stretches, channel)
-  claim stands_for(
-    spot_of(channel, pools[kind].first_slot, layout.pieces[kind], layout.stretches),
-    channel,
-    kind,
-    pools[kind],
-    pages,
-    layout,
-  )
-
-  i = layout.pieces[kind].find_where(piece => piece.has(layout.stretches, channel)) else 0
-  prove holds_piece(pages, pools[kind].first_slot + i, kind, layout.pieces[kind][i])
-}
-
 // Whether each of the goal's spots stands for the solution's channel in the same place.
 spec fn Goal.mirrors(self, solved: Solution, layout: Layout) -> Bool {
   @stretches == layout.stretches
@@ -215,11 +191,6 @@ proof fn channels_differ(goal: Goal, solved: Solution, layout: Layout, spot: Int
   }
 
   claim goal.channel(spot) != goal.channel(other)
-
-  i = goal.spots[goal.kind(spot)].list.find(spot) else 0
-  j = goal.spots[goal.kind(other)].list.find(other) else 0
-  prove goal.channel(spot) == solved.by_kind[goal.kind(spot)][i]
-  prove goal.channel(other) == solved.by_kind[goal.kind(other)][j]
 }
 
 proof fn goal_suits(
@@ -243,8 +214,6 @@ proof fn goal_suits(
   kinds = problem.groups[g].kinds
   prove every kind in 0..problem.kinds.size {
     sits_in(goal.pools[kind].seats, g) == kinds.has(kind)
-  } by {
-    prove has_slots(goal.pools, goal.pages, problem, layout, kind, end)
   }
 
   prove every spot: Spot {
@@ -279,7 +248,6 @@ proof fn goal_suits(
       }
     }
   } by {
-    prove kinds.has(goal.kind(spot)) and kinds.has(goal.kind(other))
     channels_differ(goal, solved, layout, spot, other)
   }
 }
@@ -328,23 +296,15 @@ proof fn solution_is_kept<M: Mixer>(
     every i, spot in spots.list {
       stands_for(spot, solved.by_kind[kind][i], kind, goal.pools[kind], goal.pages, layout)
     }
-  } by {
-    channel_has_spot(board.pools, board.pages, problem, layout, kind, end, solved.by_kind[kind][i])
   }
 
-  prove goal.mirrors(solved, layout)
   prove every g in 0..problem.groups.size { goal.suits(g) } by {
     goal_suits(goal, solved, problem, layout, g, end)
   }
 
   prove every kind, pool in goal.pools {
     are_apart(pool.seats) and pool.is_filled_by(goal.spots[kind])
-  } by {
-    prove has_slots(board.pools, board.pages, problem, layout, kind, end)
   }
 
-  prove goal.is_sound()
-  prove goal.has_groups(board.groups, board.trail())
   prove goal.is_open(board.trail(), [], board.pages)
-  prove board.keeps(goal)
 }

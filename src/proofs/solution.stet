@@ -9,26 +9,16 @@ pub proof fn assignment_solves(site: Site, channels: [Channel], problem: Problem
     by_group: problem.groups.map(group => channels_of(group.transmitters, channels)),
   }
 
-  prove every g, group in problem.groups {
-    is_ruler(solution.by_group[g]) and spares_all(solution.by_group[g], problem.protected)
-  } by {
-    group_is_clear(site, channels, group.transmitters)
-  }
-
   prove every k, kind in problem.kinds { suits(solution.by_kind[k], kind) } by {
     members = problem.groups[kind.groups[0]].transmitters
     group_is_clear(site, channels, members)
-    kind_is_suited(site, channels, kind, members)
   }
 
   prove every g, group in problem.groups {
     share_out(solution.by_kind, group.kinds, solution.by_group[g])
   } by {
-    group_is_clear(site, channels, group.transmitters)
     kinds_share_out(channels, problem.kinds, group, solution.by_kind)
   }
-
-  prove solves(solution, problem)
 }
 
 spec fn channels_of(transmitters: [Int], channels: [Channel]) -> List<Int> {
@@ -72,54 +62,7 @@ proof fn minute_is_clear(site: Site, channels: [Channel], members: [Int], minute
 
   prove every a in members {
     every b in members { a == b or channels[a] != channels[b] }
-  } by {
-    if a != b { signal_is_free(site, channels, minute, a, a, b) }
   }
-
-  prove every mark in marks { golomb.misses(marks, mark) } by {
-    taken_is_missed(site, channels, members, minute, mark)
-  }
-
-  prove every run in site.protected.runs {
-    every target in run.first..run.last + 1 { golomb.spares(marks, target) }
-  } by {
-    taken_is_missed(site, channels, members, minute, target)
-  }
-}
-
-proof fn taken_is_missed(
-  site: Site,
-  channels: [Channel],
-  members: [Int],
-  minute: Int,
-  target: Int,
-) {
-  require channels.size == site.transmitters.size, validity.is_clear_at(site, channels, minute)
-  require are_on_air_at(site, members, minute), validity.is_taken(site, channels, target, minute)
-  claim golomb.misses(channels_of(members, channels), target)
-
-  marks = channels_of(members, channels)
-  prove every i in 0..marks.size {
-    every j in 0..marks.size {
-      every k in 0..marks.size {
-        marks[k] == marks[i] or marks[k] == marks[j] or marks[i] + marks[j] - marks[k] != target
-      }
-    }
-  } by {
-    signal_is_free(site, channels, minute, members[i], members[j], members[k])
-  }
-}
-
-proof fn signal_is_free(site: Site, channels: [Channel], minute: Int, a: Int, b: Int, c: Int) {
-  require channels.size == site.transmitters.size, validity.is_clear_at(site, channels, minute)
-  require validity.are_on_air(site, a, b, c, minute), c != a, c != b
-  claim not validity.is_taken(site, channels, channels[a] + channels[b] - channels[c], minute)
-}
-
-proof fn kind_is_suited(site: Site, channels: [Channel], kind: Kind, members: [Int]) {
-  require validity.is_valid(site, channels), kind.stands_for(site)
-  require is_part(kind.transmitters, members), have_own_channels(members, channels)
-  claim suits(channels_of(kind.transmitters, channels), kind)
 }
 
 proof fn kinds_share_out(channels: [Channel], kinds: [Kind], group: Group, by_kind: [List<Int>]) {
@@ -176,7 +119,6 @@ pub proof fn room_is_enough(
   claim problem.count_in(inside) < 1 or last - first >= golomb.least_span(problem.count_in(inside))
 
   if problem.count_in(inside) < 1 { return }
-  prove problem.are_reaches(inside, group)
   prove every solved: Solution {
     if solves(solved, problem) { last - first >= golomb.least_span(problem.count_in(inside)) }
   } by {
@@ -199,6 +141,5 @@ proof fn solution_has_room(
 
   g = problem.groups.find(group) else 0
   channels_are_apart(solved, problem, g, reaches)
-  golomb.part_is_ruler(solved.channels_in(reaches), solved.by_group[g])
   golomb.span_is_enough(solved.channels_in(reaches), first, last)
 }

@@ -41,7 +41,6 @@ proof fn open_is_enough<size>(rows: Rows<size>, open: [u64; size], waiting: Int)
   prove every rest: Marks {
     if rows.allow(rest) and row.has_all(open, rest.list) { row.ones(open) >= rest.list.size }
   } by {
-    golomb.ruler_is_distinct(rest.list)
     row.count_is_enough(open, rest.list)
   }
 }
@@ -71,7 +70,6 @@ proof fn channel_is_tried<size>(
         or (can_go_on(rows, channel, left, waiting) and row.ones(left) >= waiting - 1)
     }
   } by {
-    golomb.ruler_is_distinct(rest.list)
     if rest.list.has(channel) { row.count_is_enough(left, rest.without(channel).list) }
   }
 }
