@@ -251,6 +251,11 @@ pub inline fn Board.is_open<M: Mixer>(self, spot: Spot) -> Bool {
   @open_in(spot / block_bits)[spot % block_bits / 64] & row.bit(spot) != 0
 }
 
+pub inline fn Board.owner<M: Mixer>(self, spot: Spot) -> Size {
+  slot = spot / block_bits
+  @pages[slot >> 6].kinds[slot & 63]
+}
+
 // Whether a kind might still find channels for all of its waiting transmitters. It counts them, as
 // nothing is proved of `spare`.
 pub inline fn Board.has_room<M: Mixer>(self, kind: Size) -> Bool {
@@ -267,7 +272,7 @@ pub inline fn Board.has_room<M: Mixer>(self, kind: Size) -> Bool {
 // Puts a waiting transmitter on an open channel. If that would leave a kind without room, it places
 // nothing, and returns that kind.
 pub inline fn Board.place<M: Mixer>(edit self, kind: Size, spot: Spot) -> Size? {
-  require @pages[(spot / block_bits) >> 6].kinds[(spot / block_bits) & 63] == kind
+  require @owner(spot) == kind  // Nothing is proved of how the search chooses a spot.
   spec trail = (old self).trail()
   claim @trail() == if result is none { trail + [spot] } else { trail }
   claim every goal: Goal {
@@ -439,7 +444,6 @@ inline fn Board.flip_waiting<M: Mixer>(edit self, kind: Size) -> Size {
 
   pool = @pools[kind]
   for slot in pool.first_slot..pool.end_slot { @pages[slot >> 6].waiting ^= row.bit(slot) }
-
   pool.words
 }
 
@@ -552,26 +556,26 @@ inline fn Page.strike(edit self, slots: u64, ruled_out: [Block]) -> u64 {
   claim @is_struck(old self, slots, ruled_out)
 
   drafted = @drafted
-  var emptied: u64 = 0, waiting = slots
-  while waiting != 0 {
+  var emptied: u64 = 0, pending = slots
+  while pending != 0 {
     invariant @drafted == drafted, @open[settled] == old @open[settled]
     invariant every i in 0..64 {
-      if has_bit(waiting, i) { has_bit(slots, i) }
+      if has_bit(pending, i) { has_bit(slots, i) }
     }
 
     invariant every i in 0..64 {
-      if has_bit(slots, i) and not has_bit(waiting, i) {
+      if has_bit(slots, i) and not has_bit(pending, i) {
         (old self).only_loses(i, @open[draft][i], ruled_out)
       } else {
         @open[draft][i] == (old @open)[draft][i]
       }
     }
 
-    i = masks.first_set_bit(waiting)
+    i = masks.first_set_bit(pending)
     left = row.without(@open[Int((drafted >> i) & 1)][i], ruled_out[@stretches[i]])
     @open[draft][i] = left
     emptied |= u64(row.is_empty(left)) << i
-    waiting = masks.clear_first_set_bit(waiting)
+    pending = masks.clear_first_set_bit(pending)
   }
 
   @drafted |= slots

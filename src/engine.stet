@@ -37,19 +37,12 @@ pub fn Engine.new(problem: Problem, layout: Layout, style: Style, patience: F64)
   }
 
   if layout.fits_in(narrow_size) {
-    return :narrow(
-      Search.new(
-        problem,
-        Board.new(problem, layout, narrow_mixers(problem, layout)),
-        style,
-        patience,
-      )
-    )
+    start = Board.new(problem, layout, narrow_mixers(problem, layout))
+    return :narrow(Search.new(problem, start, style, patience))
   }
 
-  :wide(
-    Search.new(problem, Board.new(problem, layout, wide_mixers(problem, layout)), style, patience)
-  )
+  start = Board.new(problem, layout, wide_mixers(problem, layout))
+  :wide(Search.new(problem, start, style, patience))
 }
 
 fn narrow_mixers(problem: Problem, layout: Layout) -> List<NarrowMixer> {

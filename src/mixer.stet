@@ -494,7 +494,6 @@ fn WideMixer.drop_layers(edit self) {
   }
 
   while @newest > 0 { @drop_layer() }
-
   @oldest = 0
   @layers[..pairs_size * @size].fill(0)
   add_zero_difference(edit @layers, @size)

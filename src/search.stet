@@ -116,7 +116,6 @@ fn Search.start_over<M: Mixer>(edit self) {
   }
 
   while not @board.placements.is_empty() { _ = @board.undo() }
-
   @blame.fade(@style.grudge)
   @patience *= @style.growth
   @dead_ends = 0
