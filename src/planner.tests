@@ -29,15 +29,20 @@ fn plain_race(problem: Problem, effort: Int, rounds: Int) -> Progress {
 }
 
 test "a site gets the plan that the plain race would give it" (seed: u32) {
-  is_ruler = seed % 2 == 1
-  text = if is_ruler { model.ruler_site(9, 46 + seed % 21) } else { samples.any_site(seed) }
+  text = match seed % 3 {
+    0 => samples.any_site(seed)
+    1 => model.ruler_site(9, 46 + seed / 3 % 21)
+    else => planted.site(seed, 10).text
+  }
+
+  has_assignment = seed % 3 != 0
   (effort, rounds) = each((4000, 6), (300, 100))
   var planner = Planner.new(parse.site(text), effort), outcome: Outcome? = none
   while outcome is none and planner.rounds < rounds { outcome = planner.advance() }
   match plain_race(planner.problem, effort, max(rounds, planner.rounds)) {
     :found(channels) => expect outcome == :assigned(channels)
     :exhausted => expect outcome is some(:impossible(_))
-    :paused if is_ruler => expect outcome is none  // Nine fit in all of these.
+    :paused if has_assignment => expect outcome is none
     :paused => expect outcome is not some(:assigned(_))
   }
 }
