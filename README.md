@@ -68,21 +68,40 @@ To time two builds on drawn sites, and check that they give the same answers:
     python3 bench/run.py tmp/sites 3s ./old ./clearfreq
 
 ## How far to trust it
-**Proved,** for the site as it was read, against the rules in src/validity.stet:
-- The audit finds no fault exactly when every transmitter is on an allowed channel that isn't
-  protected, no fixed one has moved, and no false signal lands on a used or protected channel.
+**Proved,** for the files as they were read, against the rules in src/validity.stet. The proofs
+don't say that a run finishes, or that it can't stop with an internal error.
+- A site that has an assignment is never called impossible, whether by the crowding check, the
+  refuter or an exhausted search, and however soon time runs out. This assumes one fact: that no
+  Golomb ruler of up to 28 marks is shorter than the published ones (`records_stand`, in
+  src/golomb.stet).
+- `plan` exits with 1 exactly when it finds the site impossible, and with 0 exactly when it has
+  printed a plan.
+- If its output is written, `audit` prints just `clear` and exits with 0 exactly when every
+  transmitter is on an allowed channel that isn't protected, no fixed one has moved, and no false
+  signal lands on a used or protected channel. Otherwise it ends with a count of faults, and exits
+  with 1.
 - In an assignment that passes, no two transmitters are on one channel at the same time.
-- `plan` only calls a site impossible on the word of code that can't see the clock, and of its three
-  outcomes only that one has exit code 1. So running out of time is never reported as impossibility.
+- The table of a plan has a row for each transmitter, with its name and the exact frequency of its
+  channel. The proof stops where a library lines up the columns.
 
-**Checked on every run:** each plan goes through that audit before it's printed. The search itself
-isn't proved, and the program would stop with an error sooner than print a bad plan.
+**Checked on every run.** It's proved that no plan is printed without these checks, and the program
+would stop with an error sooner than print one that fails them.
+- The search's assignment goes through the same audit. That the search only finds good ones isn't
+  proved.
+- The text of the plan is read back as `audit` would read it, and has to give the audited channels.
 
 **Only tested:**
-- That a site which is called impossible really has no assignment. On small random sites, both kinds
-  of search are compared with trying everything. Calling a site too crowded, or a band overfull,
-  relies on the published lengths of the shortest Golomb rulers, which the tests only work out again
-  for up to eight marks.
+- That the search finds an assignment if there is one, and that it can show a site to be impossible.
+  Small random sites are compared with trying everything. Large, nearly full ones are drawn around
+  a known assignment (src/planted.tests).
+- The published rulers. test/records.stet tries every shorter one for up to 12 marks, and has been
+  run by hand for 14. For 15 to 28 marks, the tests only show that a ruler of that length exists.
 - That the tuned search takes the same steps as the plain one in src/plain_search.tests, and so gives
   the same plan.
-- Reading the files, and counting and printing the results, including which faults an audit lists.
+- Reading the files, and refusing their mistakes.
+- Which faults an audit lists and how many, the hours that are printed, and the reason that's given
+  for an impossible site.
+
+The proof of the first point starts from src/solution.stet, which says what an assignment is to the
+searches. Each search claims that while it `is_hopeful`, with an assignment still ahead of it, it
+doesn't give up. The lemmas are in src/proofs/.
