@@ -84,8 +84,8 @@ don't say that a run finishes, or that it can't stop with an internal error.
 - The table of a plan has a row for each transmitter, with its name and the exact frequency of its
   channel. The proof stops where a library lines up the columns.
 
-**Checked on every run.** It's proved that no plan is printed without these checks, and the program
-would stop with an error sooner than print one that fails them.
+**Checked on every run,** before a plan is printed. It's proved that `plan` can't succeed unless
+both checks pass, and it would stop with an error sooner than print a bad plan.
 - The search's assignment goes through the same audit. That the search only finds good ones isn't
   proved.
 - The text of the plan is read back as `audit` would read it, and has to give the audited channels.
