@@ -189,3 +189,19 @@ test "a bad file is refused, by its name and line" with scenarios {
     expect audit_of("north 5900") == refused(2, "standard input: east has no frequency")
   })
 }
+
+test "a comment doesn't hide what follows a lone carriage return" with scenarios {
+  site = "grid 5900-6200 step 5\n# our receiver\rprotect 5900\ntransmitter a channels 5900-6000"
+  with_tool(() => {
+    expect run_command("plan -", input: site)
+      == refused(2, "standard input:2: a line has to end with LF or CR LF")
+  })
+}
+
+test "a name doesn't hide what follows a no-break space" with scenarios {
+  site = "grid 5900-6200 step 5\ntransmitter a\u{a0}fixed\u{a0}5950 channels 5900-6000"
+  with_tool(() => {
+    expect run_command("plan -", input: site)
+      == refused(2, "standard input:2: a name can't have a no-break space, or any other kind")
+  })
+}
