@@ -22,6 +22,48 @@ test "a file from Windows reads the same" {
   expect site("\u{feff}" + sample.replace("\n", "\r\n")).transmitters == site(sample).transmitters
 }
 
+// Unicode's line ends, and the rest of its white space.
+const line_ends = "\n\u{b}\u{c}\r\u{85}\u{2028}\u{2029}"
+
+const spaces = "\t \u{a0}\u{1680}\u{2000}\u{2001}\u{2002}\u{2003}\u{2004}\u{2005}\u{2006}\u{2007}"
+  + "\u{2008}\u{2009}\u{200a}\u{202f}\u{205f}\u{3000}"
+
+// Returns each way to put `other` in place of one or more `plain` characters in succession, as if
+// that part of the text had been pasted from elsewhere.
+fn pasted_with(text: Str, plain: Str, other: Char) -> List<Text> {
+  parts = text.split_text(plain).list()
+  var texts = List<Text>()
+  for last in 1..parts.size {
+    for first in 1..=last {
+      var pasted = "{parts[0]}"
+      for i in 1..parts.size {
+        pasted.add(if first <= i <= last { "{other}{parts[i]}" } else { "{plain}{parts[i]}" })
+      }
+
+      texts.push(pasted)
+    }
+  }
+
+  texts
+}
+
+test "a site is read as it looks, or refused, whatever its spaces and line ends" {
+  plain = """
+    grid 5900-6200 step 5 # the 49 m band
+    # our receiver
+    protect 6000 6085-6095
+    transmitter north fixed 5910 channels 5900-5950 # the old mast
+    transmitter east hours 0600-1200 channels 5900-6000
+    """
+
+  texts = line_ends.char_list().flat_map(end => pasted_with(plain, "\n", end))
+    + spaces.char_list().flat_map(space => pasted_with(plain, " ", space))
+  for text in texts {
+    read = site(text) catch _ { continue }
+    expect read == site(plain)
+  }
+}
+
 // Returns what's wrong with a line that follows a grid and a transmitter named a.
 fn complaint(line: Str) -> Text {
   _ = site("grid 10-50 step 5\ntransmitter a fixed 10\n\n{line}") catch mistake {
