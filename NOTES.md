@@ -21,6 +21,7 @@
 - When a site is impossible, the reason goes to standard error. It names any fixed transmitters that clash and any transmitter whose channels are all protected. Failing that, it names a set that's too crowded, if it found one.
 - A fixed frequency outside the transmitter's own `channels` is a mistake in the file. Fixed transmitters that clash are no mistake, and make the site impossible.
 - A span with equal ends, such as 0600-0600, is refused, since it could mean always or never. All day is 0000-2400.
-- A name is one word, without control characters or a byte order mark, and no two transmitters have the same one.
+- A line ends with LF or CR LF. Any other line break within one, such as a lone CR, is refused, even in a comment.
+- A name is one word, without any kind of space, control characters or a byte order mark, and no two transmitters have the same one.
 - An audit lists a shared channel once, and not again for each false signal that follows from it.
 - Frequencies go up to 3,000 GHz, where radio ends. There's no limit on the number of channels or transmitters, so a grid that's far too fine runs out of memory.

@@ -1,4 +1,5 @@
 // Reads the engineer's files. README.md describes them.
+import unicode
 import ./grid { Channel, Channels, Grid, Hertz, Run, parse_frequency }
 import ./hours { Hours }
 import ./site { Site, Transmitter }
@@ -8,6 +9,9 @@ pub data Mistake { line: Int?, message: Text }
 
 // A mistake in the line that's being read.
 data BadLine { message: Text }
+
+// An editor may start a new line at any of these, so a comment mustn't run on past one.
+const other_line_ends: List<Text> = ["\r", "\u{b}", "\u{c}", "\u{85}", "\u{2028}", "\u{2029}"]
 
 pub fn site(text: Str) -> Site {
   var grid: Grid? = none, protected = Channels {}
@@ -55,6 +59,10 @@ pub fn assignment(for_site: Site, text: Str) -> List<Channel> {
 // Passes on the words of each line that has any, apart from its comment.
 fn each_statement(text: Str, handle: fn([Str]) fails BadLine) {
   for index, line in text.lines() {
+    if other_line_ends.any(end => unicode.trim(line).contains(end)) {
+      fail Mistake { line: index + 1, message: "a line has to end with LF or CR LF" }
+    }
+
     words = line.cut('#').0.words().list()
     if words.is_empty() { continue }
     handle(words) catch bad { fail Mistake { line: index + 1, message: bad.message } }
@@ -76,6 +84,10 @@ fn parse_transmitter(grid: Grid, words: [Str]) -> Transmitter {
   // A byte order mark would be dropped from the start of a plan, when that's read back.
   if name.chars.any(char => char.is_unsafe_to_print() or char == '\u{feff}') {
     fail BadLine { message: "a name can't have control characters" }
+  }
+
+  if name.chars.any(char => char.is_space()) {
+    fail BadLine { message: "a name can't have a no-break space, or any other kind" }
   }
 
   settings = group_settings(words[1..])

@@ -22,6 +22,10 @@ test "a file from Windows reads the same" {
   expect site("\u{feff}" + sample.replace("\n", "\r\n")).transmitters == site(sample).transmitters
 }
 
+test "a page break or a spare carriage return hides nothing, and is allowed" {
+  expect site(sample.replace("\n", each("\r\r\n", "\n\r", "\n\u{c}\n", "\n\u{c}"))) == site(sample)
+}
+
 // Unicode's line ends, and the rest of its white space.
 const line_ends = "\n\u{b}\u{c}\r\u{85}\u{2028}\u{2029}"
 
