@@ -205,3 +205,10 @@ test "a name doesn't hide what follows a no-break space" with scenarios {
       == refused(2, "standard input:2: a name can't have a no-break space, or any other kind")
   })
 }
+
+test "a byte that isn't UTF-8 is refused with its line" with scenarios {
+  with_tool(() => {
+    write_file("latin", concat([station, "\n# Z", [u8(0xfc)], "rich\nprotect 6005\n"]))
+    expect run_command("plan latin") == refused(2, "latin:6: it isn't UTF-8 text")
+  })
+}
