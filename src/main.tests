@@ -212,3 +212,16 @@ test "a byte that isn't UTF-8 is refused with its line" with scenarios {
     expect run_command("plan latin") == refused(2, "latin:6: it isn't UTF-8 text")
   })
 }
+
+test "a stray word in either file is refused with its line" (seed: u32, junk: List<u8>)
+    with scenarios {
+  (name, text) = each(("site", station), ("plan", "north 5905\neast 5910\nbeacon 5950"))
+  var rng = random.new(seed), lines = text.lines().map(line => copy line.bytes)
+  at = rng.below(lines.size)
+  lines[at].extend(concat([" ?", junk.filter(byte => byte != '\n')]))
+  with_tool(() => {
+    write_file(name, lines.join(if rng.chance(0.5) { "\n" } else { "\r\n" }))
+    result = run_command("audit site plan")
+    expect result.exit_code == 2 and result.stderr.starts_with("clearfreq: {name}:{at + 1}: ")
+  })
+}
