@@ -169,8 +169,7 @@ fn load<T: Owned>(file: cli.FileOrDash, read: fn(Str) -> T fails parse.Mistake) 
   }
 
   name = if file.path() is none { "standard input" } else { file.text() }
-  text = bytes.utf8() else fail BadInput { message: "{name}: it isn't UTF-8 text" }
-  read(text) catch mistake {
+  read(parse.decode(bytes)) catch mistake {
     place = if mistake.line is some(line) { "{name}:{line}" } else { "{name}" }
     fail BadInput { message: "{place}: {mistake.message}" }
   }

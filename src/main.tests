@@ -183,7 +183,7 @@ test "a bad file is refused, by its name and line" with scenarios {
     write_file("bad", "grid 10-20 step 5\nprotect 11")
     write_file("binary", [u8(0xff)])
     expect run_command("audit bad -") == refused(2, "bad:2: 11 isn't on the grid")
-    expect run_command("audit binary -") == refused(2, "binary: it isn't UTF-8 text")
+    expect run_command("audit binary -") == refused(2, "binary:1: it isn't UTF-8 text")
     expect run_command("audit site lost") == refused(2, "lost: no such file or folder")
     expect run_command("audit - -") == refused(2, "only one file can be standard input")
     expect audit_of("north 5900") == refused(2, "standard input: east has no frequency")

@@ -13,6 +13,14 @@ data BadLine { message: Text }
 // An editor may start a new line at any of these, so a comment mustn't run on past one.
 const other_line_ends: List<Text> = ["\r", "\u{b}", "\u{c}", "\u{85}", "\u{2028}", "\u{2029}"]
 
+pub fn decode(bytes: [u8]) -> Str {
+  bytes.utf8() else {
+    index = bytes.split('\n').list().find_where(line => line.utf8() is none)
+      else panic("the bad byte is in some line")
+    fail Mistake { line: index + 1, message: "it isn't UTF-8 text" }
+  }
+}
+
 pub fn site(text: Str) -> Site {
   var grid: Grid? = none, protected = Channels {}
   var transmitters = List<Transmitter>(), names = Set<Text>()
