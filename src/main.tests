@@ -132,7 +132,7 @@ test "an audit passes a clear assignment" with scenarios {
   })
 }
 
-test "an audit's verdict agrees with the model, and counts the lines above it" (seed: u32)
+test "an audit's verdict and faults agree with the model, and it counts them" (seed: u32)
     with scenarios {
   sample = model.random_model(seed)
   var rng = random.new(seed), channels = List<Int>(), assignment = ""
@@ -149,6 +149,8 @@ test "an audit's verdict agrees with the model, and counts the lines above it" (
     } else {
       count = result.stdout.lines().size - 1
       expect result.exit_code == 1 and count > 0
+      expect result.stdout.lines()[..count].sorted().join("\n")
+        == sample.faults(channels).sorted().join("\n")
       expect result.stdout.lines()[count] == if count == 1 { "1 fault" } else { "{count} faults" }
     }
   })

@@ -81,6 +81,76 @@ pub fn is_clear(on_air: [Int], protected: [Int]) -> Bool {
   true
 }
 
+// Returns the lines that an audit should print, in any order, apart from its last.
+pub fn Model.faults(self, channels: [Int]) -> List<Text> {
+  var lines = List<Text>()
+  for a, station in @stations {
+    subject = tuned(channels, a)
+    if not station.allowed.has(channels[a]) {
+      lines.push(
+        if station.is_fixed {
+          "{subject} is fixed on {station.allowed[0]}"
+        } else {
+          "{subject} isn't on one of its channels"
+        }
+      )
+    }
+
+    if @protected.has(channels[a]) { lines.push("{subject} is on a protected channel") }
+    for b in a..channels.size {
+      if b != a and channels[b] == channels[a] and @hours_of([a, b]) is some(hours) {
+        lines.push("{subject} shares its channel with t{b}, {hours}")
+      }
+
+      sum = if a == b { "2 x {subject}" } else { "{subject} + {tuned(channels, b)}" }
+      for c in 0..channels.size {
+        if channels[c] == channels[a] or channels[c] == channels[b] { continue }
+        for target in @targets(channels, a, b, c) {
+          lines.push("{sum} - {tuned(channels, c)} lands on {target}")
+        }
+      }
+    }
+  }
+
+  lines
+}
+
+// Says what a + b - c lands on, and when.
+fn Model.targets(self, channels: [Int], a: Int, b: Int, c: Int) -> List<Text> {
+  signal = channels[a] + channels[b] - channels[c]
+  var found = List<Text>()
+  if @protected.has(signal) and @hours_of([a, b, c]) is some(hours) {
+    found.push("protected {signal}, {hours}")
+  }
+
+  for d, channel in channels {
+    if channel == signal and @hours_of([a, b, c, d]) is some(hours) {
+      found.push("{tuned(channels, d)}, {hours}")
+    }
+  }
+
+  found
+}
+
+// Returns the spans in which all of these stations are on air, if there are any.
+fn Model.hours_of(self, members: [Int]) -> Text? {
+  is_on = List.filled_by(4, watch => members.all(i => @stations[i].watches.has(watch)))
+  if not is_on.has(true) { return none }
+  if not is_on.has(false) { return "0000-2400" }
+
+  var spans = List<Text>()
+  for first in 0..4 {
+    if not is_on[first] or is_on[(first + 3) % 4] { continue }
+    var last = first
+    while is_on[(last + 1) % 4] { last = (last + 1) % 4 }
+    spans.push("{watches[first][..4]}-{watches[last][5..]}")
+  }
+
+  spans.join(" ")
+}
+
+fn tuned(channels: [Int], i: Int) -> Text { "t{i} ({channels[i]})" }
+
 // Tries every allowed channel for each station after those that have one.
 pub fn Model.can_complete(self, channels: [Int]) -> Bool {
   if not @accepts(channels) { return false }
