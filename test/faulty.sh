@@ -24,17 +24,28 @@ draw() {
 
 failures=0
 complain() {
-  echo "$*"
+  echo "$count broadcasts of $minutes minutes: $*"
   failures=$((failures + 1))
 }
 
-draw 20000 1
-timeout $limit "$PROGRAM" audit site assignment | tail -n 1 | grep -q ' faults$' \
-  || complain "the audit of a day of short broadcasts didn't finish"
+# These go from a few on air at once, with a few faults, to all of them, with billions.
+while read -r count minutes; do
+  draw "$count" "$minutes"
 
-draw 1000 1439
-code=0
-timeout $limit "$PROGRAM" plan site --time 0s 2> /dev/null || code=$?
-[ $code = 1 ] || complain "the plan of 1,000 clashing broadcasts ended with $code"
+  timeout $limit "$PROGRAM" audit site assignment | head -n 100000 > out
+  grep -q ' faults$' out || [ "$(wc -l < out)" -eq 100000 ] \
+    || complain "the audit neither finished nor listed 100,000 faults"
+
+  code=0
+  timeout $limit "$PROGRAM" plan site 2> /dev/null || code=$?
+  [ $code = 1 ] || complain "the plan ended with $code"
+done <<END
+5000 1
+20000 1
+10000 5
+5000 60
+1000 1439
+5000 1439
+END
 
 [ $failures = 0 ]
