@@ -104,25 +104,50 @@ fn mixing_faults(site: Site, channels: [Channel], a: Int) -> List<Fault> {
   require channels.size == site.transmitters.size, 0 <= a < channels.size
   claim result.is_empty() == every b in a..channels.size { mix_cleanly(site, channels, a, b) }
 
-  used = Set.of(channels.map(channel => Int(channel)))
+  company = Company.of(site, channels, a)
   var faults = List<Fault>()
-  for b in a..channels.size {
-    if overlap(site, a, b) { faults.append(pair_faults(site, channels, used, a, b)) }
+  for at, b in company.members {
+    invariant faults.is_empty()
+      == every done in company.members[..at] { done < a or mix_cleanly(site, channels, a, done) }
+
+    if b >= a { faults.append(pair_faults(site, channels, company, a, b)) }
   }
 
   faults
 }
 
+// The transmitters that are ever on air with a given one, and the channels that they use. Nobody
+// else can have a part in its faults.
+data Company { members: List<Size>, used: Set<Int> }
+
+fn Company.of(site: Site, channels: [Channel], a: Int) -> Company {
+  require channels.size == site.transmitters.size, 0 <= a < channels.size
+  claim result.is_all_for(site, channels, a)
+
+  var members = List<Size>()
+  for b in 0..channels.size {
+    if overlap(site, a, b) { members.push(b) }
+  }
+
+  Company { members, used: Set.of(members.map(b => Int(channels[b]))) }
+}
+
+spec fn Company.is_all_for(self, site: Site, channels: [Channel], a: Int) -> Bool {
+  every b in @members { b < channels.size and @used.has(channels[b]) }
+    and every b in 0..channels.size { @members.has(b) or not meet(site, a, b) }
+}
+
 // Finds the false signals in which a and b are added.
-fn pair_faults(site: Site, channels: [Channel], used: Set<Int>, a: Int, b: Int) -> List<Fault> {
+fn pair_faults(site: Site, channels: [Channel], company: Company, a: Int, b: Int) -> List<Fault> {
   require channels.size == site.transmitters.size, 0 <= a <= b < channels.size
-  proved require every channel in channels { used.has(channel) }
+  proved require company.is_all_for(site, channels, a)
   claim result.is_empty() == mix_cleanly(site, channels, a, b)
 
   both = site.transmitters[a].hours.during(site.transmitters[b].hours)
   var faults = List<Fault>()
-  for c in 0..channels.size {
-    invariant faults.is_empty() == every done in 0..c { not does_harm(site, channels, a, b, done) }
+  for at, c in company.members {
+    invariant faults.is_empty()
+      == every done in company.members[..at] { not does_harm(site, channels, a, b, done) }
 
     // A shared channel is reported once, and not again for each signal that follows from it.
     if channels[c] == channels[a] or channels[c] == channels[b] { continue }
@@ -131,8 +156,8 @@ fn pair_faults(site: Site, channels: [Channel], used: Set<Int>, a: Int, b: Int) 
 
     product = channels[a] + channels[b] - channels[c]
     if site.protected.has(product) { faults.push(:false_signal(b, c, none)) }
-    if used.has(product) {
-      for victim in users(site, channels, product, all_three) {
+    if company.used.has(product) {
+      for victim in users(site, channels, company.members, product, all_three) {
         faults.push(:false_signal(b, c, victim))
       }
     }
@@ -141,17 +166,21 @@ fn pair_faults(site: Site, channels: [Channel], used: Set<Int>, a: Int, b: Int) 
   faults
 }
 
-// Finds the transmitters that are on a channel at any time in these hours.
-fn users(site: Site, channels: [Channel], channel: Int, hours: Hours) -> List<Int> {
+// Finds those of the members that are on a channel at any time in these hours.
+fn users(
+  site: Site,
+  channels: [Channel],
+  members: [Size],
+  channel: Int,
+  hours: Hours,
+) -> List<Int> {
   require channels.size == site.transmitters.size
   claim result.is_empty()
-    == every d in 0..channels.size { channels[d] != channel or not is_on_air_in(site, d, hours) }
+    == every d in members { channels[d] != channel or not is_on_air_in(site, d, hours) }
 
   var found = List<Int>()
-  for d in 0..channels.size {
-    if channels[d] == channel and not hours.during(site.transmitters[d].hours).is_empty() {
-      found.push(d)
-    }
+  for d in members {
+    if channels[d] == channel and hours.meets(site.transmitters[d].hours) { found.push(d) }
   }
 
   found
@@ -161,7 +190,7 @@ fn overlap(site: Site, a: Int, b: Int) -> Bool {
   require 0 <= a < site.transmitters.size, 0 <= b < site.transmitters.size
   claim result == meet(site, a, b)
 
-  not site.transmitters[a].hours.during(site.transmitters[b].hours).is_empty()
+  site.transmitters[a].hours.meets(site.transmitters[b].hours)
 }
 
 pub spec fn is_blameless(site: Site, channels: [Channel], a: Int) -> Bool {

@@ -32,6 +32,21 @@ pub fn Hours.is_empty(self) -> Bool {
   @words.all(word => word == 0)
 }
 
+pub fn Hours.meets(self, other: Hours) -> Bool {
+  claim result == any minute in 0..minutes_per_day { @has(minute) and other.has(minute) }
+
+  // With no way out early, this loop takes several words at a time.
+  var common: u32 = 0
+  for i in 0..word_count {
+    invariant (common == 0) == every done in 0..i { @words[done] & other.words[done] == 0 }
+
+    common |= @words[i] & other.words[i]
+  }
+
+  prove (common == 0) == @during(other).is_empty()
+  common != 0
+}
+
 // Adds a span such as 0600-0930, which has its first minute and not its last. One that ends before
 // it starts runs past midnight. Returns false for anything else, including 0600-0600, which could
 // mean always or never.
