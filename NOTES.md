@@ -18,7 +18,7 @@
 - A plan is the first assignment that's found, and isn't the best by any measure. The same file always gets the same plan, on any number of cores, given the time.
 - `--time` bounds only the search. Reading the file, setting up and auditing the answer always run to the end, and so does the search's first round, even with `--time 0s`.
 - `--stats` counts the placements of every search, including those that only try to show that a band is overfull.
-- When a site is impossible, the reason goes to standard error. It names any fixed transmitters that clash and any transmitter whose channels are all protected. Failing that, it names a set that's too crowded, if it found one.
+- When a site is impossible, the reason goes to standard error. It names any transmitter whose channels are all protected, lists the first 100 faults among the fixed ones, and says if there are more. Failing that, it names a set that's too crowded, if it found one.
 - A fixed frequency outside the transmitter's own `channels` is a mistake in the file. Fixed transmitters that clash are no mistake, and make the site impossible.
 - A span with equal ends, such as 0600-0600, is refused, since it could mean always or never. All day is 0000-2400.
 - A line ends with LF or CR LF. Any other line break within one, such as a lone CR, is refused, even in a comment.

@@ -26,17 +26,11 @@ pub fn passes(site: Site, channels: [Channel]) -> Bool {
     }
   }
 
-  is_suspect = screen.suspects(site, channels)
-  for a in 0..channels.size {
-    invariant every done in 0..a { is_blameless(site, channels, done) }
-
-    if not screened_faults(site, channels, a, is_suspect[a]).is_empty() { return false }
-  }
-
-  true
+  each_fault(site, channels, (_, _) => {}) == 0
 }
 
 // Passes on each fault, with the transmitter that it's listed under. Returns how many there were.
+// There can be billions, so they're never all kept.
 pub fn each_fault<E>(site: Site, channels: [Channel], visit: fn(Int, Fault) fails E) -> Size {
   require channels.size == site.transmitters.size
   claim if succeeds { (result == 0) == validity.is_valid(site, channels) }
@@ -46,30 +40,42 @@ pub fn each_fault<E>(site: Site, channels: [Channel], visit: fn(Int, Fault) fail
   for a in 0..channels.size {
     invariant (count == 0) == every done in 0..a { is_blameless(site, channels, done) }
 
-    faults = screened_faults(site, channels, a, is_suspect[a])
-    for fault in faults { visit(a, fault) }
-    count += faults.size
+    count += pass_on(placement_faults(site, channels[a], a), fault => visit(a, fault))
+    if is_suspect[a] {
+      count += each_clash(site, channels, a, fault => visit(a, fault))
+    }
   }
 
   count
 }
 
-fn screened_faults(site: Site, channels: [Channel], a: Int, is_suspect: Bool) -> List<Fault> {
+// A fault that involves several transmitters is listed under just one of them.
+fn each_clash<E>(site: Site, channels: [Channel], a: Int, visit: fn(Fault) fails E) -> Size {
   require channels.size == site.transmitters.size, 0 <= a < channels.size
-  proved require is_suspect or screen.is_cleared(site, channels, a)
-  claim result.is_empty() == is_blameless(site, channels, a)
+  claim if succeeds {
+    (result == 0)
+      == (every b in a + 1..channels.size { not share(site, channels, a, b) }
+        and every b in a..channels.size { mix_cleanly(site, channels, a, b) })
+  }
 
-  if is_suspect { faults_of(site, channels, a) } else { placement_faults(site, channels[a], a) }
+  shared = pass_on(sharing_faults(site, channels, a), visit)
+  company = Company.of(site, channels, a)
+  var signals: Size = 0
+  for at, b in company.members {
+    invariant (signals == 0)
+      == every done in company.members[..at] { done < a or mix_cleanly(site, channels, a, done) }
+
+    if b >= a {
+      signals += pass_on(pair_faults(site, channels, company, a, b), visit)
+    }
+  }
+
+  shared + signals
 }
 
-// A fault that involves several transmitters is listed under just one of them.
-fn faults_of(site: Site, channels: [Channel], a: Int) -> List<Fault> {
-  require channels.size == site.transmitters.size, 0 <= a < channels.size
-  claim result.is_empty() == is_blameless(site, channels, a)
-
-  placement_faults(site, channels[a], a)
-    + sharing_faults(site, channels, a)
-    + mixing_faults(site, channels, a)
+fn pass_on<E>(faults: [Fault], visit: fn(Fault) fails E) -> Size {
+  for fault in faults { visit(fault) }
+  faults.size
 }
 
 fn placement_faults(site: Site, channel: Channel, a: Int) -> List<Fault> {
@@ -95,22 +101,6 @@ fn sharing_faults(site: Site, channels: [Channel], a: Int) -> List<Fault> {
   var faults = List<Fault>()
   for b in a + 1..channels.size {
     if channels[a] == channels[b] and overlap(site, a, b) { faults.push(:shared_with(b)) }
-  }
-
-  faults
-}
-
-fn mixing_faults(site: Site, channels: [Channel], a: Int) -> List<Fault> {
-  require channels.size == site.transmitters.size, 0 <= a < channels.size
-  claim result.is_empty() == every b in a..channels.size { mix_cleanly(site, channels, a, b) }
-
-  company = Company.of(site, channels, a)
-  var faults = List<Fault>()
-  for at, b in company.members {
-    invariant faults.is_empty()
-      == every done in company.members[..at] { done < a or mix_cleanly(site, channels, a, done) }
-
-    if b >= a { faults.append(pair_faults(site, channels, company, a, b)) }
   }
 
   faults

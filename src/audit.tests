@@ -3,6 +3,13 @@ import ./model
 import ./parse
 import ./samples
 
+// It skips the screen.
+fn faults_of(site: Site, channels: [Channel], a: Int) -> List<Fault> {
+  var found = placement_faults(site, channels[a], a)
+  _ = each_clash(site, channels, a, fault => found.push(fault))
+  found
+}
+
 fn faults(statements: Str, channels: [Channel]) -> List<List<Fault>> {
   site = parse.site("grid 0-99 step 1\n{statements}")
   List.filled_by(channels.size, a => faults_of(site, channels, a))

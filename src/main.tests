@@ -106,6 +106,27 @@ test "if fixed transmitters or protected channels are to blame, it says so" with
   })
 }
 
+test "only the first 100 faults of fixed transmitters are listed" with scenarios {
+  count = each(99, 100, 101, 102)
+  var site = "grid 0-9 step 1\nprotect 4\n", reasons = List<Text>()
+  for i in 0..count {
+    start = i / 5 * 100 + i % 5
+    site.add("transmitter t{i} fixed 4 hours {start.zero_pad(4)}-{(start + 1).zero_pad(4)}\n")
+    if i < 100 {
+      reasons.push("among those that are fixed, t{i} (4) is on a protected channel")
+    }
+  }
+
+  if count > 100 {
+    reasons.push("those that are fixed have more faults than these 100")
+  }
+
+  stderr = reasons.map(reason => "clearfreq: impossible: {reason}\n").join("")
+  with_tool(() => {
+    expect run_command("plan -", input: site) == CommandResult { exit_code: 1, stderr }
+  })
+}
+
 test "a crowded site is called impossible at once, with the reason" with scenarios {
   with_tool(() => {
     expect run_command("plan - --time 0s", input: model.ruler_site(13, 105)) == refused(

@@ -59,14 +59,22 @@ fn shut_out(site: Site) -> List<Text> {
     .map(each => "all of {each.name}'s channels are protected")
 }
 
+// A few hundred fixed transmitters can have millions of faults.
+const max_fixed_faults = 100
+
+type TooMany {}
+
 // Audits the fixed transmitters by themselves.
 fn fixed_faults(site: Site) -> List<Text> {
   fixed = Site { ..site, transmitters: site.transmitters.filter(each => each.fixed is not none) }
   channels = site.transmitters.filter_map(each => each.fixed)
   var lines = List<Text>()
   _ = audit.each_fault(fixed, channels, (a, found) => {
+    if lines.size == max_fixed_faults { fail TooMany {} }
     lines.push("among those that are fixed, {fault(fixed, channels, a, found)}")
-  })
+  }) catch _ {
+    lines.push("those that are fixed have more faults than these {max_fixed_faults}")
+  }
 
   lines
 }

@@ -1,6 +1,6 @@
 #!/bin/sh
 # Tests that the built program, $PROGRAM, answers in good time on large sites that are full of
-# faults. Each run should take a second or two at most.
+# faults. Each run should take a few seconds at most.
 set -eu
 limit=20
 
