@@ -75,7 +75,8 @@ don't say that a run finishes, or that it can't stop with an internal error.
   Golomb ruler of up to 28 marks is shorter than the published ones (`records_stand`, in
   src/golomb.stet).
 - `plan` exits with 1 exactly when it finds the site impossible, and with 0 exactly when it has
-  printed a plan.
+  printed a plan. It exits with 3 exactly when the search gives up, which it doesn't do before
+  `--time` has passed.
 - If its output is written, `audit` prints just `clear` and exits with 0 exactly when every
   transmitter is on an allowed channel that isn't protected, no fixed one has moved, and no false
   signal lands on a used or protected channel. Otherwise it ends with a count of faults, and exits

@@ -59,6 +59,12 @@ fn main() -> u8 {
     (result == 0) == (print_plan returned _) and (result == 1) == (plan.outcome is :impossible(_))
   }
 
+  // Running out of time has its own exit code, and is given no reason for being impossible.
+  claim after planner.plan returned plan { (result == 3) == (plan.outcome is :out_of_time) }
+  claim before report.impossibility(_, reason) {
+    last planner.plan returned plan and plan.outcome == :impossible(reason)
+  }
+
   claim after planner.plan(site, _) returned _ {
     if validity.has_assignment(site) and golomb.records_stand() { result != 1 }
   }
@@ -82,6 +88,8 @@ fn run(command: Command) -> Exit {
 }
 
 fn run_plan(site_file: cli.FileOrDash, options: PlanOptions) -> Exit {
+  claim before planner.plan(_, time_limit) { time_limit == options.time }
+
   site = load(site_file, text => parse.site(text))
   start = Clock.monotonic()
   plan = planner.plan(site, options.time)

@@ -43,6 +43,13 @@ pub fn plan(site: Site, time_limit: Duration) -> Plan {
   // Only the planner can call a site impossible, and it never sees the clock.
   claim if result.outcome is :impossible(_) { Planner.advance returned some(:impossible(_)) }
 
+  // It doesn't give up before its time is up.
+  claim if result.outcome is :out_of_time {
+    any Clock.monotonic() returned start {
+      last Clock.monotonic() returned now and now >= start + time_limit
+    }
+  }
+
   deadline = Clock.monotonic() + time_limit
   var planner = Planner.new(site, effort_per_round)
   loop {
