@@ -115,6 +115,11 @@ fn run_plan(site_file: cli.FileOrDash, options: PlanOptions) -> Exit {
 // The table's layout isn't proved, so it's read back before it's printed.
 fn print_plan(site: Site, channels: [Channel]) {
   proved require validity.is_valid(site, channels)
+  claim never uses Stdout except [print_text]
+  claim before print_text(printed) {
+    last parse.assignment(_, checked) returned read and checked == printed and read == channels
+  }
+
   claim if succeeds {
     any parse.assignment(for_site, text) returned read {
       for_site == site and read == channels and io.printed() == text
@@ -124,8 +129,10 @@ fn print_plan(site: Site, channels: [Channel]) {
   text = report.assignment(site, channels)
   read = parse.assignment(site, text) catch _ { panic("the plan can't be read back") }
   if read != channels { panic("the plan reads back as other channels") }
-  io.with_stdout(print => print(text))
+  print_text(text)
 }
+
+fn print_text(text: Str) { io.with_stdout(print => print(text)) }
 
 fn exit_for(outcome: planner.Outcome) -> Exit {
   claim (result.code == 1) == (outcome is :impossible(_))
