@@ -3,7 +3,7 @@
 ## Open questions
 - **May a transmitter use a protected channel itself?** SPEC.md only keeps false signals off those channels. A real signal there would do more harm than a false one, so it's refused too, even for a fixed transmitter.
 - **Is a channel "used" while its transmitter is off the air?** Here it isn't. A false signal only counts if the transmitters that make it, and the one that it lands on, are all on air in the same minute. A protected channel is protected all day.
-- **What about a result below zero?** 2 × 3200 − 15000 is −8600, which is no channel, so it's ignored, as SPEC.md's wording has it. A real mixer would put that signal on 8600 kHz. It can only happen where one frequency is more than twice another. Harmonics, plain sums and higher orders aren't looked at either.
+- **What about a result below zero?** 2 × 3200 − 15000 is −8600, which is no channel, so it's ignored, as SPEC.md's wording has it. A real mixer would put that signal on 8600 kHz. It can only happen where one frequency is more than twice another, but there it's usual: each of 30 plans for bench/draw.py's stations had such signals on used or protected channels, 47 on average. Counting them would change those plans, and make some sites impossible. Harmonics, plain sums and higher orders aren't looked at either.
 - **May a new version give a file a different plan?** Here it may not, so the search still tries channels in the order that it always has. A better order might plan nearly full sites far sooner, but replanning would then move people's frequencies.
 
 ## Rules that must always hold

@@ -32,7 +32,10 @@ says how many placements it tried.
 | 1 | No assignment exists, or the audit found faults |
 | 2 | There's a mistake in the command or in a file |
 | 3 | Time ran out, and there may still be an assignment |
-| 4 | The output couldn't be written |
+| 4 | The plan or the audit couldn't be written |
+| 101 | There was an internal error, or the help couldn't be written |
+| 102 | Memory ran out |
+| 141 | The output was a pipe that closed early, as with `head` |
 
 ## The files
 - Frequencies are in kHz, with up to three decimals, and have to be on the grid, which comes first.
@@ -61,6 +64,9 @@ A roomy site is planned in a few milliseconds, and 10,000 two-minute broadcasts 
 site that's nearly full can still outlast any time limit, and so can one that's overfull across
 several bands. A hard site of 220 broadcasts needs 9 MB. Memory grows with the number of channels:
 200 broadcasts on a 100 Hz grid over all of shortwave need 400 MB.
+
+An audit of 10,000 two-minute broadcasts with faults all day takes a second, and one of 20,000 takes
+four.
 
 To time two builds on drawn sites, and check that they give the same answers:
 
@@ -96,12 +102,14 @@ both checks pass, and it would stop with an error sooner than print a bad plan.
   Small random sites are compared with trying everything. Large, nearly full ones are drawn around
   a known assignment (src/planted.tests).
 - The published rulers. test/records.stet tries every shorter one for up to 12 marks, and has been
-  run by hand for 14. For 15 to 28 marks, the tests only show that a ruler of that length exists.
+  run by hand for 14. The planner itself ruled out shorter ones for 15 and 16, in a build with those
+  two lengths lowered by one. For 17 to 28, the tests only show that a ruler of that length exists.
 - That the tuned search takes the same steps as the plain one in src/plain_search.tests, and so gives
   the same plan.
 - Reading the files, and refusing their mistakes.
 - Which faults an audit lists and how many, the hours that are printed, and the reason that's given
-  for an impossible site.
+  for an impossible site, like the wording of all that goes to standard error.
+- Speed. No claim limits time or memory, or says how soon after `--time` the search stops.
 
 The proof of the first point starts from src/solution.stet, which says what an assignment is to the
 searches. Each search claims that while it `is_hopeful`, with an assignment still ahead of it, it
