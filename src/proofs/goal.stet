@@ -425,7 +425,6 @@ proof fn undoing_is_kept<M: Mixer>(start: Board<M>, board: Board<M>, goal: Goal)
 
   claim board.keeps(goal)
 
-  prove goal.has_pools(board.pools, board.trail())
   prove goal.has_groups(board.groups, board.trail())
   past_is_kept(goal, board.placements, start.losses, start.pages, board.losses, board.pages)
 }

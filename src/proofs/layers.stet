@@ -183,9 +183,4 @@ proof fn wide_leaves_open(
   rest = marks.without_each(mixer.placed)
   rest_is_allowed(mixer.size, mixer.singles, mixer.placed, marks)
   none_is_ruled_out(mixer.size, mixer.singles, pairs, rest, y)
-  prove every x in air.marks.list {
-    (mixer.placements() + [channel]).has(x) or not rows.has(x - mixer.start)
-  } by {
-    prove rest.list.has(x - mixer.start)
-  }
 }

@@ -93,9 +93,6 @@ proof fn singles_follow(size: Int, before: [u64], after: [u64], rest: Marks, y: 
   require fits_window(size, rest), singles_allow(size, before, rest), rest.list.has(y)
   require only_gain(after, before, size, y)
   claim fits_window(size, rest.without(y)), singles_allow(size, after, rest.without(y))
-
-  left = rest.without(y).list
-  golomb.part_is_ruler(left, rest.list)
 }
 
 proof fn distances_are_unused(

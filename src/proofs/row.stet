@@ -9,6 +9,5 @@ pub proof fn count_is_enough(row: [u64], bits: [Int]) {
   if bits.size == 0 { return }
   i = bits[bits.size - 1]
   fewer = row.with_item_at(i / 64, row[i / 64] & ~(u64(1) <<% (i % 64)))
-  prove has_all(fewer, bits[..bits.size - 1])
   count_is_enough(fewer, bits[..bits.size - 1])
 }
