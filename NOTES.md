@@ -1,21 +1,24 @@
 # Notes
 
 ## Open questions
-- **May a transmitter use a protected channel itself?** SPEC.md only keeps false signals off those channels. A real signal there would do more harm than a false one, so it's refused too, even for a fixed transmitter.
-- **Is a channel "used" while its transmitter is off the air?** Here it isn't. A false signal only counts if the transmitters that make it, and the one that it lands on, are all on air in the same minute. A protected channel is protected all day.
-- **What about a result below zero?** 2 × 3200 − 15000 is −8600, which is no channel, so it's ignored, as SPEC.md's wording has it. A real mixer would put that signal on 8600 kHz. It can only happen where one frequency is more than twice another, but there it's usual: each of 30 plans for bench/draw.py's stations had such signals on used or protected channels, 47 on average. Counting them would change those plans, and make some sites impossible. Harmonics, plain sums and higher orders aren't looked at either.
-- **May a new version give a file a different plan?** Here it may not, so the search still tries channels in the order that it always has. A better order might plan nearly full sites far sooner, but replanning would then move people's frequencies.
+None.
 
 ## Rules that must always hold
-1. Among transmitters that are on air together, neither twice one channel minus another, nor two added minus a third, lands on a channel that's in use or protected.
-2. Every transmitter gets one of its allowed channels, and never a protected one.
+1. Among transmitters that are on air together, neither twice one channel minus another, nor two added minus a third, lands on a channel that's in use or protected. A result below zero is a signal on that frequency without its sign.
+2. Every transmitter gets one of its allowed channels, and never a protected one, even if it's fixed.
 3. A fixed assignment never moves.
 4. I'm only told that it's impossible if no assignment exists. Running out of time is never reported as impossibility.
 5. An audit passes an assignment exactly when it keeps rules 1 to 3.
 6. A mistake in my file is refused, with its line, and never guessed at.
 
 ## Other rules
-- A plan is the first assignment that's found, and isn't the best by any measure. The same file always gets the same plan, on any number of cores, given the time.
+- A false signal is worked out on the frequencies themselves, and only lands on a channel if it's exactly that channel's frequency. One from below zero may fall between two channels, or outside the grid, and then lands on nothing.
+- A false signal may land on one of the transmitters that make it: 3200 and 9600 make one on 3200. So a transmitter on 0 kHz can't be on air with any other.
+- A channel isn't in use while its transmitter is off the air. A false signal only counts if the transmitters that make it, and the one that it lands on, are all on air in the same minute. A protected channel is protected all day.
+- Harmonics, plain sums and differences, and other orders aren't looked at.
+- An audit's line for a result below zero begins with the high transmitter, as in `high - 2 x low` or `high - low - mid`, with two that are taken away in the site's order. It's one fault, and stands where `2 x low - high` or `low + mid - high` would.
+- Looking for results below zero mustn't slow a site where no allowed or fixed frequency is more than twice another.
+- A plan is the first assignment that's found, and isn't the best by any measure. Within one version, the same file always gets the same plan, on any number of cores, given the time. A new version may give it a different one.
 - `--time` bounds only the search. Reading the file, setting up and auditing the answer always run to the end, and so does the search's first round, even with `--time 0s`.
 - `--stats` counts the placements of every search, including those that only try to show that a band is overfull.
 - When a site is impossible, the reason goes to standard error. It names any transmitter whose channels are all protected, lists the first 100 faults among the fixed ones, and says if there are more. Failing that, it names a set that's too crowded, if it found one.
