@@ -7,7 +7,7 @@ test "there's room for each of the shortest rulers, and no room to spare" {
   for count in 2..=28 {
     marks = model.shortest_ruler(count)
     length = marks[marks.size - 1]
-    expect marks.size == count and model.is_clear(marks, [])
+    expect marks.size == count and model.is_ruler(marks)
     expect crowd_in(model.ruler_site(marks.size, length)) is none
     expect crowd_in(model.ruler_site(marks.size, length - 1)) is not none
   }

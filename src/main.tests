@@ -132,7 +132,7 @@ test "a crowded site is called impossible at once, with the reason" with scenari
     expect run_command("plan - --time 0s", input: model.ruler_site(13, 105)) == refused(
       1,
       "impossible: t0, t1, t2, t3, t4, t5, t6, t7, t8, t9, t10, t11, t12 are all on air 0000-2400, "
-        + "so they need to spread over at least 107 channels, but 0-105 has only 106",
+        + "so they need to spread over at least 107 channels, but 105-210 has only 106",
     )
   })
 }

@@ -81,6 +81,9 @@ pub fn is_clear(on_air: [Int], protected: [Int]) -> Bool {
   true
 }
 
+// Judges marks as channels that are so high that no result is below zero.
+pub fn is_ruler(marks: [Int]) -> Bool { is_clear(marks.map(mark => 1_000_000 + mark), []) }
+
 // Returns the lines that an audit should print, in any order, apart from its last.
 pub fn Model.faults(self, channels: [Int]) -> List<Text> {
   var lines = List<Text>()
@@ -159,10 +162,13 @@ pub fn Model.can_complete(self, channels: [Int]) -> Bool {
 }
 
 // Writes a site whose transmitters are all alike, and always on air. Its assignments are the Golomb
-// rulers with that many marks.
+// rulers with that many marks, since no frequency is more than twice another.
 pub fn ruler_site(marks: Int, length: Int) -> Text {
-  var text = "grid 0-{length} step 1\n"
-  for i in 0..marks { text.add("transmitter t{i} channels 0-{length}\n") }
+  var text = "grid {length}-{2 * length} step 1\n"
+  for i in 0..marks {
+    text.add("transmitter t{i} channels {length}-{2 * length}\n")
+  }
+
   text
 }
 

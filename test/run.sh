@@ -44,10 +44,10 @@ echo 'transmitter twin fixed 5950' | cat site - > clashing
 expect_exit 1 "$PROGRAM" plan clashing
 expect_text err 'beacon (5950) shares its channel with twin'
 
-# Writes a site with $1 transmitters that are always on air, on channels 0 to $2.
+# Writes a site with $1 transmitters that are always on air, on 1000 kHz and the $2 channels above.
 ruler_site() {
-  echo "grid 0-$2 step 1"
-  for i in $(seq "$1"); do echo "transmitter t$i channels 0-$2"; done
+  echo "grid 1000-$((1000 + $2)) step 1"
+  for i in $(seq "$1"); do echo "transmitter t$i channels 1000-$((1000 + $2))"; done
 }
 
 # These do fit, but it took years of computing to find out how.
@@ -60,8 +60,8 @@ expect_text err 'out of time after 2s'
 tried=$(sed -n 's/.*tried \([0-9]*\) placements.*/\1/p' err)
 [ "$tried" -ge 2000000 ] || { echo "only $tried placements were tried in 2s"; exit 1; }
 
-# Ten fit in 0-55, but only with one of them on 1 or 54. It takes many rounds to rule out the rest.
-{ ruler_site 10 55; echo 'protect 1 54'; } > tight
+# Ten fit, but only with one of them on 1001 or 1054. It takes many rounds to rule out the rest.
+{ ruler_site 10 55; echo 'protect 1001 1054'; } > tight
 expect_exit 1 "$PROGRAM" plan tight --time 1h
 expect_text err 'every assignment has been ruled out'
 
@@ -97,12 +97,12 @@ expect_plan station '3757872440 5250'
 schedule 60 9400-9900 > band
 expect_plan band '3447851033 1380'
 ruler_site 13 122 > narrow
-expect_plan narrow '3998789983 286'
+expect_plan narrow '2013085443 299'
 ruler_site 14 150 > wider
-expect_plan wider '3539532817 308'
+expect_plan wider '3125692597 322'
 
 # Only the search of its bottleneck can settle this in time.
-{ ruler_site 13 112; echo 'protect 30 70'; } > full
+{ ruler_site 13 112; echo 'protect 1030 1070'; } > full
 expect_exit 1 "$PROGRAM" plan full --time 30s
 expect_text err 'every assignment has been ruled out'
 
