@@ -28,7 +28,8 @@ pub spec fn Engine.is_hopeful(self) -> Bool {
 pub fn Engine.new(problem: Problem, layout: Layout, style: Style, patience: F64) -> Engine {
   claim if layout.has_solution(problem) { result.is_hopeful() }
 
-  if layout.pieces is [[_]] {
+  // Only the wide mixer looks for false signals below zero.
+  if problem.image_sum is none and layout.pieces is [[_]] {
     if layout.fits_in(narrow_size) {
       return :narrow_uniform(uniform.new<narrow_size>(problem, layout, style, patience))
     }
@@ -36,7 +37,7 @@ pub fn Engine.new(problem: Problem, layout: Layout, style: Style, patience: F64)
     return :uniform(uniform.new<block_size>(problem, layout, style, patience))
   }
 
-  if layout.fits_in(narrow_size) {
+  if problem.image_sum is none and layout.fits_in(narrow_size) {
     start = Board.new(problem, layout, narrow_mixers(problem, layout))
     return :narrow(Search.new(problem, start, style, patience))
   }
@@ -76,7 +77,9 @@ fn wide_mixers(problem: Problem, layout: Layout) -> List<WideMixer> {
       board.air_lies_in(solved, problem, layout, g, used)
     }
 
-    mixers.push(WideMixer.new(layout.origin, layout.stretches, used, problem.protected))
+    mixers.push(
+      WideMixer.new(layout.origin, layout.stretches, used, problem.protected, problem.image_sum)
+    )
   }
 
   mixers

@@ -1,11 +1,15 @@
 // The evenly spaced channels of a site. Files give frequencies, and the rest of the program numbers
 // channels from 0. That changes no answer, as a + b - c moves along with a, b and c.
+//
+// The numbers go on below the grid, and below 0 Hz. A channel's image is the number for minus its
+// frequency, and a false signal that comes out there lands on the channel.
 
 // Radio ends at 3,000 GHz.
 pub const max_hertz = 3_000_000_000_000
 
 pub type Hertz = Int where 0 <= it <= max_hertz
 pub type Channel = Int where 0 <= it <= max_hertz
+pub type ImageSum = Int where -(1 << 48) < it <= 0
 type Kilohertz = Decimal(3)
 
 pub type Grid { pub readonly first: Hertz, last: Hertz, pub readonly step: Hertz } where step > 0
@@ -27,11 +31,24 @@ pub fn Grid.channel_at(self, frequency: Hertz) -> Channel? {
   (frequency - @first) / @step
 }
 
+// Returns what any channel and its image add up to, or none if images fall between the steps.
+pub fn Grid.image_sum(self) -> ImageSum? {
+  if 2 * @first % @step != 0 { return none }
+  -(2 * @first / @step)
+}
+
+// Whether a false signal can be below zero, if its channels are all from `low` to `high`.
+pub fn Grid.is_over_an_octave(self, low: Channel, high: Channel) -> Bool {
+  @frequency(high) > 2 * @frequency(low)
+}
+
+pub fn Grid.frequency(self, channel: Int) -> Int { @first + channel * @step }
+
 // Returns the channel's frequency in kHz.
 pub fn Grid.label(self, channel: Channel) -> Text {
   claim spells(result, @first + channel * @step)
 
-  hertz = @first + channel * @step
+  hertz = @frequency(channel)
   (whole, rest) = (hertz / 1000, hertz % 1000)
   if rest == 0 { return "{whole}" }
   if rest % 100 == 0 { return "{whole}.{rest / 100}" }

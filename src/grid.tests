@@ -26,3 +26,10 @@ test "a channel's label reads back as that channel" (first: u32, step: u16, chan
   expect parse_frequency(grid.label(channel)) is some(frequency)
     and grid.channel_at(frequency) == Int(channel)
 }
+
+test "a channel's image is at minus its frequency, if that's on a step" (first: u8, step: u8) {
+  grid = Grid { first, last: max_hertz, step: Int(step) % 8 + 1 }
+  image =
+    List.filled_by(600, i => -i).first_where(each => grid.frequency(each) == -grid.frequency(7))
+  expect grid.image_sum().map(sum => sum - 7) == image
+}

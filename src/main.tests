@@ -39,7 +39,7 @@ test "a plan is printed in a form that passes an audit" with scenarios {
 }
 
 test "what's printed agrees with the model" (seed: u32) with scenarios {
-  sample = model.random_model(seed)
+  sample = each(model.random_model(seed), model.low_model(seed))
   with_tool(() => {
     result = run_command("plan -", input: sample.text())
     if sample.can_complete([]) {
@@ -76,6 +76,65 @@ test "the frequencies that are printed keep the rule, on any grid" (seed: u32) w
 
     expect printed_hertz.size == names.size and model.is_clear(printed_hertz, [protected])
     expect printed_hertz.all(hertz => first <= hertz <= last and (hertz - first) % step == 0)
+  })
+}
+
+const low_and_high = """
+  grid 3200-26100 step 5
+  protect 8600
+  transmitter low fixed 3200
+  transmitter high channels 15000-15005
+  """
+
+test "a plan keeps a result below zero off a protected channel" with scenarios {
+  with_tool(() => {
+    expect run_command("plan -", input: low_and_high)
+      == printed(0, ["low    3200  # 0000-2400, fixed", "high  15005  # 0000-2400"])
+  })
+}
+
+test "a plan keeps one off a used channel, on a grid that's half a step from zero" with scenarios {
+  site = """
+    grid 3202.5-26102.5 step 5
+    transmitter low fixed 3202.5
+    transmitter high fixed 15002.5
+    transmitter news channels 8597.5-8602.5
+    """
+
+  with_tool(() => {
+    expect run_command("plan -", input: site) == printed(0, [
+      "low    3202.5  # 0000-2400, fixed",
+      "high  15002.5  # 0000-2400, fixed",
+      "news   8602.5  # 0000-2400",
+    ])
+  })
+}
+
+test "a result below zero that falls between two channels lands on neither" with scenarios {
+  site = """
+    grid 3201-26101 step 5
+    protect 8596-8601
+    transmitter low fixed 3201
+    transmitter high channels 15001
+    """
+
+  with_tool(() => {
+    expect run_command("plan -", input: site)
+      == printed(0, ["low    3201  # 0000-2400, fixed", "high  15001  # 0000-2400"])
+  })
+}
+
+test "results below zero can make a site impossible" with scenarios {
+  site = """
+    grid 3200-26100 step 5
+    protect 8590 8600 8610
+    transmitter low channels 3200-3205
+    transmitter high channels 15000 15010
+    """
+
+  with_tool(() => {
+    expect run_command("plan -", input: site)
+      == refused(1, "impossible: every assignment has been ruled out")
   })
 }
 

@@ -20,10 +20,12 @@
 //             halved        bit (n + t) / 2, in one row for each parity of t
 //   pairs     differences   bit n + d
 //             sums          bit s
-part proofs/mixer, proofs/layers
+//
+// images.stet adds the false signals that are below zero.
+part images, proofs/mixer, proofs/layers
 
 import ./golomb { Marks, is_part, is_ruler, lie_within, spares }
-import ./grid { Channels }
+import ./grid { Channels, ImageSum }
 import ./row { Block, Shifted, block_size }
 import ./validity
 
@@ -353,6 +355,8 @@ pub type WideMixer {
   layers: List<u64>,
   oldest: Size,
   newest: Size,
+  image_sum: ImageSum?,  // For channels that are counted from `start`.
+  strays: List<u64>,     // Scratch space, as wide as the window if there are images.
 }
 
 // Channels are counted from `origin`. `first_words` says where each of the site's stretches begins,
@@ -362,6 +366,7 @@ pub fn WideMixer.new(
   first_words: [Size],
   used: [Size],
   protected: Channels,
+  image_sum: ImageSum?,
 ) -> WideMixer {
   claim result.placements().is_empty()
   claim every air: Air {
@@ -387,6 +392,8 @@ pub fn WideMixer.new(
     layers: List.filled(layers_kept * pairs_size * size, u64(0)),
     oldest: 0,
     newest: 0,
+    image_sum: image_sum.map(sum => ImageSum(sum - 2 * (origin + 64 * first_word))),
+    strays: List.filled(if image_sum is none { 0 } else { size }, u64(0)),
   }
 
   prove every air: Air {
@@ -397,6 +404,10 @@ pub fn WideMixer.new(
     }
   } by {
     singles_are_protected(size, mixer.singles, air.marks, origin, mixer.start, protected)
+  }
+
+  if image_sum is some(sum) {
+    protect_images(edit mixer.singles, size, sum - origin - mixer.start, protected)
   }
 
   mixer.drop_layers()
@@ -437,6 +448,11 @@ pub WideMixer is Mixer {
     } by {
       wide_leaves_open(self, air, channel, pairs, rows, ruled_out)
     }
+
+    if @image_sum is some(sum) {
+      find_strays(channel - @start, sum, @placed, edit @strays)
+      rule_out_strays(@strays, @stretches, edit ruled_out)
+    }
   }
 
   inline fn place(edit self, channel: Offset) { @placed.push(channel - @start) }
@@ -474,6 +490,10 @@ inline fn WideMixer.build_layer(edit self) {
   @newest += 1
   @oldest = max(@oldest, @newest - layers_kept + 1)
   prove @follows(old self)
+  if @image_sum is some(sum) and sum - y >= -64 * @size {
+    take_channel(edit @singles, @size, sum - y)
+    add_image_pairs(y, sum - y, @size, @placed[..@newest], edit @layers[to..to + length])
+  }
 }
 
 inline fn WideMixer.drop_layer(edit self) {
@@ -484,7 +504,11 @@ inline fn WideMixer.drop_layer(edit self) {
   }
 
   @newest -= 1
-  free_channel(edit @singles, @size, @placed[@newest])
+  y = @placed[@newest]
+  free_channel(edit @singles, @size, y)
+  if @image_sum is some(sum) and sum - y >= -64 * @size {
+    free_channel(edit @singles, @size, sum - y)
+  }
 }
 
 fn WideMixer.drop_layers(edit self) {

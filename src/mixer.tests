@@ -1,5 +1,5 @@
 import random
-import ./grid { Run }
+import ./grid { Grid, Run }
 import ./model
 
 // Places and takes back channels at random. After each step, the channels that haven't been ruled
@@ -12,9 +12,16 @@ test "the shifted rows rule out what the rule does, and no more" (seed: u32) {
   for _ in 0..rng.below(5) { protected.push(rng.below(64 * (first_word + 3 * size))) }
   runs = protected.map(channel => Run { first: channel, last: channel })
 
+  // Results below zero are on the first two grids, between the third's channels, and too low for
+  // the last to have any.
+  first = each(0, 2 * rng.below(100), 1, 10_000)
+  grid = Grid.of(first, first + 8000, 4) else panic("it ends on a step")
+  protected_hertz = protected.map(channel => first + 4 * channel)
+
   stretches = List.filled_by(size / block_size, i => Size(i))
   first_words = stretches.map(i => Size(first_word + block_size * i))
-  var mixer = WideMixer.new(0, first_words, stretches, Channels { runs }), placed = List<Int>()
+  var mixer = WideMixer.new(0, first_words, stretches, Channels { runs }, grid.image_sum())
+  var placed = List<Int>()
   var ruled_out = List.filled(stretches.size, [u64(0); block_size])
   var open = [window.filter(channel => not protected.has(channel))].map(channels => copy channels)
   for _ in 0..12 {
@@ -37,14 +44,24 @@ test "the shifted rows rule out what the rule does, and no more" (seed: u32) {
     }))
 
     expect open[placed.size] == window.filter(channel => {
-      not protected.has(channel) and model.is_clear(placed + [channel], protected)
+      hertz = (placed + [channel]).map(each => first + 4 * each)
+      not protected.has(channel) and model.is_clear(hertz, protected_hertz)
     })
   }
 }
 
 test "a protected channel counts from as far away as a signal can reach" {
   far = Channels { runs: [Run { first: 1, last: 1 }, Run { first: 766, last: 766 }] }
-  var mixer = WideMixer.new(256, [0], [0], far), ruled_out = [[u64(0); block_size]]
+  var mixer = WideMixer.new(256, [0], [0], far, none), ruled_out = [[u64(0); block_size]]
   mixer.rule_out(each(0, 255), edit ruled_out)
   expect ruled_out[0] == [1, 0, 0, 1 << 63]
+}
+
+// The window is from 1 Hz to 256 Hz, and 2 x 1 - 256 is -254.
+test "so does the image of a protected channel" {
+  far = Channels { runs: [Run { first: 254, last: 254 }] }
+  var mixer = WideMixer.new(1, [0], [0], far, 0), ruled_out = [[u64(0); block_size]]
+  (y, x) = each((0, 255), (255, 0))
+  mixer.rule_out(y, edit ruled_out)
+  expect row.holds(ruled_out[0], x)
 }

@@ -5,13 +5,34 @@ import random
 const watches = ["0300-0900", "0900-1500", "1500-2100", "2100-0300"]
 
 pub data Station { allowed: List<Int>, is_fixed: Bool, watches: List<Int> }
-pub data Model { protected: List<Int>, stations: List<Station> }
 
-// The allowed channels are near 64, where rows pass from one word to the next. Some stations repeat
-// the one before, since the search treats those specially.
+// Its frequencies are whole numbers of kHz, on a grid that starts at `first`.
+pub data Model { first: Int = 0, step: Int = 1, protected: List<Int>, stations: List<Station> }
+
+// Each channel's frequency is its own number. The allowed ones are near 64, where rows pass from
+// one word to the next.
 pub fn random_model(seed: u32) -> Model {
-  var rng = random.new(seed), stations = List<Station>()
+  var rng = random.new(seed)
   width = rng.between(4, 20)
+  stations = random_stations(edit rng, List.filled_by(width, i => 58 + i))
+  var protected = List<Int>()
+  for _ in 0..rng.below(4) { protected.push(rng.between(58 - width, 58 + 2 * width)) }
+  Model { protected, stations }
+}
+
+// The frequencies are so low that many results are below zero. On some of these grids, those fall
+// between the channels.
+pub fn low_model(seed: u32) -> Model {
+  var rng = random.new(seed)
+  (first, step) = (rng.below(5), rng.between(1, 4))
+  grid = List.filled_by(rng.between(8, 30), i => first + i * step)
+  stations = random_stations(edit rng, grid[rng.below(3)..])
+  Model { first, step, protected: rng.sample(grid, rng.below(4)), stations }
+}
+
+// Some stations repeat the one before, since the search treats those specially.
+fn random_stations(edit rng: random.Rng, band: [Int]) -> List<Station> {
+  var stations = List<Station>()
   for _ in 0..rng.between(1, 7) {
     if stations.last() is some(last) and rng.chance(0.35) {
       stations.push(copy last)
@@ -19,22 +40,19 @@ pub fn random_model(seed: u32) -> Model {
     }
 
     is_fixed = rng.chance(0.15)
-    band = List.filled_by(width, i => 58 + i)
     stations.push(Station {
-      allowed: rng.sample(band, if is_fixed { 1 } else { rng.between(1, min(width, 9)) }),
+      allowed: rng.sample(band, if is_fixed { 1 } else { rng.between(1, min(band.size, 9)) }),
       is_fixed,
       watches: rng.sample([0, 1, 2, 3], rng.between(1, 4)),
     })
   }
 
-  var protected = List<Int>()
-  for _ in 0..rng.below(4) { protected.push(rng.between(58 - width, 58 + 2 * width)) }
-  Model { protected, stations }
+  stations
 }
 
-// Writes the site's file. Each channel's frequency is its own number.
+// Writes the site's file.
 pub fn Model.text(self) -> Text {
-  var text = "grid 0-200 step 1\n"
+  var text = "grid {@first}-{@first + 200 * @step} step {@step}\n"
   for channel in @protected { text.add("protect {channel}\n") }
   for i, station in @stations {
     text.add("transmitter t{i} {if station.is_fixed { "fixed" } else { "channels" }}")
@@ -65,15 +83,15 @@ pub fn Model.accepts(self, channels: [Int]) -> Bool {
   true
 }
 
+// These are frequencies, and not channels' numbers.
 pub fn is_clear(on_air: [Int], protected: [Int]) -> Bool {
+  taken = on_air + protected
   for i, a in on_air {
     for j, b in on_air {
       if i == j { continue }
-      if on_air.has(2 * a - b) or protected.has(2 * a - b) { return false }
+      if taken.has((2 * a - b).abs()) { return false }
       for k, c in on_air {
-        if k != i and k != j and (on_air.has(a + b - c) or protected.has(a + b - c)) {
-          return false
-        }
+        if k != i and k != j and taken.has((a + b - c).abs()) { return false }
       }
     }
   }

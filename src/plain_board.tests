@@ -49,7 +49,11 @@ pub fn Board.new(problem: Problem) -> Board {
 
   groups = problem.groups.map(group => {
     (first_word, size) = problem.window(group)
-    var state = GroupState { mixer: Mixer.new(first_word, size, problem.protected), waiting: [] }
+    var state = GroupState {
+      mixer: Mixer.new(first_word, size, problem.protected, problem.image_sum),
+      waiting: [],
+    }
+
     for kind in group.kinds { state.admit(pools[kind]) }
     state
   })

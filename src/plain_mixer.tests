@@ -1,5 +1,5 @@
 // The plain search's mixer, which shifts whole rows and keeps every layer. See mixer.stet.
-import ./grid { Channels }
+import ./grid { Channels, ImageSum }
 import ./row
 
 // The candidates lie in a window of `size` words, which is n bits, and channels are counted from
@@ -16,9 +16,11 @@ pub type Mixer {
   layers: List<u64>,
   top_layer: Size,
   ruled_out: List<u64>,
+  protected: Channels,
+  image_sum: ImageSum?,
 }
 
-pub fn Mixer.new(first_word: Size, size: Size, protected: Channels) -> Mixer {
+pub fn Mixer.new(first_word: Size, size: Size, protected: Channels, image_sum: ImageSum?) -> Mixer {
   blank = List.filled(3 * size + 1, u64(0))
   var mixer = Mixer {
     first_word,
@@ -30,6 +32,8 @@ pub fn Mixer.new(first_word: Size, size: Size, protected: Channels) -> Mixer {
     layers: List.filled(4 * size + 1, u64(0)),
     top_layer: 0,
     ruled_out: List.filled(size, u64(0)),
+    protected,
+    image_sum,
   }
 
   origin = 64 * first_word
@@ -59,6 +63,33 @@ pub fn Mixer.place(edit self, channel: Int) {
 
   @mark(y)
   @placed.push(y)
+  if @image_sum is some(sum) { @rule_out_below_zero(channel, sum) }
+}
+
+// If a + b - c is below zero and lands on t, then c = a + b + t - sum. This solves that for a
+// newcomer in any one, two or three of those places, with y in another.
+fn Mixer.rule_out_below_zero(edit self, y: Int, sum: Int) {
+  placed = @placed.map(each => 64 * @first_word + each)
+  var taken = copy placed
+  row.each_channel(@protected, 0, 64 * (@first_word + @size), channel => taken.push(channel))
+  for t in taken {
+    for a in placed {
+      @rule_out(y + a + t - sum)
+      @rule_out(y - a - t + sum)
+      @rule_out(a - y - t + sum)
+    }
+
+    @rule_out(y - t + sum, over: 2)
+  }
+
+  for c in placed { @rule_out(c - y + sum, over: 2) }
+  @rule_out(y + sum, over: 3)
+  if 2 * y == sum { @ruled_out.fill(u64.max_value()) }  // The newcomer is both c and t.
+}
+
+fn Mixer.rule_out(edit self, total: Int, over: Int = 1) {
+  x = total / over - 64 * @first_word
+  if total % over == 0 and 0 <= x < 64 * @size { row.set(edit @ruled_out, x) }
 }
 
 // Returns the channels from 64 * index on that the latest placement ruled out.

@@ -123,7 +123,7 @@ fn Shift.signals_with(self, new: Int) -> List<Int> {
     }
   }
 
-  signals
+  signals.map(signal => signal.abs())
 }
 
 fn Drawing.text(self, edit rng: Rng, bands: [Band]) -> Text {

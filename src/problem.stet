@@ -1,13 +1,19 @@
 // Restates a site for the search, with groups in place of hours and bit rows in place of ranges.
 import ./golomb { is_part, rise }
-import ./grid { Channel, Channels, Run }
+import ./grid { Channel, Channels, Grid, ImageSum, Run }
 import ./hours { Hours, minutes_per_day }
 import ./row
 import ./site { Site, Transmitter }
 import ./solution { are_apart, is_linked }
 import ./validity
 
-pub data Problem { kinds: List<Kind>, groups: List<Group>, protected: Channels }
+// `image_sum` is the grid's, or none if no false signal of the candidates can be below zero.
+pub data Problem {
+  kinds: List<Kind>,
+  groups: List<Group>,
+  protected: Channels,
+  image_sum: ImageSum?,
+}
 
 // Transmitters that could swap channels in any assignment. The search never tells them apart, which
 // saves trying every order of them.
@@ -43,7 +49,8 @@ pub fn Problem.of(site: Site) -> Problem {
   kinds_of = invert(kinds.map(kind => copy kind.groups), groups.size)
   for index, edit group in groups { group.kinds = kinds_of[index] }
 
-  problem = Problem { kinds, groups, protected: site.protected }
+  image_sum = image_sum_for(kinds, site.grid)
+  problem = Problem { kinds, groups, protected: site.protected, image_sum }
   prove problem.restates(site)
   prove every channels: List<Channel> {
     if validity.is_valid(site, channels) { solution.has_solution(problem) }
@@ -52,6 +59,12 @@ pub fn Problem.of(site: Site) -> Problem {
   }
 
   problem
+}
+
+fn image_sum_for(kinds: [Kind], grid: Grid) -> ImageSum? {
+  low = try kinds.filter_map(kind => kind.lowest()).min()
+  high = try kinds.filter_map(kind => kind.highest()).max()
+  if grid.is_over_an_octave(low, high) { grid.image_sum() } else { none }
 }
 
 // Whether the problem asks no more than the site does.

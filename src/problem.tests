@@ -43,6 +43,11 @@ test "candidates leave out what's protected, and all but a fixed channel" {
   expect problem.window(problem.groups[0]) == (1, 4)
 }
 
+test "images are left out unless one candidate is more than twice another" {
+  expect problem_of(["transmitter a fixed 100", "transmitter b channels 150-200"]).image_sum is none
+  expect problem_of(["transmitter a fixed 100", "transmitter b channels 150-201"]).image_sum == 0
+}
+
 test "groups and candidates are those that a minute and a channel at a time would give" (
   seed: u32,
 ) {

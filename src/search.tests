@@ -1,11 +1,13 @@
 import ./audit
 import ./engine { Engine }
+import ./grid { Grid }
 import ./layout { Layout }
 import ./model
 import ./parse
 import ./plain_search
 import ./planted
 import ./samples
+import ./site { Site }
 
 // Pauses as often as it can, since that mustn't change the answer.
 fn solve(site_text: Str, style: Style, patience: F64) -> List<Channel>? {
@@ -22,13 +24,13 @@ fn solve(site_text: Str, style: Style, patience: F64) -> List<Channel>? {
 
 // With so little patience, even these small sites take many attempts.
 test "every style finds an assignment exactly when trying everything does" (seed: u32) {
-  sample = model.random_model(seed)
+  sample = each(model.random_model(seed), model.low_model(seed))
   is_possible = sample.can_complete([])
   for style in Style.all {
     for patience in [1.0, style.patience] {
       if solve(sample.text(), style, patience) is some(channels) {
         expect channels.size == sample.stations.size
-        expect sample.accepts(channels.map(channel => Int(channel)))
+        expect sample.accepts(channels.map(channel => sample.first + channel * sample.step))
       } else {
         expect not is_possible
       }
@@ -57,8 +59,10 @@ test "a site with no transmitters needs no channels" {
 expect Style.all.all(style => style.growth > 1.0)
 
 test "every style keeps in step with the plain search" (seed: u32) {
-  site_text = samples.any_site(seed)
-  problem = Problem.of(parse.site(site_text))
+  // On the higher grid, no result is below zero.
+  first = each(0, 10_000_000)
+  grid = Grid.of(first, first + 5_000_000, 1000) else panic("it ends on a step")
+  problem = Problem.of(Site { ..parse.site(samples.any_site(seed)), grid })
   style = Style.all[seed % 4]
   var fast = Engine.new(problem, Layout.of(problem), style, 10.0)
   var plain = plain_search.Search.new(problem, style, 10.0)

@@ -93,7 +93,9 @@ expect_plan() {
 }
 
 schedule 210 "$bands" > station
-expect_plan station '3757872440 5250'
+expect_plan station '1832021151 5250'
+schedule 160 '11600-12100 13570-13870 15100-15800 17480-17900 21450-21850' > octave
+expect_plan octave '774318626 4000'
 schedule 60 9400-9900 > band
 expect_plan band '3447851033 1380'
 ruler_site 13 122 > narrow
