@@ -144,7 +144,7 @@ fn pair_faults(site: Site, channels: [Channel], company: Company, a: Int, b: Int
     all_three = both.during(site.transmitters[c].hours)
     if all_three.is_empty() { continue }
 
-    product = channels[a] + channels[b] - channels[c]
+    product = site.grid.landing(channels[a], channels[b], channels[c]) else continue
     if site.protected.has(product) { faults.push(:false_signal(b, c, none)) }
     if company.used.has(product) {
       for victim in users(site, channels, company.members, product, all_three) {
@@ -201,8 +201,7 @@ spec fn mix_cleanly(site: Site, channels: [Channel], a: Int, b: Int) -> Bool {
 
 spec fn does_harm(site: Site, channels: [Channel], a: Int, b: Int, c: Int) -> Bool {
   channels[c] != channels[a] and channels[c] != channels[b] and any minute in 0..minutes_per_day {
-    validity.are_on_air(site, a, b, c, minute)
-      and validity.is_taken(site, channels, channels[a] + channels[b] - channels[c], minute)
+    validity.are_on_air(site, a, b, c, minute) and validity.lands(site, channels, a, b, c, minute)
   }
 }
 

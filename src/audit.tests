@@ -32,6 +32,20 @@ test "two added minus a third land on a protected channel" {
     == [[:false_signal(1, 2, none)], [], []]
 }
 
+test "a result below zero can land on one of the transmitters that make it" {
+  expect faults(on_air([always, always]), [10, 30]) == [[:false_signal(0, 1, 0)], []]
+  expect faults(on_air([always, always]), [0, 30]) == [[:false_signal(0, 1, 1)], []]
+}
+
+test "a result of exactly zero is one fault" {
+  expect faults("protect 0\n" + on_air([always, always]), [10, 20])
+    == [[:false_signal(0, 1, none)], []]
+}
+
+test "harmonics, plain sums and plain differences are no fault" {
+  expect faults("protect 20 30 31 51 61\n" + on_air([always, always]), [10, 41]) == [[], []]
+}
+
 test "transmitters that only meet in pairs don't mix as three" {
   expect faults(on_air(["0000-1600", "0800-2400", "1600-0800"]), [10, 13, 16]) == [[], [], []]
   expect faults(on_air(["0000-1601", "0800-2400", "1600-0800"]), [10, 13, 16]) != [[], [], []]
@@ -49,17 +63,18 @@ test "a transmitter has to be where it may be" {
 }
 
 test "an audit agrees with the model" (seed: u32) {
-  sample = model.random_model(seed)
+  sample = each(model.random_model(seed), model.low_model(seed))
   site = parse.site(sample.text())
   var rng = random.new(seed)
   for _ in 0..10 {
     var channels = List<Channel>()
     for station in sample.stations {
-      allowed = station.allowed[rng.below(station.allowed.size)]
+      allowed = (station.allowed[rng.below(station.allowed.size)] - sample.first) / sample.step
       channels.push(if rng.chance(0.05) { allowed + 1 } else { allowed })
     }
 
-    expect passes(site, channels) == sample.accepts(channels.map(channel => Int(channel)))
+    expect passes(site, channels)
+      == sample.accepts(channels.map(channel => sample.first + channel * sample.step))
   }
 }
 
@@ -72,7 +87,11 @@ fn expect_same_faults_unscreened(site: Site, channels: [Channel]) {
 test "the screen hides no fault" (seed: u32) {
   var rng = random.new(seed)
   wide = if rng.chance(0.3) { "protect 100-{rng.between(100, 340)}" } else { "" }
-  for text in [model.random_model(seed).text(), samples.any_site(seed) + wide] {
+  for text in [
+    model.random_model(seed).text(),
+    model.low_model(seed).text(),
+    samples.any_site(seed) + wide,
+  ] {
     site = parse.site(text)
     expect_same_faults_unscreened(site, site.transmitters.map(transmitter => {
       run = transmitter.allowed.runs[rng.below(transmitter.allowed.runs.size)]

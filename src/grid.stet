@@ -31,6 +31,15 @@ pub fn Grid.channel_at(self, frequency: Hertz) -> Channel? {
   (frequency - @first) / @step
 }
 
+// Returns the channel that a + b - c lands on. One that's outside the grid is neither used nor
+// protected, and may be negative.
+pub fn Grid.landing(self, a: Channel, b: Channel, c: Channel) -> Int? {
+  hertz = @frequency(a + b - c)
+  if hertz >= 0 { return a + b - c }
+  if (-hertz - @first) % @step != 0 { return none }
+  (-hertz - @first) / @step
+}
+
 // Returns what any channel and its image add up to, or none if images fall between the steps.
 pub fn Grid.image_sum(self) -> ImageSum? {
   if 2 * @first % @step != 0 { return none }

@@ -160,7 +160,19 @@ test "if fixed transmitters or protected channels are to blame, it says so" with
     expect run_command("plan -", input: site) == refused(
       1,
       "impossible: all of b's channels are protected\nclearfreq: impossible: among those that are "
-        + "fixed, 2 x c (2) - a (0) lands on protected 4, 0600-0700",
+        + "fixed, c (2) - 2 x a (0) lands on c (2), 0600-0700\nclearfreq: impossible: among those "
+        + "that are fixed, 2 x c (2) - a (0) lands on protected 4, 0600-0700",
+    )
+  })
+}
+
+test "a result below zero among fixed transmitters is given as the reason" with scenarios {
+  site = "grid 3200-26100 step 5\ntransmitter low fixed 3200\ntransmitter high fixed 9600"
+  with_tool(() => {
+    expect run_command("plan -", input: site) == refused(
+      1,
+      "impossible: among those that are fixed, high (9600) - 2 x low (3200) lands on low (3200), "
+        + "0000-2400",
     )
   })
 }
@@ -214,10 +226,10 @@ test "an audit passes a clear assignment" with scenarios {
 
 test "an audit's verdict and faults agree with the model, and it counts them" (seed: u32)
     with scenarios {
-  sample = model.random_model(seed)
+  sample = each(model.random_model(seed), model.low_model(seed))
   var rng = random.new(seed), channels = List<Int>(), assignment = ""
   for i, one in sample.stations {
-    channels.push(one.allowed[rng.below(one.allowed.size)] + Int(rng.chance(0.05)))
+    channels.push(one.allowed[rng.below(one.allowed.size)] + sample.step * Int(rng.chance(0.05)))
     assignment.add("t{i} {channels[i]}\n")
   }
 
@@ -229,8 +241,7 @@ test "an audit's verdict and faults agree with the model, and it counts them" (s
     } else {
       count = result.stdout.lines().size - 1
       expect result.exit_code == 1 and count > 0
-      expect result.stdout.lines()[..count].sorted().join("\n")
-        == sample.faults(channels).sorted().join("\n")
+      expect result.stdout.lines()[..count].join("\n") == sample.faults(channels).join("\n")
       expect result.stdout.lines()[count] == if count == 1 { "1 fault" } else { "{count} faults" }
     }
   })
@@ -245,6 +256,41 @@ test "an audit lists each false signal, with its hours" with scenarios {
       "2 x beacon (5950) - north (5900) lands on protected 6000, 0600-1200 2200-0200",
       "4 faults",
     ])
+  })
+}
+
+test "an audit's line for a result below zero begins with the high transmitter" with scenarios {
+  with_tool(() => {
+    write_file("site", low_and_high)
+    expect audit_of("low 3200\nhigh 15000")
+      == printed(1, ["high (15000) - 2 x low (3200) lands on protected 8600, 0000-2400", "1 fault"])
+  })
+}
+
+const three_bands = """
+  grid 3200-26100 step 5
+  transmitter high channels 15100 hours 1000-1400
+  transmitter low channels 3200
+  transmitter mid channels 5900 hours 0600-1200
+  """
+
+test "results below zero keep their places in an audit, and the rules about hours" with scenarios {
+  assignment = "high 15100\nlow 3200\nmid 5900\nnews 6000"
+  with_tool(() => {
+    write_file(
+      "site",
+      "{three_bands}\ntransmitter news channels 6000 hours 0900-1100\nprotect 5800",
+    )
+    expect audit_of(assignment) == printed(1, [
+      "high (15100) - low (3200) - mid (5900) lands on news (6000), 1000-1100",
+      "high (15100) - low (3200) - news (6000) lands on mid (5900), 1000-1100",
+      "2 x mid (5900) - news (6000) lands on protected 5800, 0900-1100",
+      "high (15100) - mid (5900) - news (6000) lands on low (3200), 1000-1100",
+      "4 faults",
+    ])
+
+    write_file("site", "{three_bands}\ntransmitter news channels 6000 hours 0900-1000")
+    expect audit_of(assignment) == printed(0, ["clear"])
   })
 }
 

@@ -102,7 +102,7 @@ pub fn is_clear(on_air: [Int], protected: [Int]) -> Bool {
 // Judges marks as channels that are so high that no result is below zero.
 pub fn is_ruler(marks: [Int]) -> Bool { is_clear(marks.map(mark => 1_000_000 + mark), []) }
 
-// Returns the lines that an audit should print, in any order, apart from its last.
+// Returns the lines that an audit should print, in order, apart from its last.
 pub fn Model.faults(self, channels: [Int]) -> List<Text> {
   var lines = List<Text>()
   for a, station in @stations {
@@ -118,17 +118,23 @@ pub fn Model.faults(self, channels: [Int]) -> List<Text> {
     }
 
     if @protected.has(channels[a]) { lines.push("{subject} is on a protected channel") }
-    for b in a..channels.size {
-      if b != a and channels[b] == channels[a] and @hours_of([a, b]) is some(hours) {
+    for b in a + 1..channels.size {
+      if channels[b] == channels[a] and @hours_of([a, b]) is some(hours) {
         lines.push("{subject} shares its channel with t{b}, {hours}")
       }
+    }
 
+    for b in a..channels.size {
       sum = if a == b { "2 x {subject}" } else { "{subject} + {tuned(channels, b)}" }
       for c in 0..channels.size {
         if channels[c] == channels[a] or channels[c] == channels[b] { continue }
-        for target in @targets(channels, a, b, c) {
-          lines.push("{sum} - {tuned(channels, c)} lands on {target}")
+        signal = if channels[c] > channels[a] + channels[b] {
+          "{tuned(channels, c)} - {sum.replace("+", "-")}"
+        } else {
+          "{sum} - {tuned(channels, c)}"
         }
+
+        for target in @targets(channels, a, b, c) { lines.push("{signal} lands on {target}") }
       }
     }
   }
@@ -138,7 +144,7 @@ pub fn Model.faults(self, channels: [Int]) -> List<Text> {
 
 // Says what a + b - c lands on, and when.
 fn Model.targets(self, channels: [Int], a: Int, b: Int, c: Int) -> List<Text> {
-  signal = channels[a] + channels[b] - channels[c]
+  signal = (channels[a] + channels[b] - channels[c]).abs()
   var found = List<Text>()
   if @protected.has(signal) and @hours_of([a, b, c]) is some(hours) {
     found.push("protected {signal}, {hours}")

@@ -93,16 +93,28 @@ pub fn fault(site: Site, channels: [Channel], a: Int, found: Fault) -> Text {
     }
     :false_signal(b, c, victim) => {
       var hours = transmitters[a].hours.during(transmitters[b].hours).during(transmitters[c].hours)
-      var target = "protected {site.grid.label(channels[a] + channels[b] - channels[c])}"
+      channel = site.grid.landing(channels[a], channels[b], channels[c])
+        else panic("a fault's signal is on a channel")
+      var target = "protected {site.grid.label(channel)}"
       if victim is some(d) {
         hours = hours.during(transmitters[d].hours)
         target = tuned(site, channels, d)
       }
 
-      sum = if a == b { "2 x {subject}" } else { "{subject} + {tuned(site, channels, b)}" }
-      "{sum} - {tuned(site, channels, c)} lands on {target}, {hours.text()}"
+      "{arithmetic(site, channels, a, b, c)} lands on {target}, {hours.text()}"
     }
   }
+}
+
+// Writes a + b - c, the other way round if it's below zero.
+fn arithmetic(site: Site, channels: [Channel], a: Int, b: Int, c: Int) -> Text {
+  (first, second, third) =
+    (tuned(site, channels, a), tuned(site, channels, b), tuned(site, channels, c))
+  if site.grid.frequency(channels[a] + channels[b] - channels[c]) < 0 {
+    return if a == b { "{third} - 2 x {first}" } else { "{third} - {first} - {second}" }
+  }
+
+  if a == b { "2 x {first} - {third}" } else { "{first} + {second} - {third}" }
 }
 
 fn tuned(site: Site, channels: [Channel], a: Int) -> Text {

@@ -2,8 +2,9 @@
 //
 // If a + b - c lands on t, then t is as far from a as b is from c. So a minute is clear if no two
 // pairs on air are equally far apart, and no pair is as far apart as one of them and a protected
-// channel. That takes a step for each pair, and not for each three.
-import ./grid { Channel, Channels, Run }
+// channel, or the image of a used or protected one (see grid.stet). That takes a step for each
+// pair, and not for each three.
+import ./grid { Channel, Channels }
 import ./hours { Hours, minutes_per_day }
 import ./site { Site }
 import ./validity
@@ -82,7 +83,8 @@ fn is_clear(site: Site, channels: [Channel], minute: Int, edit distances: Distan
   members = on_air(site, minute)
   used = members.map(a => channels[a])
   if not distances.measure(used) { return false }
-  if not site.protected.runs.all(run => distances.miss(run, used)) { return false }
+  if not site.protected.runs.all(run => distances.miss(run.first, run.last, used)) { return false }
+  if not distances.miss_images(site, used) { return false }
 
   prove every i in 0..used.size {
     every j in 0..used.size {
@@ -113,7 +115,7 @@ proof fn signal_misses(
 ) {
   require 0 <= i < used.size, 0 <= j < used.size, 0 <= k < used.size
   require distances.has_pairs(used, used.size, 0), differ(used, used.size, 0)
-  require every run in protected.runs { distances.avoid(run, used) }
+  require every run in protected.runs { distances.avoid(run.first, run.last, used) }
   claim is_harmless(used, protected, i, j, k)
 
   if k == i or k == j { return }
@@ -165,6 +167,9 @@ fn on_air(site: Site, minute: Int) -> List<Size> {
   found
 }
 
+// A channel or its image.
+type Target = Int where -(1 << 49) < it < 1 << 49
+
 // A list of distances, and a table that can say at once that one isn't in it.
 type Distances { list: List<Int>, longest: Int, slots: List<Bool> } where slots.size > 0
 
@@ -183,11 +188,11 @@ inline fn Distances.may_have(self, distance: Int) -> Bool {
   @slots[@slot(distance)] and distance <= @longest
 }
 
-spec fn Distances.has_pair(self, a: Channel, b: Channel) -> Bool {
+spec fn Distances.has_pair(self, a: Channel, b: Target) -> Bool {
   a != b and @list.has(gap(a, b)) and @may_have(gap(a, b))
 }
 
-inline fn gap(a: Channel, b: Channel) -> Int { (a - b).abs() }
+inline fn gap(a: Channel, b: Target) -> Int { (a - b).abs() }
 
 // Replaces the distances with those between these channels. Returns true only if they all differ.
 fn Distances.measure(edit self, used: [Channel]) -> Bool {
@@ -248,26 +253,35 @@ spec fn is_new(used: [Channel], i: Int, j: Int) -> Bool {
   }
 }
 
-// Returns true only if the run is at none of the distances from any of these channels. It goes
-// through the run's channels or through the distances, whichever are fewer.
-fn Distances.miss(self, run: Run, used: [Channel]) -> Bool {
-  claim if result { @avoid(run, used) }
+fn Distances.miss_images(self, site: Site, used: [Channel]) -> Bool {
+  sum = site.grid.image_sum() else return true
+  (some(low), some(high)) = (used.min(), used.max()) else return true
+  if not site.grid.is_over_an_octave(low, high) { return true }
 
-  if run.last - run.first > @list.size {
+  used.all(channel => @miss(sum - channel, sum - channel, used))
+    and site.protected.runs.all(run => @miss(sum - run.last, sum - run.first, used))
+}
+
+// Returns true only if first..=last is at none of the distances from any of these channels. It goes
+// through those targets or through the distances, whichever are fewer.
+fn Distances.miss(self, first: Target, last: Target, used: [Channel]) -> Bool {
+  claim if result { @avoid(first, last, used) }
+
+  if last - first > @list.size {
     return not used.any(a => @list.any(distance => {
-      run.first <= a + distance <= run.last or run.first <= a - distance <= run.last
+      first <= a + distance <= last or first <= a - distance <= last
     }))
   }
 
-  for target in run.first..run.last + 1 {
+  for target in first..last + 1 {
     if used.any(a => @may_have(gap(a, target))) { return false }
   }
 
   true
 }
 
-spec fn Distances.avoid(self, run: Run, used: [Channel]) -> Bool {
+spec fn Distances.avoid(self, first: Target, last: Target, used: [Channel]) -> Bool {
   every a in used {
-    every target in run.first..=run.last { not @has_pair(a, target) }
+    every target in first..=last { not @has_pair(a, target) }
   }
 }

@@ -1,6 +1,6 @@
-// The rules of SPEC.md, as plainly as they can be put. Only claims use them. An assignment is a
+// The rules of NOTES.md, as plainly as they can be put. Only claims use them. An assignment is a
 // list with a channel for each of the site's transmitters, in order.
-import ./grid { Channel, Channels }
+import ./grid { Channel, Channels, Grid }
 import ./hours { minutes_per_day }
 import ./site { Site, Transmitter }
 
@@ -26,12 +26,29 @@ pub spec fn is_clear_at(site: Site, channels: [Channel], minute: Int) -> Bool {
     every b in 0..channels.size {
       every c in 0..channels.size {
         if c != a and c != b and are_on_air(site, a, b, c, minute) {
-          not is_taken(site, channels, channels[a] + channels[b] - channels[c], minute)
+          not lands(site, channels, a, b, c, minute)
         }
       }
     }
   }
 }
+
+// Whether a + b - c lands on a channel that's used or protected.
+pub spec fn lands(site: Site, channels: [Channel], a: Int, b: Int, c: Int, minute: Int) -> Bool {
+  require 0 <= a < channels.size, 0 <= b < channels.size, 0 <= c < channels.size
+
+  signal_channel(site.grid, channels[a], channels[b], channels[c]) is some(channel)
+    and is_taken(site, channels, channel, minute)
+}
+
+// The channel whose frequency is exactly that of a + b - c, without its sign.
+pub spec fn signal_channel(grid: Grid, a: Int, b: Int, c: Int) -> Int? {
+  signal = (hertz(grid, a) + hertz(grid, b) - hertz(grid, c)).abs()
+  channel = (signal - grid.first) / grid.step
+  if hertz(grid, channel) == signal { channel } else { none }
+}
+
+pub spec fn hertz(grid: Grid, channel: Int) -> Int { grid.first + channel * grid.step }
 
 // Whether a channel is used or protected.
 pub spec fn is_taken(site: Site, channels: [Channel], channel: Int, minute: Int) -> Bool {
