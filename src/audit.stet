@@ -26,6 +26,15 @@ pub fn passes(site: Site, channels: [Channel]) -> Bool {
     }
   }
 
+  // Nor is one on three times another's frequency, which would jam the lower with its own signal.
+  claim if result {
+    every a in 0..channels.size {
+      every b in 0..channels.size { a == b or not is_triple(site, channels, a, b) }
+    }
+  } by {
+    none_is_triple(site, channels)
+  }
+
   each_fault(site, channels, (_, _) => {}) == 0
 }
 
@@ -44,6 +53,8 @@ pub fn each_fault<E>(site: Site, channels: [Channel], visit: fn(Int, Fault) fail
     if is_suspect[a] {
       count += each_clash(site, channels, a, fault => visit(a, fault))
     }
+
+    proof if not is_suspect[a] { cleared_has_no_clash(site, channels, a) }
   }
 
   count
@@ -144,7 +155,7 @@ fn pair_faults(site: Site, channels: [Channel], company: Company, a: Int, b: Int
     all_three = both.during(site.transmitters[c].hours)
     if all_three.is_empty() { continue }
 
-    product = site.grid.landing(channels[a], channels[b], channels[c]) else continue
+    product = site.grid.landing(channels[a] + channels[b] - channels[c]) else continue
     if site.protected.has(product) { faults.push(:false_signal(b, c, none)) }
     if company.used.has(product) {
       for victim in users(site, channels, company.members, product, all_three) {
@@ -191,8 +202,42 @@ pub spec fn is_blameless(site: Site, channels: [Channel], a: Int) -> Bool {
     and every b in a..channels.size { mix_cleanly(site, channels, a, b) }
 }
 
+proof fn cleared_has_no_clash(site: Site, channels: [Channel], a: Int) {
+  require channels.size == site.transmitters.size, 0 <= a < channels.size
+  require screen.is_cleared(site, channels, a)
+  claim every b in a + 1..channels.size { not share(site, channels, a, b) }
+  claim every b in a..channels.size { mix_cleanly(site, channels, a, b) }
+
+  // On a shared channel, 2a - b would land on a.
+  prove every b in a + 1..channels.size {
+    every minute in 0..minutes_per_day {
+      if validity.are_on_air(site, a, a, b, minute) { channels[a] != channels[b] }
+    }
+  } by {
+    prove not validity.lands(site, channels, a, a, b, minute)
+  }
+}
+
 spec fn share(site: Site, channels: [Channel], a: Int, b: Int) -> Bool {
   channels[a] == channels[b] and meet(site, a, b)
+}
+
+spec fn is_triple(site: Site, channels: [Channel], a: Int, b: Int) -> Bool {
+  (first, step) = (site.grid.first, site.grid.step)
+  first + channels[b] * step == 3 * (first + channels[a] * step) and meet(site, a, b)
+}
+
+proof fn none_is_triple(site: Site, channels: [Channel]) {
+  require validity.is_valid(site, channels)
+  claim every a in 0..channels.size {
+    every b in 0..channels.size { a == b or not is_triple(site, channels, a, b) }
+  } by {
+    if is_triple(site, channels, a, b) {
+      prove site.grid.image_sum() == 3 * channels[a] - channels[b]
+      prove validity.signal_channel(site.grid, channels[a], channels[a], channels[b])
+        == Int(channels[a])
+    }
+  }
 }
 
 spec fn mix_cleanly(site: Site, channels: [Channel], a: Int, b: Int) -> Bool {

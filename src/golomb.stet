@@ -2,7 +2,7 @@
 // claims use this.
 part proofs/golomb
 
-import ./grid { Channels }
+import ./grid { Channels, ImageSum }
 
 // Any list of numbers, for a claim to range over.
 pub spec data Marks { list: List<Int> }
@@ -80,6 +80,26 @@ pub spec fn keep_off(marks: [Int], origin: Int, protected: Channels) -> Bool {
   every run in protected.runs {
     every target in run.first - origin..run.last + 1 - origin { spares(marks, target) }
   }
+}
+
+// No false signal comes out on the image of a mark, or of a protected channel. The marks are
+// counted from the channel `origin`.
+pub spec fn miss_images(
+  marks: [Int],
+  origin: Int,
+  protected: Channels,
+  image_sum: ImageSum?,
+) -> Bool {
+  opaque
+  sum = image_sum else return true
+  miss_own_images(marks, sum - 2 * origin) and every run in protected.runs {
+    every target in sum - run.last - origin..sum - run.first + 1 - origin { spares(marks, target) }
+  }
+}
+
+pub spec fn miss_own_images(marks: [Int], image_sum: Int) -> Bool {
+  opaque
+  every mark in marks { misses(marks, image_sum - mark) }
 }
 
 pub spec fn are_distinct(numbers: [Int]) -> Bool {

@@ -31,33 +31,47 @@ pub fn Grid.channel_at(self, frequency: Hertz) -> Channel? {
   (frequency - @first) / @step
 }
 
-// Returns the channel that a + b - c lands on. One that's outside the grid is neither used nor
-// protected, and may be negative.
-pub fn Grid.landing(self, a: Channel, b: Channel, c: Channel) -> Int? {
-  hertz = @frequency(a + b - c)
-  if hertz >= 0 { return a + b - c }
-  if (-hertz - @first) % @step != 0 { return none }
-  (-hertz - @first) / @step
+// Returns the channel that a false signal lands on, given a + b - c in channels' numbers. It may be
+// outside the grid, where nothing is used or protected.
+pub fn Grid.landing(self, signal: Int) -> Int? {
+  claim result == @folded(signal)
+
+  if not @is_below_zero(signal) { return signal }
+  (try @image_sum()) - signal
+}
+
+pub spec fn Grid.folded(self, signal: Int) -> Int? {
+  opaque
+
+  claim if signal >= 0 { result == signal }
+  claim if @image_sum() is some(sum) and signal <= sum { result == sum - signal }
+  claim if result is some(channel) and channel != signal {
+    @image_sum() == signal + channel and @first + signal * @step < 0
+  }
+
+  if @first + signal * @step >= 0 { return signal }
+  (try @image_sum()) - signal
+}
+
+pub fn Grid.is_below_zero(self, signal: Int) -> Bool {
+  claim result == (@first + signal * @step < 0)
+
+  signal < -(@first / @step)
 }
 
 // Returns what any channel and its image add up to, or none if images fall between the steps.
 pub fn Grid.image_sum(self) -> ImageSum? {
+  claim every sum: Int { (result == sum) == (sum * @step == -2 * @first) }
+
   if 2 * @first % @step != 0 { return none }
   -(2 * @first / @step)
 }
-
-// Whether a false signal can be below zero, if its channels are all from `low` to `high`.
-pub fn Grid.is_over_an_octave(self, low: Channel, high: Channel) -> Bool {
-  @frequency(high) > 2 * @frequency(low)
-}
-
-pub fn Grid.frequency(self, channel: Int) -> Int { @first + channel * @step }
 
 // Returns the channel's frequency in kHz.
 pub fn Grid.label(self, channel: Channel) -> Text {
   claim spells(result, @first + channel * @step)
 
-  hertz = @frequency(channel)
+  hertz = @first + channel * @step
   (whole, rest) = (hertz / 1000, hertz % 1000)
   if rest == 0 { return "{whole}" }
   if rest % 100 == 0 { return "{whole}.{rest / 100}" }

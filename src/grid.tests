@@ -29,7 +29,8 @@ test "a channel's label reads back as that channel" (first: u32, step: u16, chan
 
 test "a channel's image is at minus its frequency, if that's on a step" (first: u8, step: u8) {
   grid = Grid { first, last: max_hertz, step: Int(step) % 8 + 1 }
-  image =
-    List.filled_by(600, i => -i).first_where(each => grid.frequency(each) == -grid.frequency(7))
+  image = List
+    .filled_by(600, i => -i)
+    .first_where(each => first + each * grid.step == -(first + 7 * grid.step))
   expect grid.image_sum().map(sum => sum - 7) == image
 }

@@ -22,9 +22,9 @@
 //             sums          bit s
 //
 // images.stet adds the false signals that are below zero.
-part images, proofs/mixer, proofs/layers
+part images, proofs/mixer, proofs/layers, proofs/images
 
-import ./golomb { Marks, is_part, is_ruler, lie_within, spares }
+import ./golomb { Marks, is_part, is_ruler, lie_within, miss_own_images, spares }
 import ./grid { Channels, ImageSum }
 import ./row { Block, Shifted, block_size }
 import ./validity
@@ -372,7 +372,8 @@ pub fn WideMixer.new(
   claim every air: Air {
     if air.first_words == first_words
         and air.lies_in(used)
-        and golomb.keep_off(air.marks.list, origin, protected) {
+        and golomb.keep_off(air.marks.list, origin, protected)
+        and golomb.miss_images(air.marks.list, origin, protected, image_sum) {
       result.serves(air)
     }
   }
@@ -383,6 +384,10 @@ pub fn WideMixer.new(
 
   var singles = List.filled(singles_size * size, u64(0))
   protect_all(edit singles, size, origin + 64 * first_word, protected)
+  if image_sum is some(sum) {
+    protect_images(edit singles, size, sum - origin - 64 * first_word, protected)
+  }
+
   var mixer = WideMixer {
     start: 64 * first_word,
     size,
@@ -399,15 +404,14 @@ pub fn WideMixer.new(
   prove every air: Air {
     if air.first_words == first_words
         and air.lies_in(used)
-        and golomb.keep_off(air.marks.list, origin, protected) {
+        and golomb.keep_off(air.marks.list, origin, protected)
+        and golomb.miss_images(air.marks.list, origin, protected, image_sum) {
       mixer.frames(air) and mixer.holds_singles(air.marks.lowered(mixer.start))
     }
   } by {
-    singles_are_protected(size, mixer.singles, air.marks, origin, mixer.start, protected)
-  }
-
-  if image_sum is some(sum) {
-    protect_images(edit mixer.singles, size, sum - origin - mixer.start, protected)
+    singles_are_protected(
+      size, mixer.singles, air.marks, origin, mixer.start, protected, image_sum, mixer.image_sum,
+    )
   }
 
   mixer.drop_layers()
@@ -428,6 +432,7 @@ pub WideMixer is Mixer {
       }
 
       @build_layer()
+      if @image_sum is some(sum) { @take_image(sum) }
     }
 
     pairs = @layers[@layer_start(@newest)..]
@@ -450,8 +455,14 @@ pub WideMixer is Mixer {
     }
 
     if @image_sum is some(sum) {
+      spec shifted = ruled_out
       find_strays(channel - @start, sum, @placed, edit @strays)
       rule_out_strays(@strays, @stretches, edit ruled_out)
+      prove every air: Air {
+        if @serves(air) { air.is_left_open(ruled_out, @placements() + [channel]) }
+      } by {
+        strays_leave_open(self, air, channel, sum, shifted, ruled_out)
+      }
     }
   }
 
@@ -490,10 +501,6 @@ inline fn WideMixer.build_layer(edit self) {
   @newest += 1
   @oldest = max(@oldest, @newest - layers_kept + 1)
   prove @follows(old self)
-  if @image_sum is some(sum) and sum - y >= -64 * @size {
-    take_channel(edit @singles, @size, sum - y)
-    add_image_pairs(y, sum - y, @size, @placed[..@newest], edit @layers[to..to + length])
-  }
 }
 
 inline fn WideMixer.drop_layer(edit self) {

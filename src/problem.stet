@@ -62,14 +62,17 @@ pub fn Problem.of(site: Site) -> Problem {
 }
 
 fn image_sum_for(kinds: [Kind], grid: Grid) -> ImageSum? {
+  claim result is none or result == grid.image_sum()
+
   low = try kinds.filter_map(kind => kind.lowest()).min()
   high = try kinds.filter_map(kind => kind.highest()).max()
-  if grid.is_over_an_octave(low, high) { grid.image_sum() } else { none }
+  if grid.is_below_zero(2 * low - high) { grid.image_sum() } else { none }
 }
 
 // Whether the problem asks no more than the site does.
 pub spec fn Problem.restates(self, site: Site) -> Bool {
   @protected == site.protected
+    and (@image_sum is none or @image_sum == site.grid.image_sum())
     and is_linked(@kinds, @groups)
     and are_separate(@kinds)
     and every group in @groups { are_together(site, group.transmitters) }

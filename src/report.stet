@@ -93,7 +93,7 @@ pub fn fault(site: Site, channels: [Channel], a: Int, found: Fault) -> Text {
     }
     :false_signal(b, c, victim) => {
       var hours = transmitters[a].hours.during(transmitters[b].hours).during(transmitters[c].hours)
-      channel = site.grid.landing(channels[a], channels[b], channels[c])
+      channel = site.grid.landing(channels[a] + channels[b] - channels[c])
         else panic("a fault's signal is on a channel")
       var target = "protected {site.grid.label(channel)}"
       if victim is some(d) {
@@ -110,7 +110,7 @@ pub fn fault(site: Site, channels: [Channel], a: Int, found: Fault) -> Text {
 fn arithmetic(site: Site, channels: [Channel], a: Int, b: Int, c: Int) -> Text {
   (first, second, third) =
     (tuned(site, channels, a), tuned(site, channels, b), tuned(site, channels, c))
-  if site.grid.frequency(channels[a] + channels[b] - channels[c]) < 0 {
+  if site.grid.is_below_zero(channels[a] + channels[b] - channels[c]) {
     return if a == b { "{third} - 2 x {first}" } else { "{third} - {first} - {second}" }
   }
 

@@ -55,6 +55,16 @@ pub inline fn without<n>(row: [u64; n], other: [u64; n]) -> [u64; n] {
   left
 }
 
+// Adds a row's words from `at` on to a block.
+pub inline fn add_block(edit block: Block, row: [u64], at: Size) {
+  claim every i in 0..block_bits {
+    has(block, i) == (has(old block, i) or has(row, 64 * at + i))
+  }
+
+  words = row[at..at + block_size]
+  for k in 0..block_size { block[k] |= words[k] }
+}
+
 // Returns a row with just bit i, or with none if i is outside it.
 pub inline fn only<n>(i: Int) -> [u64; n] {
   claim every j in 0..64 * n { has(result, j) == (j == i) }

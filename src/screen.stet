@@ -4,7 +4,7 @@
 // pairs on air are equally far apart, and no pair is as far apart as one of them and a protected
 // channel, or the image of a used or protected one (see grid.stet). That takes a step for each
 // pair, and not for each three.
-import ./grid { Channel, Channels }
+import ./grid { Channel, Channels, Grid }
 import ./hours { Hours, minutes_per_day }
 import ./site { Site }
 import ./validity
@@ -88,21 +88,24 @@ fn is_clear(site: Site, channels: [Channel], minute: Int, edit distances: Distan
 
   prove every i in 0..used.size {
     every j in 0..used.size {
-      every k in 0..used.size { is_harmless(used, site.protected, i, j, k) }
+      every k in 0..used.size { is_harmless(site, used, i, j, k) }
     }
   } by {
     signal_misses(distances, used, site.protected, i, j, k)
+    image_misses(distances, used, site, i, j, k)
   }
 
   proof minute_is_clear(site, channels, minute, members, used)
   true
 }
 
-spec fn is_harmless(used: [Channel], protected: Channels, i: Int, j: Int, k: Int) -> Bool {
-  signal = used[i] + used[j] - used[k]
-  k == i
-    or k == j
-    or (not validity.is_among(protected, signal) and every t in 0..used.size { used[t] != signal })
+spec fn is_harmless(site: Site, used: [Channel], i: Int, j: Int, k: Int) -> Bool {
+  channel = site.grid.folded(used[i] + used[j] - used[k]) else return true
+  k == i or k == j or is_free(used, site.protected, channel)
+}
+
+spec fn is_free(used: [Channel], protected: Channels, channel: Int) -> Bool {
+  not validity.is_among(protected, channel) and every t in 0..used.size { used[t] != channel }
 }
 
 proof fn signal_misses(
@@ -116,7 +119,7 @@ proof fn signal_misses(
   require 0 <= i < used.size, 0 <= j < used.size, 0 <= k < used.size
   require distances.has_pairs(used, used.size, 0), differ(used, used.size, 0)
   require every run in protected.runs { distances.avoid(run.first, run.last, used) }
-  claim is_harmless(used, protected, i, j, k)
+  claim k == i or k == j or is_free(used, protected, used[i] + used[j] - used[k])
 
   if k == i or k == j { return }
   signal = used[i] + used[j] - used[k]
@@ -129,6 +132,20 @@ proof fn signal_misses(
     prove t == i or is_new(used, max(t, i), min(t, i))
     prove is_new(used, max(j, k), min(j, k))
   }
+}
+
+proof fn image_misses(distances: Distances, used: [Channel], site: Site, i: Int, j: Int, k: Int) {
+  require 0 <= i < used.size, 0 <= j < used.size, 0 <= k < used.size
+  require distances.has_pairs(used, used.size, 0), distances.avoid_images(site, used)
+  require k == i or k == j or is_free(used, site.protected, used[i] + used[j] - used[k])
+  claim is_harmless(site, used, i, j, k)
+
+  signal = used[i] + used[j] - used[k]
+  channel = site.grid.folded(signal) else return
+  if k == i or k == j or channel == signal { return }
+  prove not stay_above_zero(site.grid, used)
+  prove distances.has_pair(used[max(j, k)], used[min(j, k)])
+  prove distances.has_pair(used[i], signal)
 }
 
 proof fn minute_is_clear(
@@ -146,7 +163,7 @@ proof fn minute_is_clear(
   require every a in 0..channels.size { members.has(a) or not validity.is_on_air(site, a, minute) }
   require every i in 0..used.size {
     every j in 0..used.size {
-      every k in 0..used.size { is_harmless(used, site.protected, i, j, k) }
+      every k in 0..used.size { is_harmless(site, used, i, j, k) }
     }
   }
 
@@ -253,13 +270,29 @@ spec fn is_new(used: [Channel], i: Int, j: Int) -> Bool {
   }
 }
 
+// Returns true only if no result below zero lands on a used or protected channel.
 fn Distances.miss_images(self, site: Site, used: [Channel]) -> Bool {
+  claim if result { @avoid_images(site, used) }
+
   sum = site.grid.image_sum() else return true
   (some(low), some(high)) = (used.min(), used.max()) else return true
-  if not site.grid.is_over_an_octave(low, high) { return true }
+  if not site.grid.is_below_zero(2 * low - high) { return true }
 
   used.all(channel => @miss(sum - channel, sum - channel, used))
     and site.protected.runs.all(run => @miss(sum - run.last, sum - run.first, used))
+}
+
+spec fn Distances.avoid_images(self, site: Site, used: [Channel]) -> Bool {
+  sum = site.grid.image_sum() else return true
+  stay_above_zero(site.grid, used)
+    or (every channel in used { @avoid(sum - channel, sum - channel, used) }
+      and every run in site.protected.runs { @avoid(sum - run.last, sum - run.first, used) })
+}
+
+spec fn stay_above_zero(grid: Grid, used: [Channel]) -> Bool {
+  every low in used {
+    every high in used { grid.first + (2 * low - high) * grid.step >= 0 }
+  }
 }
 
 // Returns true only if first..=last is at none of the distances from any of these channels. It goes

@@ -43,12 +43,16 @@ pub spec fn lands(site: Site, channels: [Channel], a: Int, b: Int, c: Int, minut
 
 // The channel whose frequency is exactly that of a + b - c, without its sign.
 pub spec fn signal_channel(grid: Grid, a: Int, b: Int, c: Int) -> Int? {
+  opaque
+
+  claim result == grid.folded(a + b - c)
+
   signal = (hertz(grid, a) + hertz(grid, b) - hertz(grid, c)).abs()
   channel = (signal - grid.first) / grid.step
   if hertz(grid, channel) == signal { channel } else { none }
 }
 
-pub spec fn hertz(grid: Grid, channel: Int) -> Int { grid.first + channel * grid.step }
+spec fn hertz(grid: Grid, channel: Int) -> Int { grid.first + channel * grid.step }
 
 // Whether a channel is used or protected.
 pub spec fn is_taken(site: Site, channels: [Channel], channel: Int, minute: Int) -> Bool {

@@ -135,3 +135,46 @@ pub proof fn part_keeps_off(part: [Int], whole: [Int], origin: Int, protected: C
     are_distinct(part)
   claim is_ruler(part), keep_off(part, origin, protected)
 }
+
+pub proof fn image_is_missed(marks: [Int], image_sum: Int, a: Int, b: Int, c: Int, t: Int) {
+  require miss_own_images(marks, image_sum), marks.has(a), marks.has(b), marks.has(c), marks.has(t)
+  claim c == a or c == b or a + b - c != image_sum - t
+}
+
+pub proof fn part_misses_images(
+  part: [Int],
+  whole: [Int],
+  origin: Int,
+  protected: Channels,
+  image_sum: ImageSum?,
+) {
+  require miss_images(whole, origin, protected, image_sum), is_part(part, whole)
+  claim miss_images(part, origin, protected, image_sum)
+}
+
+pub proof fn lowered_miss_images(
+  marks: [Int],
+  origin: Int,
+  by: Int,
+  protected: Channels,
+  image_sum: ImageSum?,
+) {
+  require miss_images(marks, origin, protected, image_sum)
+  claim miss_images(lowered(marks, by), origin + by, protected, image_sum)
+
+  sum = image_sum else return
+  low = lowered(marks, by)
+  prove every mark in low { misses(low, sum - 2 * (origin + by) - mark) } by {
+    prove marks.has(mark + by)
+    moved_misses(low, marks, by, false, sum - 2 * (origin + by) - mark)
+  }
+
+  prove every run in protected.runs {
+    every target in sum - run.last - origin - by..sum - run.first + 1 - origin - by {
+      spares(low, target)
+    }
+  } by {
+    prove spares(marks, target + by)
+    moved_misses(low, marks, by, false, target)
+  }
+}

@@ -24,6 +24,7 @@ spec fn are_built(layers: [Rows<narrow_size>], newest: Int, placed: [Int], marks
 spec fn WideMixer.has_frame_of(self, other: WideMixer) -> Bool {
   (@start, @size, @stretches, @placed) == (other.start, other.size, other.stretches, other.placed)
     and @layers.size == other.layers.size
+    and @image_sum == other.image_sum
 }
 
 // Whether the window has each stretch that's used, in its right place.
@@ -51,15 +52,24 @@ spec fn WideMixer.holds_singles(self, marks: Marks) -> Bool {
   fits_window(@size, marks)
     and @newest <= @placed.size
     and @layers.size == layers_kept * pairs_size * @size
-    and are_explained(@size, @singles, @placed[..@newest], marks)
+    and are_explained(@size, @singles, @placed[..@newest], marks, @image_sum)
 }
 
-spec fn are_explained(size: Int, singles: [u64], placed: [Int], marks: Marks) -> Bool {
-  every bit in 0..64 * singles.size {
-    if row.has(singles, bit) {
-      placed.has(channel_of(size, bit)) or spares(marks.list, channel_of(size, bit))
+spec fn are_explained(
+  size: Int,
+  singles: [u64],
+  placed: [Int],
+  marks: Marks,
+  image_sum: ImageSum?,
+) -> Bool {
+  (if image_sum is some(sum) { miss_own_images(marks.list, sum) })
+    and every bit in 0..64 * singles.size {
+      if row.has(singles, bit) {
+        placed.has(channel_of(size, bit))
+          or spares(marks.list, channel_of(size, bit))
+          or (image_sum is some(sum) and placed.has(sum - channel_of(size, bit)))
+      }
     }
-  }
 }
 
 spec fn WideMixer.layer(self, k: Int) -> [u64] {
@@ -98,16 +108,24 @@ proof fn singles_are_protected(
   origin: Int,
   start: Int,
   protected: Channels,
+  image_sum: ImageSum?,
+  in_window: ImageSum?,
 ) {
   require is_ruler(marks.list), golomb.keep_off(marks.list, origin, protected)
+  require golomb.miss_images(marks.list, origin, protected, image_sum)
+  require if in_window is some(sum) { image_sum == sum + 2 * (origin + start) }
   require every bit in 0..64 * singles.size {
     if row.has(singles, bit) {
       validity.is_among(protected, origin + start + channel_of(size, bit))
+        or (image_sum is some(sum)
+          and validity.is_among(protected, sum - origin - start - channel_of(size, bit)))
     }
   }
 
-  claim is_ruler(marks.lowered(start).list), are_explained(size, singles, [], marks.lowered(start))
+  claim is_ruler(marks.lowered(start).list),
+    are_explained(size, singles, [], marks.lowered(start), in_window)
 
+  golomb.lowered_miss_images(marks.list, origin, start, protected, image_sum)
   low = marks.lowered(start).list
   prove every bit in 0..64 * singles.size {
     if row.has(singles, bit) { spares(low, channel_of(size, bit)) }
@@ -116,9 +134,15 @@ proof fn singles_are_protected(
   }
 }
 
-proof fn rest_is_allowed(size: Int, singles: [u64], placed: [Int], marks: Marks) {
+proof fn rest_is_allowed(
+  size: Int,
+  singles: [u64],
+  placed: [Int],
+  marks: Marks,
+  image_sum: ImageSum?,
+) {
   require fits_window(size, marks),
-    are_explained(size, singles, placed, marks),
+    are_explained(size, singles, placed, marks, image_sum),
     marks.has_each(placed)
 
   spec rest = marks.without_each(placed)
@@ -143,7 +167,7 @@ proof fn layer_is_built(before: WideMixer, after: WideMixer, marks: Marks) {
   y = before.placed[before.newest]
   prove after.holds_singles(marks)
   if marks.has_each(placed + [y]) {
-    rest_is_allowed(before.size, before.singles, placed, marks)
+    rest_is_allowed(before.size, before.singles, placed, marks, before.image_sum)
     pairs_follow(
       before.size,
       before.singles,
@@ -181,6 +205,6 @@ proof fn wide_leaves_open(
 
   prove marks.has_each(mixer.placed) and marks.list.has(y) and not mixer.placed.has(y)
   rest = marks.without_each(mixer.placed)
-  rest_is_allowed(mixer.size, mixer.singles, mixer.placed, marks)
+  rest_is_allowed(mixer.size, mixer.singles, mixer.placed, marks, mixer.image_sum)
   none_is_ruled_out(mixer.size, mixer.singles, pairs, rest, y)
 }

@@ -15,6 +15,12 @@ pub proof fn assignment_solves(site: Site, channels: [Channel], problem: Problem
   }
 
   prove every g, group in problem.groups {
+    miss_images(solution.by_group[g], 0, problem.protected, problem.image_sum)
+  } by {
+    group_is_clear(site, channels, group.transmitters)
+  }
+
+  prove every g, group in problem.groups {
     share_out(solution.by_kind, group.kinds, solution.by_group[g])
   } by {
     kinds_share_out(channels, problem.kinds, group, solution.by_kind)
@@ -41,12 +47,14 @@ proof fn group_is_clear(site: Site, channels: [Channel], members: [Int]) {
   claim have_own_channels(members, channels)
   claim is_ruler(channels_of(members, channels))
   claim spares_all(channels_of(members, channels), site.protected)
+  claim miss_images(channels_of(members, channels), 0, site.protected, site.grid.image_sum())
 
   prove every minute in 0..minutes_per_day {
     if are_on_air_at(site, members, minute) {
       have_own_channels(members, channels)
         and is_ruler(channels_of(members, channels))
         and spares_all(channels_of(members, channels), site.protected)
+        and miss_images(channels_of(members, channels), 0, site.protected, site.grid.image_sum())
     }
   } by {
     minute_is_clear(site, channels, members, minute)
@@ -59,9 +67,54 @@ proof fn minute_is_clear(site: Site, channels: [Channel], members: [Int], minute
 
   spec marks = channels_of(members, channels)
   claim have_own_channels(members, channels), is_ruler(marks), spares_all(marks, site.protected)
+  claim miss_images(marks, 0, site.protected, site.grid.image_sum())
 
   prove every a in members {
     every b in members { a == b or channels[a] != channels[b] }
+  } by {
+    prove a == b or not validity.lands(site, channels, a, a, b, minute)
+  }
+
+  on_air = channels_of(members, channels)
+  prove every mark in on_air { is_missed(site, on_air, mark) } by {
+    taken_is_missed(site, channels, members, minute, mark)
+  }
+
+  prove every run in site.protected.runs {
+    every target in run.first..run.last + 1 { golomb.spares(on_air, target) }
+  } by {
+    taken_is_missed(site, channels, members, minute, target)
+  }
+
+  sum = site.grid.image_sum() else return
+  prove every run in site.protected.runs {
+    every target in sum - run.last..sum - run.first + 1 { golomb.spares(on_air, target) }
+  } by {
+    taken_is_missed(site, channels, members, minute, sum - target)
+  }
+}
+
+// No false signal comes out on this channel, or on its image.
+spec fn is_missed(site: Site, marks: [Int], channel: Int) -> Bool {
+  golomb.misses(marks, channel)
+    and if site.grid.image_sum() is some(sum) { golomb.misses(marks, sum - channel) }
+}
+
+proof fn taken_is_missed(site: Site, channels: [Channel], members: [Int], minute: Int, taken: Int) {
+  require channels.size == site.transmitters.size, validity.is_clear_at(site, channels, minute)
+  require are_on_air_at(site, members, minute),
+    taken >= 0,
+    validity.is_taken(site, channels, taken, minute)
+  claim is_missed(site, channels_of(members, channels), taken)
+
+  prove every a in members {
+    every b in members {
+      every c in members {
+        c == a or c == b or site.grid.folded(channels[a] + channels[b] - channels[c]) != taken
+      }
+    }
+  } by {
+    prove c == a or c == b or not validity.lands(site, channels, a, b, c, minute)
   }
 }
 
