@@ -145,6 +145,7 @@ fn pair_faults(site: Site, channels: [Channel], company: Company, a: Int, b: Int
   claim result.is_empty() == mix_cleanly(site, channels, a, b)
 
   both = site.transmitters[a].hours.during(site.transmitters[b].hours)
+  zero = site.grid.zero()  // This keeps its division out of the loop.
   var faults = List<Fault>()
   for at, c in company.members {
     invariant faults.is_empty()
@@ -155,7 +156,9 @@ fn pair_faults(site: Site, channels: [Channel], company: Company, a: Int, b: Int
     all_three = both.during(site.transmitters[c].hours)
     if all_three.is_empty() { continue }
 
-    product = site.grid.landing(channels[a] + channels[b] - channels[c]) else continue
+    var product = channels[a] + channels[b] - channels[c]
+    if product < zero { product = site.grid.landing(product) else continue }
+    prove site.grid.folded(channels[a] + channels[b] - channels[c]) == product
     if site.protected.has(product) { faults.push(:false_signal(b, c, none)) }
     if company.used.has(product) {
       for victim in users(site, channels, company.members, product, all_three) {

@@ -56,8 +56,11 @@ pub spec fn Grid.folded(self, signal: Int) -> Int? {
 pub fn Grid.is_below_zero(self, signal: Int) -> Bool {
   claim result == (@first + signal * @step < 0)
 
-  signal < -(@first / @step)
+  signal < @zero()
 }
+
+// Returns the lowest number that isn't below 0 Hz.
+pub fn Grid.zero(self) -> Int { -(@first / @step) }
 
 // Returns what any channel and its image add up to, or none if images fall between the steps.
 pub fn Grid.image_sum(self) -> ImageSum? {
