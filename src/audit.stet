@@ -45,6 +45,10 @@ pub fn each_fault<E>(site: Site, channels: [Channel], visit: fn(Int, Fault) fail
   claim if succeeds { (result == 0) == validity.is_valid(site, channels) }
 
   is_suspect = screen.suspects(site, channels)
+  prove every a in 0..channels.size { is_suspect[a] or has_no_clash(site, channels, a) } by {
+    if not is_suspect[a] { cleared_has_no_clash(site, channels, a) }
+  }
+
   var count: Size = 0
   for a in 0..channels.size {
     invariant (count == 0) == every done in 0..a { is_blameless(site, channels, done) }
@@ -53,8 +57,6 @@ pub fn each_fault<E>(site: Site, channels: [Channel], visit: fn(Int, Fault) fail
     if is_suspect[a] {
       count += each_clash(site, channels, a, fault => visit(a, fault))
     }
-
-    proof if not is_suspect[a] { cleared_has_no_clash(site, channels, a) }
   }
 
   count
@@ -63,11 +65,7 @@ pub fn each_fault<E>(site: Site, channels: [Channel], visit: fn(Int, Fault) fail
 // A fault that involves several transmitters is listed under just one of them.
 fn each_clash<E>(site: Site, channels: [Channel], a: Int, visit: fn(Fault) fails E) -> Size {
   require channels.size == site.transmitters.size, 0 <= a < channels.size
-  claim if succeeds {
-    (result == 0)
-      == (every b in a + 1..channels.size { not share(site, channels, a, b) }
-        and every b in a..channels.size { mix_cleanly(site, channels, a, b) })
-  }
+  claim if succeeds { (result == 0) == has_no_clash(site, channels, a) }
 
   shared = pass_on(sharing_faults(site, channels, a), visit)
   company = Company.of(site, channels, a)
@@ -200,16 +198,22 @@ fn overlap(site: Site, a: Int, b: Int) -> Bool {
 pub spec fn is_blameless(site: Site, channels: [Channel], a: Int) -> Bool {
   require channels.size == site.transmitters.size, 0 <= a < channels.size
 
-  validity.may_use(site, site.transmitters[a], channels[a])
-    and every b in a + 1..channels.size { not share(site, channels, a, b) }
+  validity.may_use(site, site.transmitters[a], channels[a]) and has_no_clash(site, channels, a)
+}
+
+spec fn has_no_clash(site: Site, channels: [Channel], a: Int) -> Bool {
+  opaque
+
+  require 0 <= a < channels.size
+
+  every b in a + 1..channels.size { not share(site, channels, a, b) }
     and every b in a..channels.size { mix_cleanly(site, channels, a, b) }
 }
 
 proof fn cleared_has_no_clash(site: Site, channels: [Channel], a: Int) {
   require channels.size == site.transmitters.size, 0 <= a < channels.size
   require screen.is_cleared(site, channels, a)
-  claim every b in a + 1..channels.size { not share(site, channels, a, b) }
-  claim every b in a..channels.size { mix_cleanly(site, channels, a, b) }
+  claim has_no_clash(site, channels, a)
 
   // On a shared channel, 2a - b would land on a.
   prove every b in a + 1..channels.size {
