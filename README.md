@@ -4,6 +4,13 @@ Transmitters that share a site can mix, and make false signals. clearfreq choose
 that, among those on air together, neither 2a − b nor a + b − c lands on a channel that's in use or
 protected. It can also audit an assignment that you already have.
 
+A result below zero is a signal on that frequency without its sign, so 3200 and 15000 make one on
+8600. An audit writes that as `high (15000) - 2 x low (3200)`. A signal only lands on a channel if
+it's exactly on its frequency, and on some grids those from below zero fall between the channels.
+
+**Harmonics, plain sums and differences, and other orders aren't looked at.** A plan that's `clear`
+may still have 2a, a + b or 3a − 2b on one of your channels.
+
 Build it with `stet build -o clearfreq`, and describe your site in a file such as site.txt:
 
     grid 5900-6200 step 5
@@ -48,25 +55,33 @@ says how many placements it tried.
 ## Speed
 For each set of transmitters that are on air together, the search keeps their channels, sums and
 differences as rows of bits. Four shifts of those rows rule out every candidate that a placement
-spoils (src/mixer.stet). Four searches run at once, each in its own style. On four cores:
+spoils (src/mixer.stet), apart from a few whose signals are below zero (src/images.stet). Four
+searches run at once, each in its own style. On four cores:
 
 | Site | Placements a second |
 |-|-|
-| 12 transmitters, always on air, in 100 channels | 100 million |
-| 80 broadcasts a day, in one band of 101 channels | 17 million |
-| 200 broadcasts a day, across the shortwave bands, on a grid of 4,581 channels | 3 million |
+| 12 transmitters, always on air, in 100 channels | 180 million |
+| The same, where the highest channel is more than twice the lowest | 35 million |
+| 80 broadcasts a day, in one band of 101 channels | 25 million |
+| 200 broadcasts a day, across the shortwave bands, on a grid of 4,581 channels | 5 million |
 
 Between their rounds, a different search takes the transmitters that are confined to one band of up
 to 256 channels, and tries to show that they can't fit (src/refuter.stet). That usually settles an
-overfull band in well under a second.
+overfull band in well under a second. It leaves out results below zero, so a site that only those
+make impossible has to be settled by the main search.
 
-A roomy site is planned in a few milliseconds, and 10,000 two-minute broadcasts in 0.2 seconds. A
-site that's nearly full can still outlast any time limit, and so can one that's overfull across
-several bands. A hard site of 220 broadcasts needs 9 MB. Memory grows with the number of channels:
-200 broadcasts on a 100 Hz grid over all of shortwave need 400 MB.
+Results below zero cost nothing where no allowed or fixed frequency is more than twice another.
+Across the shortwave bands, they take about a fifth off the placements a second, and leave less
+room: of 40 drawn stations, 26 are planned within a second, and 30 would be without them.
 
-An audit of 10,000 two-minute broadcasts with faults all day takes a second, and one of 20,000 takes
-four.
+A roomy site, such as 100 broadcasts a day across eight bands, is planned in a few milliseconds, and
+10,000 two-minute broadcasts in 0.15 seconds. A site that's nearly full can still outlast any time
+limit, and so can one that's overfull across several bands. A hard site of 210 broadcasts needs
+9 MB. Memory grows with the number of channels: 200 broadcasts on a 100 Hz grid, each with two of
+the shortwave bands, need 200 MB.
+
+An audit of 10,000 two-minute broadcasts with faults all day takes 0.4 seconds, and one of 20,000
+takes two.
 
 To time two builds on drawn sites, and check that they give the same answers:
 
@@ -85,9 +100,10 @@ don't say that a run finishes, or that it can't stop with an internal error.
   `--time` has passed.
 - If its output is written, `audit` prints just `clear` and exits with 0 exactly when every
   transmitter is on an allowed channel that isn't protected, no fixed one has moved, and no false
-  signal lands on a used or protected channel. Otherwise it ends with a count of faults, and exits
-  with 1.
-- In an assignment that passes, no two transmitters are on one channel at the same time.
+  signal, above or below zero, lands on a used or protected channel. Otherwise it ends with a count
+  of faults, and exits with 1.
+- In an assignment that passes, no two transmitters are on one channel at the same time, and none is
+  on air with one on three times its frequency.
 - The table of a plan has a row for each transmitter, with its name and the exact frequency of its
   channel. The proof stops where a library lines up the columns.
 
@@ -107,8 +123,8 @@ both checks pass, and it would stop with an error sooner than print a bad plan.
 - That the tuned search takes the same steps as the plain one in src/plain_search.tests, and so gives
   the same plan.
 - Reading the files, and refusing their mistakes.
-- Which faults an audit lists and how many, the hours that are printed, and the reason that's given
-  for an impossible site, like the wording of all that goes to standard error.
+- Which faults an audit lists and how many, their wording and order, the hours that are printed, and
+  the reason that's given for an impossible site, like all else that goes to standard error.
 - Speed. No claim limits time or memory, or says how soon after `--time` the search stops.
 
 The proof of the first point starts from src/solution.stet, which says what an assignment is to the

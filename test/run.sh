@@ -103,6 +103,10 @@ expect_plan narrow '2013085443 299'
 ruler_site 14 150 > wider
 expect_plan wider '3125692597 322'
 
+# A roomy station is planned in the first round.
+schedule 100 "$bands" > roomy
+expect_exit 0 "$PROGRAM" plan roomy --time 0s
+
 # Only the search of its bottleneck can settle this in time.
 { ruler_site 13 112; echo 'protect 1030 1070'; } > full
 expect_exit 1 "$PROGRAM" plan full --time 30s
