@@ -31,8 +31,6 @@ pub fn passes(site: Site, channels: [Channel]) -> Bool {
     every a in 0..channels.size {
       every b in 0..channels.size { a == b or not is_triple(site, channels, a, b) }
     }
-  } by {
-    none_is_triple(site, channels)
   }
 
   each_fault(site, channels, (_, _) => {}) == 0
@@ -220,8 +218,6 @@ proof fn cleared_has_no_clash(site: Site, channels: [Channel], a: Int) {
     every minute in 0..minutes_per_day {
       if validity.are_on_air(site, a, a, b, minute) { channels[a] != channels[b] }
     }
-  } by {
-    prove not validity.lands(site, channels, a, a, b, minute)
   }
 }
 
@@ -232,19 +228,6 @@ spec fn share(site: Site, channels: [Channel], a: Int, b: Int) -> Bool {
 spec fn is_triple(site: Site, channels: [Channel], a: Int, b: Int) -> Bool {
   (first, step) = (site.grid.first, site.grid.step)
   first + channels[b] * step == 3 * (first + channels[a] * step) and meet(site, a, b)
-}
-
-proof fn none_is_triple(site: Site, channels: [Channel]) {
-  require validity.is_valid(site, channels)
-  claim every a in 0..channels.size {
-    every b in 0..channels.size { a == b or not is_triple(site, channels, a, b) }
-  } by {
-    if is_triple(site, channels, a, b) {
-      prove site.grid.image_sum() == 3 * channels[a] - channels[b]
-      prove validity.signal_channel(site.grid, channels[a], channels[a], channels[b])
-        == Int(channels[a])
-    }
-  }
 }
 
 spec fn mix_cleanly(site: Site, channels: [Channel], a: Int, b: Int) -> Bool {

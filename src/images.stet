@@ -50,8 +50,6 @@ inline fn WideMixer.take_image(edit self, image_sum: ImageSum) {
       edit @layers[start..start + pairs_size * @size],
     )
   }
-
-  prove @has_image_after(old self, image_sum)
 }
 
 // Adds the pairs that y's own image makes, and that `add_pairs` hasn't. y is among those placed.
@@ -109,8 +107,6 @@ inline fn rule_out_strays(strays: [u64], stretches: [Stretch], edit ruled_out: [
   claim only_add(ruled_out, old ruled_out, strays, stretches)
 
   for stretch in stretches {
-    invariant only_add(ruled_out, old ruled_out, strays, stretches)
-
     row.add_block(edit ruled_out[stretch.number], strays, stretch.at)
   }
 }

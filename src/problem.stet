@@ -51,7 +51,6 @@ pub fn Problem.of(site: Site) -> Problem {
 
   image_sum = image_sum_for(kinds, site.grid)
   problem = Problem { kinds, groups, protected: site.protected, image_sum }
-  prove problem.restates(site)
   prove every channels: List<Channel> {
     if validity.is_valid(site, channels) { solution.has_solution(problem) }
   } by {

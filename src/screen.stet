@@ -23,7 +23,6 @@ pub fn suspects(site: Site, channels: [Channel]) -> List<Bool> {
   var distances = Distances.new((channels.max() else 0) - (channels.min() else 0))
   var is_suspect = List.filled(channels.size, false)
   for minute in reverse 0..minutes_per_day {
-    invariant is_suspect.size == channels.size
     invariant every later in minute..minutes_per_day {
       is_covered(site, channels, is_suspect, later)
     }
@@ -128,10 +127,7 @@ proof fn signal_misses(
   }
 
   // If it landed on t, then t would be as far from i as j is from k.
-  prove every t in 0..used.size { used[t] != signal } by {
-    prove t == i or is_new(used, max(t, i), min(t, i))
-    prove is_new(used, max(j, k), min(j, k))
-  }
+  prove every t in 0..used.size { used[t] != signal }
 }
 
 proof fn image_misses(distances: Distances, used: [Channel], site: Site, i: Int, j: Int, k: Int) {
@@ -143,8 +139,6 @@ proof fn image_misses(distances: Distances, used: [Channel], site: Site, i: Int,
   signal = used[i] + used[j] - used[k]
   channel = site.grid.folded(signal) else return
   if k == i or k == j or channel == signal { return }
-  prove not stay_above_zero(site.grid, used)
-  prove distances.has_pair(used[max(j, k)], used[min(j, k)])
   prove distances.has_pair(used[i], signal)
 }
 

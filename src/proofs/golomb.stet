@@ -164,10 +164,6 @@ pub proof fn lowered_miss_images(
 
   sum = image_sum else return
   low = lowered(marks, by)
-  prove every mark in low { misses(low, sum - 2 * (origin + by) - mark) } by {
-    prove marks.has(mark + by)
-    moved_misses(low, marks, by, false, sum - 2 * (origin + by) - mark)
-  }
 
   prove every run in protected.runs {
     every target in sum - run.last - origin - by..sum - run.first + 1 - origin - by {
@@ -175,6 +171,5 @@ pub proof fn lowered_miss_images(
     }
   } by {
     prove spares(marks, target + by)
-    moved_misses(low, marks, by, false, target)
   }
 }

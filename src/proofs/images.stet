@@ -52,8 +52,6 @@ proof fn image_is_taken(before: WideMixer, after: WideMixer, marks: Marks, image
 
   placed = before.placed[..before.newest]
   y = before.placed[before.newest - 1]
-  prove placed[before.newest - 1] == y and placed.has(y)
-  prove after.holds_singles(marks)
   if marks.has_each(placed) and before.oldest <= before.newest {
     image_pairs_are_allowed(
       before.size,
@@ -117,30 +115,6 @@ spec fn only_add(ruled_out: [Block], before: [Block], strays: [u64], stretches: 
   }
 }
 
-proof fn none_is_stray(marks: Marks, placed: [Int], y: Int, image_sum: Int) {
-  require miss_own_images(marks.list, image_sum),
-    marks.has_each(placed),
-    marks.list.has(y),
-    not placed.has(y)
-  claim every x in marks.list {
-    x == y or placed.has(x) or not is_stray(x, y, image_sum, placed)
-  } by {
-    image = image_sum - y
-    if placed.has(x + y - image) {
-      golomb.image_is_missed(marks.list, image_sum, x, y, x + y - image, y)
-    }
-
-    if placed.has(2 * x - image) {
-      golomb.image_is_missed(marks.list, image_sum, x, x, 2 * x - image, y)
-    }
-
-    golomb.image_is_missed(marks.list, image_sum, x, x, y, y)
-    golomb.image_is_missed(marks.list, image_sum, y, y, x, y)
-    golomb.image_is_missed(marks.list, image_sum, x, x, y, x)
-    golomb.image_is_missed(marks.list, image_sum, y, y, x, x)
-  }
-}
-
 proof fn strays_leave_open(
   mixer: WideMixer,
   air: Air,
@@ -159,9 +133,9 @@ proof fn strays_leave_open(
   claim air.is_left_open(ruled_out, mixer.placements() + [channel])
 
   if not air.marks.has_each(mixer.placements() + [channel]) { return }
-  (marks, y) = (air.marks.lowered(mixer.start), channel - mixer.start)
-  prove marks.has_each(mixer.placed) and marks.list.has(y) and not mixer.placed.has(y)
-  none_is_stray(marks, mixer.placed, y, image_sum)
+
+  // With the placement, a stray would put a signal on the image of one of the assignment's
+  // channels.
   prove every x in air.marks.list {
     (mixer.placements() + [channel]).has(x) or not row.has(mixer.strays, x - mixer.start)
   }

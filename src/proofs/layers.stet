@@ -125,7 +125,6 @@ proof fn singles_are_protected(
   claim is_ruler(marks.lowered(start).list),
     are_explained(size, singles, [], marks.lowered(start), in_window)
 
-  golomb.lowered_miss_images(marks.list, origin, start, protected, image_sum)
   low = marks.lowered(start).list
   prove every bit in 0..64 * singles.size {
     if row.has(singles, bit) { spares(low, channel_of(size, bit)) }

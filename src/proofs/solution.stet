@@ -71,19 +71,13 @@ proof fn minute_is_clear(site: Site, channels: [Channel], members: [Int], minute
 
   prove every a in members {
     every b in members { a == b or channels[a] != channels[b] }
-  } by {
-    prove a == b or not validity.lands(site, channels, a, a, b, minute)
   }
 
   on_air = channels_of(members, channels)
-  prove every mark in on_air { is_missed(site, on_air, mark) } by {
-    taken_is_missed(site, channels, members, minute, mark)
-  }
+  prove every mark in on_air { is_missed(site, on_air, mark) }
 
   prove every run in site.protected.runs {
     every target in run.first..run.last + 1 { golomb.spares(on_air, target) }
-  } by {
-    taken_is_missed(site, channels, members, minute, target)
   }
 
   sum = site.grid.image_sum() else return
@@ -113,8 +107,6 @@ proof fn taken_is_missed(site: Site, channels: [Channel], members: [Int], minute
         c == a or c == b or site.grid.folded(channels[a] + channels[b] - channels[c]) != taken
       }
     }
-  } by {
-    prove c == a or c == b or not validity.lands(site, channels, a, b, c, minute)
   }
 }
 
