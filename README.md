@@ -60,7 +60,7 @@ searches run at once, each in its own style. On four cores:
 
 | Site | Placements a second |
 |-|-|
-| 12 transmitters, always on air, in 100 channels | 180 million |
+| 12 transmitters, always on air, in 100 channels | 130 million |
 | The same, where the highest channel is more than twice the lowest | 35 million |
 | 80 broadcasts a day, in one band of 101 channels | 25 million |
 | 200 broadcasts a day, across the shortwave bands, on a grid of 4,581 channels | 5 million |
