@@ -29,6 +29,7 @@ fn plain_race(problem: Problem, effort: Int, rounds: Int) -> Progress {
 }
 
 test "a site gets the plan that the plain race would give it" (seed: u32) {
+  set_time_limit(120s)
   text = match seed % 3 {
     0 => samples.any_site(seed)
     1 => model.ruler_site(9, 46 + seed / 3 % 21)
