@@ -8,7 +8,7 @@ part proofs/drafts, proofs/goal, proofs/setup
 import masks
 import ./blame
 import ./golomb { Marks, are_distinct }
-import ./grid { Channel }
+import ./grid { Channel, Steps }
 import ./layout { Layout, Piece, is_cut }
 import ./mixer { Air, Mixer }
 import ./problem { Kind, Problem }
@@ -22,7 +22,14 @@ pub type Spot = Size
 pub type Slot = Int where 0 <= it <= 1 << 48
 
 // The state of one kind of transmitter. `words` is how many words its candidates have.
-pub data Pool { first_slot: Slot, end_slot: Slot, waiting: Size, words: Size, seats: List<Seat> }
+pub data Pool {
+  first_slot: Slot,
+  end_slot: Slot,
+  waiting: Size,
+  words: Size,
+  spacing: Steps,
+  seats: List<Seat>,
+}
 
 // A group that a kind is in, and which of the group's `turns` is the kind's.
 pub data Seat { group: Size, turn: Size }
@@ -72,6 +79,7 @@ pub type Board<M> {
   // How many words the plain search would have handled. It decides which style gets an answer
   // first, so counting it another way would change plans.
   pub readonly work: Int,
+  is_spaced: Bool,
   origin: Channel,
   stretches: List<Size>,
   pages: List<Page>,
@@ -109,6 +117,7 @@ pub fn Board.new<M: Mixer>(problem: Problem, layout: Layout, take mixers: List<M
       end_slot: 0,
       waiting: kind.transmitters.size,
       words: kind.candidates.size,
+      spacing: kind.spacing,
       seats: [],
     }),
     spare: problem.kinds.map(kind => {
@@ -118,6 +127,7 @@ pub fn Board.new<M: Mixer>(problem: Problem, layout: Layout, take mixers: List<M
     positions: kinds,
     placements: [],
     work: 0,
+    is_spaced: problem.is_spaced(),
     origin: layout.origin,
     stretches: layout.stretches,
     pages: List.filled(layout.pieces.sum(pieces => pieces.size).ceil_div(64), Page {}),
@@ -471,6 +481,11 @@ inline fn Board.draft_placement<M: Mixer>(edit self, kind: Size, spot: Spot, wor
     if group.waiting_words == words { continue }
 
     @work += group_work(group.window_words, group.waiting_words - words)
+    if @is_spaced {
+      neighbor = Neighbor { channel, spacing: @pools[kind].spacing }
+      keep_away(neighbor, group.rosters, @pools, @stretches, edit @pages, edit @drafted_pages)
+    }
+
     group.mixer.rule_out(channel, edit @ruled_out)
     prove every goal: Goal {
       if (old self).can_draft(goal, kind, spot) {
@@ -485,6 +500,42 @@ inline fn Board.draft_placement<M: Mixer>(edit self, kind: Size, spot: Spot, wor
   }
 
   none
+}
+
+// A transmitter that's being placed, as those that wait see it.
+data Neighbor { channel: Channel, spacing: Steps }
+
+// Takes what's too near a placement from the drafts of a group's kinds. A mixer can't, since each
+// kind has its own spacing. It's left to `strike` to notice any that now lack room.
+fn keep_away(
+  neighbor: Neighbor,
+  rosters: [Roster],
+  pools: [Pool],
+  stretches: [Size],
+  edit pages: [Page],
+  edit drafted_pages: List<Size>,
+) {
+  for roster in rosters {
+    edit page = pages[roster.page]
+    slots = roster.slots & page.live()
+    if slots == 0 { continue }
+    if page.drafted == 0 { drafted_pages.push(roster.page) }
+
+    row.each_bit(slots, i => {
+      spacing = max(neighbor.spacing, pools[page.kinds[i]].spacing)
+      bit = neighbor.channel - 64 * stretches[page.stretches[i]]
+      page.strike_span(i, bit - spacing, bit + spacing)
+    })
+  }
+}
+
+// Returns the slots that a placement can still take a channel from.
+inline fn Page.live(self) -> u64 { @waiting & @filled & ~@emptied }
+
+inline fn Page.strike_span(edit self, i: row.BitCount, first: Int, last: Int) {
+  latest = @open[Int((@drafted >> i) & 1)][i]
+  @open[draft][i] = row.without(latest, row.span<block_size>(first, last))
+  @drafted |= row.bit(i)
 }
 
 // Takes what's ruled out from the drafts of the group's kinds. Returns one that's left without
@@ -518,7 +569,7 @@ inline fn GroupState.strike<M: Mixer>(
 
     spec before = pages
     edit page = pages[roster.page]
-    slots = roster.slots & page.waiting & page.filled & ~page.emptied
+    slots = roster.slots & page.live()
     if slots == 0 { continue }
     if page.drafted == 0 { drafted_pages.push(roster.page) }
 

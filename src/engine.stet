@@ -28,8 +28,8 @@ pub spec fn Engine.is_hopeful(self) -> Bool {
 pub fn Engine.new(problem: Problem, layout: Layout, style: Style, patience: F64) -> Engine {
   claim if layout.has_solution(problem) { result.is_hopeful() }
 
-  // Only the wide mixer looks for false signals below zero.
-  if problem.image_sum is none and layout.pieces is [[_]] {
+  // Only the wide mixer looks for false signals below zero, and only the board keeps a spacing.
+  if problem.image_sum is none and not problem.is_spaced() and layout.pieces is [[_]] {
     if layout.fits_in(narrow_size) {
       return :narrow_uniform(uniform.new<narrow_size>(problem, layout, style, patience))
     }

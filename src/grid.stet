@@ -9,6 +9,7 @@ pub const max_hertz = 3_000_000_000_000
 
 pub type Hertz = Int where 0 <= it <= max_hertz
 pub type Channel = Int where 0 <= it <= max_hertz
+pub type Steps = Int where 0 <= it <= max_hertz
 pub type ImageSum = Int where -(1 << 48) < it <= 0
 type Kilohertz = Decimal(3)
 
@@ -29,6 +30,12 @@ pub fn Grid.channel_at(self, frequency: Hertz) -> Channel? {
 
   if not (@first <= frequency <= @last) or (frequency - @first) % @step != 0 { return none }
   (frequency - @first) / @step
+}
+
+// Returns the most steps apart that two channels can be, and still be too near to keep a distance.
+// A channel is always too near to itself.
+pub fn Grid.steps_within(self, distance: Hertz) -> Steps {
+  if distance == 0 { 0 } else { (distance - 1) / @step }
 }
 
 // Returns the channel that a false signal lands on, given a + b - c in channels' numbers. It may be
@@ -94,9 +101,19 @@ pub spec fn spells(text: [u8], hertz: Int) -> Bool {
 // The channels from first to last, including both.
 pub data Run { first: Channel, last: Channel } where first <= last
 
+// Adds as many channels as there can be within this many steps of either end.
+pub fn Run.widened(self, steps: Steps) -> Run {
+  Run { first: max(@first - steps, 0), last: min(@last + steps, max_hertz) }
+}
+
 // The runs may overlap, and be in any order.
 pub data Channels { runs: List<Run> = [] }
 
 pub fn Channels.has(self, channel: Int) -> Bool {
   @runs.any(run => run.first <= channel <= run.last)
+}
+
+// Whether any of them is in first..=last, which mustn't be empty.
+pub spec fn Channels.reach_into(self, first: Int, last: Int) -> Bool {
+  any run in @runs { run.first <= last and first <= run.last }
 }

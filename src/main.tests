@@ -39,7 +39,7 @@ test "a plan is printed in a form that passes an audit" with scenarios {
 }
 
 test "what's printed agrees with the model" (seed: u32) with scenarios {
-  sample = each(model.random_model(seed), model.low_model(seed))
+  sample = each(model.random_model(seed), model.low_model(seed), model.spaced_model(seed))
   with_tool(() => {
     result = run_command("plan -", input: sample.text())
     if sample.can_complete([]) {
@@ -135,6 +135,46 @@ test "results below zero can make a site impossible" with scenarios {
   with_tool(() => {
     expect run_command("plan -", input: site)
       == refused(1, "impossible: every assignment has been ruled out")
+  })
+}
+
+test "a plan keeps each transmitter's own spacing" with scenarios {
+  site = """
+    grid 5900-6200 step 5
+    protect 6000
+    spacing 10
+    transmitter wide1 channels 6010 6040 hours 0600-1200 spacing 30
+    transmitter thin1 channels 6010 6040 hours 0600-1200
+    transmitter wide2 channels 5960 5990 hours 1200-1800 spacing 30
+    transmitter thin2 channels 5960 5990 hours 1200-1800
+    """
+
+  with_tool(() => {
+    expect run_command("plan -", input: site) == printed(0, [
+      "wide1  6040  # 0600-1200",
+      "thin1  6010  # 0600-1200",
+      "wide2  5960  # 1200-1800",
+      "thin2  5990  # 1200-1800",
+    ])
+  })
+}
+
+test "a transmitter that its spacing leaves no channel is given as the reason" with scenarios {
+  site = """
+    grid 5900-6200 step 5
+    protect 6000
+    spacing 10
+    transmitter north channels 5995-6005
+    transmitter east channels 6000
+    transmitter south channels 6000-6010
+    """
+
+  with_tool(() => {
+    expect run_command("plan -", input: site) == refused(
+      1,
+      "impossible: all of north's channels are protected or too near a protected one\n"
+        + "clearfreq: impossible: all of east's channels are protected",
+    )
   })
 }
 

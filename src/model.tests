@@ -4,10 +4,16 @@ import random
 // The day has four watches of six hours each.
 const watches = ["0300-0900", "0900-1500", "1500-2100", "2100-0300"]
 
-pub data Station { allowed: List<Int>, is_fixed: Bool, watches: List<Int> }
+pub data Station { allowed: List<Int>, is_fixed: Bool, watches: List<Int>, spacing: Int? = none }
 
 // Its frequencies are whole numbers of kHz, on a grid that starts at `first`.
-pub data Model { first: Int = 0, step: Int = 1, protected: List<Int>, stations: List<Station> }
+pub data Model {
+  first: Int = 0,
+  step: Int = 1,
+  protected: List<Int>,
+  stations: List<Station>,
+  spacing: Int = 0,
+}
 
 // Each channel's frequency is its own number. The allowed ones are near 64, where rows pass from
 // one word to the next.
@@ -28,6 +34,20 @@ pub fn low_model(seed: u32) -> Model {
   grid = List.filled_by(rng.between(8, 30), i => first + i * step)
   stations = random_stations(edit rng, grid[rng.below(3)..])
   Model { first, step, protected: rng.sample(grid, rng.below(4)), stations }
+}
+
+// The distances needn't be whole steps, and most of the grids have results below zero.
+pub fn spaced_model(seed: u32) -> Model {
+  var rng = random.new(seed)
+  (first, step) = (rng.below([5, 30, 1000][rng.below(3)]), rng.between(1, 5))
+  grid = List.filled_by(rng.between(12, 90), i => first + i * step)
+  var stations = random_stations(edit rng, grid[rng.below(3)..])
+  for edit station in stations {
+    if rng.chance(0.3) { station.spacing = rng.below(8 * step) }
+  }
+
+  protected = rng.sample(grid, rng.below(4))
+  Model { first, step, protected, stations, spacing: rng.below(4 * step) }
 }
 
 // Some stations repeat the one before, since the search treats those specially.
@@ -57,18 +77,29 @@ pub fn Model.text(self) -> Text {
   for i, station in @stations {
     text.add("transmitter t{i} {if station.is_fixed { "fixed" } else { "channels" }}")
     for channel in station.allowed { text.add(" {channel}") }
+    if station.spacing is some(spacing) { text.add(" spacing {spacing}") }
     text.add(" hours")
     for watch in station.watches { text.add(" {watches[watch]}") }
     text.add("\n")
   }
 
+  if @spacing > 0 { text.add("spacing {@spacing}\n") }
   text
 }
+
+fn Model.spacing_of(self, i: Int) -> Int { @stations[i].spacing else @spacing }
+
+fn is_too_near(a: Int, b: Int, distance: Int) -> Bool { a == b or (a - b).abs() < distance }
 
 // Judges channels for the first few stations, or for all of them.
 pub fn Model.accepts(self, channels: [Int]) -> Bool {
   for i, channel in channels {
-    if not @stations[i].allowed.has(channel) or @protected.has(channel) { return false }
+    if not @stations[i].allowed.has(channel) { return false }
+    if @protected.any(other => is_too_near(channel, other, @spacing_of(i))) { return false }
+    for j, other in channels[..i] {
+      needed = max(@spacing_of(i), @spacing_of(j))
+      if is_too_near(channel, other, needed) and @hours_of([i, j]) is not none { return false }
+    }
   }
 
   for watch in 0..watches.size {

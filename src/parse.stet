@@ -22,13 +22,16 @@ pub fn decode(bytes: [u8]) -> Str {
 }
 
 pub fn site(text: Str) -> Site {
-  var grid: Grid? = none, protected = Channels {}
+  var grid: Grid? = none, protected = Channels {}, spacing: Hertz? = none
   var transmitters = List<Transmitter>(), names = Set<Text>()
   each_statement(text, words => match (words[0], grid) {
     ("grid", none) => grid = parse_grid(words[1..])
     ("grid", some(_)) => fail BadLine { message: "there's already a grid" }
-    ("protect" | "transmitter", none) => fail BadLine { message: "the grid has to come first" }
+    ("protect" | "spacing" | "transmitter", none) => {
+      fail BadLine { message: "the grid has to come first" }
+    }
     ("protect", some(known)) => protected.runs.append(parse_runs(known, "protect", words[1..]))
+    ("spacing", some(_)) => set_distance(edit spacing, "spacing", words[1..])
     ("transmitter", some(known)) => {
       transmitter = parse_transmitter(known, words[1..])
       if names.has(transmitter.name) {
@@ -38,13 +41,16 @@ pub fn site(text: Str) -> Site {
       names.add(transmitter.name)
       transmitters.push(transmitter)
     }
-    else => fail BadLine { message: "expected grid, protect or transmitter, but found {words[0]}" }
+    else => fail BadLine {
+      message: "expected grid, protect, spacing or transmitter, but found {words[0]}",
+    }
   })
 
   Site {
     grid: grid else fail Mistake { line: none, message: "there's no grid" },
     protected,
     transmitters,
+    spacing: spacing else 0,
   }
 }
 
@@ -84,7 +90,17 @@ fn parse_grid(words: [Str]) -> Grid {
     else fail BadLine { message: "steps of {step} don't lead up from {first} to {last}" }
 }
 
-type Setting = channels | fixed | hours
+fn set_distance(edit distance: Hertz?, keyword: Str, words: [Str]) {
+  if distance is not none { fail BadLine { message: "{keyword} is given twice" } }
+  distance = parse_distance(keyword, words)
+}
+
+fn parse_distance(keyword: Str, words: [Str]) -> Hertz {
+  [word] = words else fail BadLine { message: "expected one distance in kHz after {keyword}" }
+  parse_hertz(word)
+}
+
+type Setting = channels | fixed | hours | spacing
 
 fn parse_transmitter(grid: Grid, words: [Str]) -> Transmitter {
   [name, ..] = words else fail BadLine { message: "expected the transmitter's name" }
@@ -118,14 +134,15 @@ fn parse_transmitter(grid: Grid, words: [Str]) -> Transmitter {
   }
 
   hours = if settings.get(:hours) is some(spans) { parse_hours(spans) } else { Hours.all_day() }
-  Transmitter { name, allowed, fixed, hours }
+  spacing = settings.get(:spacing).map(given => parse_distance("spacing", given))
+  Transmitter { name, allowed, fixed, hours, spacing }
 }
 
 // Where the words after each setting's name start and end.
-type Settings { words: [Str], places: [(Int, Int)?; 3] }
+type Settings { words: [Str], places: [(Int, Int)?; 4] }
 
 fn group_settings(words: [Str]) -> Settings {
-  var places: [(Int, Int)?; 3] = [none; 3], current: (Setting, Int)? = none
+  var places: [(Int, Int)?; 4] = [none; 4], current: (Setting, Int)? = none
   for i, word in words {
     if Setting.from_name(word) is some(named) {
       if places[Int(named)] is not none { fail BadLine { message: "{word} is given twice" } }
@@ -133,7 +150,7 @@ fn group_settings(words: [Str]) -> Settings {
     }
 
     (setting, start) = current
-      else fail BadLine { message: "expected channels, fixed or hours, but found {word}" }
+      else fail BadLine { message: "expected channels, fixed, hours or spacing, but found {word}" }
     places[Int(setting)] = (start, i + 1)
   }
 

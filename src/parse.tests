@@ -80,7 +80,7 @@ fn complaint(line: Str) -> Text {
 
 test complaint {
   "grid 10-50 step 5"                     => "there's already a grid"
-  "protects 10"                           => "expected grid, protect or transmitter, but found protects"
+  "protects 10"                           => "expected grid, protect, spacing or transmitter, but found protects"
   "protect"                               => "expected frequencies after protect"
   "protect 12"                            => "12 isn't on the grid"
   "protect 10-55"                         => "55 isn't on the grid"
@@ -91,13 +91,37 @@ test complaint {
   "transmitter \u{1b}b fixed 15"          => "a name can't have control characters"
   "transmitter \u{feff}b fixed 15"        => "a name can't have control characters"
   "transmitter b"                         => "b needs channels, or a fixed one"
-  "transmitter b 10-20"                   => "expected channels, fixed or hours, but found 10-20"
+  "transmitter b 10-20"                   => "expected channels, fixed, hours or spacing, but found 10-20"
   "transmitter b channels"                => "expected frequencies after channels"
   "transmitter b fixed 10 15"             => "expected one frequency after fixed"
   "transmitter b fixed 10 fixed 15"       => "fixed is given twice"
   "transmitter b fixed 10 channels 15-20" => "b is fixed on 10, outside its channels"
   "transmitter b fixed 10 hours"          => "expected a span such as 0600-0930 after hours"
   "transmitter b fixed 10 hours 6"        => "expected two different times, as in 0600-0930, but found 6"
+}
+
+test "a spacing is read for the site, and for a transmitter" {
+  read = site("{sample}\ntransmitter spacing spacing 0 fixed 5900\nspacing 12.345")
+  expect read.spacing == 12_345 and site(sample).spacing == 0
+  expect read.transmitters.map(one => read.spacing_of(one)) == [12_345, 12_345, 12_345, 0]
+}
+
+test "a distance is one number, from 0 to 3,000 GHz" {
+  (start, keyword) = each(("", "spacing"), ("transmitter b fixed 10 ", "spacing"))
+  expect complaint("{start}{keyword} {each("0", "0.001", "3000000000")}") == "accepted"
+  expect complaint("{start}{keyword} {each("", "5 5")}")
+    == "expected one distance in kHz after {keyword}"
+  for word in ["-5", "-0.001", "3000000000.001", "1.0005", "5kHz"] {
+    expect complaint("{start}{keyword} {word}")
+      == "expected 0 to 3000000000 kHz, with at most three decimals, but found \"{word}\""
+  }
+}
+
+test "a distance is given once, after the grid" {
+  keyword = "spacing"
+  expect site("{keyword} 5") fails Mistake { line: 1, message: "the grid has to come first" }
+  expect site("grid 1-9 step 1\n{keyword} 0\n{keyword} 0") fails Mistake { line: 3, .. }
+  expect complaint("transmitter b spacing 5 fixed 10 spacing 5") == "spacing is given twice"
 }
 
 test "a site needs a sound grid, before anything else" {

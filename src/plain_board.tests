@@ -29,7 +29,6 @@ pub type Board {
   open: List<OpenWord>,
   losses: List<Loss>,
   groups: List<GroupState>,
-  hits: List<Size>,  // Scratch space for `strike`.
 }
 
 pub fn Board.new(problem: Problem) -> Board {
@@ -59,8 +58,7 @@ pub fn Board.new(problem: Problem) -> Board {
   })
 
   waiting_kinds = List.filled_by(pools.size, kind => kind)
-  hits = List.filled(open.size, Size(0))
-  Board { pools, waiting_kinds, placements: [], work: 0, open, losses: [], groups, hits }
+  Board { pools, waiting_kinds, placements: [], work: 0, open, losses: [], groups }
 }
 
 // Returns one of a kind's open channels, counting from the lowest as 0.
@@ -108,7 +106,7 @@ pub fn Board.place(edit self, problem: Problem, kind: Int, channel: Int) -> Int?
 
     state.mixer.place(channel)
     @work += 2 * state.mixer.size + 2 * state.waiting.size + 32
-    starved = @strike(group)
+    starved = @strike(problem, group, placement)
     if starved is not none { break }
   }
 
@@ -157,19 +155,17 @@ pub fn Board.assignment(self, problem: Problem) -> List<Channel> {
 }
 
 // Takes what a group's latest placement ruled out from its kinds, until one is left without room.
-fn Board.strike(edit self, group: Int) -> Int? {
-  mixer = @groups[group].mixer
+fn Board.strike(edit self, problem: Problem, group: Int, placement: Placement) -> Int? {
+  for i in 0..@groups[group].waiting.size {
+    at = @groups[group].waiting[i]
+    word = @open[at]
+    var lost = @groups[group].mixer.rules_out(word.index)
+    spacing = max(problem.kinds[placement.kind].spacing, problem.kinds[word.kind].spacing)
+    place = placement.channel - 64 * word.index
+    for near in max(place - spacing, 0)..=min(place + spacing, 63) { lost |= row.bit(near) }
+    if lost & word.bits == 0 { continue }
 
-  // Which words are hit is too random for a branch, so they're first listed without one.
-  var count = 0
-  for at in @groups[group].waiting {
-    @hits[count] = at
-    count += Int(mixer.rules_out(@open[at].index) & @open[at].bits != 0)
-  }
-
-  for i in 0..count {
-    word = @open[@hits[i]]
-    @lose(@hits[i], mixer.rules_out(word.index) & word.bits)
+    @lose(at, lost & word.bits)
     if not @has_room(word.kind) { return word.kind }
   }
 

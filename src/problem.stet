@@ -1,6 +1,6 @@
 // Restates a site for the search, with groups in place of hours and bit rows in place of ranges.
 import ./golomb { is_part, rise }
-import ./grid { Channel, Channels, Grid, ImageSum, Run }
+import ./grid { Channel, Channels, Grid, ImageSum, Run, Steps }
 import ./hours { Hours, minutes_per_day }
 import ./row
 import ./site { Site, Transmitter }
@@ -16,8 +16,8 @@ pub data Problem {
 }
 
 // Transmitters that could swap channels in any assignment. The search never tells them apart, which
-// saves trying every order of them.
-pub data Kind { transmitters: List<Int>, candidates: List<Word>, groups: List<Int> }
+// saves trying every order of them. Nobody on air with one may be within `spacing` steps of it.
+pub data Kind { transmitters: List<Int>, candidates: List<Word>, groups: List<Int>, spacing: Steps }
 
 // Channels from 64 * index on. A kind's candidates are in a few narrow bands of a wide grid, so it
 // only lists the words of its row that have any, in order.
@@ -147,9 +147,10 @@ fn find_kinds(site: Site, groups_of: [List<Int>]) -> List<Kind> {
     kind.stands_for(site) and every t in kind.transmitters { groups_of[t] == kind.groups }
   }
 
-  var known = Map<List<Run>, List<Word>>(), alike = Map<(List<Word>, List<Int>), List<Int>>()
+  var known = Map<(List<Run>, Steps), List<Word>>()
+  var alike = Map<(List<Word>, List<Int>, Steps), List<Int>>()
   for index, transmitter in site.transmitters {
-    invariant every runs, words in known { cover(words, runs, site.protected) }
+    invariant every key, words in known { cover(words, key.0, site.protected, key.1) }
     invariant every key, members in alike {
       not members.is_empty() and rise(members) and every t in members {
         0 <= t < index and groups_of[t] == key.1 and offer(key.0, site, site.transmitters[t])
@@ -160,13 +161,16 @@ fn find_kinds(site: Site, groups_of: [List<Int>]) -> List<Kind> {
       every other_key, others in alike { key == other_key or are_apart(members, others) }
     }
 
-    runs = usable_runs(transmitter)
-    candidates = known.get_or_insert_by(runs, () => unprotected(runs, site.protected))
+    spacing = site.grid.steps_within(site.spacing_of(transmitter))
+    needs = (usable_runs(transmitter), spacing)
+    candidates = known.get_or_insert_by(needs, () => unprotected(needs.0, site.protected, spacing))
     prove offer(candidates, site, transmitter)
-    alike.get_or_insert((candidates, groups_of[index]), []).push(index)
+    alike.get_or_insert((candidates, groups_of[index], spacing), []).push(index)
   }
 
-  alike.map((key, transmitters) => Kind { transmitters, candidates: key.0, groups: key.1 })
+  alike.map((key, transmitters) => {
+    Kind { transmitters, candidates: key.0, groups: key.1, spacing: key.2 }
+  })
 }
 
 pub fn Kind.lowest(self) -> Channel? {
@@ -233,6 +237,9 @@ pub spec fn Problem.count_in(self, reaches: [Reach]) -> Int {
 
 pub fn Problem.transmitter_count(self) -> Int { @kinds.sum(kind => kind.transmitters.size) }
 
+// Whether any transmitter needs more than a channel of its own.
+pub fn Problem.is_spaced(self) -> Bool { @kinds.any(kind => kind.spacing > 0) }
+
 // Returns the first word of the window that holds all of a group's candidates, and its size.
 pub fn Problem.window(self, group: Group) -> (Size, Size) {
   first = group.kinds.filter_map(kind => @kinds[kind].lowest()).min() else return (0, 0)
@@ -292,9 +299,9 @@ fn find_shifts(site: Site) -> List<Shift> {
   shifts
 }
 
-// Returns the channels that a transmitter could have if it were alone.
-pub fn candidates_of(transmitter: Transmitter, protected: Channels) -> List<Word> {
-  unprotected(usable_runs(transmitter), protected)
+// Returns the channels that a transmitter could have if it were alone, with this spacing.
+pub fn candidates_of(transmitter: Transmitter, protected: Channels, spacing: Steps) -> List<Word> {
+  unprotected(usable_runs(transmitter), protected, spacing)
 }
 
 fn usable_runs(transmitter: Transmitter) -> List<Run> {
@@ -302,25 +309,25 @@ fn usable_runs(transmitter: Transmitter) -> List<Run> {
   [Run { first: channel, last: channel }]
 }
 
-fn unprotected(runs: [Run], protected: Channels) -> List<Word> {
-  claim cover(result, runs, protected)
+fn unprotected(runs: [Run], protected: Channels, spacing: Steps) -> List<Word> {
+  claim cover(result, runs, protected, spacing)
 
   var words = words_of(runs.sorted_by(run => run.first))
   for run in protected.runs {
-    invariant cover(words, runs, protected)
+    invariant cover(words, runs, protected, spacing)
 
-    strike(edit words, run)
+    strike(edit words, run.widened(spacing))
   }
 
   words.retain(word => word.bits != 0)
   words
 }
 
-// Whether the words have every channel of the runs that isn't protected.
-spec fn cover(words: [Word], runs: [Run], protected: Channels) -> Bool {
+// Whether the words have every channel of the runs that isn't too near a protected one.
+spec fn cover(words: [Word], runs: [Run], protected: Channels, spacing: Int) -> Bool {
   are_in_order(words) and every run in runs {
     every channel in run.first..run.last + 1 {
-      is_listed(words, channel) or validity.is_among(protected, channel)
+      is_listed(words, channel) or protected.reach_into(channel - spacing, channel + spacing)
     }
   }
 }

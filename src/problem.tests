@@ -30,6 +30,17 @@ test "transmitters are one kind if they have the same candidates and company" {
   expect problem.groups.map(group => copy group.kinds) == [[0, 1], [2]]
 }
 
+test "transmitters are only one kind if their spacings come to the same number of steps" {
+  problem = problem_of([
+    "spacing 3",
+    "transmitter a channels 10-20",
+    "transmitter b channels 10-20 spacing 2.001",
+    "transmitter c channels 10-20 spacing 2",
+  ])
+
+  expect problem.kinds.map(kind => "{kind.transmitters} {kind.spacing}") == ["[0, 1] 2", "[2] 1"]
+}
+
 test "candidates leave out what's protected, and all but a fixed channel" {
   problem = problem_of([
     "protect 127 500",
@@ -51,12 +62,14 @@ test "images are left out unless one candidate is more than twice another" {
 test "groups and candidates are those that a minute and a channel at a time would give" (
   seed: u32,
 ) {
-  for text in [model.random_model(seed).text(), samples.any_site(seed)] {
+  for text in [model.random_model(seed).text(), samples.any_site(seed), samples.spaced_site(seed)] {
     site = parse.site(text)
     Site { transmitters, protected, .. } = site
     expect find_groups(site) == plain_groups(transmitters)
     for transmitter in transmitters {
-      expect candidates_of(transmitter, protected) == plain_candidates(transmitter, protected)
+      spacing = site.grid.steps_within(site.spacing_of(transmitter))
+      expect candidates_of(transmitter, protected, spacing)
+        == plain_candidates(transmitter, protected, spacing)
     }
   }
 }
@@ -81,15 +94,17 @@ fn plain_groups(transmitters: [Transmitter]) -> List<Group> {
   groups
 }
 
-fn plain_candidates(transmitter: Transmitter, protected: Channels) -> List<Word> {
+fn plain_candidates(transmitter: Transmitter, protected: Channels, spacing: Int) -> List<Word> {
   var usable = copy transmitter.allowed
   if transmitter.fixed is some(channel) { usable.runs = [Run { first: channel, last: channel }] }
 
   var words = Map<Int, u64>()
   for run in usable.runs {
     for channel in run.first..=run.last { words.get_or_insert(channel >> 6, 0) |= row.bit(channel) }
-    row.each_channel(protected, run.first, run.last + 1, channel => {
-      words.get_or_insert(channel >> 6, 0) &= ~row.bit(channel)
+    row.each_channel(protected, run.first - spacing, run.last + spacing + 1, channel => {
+      for near in channel - spacing..=channel + spacing {
+        words.get_or_insert(near >> 6, 0) &= ~row.bit(near)
+      }
     })
   }
 

@@ -54,9 +54,18 @@ fn crowded(site: Site, crowd: Crowd) -> Text {
 }
 
 fn shut_out(site: Site) -> List<Text> {
-  site.transmitters
-    .filter(each => each.fixed is none and problem.candidates_of(each, site.protected).is_empty())
-    .map(each => "all of {each.name}'s channels are protected")
+  var lines = List<Text>()
+  for transmitter in site.transmitters {
+    if transmitter.fixed is not none { continue }
+    spacing = site.grid.steps_within(site.spacing_of(transmitter))
+    if not problem.candidates_of(transmitter, site.protected, spacing).is_empty() { continue }
+
+    are_protected = problem.candidates_of(transmitter, site.protected, 0).is_empty()
+    cause = if are_protected { "protected" } else { "protected or too near a protected one" }
+    lines.push("all of {transmitter.name}'s channels are {cause}")
+  }
+
+  lines
 }
 
 // A few hundred fixed transmitters can have millions of faults.

@@ -77,6 +77,24 @@ pub inline fn only<n>(i: Int) -> [u64; n] {
   row
 }
 
+// Returns a row with just those of its bits that are in first..=last.
+pub inline fn span<n>(first: Int, last: Int) -> [u64; n] {
+  claim every i in 0..64 * n { has(result, i) == (first <= i <= last) }
+
+  var row = [u64(0); n]
+  for k in 0..n {
+    row[k] = bits_from(first - 64 * k) & ~bits_from(last + 1 - 64 * k)
+  }
+
+  row
+}
+
+inline fn bits_from(first: Int) -> u64 {
+  claim every i in 0..64 { has_bit(result, i) == (first <= i) }
+
+  if first < 64 { u64.max_value() <<% max(first, 0) } else { 0 }
+}
+
 pub inline fn with_bit<n>(row: [u64; n], i: Int) -> [u64; n] {
   claim every j in 0..64 * n { has(result, j) == (has(row, j) or j == i) }
 

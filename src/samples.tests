@@ -28,6 +28,18 @@ pub fn any_site(seed: u32) -> Text {
   text
 }
 
+// The same, with a spacing for the site, and for some of its transmitters.
+pub fn spaced_site(seed: u32) -> Text {
+  var rng = random.new(seed), text = ""
+  for line in any_site(seed).lines() {
+    has_own = line.starts_with("transmitter") and rng.chance(0.2)
+    own = rng.below([4, 12, 80][rng.below(3)])
+    text.add(if has_own { "{line} spacing {own}\n" } else { "{line}\n" })
+  }
+
+  text + "spacing {rng.below(6)}\n"
+}
+
 fn any_settings(edit rng: Rng, bands: [(Int, Int)]) -> Text {
   own = rng.sample(bands, rng.between(1, min(bands.size, 3)))
   place = if rng.chance(0.03) { "fixed {rng.between(own[0].0, own[0].1)}" } else { channels(own) }

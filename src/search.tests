@@ -24,7 +24,7 @@ fn solve(site_text: Str, style: Style, patience: F64) -> List<Channel>? {
 
 // With so little patience, even these small sites take many attempts.
 test "every style finds an assignment exactly when trying everything does" (seed: u32) {
-  sample = each(model.random_model(seed), model.low_model(seed))
+  sample = each(model.random_model(seed), model.low_model(seed), model.spaced_model(seed))
   is_possible = sample.can_complete([])
   for style in Style.all {
     for patience in [1.0, style.patience] {
@@ -62,7 +62,8 @@ test "every style keeps in step with the plain search" (seed: u32) {
   // On the higher grid, no result is below zero.
   first = each(0, 10_000_000)
   grid = Grid.of(first, first + 5_000_000, 1000) else panic("it ends on a step")
-  problem = Problem.of(Site { ..parse.site(samples.any_site(seed)), grid })
+  text = each(samples.any_site(seed), samples.spaced_site(seed))
+  problem = Problem.of(Site { ..parse.site(text), grid })
   style = Style.all[seed % 4]
   var fast = Engine.new(problem, Layout.of(problem), style, 10.0)
   var plain = plain_search.Search.new(problem, style, 10.0)

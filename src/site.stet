@@ -1,7 +1,18 @@
 // What the engineer supplies.
-import ./grid { Channel, Channels, Grid }
+import ./grid { Channel, Channels, Grid, Hertz }
 import ./hours { Hours }
 
-pub data Site { grid: Grid, protected: Channels, transmitters: List<Transmitter> }
+pub data Site { grid: Grid, protected: Channels, transmitters: List<Transmitter>, spacing: Hertz }
 
-pub data Transmitter { name: Text, allowed: Channels, fixed: Channel?, hours: Hours }
+pub data Transmitter {
+  name: Text,
+  allowed: Channels,
+  fixed: Channel?,
+  hours: Hours,
+  spacing: Hertz?,
+}
+
+// Returns how far a transmitter has to be from the others, and from protected channels.
+pub fn Site.spacing_of(self, transmitter: Transmitter) -> Hertz {
+  transmitter.spacing else @spacing
+}
