@@ -11,7 +11,9 @@ pub type Fault =
   | moved(from: Channel)
   | not_allowed
   | on_protected
+  | near_protected
   | shared_with(other: Int)
+  | too_near(other: Int)
   // With no victim, it's on a protected channel.
   | false_signal(plus: Int, minus: Int, victim: Int?)
 
@@ -65,8 +67,8 @@ fn each_clash<E>(site: Site, channels: [Channel], a: Int, visit: fn(Fault) fails
   require channels.size == site.transmitters.size, 0 <= a < channels.size
   claim if succeeds { (result == 0) == has_no_clash(site, channels, a) }
 
-  shared = pass_on(sharing_faults(site, channels, a), visit)
   company = Company.of(site, channels, a)
+  too_near = pass_on(spacing_faults(site, channels, company, a), visit)
   var signals: Size = 0
   for at, b in company.members {
     invariant (signals == 0)
@@ -77,7 +79,7 @@ fn each_clash<E>(site: Site, channels: [Channel], a: Int, visit: fn(Fault) fails
     }
   }
 
-  shared + signals
+  too_near + signals
 }
 
 fn pass_on<E>(faults: [Fault], visit: fn(Fault) fails E) -> Size {
@@ -97,17 +99,31 @@ fn placement_faults(site: Site, channel: Channel, a: Int) -> List<Fault> {
     faults.push(:not_allowed)
   }
 
-  if site.protected.has(channel) { faults.push(:on_protected) }
+  steps = site.grid.steps_within(site.spacing_of(transmitter))
+  if site.protected.has_any(channel - steps, channel + steps) {
+    faults.push(if site.protected.has(channel) { :on_protected } else { :near_protected })
+  }
+
   faults
 }
 
-fn sharing_faults(site: Site, channels: [Channel], a: Int) -> List<Fault> {
+fn spacing_faults(site: Site, channels: [Channel], company: Company, a: Int) -> List<Fault> {
   require channels.size == site.transmitters.size, 0 <= a < channels.size
-  claim result.is_empty() == every b in a + 1..channels.size { not share(site, channels, a, b) }
+  proved require company.is_all_for(site, channels, a)
+  claim result.is_empty() == every b in a + 1..channels.size { not crowd(site, channels, a, b) }
 
   var faults = List<Fault>()
-  for b in a + 1..channels.size {
-    if channels[a] == channels[b] and overlap(site, a, b) { faults.push(:shared_with(b)) }
+  own = site.spacing_of(site.transmitters[a])
+  for at, b in company.members {
+    invariant faults.is_empty()
+      == every done in company.members[..at] { done <= a or not crowd(site, channels, a, done) }
+
+    if b <= a { continue }
+    distance = (channels[a] - channels[b]).abs() * site.grid.step
+    if distance > 0 and distance >= max(own, site.spacing_of(site.transmitters[b])) { continue }
+    if overlap(site, a, b) {
+      faults.push(if distance == 0 { :shared_with(b) } else { :too_near(b) })
+    }
   }
 
   faults
@@ -204,7 +220,7 @@ spec fn has_no_clash(site: Site, channels: [Channel], a: Int) -> Bool {
 
   require 0 <= a < channels.size
 
-  every b in a + 1..channels.size { not share(site, channels, a, b) }
+  every b in a + 1..channels.size { not crowd(site, channels, a, b) }
     and every b in a..channels.size { mix_cleanly(site, channels, a, b) }
 }
 
@@ -212,17 +228,20 @@ proof fn cleared_has_no_clash(site: Site, channels: [Channel], a: Int) {
   require channels.size == site.transmitters.size, 0 <= a < channels.size
   require screen.is_cleared(site, channels, a)
   claim has_no_clash(site, channels, a)
-
-  // On a shared channel, 2a - b would land on a.
-  prove every b in a + 1..channels.size {
-    every minute in 0..minutes_per_day {
-      if validity.are_on_air(site, a, a, b, minute) { channels[a] != channels[b] }
-    }
-  }
 }
 
 spec fn share(site: Site, channels: [Channel], a: Int, b: Int) -> Bool {
   channels[a] == channels[b] and meet(site, a, b)
+}
+
+// Whether they're ever on air together, with less than either's spacing between them.
+spec fn crowd(site: Site, channels: [Channel], a: Int, b: Int) -> Bool {
+  meet(site, a, b) and (intrudes(site, channels, a, b) or intrudes(site, channels, b, a))
+}
+
+spec fn intrudes(site: Site, channels: [Channel], a: Int, b: Int) -> Bool {
+  spacing = validity.spacing_of(site, site.transmitters[a])
+  validity.are_too_near(site.grid, channels[a], channels[b], spacing)
 }
 
 spec fn is_triple(site: Site, channels: [Channel], a: Int, b: Int) -> Bool {

@@ -63,7 +63,7 @@ test "a transmitter has to be where it may be" {
 }
 
 test "an audit agrees with the model" (seed: u32) {
-  sample = each(model.random_model(seed), model.low_model(seed))
+  sample = each(model.random_model(seed), model.low_model(seed), model.spaced_model(seed))
   site = parse.site(sample.text())
   var rng = random.new(seed)
   for _ in 0..10 {
@@ -90,7 +90,9 @@ test "the screen hides no fault" (seed: u32) {
   for text in [
     model.random_model(seed).text(),
     model.low_model(seed).text(),
+    model.spaced_model(seed).text(),
     samples.any_site(seed) + wide,
+    samples.spaced_site(seed) + wide,
   ] {
     site = parse.site(text)
     expect_same_faults_unscreened(site, site.transmitters.map(transmitter => {

@@ -77,11 +77,30 @@ pub fn Grid.image_sum(self) -> ImageSum? {
   -(2 * @first / @step)
 }
 
+pub fn Grid.hertz(self, channel: Int) -> Int { @first + channel * @step }
+
+// Returns whichever of these channels is nearest to a frequency, or the lower on a tie.
+pub fn Grid.nearest(self, channels: Channels, hertz: Int) -> Channel? {
+  // A frequency that's halfway between two steps is rounded down.
+  ideal = (2 * (hertz - @first) - @step).ceil_div(2 * @step)
+  if channels.has(ideal) { return ideal }
+  channels.runs
+    .map(run => Channel(ideal.clamp(run.first, run.last)))
+    .min_by(channel => ((@hertz(channel) - hertz).abs(), channel))
+}
+
 // Returns the channel's frequency in kHz.
 pub fn Grid.label(self, channel: Channel) -> Text {
   claim spells(result, @first + channel * @step)
 
-  hertz = @first + channel * @step
+  kilohertz(@hertz(channel))
+}
+
+// Writes a frequency or a distance in kHz.
+pub fn kilohertz(hertz: Int) -> Text {
+  require hertz >= 0
+  claim spells(result, hertz)
+
   (whole, rest) = (hertz / 1000, hertz % 1000)
   if rest == 0 { return "{whole}" }
   if rest % 100 == 0 { return "{whole}.{rest / 100}" }
@@ -114,6 +133,12 @@ pub fn Channels.has(self, channel: Int) -> Bool {
 }
 
 // Whether any of them is in first..=last, which mustn't be empty.
+pub fn Channels.has_any(self, first: Int, last: Int) -> Bool {
+  claim result == @reach_into(first, last)
+
+  @runs.any(run => run.first <= last and first <= run.last)
+}
+
 pub spec fn Channels.reach_into(self, first: Int, last: Int) -> Bool {
   any run in @runs { run.first <= last and first <= run.last }
 }

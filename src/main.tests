@@ -217,6 +217,30 @@ test "a result below zero among fixed transmitters is given as the reason" with 
   })
 }
 
+test "fixed transmitters that are too near are given as the reason" with scenarios {
+  site = """
+    grid 5900-6200 step 5
+    spacing 10.001
+    transmitter north fixed 5950 hours 0600-1200
+    transmitter east fixed 5960 hours 1159-1800
+    """
+
+  with_tool(() => {
+    expect run_command("plan -", input: site) == refused(
+      1,
+      "impossible: among those that are fixed, north (5950) is 10 kHz from east (5960) but needs "
+        + "10.001 kHz, 1159-1200",
+    )
+
+    expect run_command("plan -", input: site.replace("10.001", "10")).exit_code == 0
+    expect run_command("plan -", input: site.replace("10.001", "10\nprotect 5965")) == refused(
+      1,
+      "impossible: among those that are fixed, east (5960) is 5 kHz from protected 5965 but needs "
+        + "10 kHz",
+    )
+  })
+}
+
 test "only the first 100 faults of fixed transmitters are listed" with scenarios {
   count = each(99, 100, 101, 102)
   var site = "grid 0-9 step 1\nprotect 4\n", reasons = List<Text>()
@@ -266,7 +290,7 @@ test "an audit passes a clear assignment" with scenarios {
 
 test "an audit's verdict and faults agree with the model, and it counts them" (seed: u32)
     with scenarios {
-  sample = each(model.random_model(seed), model.low_model(seed))
+  sample = each(model.random_model(seed), model.low_model(seed), model.spaced_model(seed))
   var rng = random.new(seed), channels = List<Int>(), assignment = ""
   for i, one in sample.stations {
     channels.push(one.allowed[rng.below(one.allowed.size)] + sample.step * Int(rng.chance(0.05)))
@@ -331,6 +355,32 @@ test "results below zero keep their places in an audit, and the rules about hour
 
     write_file("site", "{three_bands}\ntransmitter news channels 6000 hours 0900-1000")
     expect audit_of(assignment) == printed(0, ["clear"])
+  })
+}
+
+test "an audit lists each spacing that isn't kept" with scenarios {
+  site = """
+    grid 5900-6200 step 5
+    protect 6000 6020
+    spacing 15
+    transmitter north channels 5900-6200 hours 0600-1200 2200-0200
+    transmitter east channels 5900-6200 hours 1000-1300 2100-2300
+    transmitter digital channels 5900-6200 hours 1300-1500 spacing 25
+    transmitter talk channels 5900-6200 hours 1400-1700
+    transmitter music channels 5900-6200 hours 1600-1800
+    transmitter morse channels 5900-6200 spacing 5 hours 1800-1900
+    transmitter late fixed 6010 hours 1900-2000
+    """
+
+  assignment = "north 5910\neast 5905\ndigital 5910\ntalk 5930\nmusic 5945\nmorse 6005\nlate 6010"
+  with_tool(() => {
+    write_file("site", site)
+    expect audit_of(assignment) == printed(1, [
+      "north (5910) is 5 kHz from east (5905) but needs 15 kHz, 1000-1200 2200-2300",
+      "digital (5910) is 20 kHz from talk (5930) but needs 25 kHz, 1400-1500",
+      "late (6010) is 10 kHz from protected 6000 but needs 15 kHz",
+      "3 faults",
+    ])
   })
 }
 

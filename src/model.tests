@@ -148,13 +148,7 @@ pub fn Model.faults(self, channels: [Int]) -> List<Text> {
       )
     }
 
-    if @protected.has(channels[a]) { lines.push("{subject} is on a protected channel") }
-    for b in a + 1..channels.size {
-      if channels[b] == channels[a] and @hours_of([a, b]) is some(hours) {
-        lines.push("{subject} shares its channel with t{b}, {hours}")
-      }
-    }
-
+    lines.append(@spacing_faults(channels, a))
     for b in a..channels.size {
       sum = if a == b { "2 x {subject}" } else { "{subject} + {tuned(channels, b)}" }
       for c in 0..channels.size {
@@ -171,6 +165,38 @@ pub fn Model.faults(self, channels: [Int]) -> List<Text> {
   }
 
   lines
+}
+
+fn Model.spacing_faults(self, channels: [Int], a: Int) -> List<Text> {
+  var found = List<Text>()
+  if @protected.has(channels[a]) {
+    found.push("is on a protected channel")
+  } else if @nearest_protected(channels[a], @spacing_of(a)) is some(channel) {
+    distance = (channels[a] - channel).abs()
+    found.push("is {distance} kHz from protected {channel} but needs {@spacing_of(a)} kHz")
+  }
+
+  for b in a + 1..channels.size {
+    hours = @hours_of([a, b]) else continue
+    (distance, needed) = ((channels[a] - channels[b]).abs(), max(@spacing_of(a), @spacing_of(b)))
+    if distance == 0 {
+      found.push("shares its channel with t{b}, {hours}")
+    } else if distance < needed {
+      found.push("is {distance} kHz from {tuned(channels, b)} but needs {needed} kHz, {hours}")
+    }
+  }
+
+  found.map(fault => "{tuned(channels, a)} {fault}")
+}
+
+// Returns the nearest of those that are too near a frequency.
+fn Model.nearest_protected(self, frequency: Int, needed: Int) -> Int? {
+  for distance in 0..max(needed, 1) {
+    if @protected.has(frequency - distance) { return frequency - distance }
+    if @protected.has(frequency + distance) { return frequency + distance }
+  }
+
+  none
 }
 
 // Says what a + b - c lands on, and when.

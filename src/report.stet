@@ -2,7 +2,7 @@
 import unicode
 import ./audit { Fault }
 import ./crowding { Crowd }
-import ./grid { Channel }
+import ./grid { Channel, Hertz, kilohertz }
 import ./planner { Reason }
 import ./problem
 import ./site { Site }
@@ -96,9 +96,20 @@ pub fn fault(site: Site, channels: [Channel], a: Int, found: Fault) -> Text {
     :moved(fixed) => "{subject} is fixed on {site.grid.label(fixed)}"
     :not_allowed => "{subject} isn't on one of its channels"
     :on_protected => "{subject} is on a protected channel"
+    :near_protected => {
+      channel = nearest_protected(site, site.grid.hertz(channels[a]))
+      other = "protected {site.grid.label(channel)}"
+      shortfall(site, subject, other, channels[a] - channel, site.spacing_of(transmitters[a]))
+    }
     :shared_with(b) => {
       hours = transmitters[a].hours.during(transmitters[b].hours)
       "{subject} shares its channel with {transmitters[b].name}, {hours.text()}"
+    }
+    :too_near(b) => {
+      hours = transmitters[a].hours.during(transmitters[b].hours)
+      needed = max(site.spacing_of(transmitters[a]), site.spacing_of(transmitters[b]))
+      other = tuned(site, channels, b)
+      "{shortfall(site, subject, other, channels[a] - channels[b], needed)}, {hours.text()}"
     }
     :false_signal(b, c, victim) => {
       var hours = transmitters[a].hours.during(transmitters[b].hours).during(transmitters[c].hours)
@@ -113,6 +124,15 @@ pub fn fault(site: Site, channels: [Channel], a: Int, found: Fault) -> Text {
       "{arithmetic(site, channels, a, b, c)} lands on {target}, {hours.text()}"
     }
   }
+}
+
+fn shortfall(site: Site, subject: Str, other: Str, steps_apart: Int, needed: Hertz) -> Text {
+  distance = steps_apart.abs() * site.grid.step
+  "{subject} is {kilohertz(distance)} kHz from {other} but needs {kilohertz(needed)} kHz"
+}
+
+fn nearest_protected(site: Site, hertz: Int) -> Channel {
+  site.grid.nearest(site.protected, hertz) else panic("the fault is about a protected channel")
 }
 
 // Writes a + b - c, the other way round if it's below zero.

@@ -13,7 +13,7 @@ import ./validity
 // suspects.
 const max_slots = 1 << 20
 
-// Says for each transmitter whether it may be on air with a false signal or a shared channel.
+// Says for each transmitter whether it may be on air with a false signal, or too near another.
 pub fn suspects(site: Site, channels: [Channel]) -> List<Bool> {
   require channels.size == site.transmitters.size
   claim result.size == channels.size
@@ -81,6 +81,7 @@ fn is_clear(site: Site, channels: [Channel], minute: Int, edit distances: Distan
 
   members = on_air(site, minute)
   used = members.map(a => channels[a])
+  if not members.all(a => is_spaced(site, channels, members, a)) { return false }
   if not distances.measure(used) { return false }
   if not site.protected.runs.all(run => distances.miss(run.first, run.last, used)) { return false }
   if not distances.miss_images(site, used) { return false }
@@ -96,6 +97,13 @@ fn is_clear(site: Site, channels: [Channel], minute: Int, edit distances: Distan
 
   proof minute_is_clear(site, channels, minute, members, used)
   true
+}
+
+// Whether a transmitter keeps its own spacing from the others that are on air. Without one it only
+// needs a channel of its own, which is left to `measure`.
+fn is_spaced(site: Site, channels: [Channel], members: [Size], a: Size) -> Bool {
+  steps = site.grid.steps_within(site.spacing_of(site.transmitters[a]))
+  steps == 0 or members.all(b => b == a or gap(channels[a], channels[b]) > steps)
 }
 
 spec fn is_harmless(site: Site, used: [Channel], i: Int, j: Int, k: Int) -> Bool {
@@ -161,7 +169,7 @@ proof fn minute_is_clear(
     }
   }
 
-  claim validity.is_clear_at(site, channels, minute)
+  claim validity.signals_miss_at(site, channels, minute)
 }
 
 fn on_air(site: Site, minute: Int) -> List<Size> {

@@ -1,6 +1,6 @@
 // The rules of NOTES.md, as plainly as they can be put. Only claims use them. An assignment is a
 // list with a channel for each of the site's transmitters, in order.
-import ./grid { Channel, Channels, Grid }
+import ./grid { Channel, Channels, Grid, Hertz }
 import ./hours { minutes_per_day }
 import ./site { Site, Transmitter }
 
@@ -17,11 +17,47 @@ pub spec fn has_assignment(site: Site) -> Bool {
 pub spec fn may_use(site: Site, transmitter: Transmitter, channel: Channel) -> Bool {
   is_among(transmitter.allowed, channel)
     and not is_among(site.protected, channel)
+    and not is_near_protected(site, channel, spacing_of(site, transmitter))
     and if transmitter.fixed is some(fixed) { channel == fixed }
 }
 
-// Where a and b are the same transmitter, a + b - c is twice one channel minus another.
+pub spec fn spacing_of(site: Site, transmitter: Transmitter) -> Hertz {
+  transmitter.spacing else site.spacing
+}
+
+pub spec fn is_near_protected(site: Site, channel: Int, spacing: Hertz) -> Bool {
+  opaque
+
+  spec steps = site.grid.steps_within(spacing)
+  claim result == site.protected.reach_into(channel - steps, channel + steps)
+
+  any other: Channel {
+    is_among(site.protected, other) and are_too_near(site.grid, channel, other, spacing)
+  }
+}
+
 pub spec fn is_clear_at(site: Site, channels: [Channel], minute: Int) -> Bool {
+  are_spaced_at(site, channels, minute) and signals_miss_at(site, channels, minute)
+}
+
+// Each keeps its own spacing from the other, so two keep the larger.
+pub spec fn are_spaced_at(site: Site, channels: [Channel], minute: Int) -> Bool {
+  every a in 0..channels.size {
+    every b in 0..channels.size {
+      if a != b and is_on_air(site, a, minute) and is_on_air(site, b, minute) {
+        not are_too_near(
+          site.grid,
+          channels[a],
+          channels[b],
+          spacing_of(site, site.transmitters[a]),
+        )
+      }
+    }
+  }
+}
+
+// Where a and b are the same transmitter, a + b - c is twice one channel minus another.
+pub spec fn signals_miss_at(site: Site, channels: [Channel], minute: Int) -> Bool {
   every a in 0..channels.size {
     every b in 0..channels.size {
       every c in 0..channels.size {
@@ -50,6 +86,19 @@ pub spec fn signal_channel(grid: Grid, a: Int, b: Int, c: Int) -> Int? {
   signal = (hertz(grid, a) + hertz(grid, b) - hertz(grid, c)).abs()
   channel = (signal - grid.first) / grid.step
   if hertz(grid, channel) == signal { channel } else { none }
+}
+
+pub spec fn are_too_near(grid: Grid, a: Int, b: Int, distance: Hertz) -> Bool {
+  opaque
+
+  claim result == ((a - b).abs() <= grid.steps_within(distance))
+
+  is_too_near(hertz(grid, a), hertz(grid, b), distance)
+}
+
+// These are frequencies. Exactly the distance is far enough, unless that's no distance at all.
+spec fn is_too_near(one: Int, other: Int, distance: Int) -> Bool {
+  one == other or (one - other).abs() < distance
 }
 
 spec fn hertz(grid: Grid, channel: Int) -> Int { grid.first + channel * grid.step }
