@@ -63,7 +63,8 @@ test "a transmitter has to be where it may be" {
 }
 
 test "an audit agrees with the model" (seed: u32) {
-  sample = each(model.random_model(seed), model.low_model(seed), model.spaced_model(seed))
+  spaced = model.Model { ..model.spaced_model(seed), margin: 0 }
+  sample = each(model.random_model(seed), model.low_model(seed), spaced)
   site = parse.site(sample.text())
   var rng = random.new(seed)
   for _ in 0..10 {

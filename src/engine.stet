@@ -28,8 +28,10 @@ pub spec fn Engine.is_hopeful(self) -> Bool {
 pub fn Engine.new(problem: Problem, layout: Layout, style: Style, patience: F64) -> Engine {
   claim if layout.has_solution(problem) { result.is_hopeful() }
 
-  // Only the wide mixer looks for false signals below zero, and only the board keeps a spacing.
-  if problem.image_sum is none and not problem.is_spaced() and layout.pieces is [[_]] {
+  // Only the wide mixer looks for signals that are below zero or just miss, and only a board keeps
+  // a spacing.
+  is_plain = problem.margin.steps == 0 and not problem.margin.has_images()
+  if is_plain and not problem.is_spaced() and layout.pieces is [[_]] {
     if layout.fits_in(narrow_size) {
       return :narrow_uniform(uniform.new<narrow_size>(problem, layout, style, patience))
     }
@@ -37,7 +39,7 @@ pub fn Engine.new(problem: Problem, layout: Layout, style: Style, patience: F64)
     return :uniform(uniform.new<block_size>(problem, layout, style, patience))
   }
 
-  if problem.image_sum is none and layout.fits_in(narrow_size) {
+  if is_plain and layout.fits_in(narrow_size) {
     start = Board.new(problem, layout, narrow_mixers(problem, layout))
     return :narrow(Search.new(problem, start, style, patience))
   }
@@ -78,7 +80,7 @@ fn wide_mixers(problem: Problem, layout: Layout) -> List<WideMixer> {
     }
 
     mixers.push(
-      WideMixer.new(layout.origin, layout.stretches, used, problem.protected, problem.image_sum)
+      WideMixer.new(layout.origin, layout.stretches, used, problem.protected, problem.margin)
     )
   }
 

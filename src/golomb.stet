@@ -2,7 +2,8 @@
 // claims use this.
 part proofs/golomb
 
-import ./grid { Channels, ImageSum }
+import ./grid { Channels }
+import ./margin { Margin }
 
 // Any list of numbers, for a claim to range over.
 pub spec data Marks { list: List<Int> }
@@ -82,24 +83,33 @@ pub spec fn keep_off(marks: [Int], origin: Int, protected: Channels) -> Bool {
   }
 }
 
-// No false signal comes out on the image of a mark, or of a protected channel. The marks are
-// counted from the channel `origin`.
-pub spec fn miss_images(
-  marks: [Int],
-  origin: Int,
-  protected: Channels,
-  image_sum: ImageSum?,
-) -> Bool {
+// The marks stay clear of each other, and of each protected channel. They're counted from the
+// channel `origin`.
+pub spec fn keep_margin(marks: [Int], origin: Int, protected: Channels, margin: Margin) -> Bool {
   opaque
-  sum = image_sum else return true
-  miss_own_images(marks, sum - 2 * origin) and every run in protected.runs {
-    every target in sum - run.last - origin..sum - run.first + 1 - origin { spares(marks, target) }
+  keep_own_margin(marks, origin, margin) and every run in protected.runs {
+    every channel in run.first..run.last + 1 { stay_clear(marks, origin, margin, channel) }
   }
 }
 
-pub spec fn miss_own_images(marks: [Int], image_sum: Int) -> Bool {
+pub spec fn keep_own_margin(marks: [Int], origin: Int, margin: Margin) -> Bool {
   opaque
-  every mark in marks { misses(marks, image_sum - mark) }
+  every mark in marks { stay_clear(marks, origin, margin, origin + mark) }
+}
+
+// No other mark comes within the margin of the channel, and nor does any false signal.
+pub spec fn stay_clear(marks: [Int], origin: Int, margin: Margin, channel: Int) -> Bool {
+  opaque
+  (every mark in marks {
+    origin + mark == channel or not margin.covers(channel, origin + mark)
+  })
+    and every a in marks {
+      every b in marks {
+        every c in marks {
+          c == a or c == b or not margin.covers(channel, origin + a + b - c)
+        }
+      }
+    }
 }
 
 pub spec fn are_distinct(numbers: [Int]) -> Bool {

@@ -1,8 +1,10 @@
-// False signals below zero. Write t' for the image of t (see grid.stet). A signal mustn't come out
-// on the image of a taken channel, so the rows have each image as one more taken channel.
+// False signals that are below zero, or that only just miss. A signal mustn't come out anywhere
+// that a taken channel's margin covers (see margin.stet), so the rows have each of those stand-ins
+// as one more taken channel. Write t' for one that's at or near the image of t.
 //
-// The four shifts then do most of the work. They only know the images from before y was placed, but
-// a - y' is the same as y - a'. That leaves these strays, which are ruled out one at a time:
+// The four shifts then do most of the work. They only know the stand-ins from before y was placed,
+// but a - (y + 1) is the same as (a - 1) - y, and a - y' is the same as y - a'. That leaves these
+// strays, which are ruled out one at a time:
 //
 //   a + y' - y      where x + y - a lands on y
 //   (a + y') / 2    where 2x - a lands on y, and a may be y itself
@@ -10,91 +12,119 @@
 //   (2y + y') / 3   where 2x - y lands on x
 part of mixer
 
-// The image of a channel t is at `first_image - t` in the window.
-fn protect_images(edit singles: [u64], size: Words, first_image: Int, protected: Channels) {
+// Calls `visit` with all that the margins of first..=last cover, as far as a signal can reach.
+inline fn each_covered(
+  margin: Margin,
+  size: Words,
+  first: Offset,
+  last: Offset,
+  visit: fn(Offset),
+) {
+  (low, end) = (-64 * size, 128 * size)
+  for t in max(first - margin.steps, low)..min(last + margin.steps + 1, end) { visit(t) }
+  if not margin.has_images() { return }
+  for t in max(margin.first_sum - last, low)..min(margin.last_sum - first + 1, end) { visit(t) }
+}
+
+fn protect_covered(
+  edit singles: [u64],
+  size: Words,
+  start: Int,
+  protected: Channels,
+  margin: Margin,
+) {
   claim every bit in 0..64 * singles.size {
     if row.has(singles, bit) {
-      row.has(old singles, bit) or validity.is_among(protected, first_image - channel_of(size, bit))
+      row.has(old singles, bit) or is_covered(protected, margin, start + channel_of(size, bit))
     }
   }
 
-  row.each_channel(
-    protected,
-    first_image - 128 * size + 1,
-    first_image + 64 * size + 1,
-    channel => { take_channel(edit singles, size, first_image - channel) },
-  )
+  in_window = margin.counted_from(start)
+  for run in protected.runs {
+    each_covered(in_window, size, run.first - start, run.last - start, t => {
+      take_channel(edit singles, size, t)
+    })
+  }
 }
 
-// Takes the image of the newest layer's channel, if a signal can reach it.
-inline fn WideMixer.take_image(edit self, image_sum: ImageSum) {
-  proved require @image_sum == image_sum
+// Whether t is in the margin of a protected channel, or of one that has a layer.
+inline fn WideMixer.is_still_taken(self, t: Offset) -> Bool {
+  bit = 64 * @size + t
+  @protected[bit >> 6] & row.bit(bit) != 0 or @placed[..@newest].any(a => @margin.is_too_near(a, t))
+}
+
+// Takes the stand-ins for the newest layer's channel.
+inline fn WideMixer.take_stand_ins(edit self) {
+  claim @has_frame_of(old self), @newest == old @newest, @oldest == old @oldest
+  claim every marks: Marks {
+    if (old self).holds(marks) { @holds(marks) }
+  }
+
+  (margin, y) = (@margin, @placed[@newest - 1])
+  each_covered(margin, @size, y, y, t => {
+    if t != y { @take_stand_in(y, t) }
+  })
+}
+
+inline fn WideMixer.take_stand_in(edit self, y: Offset, t: Offset) {
+  proved require @placed.get(@newest - 1) == y, @margin.covers(y, t), -64 * @size <= t < 128 * @size
   claim @has_frame_of(old self), @newest == old @newest, @oldest == old @oldest
   claim every marks: Marks {
     if (old self).holds(marks) { @holds(marks) }
   } by {
-    image_is_taken(old self, self, marks, image_sum)
+    stand_in_is_taken(old self, self, marks, t)
   }
 
-  y = @placed[@newest - 1]
-  if not (0 <= y < 64 * @size) { panic("a placement is in the window") }
-  image = image_sum - y
-  if image >= -64 * @size {
-    take_channel(edit @singles, @size, image)
-    start = @layer_start(@newest)
-    add_image_pairs(
-      y,
-      image,
-      @size,
-      @placed[..@newest],
-      edit @layers[start..start + pairs_size * @size],
-    )
-  }
+  take_channel(edit @singles, @size, t)
+  start = @layer_start(@newest)
+  edit pairs = @layers[start..start + pairs_size * @size]
+  add_stand_in_pairs(y, t, @size, @placed[..@newest], edit pairs)
 }
 
-// Adds the pairs that y's own image makes, and that `add_pairs` hasn't. y is among those placed.
-inline fn add_image_pairs(
+// Adds the pairs that y's own stand-in makes, and that `add_pairs` hasn't. y is among those placed.
+inline fn add_stand_in_pairs(
   y: Offset,
-  image: Offset,
+  t: Offset,
   size: Words,
   placed: [Offset],
   edit pairs: [u64],
 ) {
-  claim if image <= 0 <= y { are_image_pairs(y, image, size, placed, old pairs, pairs) }
+  claim are_stand_in_pairs(y, t, size, placed, old pairs, pairs)
 
   n = 64 * size
-  if y - image < n {
-    row.set(edit pairs, n + y - image)
-    row.set(edit pairs, n + image - y)
+  if -n < y - t < n {
+    row.set(edit pairs, n + y - t)
+    row.set(edit pairs, n + t - y)
   }
 
   for a in placed {
-    if a + image >= 0 { row.set(edit pairs, 2 * n + a + image) }
+    if 0 <= a + t < 2 * n { row.set(edit pairs, 2 * n + a + t) }
   }
 }
 
-inline fn find_strays(y: Offset, image_sum: ImageSum, placed: [Offset], edit strays: [u64]) {
-  claim every x in 0..64 * strays.size {
-    if row.has(strays, x) { is_stray(x, y, image_sum, placed) }
-  }
+inline fn find_strays(y: Offset, margin: Margin, placed: [Offset], edit strays: [u64]) {
+  claim are_strays(strays, y, margin, placed)
 
-  image = image_sum - y
+  // If y is in the margin of its own image, as 0 Hz is, 2y - x is too near x, whatever x is.
+  strays.fill(if margin.first_sum <= 2 * y <= margin.last_sum { u64.max_value() } else { 0 })
 
-  // Only 0 Hz is its own image, and then 2y - x lands on x, whatever x is.
-  strays.fill(if image == y { u64.max_value() } else { 0 })
-  for a in placed {
-    invariant every x in 0..64 * strays.size {
-      if row.has(strays, x) { is_stray(x, y, image_sum, placed) }
+  // Any other image's strays are outside the window.
+  n = 64 * strays.size
+  for image in max(margin.first_sum - y, -2 * n)..min(margin.last_sum - y + 1, 3 * n) {
+    invariant are_strays(strays, y, margin, placed)
+
+    for a in placed {
+      invariant are_strays(strays, y, margin, placed)
+
+      if a + image < 0 { continue }
+      add_stray(edit strays, a + image - y)
+      if (a + image) % 2 == 0 { add_stray(edit strays, (a + image) / 2) }
     }
 
-    if a + image < 0 { continue }
-    add_stray(edit strays, a + image - y)
-    if (a + image) % 2 == 0 { add_stray(edit strays, (a + image) / 2) }
+    if (y + image) % 2 == 0 { add_stray(edit strays, (y + image) / 2) }
+    add_stray(edit strays, 2 * y - image)
+    if (2 * y + image) % 3 == 0 { add_stray(edit strays, (2 * y + image) / 3) }
   }
-
-  if image_sum == 0 { add_stray(edit strays, 0) }
-  add_stray(edit strays, 2 * y - image)
-  if (2 * y + image) % 3 == 0 { add_stray(edit strays, (2 * y + image) / 3) }
 }
 
 inline fn add_stray(edit strays: [u64], x: Int) {

@@ -2,7 +2,7 @@
 // Candidates lie in a few narrow bands of a wide grid, so only stretches that have some are kept.
 part proofs/layout
 
-import ./golomb { are_distinct, is_part, is_ruler, keep_off, lowered, miss_images }
+import ./golomb { are_distinct, is_part, is_ruler, keep_off, lowered, keep_margin }
 import ./grid { Channel }
 import ./problem { Group, Kind, Problem, Word, is_listed }
 import ./row { Block, block_size }
@@ -33,7 +33,7 @@ pub spec fn Layout.is_solved_by(self, solved: Solution, problem: Problem) -> Boo
     and every g, on_air in solved.by_group {
       is_ruler(on_air)
         and keep_off(on_air, @origin, problem.protected)
-        and miss_images(on_air, @origin, problem.protected, problem.image_sum)
+        and keep_margin(on_air, @origin, problem.protected, problem.margin)
         and share_out(solved.by_kind, problem.groups[g].kinds, on_air)
         and every channel in on_air { is_owned(solved.by_kind, problem.groups[g].kinds, channel) }
     }

@@ -178,6 +178,40 @@ test "a transmitter that its spacing leaves no channel is given as the reason" w
   })
 }
 
+test "a plan keeps false signals the margin away" with scenarios {
+  site = """
+    grid 5900-6200 step 5
+    protect 5900
+    spacing 20
+    margin 10
+    transmitter beacon fixed 6000
+    transmitter north channels 5915 5990 6015 6095-6105 6115 hours 0600-1200
+    transmitter east channels 6055-6060 6130-6135 hours 1000-1400
+    """
+
+  with_tool(() => {
+    expect run_command("plan -", input: site) == printed(0, [
+      "beacon  6000  # 0000-2400, fixed",
+      "north   6115  # 0600-1200",
+      "east    6135  # 1000-1400",
+    ])
+  })
+}
+
+test "a transmitter can't have less spacing than the margin" with scenarios {
+  site = """
+    grid 5900-6200 step 5
+    protect 6000
+    margin 10
+    transmitter north channels 5995-6005 spacing 0
+    """
+
+  with_tool(() => {
+    expect run_command("plan -", input: site)
+      == refused(1, "impossible: all of north's channels are protected or too near a protected one")
+  })
+}
+
 test "an impossible site is called impossible" with scenarios {
   site = "grid 0-9 step 1\nprotect 4\ntransmitter a channels 0 2\ntransmitter b channels 0 2"
   with_tool(() => {
@@ -290,7 +324,8 @@ test "an audit passes a clear assignment" with scenarios {
 
 test "an audit's verdict and faults agree with the model, and it counts them" (seed: u32)
     with scenarios {
-  sample = each(model.random_model(seed), model.low_model(seed), model.spaced_model(seed))
+  spaced = model.Model { ..model.spaced_model(seed), margin: 0 }
+  sample = each(model.random_model(seed), model.low_model(seed), spaced)
   var rng = random.new(seed), channels = List<Int>(), assignment = ""
   for i, one in sample.stations {
     channels.push(one.allowed[rng.below(one.allowed.size)] + sample.step * Int(rng.chance(0.05)))
@@ -405,6 +440,14 @@ test "a bad file is refused, by its name and line" with scenarios {
     expect run_command("audit site lost") == refused(2, "lost: no such file or folder")
     expect run_command("audit - -") == refused(2, "only one file can be standard input")
     expect audit_of("north 5900") == refused(2, "standard input: east has no frequency")
+  })
+}
+
+test "a margin that's given twice is refused with its line" with scenarios {
+  site = "grid 5900-6200 step 5\nmargin 10\ntransmitter north channels 5900-6200\nmargin 10"
+  with_tool(() => {
+    write_file("site", site)
+    expect run_command("plan site") == refused(2, "site:4: margin is given twice")
   })
 }
 

@@ -21,11 +21,12 @@
 //   pairs     differences   bit n + d
 //             sums          bit s
 //
-// images.stet adds the false signals that are below zero.
+// images.stet adds the false signals that are below zero, or that only just miss.
 part images, proofs/mixer, proofs/layers, proofs/images
 
-import ./golomb { Marks, is_part, is_ruler, lie_within, miss_own_images, spares }
-import ./grid { Channels, ImageSum }
+import ./golomb { Marks, is_part, is_ruler, keep_own_margin, lie_within, spares }
+import ./grid { Channels }
+import ./margin { Margin }
 import ./row { Block, Shifted, block_size }
 import ./validity
 
@@ -355,7 +356,8 @@ pub type WideMixer {
   layers: List<u64>,
   oldest: Size,
   newest: Size,
-  image_sum: ImageSum?,  // For channels that are counted from `start`.
+  margin: Margin,        // For channels that are counted from `start`.
+  protected: List<u64>,  // The taken row with nothing placed, if the margin is broad.
   strays: List<u64>,     // Scratch space, as wide as the window if there are images.
 }
 
@@ -366,14 +368,14 @@ pub fn WideMixer.new(
   first_words: [Size],
   used: [Size],
   protected: Channels,
-  image_sum: ImageSum?,
+  margin: Margin,
 ) -> WideMixer {
   claim result.placements().is_empty()
   claim every air: Air {
     if air.first_words == first_words
         and air.lies_in(used)
         and golomb.keep_off(air.marks.list, origin, protected)
-        and golomb.miss_images(air.marks.list, origin, protected, image_sum) {
+        and golomb.keep_margin(air.marks.list, origin, protected, margin) {
       result.serves(air)
     }
   }
@@ -383,34 +385,32 @@ pub fn WideMixer.new(
   size = ((stretches.map(stretch => stretch.at).max() else 0) + block_size).round_up(block_size)
 
   var singles = List.filled(singles_size * size, u64(0))
-  protect_all(edit singles, size, origin + 64 * first_word, protected)
-  if image_sum is some(sum) {
-    protect_images(edit singles, size, sum - origin - 64 * first_word, protected)
-  }
+  protect_covered(edit singles, size, origin + 64 * first_word, protected, margin)
 
   var mixer = WideMixer {
     start: 64 * first_word,
     size,
     stretches,
     placed: [],
+    protected: if margin.is_broad() { singles[..3 * size] } else { [] },
     singles,
     layers: List.filled(layers_kept * pairs_size * size, u64(0)),
     oldest: 0,
     newest: 0,
-    image_sum: image_sum.map(sum => ImageSum(sum - 2 * (origin + 64 * first_word))),
-    strays: List.filled(if image_sum is none { 0 } else { size }, u64(0)),
+    margin: margin.counted_from(origin + 64 * first_word),
+    strays: List.filled(if margin.has_images() { size } else { 0 }, u64(0)),
   }
 
   prove every air: Air {
     if air.first_words == first_words
         and air.lies_in(used)
         and golomb.keep_off(air.marks.list, origin, protected)
-        and golomb.miss_images(air.marks.list, origin, protected, image_sum) {
+        and golomb.keep_margin(air.marks.list, origin, protected, margin) {
       mixer.frames(air) and mixer.holds_singles(air.marks.lowered(mixer.start))
     }
   } by {
     singles_are_protected(
-      size, mixer.singles, air.marks, origin, mixer.start, protected, image_sum, mixer.image_sum,
+      size, mixer.singles, air.marks, origin, mixer.start, protected, margin, mixer.margin,
     )
   }
 
@@ -432,7 +432,7 @@ pub WideMixer is Mixer {
       }
 
       @build_layer()
-      if @image_sum is some(sum) { @take_image(sum) }
+      @take_stand_ins()
     }
 
     pairs = @layers[@layer_start(@newest)..]
@@ -454,14 +454,14 @@ pub WideMixer is Mixer {
       wide_leaves_open(self, air, channel, pairs, rows, ruled_out)
     }
 
-    if @image_sum is some(sum) {
+    if @margin.has_images() {
       spec shifted = ruled_out
-      find_strays(channel - @start, sum, @placed, edit @strays)
+      find_strays(channel - @start, @margin, @placed, edit @strays)
       rule_out_strays(@strays, @stretches, edit ruled_out)
       prove every air: Air {
         if @serves(air) { air.is_left_open(ruled_out, @placements() + [channel]) }
       } by {
-        strays_leave_open(self, air, channel, sum, shifted, ruled_out)
+        strays_leave_open(self, air, channel, shifted, ruled_out)
       }
     }
   }
@@ -511,11 +511,10 @@ inline fn WideMixer.drop_layer(edit self) {
   }
 
   @newest -= 1
-  y = @placed[@newest]
-  free_channel(edit @singles, @size, y)
-  if @image_sum is some(sum) and sum - y >= -64 * @size {
-    free_channel(edit @singles, @size, sum - y)
-  }
+  (margin, y) = (@margin, @placed[@newest])
+  each_covered(margin, @size, y, y, t => {
+    if not (@margin.is_broad() and @is_still_taken(t)) { free_channel(edit @singles, @size, t) }
+  })
 }
 
 fn WideMixer.drop_layers(edit self) {

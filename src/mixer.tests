@@ -17,13 +17,18 @@ test "the shifted rows rule out what the rule does, and no more" (seed: u32) {
   first = each(0, 2 * rng.below(100), 1, 10_000)
   grid = Grid.of(first, first + 8000, 4) else panic("it ends on a step")
   protected_hertz = protected.map(channel => first + 4 * channel)
+  margin = each(0, rng.between(1, 5), rng.between(5, 40))
 
   stretches = List.filled_by(size / block_size, i => Size(i))
   first_words = stretches.map(i => Size(first_word + block_size * i))
-  var mixer = WideMixer.new(0, first_words, stretches, Channels { runs }, grid.image_sum())
+  var mixer = WideMixer.new(0, first_words, stretches, Channels { runs }, Margin.of(grid, margin))
   var placed = List<Int>()
   var ruled_out = List.filled(stretches.size, [u64(0); block_size])
-  var open = [window.filter(channel => not protected.has(channel))].map(channels => copy channels)
+  usable = window.filter(channel => {
+    protected.all(other => channel != other and 4 * (channel - other).abs() >= margin)
+  })
+
+  var open = [usable].map(channels => copy channels)
   for _ in 0..12 {
     candidates = copy open[placed.size]
     if candidates.is_empty() or (not placed.is_empty() and rng.chance(0.3)) {
@@ -38,21 +43,26 @@ test "the shifted rows rule out what the rule does, and no more" (seed: u32) {
     placed.push(candidates[at[rng.below(4)]])
     mixer.rule_out(placed[placed.size - 1], edit ruled_out)
     mixer.place(placed[placed.size - 1])
-    open.push(candidates.filter(channel => {
+
+    // A spacing is at least the margin, and it's the board that keeps that.
+    spaced =
+      candidates.filter(channel => not (0 < 4 * (channel - placed[placed.size - 1]).abs() < margin))
+    open.push(spaced.filter(channel => {
       word = channel / 64 - first_word
       (ruled_out[word / block_size][word % block_size] >> (channel % 64)) & 1 == 0
     }))
 
     expect open[placed.size] == window.filter(channel => {
       hertz = (placed + [channel]).map(each => first + 4 * each)
-      not protected.has(channel) and model.is_clear(hertz, protected_hertz)
+      usable.has(channel) and model.is_clear(hertz, protected_hertz, margin)
     })
   }
 }
 
 test "a protected channel counts from as far away as a signal can reach" {
   far = Channels { runs: [Run { first: 1, last: 1 }, Run { first: 766, last: 766 }] }
-  var mixer = WideMixer.new(256, [0], [0], far, none), ruled_out = [[u64(0); block_size]]
+  var mixer = WideMixer.new(256, [0], [0], far, Margin { steps: 0 })
+  var ruled_out = [[u64(0); block_size]]
   mixer.rule_out(each(0, 255), edit ruled_out)
   expect ruled_out[0] == [1, 0, 0, 1 << 63]
 }
@@ -60,8 +70,18 @@ test "a protected channel counts from as far away as a signal can reach" {
 // The window is from 1 Hz to 256 Hz, and 2 x 1 - 256 is -254.
 test "so does the image of a protected channel" {
   far = Channels { runs: [Run { first: 254, last: 254 }] }
-  var mixer = WideMixer.new(1, [0], [0], far, 0), ruled_out = [[u64(0); block_size]]
+  var mixer = WideMixer.new(1, [0], [0], far, Margin { steps: 0, first_sum: 0, last_sum: 0 })
+  var ruled_out = [[u64(0); block_size]]
   (y, x) = each((0, 255), (255, 0))
   mixer.rule_out(y, edit ruled_out)
   expect row.holds(ruled_out[0], x)
+}
+
+// The window's signals are from 745 to 1510.
+test "a margin reaches in from a protected channel that's further away than that" {
+  far = Channels { runs: [Run { first: 245, last: 245 }, Run { first: 2010, last: 2010 }] }
+  var mixer = WideMixer.new(1000, [0], [0], far, Margin { steps: 500 })
+  var ruled_out = [[u64(0); block_size]]
+  mixer.rule_out(each(0, 255), edit ruled_out)
+  expect ruled_out[0] == [1, 0, 0, 1 << 63]
 }

@@ -13,6 +13,7 @@ pub data Model {
   protected: List<Int>,
   stations: List<Station>,
   spacing: Int = 0,
+  margin: Int = 0,
 }
 
 // Each channel's frequency is its own number. The allowed ones are near 64, where rows pass from
@@ -46,8 +47,10 @@ pub fn spaced_model(seed: u32) -> Model {
     if rng.chance(0.3) { station.spacing = rng.below(8 * step) }
   }
 
-  protected = rng.sample(grid, rng.below(4))
-  Model { first, step, protected, stations, spacing: rng.below(4 * step) }
+  var protected = rng.sample(grid, rng.below(4))
+  if not protected.is_empty() and rng.chance(0.3) { protected.push(protected[0] + step) }
+  margin = rng.below([1, step + 1, 3 * step, 6 * step][rng.below(4)])
+  Model { first, step, protected, stations, spacing: rng.below(4 * step), margin }
 }
 
 // Some stations repeat the one before, since the search treats those specially.
@@ -73,7 +76,11 @@ fn random_stations(edit rng: random.Rng, band: [Int]) -> List<Station> {
 // Writes the site's file.
 pub fn Model.text(self) -> Text {
   var text = "grid {@first}-{@first + 200 * @step} step {@step}\n"
-  for channel in @protected { text.add("protect {channel}\n") }
+  for channel in @protected {
+    has_next = @protected.has(channel + @step)
+    text.add(if has_next { "protect {channel}-{channel + @step}\n" } else { "protect {channel}\n" })
+  }
+
   for i, station in @stations {
     text.add("transmitter t{i} {if station.is_fixed { "fixed" } else { "channels" }}")
     for channel in station.allowed { text.add(" {channel}") }
@@ -83,11 +90,12 @@ pub fn Model.text(self) -> Text {
     text.add("\n")
   }
 
+  if @margin > 0 { text.add("margin {@margin}\n") }
   if @spacing > 0 { text.add("spacing {@spacing}\n") }
   text
 }
 
-fn Model.spacing_of(self, i: Int) -> Int { @stations[i].spacing else @spacing }
+fn Model.spacing_of(self, i: Int) -> Int { max(@stations[i].spacing else @spacing, @margin) }
 
 fn is_too_near(a: Int, b: Int, distance: Int) -> Bool { a == b or (a - b).abs() < distance }
 
@@ -108,26 +116,30 @@ pub fn Model.accepts(self, channels: [Int]) -> Bool {
       if @stations[i].watches.has(watch) { on_air.push(channel) }
     }
 
-    if not is_clear(on_air, @protected) { return false }
+    if not is_clear(on_air, @protected, @margin) { return false }
   }
 
   true
 }
 
 // These are frequencies, and not channels' numbers.
-pub fn is_clear(on_air: [Int], protected: [Int]) -> Bool {
+pub fn is_clear(on_air: [Int], protected: [Int], margin: Int = 0) -> Bool {
   taken = on_air + protected
   for i, a in on_air {
     for j, b in on_air {
       if i == j { continue }
-      if taken.has((2 * a - b).abs()) { return false }
+      if is_heard(2 * a - b, taken, margin) { return false }
       for k, c in on_air {
-        if k != i and k != j and taken.has((a + b - c).abs()) { return false }
+        if k != i and k != j and is_heard(a + b - c, taken, margin) { return false }
       }
     }
   }
 
   true
+}
+
+fn is_heard(signal: Int, taken: [Int], margin: Int) -> Bool {
+  taken.any(frequency => is_too_near(signal.abs(), frequency, margin))
 }
 
 // Judges marks as channels that are so high that no result is below zero.

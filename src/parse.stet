@@ -22,16 +22,17 @@ pub fn decode(bytes: [u8]) -> Str {
 }
 
 pub fn site(text: Str) -> Site {
-  var grid: Grid? = none, protected = Channels {}, spacing: Hertz? = none
+  var grid: Grid? = none, protected = Channels {}, spacing: Hertz? = none, margin: Hertz? = none
   var transmitters = List<Transmitter>(), names = Set<Text>()
   each_statement(text, words => match (words[0], grid) {
     ("grid", none) => grid = parse_grid(words[1..])
     ("grid", some(_)) => fail BadLine { message: "there's already a grid" }
-    ("protect" | "spacing" | "transmitter", none) => {
+    ("protect" | "spacing" | "margin" | "transmitter", none) => {
       fail BadLine { message: "the grid has to come first" }
     }
     ("protect", some(known)) => protected.runs.append(parse_runs(known, "protect", words[1..]))
     ("spacing", some(_)) => set_distance(edit spacing, "spacing", words[1..])
+    ("margin", some(_)) => set_distance(edit margin, "margin", words[1..])
     ("transmitter", some(known)) => {
       transmitter = parse_transmitter(known, words[1..])
       if names.has(transmitter.name) {
@@ -42,7 +43,7 @@ pub fn site(text: Str) -> Site {
       transmitters.push(transmitter)
     }
     else => fail BadLine {
-      message: "expected grid, protect, spacing or transmitter, but found {words[0]}",
+      message: "expected grid, protect, spacing, margin or transmitter, but found {words[0]}",
     }
   })
 
@@ -51,6 +52,7 @@ pub fn site(text: Str) -> Site {
     protected,
     transmitters,
     spacing: spacing else 0,
+    margin: margin else 0,
   }
 }
 
@@ -144,6 +146,10 @@ type Settings { words: [Str], places: [(Int, Int)?; 4] }
 fn group_settings(words: [Str]) -> Settings {
   var places: [(Int, Int)?; 4] = [none; 4], current: (Setting, Int)? = none
   for i, word in words {
+    if word == "margin" {
+      fail BadLine { message: "the margin is for the whole site only" }
+    }
+
     if Setting.from_name(word) is some(named) {
       if places[Int(named)] is not none { fail BadLine { message: "{word} is given twice" } }
       current = (named, i + 1)

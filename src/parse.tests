@@ -80,7 +80,7 @@ fn complaint(line: Str) -> Text {
 
 test complaint {
   "grid 10-50 step 5"                     => "there's already a grid"
-  "protects 10"                           => "expected grid, protect, spacing or transmitter, but found protects"
+  "protects 10"                           => "expected grid, protect, spacing, margin or transmitter, but found protects"
   "protect"                               => "expected frequencies after protect"
   "protect 12"                            => "12 isn't on the grid"
   "protect 10-55"                         => "55 isn't on the grid"
@@ -106,8 +106,15 @@ test "a spacing is read for the site, and for a transmitter" {
   expect read.transmitters.map(one => read.spacing_of(one)) == [12_345, 12_345, 12_345, 0]
 }
 
+test "a margin is for the whole site, and raises any spacing that's smaller" {
+  read = site("{sample}\nmargin 2.5\ntransmitter a fixed 5900 spacing {each(0, 2)}")
+  expect read.margin == 2500 and site(sample).margin == 0
+  expect read.transmitters.all(one => read.spacing_of(one) == 2500)
+  expect complaint("transmitter b fixed 10 margin 5") == "the margin is for the whole site only"
+}
+
 test "a distance is one number, from 0 to 3,000 GHz" {
-  (start, keyword) = each(("", "spacing"), ("transmitter b fixed 10 ", "spacing"))
+  (start, keyword) = each(("", "spacing"), ("", "margin"), ("transmitter b fixed 10 ", "spacing"))
   expect complaint("{start}{keyword} {each("0", "0.001", "3000000000")}") == "accepted"
   expect complaint("{start}{keyword} {each("", "5 5")}")
     == "expected one distance in kHz after {keyword}"
@@ -118,7 +125,7 @@ test "a distance is one number, from 0 to 3,000 GHz" {
 }
 
 test "a distance is given once, after the grid" {
-  keyword = "spacing"
+  keyword = each("spacing", "margin")
   expect site("{keyword} 5") fails Mistake { line: 1, message: "the grid has to come first" }
   expect site("grid 1-9 step 1\n{keyword} 0\n{keyword} 0") fails Mistake { line: 3, .. }
   expect complaint("transmitter b spacing 5 fixed 10 spacing 5") == "spacing is given twice"

@@ -49,7 +49,7 @@ pub fn Board.new(problem: Problem) -> Board {
   groups = problem.groups.map(group => {
     (first_word, size) = problem.window(group)
     var state = GroupState {
-      mixer: Mixer.new(first_word, size, problem.protected, problem.image_sum),
+      mixer: Mixer.new(first_word, size, problem.protected, problem.margin),
       waiting: [],
     }
 

@@ -1,5 +1,6 @@
 // The plain search's mixer, which shifts whole rows and keeps every layer. See mixer.stet.
-import ./grid { Channels, ImageSum }
+import ./grid { Channels }
+import ./margin { Margin }
 import ./row
 
 // The candidates lie in a window of `size` words, which is n bits, and channels are counted from
@@ -17,10 +18,10 @@ pub type Mixer {
   top_layer: Size,
   ruled_out: List<u64>,
   protected: Channels,
-  image_sum: ImageSum?,
+  margin: Margin,
 }
 
-pub fn Mixer.new(first_word: Size, size: Size, protected: Channels, image_sum: ImageSum?) -> Mixer {
+pub fn Mixer.new(first_word: Size, size: Size, protected: Channels, margin: Margin) -> Mixer {
   blank = List.filled(3 * size + 1, u64(0))
   var mixer = Mixer {
     first_word,
@@ -33,7 +34,7 @@ pub fn Mixer.new(first_word: Size, size: Size, protected: Channels, image_sum: I
     top_layer: 0,
     ruled_out: List.filled(size, u64(0)),
     protected,
-    image_sum,
+    margin,
   }
 
   origin = 64 * first_word
@@ -63,7 +64,27 @@ pub fn Mixer.place(edit self, channel: Int) {
 
   @mark(y)
   @placed.push(y)
-  if @image_sum is some(sum) { @rule_out_below_zero(channel, sum) }
+  if @margin.steps > 0 { @rule_out_near_misses(channel) }
+  for sum in @margin.first_sum..@margin.last_sum + 1 { @rule_out_below_zero(channel, sum) }
+}
+
+// Solves a + b - c = t + miss for a newcomer in any one or two places, with y in another.
+fn Mixer.rule_out_near_misses(edit self, y: Int) {
+  earlier = @placed[..@placed.size - 1].map(each => 64 * @first_word + each)
+  var taken = copy earlier
+  row.each_channel(@protected, 0, grid.max_hertz, channel => taken.push(channel))
+  for t in taken {
+    for near in t - @margin.steps..=t + @margin.steps {
+      for a in earlier {
+        @rule_out(y + a - near)
+        @rule_out(y - a + near)
+        @rule_out(a - y + near)
+      }
+
+      @rule_out(2 * y - near)
+      @rule_out(y + near, over: 2)
+    }
+  }
 }
 
 // If a + b - c is below zero and lands on t, then c = a + b + t - sum. This solves that for a
@@ -71,7 +92,7 @@ pub fn Mixer.place(edit self, channel: Int) {
 fn Mixer.rule_out_below_zero(edit self, y: Int, sum: Int) {
   placed = @placed.map(each => 64 * @first_word + each)
   var taken = copy placed
-  row.each_channel(@protected, 0, 64 * (@first_word + @size), channel => taken.push(channel))
+  row.each_channel(@protected, 0, grid.max_hertz, channel => taken.push(channel))
   for t in taken {
     for a in placed {
       @rule_out(y + a + t - sum)

@@ -1,19 +1,15 @@
 // Restates a site for the search, with groups in place of hours and bit rows in place of ranges.
 import ./golomb { is_part, rise }
-import ./grid { Channel, Channels, Grid, ImageSum, Run, Steps }
+import ./grid { Channel, Channels, Run, Steps }
 import ./hours { Hours, minutes_per_day }
+import ./margin { Margin }
 import ./row
 import ./site { Site, Transmitter }
 import ./solution { are_apart, is_linked }
 import ./validity
 
-// `image_sum` is the grid's, or none if no false signal of the candidates can be below zero.
-pub data Problem {
-  kinds: List<Kind>,
-  groups: List<Group>,
-  protected: Channels,
-  image_sum: ImageSum?,
-}
+// `margin` is the site's, but has no images if no false signal of the candidates can be below zero.
+pub data Problem { kinds: List<Kind>, groups: List<Group>, protected: Channels, margin: Margin }
 
 // Transmitters that could swap channels in any assignment. The search never tells them apart, which
 // saves trying every order of them. Nobody on air with one may be within `spacing` steps of it.
@@ -49,8 +45,8 @@ pub fn Problem.of(site: Site) -> Problem {
   kinds_of = invert(kinds.map(kind => copy kind.groups), groups.size)
   for index, edit group in groups { group.kinds = kinds_of[index] }
 
-  image_sum = image_sum_for(kinds, site.grid)
-  problem = Problem { kinds, groups, protected: site.protected, image_sum }
+  margin = margin_for(kinds, site)
+  problem = Problem { kinds, groups, protected: site.protected, margin }
   prove every channels: List<Channel> {
     if validity.is_valid(site, channels) { solution.has_solution(problem) }
   } by {
@@ -60,18 +56,19 @@ pub fn Problem.of(site: Site) -> Problem {
   problem
 }
 
-fn image_sum_for(kinds: [Kind], grid: Grid) -> ImageSum? {
-  claim result is none or result == grid.image_sum()
+fn margin_for(kinds: [Kind], site: Site) -> Margin {
+  claim result.is_within(Margin.of(site.grid, site.margin))
 
-  low = try kinds.filter_map(kind => kind.lowest()).min()
-  high = try kinds.filter_map(kind => kind.highest()).max()
-  if grid.is_below_zero(2 * low - high) { grid.image_sum() } else { none }
+  whole = Margin.of(site.grid, site.margin)
+  low = kinds.filter_map(kind => kind.lowest()).min() else return whole
+  high = kinds.filter_map(kind => kind.highest()).max() else return whole
+  if site.grid.is_below_zero(2 * low - high) { whole } else { Margin { steps: whole.steps } }
 }
 
 // Whether the problem asks no more than the site does.
 pub spec fn Problem.restates(self, site: Site) -> Bool {
   @protected == site.protected
-    and (@image_sum is none or @image_sum == site.grid.image_sum())
+    and @margin.is_within(Margin.of(site.grid, site.margin))
     and is_linked(@kinds, @groups)
     and are_separate(@kinds)
     and every group in @groups { are_together(site, group.transmitters) }

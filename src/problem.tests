@@ -55,8 +55,10 @@ test "candidates leave out what's protected, and all but a fixed channel" {
 }
 
 test "images are left out unless one candidate is more than twice another" {
-  expect problem_of(["transmitter a fixed 100", "transmitter b channels 150-200"]).image_sum is none
-  expect problem_of(["transmitter a fixed 100", "transmitter b channels 150-201"]).image_sum == 0
+  fixed = "transmitter a fixed 100"
+  expect not problem_of([fixed, "transmitter b channels 150-200"]).margin.has_images()
+  expect problem_of([fixed, "transmitter b channels 150-201"]).margin
+    == Margin { steps: 0, first_sum: 0, last_sum: 0 }
 }
 
 test "groups and candidates are those that a minute and a channel at a time would give" (

@@ -28,7 +28,7 @@ pub fn any_site(seed: u32) -> Text {
   text
 }
 
-// The same, with a spacing for the site, and for some of its transmitters.
+// The same, with a margin, and a spacing for the site and for some of its transmitters.
 pub fn spaced_site(seed: u32) -> Text {
   var rng = random.new(seed), text = ""
   for line in any_site(seed).lines() {
@@ -37,7 +37,7 @@ pub fn spaced_site(seed: u32) -> Text {
     text.add(if has_own { "{line} spacing {own}\n" } else { "{line}\n" })
   }
 
-  text + "spacing {rng.below(6)}\n"
+  text + "spacing {rng.below(6)}\nmargin {rng.below(5)}\n"
 }
 
 fn any_settings(edit rng: Rng, bands: [(Int, Int)]) -> Text {

@@ -2,7 +2,13 @@
 import ./grid { Channel, Channels, Grid, Hertz }
 import ./hours { Hours }
 
-pub data Site { grid: Grid, protected: Channels, transmitters: List<Transmitter>, spacing: Hertz }
+pub data Site {
+  grid: Grid,
+  protected: Channels,
+  transmitters: List<Transmitter>,
+  spacing: Hertz,
+  margin: Hertz,
+}
 
 pub data Transmitter {
   name: Text,
@@ -14,5 +20,5 @@ pub data Transmitter {
 
 // Returns how far a transmitter has to be from the others, and from protected channels.
 pub fn Site.spacing_of(self, transmitter: Transmitter) -> Hertz {
-  transmitter.spacing else @spacing
+  max(transmitter.spacing else @spacing, @margin)
 }

@@ -2,9 +2,10 @@
 // that has a solution, and `Problem.of` that a site's assignment is one. Only claims use this.
 part proofs/solution
 
-import ./golomb { are_distinct, is_part, is_ruler, miss_images, rise, spares_all }
+import ./golomb { are_distinct, is_part, is_ruler, keep_margin, rise, spares_all }
 import ./grid { Channel }
 import ./hours { minutes_per_day }
+import ./margin { Margin }
 import ./problem {
   Group, Kind, Problem, Reach, are_in_order, are_on_air_at, are_separate, are_together, is_listed,
 }
@@ -27,7 +28,7 @@ pub spec fn solves(solution: Solution, problem: Problem) -> Bool {
     and every g, group in problem.groups {
       is_ruler(solution.by_group[g])
         and spares_all(solution.by_group[g], problem.protected)
-        and miss_images(solution.by_group[g], 0, problem.protected, problem.image_sum)
+        and keep_margin(solution.by_group[g], 0, problem.protected, problem.margin)
         and share_out(solution.by_kind, group.kinds, solution.by_group[g])
     }
 }

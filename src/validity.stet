@@ -22,7 +22,7 @@ pub spec fn may_use(site: Site, transmitter: Transmitter, channel: Channel) -> B
 }
 
 pub spec fn spacing_of(site: Site, transmitter: Transmitter) -> Hertz {
-  transmitter.spacing else site.spacing
+  max(transmitter.spacing else site.spacing, site.margin)
 }
 
 pub spec fn is_near_protected(site: Site, channel: Int, spacing: Hertz) -> Bool {

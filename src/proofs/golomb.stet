@@ -136,40 +136,49 @@ pub proof fn part_keeps_off(part: [Int], whole: [Int], origin: Int, protected: C
   claim is_ruler(part), keep_off(part, origin, protected)
 }
 
-pub proof fn image_is_missed(marks: [Int], image_sum: Int, a: Int, b: Int, c: Int, t: Int) {
-  require miss_own_images(marks, image_sum), marks.has(a), marks.has(b), marks.has(c), marks.has(t)
-  claim c == a or c == b or a + b - c != image_sum - t
+pub proof fn mark_is_missed(marks: [Int], margin: Margin, a: Int, b: Int, c: Int, t: Int) {
+  require keep_own_margin(marks, 0, margin), marks.has(a), marks.has(b), marks.has(c), marks.has(t)
+  claim c == a or c == b or not margin.covers(t, a + b - c)
+
+  prove stay_clear(marks, 0, margin, t)
 }
 
-pub proof fn part_misses_images(
+pub proof fn covered_is_missed(marks: [Int], origin: Int, margin: Margin, channel: Int, t: Int) {
+  require stay_clear(marks, origin, margin, channel), margin.covers(channel, origin + t)
+  claim misses(marks, t), origin + t == channel or not marks.has(t)
+}
+
+// The part's marks are counted from `by` channels further up than the whole's.
+pub proof fn part_keeps_margin(
   part: [Int],
   whole: [Int],
   origin: Int,
-  protected: Channels,
-  image_sum: ImageSum?,
-) {
-  require miss_images(whole, origin, protected, image_sum), is_part(part, whole)
-  claim miss_images(part, origin, protected, image_sum)
-}
-
-pub proof fn lowered_miss_images(
-  marks: [Int],
-  origin: Int,
   by: Int,
   protected: Channels,
-  image_sum: ImageSum?,
+  margin: Margin,
 ) {
-  require miss_images(marks, origin, protected, image_sum)
-  claim miss_images(lowered(marks, by), origin + by, protected, image_sum)
+  require keep_margin(whole, origin, protected, margin), every mark in part { whole.has(mark + by) }
+  claim keep_margin(part, origin + by, protected, margin)
 
-  sum = image_sum else return
-  low = lowered(marks, by)
+  prove every mark in part { stay_clear(part, origin + by, margin, origin + by + mark) } by {
+    part_stays_clear(part, whole, origin, by, margin, origin + by + mark)
+  }
 
   prove every run in protected.runs {
-    every target in sum - run.last - origin - by..sum - run.first + 1 - origin - by {
-      spares(low, target)
-    }
+    every channel in run.first..run.last + 1 { stay_clear(part, origin + by, margin, channel) }
   } by {
-    prove spares(marks, target + by)
+    part_stays_clear(part, whole, origin, by, margin, channel)
   }
+}
+
+proof fn part_stays_clear(
+  part: [Int],
+  whole: [Int],
+  origin: Int,
+  by: Int,
+  margin: Margin,
+  channel: Int,
+) {
+  require stay_clear(whole, origin, margin, channel), every mark in part { whole.has(mark + by) }
+  claim stay_clear(part, origin + by, margin, channel)
 }

@@ -1,8 +1,15 @@
 part of mixer
 
-spec fn are_image_pairs(
+// Whether a signal is within the margin of any of these channels.
+spec fn is_covered(channels: Channels, margin: Margin, signal: Int) -> Bool {
+  channels.reach_into(signal - margin.steps, signal + margin.steps)
+    or (margin.has_images()
+      and channels.reach_into(margin.first_sum - signal, margin.last_sum - signal))
+}
+
+spec fn are_stand_in_pairs(
   y: Int,
-  image: Int,
+  t: Int,
   size: Int,
   placed: [Int],
   before: [u64],
@@ -10,97 +17,92 @@ spec fn are_image_pairs(
 ) -> Bool {
   every bit in 0..64 * after.size {
     if row.has(after, bit) {
-      row.has(before, bit) or is_image_pair(y, image, size, placed, bit)
+      row.has(before, bit) or is_stand_in_pair(y, t, size, placed, bit)
     }
   }
 }
 
-spec fn is_image_pair(y: Int, image: Int, size: Int, placed: [Int], bit: Int) -> Bool {
+spec fn is_stand_in_pair(y: Int, t: Int, size: Int, placed: [Int], bit: Int) -> Bool {
   n = 64 * size
-  if bit < 2 * n {
-    bit == n + y - image or bit == n + image - y
-  } else {
-    placed.has(bit - 2 * n - image)
-  }
+  if bit < 2 * n { bit == n + y - t or bit == n + t - y } else { placed.has(bit - 2 * n - t) }
 }
 
-// Whether it's `before` with no more than the image of the newest layer's channel.
-spec fn WideMixer.has_image_after(self, before: WideMixer, image_sum: Int) -> Bool {
+// Whether it's `before` with no more than this stand-in for the newest layer's channel.
+spec fn WideMixer.has_stand_in_after(self, before: WideMixer, t: Int) -> Bool {
   1 <= @newest <= @placed.size
+    and @margin.covers(@placed[@newest - 1], t)
     and if @layers.size == layers_kept * pairs_size * @size {
       y = @placed[@newest - 1]
-      are_image_pairs(
-        y,
-        image_sum - y,
-        @size,
-        @placed[..@newest],
-        before.layer(@newest),
-        @layer(@newest),
-      )
-        and only_gain(@singles, before.singles, @size, image_sum - y)
+      are_stand_in_pairs(y, t, @size, @placed[..@newest], before.layer(@newest), @layer(@newest))
+        and only_gain(@singles, before.singles, @size, t)
         and every k in max(@oldest, @newest - layers_kept + 1)..@newest {
           @layer(k) == before.layer(k)
         }
     }
 }
 
-proof fn image_is_taken(before: WideMixer, after: WideMixer, marks: Marks, image_sum: Int) {
-  require before.holds(marks), before.image_sum == image_sum
-  require after.has_frame_of(before), after.has_image_after(before, image_sum)
+proof fn stand_in_is_taken(before: WideMixer, after: WideMixer, marks: Marks, t: Int) {
+  require before.holds(marks), after.has_frame_of(before), after.has_stand_in_after(before, t)
   require after.newest == before.newest, after.oldest == before.oldest
   claim after.holds(marks)
 
   placed = before.placed[..before.newest]
   y = before.placed[before.newest - 1]
   if marks.has_each(placed) and before.oldest <= before.newest {
-    image_pairs_are_allowed(
+    stand_in_pairs_are_allowed(
       before.size,
       before.layer(before.newest),
       after.layer(after.newest),
       marks,
       placed,
+      before.margin,
       y,
-      image_sum,
+      t,
     )
   }
 }
 
-proof fn image_pairs_are_allowed(
+proof fn stand_in_pairs_are_allowed(
   size: Int,
   before: [u64],
   after: [u64],
   marks: Marks,
   placed: [Int],
+  margin: Margin,
   y: Int,
-  image_sum: Int,
+  t: Int,
 ) {
-  require fits_window(size, marks), miss_own_images(marks.list, image_sum)
+  require fits_window(size, marks), keep_own_margin(marks.list, 0, margin), margin.covers(y, t)
   require marks.has_each(placed),
     placed.has(y),
     pairs_allow(size, before, marks.without_each(placed))
-  require are_image_pairs(y, image_sum - y, size, placed, before, after)
+  require are_stand_in_pairs(y, t, size, placed, before, after)
   claim pairs_allow(size, after, marks.without_each(placed))
 
   rest = marks.without_each(placed)
   prove every a in rest.list {
     every b in rest.list { a == b or not is_paired(size, after, a, b) }
   } by {
-    golomb.image_is_missed(marks.list, image_sum, y, a, b, y)
-    golomb.image_is_missed(marks.list, image_sum, y, b, a, y)
-    c = a + b + y - image_sum
-    if placed.has(c) { golomb.image_is_missed(marks.list, image_sum, a, b, c, y) }
+    golomb.mark_is_missed(marks.list, margin, y, a, b, y)
+    golomb.mark_is_missed(marks.list, margin, y, b, a, y)
+    c = a + b - t
+    if placed.has(c) { golomb.mark_is_missed(marks.list, margin, a, b, c, y) }
+  }
+}
+
+spec fn are_strays(strays: [u64], y: Int, margin: Margin, placed: [Int]) -> Bool {
+  every x in 0..64 * strays.size {
+    if row.has(strays, x) { is_stray(x, y, margin, placed) }
   }
 }
 
 // Whether x would complete one of the faults that `find_strays` looks for.
-spec fn is_stray(x: Int, y: Int, image_sum: Int, placed: [Int]) -> Bool {
-  image = image_sum - y
-  placed.has(x + y - image)
-    or placed.has(2 * x - image)
-    or 2 * x - y == image
-    or 2 * y - x == image
-    or 2 * x - y == image_sum - x
-    or 2 * y - x == image_sum - x
+spec fn is_stray(x: Int, y: Int, margin: Margin, placed: [Int]) -> Bool {
+  (any a in placed { margin.covers(y, x + y - a) or margin.covers(y, 2 * x - a) })
+    or margin.covers(y, 2 * x - y)
+    or margin.covers(y, 2 * y - x)
+    or margin.covers(x, 2 * x - y)
+    or margin.covers(x, 2 * y - x)
 }
 
 spec fn only_add(ruled_out: [Block], before: [Block], strays: [u64], stretches: [Stretch]) -> Bool {
@@ -119,17 +121,13 @@ proof fn strays_leave_open(
   mixer: WideMixer,
   air: Air,
   channel: Int,
-  image_sum: Int,
   before: [Block],
   ruled_out: [Block],
 ) {
-  require mixer.serves(air), mixer.image_sum == image_sum
+  require mixer.serves(air)
   require air.is_left_open(before, mixer.placements() + [channel])
   require only_add(ruled_out, before, mixer.strays, mixer.stretches)
-  require every x in 0..64 * mixer.strays.size {
-    if row.has(mixer.strays, x) { is_stray(x, channel - mixer.start, image_sum, mixer.placed) }
-  }
-
+  require are_strays(mixer.strays, channel - mixer.start, mixer.margin, mixer.placed)
   claim air.is_left_open(ruled_out, mixer.placements() + [channel])
 
   if not air.marks.has_each(mixer.placements() + [channel]) { return }

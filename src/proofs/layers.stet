@@ -24,7 +24,7 @@ spec fn are_built(layers: [Rows<narrow_size>], newest: Int, placed: [Int], marks
 spec fn WideMixer.has_frame_of(self, other: WideMixer) -> Bool {
   (@start, @size, @stretches, @placed) == (other.start, other.size, other.stretches, other.placed)
     and @layers.size == other.layers.size
-    and @image_sum == other.image_sum
+    and (@margin, @protected) == (other.margin, other.protected)
 }
 
 // Whether the window has each stretch that's used, in its right place.
@@ -52,7 +52,8 @@ spec fn WideMixer.holds_singles(self, marks: Marks) -> Bool {
   fits_window(@size, marks)
     and @newest <= @placed.size
     and @layers.size == layers_kept * pairs_size * @size
-    and are_explained(@size, @singles, @placed[..@newest], marks, @image_sum)
+    and are_explained(@size, @singles, @placed[..@newest], marks, @margin)
+    and singles_allow(@size, @protected, marks)
 }
 
 spec fn are_explained(
@@ -60,16 +61,14 @@ spec fn are_explained(
   singles: [u64],
   placed: [Int],
   marks: Marks,
-  image_sum: ImageSum?,
+  margin: Margin,
 ) -> Bool {
-  (if image_sum is some(sum) { miss_own_images(marks.list, sum) })
-    and every bit in 0..64 * singles.size {
-      if row.has(singles, bit) {
-        placed.has(channel_of(size, bit))
-          or spares(marks.list, channel_of(size, bit))
-          or (image_sum is some(sum) and placed.has(sum - channel_of(size, bit)))
-      }
+  keep_own_margin(marks.list, 0, margin) and every bit in 0..64 * singles.size {
+    if row.has(singles, bit) {
+      spares(marks.list, channel_of(size, bit))
+        or any a in placed { margin.covers(a, channel_of(size, bit)) }
     }
+  }
 }
 
 spec fn WideMixer.layer(self, k: Int) -> [u64] {
@@ -108,17 +107,17 @@ proof fn singles_are_protected(
   origin: Int,
   start: Int,
   protected: Channels,
-  image_sum: ImageSum?,
-  in_window: ImageSum?,
+  margin: Margin,
+  in_window: Margin,
 ) {
   require is_ruler(marks.list), golomb.keep_off(marks.list, origin, protected)
-  require golomb.miss_images(marks.list, origin, protected, image_sum)
-  require if in_window is some(sum) { image_sum == sum + 2 * (origin + start) }
+  require golomb.keep_margin(marks.list, origin, protected, margin)
+  require in_window.steps == margin.steps,
+    in_window.first_sum == margin.first_sum - 2 * (origin + start),
+    in_window.last_sum == margin.last_sum - 2 * (origin + start)
   require every bit in 0..64 * singles.size {
     if row.has(singles, bit) {
-      validity.is_among(protected, origin + start + channel_of(size, bit))
-        or (image_sum is some(sum)
-          and validity.is_among(protected, sum - origin - start - channel_of(size, bit)))
+      is_covered(protected, margin, origin + start + channel_of(size, bit))
     }
   }
 
@@ -133,15 +132,9 @@ proof fn singles_are_protected(
   }
 }
 
-proof fn rest_is_allowed(
-  size: Int,
-  singles: [u64],
-  placed: [Int],
-  marks: Marks,
-  image_sum: ImageSum?,
-) {
+proof fn rest_is_allowed(size: Int, singles: [u64], placed: [Int], marks: Marks, margin: Margin) {
   require fits_window(size, marks),
-    are_explained(size, singles, placed, marks, image_sum),
+    are_explained(size, singles, placed, marks, margin),
     marks.has_each(placed)
 
   spec rest = marks.without_each(placed)
@@ -166,7 +159,7 @@ proof fn layer_is_built(before: WideMixer, after: WideMixer, marks: Marks) {
   y = before.placed[before.newest]
   prove after.holds_singles(marks)
   if marks.has_each(placed + [y]) {
-    rest_is_allowed(before.size, before.singles, placed, marks, before.image_sum)
+    rest_is_allowed(before.size, before.singles, placed, marks, before.margin)
     pairs_follow(
       before.size,
       before.singles,
@@ -204,6 +197,6 @@ proof fn wide_leaves_open(
 
   prove marks.has_each(mixer.placed) and marks.list.has(y) and not mixer.placed.has(y)
   rest = marks.without_each(mixer.placed)
-  rest_is_allowed(mixer.size, mixer.singles, mixer.placed, marks, mixer.image_sum)
+  rest_is_allowed(mixer.size, mixer.singles, mixer.placed, marks, mixer.margin)
   none_is_ruled_out(mixer.size, mixer.singles, pairs, rest, y)
 }

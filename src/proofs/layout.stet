@@ -36,20 +36,20 @@ proof fn solution_is_laid_out(solved: Solution, problem: Problem, layout: Layout
   prove every g, on_air in by_group {
     is_ruler(on_air)
       and keep_off(on_air, layout.origin, problem.protected)
-      and miss_images(on_air, layout.origin, problem.protected, problem.image_sum)
+      and keep_margin(on_air, layout.origin, problem.protected, problem.margin)
       and share_out(by_kind, problem.groups[g].kinds, on_air)
   } by {
     all = lowered(solved.by_group[g], layout.origin)
     lowered_is_clear(solved.by_group[g], layout.origin, problem.protected)
     golomb.part_keeps_off(on_air, all, layout.origin, problem.protected)
-    golomb.lowered_miss_images(
+    golomb.part_keeps_margin(
+      on_air,
       solved.by_group[g],
       0,
       layout.origin,
       problem.protected,
-      problem.image_sum,
+      problem.margin,
     )
-    golomb.part_misses_images(on_air, all, layout.origin, problem.protected, problem.image_sum)
     lowered_share_out(
       solved.by_kind,
       by_kind,

@@ -15,7 +15,7 @@ pub proof fn assignment_solves(site: Site, channels: [Channel], problem: Problem
   }
 
   prove every g, group in problem.groups {
-    miss_images(solution.by_group[g], 0, problem.protected, problem.image_sum)
+    keep_margin(solution.by_group[g], 0, problem.protected, problem.margin)
   } by {
     group_is_clear(site, channels, group.transmitters)
   }
@@ -47,14 +47,24 @@ proof fn group_is_clear(site: Site, channels: [Channel], members: [Int]) {
   claim have_own_channels(members, channels)
   claim is_ruler(channels_of(members, channels))
   claim spares_all(channels_of(members, channels), site.protected)
-  claim miss_images(channels_of(members, channels), 0, site.protected, site.grid.image_sum())
+  claim keep_margin(
+    channels_of(members, channels),
+    0,
+    site.protected,
+    Margin.of(site.grid, site.margin),
+  )
 
   prove every minute in 0..minutes_per_day {
     if are_on_air_at(site, members, minute) {
       have_own_channels(members, channels)
         and is_ruler(channels_of(members, channels))
         and spares_all(channels_of(members, channels), site.protected)
-        and miss_images(channels_of(members, channels), 0, site.protected, site.grid.image_sum())
+        and keep_margin(
+          channels_of(members, channels),
+          0,
+          site.protected,
+          Margin.of(site.grid, site.margin),
+        )
     }
   } by {
     minute_is_clear(site, channels, members, minute)
@@ -67,7 +77,7 @@ proof fn minute_is_clear(site: Site, channels: [Channel], members: [Int], minute
 
   spec marks = channels_of(members, channels)
   claim have_own_channels(members, channels), is_ruler(marks), spares_all(marks, site.protected)
-  claim miss_images(marks, 0, site.protected, site.grid.image_sum())
+  claim keep_margin(marks, 0, site.protected, Margin.of(site.grid, site.margin))
 
   prove every a in members {
     every b in members { a == b or channels[a] != channels[b] }
