@@ -1,7 +1,9 @@
-// Finds what's wrong with an assignment, by plain arithmetic. It shares no code with the search, so
-// that it can also check the search's answers.
+// Finds what's wrong with an assignment, by plain arithmetic. It uses none of the search's rows,
+// so that it can also check the search's answers.
+import ./golomb { rise }
 import ./grid { Channel }
 import ./hours { Hours, minutes_per_day }
+import ./margin { Margin }
 import ./screen
 import ./validity
 import ./site { Site }
@@ -14,7 +16,7 @@ pub type Fault =
   | near_protected
   | shared_with(other: Int)
   | too_near(other: Int)
-  // With no victim, it's on a protected channel.
+  // With no victim, it's on or too near a protected channel.
   | false_signal(plus: Int, minus: Int, victim: Int?)
 
 pub fn passes(site: Site, channels: [Channel]) -> Bool {
@@ -129,9 +131,9 @@ fn spacing_faults(site: Site, channels: [Channel], company: Company, a: Int) -> 
   faults
 }
 
-// The transmitters that are ever on air with a given one, and the channels that they use. Nobody
-// else can have a part in its faults.
-data Company { members: List<Size>, used: Set<Int> }
+// The transmitters that are ever on air with a given one, and the channels that they use, from the
+// lowest up. Nobody else can have a part in its faults.
+data Company { members: List<Size>, used: List<Int> }
 
 fn Company.of(site: Site, channels: [Channel], a: Int) -> Company {
   require channels.size == site.transmitters.size, 0 <= a < channels.size
@@ -142,11 +144,23 @@ fn Company.of(site: Site, channels: [Channel], a: Int) -> Company {
     if overlap(site, a, b) { members.push(b) }
   }
 
-  Company { members, used: Set.of(members.map(b => Int(channels[b]))) }
+  var used = members.map(b => Int(channels[b]))
+  used.sort()
+  used.dedup()
+  Company { members, used }
+}
+
+inline fn Company.uses_any(self, first: Int, last: Int) -> Bool {
+  claim if rise(@used) {
+    result == any channel in @used { first <= channel <= last }
+  }
+
+  @used.get(@used.partition_point(channel => channel < first)) is some(lowest) and lowest <= last
 }
 
 spec fn Company.is_all_for(self, site: Site, channels: [Channel], a: Int) -> Bool {
-  every b in @members { b < channels.size and @used.has(channels[b]) }
+  rise(@used)
+    and every b in @members { b < channels.size and @used.has(channels[b]) }
     and every b in 0..channels.size { @members.has(b) or not meet(site, a, b) }
 }
 
@@ -157,23 +171,23 @@ fn pair_faults(site: Site, channels: [Channel], company: Company, a: Int, b: Int
   claim result.is_empty() == mix_cleanly(site, channels, a, b)
 
   both = site.transmitters[a].hours.during(site.transmitters[b].hours)
-  zero = site.grid.zero()  // This keeps its division out of the loop.
+  (margin, zero) = (Margin.of(site.grid, site.margin), site.grid.zero())
   var faults = List<Fault>()
   for at, c in company.members {
     invariant faults.is_empty()
       == every done in company.members[..at] { not does_harm(site, channels, a, b, done) }
 
-    // A shared channel is reported once, and not again for each signal that follows from it.
-    if channels[c] == channels[a] or channels[c] == channels[b] { continue }
+    // Two within the margin are reported once, and not again for each signal that follows from it.
+    if (channels[c] - channels[a]).abs() <= margin.steps { continue }
+    if (channels[c] - channels[b]).abs() <= margin.steps { continue }
     all_three = both.during(site.transmitters[c].hours)
     if all_three.is_empty() { continue }
 
-    var product = channels[a] + channels[b] - channels[c]
-    if product < zero { product = site.grid.landing(product) else continue }
-    prove site.grid.folded(channels[a] + channels[b] - channels[c]) == product
-    if site.protected.has(product) { faults.push(:false_signal(b, c, none)) }
-    if company.used.has(product) {
-      for victim in users(site, channels, company.members, product, all_three) {
+    (first, last) = margin.disturbed_by(channels[a] + channels[b] - channels[c], zero)
+    if last < first { continue }
+    if site.protected.has_any(first, last) { faults.push(:false_signal(b, c, none)) }
+    if company.uses_any(first, last) {
+      for victim in users(site, channels, company.members, first, last, all_three) {
         faults.push(:false_signal(b, c, victim))
       }
     }
@@ -182,21 +196,23 @@ fn pair_faults(site: Site, channels: [Channel], company: Company, a: Int, b: Int
   faults
 }
 
-// Finds those of the members that are on a channel at any time in these hours.
+// Finds those of the members that are on a channel from first to last, at any time in these hours.
 fn users(
   site: Site,
   channels: [Channel],
   members: [Size],
-  channel: Int,
+  first: Int,
+  last: Int,
   hours: Hours,
 ) -> List<Int> {
   require channels.size == site.transmitters.size
-  claim result.is_empty()
-    == every d in members { channels[d] != channel or not is_on_air_in(site, d, hours) }
+  claim result.is_empty() == every d in members {
+    not (first <= channels[d] <= last) or not is_on_air_in(site, d, hours)
+  }
 
   var found = List<Int>()
   for d in members {
-    if channels[d] == channel and hours.meets(site.transmitters[d].hours) { found.push(d) }
+    if first <= channels[d] <= last and hours.meets(site.transmitters[d].hours) { found.push(d) }
   }
 
   found
@@ -254,9 +270,11 @@ spec fn mix_cleanly(site: Site, channels: [Channel], a: Int, b: Int) -> Bool {
 }
 
 spec fn does_harm(site: Site, channels: [Channel], a: Int, b: Int, c: Int) -> Bool {
-  channels[c] != channels[a] and channels[c] != channels[b] and any minute in 0..minutes_per_day {
-    validity.are_on_air(site, a, b, c, minute) and validity.lands(site, channels, a, b, c, minute)
-  }
+  not validity.are_too_near(site.grid, channels[c], channels[a], site.margin)
+    and not validity.are_too_near(site.grid, channels[c], channels[b], site.margin)
+    and any minute in 0..minutes_per_day {
+      validity.are_on_air(site, a, b, c, minute) and validity.lands(site, channels, a, b, c, minute)
+    }
 }
 
 spec fn meet(site: Site, a: Int, b: Int) -> Bool {

@@ -63,8 +63,7 @@ test "a transmitter has to be where it may be" {
 }
 
 test "an audit agrees with the model" (seed: u32) {
-  spaced = model.Model { ..model.spaced_model(seed), margin: 0 }
-  sample = each(model.random_model(seed), model.low_model(seed), spaced)
+  sample = each(model.random_model(seed), model.low_model(seed), model.spaced_model(seed))
   site = parse.site(sample.text())
   var rng = random.new(seed)
   for _ in 0..10 {

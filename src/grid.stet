@@ -10,7 +10,6 @@ pub const max_hertz = 3_000_000_000_000
 pub type Hertz = Int where 0 <= it <= max_hertz
 pub type Channel = Int where 0 <= it <= max_hertz
 pub type Steps = Int where 0 <= it <= max_hertz
-pub type ImageSum = Int where -(1 << 48) < it <= 0
 type Kilohertz = Decimal(3)
 
 pub type Grid { pub readonly first: Hertz, last: Hertz, pub readonly step: Hertz } where step > 0
@@ -38,28 +37,6 @@ pub fn Grid.steps_within(self, distance: Hertz) -> Steps {
   if distance == 0 { 0 } else { (distance - 1) / @step }
 }
 
-// Returns the channel that a false signal lands on, given a + b - c in channels' numbers. It may be
-// outside the grid, where nothing is used or protected.
-pub fn Grid.landing(self, signal: Int) -> Int? {
-  claim result == @folded(signal)
-
-  if not @is_below_zero(signal) { return signal }
-  (try @image_sum()) - signal
-}
-
-pub spec fn Grid.folded(self, signal: Int) -> Int? {
-  opaque
-
-  claim if signal >= 0 { result == signal }
-  claim if @image_sum() is some(sum) and signal <= sum { result == sum - signal }
-  claim if result is some(channel) and channel != signal {
-    @image_sum() == signal + channel and @first + signal * @step < 0
-  }
-
-  if @first + signal * @step >= 0 { return signal }
-  (try @image_sum()) - signal
-}
-
 pub fn Grid.is_below_zero(self, signal: Int) -> Bool {
   claim result == (@first + signal * @step < 0)
 
@@ -68,14 +45,6 @@ pub fn Grid.is_below_zero(self, signal: Int) -> Bool {
 
 // Returns the lowest number that isn't below 0 Hz.
 pub fn Grid.zero(self) -> Int { -(@first / @step) }
-
-// Returns what any channel and its image add up to, or none if images fall between the steps.
-pub fn Grid.image_sum(self) -> ImageSum? {
-  claim every sum: Int { (result == sum) == (sum * @step == -2 * @first) }
-
-  if 2 * @first % @step != 0 { return none }
-  -(2 * @first / @step)
-}
 
 pub fn Grid.hertz(self, channel: Int) -> Int { @first + channel * @step }
 

@@ -27,10 +27,9 @@ test "a channel's label reads back as that channel" (first: u32, step: u16, chan
     and grid.channel_at(frequency) == Int(channel)
 }
 
-test "a channel's image is at minus its frequency, if that's on a step" (first: u8, step: u8) {
-  grid = Grid { first, last: max_hertz, step: Int(step) % 8 + 1 }
-  image = List
-    .filled_by(600, i => -i)
-    .first_where(each => first + each * grid.step == -(first + 7 * grid.step))
-  expect grid.image_sum().map(sum => sum - 7) == image
+test "the nearest channel is the lower on a tie, however the runs are ordered" {
+  grid = Grid { first: 100, last: 200, step: 10 }
+  channels = Channels { runs: [Run { first: 7, last: 8 }, Run { first: 1, last: 3 }] }
+  expect [0, 115, 116, 150, 151, 175, 900].filter_map(hertz => grid.nearest(channels, hertz))
+    == [1, 1, 2, 3, 7, 7, 8]
 }

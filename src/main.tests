@@ -324,8 +324,7 @@ test "an audit passes a clear assignment" with scenarios {
 
 test "an audit's verdict and faults agree with the model, and it counts them" (seed: u32)
     with scenarios {
-  spaced = model.Model { ..model.spaced_model(seed), margin: 0 }
-  sample = each(model.random_model(seed), model.low_model(seed), spaced)
+  sample = each(model.random_model(seed), model.low_model(seed), model.spaced_model(seed))
   var rng = random.new(seed), channels = List<Int>(), assignment = ""
   for i, one in sample.stations {
     channels.push(one.allowed[rng.below(one.allowed.size)] + sample.step * Int(rng.chance(0.05)))
@@ -416,6 +415,54 @@ test "an audit lists each spacing that isn't kept" with scenarios {
       "late (6010) is 10 kHz from protected 6000 but needs 15 kHz",
       "3 faults",
     ])
+  })
+}
+
+test "an audit lists near misses, but none that follow from two within the margin" with scenarios {
+  site = """
+    grid 5900-6200 step 5
+    protect 6000-6010
+    transmitter beacon fixed 5950
+    transmitter north channels 5900-6200 hours 0600-1200
+    transmitter east channels 5900-6200 hours 1200-1400
+    transmitter south channels 5900-6200 hours 1400-1600
+    transmitter west channels 5900-6200 hours 1600-1800
+    transmitter far channels 5900-6200 hours 1700-1900
+    margin 15
+    """
+
+  assignment = "beacon 5950\nnorth 5905\neast 5900\nsouth 5915\nwest 5955\nfar 6150"
+  with_tool(() => {
+    write_file("site", site)
+    expect audit_of(assignment) == printed(1, [
+      "beacon (5950) is 5 kHz from west (5955) but needs 15 kHz, 1600-1800",
+      "2 x beacon (5950) - north (5905) lands 5 kHz from protected 6000, 0600-1200",
+      "2 x beacon (5950) - east (5900) lands on protected 6000, 1200-1400",
+      "3 faults",
+    ])
+  })
+}
+
+test "an audit lists a near miss that's below zero, and between two channels" with scenarios {
+  site = """
+    grid 3201-15101 step 5
+    margin 2.5
+    transmitter low fixed 3201
+    transmitter high channels 15001-15101
+    transmitter news channels 8501-8701 hours 1000-1100
+    """
+
+  assignment = "low 3201\nhigh 15001\nnews 8601"
+  with_tool(() => {
+    write_file("site", site)
+    expect audit_of(assignment) == printed(1, [
+      "high (15001) - 2 x low (3201) lands 2 kHz from news (8601), 1000-1100",
+      "high (15001) - low (3201) - news (8601) lands 2 kHz from low (3201), 1000-1100",
+      "2 faults",
+    ])
+
+    write_file("site", site.replace("2.5", "2"))
+    expect audit_of(assignment) == printed(0, ["clear"])
   })
 }
 

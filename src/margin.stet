@@ -34,6 +34,13 @@ pub inline fn Margin.is_too_near(self, channel: Int, signal: Int) -> Bool {
   (signal - channel).abs() <= @steps or @first_sum <= signal + channel <= @last_sum
 }
 
+// Returns the first and the last channel that a signal is too near, given the grid's `zero`. They
+// may be outside the grid, and if there are none, the last is below the first.
+pub inline fn Margin.disturbed_by(self, signal: Int, zero: Int) -> (Int, Int) {
+  if signal < zero { return (@first_sum - signal, @last_sum - signal) }
+  (signal - @steps, signal + @steps)
+}
+
 pub inline fn Margin.has_images(self) -> Bool { @first_sum <= @last_sum }
 
 // Whether a signal can be too near two channels at once.

@@ -164,14 +164,14 @@ pub fn Model.faults(self, channels: [Int]) -> List<Text> {
     for b in a..channels.size {
       sum = if a == b { "2 x {subject}" } else { "{subject} + {tuned(channels, b)}" }
       for c in 0..channels.size {
-        if channels[c] == channels[a] or channels[c] == channels[b] { continue }
+        if [a, b].any(added => is_too_near(channels[added], channels[c], @margin)) { continue }
         signal = if channels[c] > channels[a] + channels[b] {
           "{tuned(channels, c)} - {sum.replace("+", "-")}"
         } else {
           "{sum} - {tuned(channels, c)}"
         }
 
-        for target in @targets(channels, a, b, c) { lines.push("{signal} lands on {target}") }
+        for target in @targets(channels, a, b, c) { lines.push("{signal} lands {target}") }
       }
     }
   }
@@ -211,21 +211,25 @@ fn Model.nearest_protected(self, frequency: Int, needed: Int) -> Int? {
   none
 }
 
-// Says what a + b - c lands on, and when.
+// Says where a + b - c lands, and when.
 fn Model.targets(self, channels: [Int], a: Int, b: Int, c: Int) -> List<Text> {
   signal = (channels[a] + channels[b] - channels[c]).abs()
   var found = List<Text>()
-  if @protected.has(signal) and @hours_of([a, b, c]) is some(hours) {
-    found.push("protected {signal}, {hours}")
+  if @nearest_protected(signal, @margin) is some(channel) and @hours_of([a, b, c]) is some(hours) {
+    found.push("{how_near(signal, channel)} protected {channel}, {hours}")
   }
 
   for d, channel in channels {
-    if channel == signal and @hours_of([a, b, c, d]) is some(hours) {
-      found.push("{tuned(channels, d)}, {hours}")
+    if is_too_near(signal, channel, @margin) and @hours_of([a, b, c, d]) is some(hours) {
+      found.push("{how_near(signal, channel)} {tuned(channels, d)}, {hours}")
     }
   }
 
   found
+}
+
+fn how_near(signal: Int, channel: Int) -> Text {
+  if signal == channel { "on" } else { "{(signal - channel).abs()} kHz from" }
 }
 
 // Returns the spans in which all of these stations are on air, if there are any.

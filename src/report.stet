@@ -113,15 +113,13 @@ pub fn fault(site: Site, channels: [Channel], a: Int, found: Fault) -> Text {
     }
     :false_signal(b, c, victim) => {
       var hours = transmitters[a].hours.during(transmitters[b].hours).during(transmitters[c].hours)
-      channel = site.grid.landing(channels[a] + channels[b] - channels[c])
-        else panic("a fault's signal is on a channel")
-      var target = "protected {site.grid.label(channel)}"
-      if victim is some(d) {
-        hours = hours.during(transmitters[d].hours)
-        target = tuned(site, channels, d)
-      }
-
-      "{arithmetic(site, channels, a, b, c)} lands on {target}, {hours.text()}"
+      if victim is some(d) { hours = hours.during(transmitters[d].hours) }
+      signal = site.grid.hertz(channels[a] + channels[b] - channels[c]).abs()
+      channel = victim.map(d => channels[d]) else nearest_protected(site, signal)
+      target = victim.map(d => tuned(site, channels, d)) else "protected {site.grid.label(channel)}"
+      miss = (signal - site.grid.hertz(channel)).abs()
+      place = if miss == 0 { "on" } else { "{kilohertz(miss)} kHz from" }
+      "{arithmetic(site, channels, a, b, c)} lands {place} {target}, {hours.text()}"
     }
   }
 }

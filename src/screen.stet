@@ -3,9 +3,10 @@
 // If a + b - c lands on t, then t is as far from a as b is from c. So a minute is clear if no two
 // pairs on air are equally far apart, and no pair is as far apart as one of them and a protected
 // channel, or the image of a used or protected one (see grid.stet). That takes a step for each
-// pair, and not for each three.
-import ./grid { Channel, Channels, Grid }
+// pair, and not for each three. With a margin, nearly equal counts as equal.
+import ./grid { Channel, Channels, Grid, Steps }
 import ./hours { Hours, minutes_per_day }
+import ./margin { Margin }
 import ./site { Site }
 import ./validity
 
@@ -82,16 +83,18 @@ fn is_clear(site: Site, channels: [Channel], minute: Int, edit distances: Distan
   members = on_air(site, minute)
   used = members.map(a => channels[a])
   if not members.all(a => is_spaced(site, channels, members, a)) { return false }
-  if not distances.measure(used) { return false }
-  if not site.protected.runs.all(run => distances.miss(run.first, run.last, used)) { return false }
-  if not distances.miss_images(site, used) { return false }
+
+  margin = Margin.of(site.grid, site.margin)
+  if not distances.measure(used, margin.steps) { return false }
+  if not distances.miss_protected(site.protected, margin.steps, used) { return false }
+  if not distances.miss_images(site, margin, used) { return false }
 
   prove every i in 0..used.size {
     every j in 0..used.size {
       every k in 0..used.size { is_harmless(site, used, i, j, k) }
     }
   } by {
-    signal_misses(distances, used, site.protected, i, j, k)
+    signal_misses(distances, used, site.protected, margin.steps, i, j, k)
     image_misses(distances, used, site, i, j, k)
   }
 
@@ -107,47 +110,59 @@ fn is_spaced(site: Site, channels: [Channel], members: [Size], a: Size) -> Bool 
 }
 
 spec fn is_harmless(site: Site, used: [Channel], i: Int, j: Int, k: Int) -> Bool {
-  channel = site.grid.folded(used[i] + used[j] - used[k]) else return true
-  k == i or k == j or is_free(used, site.protected, channel)
+  k == i or k == j or every channel: Channel {
+    if is_taken(used, site.protected, channel) {
+      not validity.disturbs(site, used[i], used[j], used[k], channel)
+    }
+  }
 }
 
-spec fn is_free(used: [Channel], protected: Channels, channel: Int) -> Bool {
-  not validity.is_among(protected, channel) and every t in 0..used.size { used[t] != channel }
+spec fn is_taken(used: [Channel], protected: Channels, channel: Int) -> Bool {
+  validity.is_among(protected, channel) or any t in 0..used.size { used[t] == channel }
+}
+
+// Whether a signal is more than `steps` from every used or protected channel.
+spec fn is_free(used: [Channel], protected: Channels, steps: Int, signal: Int) -> Bool {
+  not protected.reach_into(signal - steps, signal + steps)
+    and every t in 0..used.size { (used[t] - signal).abs() > steps }
 }
 
 proof fn signal_misses(
   distances: Distances,
   used: [Channel],
   protected: Channels,
+  steps: Steps,
   i: Int,
   j: Int,
   k: Int,
 ) {
   require 0 <= i < used.size, 0 <= j < used.size, 0 <= k < used.size
-  require distances.has_pairs(used, used.size, 0), differ(used, used.size, 0)
-  require every run in protected.runs { distances.avoid(run.first, run.last, used) }
-  claim k == i or k == j or is_free(used, protected, used[i] + used[j] - used[k])
+  require distances.has_pairs(used, used.size, 0), differ(used, steps, used.size, 0)
+  require distances.avoid_protected(protected, steps, used)
+  claim k == i or k == j or is_free(used, protected, steps, used[i] + used[j] - used[k])
 
   if k == i or k == j { return }
   signal = used[i] + used[j] - used[k]
-  prove every run in protected.runs { not (run.first <= signal <= run.last) } by {
-    prove if run.first <= signal <= run.last { distances.has_pair(used[i], signal) }
-  }
+  prove distances.has_pair(used[i], signal)
+  prove every run in protected.runs { not (run.first - steps <= signal <= run.last + steps) }
 
-  // If it landed on t, then t would be as far from i as j is from k.
-  prove every t in 0..used.size { used[t] != signal }
+  // If it landed near t, then t would be nearly as far from i as j is from k.
+  prove every t in 0..used.size { (used[t] - signal).abs() > steps }
 }
 
 proof fn image_misses(distances: Distances, used: [Channel], site: Site, i: Int, j: Int, k: Int) {
+  spec margin = Margin.of(site.grid, site.margin)
+
   require 0 <= i < used.size, 0 <= j < used.size, 0 <= k < used.size
-  require distances.has_pairs(used, used.size, 0), distances.avoid_images(site, used)
-  require k == i or k == j or is_free(used, site.protected, used[i] + used[j] - used[k])
+  require distances.has_pairs(used, used.size, 0), distances.avoid_images(site, margin, used)
+  require k == i
+    or k == j
+    or is_free(used, site.protected, margin.steps, used[i] + used[j] - used[k])
+
   claim is_harmless(site, used, i, j, k)
 
-  signal = used[i] + used[j] - used[k]
-  channel = site.grid.folded(signal) else return
-  if k == i or k == j or channel == signal { return }
-  prove distances.has_pair(used[i], signal)
+  if k == i or k == j { return }
+  prove distances.has_pair(used[i], used[i] + used[j] - used[k])
 }
 
 proof fn minute_is_clear(
@@ -207,16 +222,30 @@ inline fn Distances.may_have(self, distance: Int) -> Bool {
   @slots[@slot(distance)] and distance <= @longest
 }
 
+// It goes through first..=last or through the distances, whichever are fewer.
+inline fn Distances.may_have_any(self, first: Int, last: Int) -> Bool {
+  claim result
+    or every distance in @list { not (first <= distance <= last and @may_have(distance)) }
+
+  if last - first > @list.size { return @list.any(distance => first <= distance <= last) }
+  for distance in first..last + 1 {
+    if @may_have(distance) { return true }
+  }
+
+  false
+}
+
 spec fn Distances.has_pair(self, a: Channel, b: Target) -> Bool {
   a != b and @list.has(gap(a, b)) and @may_have(gap(a, b))
 }
 
 inline fn gap(a: Channel, b: Target) -> Int { (a - b).abs() }
 
-// Replaces the distances with those between these channels. Returns true only if they all differ.
-fn Distances.measure(edit self, used: [Channel]) -> Bool {
+// Replaces the distances with those between these channels. Returns true only if they all differ
+// by more than `steps`, from each other and from zero.
+fn Distances.measure(edit self, used: [Channel], steps: Steps) -> Bool {
   claim if result {
-    @has_pairs(used, used.size, 0) and differ(used, used.size, 0)
+    @has_pairs(used, used.size, 0) and differ(used, steps, used.size, 0)
   }
 
   for distance in @list { @slots[distance & (@slots.size - 1)] = false }
@@ -224,18 +253,18 @@ fn Distances.measure(edit self, used: [Channel]) -> Bool {
   for i in 0..used.size {
     for j in 0..i {
       invariant @has_pairs(used, i, j)
-      invariant differ(used, i, j)
+      invariant differ(used, steps, i, j)
 
-      if not @add(used[i], used[j]) { return false }
+      if not @add(used[i], used[j], steps) { return false }
     }
   }
 
   true
 }
 
-inline fn Distances.add(edit self, a: Channel, b: Channel) -> Bool {
+inline fn Distances.add(edit self, a: Channel, b: Channel, steps: Steps) -> Bool {
   distance = gap(a, b)
-  if distance == 0 or @may_have(distance) { return false }
+  if distance <= steps or @may_have_any(distance - steps, distance + steps) { return false }
   slot = @slot(distance)
   @slots[slot] = true
   @longest = max(@longest, distance)
@@ -256,39 +285,59 @@ spec fn Distances.has_pairs(self, used: [Channel], i: Int, j: Int) -> Bool {
   }
 }
 
-spec fn differ(used: [Channel], i: Int, j: Int) -> Bool {
+spec fn differ(used: [Channel], steps: Int, i: Int, j: Int) -> Bool {
   every p in 0..used.size {
     every q in 0..used.size {
-      if is_before(p, q, i, j) { is_new(used, p, q) }
+      if is_before(p, q, i, j) { gap(used[p], used[q]) > steps and is_new(used, steps, p, q) }
     }
   }
 }
 
-spec fn is_new(used: [Channel], i: Int, j: Int) -> Bool {
+spec fn is_new(used: [Channel], steps: Int, i: Int, j: Int) -> Bool {
   every p in 0..used.size {
     every q in 0..used.size {
-      if is_before(p, q, i, j) { gap(used[p], used[q]) != gap(used[i], used[j]) }
+      if is_before(p, q, i, j) {
+        (gap(used[p], used[q]) - gap(used[i], used[j])).abs() > steps
+      }
     }
   }
 }
 
-// Returns true only if no result below zero lands on a used or protected channel.
-fn Distances.miss_images(self, site: Site, used: [Channel]) -> Bool {
-  claim if result { @avoid_images(site, used) }
+// Returns true only if no signal is within `steps` of a protected channel.
+fn Distances.miss_protected(self, protected: Channels, steps: Steps, used: [Channel]) -> Bool {
+  claim if result { @avoid_protected(protected, steps, used) }
 
-  sum = site.grid.image_sum() else return true
+  protected.runs.all(run => @miss(run.first - steps, run.last + steps, used))
+}
+
+spec fn Distances.avoid_protected(
+  self,
+  protected: Channels,
+  steps: Steps,
+  used: [Channel],
+) -> Bool {
+  every run in protected.runs { @avoid(run.first - steps, run.last + steps, used) }
+}
+
+// Returns true only if no result below zero is too near a used or protected channel.
+fn Distances.miss_images(self, site: Site, margin: Margin, used: [Channel]) -> Bool {
+  claim if result { @avoid_images(site, margin, used) }
+
+  if not margin.has_images() { return true }
   (some(low), some(high)) = (used.min(), used.max()) else return true
   if not site.grid.is_below_zero(2 * low - high) { return true }
 
-  used.all(channel => @miss(sum - channel, sum - channel, used))
-    and site.protected.runs.all(run => @miss(sum - run.last, sum - run.first, used))
+  (first, last) = (margin.first_sum, margin.last_sum)
+  used.all(channel => @miss(first - channel, last - channel, used))
+    and site.protected.runs.all(run => @miss(first - run.last, last - run.first, used))
 }
 
-spec fn Distances.avoid_images(self, site: Site, used: [Channel]) -> Bool {
-  sum = site.grid.image_sum() else return true
-  stay_above_zero(site.grid, used)
-    or (every channel in used { @avoid(sum - channel, sum - channel, used) }
-      and every run in site.protected.runs { @avoid(sum - run.last, sum - run.first, used) })
+spec fn Distances.avoid_images(self, site: Site, margin: Margin, used: [Channel]) -> Bool {
+  (first, last) = (margin.first_sum, margin.last_sum)
+  last < first
+    or stay_above_zero(site.grid, used)
+    or (every channel in used { @avoid(first - channel, last - channel, used) }
+      and every run in site.protected.runs { @avoid(first - run.last, last - run.first, used) })
 }
 
 spec fn stay_above_zero(grid: Grid, used: [Channel]) -> Bool {

@@ -2,6 +2,7 @@
 // list with a channel for each of the site's transmitters, in order.
 import ./grid { Channel, Channels, Grid, Hertz }
 import ./hours { minutes_per_day }
+import ./margin { Margin }
 import ./site { Site, Transmitter }
 
 pub spec fn is_valid(site: Site, channels: [Channel]) -> Bool {
@@ -69,23 +70,24 @@ pub spec fn signals_miss_at(site: Site, channels: [Channel], minute: Int) -> Boo
   }
 }
 
-// Whether a + b - c lands on a channel that's used or protected.
+// Whether a + b - c lands on or too near a channel that's used or protected.
 pub spec fn lands(site: Site, channels: [Channel], a: Int, b: Int, c: Int, minute: Int) -> Bool {
   require 0 <= a < channels.size, 0 <= b < channels.size, 0 <= c < channels.size
 
-  signal_channel(site.grid, channels[a], channels[b], channels[c]) is some(channel)
-    and is_taken(site, channels, channel, minute)
+  any channel: Channel {
+    is_taken(site, channels, channel, minute)
+      and disturbs(site, channels[a], channels[b], channels[c], channel)
+  }
 }
 
-// The channel whose frequency is exactly that of a + b - c, without its sign.
-pub spec fn signal_channel(grid: Grid, a: Int, b: Int, c: Int) -> Int? {
+// Whether the frequency of a + b - c, without its sign, is within the margin of a channel's.
+pub spec fn disturbs(site: Site, a: Int, b: Int, c: Int, channel: Channel) -> Bool {
   opaque
 
-  claim result == grid.folded(a + b - c)
+  claim result == Margin.of(site.grid, site.margin).covers(channel, a + b - c)
 
-  signal = (hertz(grid, a) + hertz(grid, b) - hertz(grid, c)).abs()
-  channel = (signal - grid.first) / grid.step
-  if hertz(grid, channel) == signal { channel } else { none }
+  signal = (hertz(site.grid, a) + hertz(site.grid, b) - hertz(site.grid, c)).abs()
+  is_too_near(signal, hertz(site.grid, channel), site.margin)
 }
 
 pub spec fn are_too_near(grid: Grid, a: Int, b: Int, distance: Hertz) -> Bool {

@@ -84,39 +84,57 @@ proof fn minute_is_clear(site: Site, channels: [Channel], members: [Int], minute
   }
 
   on_air = channels_of(members, channels)
-  prove every mark in on_air { is_missed(site, on_air, mark) }
-
-  prove every run in site.protected.runs {
-    every target in run.first..run.last + 1 { golomb.spares(on_air, target) }
+  prove every mark in on_air { is_missed(site, on_air, mark) } by {
+    taken_is_missed(site, channels, members, minute, mark)
   }
 
-  sum = site.grid.image_sum() else return
   prove every run in site.protected.runs {
-    every target in sum - run.last..sum - run.first + 1 { golomb.spares(on_air, target) }
+    every target in run.first..run.last + 1 {
+      is_missed(site, on_air, target) and not on_air.has(target)
+    }
   } by {
-    taken_is_missed(site, channels, members, minute, sum - target)
+    taken_is_missed(site, channels, members, minute, target)
   }
 }
 
-// No false signal comes out on this channel, or on its image.
+// No false signal comes out on this channel, and nothing else comes within its margin.
 spec fn is_missed(site: Site, marks: [Int], channel: Int) -> Bool {
   golomb.misses(marks, channel)
-    and if site.grid.image_sum() is some(sum) { golomb.misses(marks, sum - channel) }
+    and golomb.stay_clear(marks, 0, Margin.of(site.grid, site.margin), channel)
 }
 
-proof fn taken_is_missed(site: Site, channels: [Channel], members: [Int], minute: Int, taken: Int) {
-  require channels.size == site.transmitters.size, validity.is_clear_at(site, channels, minute)
-  require are_on_air_at(site, members, minute),
-    taken >= 0,
-    validity.is_taken(site, channels, taken, minute)
+proof fn taken_is_missed(
+  site: Site,
+  channels: [Channel],
+  members: [Int],
+  minute: Int,
+  taken: Channel,
+) {
+  require validity.is_valid(site, channels), 0 <= minute < minutes_per_day
+  require are_on_air_at(site, members, minute), validity.is_taken(site, channels, taken, minute)
   claim is_missed(site, channels_of(members, channels), taken)
 
+  margin = Margin.of(site.grid, site.margin)
+  prove validity.is_clear_at(site, channels, minute)
   prove every a in members {
     every b in members {
       every c in members {
-        c == a or c == b or site.grid.folded(channels[a] + channels[b] - channels[c]) != taken
+        c == a or c == b or not margin.covers(taken, channels[a] + channels[b] - channels[c])
       }
     }
+  } by {
+    prove c == a
+      or c == b
+      or not validity.disturbs(site, channels[a], channels[b], channels[c], taken)
+  }
+
+  // A spacing is at least the margin.
+  prove every a in members {
+    channels[a] == taken or not margin.covers(taken, channels[a])
+  } by {
+    spacing = validity.spacing_of(site, site.transmitters[a])
+    prove channels[a] == taken or not validity.are_too_near(site.grid, channels[a], taken, spacing)
+    prove margin.steps <= site.grid.steps_within(spacing)
   }
 }
 
