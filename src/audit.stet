@@ -1,9 +1,9 @@
 // Finds what's wrong with an assignment, by plain arithmetic. It uses none of the search's rows,
 // so that it can also check the search's answers.
-import ./golomb { rise }
 import ./grid { Channel }
 import ./hours { Hours, minutes_per_day }
 import ./margin { Margin }
+import ./row { BitCount }
 import ./screen
 import ./validity
 import ./site { Site }
@@ -131,9 +131,9 @@ fn spacing_faults(site: Site, channels: [Channel], company: Company, a: Int) -> 
   faults
 }
 
-// The transmitters that are ever on air with a given one, and the channels that they use, from the
-// lowest up. Nobody else can have a part in its faults.
-data Company { members: List<Size>, used: List<Int> }
+// The transmitters that are ever on air with a given one, and the channels that they use, without
+// their lowest `bin_bits`. Nobody else can have a part in its faults.
+data Company { members: List<Size>, bin_bits: BitCount, bins: Set<Int> }
 
 fn Company.of(site: Site, channels: [Channel], a: Int) -> Company {
   require channels.size == site.transmitters.size, 0 <= a < channels.size
@@ -144,23 +144,25 @@ fn Company.of(site: Site, channels: [Channel], a: Int) -> Company {
     if overlap(site, a, b) { members.push(b) }
   }
 
-  var used = members.map(b => Int(channels[b]))
-  used.sort()
-  used.dedup()
-  Company { members, used }
+  // What a signal is too near then lies in at most three bins.
+  bin_bits = u64(site.grid.steps_within(site.margin)).bit_width()
+  Company { members, bin_bits, bins: Set.of(members.map(b => Int(channels[b]) >> bin_bits)) }
 }
 
-inline fn Company.uses_any(self, first: Int, last: Int) -> Bool {
-  claim if rise(@used) {
-    result == any channel in @used { first <= channel <= last }
+inline fn Company.may_use_any(self, first: Int, last: Int) -> Bool {
+  claim result or every channel: Channel {
+    if first <= channel <= last { not @bins.has(channel >> @bin_bits) }
   }
 
-  @used.get(@used.partition_point(channel => channel < first)) is some(lowest) and lowest <= last
+  for bin in first >> @bin_bits..(last >> @bin_bits) + 1 {
+    if @bins.has(bin) { return true }
+  }
+
+  false
 }
 
 spec fn Company.is_all_for(self, site: Site, channels: [Channel], a: Int) -> Bool {
-  rise(@used)
-    and every b in @members { b < channels.size and @used.has(channels[b]) }
+  every b in @members { b < channels.size and @bins.has(channels[b] >> @bin_bits) }
     and every b in 0..channels.size { @members.has(b) or not meet(site, a, b) }
 }
 
@@ -186,7 +188,7 @@ fn pair_faults(site: Site, channels: [Channel], company: Company, a: Int, b: Int
     (first, last) = margin.disturbed_by(channels[a] + channels[b] - channels[c], zero)
     if last < first { continue }
     if site.protected.has_any(first, last) { faults.push(:false_signal(b, c, none)) }
-    if company.uses_any(first, last) {
+    if company.may_use_any(first, last) {
       for victim in users(site, channels, company.members, first, last, all_three) {
         faults.push(:false_signal(b, c, victim))
       }
