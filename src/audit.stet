@@ -154,6 +154,7 @@ inline fn Company.may_use_any(self, first: Int, last: Int) -> Bool {
     if first <= channel <= last { not @bins.has(channel >> @bin_bits) }
   }
 
+  if first == last { return @bins.has(first >> @bin_bits) }  // The loop would slow a plain site.
   for bin in first >> @bin_bits..(last >> @bin_bits) + 1 {
     if @bins.has(bin) { return true }
   }
