@@ -2,7 +2,7 @@
 // so that it can also check the search's answers.
 import ./grid { Channel }
 import ./hours { Hours, minutes_per_day }
-import ./margin { Margin }
+import ./margin { Margin, disturbed_are_covered }
 import ./row { BitCount }
 import ./screen
 import ./validity
@@ -34,6 +34,19 @@ pub fn passes(site: Site, channels: [Channel]) -> Bool {
   claim if result {
     every a in 0..channels.size {
       every b in 0..channels.size { a == b or not is_triple(site, channels, a, b) }
+    }
+  }
+
+  // However small one's spacing is, it's never within the margin of another that's on air, or
+  // within the spacing that the other has asked for.
+  claim if result {
+    every a, transmitter in site.transmitters {
+      every b in 0..channels.size {
+        if a != b and meet(site, a, b) {
+          (channels[a] - channels[b]).abs() * site.grid.step
+            >= max(site.margin, transmitter.spacing else 0)
+        }
+      }
     }
   }
 
@@ -187,6 +200,7 @@ fn pair_faults(site: Site, channels: [Channel], company: Company, a: Int, b: Int
     if all_three.is_empty() { continue }
 
     (first, last) = margin.disturbed_by(channels[a] + channels[b] - channels[c], zero)
+    proof harm_is_in_reach(site, channels, company, a, b, c, all_three, first, last)
     if last < first { continue }
     if site.protected.has_any(first, last) { faults.push(:false_signal(b, c, none)) }
     if company.may_use_any(first, last) {
@@ -273,11 +287,81 @@ spec fn mix_cleanly(site: Site, channels: [Channel], a: Int, b: Int) -> Bool {
 }
 
 spec fn does_harm(site: Site, channels: [Channel], a: Int, b: Int, c: Int) -> Bool {
+  opaque
   not validity.are_too_near(site.grid, channels[c], channels[a], site.margin)
     and not validity.are_too_near(site.grid, channels[c], channels[b], site.margin)
     and any minute in 0..minutes_per_day {
       validity.are_on_air(site, a, b, c, minute) and validity.lands(site, channels, a, b, c, minute)
     }
+}
+
+proof fn harm_is_in_reach(
+  site: Site,
+  channels: [Channel],
+  company: Company,
+  a: Int,
+  b: Int,
+  c: Int,
+  hours: Hours,
+  first: Int,
+  last: Int,
+) {
+  spec margin = Margin.of(site.grid, site.margin)
+
+  require channels.size == site.transmitters.size, company.is_all_for(site, channels, a)
+  require 0 <= a < channels.size, 0 <= b < channels.size, 0 <= c < channels.size
+  require (channels[c] - channels[a]).abs() > margin.steps
+  require (channels[c] - channels[b]).abs() > margin.steps
+  require not hours.is_empty(),
+    every minute in 0..minutes_per_day {
+      hours.has(minute) == validity.are_on_air(site, a, b, c, minute)
+    }
+
+  require (first, last)
+    == margin.disturbed_by(channels[a] + channels[b] - channels[c], site.grid.zero())
+
+  claim does_harm(site, channels, a, b, c)
+    == ((first <= last and site.protected.reach_into(first, last)) or any d in company.members {
+      first <= channels[d] <= last and is_on_air_in(site, d, hours)
+    })
+
+  prove every channel: Channel {
+    validity.disturbs(site, channels[a], channels[b], channels[c], channel)
+      == (first <= channel <= last)
+  } by {
+    prove margin.covers(channel, channels[a] + channels[b] - channels[c])
+        == (first <= channel <= last) by {
+      disturbed_are_covered(
+        site.grid,
+        site.margin,
+        channel,
+        channels[a] + channels[b] - channels[c],
+      )
+    }
+  }
+
+  prove every minute in 0..minutes_per_day {
+    every run in site.protected.runs {
+      if first <= last and run.first <= last and first <= run.last {
+        validity.lands(site, channels, a, b, c, minute)
+      }
+    }
+  } by {
+    hit = Channel(max(first, run.first))
+    prove validity.is_taken(site, channels, hit, minute)
+    prove validity.disturbs(site, channels[a], channels[b], channels[c], hit)
+  }
+
+  prove every minute in 0..minutes_per_day {
+    every d in 0..channels.size {
+      if first <= channels[d] <= last and validity.is_on_air(site, d, minute) {
+        validity.lands(site, channels, a, b, c, minute)
+      }
+    }
+  } by {
+    prove validity.is_taken(site, channels, channels[d], minute)
+    prove validity.disturbs(site, channels[a], channels[b], channels[c], channels[d])
+  }
 }
 
 spec fn meet(site: Site, a: Int, b: Int) -> Bool {

@@ -177,7 +177,9 @@ fn Board.add_kind<M: Mixer>(
 ) {
   claim @pools.size == old @pools.size, kind < @pools.size, @pools[kind].end_slot >= first_slot
   claim every other, pool in @pools {
-    pool.waiting == (old @pools)[other].waiting and (other == kind or pool == (old @pools)[other])
+    pool.waiting == (old @pools)[other].waiting
+      and pool.spacing == (old @pools)[other].spacing
+      and (other == kind or pool == (old @pools)[other])
   }
 
   claim has_slots(@pools, @pages, problem, layout, kind, @pools[kind].end_slot)
@@ -483,6 +485,15 @@ inline fn Board.draft_placement<M: Mixer>(edit self, kind: Size, spot: Spot, wor
     @work += group_work(group.window_words, group.waiting_words - words)
     if @is_spaced {
       neighbor = Neighbor { channel, spacing: @pools[kind].spacing }
+      prove every goal: Goal {
+        if (old self).can_draft(goal, kind, spot) {
+          goal.rest(@trail() + [spot])
+            .keeps_away(neighbor, group.rosters, @pools, @stretches, @pages)
+        }
+      } by {
+        rest_keeps_away(goal, seat.group, @trail() + [spot], spot, neighbor, @pools, @pages)
+      }
+
       keep_away(neighbor, group.rosters, @pools, @stretches, edit @pages, edit @drafted_pages)
     }
 
@@ -515,24 +526,60 @@ fn keep_away(
   edit pages: [Page],
   edit drafted_pages: List<Size>,
 ) {
+  claim only_draft(pages, old pages)
+  claim if are_listed(old pages, old drafted_pages) { are_listed(pages, drafted_pages) }
+  claim every rest: Rest {
+    if rest.is_open_in(old pages)
+        and rest.keeps_away(neighbor, rosters, pools, stretches, old pages) {
+      rest.is_open_in(pages)
+    }
+  }
+
   for roster in rosters {
+    invariant only_draft(pages, old pages)
+    invariant every rest: Rest {
+      if rest.is_open_in(old pages)
+          and rest.keeps_away(neighbor, rosters, pools, stretches, old pages) {
+        rest.is_open_in(pages)
+      }
+    }
+
     edit page = pages[roster.page]
     slots = roster.slots & page.live()
     if slots == 0 { continue }
     if page.drafted == 0 { drafted_pages.push(roster.page) }
-
-    row.each_bit(slots, i => {
-      spacing = max(neighbor.spacing, pools[page.kinds[i]].spacing)
-      bit = neighbor.channel - 64 * stretches[page.stretches[i]]
-      page.strike_span(i, bit - spacing, bit + spacing)
-    })
+    page.keep_away(slots, neighbor, pools, stretches)
   }
+}
+
+inline fn Page.keep_away(
+  edit self,
+  slots: u64,
+  neighbor: Neighbor,
+  pools: [Pool],
+  stretches: [Size],
+) {
+  claim @is_kept_away(old self, slots, neighbor, pools, stretches)
+
+  row.each_bit(slots, i => {
+    invariant @is_kept_away(old self, slots, neighbor, pools, stretches)
+
+    spacing = max(neighbor.spacing, pools[@kinds[i]].spacing)
+    bit = neighbor.channel - 64 * stretches[@stretches[i]]
+    @strike_span(i, bit - spacing, bit + spacing)
+  })
 }
 
 // Returns the slots that a placement can still take a channel from.
 inline fn Page.live(self) -> u64 { @waiting & @filled & ~@emptied }
 
 inline fn Page.strike_span(edit self, i: row.BitCount, first: Int, last: Int) {
+  claim @is_draft_of(old self)
+  claim every other in 0..64 { other == i or @latest(other) == (old self).latest(other) }
+  claim every bit in 0..block_bits {
+    row.has(@latest(i), bit) == (row.has((old self).latest(i), bit) and not (first <= bit <= last))
+  }
+
   latest = @open[Int((@drafted >> i) & 1)][i]
   @open[draft][i] = row.without(latest, row.span<block_size>(first, last))
   @drafted |= row.bit(i)

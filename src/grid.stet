@@ -34,6 +34,8 @@ pub fn Grid.channel_at(self, frequency: Hertz) -> Channel? {
 // Returns the most steps apart that two channels can be, and still be too near to keep a distance.
 // A channel is always too near to itself.
 pub fn Grid.steps_within(self, distance: Hertz) -> Steps {
+  claim result * @step < max(distance, 1) <= (result + 1) * @step
+
   if distance == 0 { 0 } else { (distance - 1) / @step }
 }
 

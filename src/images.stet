@@ -35,7 +35,8 @@ fn protect_covered(
 ) {
   claim every bit in 0..64 * singles.size {
     if row.has(singles, bit) {
-      row.has(old singles, bit) or is_covered(protected, margin, start + channel_of(size, bit))
+      t = channel_of(size, bit)
+      row.has(old singles, bit) or (can_reach(size, t) and is_covered(protected, margin, start + t))
     }
   }
 
@@ -47,10 +48,31 @@ fn protect_covered(
   }
 }
 
-// Whether t is in the margin of a protected channel, or of one that has a layer.
-inline fn WideMixer.is_still_taken(self, t: Offset) -> Bool {
-  bit = 64 * @size + t
-  @protected[bit >> 6] & row.bit(bit) != 0 or @placed[..@newest].any(a => @margin.is_too_near(a, t))
+// Frees first..=last, apart from any that a protected channel or a placed one still covers.
+inline fn free_uncovered(
+  edit singles: [u64],
+  size: Words,
+  first: Offset,
+  last: Offset,
+  margin: Margin,
+  placed: [Offset],
+  protected: [u64],
+) {
+  claim only_lose(singles, old singles)
+  claim are_still_covered(singles, size, first, last + 1, margin, placed, protected)
+
+  for t in max(first, -64 * size)..min(last + 1, 128 * size) {
+    invariant only_lose(singles, old singles)
+    invariant are_still_covered(singles, size, first, t, margin, placed, protected)
+
+    if margin.is_broad() {
+      if row.is_set(protected, 64 * size + t) or placed.any(a => margin.is_too_near(a, t)) {
+        continue
+      }
+    }
+
+    free_channel(edit singles, size, t)
+  }
 }
 
 // Takes the stand-ins for the newest layer's channel.
@@ -67,7 +89,7 @@ inline fn WideMixer.take_stand_ins(edit self) {
 }
 
 inline fn WideMixer.take_stand_in(edit self, y: Offset, t: Offset) {
-  proved require @placed.get(@newest - 1) == y, @margin.covers(y, t), -64 * @size <= t < 128 * @size
+  proved require @placed.get(@newest - 1) == y, @margin.covers(y, t), can_reach(@size, t)
   claim @has_frame_of(old self), @newest == old @newest, @oldest == old @oldest
   claim every marks: Marks {
     if (old self).holds(marks) { @holds(marks) }

@@ -6,7 +6,7 @@ import ./golomb { are_distinct, is_part, is_ruler, keep_off, lowered, keep_margi
 import ./grid { Channel }
 import ./problem { Group, Kind, Problem, Word, is_listed }
 import ./row { Block, block_size }
-import ./solution { Solution, has_solution, is_linked, share_out, solves }
+import ./solution { Solution, are_spaced, has_solution, is_linked, share_out, solves }
 
 // The search counts channels from `origin`, the lowest candidate. `stretches` has the first word of
 // each stretch, in order, and `pieces` has each kind's candidates.
@@ -35,6 +35,7 @@ pub spec fn Layout.is_solved_by(self, solved: Solution, problem: Problem) -> Boo
         and keep_off(on_air, @origin, problem.protected)
         and keep_margin(on_air, @origin, problem.protected, problem.margin)
         and share_out(solved.by_kind, problem.groups[g].kinds, on_air)
+        and are_spaced(solved.by_kind, problem.kinds, problem.groups[g].kinds, on_air)
         and every channel in on_air { is_owned(solved.by_kind, problem.groups[g].kinds, channel) }
     }
 }

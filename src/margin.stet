@@ -1,8 +1,8 @@
 // A site's margin, in channels' numbers: where a + b - c mustn't come out, for each channel that's
 // used or protected. That's on or near the channel, and on or near its image (see grid.stet).
-import ./grid { Grid, Hertz, Steps }
+import ./grid { Channel, Grid, Hertz, Steps }
 
-type Sum = Int where -(1 << 48) < it < 1 << 48
+pub type Sum = Int where -(1 << 48) < it < 1 << 48
 
 // A signal is too near a channel if they're within `steps` of each other. It's too near the image
 // if they add up to anything from `first_sum` to `last_sum`. Images may fall between the steps, so
@@ -10,6 +10,14 @@ type Sum = Int where -(1 << 48) < it < 1 << 48
 pub data Margin { steps: Steps, first_sum: Sum = 0, last_sum: Sum = -1 }
 
 pub fn Margin.of(grid: Grid, distance: Hertz) -> Margin {
+  claim result.steps == grid.steps_within(distance)
+  claim (result.first_sum - 1) * grid.step
+    <= -2 * grid.first - max(distance, 1)
+    < result.first_sum * grid.step
+  claim result.last_sum * grid.step
+    < -2 * grid.first + max(distance, 1)
+    <= (result.last_sum + 1) * grid.step
+
   most = max(distance - 1, 0)
   Margin {
     steps: grid.steps_within(distance),
@@ -39,6 +47,12 @@ pub inline fn Margin.is_too_near(self, channel: Int, signal: Int) -> Bool {
 pub inline fn Margin.disturbed_by(self, signal: Int, zero: Int) -> (Int, Int) {
   if signal < zero { return (@first_sum - signal, @last_sum - signal) }
   (signal - @steps, signal + @steps)
+}
+
+pub proof fn disturbed_are_covered(grid: Grid, distance: Hertz, channel: Channel, signal: Sum) {
+  spec margin = Margin.of(grid, distance)
+  spec ends = margin.disturbed_by(signal, grid.zero())
+  claim margin.covers(channel, signal) == (ends.0 <= channel <= ends.1)
 }
 
 pub inline fn Margin.has_images(self) -> Bool { @first_sum <= @last_sum }

@@ -511,10 +511,10 @@ inline fn WideMixer.drop_layer(edit self) {
   }
 
   @newest -= 1
-  (margin, y) = (@margin, @placed[@newest])
-  each_covered(margin, @size, y, y, t => {
-    if not (@margin.is_broad() and @is_still_taken(t)) { free_channel(edit @singles, @size, t) }
-  })
+  (y, others) = (@placed[@newest], @placed[..@newest])
+  Margin { steps, first_sum, last_sum } = @margin
+  free_uncovered(edit @singles, @size, y - steps, y + steps, @margin, others, @protected)
+  free_uncovered(edit @singles, @size, first_sum - y, last_sum - y, @margin, others, @protected)
 }
 
 fn WideMixer.drop_layers(edit self) {

@@ -88,8 +88,14 @@ pub spec fn are_separate(kinds: [Kind]) -> Bool {
 
 pub spec fn Kind.stands_for(self, site: Site) -> Bool {
   not @transmitters.is_empty() and rise(@transmitters) and every t in @transmitters {
-    0 <= t < site.transmitters.size and offer(@candidates, site, site.transmitters[t])
+    0 <= t < site.transmitters.size
+      and offer(@candidates, site, site.transmitters[t])
+      and @spacing == steps_for(site, site.transmitters[t])
   }
+}
+
+spec fn steps_for(site: Site, transmitter: Transmitter) -> Int {
+  site.grid.steps_within(validity.spacing_of(site, transmitter))
 }
 
 // Whether the words have every channel that the transmitter may use.
@@ -152,6 +158,10 @@ fn find_kinds(site: Site, groups_of: [List<Int>]) -> List<Kind> {
       not members.is_empty() and rise(members) and every t in members {
         0 <= t < index and groups_of[t] == key.1 and offer(key.0, site, site.transmitters[t])
       }
+    }
+
+    invariant every key, members in alike {
+      every t in members { key.2 == steps_for(site, site.transmitters[t]) }
     }
 
     invariant every key, members in alike {

@@ -25,6 +25,12 @@ pub spec fn ones(row: [u64]) -> Int { row.sum(word => word.count_ones()) }
 // Returns bit i's place in its word.
 pub inline fn bit(i: Int) -> u64 { u64(1) << (i & 63) }
 
+pub inline fn is_set(row: [u64], i: Int) -> Bool {
+  claim result == has(row, i)
+
+  row[i >> 6] & bit(i) != 0
+}
+
 pub inline fn set(edit row: [u64], i: Int) {
   claim every j in 0..64 * row.size { has(row, j) == (has(old row, j) or j == i) }
 

@@ -30,6 +30,7 @@ pub spec fn solves(solution: Solution, problem: Problem) -> Bool {
         and spares_all(solution.by_group[g], problem.protected)
         and keep_margin(solution.by_group[g], 0, problem.protected, problem.margin)
         and share_out(solution.by_kind, group.kinds, solution.by_group[g])
+        and are_spaced(solution.by_kind, problem.kinds, group.kinds, solution.by_group[g])
     }
 }
 
@@ -61,6 +62,20 @@ pub spec fn suits(channels: [Int], kind: Kind) -> Bool {
 pub spec fn share_out(by_kind: [List<Int>], kinds: [Int], on_air: [Int]) -> Bool {
   every k in kinds { 0 <= k < by_kind.size and is_part(by_kind[k], on_air) } and every k in kinds {
     every other in kinds { other == k or are_apart(by_kind[k], by_kind[other]) }
+  }
+}
+
+// Each of the members' channels has its kind's spacing from all the others that are on air.
+pub spec fn are_spaced(by_kind: [List<Int>], kinds: [Kind], members: [Int], on_air: [Int]) -> Bool {
+  opaque
+  every k in members {
+    0 <= k < by_kind.size and k < kinds.size and keep_spacing(by_kind[k], kinds[k].spacing, on_air)
+  }
+}
+
+pub spec fn keep_spacing(channels: [Int], spacing: Int, on_air: [Int]) -> Bool {
+  every channel in channels {
+    every other in on_air { other == channel or (other - channel).abs() > spacing }
   }
 }
 

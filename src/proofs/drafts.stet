@@ -92,6 +92,34 @@ spec fn Rest.escapes(self, rosters: [Roster], pages: [Page], ruled_out: [Block])
   }
 }
 
+spec fn Rest.keeps_away(
+  self,
+  neighbor: Neighbor,
+  rosters: [Roster],
+  pools: [Pool],
+  stretches: [Size],
+  pages: [Page],
+) -> Bool {
+  every spots in @by_kind {
+    every spot in spots.list {
+      if is_rostered(rosters, spot / block_bits) {
+        neighbor.is_far_from(spot, pools, stretches, pages)
+      }
+    }
+  }
+}
+
+spec fn Neighbor.is_far_from(
+  self,
+  spot: Int,
+  pools: [Pool],
+  stretches: [Size],
+  pages: [Page],
+) -> Bool {
+  pools.get(kind_at(pages, spot / block_bits)) is some(pool)
+    and (channel_at(pages, stretches, spot) - @channel).abs() > max(@spacing, pool.spacing)
+}
+
 spec fn is_rostered(rosters: [Roster], slot: Int) -> Bool {
   any roster in rosters { has_bit(roster.slots, slot - 64 * roster.page) }
 }
@@ -110,17 +138,41 @@ spec fn Page.only_loses(self, i: Int, left: Block, ruled_out: [Block]) -> Bool {
   }
 }
 
-spec fn Page.is_struck(self, before: Page, slots: u64, ruled_out: [Block]) -> Bool {
+spec fn Page.is_draft_of(self, before: Page) -> Bool {
   @kinds == before.kinds
     and @stretches == before.stretches
     and @open[settled] == before.open[settled]
-    and every i in 0..64 {
-      if has_bit(slots, i) {
-        before.only_loses(i, @latest(i), ruled_out)
-      } else {
-        @latest(i) == before.latest(i)
+}
+
+// Whether only these slots have lost channels, and only ones that are too near the neighbor.
+spec fn Page.is_kept_away(
+  self,
+  before: Page,
+  slots: u64,
+  neighbor: Neighbor,
+  pools: [Pool],
+  stretches: [Size],
+) -> Bool {
+  @is_draft_of(before) and every i in 0..64 {
+    every bit in 0..block_bits {
+      if row.has(before.latest(i), bit) and not row.has(@latest(i), bit) {
+        has_bit(slots, i)
+          and pools.get(@kinds[i]) is some(pool)
+          and stretches.get(@stretches[i]) is some(word)
+          and (64 * word + bit - neighbor.channel).abs() <= max(neighbor.spacing, pool.spacing)
       }
     }
+  }
+}
+
+spec fn Page.is_struck(self, before: Page, slots: u64, ruled_out: [Block]) -> Bool {
+  @is_draft_of(before) and every i in 0..64 {
+    if has_bit(slots, i) {
+      before.only_loses(i, @latest(i), ruled_out)
+    } else {
+      @latest(i) == before.latest(i)
+    }
+  }
 }
 
 proof fn rest_stays_open(

@@ -42,7 +42,23 @@ spec fn Goal.is_sound(self) -> Bool {
         and pool.is_filled_by(@spots[kind])
         and every spot in @spots[kind].list { spot < 1 << 56 and @kind(spot) == kind }
     }
-    and every group in 0..@airs.size { @suits(group) }
+    and every group in 0..@airs.size { @suits(group) and @is_spaced(group) }
+}
+
+// Each of the group's spots has its kind's spacing from the others.
+spec fn Goal.is_spaced(self, group: Int) -> Bool {
+  opaque
+  every spot: Spot {
+    every other: Spot {
+      if other != spot
+          and @has(spot)
+          and @has(other)
+          and @is_in(spot, group)
+          and @is_in(other, group) {
+        (@channel(other) - @channel(spot)).abs() > @pools[@kind(spot)].spacing
+      }
+    }
+  }
 }
 
 // The group's air has a different channel for each of its spots, and only they are on its rosters.
@@ -122,7 +138,10 @@ spec fn Goal.has_pools(self, pools: [Pool], trail: [Int]) -> Bool {
 }
 
 spec fn Pool.is_like(self, other: Pool) -> Bool {
-  @first_slot == other.first_slot and @end_slot == other.end_slot and @seats == other.seats
+  @first_slot == other.first_slot
+    and @end_slot == other.end_slot
+    and @seats == other.seats
+    and @spacing == other.spacing
 }
 
 spec fn Goal.has_groups<M: Mixer>(self, groups: [GroupState<M>], trail: [Int]) -> Bool {
@@ -282,6 +301,32 @@ proof fn rest_escapes(
   } by {
     prove goal.has(other) and goal.is_in(other, group)
     prove not placed.has(goal.channel(other))
+  }
+}
+
+proof fn rest_keeps_away(
+  goal: Goal,
+  group: Int,
+  trail: [Int],
+  spot: Spot,
+  neighbor: Neighbor,
+  pools: [Pool],
+  pages: [Page],
+) {
+  require goal.is_sound(), 0 <= group < goal.airs.size, goal.has(spot), goal.is_in(spot, group)
+  require trail.has(spot), same_labels(pages, goal.pages), goal.has_pools(pools, trail)
+  require neighbor.channel == goal.channel(spot), neighbor.spacing == pools[goal.kind(spot)].spacing
+  claim goal.rest(trail).keeps_away(neighbor, goal.rosters[group], pools, goal.stretches, pages)
+
+  prove goal.suits(group) and goal.is_spaced(group)
+  prove every spots in goal.spots {
+    every other in spots.list {
+      if other != spot and is_rostered(goal.rosters[group], other / block_bits) {
+        neighbor.is_far_from(other, pools, goal.stretches, pages)
+      }
+    }
+  } by {
+    prove goal.has(other) and goal.is_in(other, group)
   }
 }
 

@@ -1,10 +1,62 @@
 part of mixer
 
+// Whether it's near enough to the window for the singles to have it.
+spec fn can_reach(size: Int, t: Int) -> Bool { -64 * size <= t < 128 * size }
+
 // Whether a signal is within the margin of any of these channels.
 spec fn is_covered(channels: Channels, margin: Margin, signal: Int) -> Bool {
   channels.reach_into(signal - margin.steps, signal + margin.steps)
     or (margin.has_images()
       and channels.reach_into(margin.first_sum - signal, margin.last_sum - signal))
+}
+
+proof fn covered_is_spared(marks: [Int], origin: Int, protected: Channels, margin: Margin, t: Int) {
+  require golomb.keep_off(marks, origin, protected),
+    golomb.keep_margin(marks, origin, protected, margin)
+  require is_covered(protected, margin, origin + t)
+  claim spares(marks, t)
+
+  prove every run in protected.runs {
+    every channel in run.first..run.last + 1 {
+      if margin.covers(channel, origin + t) { spares(marks, t) }
+    }
+  } by {
+    golomb.covered_is_missed(marks, origin, margin, channel, t)
+    prove spares(marks, channel - origin)
+  }
+
+  // The lowest channel of a run that covers it is one of these.
+  prove every run in protected.runs {
+    near = max(run.first, origin + t - margin.steps)
+    image = max(run.first, margin.first_sum - origin - t)
+    spares(marks, t)
+      or ((near > run.last or not margin.covers(near, origin + t))
+        and (image > run.last or not margin.covers(image, origin + t)))
+  }
+}
+
+spec fn only_lose(singles: [u64], before: [u64]) -> Bool {
+  every bit in 0..64 * singles.size {
+    if row.has(singles, bit) { row.has(before, bit) }
+  }
+}
+
+// Whether the singles only have those of first..end that something else accounts for.
+spec fn are_still_covered(
+  singles: [u64],
+  size: Int,
+  first: Int,
+  end: Int,
+  margin: Margin,
+  placed: [Int],
+  protected: [u64],
+) -> Bool {
+  every bit in 0..64 * singles.size {
+    t = channel_of(size, bit)
+    if row.has(singles, bit) and can_reach(size, t) and first <= t < end {
+      row.has(protected, 64 * size + t) or any a in placed { margin.covers(a, t) }
+    }
+  }
 }
 
 spec fn are_stand_in_pairs(
@@ -30,6 +82,7 @@ spec fn is_stand_in_pair(y: Int, t: Int, size: Int, placed: [Int], bit: Int) -> 
 // Whether it's `before` with no more than this stand-in for the newest layer's channel.
 spec fn WideMixer.has_stand_in_after(self, before: WideMixer, t: Int) -> Bool {
   1 <= @newest <= @placed.size
+    and can_reach(@size, t)
     and @margin.covers(@placed[@newest - 1], t)
     and if @layers.size == layers_kept * pairs_size * @size {
       y = @placed[@newest - 1]

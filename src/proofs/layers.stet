@@ -65,8 +65,8 @@ spec fn are_explained(
 ) -> Bool {
   keep_own_margin(marks.list, 0, margin) and every bit in 0..64 * singles.size {
     if row.has(singles, bit) {
-      spares(marks.list, channel_of(size, bit))
-        or any a in placed { margin.covers(a, channel_of(size, bit)) }
+      t = channel_of(size, bit)
+      can_reach(size, t) and (spares(marks.list, t) or any a in placed { margin.covers(a, t) })
     }
   }
 }
@@ -91,6 +91,7 @@ spec fn WideMixer.follows(self, before: WideMixer) -> Bool {
   if before.newest < before.placed.size and @layers.size == layers_kept * pairs_size * @size {
     y = before.placed[before.newest]
     are_pairs_with(y, @size, before.singles, before.layer(before.newest), @layer(@newest))
+      and can_reach(@size, y)
       and only_gain(@singles, before.singles, @size, y)
       and every k in @oldest..@newest { @layer(k) == before.layer(k) }
   }
@@ -117,7 +118,8 @@ proof fn singles_are_protected(
     in_window.last_sum == margin.last_sum - 2 * (origin + start)
   require every bit in 0..64 * singles.size {
     if row.has(singles, bit) {
-      is_covered(protected, margin, origin + start + channel_of(size, bit))
+      t = channel_of(size, bit)
+      can_reach(size, t) and is_covered(protected, margin, origin + start + t)
     }
   }
 
@@ -128,7 +130,7 @@ proof fn singles_are_protected(
   prove every bit in 0..64 * singles.size {
     if row.has(singles, bit) { spares(low, channel_of(size, bit)) }
   } by {
-    prove spares(marks.list, start + channel_of(size, bit))
+    covered_is_spared(marks.list, origin, protected, margin, start + channel_of(size, bit))
   }
 }
 
@@ -145,7 +147,12 @@ proof fn rest_is_allowed(size: Int, singles: [u64], placed: [Int], marks: Marks,
   prove every bit in 0..64 * singles.size {
     if row.has(singles, bit) { spares(left, channel_of(size, bit)) }
   } by {
-    golomb.part_misses(left, marks.list, channel_of(size, bit))
+    t = channel_of(size, bit)
+    if placed.first_where(a => margin.covers(a, t)) is some(owner) {
+      golomb.covered_is_missed(marks.list, 0, margin, owner, t)
+    }
+
+    golomb.part_misses(left, marks.list, t)
   }
 }
 

@@ -81,6 +81,7 @@ spec fn Board.is_blank<M: Mixer>(self, problem: Problem, layout: Layout, mixers:
     and @stretches == layout.stretches
     and @pools.size == problem.kinds.size
     and (every kind, pool in @pools { pool.waiting == problem.kinds[kind].transmitters.size })
+    and (every kind, pool in @pools { pool.spacing == problem.kinds[kind].spacing })
     and @groups.size == mixers.size
     and every g, group in @groups { identical(group.mixer, mixers[g]) }
 }
@@ -209,7 +210,8 @@ proof fn goal_suits(
     has_slots(goal.pools, goal.pages, problem, layout, kind, end)
   }
 
-  claim goal.suits(g)
+  require every kind, pool in goal.pools { pool.spacing == problem.kinds[kind].spacing }
+  claim goal.suits(g), goal.is_spaced(g)
 
   kinds = problem.groups[g].kinds
   prove every kind in 0..problem.kinds.size {
@@ -244,11 +246,20 @@ proof fn goal_suits(
           and goal.is_in(spot, g)
           and goal.is_in(other, g)
           and other != spot {
-        goal.channel(other) != goal.channel(spot)
+        (goal.channel(other) - goal.channel(spot)).abs() > goal.pools[goal.kind(spot)].spacing
       }
     }
   } by {
     channels_differ(goal, solved, layout, spot, other)
+    kind = goal.kind(spot)
+    prove solution.are_spaced(solved.by_kind, problem.kinds, kinds, solved.by_group[g])
+    prove kinds.has(kind) and solved.by_kind[kind].has(goal.channel(spot))
+    prove solved.by_group[g].has(goal.channel(other))
+    prove solution.keep_spacing(
+      solved.by_kind[kind],
+      problem.kinds[kind].spacing,
+      solved.by_group[g],
+    )
   }
 }
 
@@ -298,7 +309,7 @@ proof fn solution_is_kept<M: Mixer>(
     }
   }
 
-  prove every g in 0..problem.groups.size { goal.suits(g) } by {
+  prove every g in 0..problem.groups.size { goal.suits(g) and goal.is_spaced(g) } by {
     goal_suits(goal, solved, problem, layout, g, end)
   }
 

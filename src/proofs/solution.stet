@@ -25,6 +25,16 @@ pub proof fn assignment_solves(site: Site, channels: [Channel], problem: Problem
   } by {
     kinds_share_out(channels, problem.kinds, group, solution.by_kind)
   }
+
+  prove every g, group in problem.groups {
+    are_spaced(solution.by_kind, problem.kinds, group.kinds, solution.by_group[g])
+  } by {
+    prove every k in group.kinds {
+      keep_spacing(solution.by_kind[k], problem.kinds[k].spacing, solution.by_group[g])
+    } by {
+      kind_is_spaced(site, channels, problem.kinds[k], group.transmitters)
+    }
+  }
 }
 
 spec fn channels_of(transmitters: [Int], channels: [Channel]) -> List<Int> {
@@ -135,6 +145,20 @@ proof fn taken_is_missed(
     spacing = validity.spacing_of(site, site.transmitters[a])
     prove channels[a] == taken or not validity.are_too_near(site.grid, channels[a], taken, spacing)
     prove margin.steps <= site.grid.steps_within(spacing)
+  }
+}
+
+proof fn kind_is_spaced(site: Site, channels: [Channel], kind: Kind, members: [Int]) {
+  require validity.is_valid(site, channels), are_together(site, members)
+  require kind.stands_for(site), is_part(kind.transmitters, members)
+  claim keep_spacing(
+    channels_of(kind.transmitters, channels),
+    kind.spacing,
+    channels_of(members, channels),
+  )
+
+  prove every a in kind.transmitters {
+    every b in members { a == b or (channels[a] - channels[b]).abs() > kind.spacing }
   }
 }
 
