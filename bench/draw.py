@@ -54,9 +54,15 @@ def always(rng):
         yield f"transmitter t{i} channels 9400-{high}"
 
 
+def spaced(rng):
+    yield from schedule(rng, BANDS, rng.randint(60, 200), 0, 10)
+    yield "spacing 10"
+    yield "margin 10"
+
+
 def main(folder, count="100", seed="1"):
     Path(folder).mkdir(parents=True, exist_ok=True)
-    for shape in (station, band, always):
+    for shape in (station, band, always, spaced):
         for i in range(int(count)):
             name = f"{shape.__name__}-{i:03}"
             lines = shape(random.Random(f"{seed} {name}"))

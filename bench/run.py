@@ -27,7 +27,7 @@ def plan_and_audit(program, site, limit):
 
 
 def main(folder, limit, *programs):
-    for shape in ("station", "band", "always"):
+    for shape in ("station", "band", "always", "spaced"):
         rows = []
         for site in sorted(Path(folder).glob(f"{shape}-*.txt")):
             row = [plan_and_audit(program, site, limit) for program in programs]

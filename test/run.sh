@@ -107,6 +107,25 @@ expect_plan wider '3125692597 322'
 schedule 100 "$bands" > roomy
 expect_exit 0 "$PROGRAM" plan roomy --time 0s
 
+# So are roomy sites with a spacing and a margin.
+{ schedule 60 "$bands" | awk '$1 != "protect" || ++count <= 10'; printf 'spacing 10\nmargin 10\n'; } \
+  > spaced
+printf 'grid 470000-534000 step 25\nspacing 350\nmargin 100\n' > microphones
+for i in $(seq 16); do echo "transmitter m$i channels 470000-534000"; done >> microphones
+for name in spaced microphones; do
+  expect_exit 0 timeout 5 "$PROGRAM" plan $name --time 0s
+  mv out planned
+  expect_exit 0 "$PROGRAM" audit $name planned
+done
+
+# The widest margin costs no more than the grid's own width.
+printf 'grid 0-1 step 0.001\nmargin 3000000000\n' > widest
+printf 'transmitter %s channels 0-1\n' a b >> widest
+expect_exit 1 timeout 20 "$PROGRAM" plan widest
+printf 'a 0.1\nb 1\n' > apart
+expect_exit 1 timeout 20 "$PROGRAM" audit widest apart
+expect_text out 'a (0.1) is 0.9 kHz from b (1) but needs 3000000000 kHz'
+
 # Only the search of its bottleneck can settle this in time.
 { ruler_site 13 112; echo 'protect 1030 1070'; } > full
 expect_exit 1 "$PROGRAM" plan full --time 30s
