@@ -59,6 +59,36 @@ test "the shifted rows rule out what the rule does, and no more" (seed: u32) {
   }
 }
 
+// Returns those of the open channels that a placement leaves, as a board would, and places it.
+fn WideMixer.leaves(edit self, channel: Int, open: [Int]) -> List<Int> {
+  var ruled_out = [[u64(0); block_size]]
+  @rule_out(channel, edit ruled_out)
+  @place(channel)
+  open.filter(x => (x - channel).abs() > @margin.steps and not row.holds(ruled_out[0], x))
+}
+
+// Down here, a margin reaches from a channel's image to the other side of 0 Hz.
+test "margins near 0 Hz are kept, even after one that overlaps them is taken back" {
+  (first, margin, low) = (each(0..4), each(3, 4, 9, 30), each(0..10))
+  grid = Grid.of(first, first + 8000, 4) else panic("it ends on a step")
+  var mixer = WideMixer.new(0, [0], [0], Channels {}, Margin.of(grid, margin))
+  window = List.filled_by(row.block_bits, i => i)
+  var open = copy window, placed = List<Int>()
+  for rank in [low, 20, 50] {
+    if rank >= open.size { break }
+
+    // The second of these builds the first one's layer.
+    for tried in [low + 1, 200] { _ = mixer.leaves(tried, []) }
+    while mixer.placed.size > placed.size { mixer.undo() }
+
+    placed.push(open[rank])
+    open = mixer.leaves(open[rank], open)
+    expect open == window.filter(channel => {
+      model.is_clear((placed + [channel]).map(each => first + 4 * each), [], margin)
+    })
+  }
+}
+
 test "a protected channel counts from as far away as a signal can reach" {
   far = Channels { runs: [Run { first: 1, last: 1 }, Run { first: 766, last: 766 }] }
   var mixer = WideMixer.new(256, [0], [0], far, Margin { steps: 0 })
