@@ -1,5 +1,7 @@
 // Finds what's wrong with an assignment, by plain arithmetic. It uses none of the search's rows,
 // so that it can also check the search's answers.
+part proofs/audit
+
 import ./grid { Channel }
 import ./hours { Hours, minutes_per_day }
 import ./margin { Margin, disturbed_are_covered }
@@ -74,6 +76,7 @@ pub fn each_fault<E>(site: Site, channels: [Channel], visit: fn(Int, Fault) fail
     }
   }
 
+  proof blameless_is_valid(site, channels)
   count
 }
 
@@ -293,75 +296,6 @@ spec fn does_harm(site: Site, channels: [Channel], a: Int, b: Int, c: Int) -> Bo
     and any minute in 0..minutes_per_day {
       validity.are_on_air(site, a, b, c, minute) and validity.lands(site, channels, a, b, c, minute)
     }
-}
-
-proof fn harm_is_in_reach(
-  site: Site,
-  channels: [Channel],
-  company: Company,
-  a: Int,
-  b: Int,
-  c: Int,
-  hours: Hours,
-  first: Int,
-  last: Int,
-) {
-  spec margin = Margin.of(site.grid, site.margin)
-
-  require channels.size == site.transmitters.size, company.is_all_for(site, channels, a)
-  require 0 <= a < channels.size, 0 <= b < channels.size, 0 <= c < channels.size
-  require (channels[c] - channels[a]).abs() > margin.steps
-  require (channels[c] - channels[b]).abs() > margin.steps
-  require not hours.is_empty(),
-    every minute in 0..minutes_per_day {
-      hours.has(minute) == validity.are_on_air(site, a, b, c, minute)
-    }
-
-  require (first, last)
-    == margin.disturbed_by(channels[a] + channels[b] - channels[c], site.grid.zero())
-
-  claim does_harm(site, channels, a, b, c)
-    == ((first <= last and site.protected.reach_into(first, last)) or any d in company.members {
-      first <= channels[d] <= last and is_on_air_in(site, d, hours)
-    })
-
-  prove every channel: Channel {
-    validity.disturbs(site, channels[a], channels[b], channels[c], channel)
-      == (first <= channel <= last)
-  } by {
-    prove margin.covers(channel, channels[a] + channels[b] - channels[c])
-        == (first <= channel <= last) by {
-      disturbed_are_covered(
-        site.grid,
-        site.margin,
-        channel,
-        channels[a] + channels[b] - channels[c],
-      )
-    }
-  }
-
-  prove every minute in 0..minutes_per_day {
-    every run in site.protected.runs {
-      if first <= last and run.first <= last and first <= run.last {
-        validity.lands(site, channels, a, b, c, minute)
-      }
-    }
-  } by {
-    hit = Channel(max(first, run.first))
-    prove validity.is_taken(site, channels, hit, minute)
-    prove validity.disturbs(site, channels[a], channels[b], channels[c], hit)
-  }
-
-  prove every minute in 0..minutes_per_day {
-    every d in 0..channels.size {
-      if first <= channels[d] <= last and validity.is_on_air(site, d, minute) {
-        validity.lands(site, channels, a, b, c, minute)
-      }
-    }
-  } by {
-    prove validity.is_taken(site, channels, channels[d], minute)
-    prove validity.disturbs(site, channels[a], channels[b], channels[c], channels[d])
-  }
 }
 
 spec fn meet(site: Site, a: Int, b: Int) -> Bool {

@@ -32,6 +32,8 @@ pub fn suspects(site: Site, channels: [Channel]) -> List<Bool> {
     if ends.has(minute) and not is_clear(site, channels, minute, edit distances) {
       accuse(site, minute, edit is_suspect)
     }
+
+    proof fewer_stay_clear(site, channels, minute)
   }
 
   is_suspect
@@ -46,6 +48,18 @@ pub spec fn is_cleared(site: Site, channels: [Channel], a: Int) -> Bool {
 spec fn is_covered(site: Site, channels: [Channel], is_suspect: [Bool], minute: Int) -> Bool {
   validity.is_clear_at(site, channels, minute)
     or every a in 0..is_suspect.size { is_suspect[a] or not validity.is_on_air(site, a, minute) }
+}
+
+proof fn fewer_stay_clear(site: Site, channels: [Channel], minute: Int) {
+  require 0 <= minute < minutes_per_day
+
+  spec all_stay = every a in 0..channels.size {
+    if validity.is_on_air(site, a, minute) { validity.is_on_air(site, a, minute + 1) }
+  }
+
+  claim if all_stay and validity.is_clear_at(site, channels, minute + 1) {
+    validity.is_clear_at(site, channels, minute)
+  }
 }
 
 fn last_minutes(site: Site) -> Hours {

@@ -38,6 +38,7 @@ pub spec fn is_near_protected(site: Site, channel: Int, spacing: Hertz) -> Bool 
 }
 
 pub spec fn is_clear_at(site: Site, channels: [Channel], minute: Int) -> Bool {
+  opaque
   are_spaced_at(site, channels, minute) and signals_miss_at(site, channels, minute)
 }
 

@@ -23,6 +23,7 @@ pub proof fn assignment_solves(site: Site, channels: [Channel], problem: Problem
   prove every g, group in problem.groups {
     share_out(solution.by_kind, group.kinds, solution.by_group[g])
   } by {
+    group_is_clear(site, channels, group.transmitters)  // So each has a channel of its own.
     kinds_share_out(channels, problem.kinds, group, solution.by_kind)
   }
 
