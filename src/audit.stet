@@ -4,7 +4,7 @@ part proofs/audit
 
 import ./grid { Channel }
 import ./hours { Hours, minutes_per_day }
-import ./margin { Margin, disturbed_are_covered }
+import ./margin { Margin }
 import ./row { BitCount }
 import ./screen
 import ./validity

@@ -536,7 +536,6 @@ fn keep_away(
   }
 
   for roster in rosters {
-    invariant only_draft(pages, old pages)
     invariant every rest: Rest {
       if rest.is_open_in(old pages)
           and rest.keeps_away(neighbor, rosters, pools, stretches, old pages) {

@@ -62,9 +62,6 @@ inline fn free_uncovered(
   claim are_still_covered(singles, size, first, last + 1, margin, placed, protected)
 
   for t in max(first, -64 * size)..min(last + 1, 128 * size) {
-    invariant only_lose(singles, old singles)
-    invariant are_still_covered(singles, size, first, t, margin, placed, protected)
-
     if margin.is_broad() {
       if row.is_set(protected, 64 * size + t) or placed.any(a => margin.is_too_near(a, t)) {
         continue
@@ -136,8 +133,6 @@ inline fn find_strays(y: Offset, margin: Margin, placed: [Offset], edit strays: 
     invariant are_strays(strays, y, margin, placed)
 
     for a in placed {
-      invariant are_strays(strays, y, margin, placed)
-
       if a + image < 0 { continue }
       add_stray(edit strays, a + image - y)
       if (a + image) % 2 == 0 { add_stray(edit strays, (a + image) / 2) }

@@ -1,8 +1,8 @@
 // A site's margin, in channels' numbers: where a + b - c mustn't come out, for each channel that's
 // used or protected. That's on or near the channel, and on or near its image (see grid.stet).
-import ./grid { Channel, Grid, Hertz, Steps }
+import ./grid { Grid, Hertz, Steps }
 
-pub type Sum = Int where -(1 << 48) < it < 1 << 48
+type Sum = Int where -(1 << 48) < it < 1 << 48
 
 // A signal is too near a channel if they're within `steps` of each other. It's too near the image
 // if they add up to anything from `first_sum` to `last_sum`. Images may fall between the steps, so
@@ -47,12 +47,6 @@ pub inline fn Margin.is_too_near(self, channel: Int, signal: Int) -> Bool {
 pub inline fn Margin.disturbed_by(self, signal: Int, zero: Int) -> (Int, Int) {
   if signal < zero { return (@first_sum - signal, @last_sum - signal) }
   (signal - @steps, signal + @steps)
-}
-
-pub proof fn disturbed_are_covered(grid: Grid, distance: Hertz, channel: Channel, signal: Sum) {
-  spec margin = Margin.of(grid, distance)
-  spec ends = margin.disturbed_by(signal, grid.zero())
-  claim margin.covers(channel, signal) == (ends.0 <= channel <= ends.1)
 }
 
 pub inline fn Margin.has_images(self) -> Bool { @first_sum <= @last_sum }

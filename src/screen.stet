@@ -158,7 +158,6 @@ proof fn signal_misses(
   if k == i or k == j { return }
   signal = used[i] + used[j] - used[k]
   prove distances.has_pair(used[i], signal)
-  prove every run in protected.runs { not (run.first - steps <= signal <= run.last + steps) }
 
   // If it landed near t, then t would be nearly as far from i as j is from k.
   prove every t in 0..used.size { (used[t] - signal).abs() > steps }

@@ -22,8 +22,6 @@ proof fn no_clash_is_clear(site: Site, channels: [Channel], minute: Int) {
   require every a in 0..channels.size { has_no_clash(site, channels, a) }
   claim validity.is_clear_at(site, channels, minute)
 
-  prove validity.are_spaced_at(site, channels, minute)
-
   // A spacing is at least the margin, so no signal has been left out for a pair that's within that.
   prove every a in 0..channels.size {
     every c in 0..channels.size {
@@ -31,8 +29,6 @@ proof fn no_clash_is_clear(site: Site, channels: [Channel], minute: Int) {
         not validity.are_too_near(site.grid, channels[c], channels[a], site.margin)
       }
     }
-  } by {
-    prove not intrudes(site, channels, c, a)
   }
 
   // The audit only tries a + b - c with a first.
@@ -84,16 +80,6 @@ proof fn harm_is_in_reach(
   prove every channel: Channel {
     validity.disturbs(site, channels[a], channels[b], channels[c], channel)
       == (first <= channel <= last)
-  } by {
-    prove margin.covers(channel, channels[a] + channels[b] - channels[c])
-        == (first <= channel <= last) by {
-      disturbed_are_covered(
-        site.grid,
-        site.margin,
-        channel,
-        channels[a] + channels[b] - channels[c],
-      )
-    }
   }
 
   prove every minute in 0..minutes_per_day {
@@ -105,7 +91,6 @@ proof fn harm_is_in_reach(
   } by {
     hit = Channel(max(first, run.first))
     prove validity.is_taken(site, channels, hit, minute)
-    prove validity.disturbs(site, channels[a], channels[b], channels[c], hit)
   }
 
   prove every minute in 0..minutes_per_day {
@@ -114,8 +99,5 @@ proof fn harm_is_in_reach(
         validity.lands(site, channels, a, b, c, minute)
       }
     }
-  } by {
-    prove validity.is_taken(site, channels, channels[d], minute)
-    prove validity.disturbs(site, channels[a], channels[b], channels[c], channels[d])
   }
 }

@@ -139,8 +139,6 @@ pub proof fn part_keeps_off(part: [Int], whole: [Int], origin: Int, protected: C
 pub proof fn mark_is_missed(marks: [Int], margin: Margin, a: Int, b: Int, c: Int, t: Int) {
   require keep_own_margin(marks, 0, margin), marks.has(a), marks.has(b), marks.has(c), marks.has(t)
   claim c == a or c == b or not margin.covers(t, a + b - c)
-
-  prove stay_clear(marks, 0, margin, t)
 }
 
 pub proof fn covered_is_missed(marks: [Int], origin: Int, margin: Margin, channel: Int, t: Int) {
@@ -159,26 +157,4 @@ pub proof fn part_keeps_margin(
 ) {
   require keep_margin(whole, origin, protected, margin), every mark in part { whole.has(mark + by) }
   claim keep_margin(part, origin + by, protected, margin)
-
-  prove every mark in part { stay_clear(part, origin + by, margin, origin + by + mark) } by {
-    part_stays_clear(part, whole, origin, by, margin, origin + by + mark)
-  }
-
-  prove every run in protected.runs {
-    every channel in run.first..run.last + 1 { stay_clear(part, origin + by, margin, channel) }
-  } by {
-    part_stays_clear(part, whole, origin, by, margin, channel)
-  }
-}
-
-proof fn part_stays_clear(
-  part: [Int],
-  whole: [Int],
-  origin: Int,
-  by: Int,
-  margin: Margin,
-  channel: Int,
-) {
-  require stay_clear(whole, origin, margin, channel), every mark in part { whole.has(mark + by) }
-  claim stay_clear(part, origin + by, margin, channel)
 }

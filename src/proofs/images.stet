@@ -16,15 +16,6 @@ proof fn covered_is_spared(marks: [Int], origin: Int, protected: Channels, margi
   require is_covered(protected, margin, origin + t)
   claim spares(marks, t)
 
-  prove every run in protected.runs {
-    every channel in run.first..run.last + 1 {
-      if margin.covers(channel, origin + t) { spares(marks, t) }
-    }
-  } by {
-    golomb.covered_is_missed(marks, origin, margin, channel, t)
-    prove spares(marks, channel - origin)
-  }
-
   // The lowest channel of a run that covers it is one of these.
   prove every run in protected.runs {
     near = max(run.first, origin + t - margin.steps)

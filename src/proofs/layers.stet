@@ -143,7 +143,6 @@ proof fn rest_is_allowed(size: Int, singles: [u64], placed: [Int], marks: Marks,
   claim fits_window(size, rest), singles_allow(size, singles, rest)
 
   left = marks.without_each(placed).list
-  golomb.ruler_is_distinct(marks.list)
   prove every bit in 0..64 * singles.size {
     if row.has(singles, bit) { spares(left, channel_of(size, bit)) }
   } by {

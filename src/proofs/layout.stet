@@ -59,21 +59,6 @@ proof fn solution_is_laid_out(solved: Solution, problem: Problem, layout: Layout
     )
   }
 
-  prove every g, on_air in by_group {
-    are_spaced(by_kind, problem.kinds, problem.groups[g].kinds, on_air)
-  } by {
-    members = problem.groups[g].kinds
-    lowered_are_spaced(
-      solved.by_kind,
-      by_kind,
-      problem.kinds,
-      members,
-      solved.by_group[g],
-      on_air,
-      layout.origin,
-    )
-  }
-
   prove layout.is_solved_by(Solution { by_kind, by_group }, problem)
 }
 
@@ -102,19 +87,4 @@ proof fn lowered_share_out(
   require share_out(before, kinds, on_air), by_kind.size == before.size
   require every k, channels in by_kind { channels == lowered(before[k], origin) }
   claim share_out(by_kind, kinds, lowered(on_air, origin))
-}
-
-proof fn lowered_are_spaced(
-  before: [List<Int>],
-  by_kind: [List<Int>],
-  kinds: [Kind],
-  members: [Int],
-  whole: [Int],
-  part: [Int],
-  origin: Int,
-) {
-  require are_spaced(before, kinds, members, whole), by_kind.size == before.size
-  require every k, channels in by_kind { channels == lowered(before[k], origin) }
-  require every channel in part { whole.has(channel + origin) }
-  claim are_spaced(by_kind, kinds, members, part)
 }

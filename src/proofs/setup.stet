@@ -255,11 +255,6 @@ proof fn goal_suits(
     prove solution.are_spaced(solved.by_kind, problem.kinds, kinds, solved.by_group[g])
     prove kinds.has(kind) and solved.by_kind[kind].has(goal.channel(spot))
     prove solved.by_group[g].has(goal.channel(other))
-    prove solution.keep_spacing(
-      solved.by_kind[kind],
-      problem.kinds[kind].spacing,
-      solved.by_group[g],
-    )
   }
 }
 

@@ -103,8 +103,6 @@ proof fn minute_is_clear(site: Site, channels: [Channel], members: [Int], minute
     every target in run.first..run.last + 1 {
       is_missed(site, on_air, target) and not on_air.has(target)
     }
-  } by {
-    taken_is_missed(site, channels, members, minute, target)
   }
 }
 
@@ -145,7 +143,6 @@ proof fn taken_is_missed(
   } by {
     spacing = validity.spacing_of(site, site.transmitters[a])
     prove channels[a] == taken or not validity.are_too_near(site.grid, channels[a], taken, spacing)
-    prove margin.steps <= site.grid.steps_within(spacing)
   }
 }
 
@@ -157,10 +154,6 @@ proof fn kind_is_spaced(site: Site, channels: [Channel], kind: Kind, members: [I
     kind.spacing,
     channels_of(members, channels),
   )
-
-  prove every a in kind.transmitters {
-    every b in members { a == b or (channels[a] - channels[b]).abs() > kind.spacing }
-  }
 }
 
 proof fn kinds_share_out(channels: [Channel], kinds: [Kind], group: Group, by_kind: [List<Int>]) {
