@@ -2,11 +2,12 @@
 
 Transmitters that share a site can mix, and make false signals. clearfreq chooses their channels so
 that, among those on air together, neither 2a − b nor a + b − c lands on a channel that's in use or
-protected. It can also audit an assignment that you already have.
+protected. It can keep a spacing between transmitters and a margin from false signals, and can also
+audit an assignment that you already have.
 
 A result below zero is a signal on that frequency without its sign, so 3200 and 15000 make one on
-8600. An audit writes that as `high (15000) - 2 x low (3200)`. A signal only lands on a channel if
-it's exactly on its frequency, and on some grids those from below zero fall between the channels.
+8600. An audit writes that as `high (15000) - 2 x low (3200)`. Without a margin, a signal only
+counts if it's exactly on a channel, and on some grids those from below zero fall between them.
 
 **Harmonics, plain sums and differences, and other orders aren't looked at.** A plan that's `clear`
 may still have 2a, a + b or 3a − 2b on one of your channels.
@@ -44,6 +45,28 @@ says how many placements it tried.
 | 102 | Memory ran out |
 | 141 | The output was a pipe that closed early, as with `head` |
 
+## Spacing and margin
+A broadcast has width, so a near miss still whistles. A site can say how far is far enough:
+
+    spacing 15
+    margin 10
+    transmitter digital channels 5900-6200 spacing 25
+
+- A transmitter's spacing is its own if it has one, even a smaller one, and otherwise the site's.
+  It's raised to the margin if that's larger.
+- Two on air together keep the larger of their spacings between them, and every transmitter, even a
+  fixed one, keeps its spacing from every protected channel.
+- A false signal misses every used or protected channel by the margin, even if it's from below zero,
+  between two channels or outside the grid. The margin is for the whole site only.
+
+Each is in kHz, with up to three decimals, and needn't be a multiple of the step. Exactly the
+distance is far enough. The two lines may stand anywhere after the grid, once each, and are 0 if left
+out. An audit says how near each miss is:
+
+    north (6005) is 5 kHz from protected 6000 but needs 15 kHz
+    north (5910) is 5 kHz from east (5905) but needs 15 kHz, 1000-1200
+    2 x beacon (5950) - north (5905) lands 5 kHz from protected 6000, 0600-1200
+
 ## The files
 - Frequencies are in kHz, with up to three decimals, and have to be on the grid, which comes first.
 - A transmitter needs `channels`, or a `fixed` frequency, or both. A range includes both its ends.
@@ -64,11 +87,14 @@ searches run at once, each in its own style. On four cores:
 | The same, where the highest channel is more than twice the lowest | 35 million |
 | 80 broadcasts a day, in one band of 101 channels | 25 million |
 | 200 broadcasts a day, across the shortwave bands, on a grid of 4,581 channels | 5 million |
+| The same, with spacing 10 and margin 10 | 1 million |
+| 24 radio microphones in 2,561 channels of 25 kHz, with spacing 350 and margin 100 | 7 million |
 
 Between their rounds, a different search takes the transmitters that are confined to one band of up
 to 256 channels, and tries to show that they can't fit (src/refuter.stet). That usually settles an
-overfull band in well under a second. It leaves out results below zero, so a site that only those
-make impossible has to be settled by the main search.
+overfull band in well under a second. It leaves out results below zero, the margin, and the spacing
+between transmitters. A site that only those make impossible has to be settled by the main search,
+and may run out of time instead.
 
 Results below zero cost nothing where no allowed or fixed frequency is more than twice another.
 Across the shortwave bands, they take about a fifth off the placements a second, and leave less
@@ -79,6 +105,13 @@ A roomy site, such as 100 broadcasts a day across eight bands, is planned in a f
 limit, and so can one that's overfull across several bands. A hard site of 210 broadcasts needs
 9 MB. Memory grows with the number of channels: 200 broadcasts on a 100 Hz grid, each with two of
 the shortwave bands, need 200 MB.
+
+Roomy sites with a spacing and a margin are as quick. 60 broadcasts a day over eight bands, with ten
+protected channels, spacing 10 and margin 10, take 2 ms. So do 16 radio microphones, always on,
+anywhere in `grid 470000-534000 step 25`, with spacing 350 and margin 100. But such sites fill up
+sooner. 22 microphones take 10 ms, and 24 aren't settled in two seconds. Of 40 drawn stations with
+60 to 200 broadcasts, 29 are planned within a second, including all with up to 130. Placements get
+slower as the margin covers more channels.
 
 An audit of 10,000 two-minute broadcasts with faults all day takes 0.4 seconds, and one of 20,000
 takes two.
@@ -99,11 +132,12 @@ don't say that a run finishes, or that it can't stop with an internal error.
   printed a plan. It exits with 3 exactly when the search gives up, which it doesn't do before
   `--time` has passed.
 - If its output is written, `audit` prints just `clear` and exits with 0 exactly when every
-  transmitter is on an allowed channel that isn't protected, no fixed one has moved, and no false
-  signal, above or below zero, lands on a used or protected channel. Otherwise it ends with a count
-  of faults, and exits with 1.
+  transmitter is on an allowed channel that isn't protected, no fixed one has moved, every spacing
+  is kept, and no false signal, above or below zero, lands on a used or protected channel or less
+  than the margin from one. Otherwise it ends with a count of faults, and exits with 1.
 - In an assignment that passes, no two transmitters are on one channel at the same time, and none is
-  on air with one on three times its frequency.
+  on air with one on three times its frequency. Nor are two on air less than the margin apart, or
+  nearer than a spacing that either has asked for.
 - The table of a plan has a row for each transmitter, with its name and the exact frequency of its
   channel. The proof stops where a library lines up the columns.
 

@@ -22,6 +22,8 @@ inline fn each_covered(
 ) {
   (low, end) = (-64 * size, 128 * size)
   for t in max(first - margin.steps, low)..min(last + margin.steps + 1, end) { visit(t) }
+
+  // With no sums, the next range could still have some in it, as it's widened by `last - first`.
   if not margin.has_images() { return }
   for t in max(margin.first_sum - last, low)..min(margin.last_sum - first + 1, end) { visit(t) }
 }
