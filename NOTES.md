@@ -1,7 +1,7 @@
 # Notes
 
 ## Open questions
-None.
+- What should `plan --keep` do when no plan agrees with the old one? The ticket doesn't say. The site may still have an assignment, so rule 5 forbids calling it impossible, and the ticket gives no leave to move anyone. For now it prints no plan, says why the old one can't be kept, and exits with 2. Would you rather it moved a few, or had an exit code of its own?
 
 ## Rules that must always hold
 1. Among transmitters that are on air together, neither twice one channel minus another, nor two added minus a third, lands on a channel that's in use or protected. A result below zero is a signal on that frequency without its sign.
@@ -11,6 +11,8 @@ None.
 5. I'm only told that it's impossible if no assignment exists. Running out of time is never reported as impossibility.
 6. An audit passes an assignment exactly when it keeps rules 1 to 4.
 7. A mistake in my file is refused, with its line, and never guessed at.
+8. When the site has a plan that agrees with the old one given by `--keep`, nobody in the old one is moved.
+9. Without `--keep`, that option changes no answer and slows nothing.
 
 ## Other rules
 - A false signal is worked out on the frequencies themselves, and is a fault if it's exactly on a used or protected channel, or less than the margin from one. That includes a signal that's between two channels, or outside the grid.
@@ -25,9 +27,13 @@ None.
 - Looking for results below zero mustn't slow a site where no allowed or fixed frequency is more than twice another.
 - A plan is the first assignment that's found, and isn't the best by any measure. Within one version, the same file always gets the same plan, on any number of cores, given the time. A new version may give it a different one.
 - `--time` bounds only the search. Reading the file, setting up and auditing the answer always run to the end, and so does the search's first round, even with `--time 0s`.
-- `--stats` counts the placements of every search, including those that only try to show that a band is overfull.
+- `--stats` counts the placements of every search, including those that only try to show that a band is overfull, or that a site is impossible even without its old plan.
 - When a site is impossible, the reason goes to standard error. It names any transmitter that isn't fixed and whose channels are all protected, or all protected or too near a protected one, lists the first 100 faults among the fixed ones, and says if there are more. Failing that, it names a set that's too crowded, if it found one.
 - A fixed frequency outside the transmitter's own `channels` is a mistake in the file. Fixed transmitters that clash are no mistake, and make the site impossible.
+- A line of an old plan that would move a fixed transmitter, or put one outside its `channels`, is a mistake in that file.
+- A skipped line's frequency isn't read at all, and its name may come twice. It still has to be two words, with a name that a site could have. Skipped lines are only reported if the old plan has no mistake.
+- When an old plan can't be kept, standard error lists the first 100 faults among the transmitters that are kept or fixed, and says if there are more. Failing that, it says that there's no room for the others.
+- An old plan that lists only fixed or dropped transmitters gets the same plan, or the same reason, as no `--keep`.
 - A span with equal ends, such as 0600-0600, is refused, since it could mean always or never. All day is 0000-2400.
 - A line ends with LF or CR LF. Any other line break within one, such as a lone CR, is refused, even in a comment.
 - A name is one word, without any kind of space, control characters or a byte order mark, and no two transmitters have the same one.
