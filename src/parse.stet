@@ -2,6 +2,7 @@
 import unicode
 import ./grid { Channel, Channels, Grid, Hertz, Run, parse_frequency }
 import ./hours { Hours }
+import ./keep { Dropped, OldPlan }
 import ./site { Site, Transmitter }
 
 // `line` is none if the mistake is something that the file lacks.
@@ -24,7 +25,7 @@ pub fn decode(bytes: [u8]) -> Str {
 pub fn site(text: Str) -> Site {
   var grid: Grid? = none, protected = Channels {}, spacing: Hertz? = none, margin: Hertz? = none
   var transmitters = List<Transmitter>(), names = Set<Text>()
-  each_statement(text, words => match (words[0], grid) {
+  each_statement(text, (_, words) => match (words[0], grid) {
     ("grid", none) => grid = parse_grid(words[1..])
     ("grid", some(_)) => fail BadLine { message: "there's already a grid" }
     ("protect" | "spacing" | "margin" | "transmitter", none) => {
@@ -60,8 +61,7 @@ pub fn site(text: Str) -> Site {
 pub fn assignment(for_site: Site, text: Str) -> List<Channel> {
   var given = Map<Text, Channel?>()
   for transmitter in for_site.transmitters { given[transmitter.name] = none }
-  each_statement(text, words => {
-    [name, frequency] = words else fail BadLine { message: "expected a name and a frequency" }
+  each_row(text, (_, name, frequency) => {
     edit channel = given.get(name)
       else fail BadLine { message: "the site has no transmitter named {name}" }
     if channel is not none { fail BadLine { message: "{name} is given twice" } }
@@ -72,8 +72,47 @@ pub fn assignment(for_site: Site, text: Str) -> List<Channel> {
     else fail Mistake { line: none, message: "{name} has no frequency" })
 }
 
-// Passes on the words of each line that has any, apart from its comment.
-fn each_statement(text: Str, handle: fn([Str]) fails BadLine) {
+// Reads an assignment that may leave out transmitters, and list some that have been dropped.
+pub fn old_plan(for_site: Site, text: Str) -> OldPlan {
+  var positions = Map<Text, Size>(), plan = OldPlan {}
+  for a, transmitter in for_site.transmitters { positions[transmitter.name] = a }
+  each_row(text, (line, name, frequency) => {
+    if positions.get(name) is some(a) {
+      if plan.kept.has(name) { fail BadLine { message: "{name} is given twice" } }
+      plan.kept[name] = parse_kept_channel(for_site.grid, for_site.transmitters[a], frequency)
+    } else {
+      // A stray character that can't be seen mustn't make a transmitter pass for a dropped one.
+      check_name(name)
+      plan.dropped.push(Dropped { line, name })
+    }
+  })
+
+  plan
+}
+
+fn parse_kept_channel(grid: Grid, transmitter: Transmitter, word: Str) -> Channel {
+  (name, channel) = (transmitter.name, parse_channel(grid, word))
+  if transmitter.fixed is some(fixed) and fixed != channel {
+    fail BadLine { message: "{name} can't stay on {word}, as it's fixed on {grid.label(fixed)}" }
+  }
+
+  if not transmitter.allowed.has(channel) {
+    fail BadLine { message: "{name} can't stay on {word}, which isn't one of its channels" }
+  }
+
+  channel
+}
+
+// Passes on the number, the name and the frequency of each line of an assignment.
+fn each_row(text: Str, handle: fn(Int, Str, Str) fails BadLine) {
+  each_statement(text, (line, words) => {
+    [name, frequency] = words else fail BadLine { message: "expected a name and a frequency" }
+    handle(line, name, frequency)
+  })
+}
+
+// Passes on the number and the words of each line that has any, apart from its comment.
+fn each_statement(text: Str, handle: fn(Int, [Str]) fails BadLine) {
   for index, line in text.lines() {
     if other_line_ends.any(end => unicode.trim(line).contains(end)) {
       fail Mistake { line: index + 1, message: "a line has to end with LF or CR LF" }
@@ -81,7 +120,7 @@ fn each_statement(text: Str, handle: fn([Str]) fails BadLine) {
 
     words = line.cut('#').0.words().list()
     if words.is_empty() { continue }
-    handle(words) catch bad { fail Mistake { line: index + 1, message: bad.message } }
+    handle(index + 1, words) catch bad { fail Mistake { line: index + 1, message: bad.message } }
   }
 }
 
@@ -106,15 +145,7 @@ type Setting = channels | fixed | hours | spacing
 
 fn parse_transmitter(grid: Grid, words: [Str]) -> Transmitter {
   [name, ..] = words else fail BadLine { message: "expected the transmitter's name" }
-
-  // A byte order mark would be dropped from the start of a plan, when that's read back.
-  if name.chars.any(char => char.is_unsafe_to_print() or char == '\u{feff}') {
-    fail BadLine { message: "a name can't have control characters" }
-  }
-
-  if name.chars.any(char => char.is_space()) {
-    fail BadLine { message: "a name can't have a no-break space, or any other kind" }
-  }
+  check_name(name)
 
   settings = group_settings(words[1..])
   fixed: Channel? = match settings.get(:fixed) {
@@ -138,6 +169,17 @@ fn parse_transmitter(grid: Grid, words: [Str]) -> Transmitter {
   hours = if settings.get(:hours) is some(spans) { parse_hours(spans) } else { Hours.all_day() }
   spacing = settings.get(:spacing).map(given => parse_distance("spacing", given))
   Transmitter { name, allowed, fixed, hours, spacing }
+}
+
+fn check_name(name: Str) {
+  // A byte order mark would be dropped from the start of a plan, when that's read back.
+  if name.chars.any(char => char.is_unsafe_to_print() or char == '\u{feff}') {
+    fail BadLine { message: "a name can't have control characters" }
+  }
+
+  if name.chars.any(char => char.is_space()) {
+    fail BadLine { message: "a name can't have a no-break space, or any other kind" }
+  }
 }
 
 // Where the words after each setting's name start and end.

@@ -165,3 +165,47 @@ test "an assignment names each transmitter once, in any order" {
     message: "expected a name and a frequency",
   }
 }
+
+test "an old plan may leave out any transmitter" {
+  known = site(sample)
+  expect old_plan(known, each("", "# none yet\n\n")) == OldPlan {}
+  expect old_plan(known, "\u{feff}beacon 5905.0  # fixed\r\nnorth 6100")
+    == OldPlan { kept: Map.of_pairs([("north", 40), ("beacon", 1)]) }
+}
+
+test "a dropped name is noted with each of its lines, whatever its frequency" {
+  frequency = each("5900", "5901", "99999", "-1", "none")
+  expect old_plan(site(sample), "west {frequency}\n\nwest {frequency}")
+    == OldPlan { dropped: [Dropped { line: 1, name: "west" }, Dropped { line: 3, name: "west" }] }
+}
+
+// Returns what's wrong with a line of an old plan that has already given east.
+fn old_plan_complaint(line: Str) -> Text {
+  _ = old_plan(site(sample), "east 5910\n\n{line}") catch mistake {
+    expect mistake.line == 3
+    return mistake.message
+  }
+
+  "accepted"
+}
+
+test old_plan_complaint {
+  "east 5910"            => "east is given twice"
+  "north 5901"           => "5901 isn't on the grid"
+  "north"                => "expected a name and a frequency"
+  "west"                 => "expected a name and a frequency"
+  "west 5900 north 5900" => "expected a name and a frequency"
+  "north 5950"           => "accepted"
+  "north 5955"           => "north can't stay on 5955, which isn't one of its channels"
+  "beacon 5900"          => "beacon can't stay on 5900, as it's fixed on 5905"
+  "north\u{a0} 5900"     => "a name can't have a no-break space, or any other kind"
+  "\u{feff}north 5900"   => "a name can't have control characters"
+  "# was\rnorth 5900"    => "a line has to end with LF or CR LF"
+}
+
+test "an old plan can't move a fixed transmitter, even to another of its channels" {
+  expect old_plan(site(sample), "east 5915") fails Mistake {
+    line: 1,
+    message: "east can't stay on 5915, as it's fixed on 5910",
+  }
+}
