@@ -1,8 +1,29 @@
 // An earlier plan, whose transmitters have to stay where they are.
 import ./grid { Channel }
+import ./site { Site, Transmitter }
 
 // `kept` is by name, and may leave out any of the site's transmitters.
 pub data OldPlan { kept: Map<Text, Channel> = Map(), dropped: List<Dropped> = [] }
 
 // A line for a name that the site no longer has.
 pub data Dropped { line: Int, name: Text }
+
+// Whether it asks for anything that the site doesn't.
+pub fn OldPlan.restricts(self, site: Site) -> Bool {
+  site.transmitters.any(one => @kept.get(one.name) is some(channel) and one.fixed != channel)
+}
+
+// Returns the site with the kept transmitters fixed too.
+pub fn OldPlan.pin(self, site: Site) -> Site {
+  var pinned = site
+  for edit transmitter in pinned.transmitters {
+    channel = @kept.get(transmitter.name) else continue
+    if transmitter.fixed is some(fixed) and fixed != channel {
+      panic("an old plan that moves a fixed transmitter is refused when it's read")
+    }
+
+    transmitter.fixed = channel
+  }
+
+  pinned
+}

@@ -5,6 +5,7 @@ import system
 import ./audit
 import ./golomb
 import ./grid { Channel }
+import ./keep { OldPlan }
 import ./parse
 import ./planner
 import ./report
@@ -19,6 +20,7 @@ type Command =
 data PlanOptions {
   time: TimeLimit = 10s,  // how long to search
   stats: Bool,            // say how many placements were tried, on standard error
+  keep: cli.FileOrDash?,  // an old plan, whose transmitters stay on their frequencies
 }
 
 type TimeLimit = Duration where it >= 0s, "can't be negative"
@@ -40,7 +42,7 @@ fn main() -> u8 {
   claim never uses Stdout except [cli.read, cli.report, print_plan, print_audit]
 
   // What's printed is about the files that were read.
-  claim before planner.plan(site, _) { last parse.site returned read and identical(read, site) }
+  claim before planner.plan(site, _, _) { last parse.site returned read and identical(read, site) }
   claim before print_plan(site, _) { last parse.site returned read and identical(read, site) }
   claim before print_audit(site, channels) {
     last parse.site returned read
@@ -65,7 +67,7 @@ fn main() -> u8 {
     last planner.plan returned plan and plan.outcome == :impossible(reason)
   }
 
-  claim after planner.plan(site, _) returned _ {
+  claim after planner.plan(site, _, _) returned _ {
     if validity.has_assignment(site) and golomb.records_stand() { result != 1 }
   }
 
@@ -88,11 +90,13 @@ fn run(command: Command) -> Exit {
 }
 
 fn run_plan(site_file: cli.FileOrDash, options: PlanOptions) -> Exit {
-  claim before planner.plan(_, time_limit) { time_limit == options.time }
+  claim before planner.plan(_, time_limit, _) { time_limit == options.time }
 
+  if options.keep is some(file) { refuse_two_stdins(site_file, file) }
   site = load(site_file, text => parse.site(text))
+  old_plan = if options.keep is some(file) { load_old_plan(site, file) } else { OldPlan {} }
   start = Clock.monotonic()
-  plan = planner.plan(site, options.time)
+  plan = planner.plan(site, options.time, old_plan)
   if options.stats {
     Log.line(
       "clearfreq: tried {plan.placements_tried} placements in {(Clock.monotonic() - start).ms()} ms"
@@ -104,12 +108,24 @@ fn run_plan(site_file: cli.FileOrDash, options: PlanOptions) -> Exit {
     :impossible(reason) => {
       for line in report.impossibility(site, reason) { tell("impossible: {line}") }
     }
+    :cannot_keep => {
+      for line in report.obstacles(site, old_plan) { tell("the old plan can't be kept: {line}") }
+    }
     :out_of_time => tell(
       "out of time after {options.time}: there may still be an assignment, so try a longer --time"
     )
   }
 
   exit_for(plan.outcome)
+}
+
+fn load_old_plan(site: Site, file: cli.FileOrDash) -> OldPlan {
+  old_plan = load(file, text => parse.old_plan(site, text))
+  for dropped in old_plan.dropped {
+    tell("{place(file, dropped.line)}: skipping {dropped.name}, which isn't in the site")
+  }
+
+  old_plan
 }
 
 // The table's layout isn't proved, so it's read back before it's printed.
@@ -141,15 +157,13 @@ fn exit_for(outcome: planner.Outcome) -> Exit {
   match outcome {
     :assigned(_) => :clear
     :impossible(_) => :not_clear
+    :cannot_keep => :bad_input
     :out_of_time => :out_of_time
   }
 }
 
 fn run_audit(site_file: cli.FileOrDash, assignment_file: cli.FileOrDash) -> Exit {
-  if site_file.path() is none and assignment_file.path() is none {
-    fail BadInput { message: "only one file can be standard input" }
-  }
-
+  refuse_two_stdins(site_file, assignment_file)
   site = load(site_file, text => parse.site(text))
   channels = load(assignment_file, text => parse.assignment(site, text))
   print_audit(site, channels)
@@ -178,16 +192,25 @@ spec fn audit_code(site: Site, channels: [Channel]) -> Int {
   if validity.is_valid(site, channels) { 0 } else { 1 }
 }
 
+fn refuse_two_stdins(one: cli.FileOrDash, other: cli.FileOrDash) {
+  if one.path() is none and other.path() is none {
+    fail BadInput { message: "only one file can be standard input" }
+  }
+}
+
 fn load<T: Owned>(file: cli.FileOrDash, read: fn(Str) -> T fails parse.Mistake) -> T {
   bytes = io.reader_or_stdin(file.path()).read_all() catch e {
     fail BadInput { message: "{e.unquoted()}" }
   }
 
-  name = if file.path() is none { "standard input" } else { file.text() }
   read(parse.decode(bytes)) catch mistake {
-    place = if mistake.line is some(line) { "{name}:{line}" } else { "{name}" }
-    fail BadInput { message: "{place}: {mistake.message}" }
+    fail BadInput { message: "{place(file, mistake.line)}: {mistake.message}" }
   }
+}
+
+fn place(file: cli.FileOrDash, line: Int?) -> Text {
+  name = if file.path() is none { "standard input" } else { file.text() }
+  if line is some(number) { "{name}:{number}" } else { "{name}" }
 }
 
 fn complain(exit: Exit, message: Str) -> Exit {

@@ -316,6 +316,183 @@ test "running out of time isn't called impossible" with scenarios {
   })
 }
 
+fn plan_keeping(old_plan: Str) -> CommandResult {
+  write_file("old.txt", old_plan)
+  run_command("plan site --keep old.txt")
+}
+
+const last_season = """
+  grid 5900-6200 step 5
+  protect 6000
+  transmitter north channels 5900-6100 hours 0600-1200 2200-0200
+  transmitter east channels 5900-5950 6100 hours 1000-2300
+  transmitter beacon fixed 5950
+  """
+
+test "a new broadcast is fitted around a printed plan" with scenarios {
+  news = "transmitter news channels 5900 6030 6065 6110 hours 1100-1130"
+  old_plan = """
+    north   6030  # 0600-1200 2200-0200
+    east    5925  # 1000-2300
+    beacon  5950  # 0000-2400, fixed
+    """
+
+  with_tool(() => {
+    write_file("site", last_season.replace("transmitter east", "{news}\ntransmitter east"))
+    expect plan_keeping(old_plan) == printed(0, [
+      "north   6030  # 0600-1200 2200-0200",
+      "news    6065  # 1100-1130",
+      "east    5925  # 1000-2300",
+      "beacon  5950  # 0000-2400, fixed",
+    ])
+  })
+}
+
+test "the old plan or the site may be standard input, but not both" with scenarios {
+  old_plan = "# last season\neast 6100\n\nnorth 6045\n"
+  expected = printed(0, [
+    "north   6045  # 0600-1200 2200-0200",
+    "east    6100  # 1000-2300",
+    "beacon  5950  # 0000-2400, fixed",
+  ])
+
+  with_tool(() => {
+    write_file("site", last_season)
+    write_file("old.txt", old_plan)
+    expect run_command("plan site --keep -", input: old_plan) == expected
+    expect run_command("plan - --keep old.txt", input: last_season) == expected
+    expect run_command("plan - --keep -", input: last_season)
+      == refused(2, "only one file can be standard input")
+  })
+}
+
+test "a dropped broadcast is skipped, and holds no channel" with scenarios {
+  site = """
+    grid 5900-6200 step 5
+    transmitter north channels 5900-6100 hours 0600-1200 2200-0200
+    transmitter sport channels 5925 6030 hours 1000-2300
+    """
+
+  with_tool(() => {
+    write_file("site", site)
+    expect plan_keeping("north 6030\nfarming 5925\n") == CommandResult {
+      exit_code: 0,
+      stdout: "north  6030  # 0600-1200 2200-0200\nsport  5925  # 1000-2300\n",
+      stderr: "clearfreq: old.txt:2: skipping farming, which isn't in the site\n",
+    }
+  })
+}
+
+test "a new broadcast keeps its spacing and the margin from the kept ones" with scenarios {
+  site = """
+    grid 5900-6200 step 5
+    margin 10
+    transmitter north channels 5900-6200
+    transmitter east channels 5900-6200
+    transmitter news channels 6025-6070
+    spacing 15
+    """
+
+  with_tool(() => {
+    write_file("site", site)
+    expect plan_keeping("north 6020\neast 6040\n") == printed(0, [
+      "north  6020  # 0000-2400",
+      "east   6040  # 0000-2400",
+      "news   6070  # 0000-2400",
+    ])
+  })
+}
+
+test "a kept channel is free outside its transmitter's hours" with scenarios {
+  site = """
+    grid 5900-6200 step 5
+    transmitter late channels 5900 6100 hours 1200-1800
+    transmitter early channels 5900-6200 hours 0600-1200
+    transmitter world channels 5900-6200
+    """
+
+  with_tool(() => {
+    write_file("site", site)
+    expect plan_keeping("early 6100\nworld 5900\n") == printed(0, [
+      "late   6100  # 1200-1800",
+      "early  6100  # 0600-1200",
+      "world  5900  # 0000-2400",
+    ])
+  })
+}
+
+test "a mistake in an old plan is refused, by its name and line" with scenarios {
+  with_tool(() => {
+    write_file("site", last_season)
+    expect plan_keeping("north 6030\neast 5925\nnorth 6030\n")
+      == refused(2, "old.txt:3: north is given twice")
+    expect plan_keeping("farming 5925\nbeacon 5900")
+      == refused(2, "old.txt:2: beacon can't stay on 5900, as it's fixed on 5950")
+    expect run_command("plan site --keep lost") == refused(2, "lost: no such file or folder")
+  })
+}
+
+test "an old plan that asks for nothing gives the same answer as none" with scenarios {
+  site =
+    each(station, "{station}\nprotect 5950", model.ruler_site(13, 105), model.ruler_site(13, 106))
+  old_plan = each("", "# none yet", "farming 1", "beacon 5950")
+  with_tool(() => {
+    write_file("site", site)
+    plain = run_command("plan site --time 0s")
+    keeping = run_command("plan site --time 0s --keep -", input: old_plan)
+    expect keeping.exit_code == plain.exit_code and keeping.stdout == plain.stdout
+    expect keeping.stderr.lines().filter(line => not line.contains("standard input:1: skipping"))
+      == plain.stderr.lines()
+  })
+}
+
+fn not_kept(reason: Str) -> CommandResult { refused(2, "the old plan can't be kept: {reason}") }
+
+test "a site isn't called impossible when only its old plan is in the way" with scenarios {
+  among = "among those that are kept or fixed"
+  with_tool(() => {
+    write_file("site", "{last_season}\ntransmitter news channels 6030 hours 1100-1130")
+    expect run_command("plan site").exit_code == 0
+    expect plan_keeping("north 6030")
+      == not_kept("there's no room around it for the other transmitters")
+    expect plan_keeping("north 6000") == not_kept("{among}, north (6000) is on a protected channel")
+    expect plan_keeping("east 5950")
+      == not_kept("{among}, east (5950) shares its channel with beacon, 1000-2300")
+  })
+}
+
+test "a site that's impossible by itself gets its own reason, whatever is kept" with scenarios {
+  with_tool(() => {
+    write_file("site", "{last_season}\ntransmitter news channels 6000")
+    expect plan_keeping(each("north 6030", "east 5950"))
+      == refused(1, "impossible: all of news's channels are protected")
+  })
+}
+
+test "running out of time around an old plan isn't blamed on it" with scenarios {
+  with_tool(() => {
+    write_file("site", model.ruler_site(13, 106))
+    expect run_command("plan site --keep - --time 0s", input: "t0 106") == refused(
+      3,
+      "out of time after 0s: there may still be an assignment, so try a longer --time",
+    )
+
+    // Here only the search without the old plan runs out of time.
+    expect run_command("plan site --keep - --time 0s", input: "t0 106\nt1 106") == not_kept(
+      "among those that are kept or fixed, t0 (106) shares its channel with t1, 0000-2400"
+    )
+  })
+}
+
+test "an audit refuses a name that the site doesn't have" with scenarios {
+  with_tool(() => {
+    write_file("site", last_season)
+    write_file("old.txt", "north 6030\neast 5925\nbeacon 5950\nfarming 6150\n")
+    expect run_command("audit site old.txt")
+      == refused(2, "old.txt:4: the site has no transmitter named farming")
+  })
+}
+
 test "an audit passes a clear assignment" with scenarios {
   with_tool(() => {
     expect audit_of("north 5905\neast 5910\nbeacon 5950") == printed(0, ["clear"])

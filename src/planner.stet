@@ -4,6 +4,7 @@ import ./crowding { Crowd }
 import ./engine { Engine }
 import ./golomb
 import ./grid { Channel }
+import ./keep { OldPlan }
 import ./layout { Layout }
 import ./problem { Problem }
 import ./refuter { Refuter }
@@ -25,14 +26,18 @@ const max_rounds_at_once = 8
 const refuter_step = 1 << 15
 const max_refuter_effort = 1 << 18
 
-pub type Outcome = assigned(List<Channel>) | impossible(Reason) | out_of_time
+pub type Outcome =
+  | assigned(List<Channel>)
+  | impossible(Reason)
+  | cannot_keep  // No assignment agrees with the old plan, though the site may have others.
+  | out_of_time
 
 pub type Reason = crowded(Crowd) | exhausted
 
 pub data Plan { outcome: Outcome, placements_tried: Int }
 
 // There's always one round of search, however short the time limit is.
-pub fn plan(site: Site, time_limit: Duration) -> Plan {
+pub fn plan(site: Site, time_limit: Duration, old_plan: OldPlan = OldPlan {}) -> Plan {
   claim if result.outcome is :assigned(channels) { validity.is_valid(site, channels) }
 
   // A site that has an assignment is never called impossible.
@@ -51,6 +56,19 @@ pub fn plan(site: Site, time_limit: Duration) -> Plan {
   }
 
   deadline = Clock.monotonic() + time_limit
+  if not old_plan.restricts(site) { return race(site, deadline) }
+  around = race(old_plan.pin(site), deadline)
+  if around.outcome is not :impossible(_) { return around }
+
+  // The old plan may be all that's in the way, so only a search without it can blame the site.
+  afresh = race(site, deadline)
+  Plan {
+    outcome: if afresh.outcome is :impossible(_) { afresh.outcome } else { :cannot_keep },
+    placements_tried: around.placements_tried + afresh.placements_tried,
+  }
+}
+
+fn race(site: Site, deadline: MonotonicTime) -> Plan {
   var planner = Planner.new(site, effort_per_round)
   loop {
     if planner.advance() is some(outcome) {

@@ -3,6 +3,7 @@ import unicode
 import ./audit { Fault }
 import ./crowding { Crowd }
 import ./grid { Channel, Hertz, kilohertz }
+import ./keep { OldPlan }
 import ./planner { Reason }
 import ./problem
 import ./site { Site }
@@ -37,12 +38,18 @@ fn assignment_rows(site: Site, channels: [Channel]) -> List<List<Text>> {
 // Says why there's no assignment, in one line or more. The plainest causes are the most use,
 // however the planner found out.
 pub fn impossibility(site: Site, reason: Reason) -> List<Text> {
-  causes = shut_out(site) + fixed_faults(site)
+  causes = shut_out(site) + fixed_faults(site, "fixed")
   if not causes.is_empty() { return causes }
   match reason {
     :crowded(crowd) => [crowded(site, crowd)]
     :exhausted => ["every assignment has been ruled out"]
   }
+}
+
+// Says why no assignment agrees with an old plan, in one line or more.
+pub fn obstacles(site: Site, old_plan: OldPlan) -> List<Text> {
+  faults = fixed_faults(old_plan.pin(site), "kept or fixed")
+  if faults.is_empty() { ["there's no room around it for the other transmitters"] } else { faults }
 }
 
 fn crowded(site: Site, crowd: Crowd) -> Text {
@@ -73,16 +80,16 @@ const max_fixed_faults = 100
 
 type TooMany {}
 
-// Audits the fixed transmitters by themselves.
-fn fixed_faults(site: Site) -> List<Text> {
+// Audits the fixed transmitters by themselves. `label` is what the lines call them.
+fn fixed_faults(site: Site, label: Str) -> List<Text> {
   fixed = Site { ..site, transmitters: site.transmitters.filter(each => each.fixed is not none) }
   channels = site.transmitters.filter_map(each => each.fixed)
   var lines = List<Text>()
   _ = audit.each_fault(fixed, channels, (a, found) => {
     if lines.size == max_fixed_faults { fail TooMany {} }
-    lines.push("among those that are fixed, {fault(fixed, channels, a, found)}")
+    lines.push("among those that are {label}, {fault(fixed, channels, a, found)}")
   }) catch _ {
-    lines.push("those that are fixed have more faults than these {max_fixed_faults}")
+    lines.push("those that are {label} have more faults than these {max_fixed_faults}")
   }
 
   lines
