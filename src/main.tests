@@ -484,6 +484,31 @@ test "running out of time around an old plan isn't blamed on it" with scenarios 
   })
 }
 
+test "what's printed around an old plan agrees with the model" (seed: u32) with scenarios {
+  sample = each(model.random_model(seed), model.low_model(seed), model.spaced_model(seed))
+  var rng = random.new(seed), kept = Map<Int, Int>()
+  for i, one in sample.stations {
+    if rng.chance(0.5) { kept[i] = one.allowed[rng.below(one.allowed.size)] }
+  }
+
+  var lines = kept.map((i, channel) => "t{i} {channel}")
+  rng.shuffle(edit lines)
+  with_tool(() => {
+    write_file("site", sample.text())
+    result = plan_keeping(lines.join("\n"))
+    if sample.can_complete([], kept) {
+      channels = result.stdout.lines().filter_map(line => line.words().get(1)?.to_int())
+      expect result.exit_code == 0 and channels.size == sample.stations.size
+      expect sample.accepts(channels) and kept.all((i, channel) => channels[i] == channel)
+    } else if sample.can_complete([]) {
+      expect result.exit_code == 2 and result.stdout == ""
+      expect result.stderr.starts_with("clearfreq: the old plan can't be kept: ")
+    } else {
+      expect result.exit_code == 1 and result == run_command("plan site")
+    }
+  })
+}
+
 test "an audit refuses a name that the site doesn't have" with scenarios {
   with_tool(() => {
     write_file("site", last_season)

@@ -251,11 +251,13 @@ fn Model.hours_of(self, members: [Int]) -> Text? {
 
 fn tuned(channels: [Int], i: Int) -> Text { "t{i} ({channels[i]})" }
 
-// Tries every allowed channel for each station after those that have one.
-pub fn Model.can_complete(self, channels: [Int]) -> Bool {
+// Tries every allowed channel for each station after those that have one. `kept` is an old plan, by
+// the stations' positions.
+pub fn Model.can_complete(self, channels: [Int], kept: Map<Int, Int> = Map()) -> Bool {
   if not @accepts(channels) { return false }
   next = @stations.get(channels.size) else return true
-  next.allowed.any(channel => @can_complete(channels + [channel]))
+  if kept.get(channels.size) is some(channel) { return @can_complete(channels + [channel], kept) }
+  next.allowed.any(channel => @can_complete(channels + [channel], kept))
 }
 
 // Writes a site whose transmitters are all alike, and always on air. Its assignments are the Golomb

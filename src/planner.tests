@@ -15,6 +15,17 @@ test "a site that one style struggles with is left to another, with the same ans
   expect plan_of(site) == first
 }
 
+test "the placements of both searches are counted when an old plan can't be kept" {
+  site = parse.site(model.ruler_site(4, 6))
+  old_plan = parse.old_plan(site, "t0 9")
+  (around, afresh) = (plan(old_plan.pin(site), 1h), plan(site, 1h))
+  expect around.placements_tried > 0 and afresh.placements_tried > 0
+  expect plan(site, 1h, old_plan) == Plan {
+    outcome: :cannot_keep,
+    placements_tried: around.placements_tried + afresh.placements_tried,
+  }
+}
+
 // The race as it was before it was tuned, with no refuter.
 fn plain_race(problem: Problem, effort: Int, rounds: Int) -> Progress {
   var searches = Style.all.map(style => plain_search.Search.new(problem, style, style.patience))
