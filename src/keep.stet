@@ -1,6 +1,10 @@
 // An earlier plan, whose transmitters have to stay where they are.
+part proofs/keep
+
 import ./grid { Channel }
+import ./hours { minutes_per_day }
 import ./site { Site, Transmitter }
+import ./validity
 
 // `kept` is by name, and may leave out any of the site's transmitters.
 pub data OldPlan { kept: Map<Text, Channel> = Map(), dropped: List<Dropped> = [] }
@@ -10,11 +14,22 @@ pub data Dropped { line: Int, name: Text }
 
 // Whether it asks for anything that the site doesn't.
 pub fn OldPlan.restricts(self, site: Site) -> Bool {
+  claim result or every channels: List<Channel> {
+    if validity.is_valid(site, channels) { validity.agrees(site, channels, @kept) }
+  }
+
   site.transmitters.any(one => @kept.get(one.name) is some(channel) and one.fixed != channel)
 }
 
 // Returns the site with the kept transmitters fixed too.
 pub fn OldPlan.pin(self, site: Site) -> Site {
+  claim every channels: List<Channel> {
+    validity.is_valid(result, channels)
+      == (validity.is_valid(site, channels) and validity.agrees(site, channels, @kept))
+  } by {
+    pinning_adds_agreement(result, site, @kept, channels)
+  }
+
   var pinned = site
   for edit transmitter in pinned.transmitters {
     channel = @kept.get(transmitter.name) else continue

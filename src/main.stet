@@ -51,6 +51,11 @@ fn main() -> u8 {
       and given == channels
   }
 
+  // No plan is printed that moves anyone in the old plan that was read.
+  claim before print_plan(site, channels) {
+    if last parse.old_plan returned read { validity.agrees(site, channels, read.kept) }
+  }
+
   // Apart from help, only an answer has exit code 0 or 1.
   claim if result <= 1 {
     planner.plan returned _ or print_audit returned _ or cli.report called
@@ -91,6 +96,13 @@ fn run(command: Command) -> Exit {
 
 fn run_plan(site_file: cli.FileOrDash, options: PlanOptions) -> Exit {
   claim before planner.plan(_, time_limit, _) { time_limit == options.time }
+  claim before planner.plan(_, _, old_plan) {
+    if options.keep is none {
+      old_plan.kept.is_empty()
+    } else {
+      last parse.old_plan returned read and identical(read, old_plan)
+    }
+  }
 
   if options.keep is some(file) { refuse_two_stdins(site_file, file) }
   site = load(site_file, text => parse.site(text))

@@ -38,11 +38,19 @@ pub data Plan { outcome: Outcome, placements_tried: Int }
 
 // There's always one round of search, however short the time limit is.
 pub fn plan(site: Site, time_limit: Duration, old_plan: OldPlan = OldPlan {}) -> Plan {
-  claim if result.outcome is :assigned(channels) { validity.is_valid(site, channels) }
+  claim if result.outcome is :assigned(channels) {
+    validity.is_valid(site, channels) and validity.agrees(site, channels, old_plan.kept)
+  }
 
   // A site that has an assignment is never called impossible.
   claim if validity.has_assignment(site) and golomb.records_stand() {
     result.outcome is not :impossible(_)
+  }
+
+  // Nor is an old plan turned down if it lists nobody, or if any assignment agrees with it.
+  claim if old_plan.kept.is_empty() { result.outcome is not :cannot_keep }
+  claim if validity.can_keep(site, old_plan.kept) and golomb.records_stand() {
+    result.outcome is :assigned(_) | :out_of_time
   }
 
   // Only the planner can call a site impossible, and it never sees the clock.
@@ -69,6 +77,12 @@ pub fn plan(site: Site, time_limit: Duration, old_plan: OldPlan = OldPlan {}) ->
 }
 
 fn race(site: Site, deadline: MonotonicTime) -> Plan {
+  claim if result.outcome is :assigned(channels) { validity.is_valid(site, channels) }
+  claim result.outcome is not :cannot_keep
+  claim if validity.has_assignment(site) and golomb.records_stand() {
+    result.outcome is not :impossible(_)
+  }
+
   var planner = Planner.new(site, effort_per_round)
   loop {
     if planner.advance() is some(outcome) {
@@ -136,6 +150,7 @@ fn Planner.new(site: Site, effort: Int) -> Planner uses nothing {
 // Searches for a round or a few, and returns the outcome if that settled it.
 fn Planner.advance(edit self) -> Outcome? uses nothing {
   claim if (old self).is_hopeful() { @is_hopeful() and result is not some(:impossible(_)) }
+  claim result is not some(:cannot_keep)
 
   rounds = (@rounds / rounds_per_extra).clamp(1, max_rounds_at_once)
   if @rounds == 0 {

@@ -15,6 +15,17 @@ pub spec fn has_assignment(site: Site) -> Bool {
   any channels: List<Channel> { is_valid(site, channels) }
 }
 
+// Whether everyone in an old plan is on the channel that it gives.
+pub spec fn agrees(site: Site, channels: [Channel], kept: Map<Text, Channel>) -> Bool {
+  channels.size == site.transmitters.size and every a, transmitter in site.transmitters {
+    if kept.get(transmitter.name) is some(channel) { channels[a] == channel }
+  }
+}
+
+pub spec fn can_keep(site: Site, kept: Map<Text, Channel>) -> Bool {
+  any channels: List<Channel> { is_valid(site, channels) and agrees(site, channels, kept) }
+}
+
 pub spec fn may_use(site: Site, transmitter: Transmitter, channel: Channel) -> Bool {
   is_among(transmitter.allowed, channel)
     and not is_among(site.protected, channel)
