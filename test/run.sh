@@ -107,7 +107,22 @@ expect_plan wider '3125692597 322'
 schedule 100 "$bands" > roomy
 expect_exit 0 "$PROGRAM" plan roomy --time 0s
 
-# So are roomy sites with a spacing and a margin.
+# Adds a broadcast to the top of site $1 and drops t0, and checks that nobody else in plan $2 moves.
+expect_kept() {
+  sed 's/^transmitter t0 .*/transmitter new channels 5900-6200 9400-9900 hours 1100-1300/' "$1" \
+    > next
+  expect_exit 0 timeout 5 "$PROGRAM" plan next --keep "$2" --time 1s --stats
+  expect_text err "clearfreq: $2:1: skipping t0, which isn't in the site"
+  expect_text err placements
+  [ "$(sed 1d out)" = "$(sed 1d "$2")" ] || { echo "a broadcast of $1 was moved"; exit 1; }
+  mv out fitted
+  expect_exit 0 "$PROGRAM" audit next fitted
+}
+
+mv out planned
+expect_kept roomy planned
+
+# Roomy sites with a spacing and a margin are planned in the first round too.
 { schedule 60 "$bands" | awk '$1 != "protect" || ++count <= 10'; printf 'spacing 10\nmargin 10\n'; } \
   > spaced
 printf 'grid 470000-534000 step 25\nspacing 350\nmargin 100\n' > microphones
@@ -146,6 +161,7 @@ expect_exit 0 "$PROGRAM" plan day --time 1h
 mv out planned
 [ "$(wc -l < planned)" -eq 1000 ] || { echo "the day's plan is incomplete"; exit 1; }
 expect_exit 0 "$PROGRAM" audit day planned
+expect_kept day planned
 
 if [ -w /dev/full ]; then
   expect_exit 4 sh -c '"$PROGRAM" plan site > /dev/full'
