@@ -38,12 +38,39 @@ says how many placements it tried.
 |-|-|
 | 0 | An assignment was found, or the audit found no faults |
 | 1 | No assignment exists, or the audit found faults |
-| 2 | There's a mistake in the command or in a file |
+| 2 | There's a mistake in the command or in a file, or the old plan can't be kept |
 | 3 | Time ran out, and there may still be an assignment |
 | 4 | The plan or the audit couldn't be written |
 | 101 | There was an internal error, or the help couldn't be written |
 | 102 | Memory ran out |
 | 141 | The output was a pipe that closed early, as with `head` |
+
+## Keeping an old plan
+Planning a changed site afresh may move anyone. With `--keep`, the transmitters in an old plan stay
+on its frequencies, and the others are fitted around them:
+
+    $ ./clearfreq plan site.txt > old.txt
+    $ echo 'transmitter news channels 5900-6100 hours 1100-1130' >> site.txt
+    $ ./clearfreq plan site.txt --keep old.txt
+    north   5910  # 0600-1200 2200-0200
+    east    5905  # 1000-2300
+    beacon  5950  # 0000-2400, fixed
+    news    5920  # 1100-1130
+
+- The old plan is an assignment that may leave out any transmitters. It may be `-`, unless the site
+  is. Save the new plan under another name, since `> old.txt` would empty it before it's read.
+- A line for a name that the site no longer has is skipped, whatever its frequency, with a note on
+  standard error. It holds no channel.
+- Any other mistake is refused with its line. So is a frequency that isn't one of its transmitter's
+  channels, or that would move a fixed one.
+
+If no plan agrees with the old one, none is printed. `plan` says why, and exits with 2:
+
+    clearfreq: the old plan can't be kept: there's no room around it for the other transmitters
+
+To let a transmitter move, take its line out of the old plan. Before it gives that answer, `plan`
+searches the site without the old plan, for up to the rest of `--time`. If that shows the site itself
+to be impossible, it says so instead, and exits with 1.
 
 ## Spacing and margin
 A broadcast has width, so a near miss still whistles. A site can say how far is far enough:
@@ -113,6 +140,9 @@ sooner. 22 microphones take 10 ms, and 24 aren't settled in two seconds. Of 40 d
 60 to 200 broadcasts, 29 are planned within a second, including all with up to 130. Placements get
 slower as the margin covers more channels.
 
+Adding one broadcast with `--keep` takes about 4 ms in a roomy station of 100, and under three
+seconds in one of 20,000.
+
 An audit of 10,000 two-minute broadcasts with faults all day takes 0.4 seconds, and one of 20,000
 takes two.
 
@@ -128,8 +158,10 @@ don't say that a run finishes, or that it can't stop with an internal error.
   refuter or an exhausted search, and however soon time runs out. This assumes one fact: that no
   Golomb ruler of up to 28 marks is shorter than the published ones (`records_stand`, in
   src/golomb.stet).
+- That holds with `--keep` too. On the same assumption, an old plan that has been read is never
+  turned down if any assignment agrees with it.
 - `plan` exits with 1 exactly when it finds the site impossible, and with 0 exactly when it has
-  printed a plan. It exits with 3 exactly when the search gives up, which it doesn't do before
+  printed a plan. It exits with 3 exactly when it gives up with no answer, which it doesn't do before
   `--time` has passed.
 - If its output is written, `audit` prints just `clear` and exits with 0 exactly when every
   transmitter is on an allowed channel that isn't protected, no fixed one has moved, every spacing
@@ -144,7 +176,8 @@ don't say that a run finishes, or that it can't stop with an internal error.
 **Checked on every run,** before a plan is printed. It's proved that `plan` can't succeed unless
 both checks pass, and it would stop with an error sooner than print a bad plan.
 - The search's assignment goes through the same audit. That the search only finds good ones isn't
-  proved.
+  proved. Those in an old plan are audited as if they were fixed, which is proved to pass just the
+  good assignments that move none of them.
 - The text of the plan is read back as `audit` would read it, and has to give the audited channels.
 
 **Only tested:**
@@ -156,7 +189,8 @@ both checks pass, and it would stop with an error sooner than print a bad plan.
   two lengths lowered by one. For 17 to 28, the tests only show that a ruler of that length exists.
 - That the tuned search takes the same steps as the plain one in src/plain_search.tests, and so gives
   the same plan.
-- Reading the files, and refusing their mistakes.
+- Reading the files, refusing their mistakes, and skipping an old plan's dropped names.
+- That an old plan which can't be kept exits with 2, and that an empty one changes no answer.
 - Which faults an audit lists and how many, their wording and order, the hours that are printed, and
   the reason that's given for an impossible site, like all else that goes to standard error.
 - Speed. No claim limits time or memory, or says how soon after `--time` the search stops.
