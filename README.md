@@ -154,12 +154,12 @@ To time two builds on drawn sites, and check that they give the same answers:
 ## How far to trust it
 **Proved,** for the files as they were read, against the rules in src/validity.stet. The proofs
 don't say that a run finishes, or that it can't stop with an internal error.
-- A site that has an assignment is never called impossible, whether by the crowding check, the
-  refuter or an exhausted search, and however soon time runs out. This assumes one fact: that no
-  Golomb ruler of up to 28 marks is shorter than the published ones (`records_stand`, in
+- A site that has an assignment is never called impossible, with or without `--keep`, however soon
+  time runs out. This assumes that the published figures are right for how few channels up to 28
+  transmitters can fit in. They're the lengths of the shortest Golomb rulers (`records_stand`, in
   src/golomb.stet).
-- That holds with `--keep` too. On the same assumption, an old plan that has been read is never
-  turned down if any assignment agrees with it.
+- On the same assumption, if any assignment agrees with an old plan, the search either finds one or
+  runs out of time. It never decides that the old plan can't be kept.
 - `plan` exits with 1 exactly when it finds the site impossible, and with 0 exactly when it has
   printed a plan. It exits with 3 exactly when it gives up with no answer, which it doesn't do before
   `--time` has passed.
@@ -170,14 +170,14 @@ don't say that a run finishes, or that it can't stop with an internal error.
 - In an assignment that passes, no two transmitters are on one channel at the same time, and none is
   on air with one on three times its frequency. Nor are two on air less than the margin apart, or
   nearer than a spacing that either has asked for.
-- The table of a plan has a row for each transmitter, with its name and the exact frequency of its
-  channel. The proof stops where a library lines up the columns.
+- A plan has a row for each transmitter, with its name and the exact frequency of its channel.
+  Lining the rows up in columns isn't proved, so the text is checked, as below.
 
 **Checked on every run,** before a plan is printed. It's proved that `plan` can't succeed unless
 both checks pass, and it would stop with an error sooner than print a bad plan.
 - The search's assignment goes through the same audit. That the search only finds good ones isn't
-  proved. Those in an old plan are audited as if they were fixed, which is proved to pass just the
-  good assignments that move none of them.
+  proved. With `--keep`, the kept transmitters are audited as if they were fixed, so a plan that
+  moves one can't pass.
 - The text of the plan is read back as `audit` would read it, and has to give the audited channels.
 
 **Only tested:**
@@ -189,8 +189,11 @@ both checks pass, and it would stop with an error sooner than print a bad plan.
   two lengths lowered by one. For 17 to 28, the tests only show that a ruler of that length exists.
 - That the tuned search takes the same steps as the plain one in src/plain_search.tests, and so gives
   the same plan.
-- Reading the files, refusing their mistakes, and skipping an old plan's dropped names.
-- That an old plan which can't be kept exits with 2, and that an empty one changes no answer.
+- Reading the files, refusing their mistakes, and skipping an old plan's dropped names. A transmitter
+  is only kept if its name is exactly the same in both files. If it differs, even by a character that
+  can't be seen, its line may be skipped, and nothing above stops it from moving.
+- When `plan` exits with 2, as for an old plan that can't be kept, and that an empty old plan changes
+  no answer.
 - Which faults an audit lists and how many, their wording and order, the hours that are printed, and
   the reason that's given for an impossible site, like all else that goes to standard error.
 - Speed. No claim limits time or memory, or says how soon after `--time` the search stops.
