@@ -56,3 +56,59 @@ These are known or deliberate, but could hurt.
   or piped from `plan`. A full disk and a closed output.
 - 20,000 broadcasts with `--keep`, 100,000 in one band, 50,000 protected channels, a 1 Hz grid, and
   24 tight shifts in one site.
+
+## 2027-01-08, second review, at 44946a5
+The code is the same as above, and that bug is still there. I found one more, which is about speed.
+I saw no bad plan, wrong audit line or panic.
+
+### Bug: two transmitters with the same channels and hours run out of time on a fine grid
+With this site.txt, whose grid lets any frequency be given to the hertz:
+
+    grid 3200-26100 step 0.001
+    transmitter north channels 3200-26100
+    transmitter east  channels 3200-26100
+
+it takes 20 seconds to say:
+
+    $ clearfreq plan site.txt --stats
+    clearfreq: tried 1 placements in 20093 ms
+    clearfreq: out of time after 10s: there may still be an assignment, so try a longer --time
+
+- **Right answer:** a plan, at once, since almost any two channels will do. Take one channel away
+  from east, with `3200-26099.999`, and it prints one in 0.13 seconds, which passes this site's audit.
+  README.md and NOTES.md only warn that a fine grid takes memory, and this run took 43 MB.
+- **What it did:** printed no plan, and exited with 3. With `--time 1s` it took 19 seconds to give up.
+  With `--time 5m` it found a plan in 41 seconds, and took 83 for four such transmitters.
+- A 10 Hz grid is enough. Take `grid 3000-30000 step 0.01` and `spacing 10`, with four transmitters
+  on all day anywhere in it, and one in 5900-6200 for each of the 24 hours. That runs out of the
+  default time. With the four ranges ending 1 kHz apart, it's planned in 0.4 seconds.
+- It takes a grid of millions of channels. 16 transmitters alike in `grid 470000-694000 step 0.1`
+  took three seconds, and 30 in `grid 470000-862000 step 1` took 0.13.
+
+### For the owner to decide
+The six above still stand. These two are smaller.
+1. **A few all-day transmitters make a huge station's audit slow, once it has a fault.** With 10,000
+   two-minute broadcasts and one line changed in their plan, it takes 0.03 seconds. With five all-day
+   transmitters too, it takes 8, and with 20,000 broadcasts, 31. Saying why such an old plan can't be
+   kept is as slow. With 1,000 broadcasts it's 0.2 seconds. Is any real station large enough to care?
+2. **`cat site.txt | clearfreq plan - --keep /dev/stdin` isn't refused,** as `--keep -` is. The old
+   plan is read as empty, and it exits with 0. A note for an empty old plan (item 1 above) would show
+   this too.
+
+### What I tried
+- 24,274 random sites of 10 to 120 transmitters in up to 10,000 channels, against a model of my own
+  in hertz. They had several bands, spacings, margins, grids near 0 Hz and transmitters alike.
+  - All 8,330 plans were good, with the right hours. So were the plans around a shuffled part of
+    each, apart from one that ran out of its 0.2 seconds.
+  - With up to two frequencies changed, every audit had the model's lines in the model's order, and
+    so did 6,811 reasons why an old plan can't be kept.
+  - 12,455 were called impossible, and listed just the fixed faults and shut-out transmitters that
+    the model found. I didn't confirm the verdict where it found none. 3,489 weren't settled in 0.2
+    seconds.
+- 3,010 small impossible sets, each put in a roomy station. All were still called impossible, the
+  slowest in 2.7 seconds.
+- Nearly every Unicode character, as a name and inside one. Each was refused or printed unchanged.
+- `--time 2s` on 40 drawn sites was never overrun by more than 0.02 seconds. A minute's search took no
+  more memory than two seconds'. SIGINT, SIGTERM and SIGHUP stop a search at once.
+- `--keep` with a folder, an empty path, closed input and swapped columns. Numbers with a sign or an
+  exponent, a site with no transmitters, and a reason that names 200 of them.
