@@ -1,7 +1,7 @@
 # Notes
 
 ## Open questions
-- What should `plan --keep` do when no plan agrees with the old one? The ticket doesn't say. The site may still have an assignment, so rule 5 forbids calling it impossible, and the ticket gives no leave to move anyone. For now it prints no plan, says why the old one can't be kept, and exits with 2. Would you rather it moved a few, or had an exit code of its own?
+None.
 
 ## Rules that must always hold
 1. Among transmitters that are on air together, neither twice one channel minus another, nor two added minus a third, lands on a channel that's in use or protected. A result below zero is a signal on that frequency without its sign.
@@ -32,7 +32,7 @@
 - A fixed frequency outside the transmitter's own `channels` is a mistake in the file. Fixed transmitters that clash are no mistake, and make the site impossible.
 - A line of an old plan that would move a fixed transmitter, or put one outside its `channels`, is a mistake in that file.
 - A skipped line's frequency isn't read at all, and its name may come twice. It still has to be two words, with a name that a site could have. Skipped lines are only reported if the old plan has no mistake.
-- When an old plan can't be kept, standard error lists the first 100 faults among the transmitters that are kept or fixed, and says if there are more. Failing that, it says that there's no room for the others.
+- When an old plan can't be kept, nobody is moved to make room. Standard error lists the first 100 faults among the transmitters that are kept or fixed, and says if there are more. Failing that, it says that there's no room for the others.
 - An old plan that lists only fixed or dropped transmitters gets the same plan, or the same reason, as no `--keep`.
 - A span with equal ends, such as 0600-0600, is refused, since it could mean always or never. All day is 0000-2400.
 - A line ends with LF or CR LF. Any other line break within one, such as a lone CR, is refused, even in a comment.
