@@ -432,6 +432,28 @@ test "a mistake in an old plan is refused, by its name and line" with scenarios 
   })
 }
 
+const only_north = "grid 5900-6200 step 5\ntransmitter north channels 5900-6200\n"
+
+test "a name with an unseen character is refused, and the character is named" with scenarios {
+  with_tool(() => {
+    write_file("site", only_north)
+    expect plan_keeping("# last season\nnorth\u{200b} 6100\n")
+      == refused(2, "old.txt:2: a name can't have a zero-width space (U+200B)")
+
+    write_file("site", "{only_north}transmitter far\u{ad}east channels 5900-6200\n")
+    expect audit_of("north 5900\nfar\u{ad}east 6100\n")
+      == refused(2, "site:3: a name can't have a soft hyphen (U+00AD)")
+  })
+}
+
+test "a name may have the joiners that Persian needs" with scenarios {
+  name = "صدا{each("\u{200c}", "\u{200d}")}ها"
+  with_tool(() => {
+    write_file("site", only_north.replace("north", name))
+    expect plan_keeping("{name} 6100\n") == printed(0, ["{name}  6100  # 0000-2400"])
+  })
+}
+
 test "an old plan that asks for nothing gives the same answer as none" with scenarios {
   site =
     each(station, "{station}\nprotect 5950", model.ruler_site(13, 105), model.ruler_site(13, 106))
