@@ -68,6 +68,32 @@ test "a site is read as it looks, or refused, whatever its spaces and line ends"
   }
 }
 
+// Tries an unseen character at each place in a file that has no comments.
+fn expect_each_refused<T>(plain: Str, read: fn(Str) -> T fails Mistake) {
+  (unseen, code) = each(("\u{200b}", "U+200B"), ("\u{ad}", "U+00AD"), ("\u{2060}", "U+2060"))
+  _ = read(plain)
+  for at in 0..=plain.size {
+    text = "{plain[..at]}{unseen}{plain[at..]}"
+    word = text.words().first_where(one => one.contains(unseen)) else panic("it's in some word")
+    is_in_name = word.replace(unseen, "") is "north" | "east"
+    _ = read(text) catch mistake {
+      expect mistake.line == plain[..at].count("\n") + 1
+      expect mistake.message.contains(code) == is_in_name
+      continue
+    }
+
+    panic("{code} was accepted at byte {at}")
+  }
+}
+
+test "an unseen character is refused with its line, wherever it is in any file" {
+  plain = "grid 10-50 step 5\ntransmitter north channels 10-50\ntransmitter east fixed 15"
+  known = site(plain)
+  expect_each_refused(plain, text => site(text))
+  expect_each_refused("north 10\neast 15\n", text => assignment(known, text))
+  expect_each_refused("north 10\neast 15\n", text => old_plan(known, text))
+}
+
 // Returns what's wrong with a line that follows a grid and a transmitter named a.
 fn complaint(line: Str) -> Text {
   _ = site("grid 10-50 step 5\ntransmitter a fixed 10\n\n{line}") catch mistake {
