@@ -37,5 +37,6 @@ None.
 - A span with equal ends, such as 0600-0600, is refused, since it could mean always or never. All day is 0000-2400.
 - A line ends with LF or CR LF. Any other line break within one, such as a lone CR, is refused, even in a comment.
 - A name is one word, without any kind of space, control characters or a byte order mark, and no two transmitters have the same one.
+- A name with a zero-width space (U+200B), a soft hyphen (U+00AD) or a word joiner (U+2060) is a mistake in any file, and the message says which comes first in it. U+200C and U+200D are allowed, as Persian names need them.
 - Where two transmitters share a channel, or are less than the margin apart, an audit lists the pair, but no signal that adds one of them and takes away the other. A pair that only breaks its spacing hides no signal.
 - Frequencies go up to 3,000 GHz, where radio ends. There's no limit on the number of channels or transmitters, so a grid that's far too fine runs out of memory.

@@ -190,8 +190,8 @@ both checks pass, and it would stop with an error sooner than print a bad plan.
 - That the tuned search takes the same steps as the plain one in src/plain_search.tests, and so gives
   the same plan.
 - Reading the files, refusing their mistakes, and skipping an old plan's dropped names. A transmitter
-  is only kept if its name is exactly the same in both files. If it differs, even by a character that
-  can't be seen, its line may be skipped, and nothing above stops it from moving.
+  is only kept if its name is exactly the same in both files. If it differs, even just in how an
+  accent is encoded, its line may be skipped, and nothing above stops it from moving.
 - When `plan` exits with 2, as for an old plan that can't be kept, and that an empty old plan changes
   no answer.
 - Which faults an audit lists and how many, their wording and order, the hours that are printed, and

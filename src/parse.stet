@@ -107,6 +107,7 @@ fn parse_kept_channel(grid: Grid, transmitter: Transmitter, word: Str) -> Channe
 fn each_row(text: Str, handle: fn(Int, Str, Str) fails BadLine) {
   each_statement(text, (line, words) => {
     [name, frequency] = words else fail BadLine { message: "expected a name and a frequency" }
+    refuse_unseen(name)
     handle(line, name, frequency)
   })
 }
@@ -145,6 +146,7 @@ type Setting = channels | fixed | hours | spacing
 
 fn parse_transmitter(grid: Grid, words: [Str]) -> Transmitter {
   [name, ..] = words else fail BadLine { message: "expected the transmitter's name" }
+  refuse_unseen(name)
   check_name(name)
 
   settings = group_settings(words[1..])
@@ -169,6 +171,20 @@ fn parse_transmitter(grid: Grid, words: [Str]) -> Transmitter {
   hours = if settings.get(:hours) is some(spans) { parse_hours(spans) } else { Hours.all_day() }
   spacing = settings.get(:spacing).map(given => parse_distance("spacing", given))
   Transmitter { name, allowed, fixed, hours, spacing }
+}
+
+// U+200C and U+200D can't be seen either, but Persian names need them.
+table unseen_label(char: Char) -> Str? {
+  '\u{ad}'   => "a soft hyphen (U+00AD)"
+  '\u{200b}' => "a zero-width space (U+200B)"
+  '\u{2060}' => "a word joiner (U+2060)"
+  else       => none
+}
+
+fn refuse_unseen(name: Str) {
+  for char in name.chars {
+    if unseen_label(char) is some(label) { fail BadLine { message: "a name can't have {label}" } }
+  }
 }
 
 fn check_name(name: Str) {
