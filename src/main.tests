@@ -366,6 +366,41 @@ test "the old plan or the site may be standard input, but not both" with scenari
   })
 }
 
+fn too_many_old_plans() -> CommandResult {
+  refused(2, "--keep: can only be given once (see --help)")
+}
+
+test "a second old plan is refused" with scenarios {
+  site = """
+    grid 5900-6200 step 5
+    protect 6000
+    transmitter a channels 5900-6100
+    transmitter b channels 5900-6100
+    transmitter c fixed 5950
+    """
+
+  with_tool(() => {
+    write_file("site", site)
+    write_file("k1.txt", "a 5990\n")
+    write_file("k2.txt", "b 6095\n")
+    expect run_command("plan site --keep k1.txt --keep k2.txt") == too_many_old_plans()
+  })
+}
+
+test "the help offers one old plan, which is only ever input" with scenarios {
+  with_tool(() => {
+    expect run_command(each("plan --help", "plan -h", "help plan")) == printed(0, [
+      "usage: clearfreq plan [options] SITE",
+      "print a channel for each transmitter",
+      "  --time TIME  how long to search (10s by default)",
+      "  --stats      say how many placements were tried, on standard error",
+      "  --keep FILE  an old plan, whose transmitters stay on their frequencies "
+        + "(- for standard input)",
+      "  -h, --help",
+    ])
+  })
+}
+
 test "a dropped broadcast is skipped, and holds no channel" with scenarios {
   site = """
     grid 5900-6200 step 5
