@@ -387,6 +387,29 @@ test "a second old plan is refused" with scenarios {
   })
 }
 
+type Argument = keep | joined_keep | piped_keep | time | stats
+
+test "no command line has an old plan that's ignored" (arguments: [Argument?; 4]) with scenarios {
+  words = arguments.filter_map(argument => argument).map(argument => match argument {
+    :keep => "--keep old.txt"
+    :joined_keep => "--keep=old.txt"
+    :piped_keep => "--keep -"
+    :time => "--time 1s"
+    :stats => "--stats"
+  })
+
+  with_tool(() => {
+    write_file("site", only_north)
+    write_file("old.txt", "north 6100")
+    result = run_command((["plan", "site"] + words).join(" "), input: "north 6100")
+    match words.count(word => word.starts_with("--keep")) {
+      0 => expect (result.exit_code, result.stdout) == (0, "north  5900  # 0000-2400\n")
+      1 => expect (result.exit_code, result.stdout) == (0, "north  6100  # 0000-2400\n")
+      else => expect result == too_many_old_plans()
+    }
+  })
+}
+
 test "the help offers one old plan, which is only ever input" with scenarios {
   with_tool(() => {
     expect run_command(each("plan --help", "plan -h", "help plan")) == printed(0, [
