@@ -59,6 +59,7 @@ on its frequencies, and the others are fitted around them:
 
 - The old plan is an assignment that may leave out any transmitters. It may be `-`, unless the site
   is. Save the new plan under another name, since `> old.txt` would empty it before it's read.
+- A second `--keep` is refused.
 - A line for a name that the site no longer has is skipped, whatever its frequency, with a note on
   standard error. It holds no channel.
 - Any other mistake is refused with its line. So is a frequency that isn't one of its transmitter's

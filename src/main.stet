@@ -20,10 +20,13 @@ type Command =
 data PlanOptions {
   time: TimeLimit = 10s,  // how long to search
   stats: Bool,            // say how many placements were tried, on standard error
-  keep: cli.FileOrDash?,  // an old plan, whose transmitters stay on their frequencies
+  keep: AtMostOneFile,    // an old plan, whose transmitters stay on their frequencies
 }
 
 type TimeLimit = Duration where it >= 0s, "can't be negative"
+
+// With an optional file in its place, cli would silently use the last of several.
+type AtMostOneFile = List<cli.FileOrDash> where it.size <= 1, "can only be given once"
 
 Command is cli.Cli
 PlanOptions is cli.Cli
@@ -39,7 +42,7 @@ table Exit    | code: u8 {
 data BadInput { message: Text }
 
 fn main() -> u8 {
-  claim never uses Stdout except [cli.read, cli.report, print_plan, print_audit]
+  claim never uses Stdout except [cli.read, report_usage, print_plan, print_audit]
 
   // What's printed is about the files that were read.
   claim before planner.plan(site, _, _) { last parse.site returned read and identical(read, site) }
@@ -58,7 +61,7 @@ fn main() -> u8 {
 
   // Apart from help, only an answer has exit code 0 or 1.
   claim if result <= 1 {
-    planner.plan returned _ or print_audit returned _ or cli.report called
+    planner.plan returned _ or print_audit returned _ or report_usage called
   }
 
   claim after print_audit(site, channels) returned _ { result == audit_code(site, channels) }
@@ -76,7 +79,7 @@ fn main() -> u8 {
     if validity.has_assignment(site) and golomb.records_stand() { result != 1 }
   }
 
-  command = cli.read<Command>("clearfreq") catch e { return cli.report(e) }
+  command = cli.read<Command>("clearfreq", prints_help: false) catch e { return report_usage(e) }
   exit = run(command) catch failure {
     match failure {
       BadInput(bad) => complain(:bad_input, bad.message)
@@ -85,6 +88,17 @@ fn main() -> u8 {
   }
 
   exit.code
+}
+
+// Prints the help, or says what's wrong with the command line. cli words its hints from an option's
+// type, and both are wrong for --keep.
+fn report_usage(stop: cli.Error) -> u8 {
+  if stop.reason is not :help { return cli.report(stop) }
+  for line in stop.help {
+    Console.print(line.replace("input or output) (can be repeated)", "input)"))
+  }
+
+  0
 }
 
 fn run(command: Command) -> Exit {
@@ -97,16 +111,16 @@ fn run(command: Command) -> Exit {
 fn run_plan(site_file: cli.FileOrDash, options: PlanOptions) -> Exit {
   claim before planner.plan(_, time_limit, _) { time_limit == options.time }
   claim before planner.plan(_, _, old_plan) {
-    if options.keep is none {
+    if options.keep.is_empty() {
       old_plan.kept.is_empty()
     } else {
       last parse.old_plan returned read and identical(read, old_plan)
     }
   }
 
-  if options.keep is some(file) { refuse_two_stdins(site_file, file) }
+  if options.keep is [file] { refuse_two_stdins(site_file, file) }
   site = load(site_file, text => parse.site(text))
-  old_plan = if options.keep is some(file) { load_old_plan(site, file) } else { OldPlan {} }
+  old_plan = if options.keep is [file] { load_old_plan(site, file) } else { OldPlan {} }
   start = Clock.monotonic()
   plan = planner.plan(site, options.time, old_plan)
   if options.stats {
