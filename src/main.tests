@@ -512,6 +512,49 @@ test "a name may have the joiners that Persian needs" with scenarios {
   })
 }
 
+fn fitted(afresh: Str, lines: [Str]) -> CommandResult {
+  CommandResult { ..printed(0, lines), stderr: "clearfreq: placed afresh: {afresh}\n" }
+}
+
+test "a transmitter that's spelled another way is named as placed afresh" with scenarios {
+  site = """
+    grid 5900-6200 step 5
+    transmitter north channels 5900 6100
+    transmitter east channels 5900-6200
+    transmitter beacon fixed 6000
+    """
+
+  with_tool(() => {
+    write_file("site", site)
+    expect plan_keeping("North 6100\neast 5950\n") == CommandResult {
+      exit_code: 0,
+      stdout: "north   6100  # 0000-2400\neast    5950  # 0000-2400\n"
+        + "beacon  6000  # 0000-2400, fixed\n",
+      stderr: "clearfreq: old.txt:1: skipping North, which isn't in the site\n"
+        + "clearfreq: placed afresh: north\n",
+    }
+  })
+}
+
+test "with an empty old plan, everyone is named as placed afresh" with scenarios {
+  site = """
+    grid 5900-6200 step 5
+    spacing 15
+    transmitter early channels 5900-5915 hours 0600-1200
+    transmitter later channels 5900-5915 hours 1200-1800
+    transmitter world channels 5905-5915
+    """
+
+  with_tool(() => {
+    write_file("site", site)
+    expect plan_keeping("") == fitted("early, later, world", [
+      "early  5900  # 0600-1200",
+      "later  5900  # 1200-1800",
+      "world  5915  # 0000-2400",
+    ])
+  })
+}
+
 test "an old plan that asks for nothing gives the same answer as none" with scenarios {
   site =
     each(station, "{station}\nprotect 5950", model.ruler_site(13, 105), model.ruler_site(13, 106))
