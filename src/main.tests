@@ -555,6 +555,25 @@ test "with an empty old plan, everyone is named as placed afresh" with scenarios
   })
 }
 
+test "past 100 names, the rest of those placed afresh are counted" with scenarios {
+  (count, ending) = each((99, ""), (100, ""), (101, ", and 1 more"), (107, ", and 7 more"))
+  names = List.filled_by(count, i => "evening-broadcast-{i + 1}")
+  var site = "{only_north}transmitter beacon fixed 5950\n"
+  for i, name in names {
+    start = i / 5 * 100 + i % 5
+    hours = "{start.zero_pad(4)}-{(start + 1).zero_pad(4)}"
+    site.add("transmitter {name} channels 5900-6200 hours {hours}\n")
+  }
+
+  with_tool(() => {
+    write_file("site", site)
+    result = plan_keeping("north 6100")
+    expect result.exit_code == 0 and result.stdout.lines().size == count + 2
+    expect result.stderr
+      == "clearfreq: placed afresh: {names.first_items(100).join(", ")}{ending}\n"
+  })
+}
+
 test "an old plan that asks for nothing gives the same answer as none" with scenarios {
   site =
     each(station, "{station}\nprotect 5950", model.ruler_site(13, 105), model.ruler_site(13, 106))
@@ -609,9 +628,10 @@ test "running out of time around an old plan isn't blamed on it" with scenarios 
 
 test "what's printed around an old plan agrees with the model" (seed: u32) with scenarios {
   sample = each(model.random_model(seed), model.low_model(seed), model.spaced_model(seed))
-  var rng = random.new(seed), kept = Map<Int, Int>()
+  var rng = random.new(seed), kept = Map<Int, Int>(), afresh = List<Text>()
   for i, one in sample.stations {
     if rng.chance(0.5) { kept[i] = one.allowed[rng.below(one.allowed.size)] }
+    if not kept.has(i) and not one.is_fixed { afresh.push("t{i}") }
   }
 
   var lines = kept.map((i, channel) => "t{i} {channel}")
@@ -623,6 +643,8 @@ test "what's printed around an old plan agrees with the model" (seed: u32) with 
       channels = result.stdout.lines().filter_map(line => line.words().get(1)?.to_int())
       expect result.exit_code == 0 and channels.size == sample.stations.size
       expect sample.accepts(channels) and kept.all((i, channel) => channels[i] == channel)
+      expect result.stderr
+        == if afresh.is_empty() { "" } else { "clearfreq: placed afresh: {afresh.join(", ")}\n" }
     } else if sample.can_complete([]) {
       expect result.exit_code == 2 and result.stdout == ""
       expect result.stderr.starts_with("clearfreq: the old plan can't be kept: ")
