@@ -13,6 +13,7 @@ None.
 7. A mistake in my file is refused, with its line, and never guessed at.
 8. When the site has a plan that agrees with the old one given by `--keep`, nobody in the old one is moved.
 9. Without `--keep`, that option changes no answer and slows nothing.
+10. When `--keep` gives a plan, every transmitter is fixed, on its old frequency, or named or counted as placed afresh.
 
 ## Other rules
 - A false signal is worked out on the frequencies themselves, and is a fault if it's exactly on a used or protected channel, or less than the margin from one. That includes a signal that's between two channels, or outside the grid.

@@ -56,7 +56,11 @@ on its frequencies, and the others are fitted around them:
     east    5905  # 1000-2300
     beacon  5950  # 0000-2400, fixed
     news    5920  # 1100-1130
+    clearfreq: placed afresh: news
 
+- That last line is on standard error. It names those that are neither fixed nor in the old plan, in
+  the site's order, and is left out if there are none. Past 100 names, it ends like
+  `b100, and 7 more`. Names have to match exactly, so `North 6100` leaves north to be placed afresh.
 - The old plan is an assignment that may leave out any transmitters. It may be `-`, unless the site
   is. Save the new plan under another name, since `> old.txt` would empty it before it's read.
 - A second `--keep` is refused.

@@ -21,6 +21,25 @@ pub fn OldPlan.restricts(self, site: Site) -> Bool {
   site.transmitters.any(one => @kept.get(one.name) is some(channel) and one.fixed != channel)
 }
 
+// Returns the names of those that it leaves free to go anywhere, in the site's order.
+pub fn OldPlan.placed_afresh(self, site: Site) -> List<Text> {
+  // Nobody moves without being listed.
+  claim every channels: List<Channel> {
+    if validity.is_valid(site, channels) and validity.agrees(site, channels, @kept) {
+      every a, one in site.transmitters {
+        one.fixed == channels[a] or @kept.get(one.name) == channels[a] or result.has(one.name)
+      }
+    }
+  }
+
+  var names = List<Text>()
+  for one in site.transmitters {
+    if one.fixed is none and not @kept.has(one.name) { names.push(one.name) }
+  }
+
+  names
+}
+
 // Returns the site with the kept transmitters fixed too.
 pub fn OldPlan.pin(self, site: Site) -> Site {
   claim every channels: List<Channel> {

@@ -130,7 +130,10 @@ fn run_plan(site_file: cli.FileOrDash, options: PlanOptions) -> Exit {
   }
 
   match plan.outcome {
-    :assigned(channels) => print_plan(site, channels)
+    :assigned(channels) => {
+      print_plan(site, channels)
+      if options.keep is [_] and report.placed_afresh(site, old_plan) is some(line) { tell(line) }
+    }
     :impossible(reason) => {
       for line in report.impossibility(site, reason) { tell("impossible: {line}") }
     }

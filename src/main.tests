@@ -339,7 +339,7 @@ test "a new broadcast is fitted around a printed plan" with scenarios {
 
   with_tool(() => {
     write_file("site", last_season.replace("transmitter east", "{news}\ntransmitter east"))
-    expect plan_keeping(old_plan) == printed(0, [
+    expect plan_keeping(old_plan) == fitted("news", [
       "north   6030  # 0600-1200 2200-0200",
       "news    6065  # 1100-1130",
       "east    5925  # 1000-2300",
@@ -436,7 +436,8 @@ test "a dropped broadcast is skipped, and holds no channel" with scenarios {
     expect plan_keeping("north 6030\nfarming 5925\n") == CommandResult {
       exit_code: 0,
       stdout: "north  6030  # 0600-1200 2200-0200\nsport  5925  # 1000-2300\n",
-      stderr: "clearfreq: old.txt:2: skipping farming, which isn't in the site\n",
+      stderr: "clearfreq: old.txt:2: skipping farming, which isn't in the site\n"
+        + "clearfreq: placed afresh: sport\n",
     }
   })
 }
@@ -453,7 +454,7 @@ test "a new broadcast keeps its spacing and the margin from the kept ones" with 
 
   with_tool(() => {
     write_file("site", site)
-    expect plan_keeping("north 6020\neast 6040\n") == printed(0, [
+    expect plan_keeping("north 6020\neast 6040\n") == fitted("news", [
       "north  6020  # 0000-2400",
       "east   6040  # 0000-2400",
       "news   6070  # 0000-2400",
@@ -471,7 +472,7 @@ test "a kept channel is free outside its transmitter's hours" with scenarios {
 
   with_tool(() => {
     write_file("site", site)
-    expect plan_keeping("early 6100\nworld 5900\n") == printed(0, [
+    expect plan_keeping("early 6100\nworld 5900\n") == fitted("late", [
       "late   6100  # 1200-1800",
       "early  6100  # 0600-1200",
       "world  5900  # 0000-2400",
@@ -584,7 +585,11 @@ test "an old plan that asks for nothing gives the same answer as none" with scen
     keeping = run_command("plan site --time 0s --keep -", input: old_plan)
     expect keeping.exit_code == plain.exit_code and keeping.stdout == plain.stdout
     expect keeping.stderr.lines().filter(line => not line.contains("standard input:1: skipping"))
-      == plain.stderr.lines()
+      == if site == station {
+        ["clearfreq: placed afresh: north, east"]
+      } else {
+        plain.stderr.lines()
+      }
   })
 }
 

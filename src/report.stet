@@ -35,6 +35,17 @@ fn assignment_rows(site: Site, channels: [Channel]) -> List<List<Text>> {
   rows
 }
 
+const max_afresh_names = 100
+
+// Says who is neither fixed nor kept, if anyone is.
+pub fn placed_afresh(site: Site, old_plan: OldPlan) -> Text? {
+  names = old_plan.placed_afresh(site)
+  if names.is_empty() { return none }
+  line = "placed afresh: {names.first_items(max_afresh_names).join(", ")}"
+  rest = names.size - max_afresh_names
+  if rest > 0 { "{line}, and {rest} more" } else { line }
+}
+
 // Says why there's no assignment, in one line or more. The plainest causes are the most use,
 // however the planner found out.
 pub fn impossibility(site: Site, reason: Reason) -> List<Text> {
