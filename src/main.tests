@@ -616,6 +616,45 @@ test "a site that's impossible by itself gets its own reason, whatever is kept" 
   })
 }
 
+const microphones: List<Text> = List.filled_by(15, i => "mic{i + 1}")
+
+fn with_microphones(start: Str, hours: Str) -> Text {
+  lines = microphones.map(name => "transmitter {name} channels 606000-614000 hours {hours}\n")
+  "{start}\nspacing 600\n{lines.join("")}"
+}
+
+fn too_many_microphones(hours: Str) -> CommandResult {
+  refused(
+    1,
+    "impossible: {microphones.join(", ")} are all on air {hours}, so their spacing needs 8400 kHz, "
+      + "but 606000-614000 has only 8000 kHz",
+  )
+}
+
+test "a site that its spacing overfills is called impossible at once" with scenarios {
+  first_ten = List.filled_by(10, i => "mic{i + 1} {606_000 + 600 * i}\n").join("")
+  with_tool(() => {
+    write_file("site", with_microphones("grid 606000-614000 step 25", "0000-2400"))
+    expect run_command("plan site --time 0s{each("", " --keep -")}", input: first_ten)
+      == too_many_microphones("0000-2400")
+  })
+}
+
+test "other transmitters don't hide those that overfill their band" with scenarios {
+  others = """
+    grid 470000-694000 step 25
+    transmitter link channels 470000-694000
+    transmitter talkback channels 606000-614000 spacing 25
+    """
+
+  guest = each("", "transmitter guest channels 500000-510000 hours 1900-2000")
+  with_tool(() => {
+    write_file("site", with_microphones(others, "1800-2300") + guest)
+    expect run_command("plan site --keep - --time 0s", input: "mic1 606000\nmic2 606600\n")
+      == too_many_microphones("1800-2300")
+  })
+}
+
 test "running out of time around an old plan isn't blamed on it" with scenarios {
   with_tool(() => {
     write_file("site", model.ruler_site(13, 106))
