@@ -655,6 +655,43 @@ test "other transmitters don't hide those that overfill their band" with scenari
   })
 }
 
+test "spacing is blamed exactly when some set overfills its band" (seed: u32) with scenarios {
+  sample = each(model.tight_model(seed), model.spaced_model(seed))
+  reasons = sample.overfills()
+  with_tool(() => {
+    result = run_command("plan - --time 0s", input: sample.text())
+    has_plainer_reason = ["'s channels are protected", "that are fixed", "need to spread over"].any(
+      words => result.stderr.contains(words)
+    )
+    if reasons.is_empty() or has_plainer_reason {
+      expect not result.stderr.contains("spacing")
+    } else {
+      expect reasons.any(reason => result == refused(1, "impossible: {reason}"))
+    }
+  })
+}
+
+test "the other reasons that name a transmitter come before an overfill" with scenarios {
+  crowd = ["a", "b", "c"].map(name => "transmitter {name} channels 500000-500050 hours 2300-2400")
+  (lines, reason) = each(
+    ("protect 500000\ntransmitter a channels 500000", "all of a's channels are protected"),
+    (
+      "protect 500000\ntransmitter a fixed 500000",
+      "among those that are fixed, a (500000) is on a protected channel",
+    ),
+    (
+      crowd.join("\n"),
+      "a, b, c are all on air 2300-2400, so they need to spread over at least 4 channels, but "
+        + "500000-500050 has only 3",
+    ),
+  )
+
+  site = with_microphones("grid 470000-694000 step 25", "1800-2300") + lines
+  with_tool(() => {
+    expect run_command("plan -", input: site) == refused(1, "impossible: {reason}")
+  })
+}
+
 test "running out of time around an old plan isn't blamed on it" with scenarios {
   with_tool(() => {
     write_file("site", model.ruler_site(13, 106))

@@ -53,6 +53,26 @@ pub fn spaced_model(seed: u32) -> Model {
   Model { first, step, protected, stations, spacing: rng.below(4 * step), margin }
 }
 
+// Each station has a few channels in a band of its own, and their spacings often overfill those.
+pub fn tight_model(seed: u32) -> Model {
+  var rng = random.new(seed), stations = List<Station>()
+  step = rng.between(1, 5)
+  grid = List.filled_by(200, i => 1000 + i * step)
+  for _ in 0..rng.between(2, 7) {
+    band = grid[rng.below([10, 100][rng.below(2)])..][..rng.between(10, 100)]
+    is_fixed = rng.chance(0.1)
+    stations.push(Station {
+      allowed: rng.sample(band, if is_fixed { 1 } else { 4 }),
+      is_fixed,
+      watches: rng.sample([0, 1, 2, 3], rng.between(2, 4)),
+      spacing: if rng.chance(0.6) { rng.below(60 * step) } else { none },
+    })
+  }
+
+  margin = if rng.chance(0.2) { rng.below(30 * step) } else { 0 }
+  Model { first: 1000, step, protected: [], stations, spacing: rng.below(50 * step), margin }
+}
+
 // Some stations repeat the one before, since the search treats those specially.
 fn random_stations(edit rng: random.Rng, band: [Int]) -> List<Station> {
   var stations = List<Station>()
@@ -258,6 +278,25 @@ pub fn Model.can_complete(self, channels: [Int], kept: Map<Int, Int> = Map()) ->
   next = @stations.get(channels.size) else return true
   if kept.get(channels.size) is some(channel) { return @can_complete(channels + [channel], kept) }
   next.allowed.any(channel => @can_complete(channels + [channel], kept))
+}
+
+// Tries every set of stations, and words a reason for each that its spacing overfills.
+pub fn Model.overfills(self) -> List<Text> {
+  var reasons = List<Text>()
+  for choice in 1..1 << @stations.size {
+    members = List.filled_by(@stations.size, i => i).filter(i => (choice >> i) & 1 == 1)
+    hours = @hours_of(members) else continue
+    needed = (members.size - 1) * members.map(i => @spacing_of(i)).sorted()[0]
+    allowed = members.flat_map(i => copy @stations[i].allowed).sorted()
+    (low, high) = (allowed[0], allowed[allowed.size - 1])
+    if needed <= high - low { continue }
+    reasons.push(
+      "{members.map(i => "t{i}").join(", ")} are all on air {hours}, so their spacing needs "
+        + "{needed} kHz, but {low}-{high} has only {high - low} kHz"
+    )
+  }
+
+  reasons
 }
 
 // Writes a site whose transmitters are all alike, and always on air. Its assignments are the Golomb
