@@ -29,7 +29,8 @@ None.
 - A plan is the first assignment that's found, and isn't the best by any measure. Within one version, the same file always gets the same plan, on any number of cores, given the time. A new version may give it a different one.
 - `--time` bounds only the search. Reading the file, setting up and auditing the answer always run to the end, and so does the search's first round, even with `--time 0s`.
 - `--stats` counts the placements of every search, including those that only try to show that a band is overfull, or that a site is impossible even without its old plan.
-- When a site is impossible, the reason goes to standard error. It names any transmitter that isn't fixed and whose channels are all protected, or all protected or too near a protected one, lists the first 100 faults among the fixed ones, and says if there are more. Failing that, it names a set that's too crowded, if it found one.
+- When a site is impossible, the reason goes to standard error. It names any transmitter that isn't fixed and whose channels are all protected, or all protected or too near a protected one, lists the first 100 faults among the fixed ones, and says if there are more. Failing that, it names a set that's too crowded for its false signals, or else one that its spacing overfills, if it found one.
+- An overfill goes by the ends of each transmitter's `channels`, even if those are protected, but a fixed transmitter counts only its fixed frequency. If several sets are overfilled, one is named, with all the hours in which that set is on air.
 - A fixed frequency outside the transmitter's own `channels` is a mistake in the file. Fixed transmitters that clash are no mistake, and make the site impossible.
 - A line of an old plan that would move a fixed transmitter, or put one outside its `channels`, is a mistake in that file.
 - A skipped line's frequency isn't read at all, and its name may come twice. It still has to be two words, with a name that a site could have. Skipped lines are only reported if the old plan has no mistake.

@@ -99,6 +99,16 @@ out. An audit says how near each miss is:
     north (5910) is 5 kHz from east (5905) but needs 15 kHz, 1000-1200
     2 x beacon (5950) - north (5905) lands 5 kHz from protected 6000, 0600-1200
 
+Take any transmitters that are on air together. If their number less one, times the smallest of their
+spacings, is more than the distance from their lowest allowed frequency to their highest, `plan` says
+so without a search, with or without `--keep`, and exits with 1:
+
+    clearfreq: impossible: a, b, c are all on air 1800-2300, so their spacing needs 1200 kHz, but 606000-607000 has only 1000 kHz
+
+**A site that's less plainly overfull may still run out of time,** however long you give it. That sum
+leaves out false signals, protected channels, gaps in the allowed ones, the larger spacings of a
+mixed set, and rounding up to the grid's step.
+
 ## The files
 - Frequencies are in kHz, with up to three decimals, and have to be on the grid, which comes first.
 - A transmitter needs `channels`, or a `fixed` frequency, or both. A range includes both its ends.
@@ -125,8 +135,12 @@ searches run at once, each in its own style. On four cores:
 Between their rounds, a different search takes the transmitters that are confined to one band of up
 to 256 channels, and tries to show that they can't fit (src/refuter.stet). That usually settles an
 overfull band in well under a second. It leaves out results below zero, the margin, and the spacing
-between transmitters. A site that only those make impossible has to be settled by the main search,
-and may run out of time instead.
+between transmitters. Unless its spacing plainly overfills it, as above, a site that only those make
+impossible has to be settled by the main search, and may run out of time instead.
+
+A plain overfill is reported in a few milliseconds, or in 0.2 seconds among 20,000 broadcasts. It can
+take a second on a grid of 200 million channels, or with several hundred on air at once. `--keep` may
+double those times.
 
 Results below zero cost nothing where no allowed or fixed frequency is more than twice another.
 Across the shortwave bands, they take about a fifth off the placements a second, and leave less

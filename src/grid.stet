@@ -50,6 +50,9 @@ pub fn Grid.zero(self) -> Int { -(@first / @step) }
 
 pub fn Grid.hertz(self, channel: Int) -> Int { @first + channel * @step }
 
+// Returns how many hertz a run's ends are apart.
+pub fn Grid.width(self, run: Run) -> Int { (run.last - run.first) * @step }
+
 // Returns whichever of these channels is nearest to a frequency, or the lower on a tie.
 pub fn Grid.nearest(self, channels: Channels, hertz: Int) -> Channel? {
   // A frequency that's halfway between two steps is rounded down.
@@ -94,6 +97,11 @@ pub data Run { first: Channel, last: Channel } where first <= last
 // Adds as many channels as there can be within this many steps of either end.
 pub fn Run.widened(self, steps: Steps) -> Run {
   Run { first: max(@first - steps, 0), last: min(@last + steps, max_hertz) }
+}
+
+// Returns the shortest run that has both.
+pub fn Run.spanning(self, other: Run) -> Run {
+  Run { first: min(@first, other.first), last: max(@last, other.last) }
 }
 
 // The runs may overlap, and be in any order.

@@ -6,6 +6,7 @@ import ./golomb
 import ./grid { Channel }
 import ./keep { OldPlan }
 import ./layout { Layout }
+import ./overfill { Overfill }
 import ./problem { Problem }
 import ./refuter { Refuter }
 import ./search { Progress }
@@ -32,7 +33,7 @@ pub type Outcome =
   | cannot_keep  // No assignment agrees with the old plan, though the site may have others.
   | out_of_time
 
-pub type Reason = crowded(Crowd) | exhausted
+pub type Reason = crowded(Crowd) | overfilled(Overfill) | exhausted
 
 pub data Plan { outcome: Outcome, placements_tried: Int }
 
@@ -53,8 +54,10 @@ pub fn plan(site: Site, time_limit: Duration, old_plan: OldPlan = OldPlan {}) ->
     result.outcome is :assigned(_) | :out_of_time
   }
 
-  // Only the planner can call a site impossible, and it never sees the clock.
-  claim if result.outcome is :impossible(_) { Planner.advance returned some(:impossible(_)) }
+  // Only these two can call a site impossible, and they never see the clock.
+  claim if result.outcome is :impossible(_) {
+    plain_reason returned some(_) or Planner.advance returned some(:impossible(_))
+  }
 
   // It doesn't give up before its time is up.
   claim if result.outcome is :out_of_time {
@@ -83,7 +86,12 @@ fn race(site: Site, deadline: MonotonicTime) -> Plan {
     result.outcome is not :impossible(_)
   }
 
-  var planner = Planner.new(site, effort_per_round)
+  problem = Problem.of(site)
+  if plain_reason(site, problem) is some(reason) {
+    return Plan { outcome: :impossible(reason), placements_tried: 0 }
+  }
+
+  var planner = Planner.new(problem, effort_per_round)
   loop {
     if planner.advance() is some(outcome) {
       if outcome is :assigned(channels) and not audit.passes(site, channels) {
@@ -97,6 +105,12 @@ fn race(site: Site, deadline: MonotonicTime) -> Plan {
       return Plan { outcome: :out_of_time, placements_tried: planner.tried() }
     }
   }
+}
+
+// Says why a site is impossible, if that takes no search.
+fn plain_reason(site: Site, problem: Problem) -> Reason? uses nothing {
+  if crowding.find(problem) is some(crowd) { return :crowded(crowd) }
+  :overfilled(try overfill.find(site, problem.groups))
 }
 
 // A search in each style, on as many cores. They keep in step, and the first in order wins a tie,
@@ -135,10 +149,9 @@ spec fn Runner.is_hopeful(self) -> Bool {
   }
 }
 
-fn Planner.new(site: Site, effort: Int) -> Planner uses nothing {
-  claim if golomb.records_stand() and validity.has_assignment(site) { result.is_hopeful() }
+fn Planner.new(take problem: Problem, effort: Int) -> Planner uses nothing {
+  claim if golomb.records_stand() and has_solution(problem) { result.is_hopeful() }
 
-  problem = Problem.of(site)
   Planner {
     layout: Layout.of(problem),
     problem,
@@ -154,8 +167,6 @@ fn Planner.advance(edit self) -> Outcome? uses nothing {
 
   rounds = (@rounds / rounds_per_extra).clamp(1, max_rounds_at_once)
   if @rounds == 0 {
-    if crowding.find(@problem) is some(crowd) { return :impossible(:crowded(crowd)) }
-
     // Most sites are easy, so the first style has the first round to itself.
     @runners[0].run(@problem, @layout, @effort, rounds)
   } else {

@@ -49,7 +49,7 @@ test "a site gets the plan that the plain race would give it" (seed: u32) {
 
   has_assignment = seed % 3 != 0
   (effort, rounds) = each((4000, 6), (300, 100))
-  var planner = Planner.new(parse.site(text), effort), outcome: Outcome? = none
+  var planner = Planner.new(Problem.of(parse.site(text)), effort), outcome: Outcome? = none
   while outcome is none and planner.rounds < rounds { outcome = planner.advance() }
   match plain_race(planner.problem, effort, max(rounds, planner.rounds)) {
     :found(channels) => expect outcome == :assigned(channels)
@@ -65,7 +65,10 @@ test "a full site that has an assignment is never called impossible" (seed: u32)
   site = parse.site(drawn.text)
   expect audit.passes(site, drawn.channels.map(channel => Channel(channel)))
 
-  var planner = Planner.new(site, 2000), outcome: Outcome? = none
+  problem = Problem.of(site)
+  expect plain_reason(site, problem) is none
+
+  var planner = Planner.new(problem, 2000), outcome: Outcome? = none
   while outcome is none and planner.rounds < 4 { outcome = planner.advance() }
   expect outcome is not some(:impossible(_))
   expect outcome is not some(:assigned(channels)) or audit.passes(site, channels)

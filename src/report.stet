@@ -4,6 +4,7 @@ import ./audit { Fault }
 import ./crowding { Crowd }
 import ./grid { Channel, Hertz, kilohertz }
 import ./keep { OldPlan }
+import ./overfill { Overfill }
 import ./planner { Reason }
 import ./problem
 import ./site { Site }
@@ -53,6 +54,7 @@ pub fn impossibility(site: Site, reason: Reason) -> List<Text> {
   if not causes.is_empty() { return causes }
   match reason {
     :crowded(crowd) => [crowded(site, crowd)]
+    :overfilled(overfill) => [overfilled(site, overfill)]
     :exhausted => ["every assignment has been ruled out"]
   }
 }
@@ -69,6 +71,14 @@ fn crowded(site: Site, crowd: Crowd) -> Text {
   stretch = "{site.grid.label(crowd.first)}-{site.grid.label(crowd.last)}"
   "{names} are all on air {crowd.hours.text()}, so they need to spread over at least {needed} "
     + "channels, but {stretch} has only {crowd.last - crowd.first + 1}"
+}
+
+fn overfilled(site: Site, overfill: Overfill) -> Text {
+  names = overfill.transmitters.map(a => site.transmitters[a].name).join(", ")
+  (needed, width) = (kilohertz(overfill.needed()), kilohertz(site.grid.width(overfill.band)))
+  band = "{site.grid.label(overfill.band.first)}-{site.grid.label(overfill.band.last)}"
+  "{names} are all on air {overfill.hours.text()}, so their spacing needs {needed} kHz, "
+    + "but {band} has only {width} kHz"
 }
 
 fn shut_out(site: Site) -> List<Text> {

@@ -146,6 +146,25 @@ expect_text out 'a (0.1) is 0.9 kHz from b (1) but needs 3000000000 kHz'
 expect_exit 1 "$PROGRAM" plan full --time 30s
 expect_text err 'every assignment has been ruled out'
 
+# Fifteen microphones overfill their band, among 20,000 short broadcasts with ranges of their own.
+awk 'function clock(minute) { return sprintf("%02d%02d", minute % 1440 / 60, minute % 60) }
+BEGIN {
+  print "grid 470000-694000 step 25"
+  for (i = 0; i < 20000; i++) {
+    low = 470000 + 25 * (i * 37 % 4000)
+    print "transmitter t" i, "channels", low "-" low + 100000, "spacing", 100 + i % 700,
+      "hours", clock(i) "-" clock(i + 2)
+  }
+  for (i = 1; i <= 15; i++) {
+    print "transmitter mic" i, "channels 606000-614000 spacing 600 hours 2300-2400"
+  }
+}' > overfull
+echo 'mic1 606000' > first
+for keep in '' '--keep first'; do
+  expect_exit 1 timeout 5 "$PROGRAM" plan overfull $keep
+  expect_text err 'mic15 are all on air 2300-2400, so their spacing needs 8400 kHz'
+done
+
 # A day of 1,000 ten-minute broadcasts, each with two of the shortwave bands to choose from.
 awk 'function clock(minute) { return sprintf("%02d%02d", minute % 1440 / 60, minute % 60) }
 BEGIN {
