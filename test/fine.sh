@@ -40,4 +40,24 @@ $(for hour in $(seq 0 23); do
 done)
 END
 
+# A placement may take a few of the others' channels, millions of them or all that they have, and
+# the others may be alike or not.
+for last in 26100 26099.999; do
+  for spacing in 0 10 7000; do
+    expect_answer 0 <<END
+grid 3200-26100 step 0.001
+spacing $spacing
+transmitter north channels 3200-26100
+transmitter east channels 3200-$last
+END
+  done
+
+  expect_answer 1 <<END
+grid 3200-26100 step 0.001
+transmitter broad fixed 15000 spacing 12000
+transmitter north channels 3200-26100
+transmitter east channels 3200-$last
+END
+done
+
 [ $failures = 0 ]
