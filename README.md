@@ -150,7 +150,8 @@ A roomy site, such as 100 broadcasts a day across eight bands, is planned in a f
 10,000 two-minute broadcasts in 0.15 seconds. A site that's nearly full can still outlast any time
 limit, and so can one that's overfull across several bands. A hard site of 210 broadcasts needs
 9 MB. Memory grows with the number of channels: 200 broadcasts on a 100 Hz grid, each with two of
-the shortwave bands, need 200 MB.
+the shortwave bands, need 200 MB. So does the time for each placement: two transmitters anywhere in
+`grid 3200-26100 step 0.001`, which has 23 million channels, are planned in 0.15 seconds.
 
 Roomy sites with a spacing and a margin are as quick. 60 broadcasts a day over eight bands, with ten
 protected channels, spacing 10 and margin 10, take 2 ms. So do 16 radio microphones, always on,

@@ -632,6 +632,9 @@ inline fn GroupState.strike<M: Mixer>(
 
       other = pages[roster.page].kinds[i]
       pool = pools[other]
+
+      // On a fine grid, a kind has thousands of slots, so its channels are only counted once.
+      if comes_up_again(pool, roster.page, suspects & (~u64(1) <<% i), pages) { return }
       if not has_room(pool, pages) {
         place = roster.slots_before + (roster.slots & (row.bit(i) - 1)).count_ones()
         turn = @turns[place - (64 * roster.page + i - pool.first_slot)]
@@ -641,6 +644,19 @@ inline fn GroupState.strike<M: Mixer>(
   }
 
   starved
+}
+
+// Whether a kind has one of a page's `later` suspects, or a live slot in a later page. Once that's
+// struck, either it's a suspect too, or it has a channel for the kind's only transmitter.
+inline fn comes_up_again(pool: Pool, page: Size, later: u64, pages: [Page]) -> Bool {
+  var number = page, slots = later
+  while 64 * number + slots.trailing_zeros() < pool.end_slot {
+    if slots != 0 { return true }
+    number += 1
+    slots = pages[number].live()
+  }
+
+  false
 }
 
 // What a placement adds to `work` for each group that it reaches.

@@ -40,6 +40,18 @@ pub fn spaced_site(seed: u32) -> Text {
   text + "spacing {rng.below(6)}\nmargin {rng.below(5)}\n"
 }
 
+// A kind here has several pages of slots, and one placement can empty whole pages of them.
+pub fn fine_site(seed: u32) -> Text {
+  var rng = random.new(seed), text = "grid 100000-160000 step 1\n", settings = ""
+  bands = List.filled_by(3, _ => (rng.between(100_000, 120_000), rng.between(125_000, 160_000)))
+  for i in 0..rng.between(8, 20) {
+    if i == 0 or rng.chance(0.7) { settings = any_settings(edit rng, bands) }
+    text.add("transmitter t{i} {settings}\n")
+  }
+
+  text + "spacing {rng.between(5000, 20_000)}\n"
+}
+
 fn any_settings(edit rng: Rng, bands: [(Int, Int)]) -> Text {
   own = rng.sample(bands, rng.between(1, min(bands.size, 3)))
   place = if rng.chance(0.03) { "fixed {rng.between(own[0].0, own[0].1)}" } else { channels(own) }

@@ -63,13 +63,20 @@ test "every style keeps in step with the plain search" (seed: u32) {
   first = each(0, 10_000_000)
   grid = Grid.of(first, first + 5_000_000, 1000) else panic("it ends on a step")
   text = each(samples.any_site(seed), samples.spaced_site(seed))
-  problem = Problem.of(Site { ..parse.site(text), grid })
-  style = Style.all[seed % 4]
+  expect_same_steps(Site { ..parse.site(text), grid }, Style.all[seed % 4], 2000)
+}
+
+test "every style keeps in step on a fine grid too" (seed: u32) {
+  expect_same_steps(parse.site(samples.fine_site(seed)), Style.all[seed % 4], 50_000)
+}
+
+fn expect_same_steps(site: Site, style: Style, effort: Int) {
+  problem = Problem.of(site)
   var fast = Engine.new(problem, Layout.of(problem), style, 10.0)
   var plain = plain_search.Search.new(problem, style, 10.0)
   for _ in 0..30 {
-    progress = fast.run(problem, 2000)
-    expect progress == plain.run(problem, 2000) and fast.tried() == plain.tried
+    progress = fast.run(problem, effort)
+    expect progress == plain.run(problem, effort) and fast.tried() == plain.tried
     if progress is not :paused { break }
   }
 }
