@@ -1,9 +1,13 @@
 // Spots transmitters whose spacing alone needs more room than they have. Any n that are on air
 // together have n - 1 gaps between them, and none is less than the smallest of their spacings.
+part proofs/overfill
+
+import ./golomb { rise }
 import ./grid { Channel, Hertz, Run }
-import ./hours { Hours }
+import ./hours { Hours, minutes_per_day }
 import ./problem { Group }
 import ./site { Site, Transmitter }
+import ./validity
 
 // Transmitters that are on air together in these hours, and have no channels outside `band`.
 // `spacing` is the smallest of theirs.
@@ -16,6 +20,8 @@ pub fn Overfill.needed(self) -> Int { (@transmitters.size - 1) * @spacing }
 data Member { transmitter: Int, band: Run, spacing: Hertz }
 
 pub fn find(site: Site, groups: [Group]) -> Overfill? {
+  claim if validity.has_assignment(site) { result is none }
+
   members = List.filled_by(site.transmitters.size, a => Member {
     transmitter: a,
     band: band_of(site.transmitters[a]),
@@ -60,9 +66,14 @@ fn tightest(members: [Member]) -> Run? {
 
 // Returns the overfill that just these transmitters make, if they do.
 fn check(site: Site, take transmitters: List<Int>) -> Overfill? {
+  require every i in 1..transmitters.size { transmitters[i - 1] < transmitters[i] }
+  claim if validity.has_assignment(site) { result is none }
+
   leader = site.transmitters[transmitters[0]]
   var hours = leader.hours, band = band_of(leader), spacing = site.spacing_of(leader)
-  for a in transmitters {
+  for at, a in transmitters {
+    invariant every done in transmitters[..at] { takes_part(site, done, hours, band, spacing) }
+
     one = site.transmitters[a]
     hours = hours.during(one.hours)
     band = band.spanning(band_of(one))
@@ -70,12 +81,24 @@ fn check(site: Site, take transmitters: List<Int>) -> Overfill? {
   }
 
   overfill = Overfill { transmitters, hours, band, spacing }
+  prove every channels: List<Channel> {
+    every minute in 0..minutes_per_day {
+      if validity.is_valid(site, channels) and hours.has(minute) {
+        (overfill.transmitters.size - 1) * spacing <= (band.last - band.first) * site.grid.step
+      }
+    }
+  } by {
+    assignment_has_room(site, channels, overfill, minute)
+  }
+
   if hours.is_empty() or overfill.needed() <= site.grid.width(band) { return none }
   overfill
 }
 
 // Returns the run from its lowest channel to its highest. A fixed transmitter has only the one.
 fn band_of(transmitter: Transmitter) -> Run {
+  claim is_confined(transmitter, result)
+
   if transmitter.fixed is some(channel) { return Run { first: channel, last: channel } }
   var band = transmitter.allowed.runs[0]
   for run in transmitter.allowed.runs { band = band.spanning(run) }

@@ -109,6 +109,10 @@ fn race(site: Site, deadline: MonotonicTime) -> Plan {
 
 // Says why a site is impossible, if that takes no search.
 fn plain_reason(site: Site, problem: Problem) -> Reason? uses nothing {
+  claim if golomb.records_stand() and validity.has_assignment(site) and has_solution(problem) {
+    result is none
+  }
+
   if crowding.find(problem) is some(crowd) { return :crowded(crowd) }
   :overfilled(try overfill.find(site, problem.groups))
 }
