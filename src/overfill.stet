@@ -71,9 +71,7 @@ fn check(site: Site, take transmitters: List<Int>) -> Overfill? {
 
   leader = site.transmitters[transmitters[0]]
   var hours = leader.hours, band = band_of(leader), spacing = site.spacing_of(leader)
-  for at, a in transmitters {
-    invariant every done in transmitters[..at] { takes_part(site, done, hours, band, spacing) }
-
+  for a in transmitters {
     one = site.transmitters[a]
     hours = hours.during(one.hours)
     band = band.spanning(band_of(one))

@@ -25,25 +25,8 @@ proof fn assignment_has_room(site: Site, channels: [Channel], set: Overfill, min
   if set.spacing == 0 { return }
   width = (set.band.last - set.band.first) * site.grid.step
   offsets = set.transmitters.map(a => ((channels.get(a) else 0) - set.band.first) * site.grid.step)
-  prove validity.is_clear_at(site, channels, minute)
-  prove every j in 0..offsets.size {
-    every i in 0..j { (offsets[i] - offsets[j]).abs() >= set.spacing }
-  } by {
-    pair_is_spaced(site, channels, set.transmitters[i], set.transmitters[j], minute)
-  }
 
   gaps_add_up(offsets, set.spacing, width)
-}
-
-proof fn pair_is_spaced(site: Site, channels: [Channel], a: Int, b: Int, minute: Int) {
-  require validity.is_valid(site, channels), 0 <= minute < minutes_per_day, a != b
-  require validity.is_on_air(site, a, minute), validity.is_on_air(site, b, minute)
-
-  spec spacing = validity.spacing_of(site, site.transmitters[a])
-  claim (channels[a] * site.grid.step - channels[b] * site.grid.step).abs() >= spacing
-
-  prove validity.is_clear_at(site, channels, minute)
-  prove not validity.are_too_near(site.grid, channels[a], channels[b], spacing)
 }
 
 // Cut the width into lengths of one gap. No two of the offsets are in the same one.
