@@ -150,7 +150,7 @@ A roomy site, such as 100 broadcasts a day across eight bands, is planned in a f
 10,000 two-minute broadcasts in 0.15 seconds. A site that's nearly full can still outlast any time
 limit, and so can one that's overfull across several bands. A hard site of 210 broadcasts needs
 9 MB. Memory grows with the number of channels: 200 broadcasts on a 100 Hz grid, each with two of
-the shortwave bands, need 200 MB. So does the time for each placement: two transmitters anywhere in
+the shortwave bands, need 200 MB. Placements take longer too: two transmitters anywhere in
 `grid 3200-26100 step 0.001`, which has 23 million channels, are planned in 0.15 seconds.
 
 Roomy sites with a spacing and a margin are as quick. 60 broadcasts a day over eight bands, with ten
@@ -190,6 +190,8 @@ don't say that a run finishes, or that it can't stop with an internal error.
 - In an assignment that passes, no two transmitters are on one channel at the same time, and none is
   on air with one on three times its frequency. Nor are two on air less than the margin apart, or
   nearer than a spacing that either has asked for.
+- When `--keep` gives a plan, every transmitter is fixed, on its old frequency, or in the list of
+  those placed afresh. Printing that list, and counting those past 100, is only tested.
 - A plan has a row for each transmitter, with its name and the exact frequency of its channel.
   Lining the rows up in columns isn't proved, so the text is checked, as below.
 
@@ -204,6 +206,8 @@ both checks pass, and it would stop with an error sooner than print a bad plan.
 - That the search finds an assignment if there is one, and that it can show a site to be impossible.
   Small random sites are compared with trying everything. Large, nearly full ones are drawn around
   a known assignment (src/planted.tests).
+- That every plain overfill is found. Small random sites are compared with trying every set of their
+  transmitters.
 - The published rulers. test/records.stet tries every shorter one for up to 12 marks, and has been
   run by hand for 14. The planner itself ruled out shorter ones for 15 and 16, in a build with those
   two lengths lowered by one. For 17 to 28, the tests only show that a ruler of that length exists.
@@ -211,7 +215,7 @@ both checks pass, and it would stop with an error sooner than print a bad plan.
   the same plan.
 - Reading the files, refusing their mistakes, and skipping an old plan's dropped names. A transmitter
   is only kept if its name is exactly the same in both files. If it differs, even just in how an
-  accent is encoded, its line may be skipped, and nothing above stops it from moving.
+  accent is encoded, its line is skipped, and it's placed afresh.
 - When `plan` exits with 2, as for an old plan that can't be kept, and that an empty old plan changes
   no answer.
 - Which faults an audit lists and how many, their wording and order, the hours that are printed, and
