@@ -63,7 +63,7 @@ test "a transmitter has to be where it may be" {
 }
 
 test "an audit agrees with the model" (seed: u32) {
-  sample = each(model.random_model(seed), model.low_model(seed), model.spaced_model(seed))
+  sample = each(model.assorted_models(seed))
   site = parse.site(sample.text())
   var rng = random.new(seed)
   for _ in 0..10 {
@@ -87,13 +87,8 @@ fn expect_same_faults_unscreened(site: Site, channels: [Channel]) {
 test "the screen hides no fault" (seed: u32) {
   var rng = random.new(seed)
   wide = if rng.chance(0.3) { "protect 100-{rng.between(100, 340)}" } else { "" }
-  for text in [
-    model.random_model(seed).text(),
-    model.low_model(seed).text(),
-    model.spaced_model(seed).text(),
-    samples.any_site(seed) + wide,
-    samples.spaced_site(seed) + wide,
-  ] {
+  small = model.assorted_models(seed).map(sample => sample.text())
+  for text in small + [samples.any_site(seed) + wide, samples.spaced_site(seed) + wide] {
     site = parse.site(text)
     expect_same_faults_unscreened(site, site.transmitters.map(transmitter => {
       run = transmitter.allowed.runs[rng.below(transmitter.allowed.runs.size)]

@@ -11,6 +11,9 @@ const station = """
   transmitter beacon fixed 5950
   """
 
+// Returns hours for the i-th of many transmitters, so that no two of them are on air together.
+fn own_minute(i: Int) -> Text { model.span(i, i + 1) }
+
 fn with_tool(scene: fn()) {
   scenarios.run(main, autostart: false, files: [("site", station)], scene)
 }
@@ -23,6 +26,11 @@ fn printed(exit_code: u8, lines: [Str]) -> CommandResult {
 
 fn refused(exit_code: u8, message: Str) -> CommandResult {
   CommandResult { exit_code, stderr: "clearfreq: {message}\n" }
+}
+
+// Reads a printed plan, whose frequencies have to be whole numbers of kHz.
+fn frequencies_in(plan: Str) -> List<Int> {
+  plan.lines().filter_map(line => line.words().get(1)?.to_int())
 }
 
 test "a plan is printed in a form that passes an audit" with scenarios {
@@ -39,11 +47,11 @@ test "a plan is printed in a form that passes an audit" with scenarios {
 }
 
 test "what's printed agrees with the model" (seed: u32) with scenarios {
-  sample = each(model.random_model(seed), model.low_model(seed), model.spaced_model(seed))
+  sample = each(model.assorted_models(seed))
   with_tool(() => {
     result = run_command("plan -", input: sample.text())
     if sample.can_complete([]) {
-      channels = result.stdout.lines().filter_map(line => line.words().get(1)?.to_int())
+      channels = frequencies_in(result.stdout)
       expect result.exit_code == 0 and channels.size == sample.stations.size
       expect sample.accepts(channels)
     } else {
@@ -279,8 +287,7 @@ test "only the first 100 faults of fixed transmitters are listed" with scenarios
   count = each(99, 100, 101, 102)
   var site = "grid 0-9 step 1\nprotect 4\n", reasons = List<Text>()
   for i in 0..count {
-    start = i / 5 * 100 + i % 5
-    site.add("transmitter t{i} fixed 4 hours {start.zero_pad(4)}-{(start + 1).zero_pad(4)}\n")
+    site.add("transmitter t{i} fixed 4 hours {own_minute(i)}\n")
     if i < 100 {
       reasons.push("among those that are fixed, t{i} (4) is on a protected channel")
     }
@@ -561,9 +568,7 @@ test "past 100 names, the rest of those placed afresh are counted" with scenario
   names = List.filled_by(count, i => "evening-broadcast-{i + 1}")
   var site = "{only_north}transmitter beacon fixed 5950\n"
   for i, name in names {
-    start = i / 5 * 100 + i % 5
-    hours = "{start.zero_pad(4)}-{(start + 1).zero_pad(4)}"
-    site.add("transmitter {name} channels 5900-6200 hours {hours}\n")
+    site.add("transmitter {name} channels 5900-6200 hours {own_minute(i)}\n")
   }
 
   with_tool(() => {
@@ -708,7 +713,7 @@ test "running out of time around an old plan isn't blamed on it" with scenarios 
 }
 
 test "what's printed around an old plan agrees with the model" (seed: u32) with scenarios {
-  sample = each(model.random_model(seed), model.low_model(seed), model.spaced_model(seed))
+  sample = each(model.assorted_models(seed))
   var rng = random.new(seed), kept = Map<Int, Int>(), afresh = List<Text>()
   for i, one in sample.stations {
     if rng.chance(0.5) { kept[i] = one.allowed[rng.below(one.allowed.size)] }
@@ -721,7 +726,7 @@ test "what's printed around an old plan agrees with the model" (seed: u32) with 
     write_file("site", sample.text())
     result = plan_keeping(lines.join("\n"))
     if sample.can_complete([], kept) {
-      channels = result.stdout.lines().filter_map(line => line.words().get(1)?.to_int())
+      channels = frequencies_in(result.stdout)
       expect result.exit_code == 0 and channels.size == sample.stations.size
       expect sample.accepts(channels) and kept.all((i, channel) => channels[i] == channel)
       expect result.stderr
@@ -752,7 +757,7 @@ test "an audit passes a clear assignment" with scenarios {
 
 test "an audit's verdict and faults agree with the model, and it counts them" (seed: u32)
     with scenarios {
-  sample = each(model.random_model(seed), model.low_model(seed), model.spaced_model(seed))
+  sample = each(model.assorted_models(seed))
   var rng = random.new(seed), channels = List<Int>(), assignment = ""
   for i, one in sample.stations {
     channels.push(one.allowed[rng.below(one.allowed.size)] + sample.step * Int(rng.chance(0.05)))

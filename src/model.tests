@@ -16,6 +16,11 @@ pub data Model {
   margin: Int = 0,
 }
 
+// Returns a plain site, one with results below zero, and one with a spacing and a margin.
+pub fn assorted_models(seed: u32) -> List<Model> {
+  [random_model(seed), low_model(seed), spaced_model(seed)]
+}
+
 // Each channel's frequency is its own number. The allowed ones are near 64, where rows pass from
 // one word to the next.
 pub fn random_model(seed: u32) -> Model {
@@ -114,6 +119,11 @@ pub fn Model.text(self) -> Text {
   if @spacing > 0 { text.add("spacing {@spacing}\n") }
   text
 }
+
+// Writes hours such as 0600-0930, from minutes after midnight. They may run into the next day.
+pub fn span(start: Int, end: Int) -> Text { "{time(start)}-{time(end)}" }
+
+fn time(minute: Int) -> Text { (minute % 1440 / 60 * 100 + minute % 60).zero_pad(4) }
 
 fn Model.spacing_of(self, i: Int) -> Int { max(@stations[i].spacing else @spacing, @margin) }
 

@@ -138,7 +138,7 @@ fn Drawing.text(self, edit rng: Rng, bands: [Band]) -> Text {
 
     from = @shifts[station.start].from
     to = @shifts[(station.start + station.length) % @shifts.size].from
-    text.add("transmitter t{i} {place} hours {time(from)}-{time(to)}\n")
+    text.add("transmitter t{i} {place} hours {model.span(from, to)}\n")
   }
 
   text
@@ -154,5 +154,3 @@ fn choices(edit rng: Rng, channel: Int, band: Band, bands: [Band]) -> Text {
     else => "{band.first}-{band.last}"
   }
 }
-
-fn time(minute: Int) -> Text { (minute / 60 * 100 + minute % 60).zero_pad(4) }

@@ -1,5 +1,6 @@
 // Sites that are too large for the model, on which the fast code is compared with the plain code.
 import random { Rng }
+import ./model
 
 // Each channel's frequency is its own number. The widths straddle the sizes at which the search
 // changes how it keeps its rows, and there are few enough channels for it to meet dead ends.
@@ -58,7 +59,7 @@ fn any_settings(edit rng: Rng, bands: [(Int, Int)]) -> Text {
   var hours = ""
   for _ in 0..[1, 1, 1, 2][rng.below(4)] {
     start = if rng.chance(0.1) { rng.below(1440) } else { 120 * rng.below(12) }
-    hours.add(" {time(start)}-{time(start + 120 * rng.between(1, 3))}")
+    hours.add(" {model.span(start, start + 120 * rng.between(1, 3))}")
   }
 
   "{place} hours{hours}"
@@ -67,5 +68,3 @@ fn any_settings(edit rng: Rng, bands: [(Int, Int)]) -> Text {
 fn channels(bands: [(Int, Int)]) -> Text {
   "channels " + bands.map(((first, last)) => "{first}-{last}").join(" ")
 }
-
-fn time(minute: Int) -> Text { (minute % 1440 / 60 * 100 + minute % 60).zero_pad(4) }

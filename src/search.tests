@@ -24,7 +24,7 @@ fn solve(site_text: Str, style: Style, patience: F64) -> List<Channel>? {
 
 // With so little patience, even these small sites take many attempts.
 test "every style finds an assignment exactly when trying everything does" (seed: u32) {
-  sample = each(model.random_model(seed), model.low_model(seed), model.spaced_model(seed))
+  sample = each(model.assorted_models(seed))
   is_possible = sample.can_complete([])
   for style in Style.all {
     for patience in [1.0, style.patience] {
