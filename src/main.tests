@@ -7,7 +7,7 @@ const station = """
   grid 5900-6200 step 5
   protect 6000
   transmitter north channels 5900-6100 hours 0600-1200 2200-0200
-  transmitter east channels 5900-5950 hours 1000-2300
+  transmitter east channels 5900-5950 6100 hours 1000-2300
   transmitter beacon fixed 5950
   """
 
@@ -24,8 +24,20 @@ fn printed(exit_code: u8, lines: [Str]) -> CommandResult {
   CommandResult { exit_code, stdout: lines.join("\n") + "\n" }
 }
 
-fn refused(exit_code: u8, message: Str) -> CommandResult {
-  CommandResult { exit_code, stderr: "clearfreq: {message}\n" }
+// Writes a message as it appears on standard error.
+fn told(message: Str) -> Text { "clearfreq: {message}\n" }
+
+// The answer to a mistake in the command or in a file.
+fn refused(message: Str) -> CommandResult { CommandResult { exit_code: 2, stderr: told(message) } }
+
+fn impossible(reasons: [Text]) -> CommandResult {
+  stderr = reasons.map(reason => told("impossible: {reason}")).join("")
+  CommandResult { exit_code: 1, stderr }
+}
+
+fn out_of_time(limit: Str) -> CommandResult {
+  message = "out of time after {limit}: there may still be an assignment, so try a longer --time"
+  CommandResult { exit_code: 3, stderr: told(message) }
 }
 
 // Reads a printed plan, whose frequencies have to be whole numbers of kHz.
@@ -141,8 +153,7 @@ test "results below zero can make a site impossible" with scenarios {
     """
 
   with_tool(() => {
-    expect run_command("plan -", input: site)
-      == refused(1, "impossible: every assignment has been ruled out")
+    expect run_command("plan -", input: site) == impossible(["every assignment has been ruled out"])
   })
 }
 
@@ -178,11 +189,10 @@ test "a transmitter that its spacing leaves no channel is given as the reason" w
     """
 
   with_tool(() => {
-    expect run_command("plan -", input: site) == refused(
-      1,
-      "impossible: all of north's channels are protected or too near a protected one\n"
-        + "clearfreq: impossible: all of east's channels are protected",
-    )
+    expect run_command("plan -", input: site) == impossible([
+      "all of north's channels are protected or too near a protected one",
+      "all of east's channels are protected",
+    ])
   })
 }
 
@@ -216,15 +226,14 @@ test "a transmitter can't have less spacing than the margin" with scenarios {
 
   with_tool(() => {
     expect run_command("plan -", input: site)
-      == refused(1, "impossible: all of north's channels are protected or too near a protected one")
+      == impossible(["all of north's channels are protected or too near a protected one"])
   })
 }
 
 test "an impossible site is called impossible" with scenarios {
   site = "grid 0-9 step 1\nprotect 4\ntransmitter a channels 0 2\ntransmitter b channels 0 2"
   with_tool(() => {
-    expect run_command("plan -", input: site)
-      == refused(1, "impossible: every assignment has been ruled out")
+    expect run_command("plan -", input: site) == impossible(["every assignment has been ruled out"])
   })
 }
 
@@ -239,23 +248,20 @@ test "if fixed transmitters or protected channels are to blame, it says so" with
     """
 
   with_tool(() => {
-    expect run_command("plan -", input: site) == refused(
-      1,
-      "impossible: all of b's channels are protected\nclearfreq: impossible: among those that are "
-        + "fixed, c (2) - 2 x a (0) lands on c (2), 0600-0700\nclearfreq: impossible: among those "
-        + "that are fixed, 2 x c (2) - a (0) lands on protected 4, 0600-0700",
-    )
+    expect run_command("plan -", input: site) == impossible([
+      "all of b's channels are protected",
+      "among those that are fixed, c (2) - 2 x a (0) lands on c (2), 0600-0700",
+      "among those that are fixed, 2 x c (2) - a (0) lands on protected 4, 0600-0700",
+    ])
   })
 }
 
 test "a result below zero among fixed transmitters is given as the reason" with scenarios {
   site = "grid 3200-26100 step 5\ntransmitter low fixed 3200\ntransmitter high fixed 9600"
   with_tool(() => {
-    expect run_command("plan -", input: site) == refused(
-      1,
-      "impossible: among those that are fixed, high (9600) - 2 x low (3200) lands on low (3200), "
-        + "0000-2400",
-    )
+    expect run_command("plan -", input: site) == impossible([
+      "among those that are fixed, high (9600) - 2 x low (3200) lands on low (3200), 0000-2400",
+    ])
   })
 }
 
@@ -268,18 +274,15 @@ test "fixed transmitters that are too near are given as the reason" with scenari
     """
 
   with_tool(() => {
-    expect run_command("plan -", input: site) == refused(
-      1,
-      "impossible: among those that are fixed, north (5950) is 10 kHz from east (5960) but needs "
+    expect run_command("plan -", input: site) == impossible([
+      "among those that are fixed, north (5950) is 10 kHz from east (5960) but needs "
         + "10.001 kHz, 1159-1200",
-    )
+    ])
 
     expect run_command("plan -", input: site.replace("10.001", "10")).exit_code == 0
-    expect run_command("plan -", input: site.replace("10.001", "10\nprotect 5965")) == refused(
-      1,
-      "impossible: among those that are fixed, east (5960) is 5 kHz from protected 5965 but needs "
-        + "10 kHz",
-    )
+    expect run_command("plan -", input: site.replace("10.001", "10\nprotect 5965")) == impossible([
+      "among those that are fixed, east (5960) is 5 kHz from protected 5965 but needs 10 kHz",
+    ])
   })
 }
 
@@ -297,29 +300,24 @@ test "only the first 100 faults of fixed transmitters are listed" with scenarios
     reasons.push("those that are fixed have more faults than these 100")
   }
 
-  stderr = reasons.map(reason => "clearfreq: impossible: {reason}\n").join("")
   with_tool(() => {
-    expect run_command("plan -", input: site) == CommandResult { exit_code: 1, stderr }
+    expect run_command("plan -", input: site) == impossible(reasons)
   })
 }
 
 test "a crowded site is called impossible at once, with the reason" with scenarios {
   with_tool(() => {
-    expect run_command("plan - --time 0s", input: model.ruler_site(13, 105)) == refused(
-      1,
-      "impossible: t0, t1, t2, t3, t4, t5, t6, t7, t8, t9, t10, t11, t12 are all on air 0000-2400, "
+    expect run_command("plan - --time 0s", input: model.ruler_site(13, 105)) == impossible([
+      "t0, t1, t2, t3, t4, t5, t6, t7, t8, t9, t10, t11, t12 are all on air 0000-2400, "
         + "so they need to spread over at least 107 channels, but 105-210 has only 106",
-    )
+    ])
   })
 }
 
 // Thirteen transmitters do fit in these channels, in two ways.
 test "running out of time isn't called impossible" with scenarios {
   with_tool(() => {
-    expect run_command("plan - --time 0s", input: model.ruler_site(13, 106)) == refused(
-      3,
-      "out of time after 0s: there may still be an assignment, so try a longer --time",
-    )
+    expect run_command("plan - --time 0s", input: model.ruler_site(13, 106)) == out_of_time("0s")
   })
 }
 
@@ -327,14 +325,6 @@ fn plan_keeping(old_plan: Str) -> CommandResult {
   write_file("old.txt", old_plan)
   run_command("plan site --keep old.txt")
 }
-
-const last_season = """
-  grid 5900-6200 step 5
-  protect 6000
-  transmitter north channels 5900-6100 hours 0600-1200 2200-0200
-  transmitter east channels 5900-5950 6100 hours 1000-2300
-  transmitter beacon fixed 5950
-  """
 
 test "a new broadcast is fitted around a printed plan" with scenarios {
   news = "transmitter news channels 5900 6030 6065 6110 hours 1100-1130"
@@ -345,7 +335,7 @@ test "a new broadcast is fitted around a printed plan" with scenarios {
     """
 
   with_tool(() => {
-    write_file("site", last_season.replace("transmitter east", "{news}\ntransmitter east"))
+    write_file("site", station.replace("transmitter east", "{news}\ntransmitter east"))
     expect plan_keeping(old_plan) == fitted("news", [
       "north   6030  # 0600-1200 2200-0200",
       "news    6065  # 1100-1130",
@@ -364,18 +354,15 @@ test "the old plan or the site may be standard input, but not both" with scenari
   ])
 
   with_tool(() => {
-    write_file("site", last_season)
     write_file("old.txt", old_plan)
     expect run_command("plan site --keep -", input: old_plan) == expected
-    expect run_command("plan - --keep old.txt", input: last_season) == expected
-    expect run_command("plan - --keep -", input: last_season)
-      == refused(2, "only one file can be standard input")
+    expect run_command("plan - --keep old.txt", input: station) == expected
+    expect run_command("plan - --keep -", input: station)
+      == refused("only one file can be standard input")
   })
 }
 
-fn too_many_old_plans() -> CommandResult {
-  refused(2, "--keep: can only be given once (see --help)")
-}
+fn too_many_old_plans() -> CommandResult { refused("--keep: can only be given once (see --help)") }
 
 test "a second old plan is refused" with scenarios {
   site = """
@@ -443,8 +430,8 @@ test "a dropped broadcast is skipped, and holds no channel" with scenarios {
     expect plan_keeping("north 6030\nfarming 5925\n") == CommandResult {
       exit_code: 0,
       stdout: "north  6030  # 0600-1200 2200-0200\nsport  5925  # 1000-2300\n",
-      stderr: "clearfreq: old.txt:2: skipping farming, which isn't in the site\n"
-        + "clearfreq: placed afresh: sport\n",
+      stderr: told("old.txt:2: skipping farming, which isn't in the site")
+        + told("placed afresh: sport"),
     }
   })
 }
@@ -489,12 +476,11 @@ test "a kept channel is free outside its transmitter's hours" with scenarios {
 
 test "a mistake in an old plan is refused, by its name and line" with scenarios {
   with_tool(() => {
-    write_file("site", last_season)
     expect plan_keeping("north 6030\neast 5925\nnorth 6030\n")
-      == refused(2, "old.txt:3: north is given twice")
+      == refused("old.txt:3: north is given twice")
     expect plan_keeping("farming 5925\nbeacon 5900")
-      == refused(2, "old.txt:2: beacon can't stay on 5900, as it's fixed on 5950")
-    expect run_command("plan site --keep lost") == refused(2, "lost: no such file or folder")
+      == refused("old.txt:2: beacon can't stay on 5900, as it's fixed on 5950")
+    expect run_command("plan site --keep lost") == refused("lost: no such file or folder")
   })
 }
 
@@ -504,11 +490,11 @@ test "a name with an unseen character is refused, and the character is named" wi
   with_tool(() => {
     write_file("site", only_north)
     expect plan_keeping("# last season\nnorth\u{200b} 6100\n")
-      == refused(2, "old.txt:2: a name can't have a zero-width space (U+200B)")
+      == refused("old.txt:2: a name can't have a zero-width space (U+200B)")
 
     write_file("site", "{only_north}transmitter far\u{ad}east channels 5900-6200\n")
     expect audit_of("north 5900\nfar\u{ad}east 6100\n")
-      == refused(2, "site:3: a name can't have a soft hyphen (U+00AD)")
+      == refused("site:3: a name can't have a soft hyphen (U+00AD)")
   })
 }
 
@@ -521,7 +507,7 @@ test "a name may have the joiners that Persian needs" with scenarios {
 }
 
 fn fitted(afresh: Str, lines: [Str]) -> CommandResult {
-  CommandResult { ..printed(0, lines), stderr: "clearfreq: placed afresh: {afresh}\n" }
+  CommandResult { ..printed(0, lines), stderr: told("placed afresh: {afresh}") }
 }
 
 test "a transmitter that's spelled another way is named as placed afresh" with scenarios {
@@ -538,8 +524,8 @@ test "a transmitter that's spelled another way is named as placed afresh" with s
       exit_code: 0,
       stdout: "north   6100  # 0000-2400\neast    5950  # 0000-2400\n"
         + "beacon  6000  # 0000-2400, fixed\n",
-      stderr: "clearfreq: old.txt:1: skipping North, which isn't in the site\n"
-        + "clearfreq: placed afresh: north\n",
+      stderr: told("old.txt:1: skipping North, which isn't in the site")
+        + told("placed afresh: north"),
     }
   })
 }
@@ -575,8 +561,7 @@ test "past 100 names, the rest of those placed afresh are counted" with scenario
     write_file("site", site)
     result = plan_keeping("north 6100")
     expect result.exit_code == 0 and result.stdout.lines().size == count + 2
-    expect result.stderr
-      == "clearfreq: placed afresh: {names.first_items(100).join(", ")}{ending}\n"
+    expect result.stderr == told("placed afresh: {names.first_items(100).join(", ")}{ending}")
   })
 }
 
@@ -598,12 +583,14 @@ test "an old plan that asks for nothing gives the same answer as none" with scen
   })
 }
 
-fn not_kept(reason: Str) -> CommandResult { refused(2, "the old plan can't be kept: {reason}") }
+fn not_kept(reason: Str) -> CommandResult {
+  CommandResult { exit_code: 2, stderr: told("the old plan can't be kept: {reason}") }
+}
 
 test "a site isn't called impossible when only its old plan is in the way" with scenarios {
   among = "among those that are kept or fixed"
   with_tool(() => {
-    write_file("site", "{last_season}\ntransmitter news channels 6030 hours 1100-1130")
+    write_file("site", "{station}\ntransmitter news channels 6030 hours 1100-1130")
     expect run_command("plan site").exit_code == 0
     expect plan_keeping("north 6030")
       == not_kept("there's no room around it for the other transmitters")
@@ -615,9 +602,9 @@ test "a site isn't called impossible when only its old plan is in the way" with 
 
 test "a site that's impossible by itself gets its own reason, whatever is kept" with scenarios {
   with_tool(() => {
-    write_file("site", "{last_season}\ntransmitter news channels 6000")
+    write_file("site", "{station}\ntransmitter news channels 6000")
     expect plan_keeping(each("north 6030", "east 5950"))
-      == refused(1, "impossible: all of news's channels are protected")
+      == impossible(["all of news's channels are protected"])
   })
 }
 
@@ -629,11 +616,10 @@ fn with_microphones(start: Str, hours: Str) -> Text {
 }
 
 fn too_many_microphones(hours: Str) -> CommandResult {
-  refused(
-    1,
-    "impossible: {microphones.join(", ")} are all on air {hours}, so their spacing needs 8400 kHz, "
+  impossible([
+    "{microphones.join(", ")} are all on air {hours}, so their spacing needs 8400 kHz, "
       + "but 606000-614000 has only 8000 kHz",
-  )
+  ])
 }
 
 test "a site that its spacing overfills is called impossible at once" with scenarios {
@@ -671,7 +657,7 @@ test "spacing is blamed exactly when some set overfills its band" (seed: u32) wi
     if reasons.is_empty() or has_plainer_reason {
       expect not result.stderr.contains("spacing")
     } else {
-      expect reasons.any(reason => result == refused(1, "impossible: {reason}"))
+      expect reasons.any(reason => result == impossible([reason]))
     }
   })
 }
@@ -693,17 +679,14 @@ test "the other reasons that name a transmitter come before an overfill" with sc
 
   site = with_microphones("grid 470000-694000 step 25", "1800-2300") + lines
   with_tool(() => {
-    expect run_command("plan -", input: site) == refused(1, "impossible: {reason}")
+    expect run_command("plan -", input: site) == impossible([reason])
   })
 }
 
 test "running out of time around an old plan isn't blamed on it" with scenarios {
   with_tool(() => {
     write_file("site", model.ruler_site(13, 106))
-    expect run_command("plan site --keep - --time 0s", input: "t0 106") == refused(
-      3,
-      "out of time after 0s: there may still be an assignment, so try a longer --time",
-    )
+    expect run_command("plan site --keep - --time 0s", input: "t0 106") == out_of_time("0s")
 
     // Here only the search without the old plan runs out of time.
     expect run_command("plan site --keep - --time 0s", input: "t0 106\nt1 106") == not_kept(
@@ -730,7 +713,7 @@ test "what's printed around an old plan agrees with the model" (seed: u32) with 
       expect result.exit_code == 0 and channels.size == sample.stations.size
       expect sample.accepts(channels) and kept.all((i, channel) => channels[i] == channel)
       expect result.stderr
-        == if afresh.is_empty() { "" } else { "clearfreq: placed afresh: {afresh.join(", ")}\n" }
+        == if afresh.is_empty() { "" } else { told("placed afresh: {afresh.join(", ")}") }
     } else if sample.can_complete([]) {
       expect result.exit_code == 2 and result.stdout == ""
       expect result.stderr.starts_with("clearfreq: the old plan can't be kept: ")
@@ -742,10 +725,9 @@ test "what's printed around an old plan agrees with the model" (seed: u32) with 
 
 test "an audit refuses a name that the site doesn't have" with scenarios {
   with_tool(() => {
-    write_file("site", last_season)
     write_file("old.txt", "north 6030\neast 5925\nbeacon 5950\nfarming 6150\n")
     expect run_command("audit site old.txt")
-      == refused(2, "old.txt:4: the site has no transmitter named farming")
+      == refused("old.txt:4: the site has no transmitter named farming")
   })
 }
 
@@ -915,11 +897,11 @@ test "a bad file is refused, by its name and line" with scenarios {
   with_tool(() => {
     write_file("bad", "grid 10-20 step 5\nprotect 11")
     write_file("binary", [u8(0xff)])
-    expect run_command("audit bad -") == refused(2, "bad:2: 11 isn't on the grid")
-    expect run_command("audit binary -") == refused(2, "binary:1: it isn't UTF-8 text")
-    expect run_command("audit site lost") == refused(2, "lost: no such file or folder")
-    expect run_command("audit - -") == refused(2, "only one file can be standard input")
-    expect audit_of("north 5900") == refused(2, "standard input: east has no frequency")
+    expect run_command("audit bad -") == refused("bad:2: 11 isn't on the grid")
+    expect run_command("audit binary -") == refused("binary:1: it isn't UTF-8 text")
+    expect run_command("audit site lost") == refused("lost: no such file or folder")
+    expect run_command("audit - -") == refused("only one file can be standard input")
+    expect audit_of("north 5900") == refused("standard input: east has no frequency")
   })
 }
 
@@ -927,7 +909,7 @@ test "a margin that's given twice is refused with its line" with scenarios {
   site = "grid 5900-6200 step 5\nmargin 10\ntransmitter north channels 5900-6200\nmargin 10"
   with_tool(() => {
     write_file("site", site)
-    expect run_command("plan site") == refused(2, "site:4: margin is given twice")
+    expect run_command("plan site") == refused("site:4: margin is given twice")
   })
 }
 
@@ -935,7 +917,7 @@ test "a comment doesn't hide what follows a lone carriage return" with scenarios
   site = "grid 5900-6200 step 5\n# our receiver\rprotect 5900\ntransmitter a channels 5900-6000"
   with_tool(() => {
     expect run_command("plan -", input: site)
-      == refused(2, "standard input:2: a line has to end with LF or CR LF")
+      == refused("standard input:2: a line has to end with LF or CR LF")
   })
 }
 
@@ -943,14 +925,14 @@ test "a name doesn't hide what follows a no-break space" with scenarios {
   site = "grid 5900-6200 step 5\ntransmitter a\u{a0}fixed\u{a0}5950 channels 5900-6000"
   with_tool(() => {
     expect run_command("plan -", input: site)
-      == refused(2, "standard input:2: a name can't have a no-break space, or any other kind")
+      == refused("standard input:2: a name can't have a no-break space, or any other kind")
   })
 }
 
 test "a byte that isn't UTF-8 is refused with its line" with scenarios {
   with_tool(() => {
     write_file("latin", concat([station, "\n# Z", [u8(0xfc)], "rich\nprotect 6005\n"]))
-    expect run_command("plan latin") == refused(2, "latin:6: it isn't UTF-8 text")
+    expect run_command("plan latin") == refused("latin:6: it isn't UTF-8 text")
   })
 }
 
