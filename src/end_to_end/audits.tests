@@ -29,6 +29,27 @@ test "an audit lists transmitters that are out of place" with scenarios {
   })
 }
 
+test "an audit's faults are in the site's order, and not the assignment's" with scenarios {
+  site = """
+    grid 5900-6200 step 5
+    protect 6000
+    transmitter north channels 5900-6100 hours 0600-0900
+    transmitter east channels 5900-5950 hours 2200-0200
+    transmitter beacon fixed 5950 hours 0100-0500
+    """
+
+  with_tool(() => {
+    write_file("site", site)
+    expect audit_of("beacon 6150\nnorth 6000\neast 6150\n") == printed(1, [
+      "north (6000) is on a protected channel",
+      "east (6150) isn't on one of its channels",
+      "east (6150) shares its channel with beacon, 0100-0200",
+      "beacon (6150) is fixed on 5950",
+      "4 faults",
+    ])
+  })
+}
+
 test "an audit lists each false signal, with its hours" with scenarios {
   with_tool(() => {
     expect audit_of("north 5900\neast 5925\nbeacon 5950") == printed(1, [

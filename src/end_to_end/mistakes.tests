@@ -1,7 +1,16 @@
 // How a mistake in a file is reported. parse.tests has the rest of the messages.
 import random
-import server/scenarios { run_command, write_file }
+import server/scenarios { CommandResult, run_command, write_file }
 import ../main { audit_of, only_north, plan_keeping, printed, refused, station, with_tool }
+
+// Returns the answers to a name in a site, in an old plan and in an assignment.
+fn answers_to(name: Str) -> List<CommandResult> {
+  [
+    run_command("plan -", input: only_north.replace("north", name)),
+    plan_keeping("north 6100\n{name} 5950\n"),
+    audit_of("{name} 5900\n"),
+  ]
+}
 
 test "a bad file is refused, by its name and line" with scenarios {
   with_tool(() => {
@@ -78,6 +87,32 @@ test "a name with an unseen character is refused, and the character is named" wi
     write_file("site", "{only_north}transmitter far\u{ad}east channels 5900-6200\n")
     expect audit_of("north 5900\nfar\u{ad}east 6100\n")
       == refused("site:3: a name can't have a soft hyphen (U+00AD)")
+  })
+}
+
+test "every file blames a name's first unseen character before its other flaws" with scenarios {
+  message = "a name can't have a word joiner (U+2060)"
+  with_tool(() => {
+    expect answers_to("far{each("\u{a0}", "\u{1b}")}ea\u{2060}s\u{200b}t") == [
+      refused("standard input:2: {message}"),
+      refused("old.txt:2: {message}"),
+      refused("standard input:1: {message}"),
+    ]
+  })
+}
+
+test "to an audit, a name with a space or a control character is just unknown" with scenarios {
+  (name, flaw) = each(
+    ("north\u{a0}", "a no-break space, or any other kind"),
+    ("north\u{a0}\u{feff}", "control characters"),
+  )
+
+  with_tool(() => {
+    expect answers_to(name) == [
+      refused("standard input:2: a name can't have {flaw}"),
+      refused("old.txt:2: a name can't have {flaw}"),
+      refused("standard input:1: the site has no transmitter named {name}"),
+    ]
   })
 }
 

@@ -176,6 +176,31 @@ test "a site isn't called impossible when only its old plan is in the way" with 
   })
 }
 
+test "the false signals of those that are kept can leave no room" with scenarios {
+  site = """
+    grid 5900-6200 step 5
+    transmitter north channels 5900-6200
+    transmitter east channels 5900-6200
+    transmitter news channels 5925 6000
+    """
+
+  with_tool(() => {
+    write_file("site", site)
+    expect plan_keeping("north 5900\neast 5950\n")
+      == not_kept("there's no room around it for the other transmitters")
+  })
+}
+
+test "an old plan that breaks the site's spacing can't be kept" with scenarios {
+  with_tool(() => {
+    write_file("site", "{only_north}transmitter east channels 5900-6200\nspacing 15\n")
+    expect plan_keeping("north 5900\neast 5910\n") == not_kept(
+      "among those that are kept or fixed, north (5900) is 10 kHz from east (5910) but needs "
+        + "15 kHz, 0000-2400"
+    )
+  })
+}
+
 test "a site that's impossible by itself gets its own reason, whatever is kept" with scenarios {
   with_tool(() => {
     write_file("site", "{station}\ntransmitter news channels 6000")

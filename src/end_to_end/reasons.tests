@@ -37,10 +37,11 @@ test "results below zero can make a site impossible" with scenarios {
   })
 }
 
-// Thirteen transmitters do fit in these channels, in two ways.
+// These are the lengths of the shortest rulers, so the transmitters do just fit.
 test "running out of time isn't called impossible" with scenarios {
+  site = each(model.ruler_site(13, 106), model.ruler_site(27, 553))
   with_tool(() => {
-    expect run_command("plan - --time 0s", input: model.ruler_site(13, 106)) == out_of_time("0s")
+    expect run_command("plan - --time 0s", input: site) == out_of_time("0s")
   })
 }
 
@@ -153,6 +154,17 @@ test "a crowded site is called impossible at once, with the reason" with scenari
   })
 }
 
+test "a set that's both crowded and overfilled is called crowded" with scenarios {
+  lines = ["a", "b", "c", "d"].map(name => "transmitter {name} channels 5900-5925\n")
+  site = "grid 5900-6200 step 5\nspacing 10\n{lines.join("")}"
+  with_tool(() => {
+    expect run_command("plan -", input: site) == impossible([
+      "a, b, c, d are all on air 0000-2400, so they need to spread over at least 7 channels, but "
+        + "5900-5925 has only 6",
+    ])
+  })
+}
+
 test "a site that its spacing overfills is called impossible at once" with scenarios {
   first_ten = List.filled_by(10, i => "mic{i + 1} {606_000 + 600 * i}\n").join("")
   with_tool(() => {
@@ -174,6 +186,23 @@ test "other transmitters don't hide those that overfill their band" with scenari
     write_file("site", with_microphones(others, "1800-2300") + guest)
     expect run_command("plan site --keep - --time 0s", input: "mic1 606000\nmic2 606600\n")
       == too_many_microphones("1800-2300")
+  })
+}
+
+test "an overfill counts only a fixed transmitter's fixed frequency" with scenarios {
+  site = """
+    grid 5900-6200 step 5
+    spacing 25
+    transmitter beacon fixed 5920 channels 5900-6200
+    transmitter north channels 5900-5930 hours 2200-0400
+    transmitter east channels 5910-5940 hours 2300-0600
+    """
+
+  with_tool(() => {
+    expect run_command("plan -", input: site) == impossible([
+      "beacon, north, east are all on air 2300-0400, so their spacing needs 50 kHz, but 5900-5940 "
+        + "has only 40 kHz",
+    ])
   })
 }
 
