@@ -3,6 +3,7 @@ import unicode
 import ./grid { Channel, Channels, Grid, Hertz, Run, parse_frequency }
 import ./hours { Hours }
 import ./keep { Dropped, OldPlan }
+import ./naming { Flaw }
 import ./site { Site, Transmitter }
 
 // `line` is none if the mistake is something that the file lacks.
@@ -62,8 +63,7 @@ pub fn assignment(for_site: Site, text: Str) -> List<Channel> {
   var given = Map<Text, Channel?>()
   for transmitter in for_site.transmitters { given[transmitter.name] = none }
   each_row(text, (_, name, frequency) => {
-    edit channel = given.get(name)
-      else fail BadLine { message: "the site has no transmitter named {name}" }
+    edit channel = given.get(name) else fail unknown_name(name)
     if channel is not none { fail BadLine { message: "{name} is given twice" } }
     channel = parse_channel(for_site.grid, frequency)
   })
@@ -107,7 +107,6 @@ fn parse_kept_channel(grid: Grid, transmitter: Transmitter, word: Str) -> Channe
 fn each_row(text: Str, handle: fn(Int, Str, Str) fails BadLine) {
   each_statement(text, (line, words) => {
     [name, frequency] = words else fail BadLine { message: "expected a name and a frequency" }
-    refuse_unseen(name)
     handle(line, name, frequency)
   })
 }
@@ -146,7 +145,6 @@ type Setting = channels | fixed | hours | spacing
 
 fn parse_transmitter(grid: Grid, words: [Str]) -> Transmitter {
   [name, ..] = words else fail BadLine { message: "expected the transmitter's name" }
-  refuse_unseen(name)
   check_name(name)
 
   settings = group_settings(words[1..])
@@ -173,29 +171,16 @@ fn parse_transmitter(grid: Grid, words: [Str]) -> Transmitter {
   Transmitter { name, allowed, fixed, hours, spacing }
 }
 
-// U+200C and U+200D can't be seen either, but Persian names need them.
-table unseen_label(char: Char) -> Str? {
-  '\u{ad}'   => "a soft hyphen (U+00AD)"
-  '\u{200b}' => "a zero-width space (U+200B)"
-  '\u{2060}' => "a word joiner (U+2060)"
-  else       => none
-}
-
-fn refuse_unseen(name: Str) {
-  for char in name.chars {
-    if unseen_label(char) is some(label) { fail BadLine { message: "a name can't have {label}" } }
-  }
-}
-
 fn check_name(name: Str) {
-  // A byte order mark would be dropped from the start of a plan, when that's read back.
-  if name.chars.any(char => char.is_unsafe_to_print() or char == '\u{feff}') {
-    fail BadLine { message: "a name can't have control characters" }
-  }
+  if naming.flaw_in(name) is some(flaw) { fail flawed_name(flaw) }
+}
 
-  if name.chars.any(char => char.is_space()) {
-    fail BadLine { message: "a name can't have a no-break space, or any other kind" }
-  }
+fn flawed_name(flaw: Flaw) -> BadLine { BadLine { message: "a name can't have {flaw.label}" } }
+
+// With an unseen character, a name can look just like one of the site's, so that's pointed out.
+fn unknown_name(name: Str) -> BadLine {
+  if naming.flaw_in(name) is some(flaw) and flaw.is_unseen { return flawed_name(flaw) }
+  BadLine { message: "the site has no transmitter named {name}" }
 }
 
 // Where the words after each setting's name start and end.
