@@ -47,12 +47,12 @@ pub fn find_all(problem: Problem) -> List<Bottleneck> {
     invariant if has_solution(problem) { all_have_room(largest, problem.protected) }
 
     reaches = problem.reaches_in(group)
-    fixed = reaches.filter(reach => reach.first == reach.last).map(reach => reach.first)
-    free = reaches.filter(reach => 0 < reach.last - reach.first < block_bits)
-    for (first, last) in bands_of(free) {
+    fixed = reaches.filter(reach => reach.band.size() == 1).map(reach => reach.band.first)
+    free = reaches.filter(reach => 1 < reach.band.size() <= block_bits)
+    for band in bands_of(free) {
       invariant if has_solution(problem) { all_have_room(largest, problem.protected) }
 
-      inside = free.filter(reach => first <= reach.first and reach.last <= last)
+      inside = free.filter(reach => band.includes(reach.band))
       words = candidates_of(problem, inside)
       count = inside.sum(reach => problem.kinds[reach.kind].transmitters.size)
       prove if has_solution(problem) { problem.are_reaches(free, group) }
@@ -77,12 +77,12 @@ fn bottleneck_of(count: Size, words: [Word], fixed: [Channel], protected: Channe
   part
 }
 
-// Returns the ends of each reach, and of all of them together if that fits in a block.
-fn bands_of(reaches: [Reach]) -> Set<(Channel, Channel)> {
-  var bands = Set.of(reaches.map(reach => (reach.first, reach.last)))
-  first = reaches.map(reach => reach.first).min() else return bands
-  last = reaches.map(reach => reach.last).max() else return bands
-  if last - first < block_bits { bands.add((first, last)) }
+// Returns the band of each reach, and that of all of them together if it fits in a block.
+fn bands_of(reaches: [Reach]) -> Set<Run> {
+  var bands = Set.of(reaches.map(reach => reach.band))
+  var whole = reaches.first()?.band else return bands
+  for band in bands { whole = whole.spanning(band) }
+  if whole.size() <= block_bits { bands.add(whole) }
   bands
 }
 

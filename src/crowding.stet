@@ -2,7 +2,7 @@
 // find out. If a - b = c - d, then a + d - b lands on c. So no two pairs of a group may be equally
 // far apart, and its channels are the marks of what's called a Golomb ruler.
 import ./golomb
-import ./grid { Channel }
+import ./grid { Run }
 import ./hours { Hours }
 import ./problem { Group, Problem, Reach }
 import ./solution { has_solution }
@@ -13,8 +13,8 @@ const shortest_rulers: List<Int> = [
   425, 480, 492, 553, 585,
 ]
 
-// Transmitters that are on air together in these hours, and have no channels outside first..=last.
-pub data Crowd { transmitters: List<Int>, hours: Hours, first: Channel, last: Channel }
+// Transmitters that are on air together in these hours, and have no channels outside `band`.
+pub data Crowd { transmitters: List<Int>, hours: Hours, band: Run }
 
 // That many transmitters need at least this many steps from their lowest channel to their highest.
 pub fn least_span(count: Int) -> Int {
@@ -36,27 +36,28 @@ pub fn find(problem: Problem) -> Crowd? {
   none
 }
 
-// Tries each stretch of channels that begins where one reach does, and ends where another does.
+// Tries each band that begins where one reach does, and ends where another does.
 fn find_in(problem: Problem, group: Group) -> Crowd? {
   proved require problem.groups.has(group)
   claim if golomb.records_stand() and has_solution(problem) { result is none }
 
   reaches = problem.reaches_in(group)
-  by_last = reaches.sorted_by(reach => reach.last)
+  by_last = reaches.sorted_by(reach => reach.band.last)
   prove if has_solution(problem) { problem.are_reaches(by_last, group) }
-  for first in Set.of(reaches.map(reach => reach.first)) {
+  for first in Set.of(reaches.map(reach => reach.band.first)) {
     var inside = List<Int>()
     for at, reach in by_last {
       invariant inside.size == problem.count_in(solution.from_on(by_last[..at], first))
 
-      if reach.first < first { continue }
+      if reach.band.first < first { continue }
       inside.extend(problem.kinds[reach.kind].transmitters)
-      if reach.last - first < least_span(inside.size) {
+      if reach.band.last - first < least_span(inside.size) {
         proof if golomb.records_stand() and has_solution(problem) {
-          solution.room_is_enough(problem, group, by_last[..at + 1], first, reach.last)
+          solution.room_is_enough(problem, group, by_last[..at + 1], first, reach.band.last)
         }
 
-        return Crowd { transmitters: inside.sorted(), hours: group.hours, first, last: reach.last }
+        band = Run { first, last: reach.band.last }
+        return Crowd { transmitters: inside.sorted(), hours: group.hours, band }
       }
     }
   }

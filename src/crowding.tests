@@ -32,6 +32,6 @@ test "a crowd leaves out those who can go elsewhere, or are off the air" {
 
   expect crowd_in(site) is none
   expect crowd_in("{site}\ntransmitter d channels 62-67 hours 1100-1300") is some(crowd)
-    and (crowd.transmitters, crowd.first, crowd.last) == ([1, 2, 4, 5], 62, 67)
+    and (crowd.transmitters, crowd.band) == ([1, 2, 4, 5], Run { first: 62, last: 67 })
     and crowd.hours.text() == "1100-1200"
 }

@@ -94,6 +94,11 @@ pub spec fn spells(text: [u8], hertz: Int) -> Bool {
 // The channels from first to last, including both.
 pub data Run { first: Channel, last: Channel } where first <= last
 
+// Returns how many channels it has.
+pub fn Run.size(self) -> Int { @last - @first + 1 }
+
+pub fn Run.includes(self, other: Run) -> Bool { @first <= other.first and other.last <= @last }
+
 // Adds as many channels as there can be within this many steps of either end.
 pub fn Run.widened(self, steps: Steps) -> Run {
   Run { first: max(@first - steps, 0), last: min(@last + steps, max_hertz) }

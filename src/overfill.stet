@@ -33,7 +33,7 @@ pub fn find(site: Site, groups: [Group]) -> Overfill? {
     var suspects = group.transmitters.map(a => members[a])
     suspects.retain(one => (group.transmitters.size - 1) * one.spacing > site.grid.width(one.band))
     while tightest(suspects) is some(band) {
-      inside = suspects.filter(one => band.first <= one.band.first and one.band.last <= band.last)
+      inside = suspects.filter(one => band.includes(one.band))
       if check(site, inside.map(one => one.transmitter)) is some(overfill) { return overfill }
 
       // No other set has less room for each gap, so an overfill's spacings are all more than that.

@@ -202,8 +202,8 @@ pub fn Kind.highest(self) -> Channel? {
   64 * word.index + 63 - word.bits.leading_zeros()
 }
 
-// A kind's lowest and highest candidates.
-pub data Reach { kind: Int, first: Channel, last: Channel }
+// A kind, and the band from its lowest candidate to its highest.
+pub data Reach { kind: Int, band: Run }
 
 // Leaves out any kind that has no candidates.
 pub fn Problem.reaches_in(self, group: Group) -> List<Reach> {
@@ -215,7 +215,7 @@ pub fn Problem.reaches_in(self, group: Group) -> List<Reach> {
 
     first = @kinds[kind].lowest() else continue
     last = @kinds[kind].highest() else continue
-    reaches.push(Reach { kind, first, last })
+    reaches.push(Reach { kind, band: Run { first, last } })
   }
 
   reaches
@@ -233,7 +233,7 @@ pub spec fn Problem.are_reaches(self, reaches: [Reach], group: Group) -> Bool {
 pub spec fn Reach.bounds(self, kind: Kind) -> Bool {
   every channel: Channel {
     if are_in_order(kind.candidates) and is_listed(kind.candidates, channel) {
-      @first <= channel <= @last
+      @band.first <= channel <= @band.last
     }
   }
 }

@@ -2,7 +2,8 @@
 import unicode
 import ./audit { Fault }
 import ./crowding { Crowd }
-import ./grid { Channel, Hertz, kilohertz }
+import ./grid { Channel, Hertz, Run, kilohertz }
+import ./hours { Hours }
 import ./keep { OldPlan }
 import ./overfill { Overfill }
 import ./planner { Reason }
@@ -66,19 +67,24 @@ pub fn obstacles(site: Site, old_plan: OldPlan) -> List<Text> {
 }
 
 fn crowded(site: Site, crowd: Crowd) -> Text {
-  names = crowd.transmitters.map(a => site.transmitters[a].name).join(", ")
   needed = crowding.least_span(crowd.transmitters.size) + 1
-  stretch = "{site.grid.label(crowd.first)}-{site.grid.label(crowd.last)}"
-  "{names} are all on air {crowd.hours.text()}, so they need to spread over at least {needed} "
-    + "channels, but {stretch} has only {crowd.last - crowd.first + 1}"
+  "{all_on_air(site, crowd.transmitters, crowd.hours)}, so they need to spread over at least "
+    + "{needed} channels, but {range(site, crowd.band)} has only {crowd.band.size()}"
 }
 
 fn overfilled(site: Site, overfill: Overfill) -> Text {
-  names = overfill.transmitters.map(a => site.transmitters[a].name).join(", ")
   (needed, width) = (kilohertz(overfill.needed()), kilohertz(site.grid.width(overfill.band)))
-  band = "{site.grid.label(overfill.band.first)}-{site.grid.label(overfill.band.last)}"
-  "{names} are all on air {overfill.hours.text()}, so their spacing needs {needed} kHz, "
-    + "but {band} has only {width} kHz"
+  "{all_on_air(site, overfill.transmitters, overfill.hours)}, so their spacing needs "
+    + "{needed} kHz, but {range(site, overfill.band)} has only {width} kHz"
+}
+
+fn all_on_air(site: Site, transmitters: [Int], hours: Hours) -> Text {
+  names = transmitters.map(a => site.transmitters[a].name)
+  "{names.join(", ")} are all on air {hours.text()}"
+}
+
+fn range(site: Site, band: Run) -> Text {
+  "{site.grid.label(band.first)}-{site.grid.label(band.last)}"
 }
 
 fn shut_out(site: Site) -> List<Text> {

@@ -44,12 +44,12 @@ proof fn band_has_room(
   fixed: [Int],
   words: [Word],
 ) {
-  spec pinned = reaches.filter(reach => reach.first == reach.last)
+  spec pinned = reaches.filter(reach => reach.band.size() == 1)
 
   require has_solution(problem), problem.groups.has(group), problem.are_reaches(reaches, group)
   require inside.all_distinct(reach => reach.kind), list_all(words, problem, inside)
-  require every reach in inside { reaches.has(reach) and reach.first < reach.last }
-  require fixed.size == pinned.size, every i, reach in pinned { fixed[i] == reach.first }
+  require every reach in inside { reaches.has(reach) and reach.band.size() > 1 }
+  require fixed.size == pinned.size, every i, reach in pinned { fixed[i] == reach.band.first }
 
   claim have_room(words, problem.count_in(inside), fixed, problem.protected)
 
@@ -75,7 +75,7 @@ proof fn solution_fits(
   require solves(solved, problem), 0 <= g < problem.groups.size
   require problem.are_reaches(inside + pinned, problem.groups[g]), list_all(words, problem, inside)
   require fixed.size == pinned.size,
-    every i, reach in pinned { fixed[i] == reach.first == reach.last }
+    every i, reach in pinned { fixed[i] == reach.band.first == reach.band.last }
   claim have_room(words, problem.count_in(inside), fixed, problem.protected)
 
   solution.channels_are_apart(solved, problem, g, inside)

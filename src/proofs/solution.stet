@@ -182,7 +182,7 @@ pub proof fn channels_are_apart(solved: Solution, problem: Problem, g: Int, reac
   claim is_part(marks, solved.by_group[g])
   claim every mark in marks {
     any reach in reaches {
-      solved.by_kind[reach.kind].has(mark) and reach.first <= mark <= reach.last
+      solved.by_kind[reach.kind].has(mark) and reach.band.first <= mark <= reach.band.last
     }
   }
 
@@ -192,7 +192,7 @@ pub proof fn channels_are_apart(solved: Solution, problem: Problem, g: Int, reac
 }
 
 pub spec fn from_on(reaches: [Reach], first: Int) -> List<Reach> {
-  reaches.filter(reach => reach.first >= first)
+  reaches.filter(reach => reach.band.first >= first)
 }
 
 pub proof fn room_is_enough(
@@ -205,7 +205,7 @@ pub proof fn room_is_enough(
   spec inside = from_on(reaches, first)
 
   require golomb.records_stand(), has_solution(problem), problem.groups.has(group)
-  require problem.are_reaches(reaches, group), every reach in reaches { reach.last <= last }
+  require problem.are_reaches(reaches, group), every reach in reaches { reach.band.last <= last }
 
   claim problem.count_in(inside) < 1 or last - first >= golomb.least_span(problem.count_in(inside))
 
@@ -227,7 +227,7 @@ proof fn solution_has_room(
 ) {
   require golomb.records_stand(), solves(solved, problem), problem.groups.has(group)
   require problem.are_reaches(reaches, group), problem.count_in(reaches) >= 1
-  require every reach in reaches { first <= reach.first and reach.last <= last }
+  require every reach in reaches { first <= reach.band.first and reach.band.last <= last }
   claim last - first >= golomb.least_span(problem.count_in(reaches))
 
   g = problem.groups.find(group) else 0
