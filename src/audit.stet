@@ -128,13 +128,15 @@ fn placement_faults(site: Site, channel: Channel, a: Int) -> List<Fault> {
 fn spacing_faults(site: Site, channels: [Channel], company: Company, a: Int) -> List<Fault> {
   require channels.size == site.transmitters.size, 0 <= a < channels.size
   proved require company.is_all_for(site, channels, a)
-  claim result.is_empty() == every b in a + 1..channels.size { not crowd(site, channels, a, b) }
+  claim result.is_empty()
+    == every b in a + 1..channels.size { not break_spacing(site, channels, a, b) }
 
   var faults = List<Fault>()
   own = site.spacing_of(site.transmitters[a])
   for at, b in company.members {
-    invariant faults.is_empty()
-      == every done in company.members[..at] { done <= a or not crowd(site, channels, a, done) }
+    invariant faults.is_empty() == every done in company.members[..at] {
+      done <= a or not break_spacing(site, channels, a, done)
+    }
 
     if b <= a { continue }
     distance = (channels[a] - channels[b]).abs() * site.grid.step
@@ -256,7 +258,7 @@ spec fn has_no_clash(site: Site, channels: [Channel], a: Int) -> Bool {
 
   require 0 <= a < channels.size
 
-  every b in a + 1..channels.size { not crowd(site, channels, a, b) }
+  every b in a + 1..channels.size { not break_spacing(site, channels, a, b) }
     and every b in a..channels.size { mix_cleanly(site, channels, a, b) }
 }
 
@@ -271,7 +273,7 @@ spec fn share(site: Site, channels: [Channel], a: Int, b: Int) -> Bool {
 }
 
 // Whether they're ever on air together, with less than either's spacing between them.
-spec fn crowd(site: Site, channels: [Channel], a: Int, b: Int) -> Bool {
+spec fn break_spacing(site: Site, channels: [Channel], a: Int, b: Int) -> Bool {
   meet(site, a, b) and (intrudes(site, channels, a, b) or intrudes(site, channels, b, a))
 }
 

@@ -81,7 +81,7 @@ pub type Board<M> {
   pub readonly work: Int,
   is_spaced: Bool,
   origin: Channel,
-  stretches: List<Size>,
+  first_words: List<Size>,  // Where each stretch begins.
   pages: List<Page>,
   groups: List<GroupState<M>>,
   losses: List<Loss>,
@@ -129,13 +129,13 @@ pub fn Board.new<M: Mixer>(problem: Problem, layout: Layout, take mixers: List<M
     work: 0,
     is_spaced: problem.is_spaced(),
     origin: layout.origin,
-    stretches: layout.stretches,
+    first_words: layout.first_words,
     pages: List.filled(layout.pieces.sum(pieces => pieces.size).ceil_div(64), Page {}),
     groups,
     losses: [],
     last_turn: kinds.size,
     drafted_pages: [],
-    ruled_out: List.filled(layout.stretches.size, [0; block_size]),
+    ruled_out: List.filled(layout.first_words.size, [0; block_size]),
   }
 
   board.spare.grow_to(kinds.size.round_up(blame.batch_size), F64.infinity())
@@ -420,10 +420,10 @@ pub fn Board.assignment<M: Mixer>(self, problem: Problem) -> List<Channel> {
 }
 
 inline fn Board.channel_at<M: Mixer>(self, spot: Spot) -> Channel {
-  claim result == channel_at(@pages, @stretches, spot)
+  claim result == channel_at(@pages, @first_words, spot)
 
   slot = spot / block_bits
-  64 * @stretches[@pages[slot >> 6].stretches[slot & 63]] + spot % block_bits
+  64 * @first_words[@pages[slot >> 6].stretches[slot & 63]] + spot % block_bits
 }
 
 // Takes one of a kind's transmitters from those that wait. Returns how many words stop waiting,
@@ -488,13 +488,13 @@ inline fn Board.draft_placement<M: Mixer>(edit self, kind: Size, spot: Spot, wor
       prove every goal: Goal {
         if (old self).can_draft(goal, kind, spot) {
           goal.rest(@trail() + [spot])
-            .keeps_away(neighbor, group.rosters, @pools, @stretches, @pages)
+            .keeps_away(neighbor, group.rosters, @pools, @first_words, @pages)
         }
       } by {
         rest_keeps_away(goal, seat.group, @trail() + [spot], spot, neighbor, @pools, @pages)
       }
 
-      keep_away(neighbor, group.rosters, @pools, @stretches, edit @pages, edit @drafted_pages)
+      keep_away(neighbor, group.rosters, @pools, @first_words, edit @pages, edit @drafted_pages)
     }
 
     group.mixer.rule_out(channel, edit @ruled_out)
@@ -522,7 +522,7 @@ fn keep_away(
   neighbor: Neighbor,
   rosters: [Roster],
   pools: [Pool],
-  stretches: [Size],
+  first_words: [Size],
   edit pages: [Page],
   edit drafted_pages: List<Size>,
 ) {
@@ -530,7 +530,7 @@ fn keep_away(
   claim if are_listed(old pages, old drafted_pages) { are_listed(pages, drafted_pages) }
   claim every rest: Rest {
     if rest.is_open_in(old pages)
-        and rest.keeps_away(neighbor, rosters, pools, stretches, old pages) {
+        and rest.keeps_away(neighbor, rosters, pools, first_words, old pages) {
       rest.is_open_in(pages)
     }
   }
@@ -538,7 +538,7 @@ fn keep_away(
   for roster in rosters {
     invariant every rest: Rest {
       if rest.is_open_in(old pages)
-          and rest.keeps_away(neighbor, rosters, pools, stretches, old pages) {
+          and rest.keeps_away(neighbor, rosters, pools, first_words, old pages) {
         rest.is_open_in(pages)
       }
     }
@@ -547,7 +547,7 @@ fn keep_away(
     slots = roster.slots & page.live()
     if slots == 0 { continue }
     if page.drafted == 0 { drafted_pages.push(roster.page) }
-    page.keep_away(slots, neighbor, pools, stretches)
+    page.keep_away(slots, neighbor, pools, first_words)
   }
 }
 
@@ -556,15 +556,15 @@ inline fn Page.keep_away(
   slots: u64,
   neighbor: Neighbor,
   pools: [Pool],
-  stretches: [Size],
+  first_words: [Size],
 ) {
-  claim @is_kept_away(old self, slots, neighbor, pools, stretches)
+  claim @is_kept_away(old self, slots, neighbor, pools, first_words)
 
   row.each_bit(slots, i => {
-    invariant @is_kept_away(old self, slots, neighbor, pools, stretches)
+    invariant @is_kept_away(old self, slots, neighbor, pools, first_words)
 
     spacing = max(neighbor.spacing, pools[@kinds[i]].spacing)
-    bit = neighbor.channel - 64 * stretches[@stretches[i]]
+    bit = neighbor.channel - 64 * first_words[@stretches[i]]
     @strike_span(i, bit - spacing, bit + spacing)
   })
 }

@@ -80,7 +80,7 @@ fn wide_mixers(problem: Problem, layout: Layout) -> List<WideMixer> {
     }
 
     mixers.push(
-      WideMixer.new(layout.origin, layout.stretches, used, problem.protected, problem.margin)
+      WideMixer.new(layout.origin, layout.first_words, used, problem.protected, problem.margin)
     )
   }
 

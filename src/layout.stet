@@ -8,9 +8,9 @@ import ./problem { Group, Kind, Problem, Word, is_listed }
 import ./row { Block, block_size }
 import ./solution { Solution, are_spaced, has_solution, is_linked, share_out, solves }
 
-// The search counts channels from `origin`, the lowest candidate. `stretches` has the first word of
-// each stretch, in order, and `pieces` has each kind's candidates.
-pub data Layout { origin: Channel, stretches: List<Size>, pieces: List<List<Piece>> }
+// The search counts channels from `origin`, the lowest candidate. `first_words` says where each
+// stretch begins, in order, and `pieces` has each kind's candidates.
+pub data Layout { origin: Channel, first_words: List<Size>, pieces: List<List<Piece>> }
 
 // One kind's candidates in one stretch.
 pub data Piece { stretch: Size, bits: Block }
@@ -28,7 +28,7 @@ pub spec fn Layout.is_solved_by(self, solved: Solution, problem: Problem) -> Boo
     and every k, channels in solved.by_kind {
       channels.size == problem.kinds[k].transmitters.size >= 1
         and are_distinct(channels)
-        and every channel in channels { is_cut(@pieces[k], @stretches, channel) }
+        and every channel in channels { is_cut(@pieces[k], @first_words, channel) }
     }
     and every g, on_air in solved.by_group {
       is_ruler(on_air)
@@ -44,12 +44,12 @@ pub spec fn is_owned(by_kind: [List<Int>], kinds: [Int], channel: Int) -> Bool {
   any k in kinds { 0 <= k < by_kind.size and by_kind[k].has(channel) }
 }
 
-pub spec fn is_cut(pieces: [Piece], stretches: [Size], channel: Int) -> Bool {
-  any piece in pieces { piece.has(stretches, channel) }
+pub spec fn is_cut(pieces: [Piece], first_words: [Size], channel: Int) -> Bool {
+  any piece in pieces { piece.has(first_words, channel) }
 }
 
-pub spec fn Piece.has(self, stretches: [Size], channel: Int) -> Bool {
-  @stretch < stretches.size and row.has(@bits, channel - 64 * stretches[@stretch])
+pub spec fn Piece.has(self, first_words: [Size], channel: Int) -> Bool {
+  @stretch < first_words.size and row.has(@bits, channel - 64 * first_words[@stretch])
 }
 
 pub fn Layout.of(problem: Problem) -> Layout {
@@ -58,13 +58,13 @@ pub fn Layout.of(problem: Problem) -> Layout {
   origin = problem.kinds.filter_map(kind => kind.lowest()).min() else 0
   rows = problem.kinds.map(kind => counted_from(origin, kind))
 
-  var stretches = List<Size>()
+  var first_words = List<Size>()
   for index in Set.of(rows.flat_map(words => words.map(word => word.index))).keys().sorted() {
-    if stretches.last() is some(last) and index < last + block_size { continue }
-    stretches.push(index)
+    if first_words.last() is some(last) and index < last + block_size { continue }
+    first_words.push(index)
   }
 
-  layout = Layout { origin, pieces: rows.map(words => cut(words, stretches)), stretches }
+  layout = Layout { origin, pieces: rows.map(words => cut(words, first_words)), first_words }
   prove every solved: Solution {
     if solves(solved, problem) { layout.has_solution(problem) }
   } by {
@@ -78,7 +78,7 @@ pub fn Layout.of(problem: Problem) -> Layout {
 pub fn Layout.fits_in(self, size: Size) -> Bool {
   claim if result { @lies_in(size) }
 
-  @stretches is [] | [0]
+  @first_words is [] | [0]
     and @pieces.all(pieces => pieces.all(piece => piece.bits[size..].all(word => word == 0)))
 }
 
@@ -86,8 +86,8 @@ pub spec fn Layout.lies_in(self, size: Int) -> Bool {
   every pieces in @pieces {
     every piece in pieces {
       every channel: Int {
-        if piece.has(@stretches, channel) {
-          piece.stretch == 0 and @stretches[0] == 0 and channel < 64 * size
+        if piece.has(@first_words, channel) {
+          piece.stretch == 0 and @first_words[0] == 0 and channel < 64 * size
         }
       }
     }
@@ -128,25 +128,25 @@ fn counted_from(origin: Channel, kind: Kind) -> List<Word> {
 }
 
 // The words are in order, but two may have the same index.
-fn cut(words: [Word], stretches: [Size]) -> List<Piece> {
+fn cut(words: [Word], first_words: [Size]) -> List<Piece> {
   claim every channel: Int {
-    if is_listed(words, channel) { is_cut(result, stretches, channel) }
+    if is_listed(words, channel) { is_cut(result, first_words, channel) }
   }
 
   var pieces = List<Piece>()
   for word in words {
-    stretch = stretches.partition_point(first => first <= word.index) - 1
+    stretch = first_words.partition_point(first => first <= word.index) - 1
     if pieces.last()?.stretch != stretch { pieces.push(Piece { stretch, bits: [0; block_size] }) }
     spec before = pieces
-    pieces[pieces.size - 1].bits[word.index - stretches[stretch]] |= word.bits
+    pieces[pieces.size - 1].bits[word.index - first_words[stretch]] |= word.bits
     prove every i, piece in before {
       every channel: Int {
-        if piece.has(stretches, channel) { pieces[i].has(stretches, channel) }
+        if piece.has(first_words, channel) { pieces[i].has(first_words, channel) }
       }
     }
 
     prove every channel: Int {
-      if word.has(channel) { pieces[pieces.size - 1].has(stretches, channel) }
+      if word.has(channel) { pieces[pieces.size - 1].has(first_words, channel) }
     }
   }
 

@@ -97,13 +97,13 @@ spec fn Rest.keeps_away(
   neighbor: Neighbor,
   rosters: [Roster],
   pools: [Pool],
-  stretches: [Size],
+  first_words: [Size],
   pages: [Page],
 ) -> Bool {
   every spots in @by_kind {
     every spot in spots.list {
       if is_rostered(rosters, spot / block_bits) {
-        neighbor.is_far_from(spot, pools, stretches, pages)
+        neighbor.is_far_from(spot, pools, first_words, pages)
       }
     }
   }
@@ -113,11 +113,11 @@ spec fn Neighbor.is_far_from(
   self,
   spot: Int,
   pools: [Pool],
-  stretches: [Size],
+  first_words: [Size],
   pages: [Page],
 ) -> Bool {
   pools.get(kind_at(pages, spot / block_bits)) is some(pool)
-    and (channel_at(pages, stretches, spot) - @channel).abs() > max(@spacing, pool.spacing)
+    and (channel_at(pages, first_words, spot) - @channel).abs() > max(@spacing, pool.spacing)
 }
 
 spec fn is_rostered(rosters: [Roster], slot: Int) -> Bool {
@@ -151,14 +151,14 @@ spec fn Page.is_kept_away(
   slots: u64,
   neighbor: Neighbor,
   pools: [Pool],
-  stretches: [Size],
+  first_words: [Size],
 ) -> Bool {
   @is_draft_of(before) and every i in 0..64 {
     every bit in 0..block_bits {
       if row.has(before.latest(i), bit) and not row.has(@latest(i), bit) {
         has_bit(slots, i)
           and pools.get(@kinds[i]) is some(pool)
-          and stretches.get(@stretches[i]) is some(word)
+          and first_words.get(@stretches[i]) is some(word)
           and (64 * word + bit - neighbor.channel).abs() <= max(neighbor.spacing, pool.spacing)
       }
     }

@@ -9,14 +9,14 @@ pub spec type Goal {
   rosters: List<List<Roster>>,
   pools: List<Pool>,
   pages: List<Page>,
-  stretches: List<Size>,
+  first_words: List<Size>,
 }
 
-spec fn channel_at(pages: [Page], stretches: [Size], spot: Int) -> Int {
-  64 * (stretches.get(stretch_at(pages, spot / block_bits)) else 0) + spot % block_bits
+spec fn channel_at(pages: [Page], first_words: [Size], spot: Int) -> Int {
+  64 * (first_words.get(stretch_at(pages, spot / block_bits)) else 0) + spot % block_bits
 }
 
-spec fn Goal.channel(self, spot: Int) -> Int { channel_at(@pages, @stretches, spot) }
+spec fn Goal.channel(self, spot: Int) -> Int { channel_at(@pages, @first_words, spot) }
 
 spec fn Goal.kind(self, spot: Int) -> Int { kind_at(@pages, spot / block_bits) }
 
@@ -68,7 +68,7 @@ spec fn Goal.suits(self, group: Int) -> Bool {
   require 0 <= group < @airs.size == @rosters.size
 
   air = @airs[group]
-  air.first_words == @stretches
+  air.first_words == @first_words
     and every spot: Spot {
       if @has(spot) {
         if is_rostered(@rosters[group], spot / block_bits) { @is_in(spot, group) }
@@ -123,7 +123,7 @@ pub spec fn Board.keeps<M: Mixer>(self, goal: Goal) -> Bool {
   goal.is_sound()
     and same_labels(@pages, goal.pages)
     and are_settled(@pages)
-    and @stretches == goal.stretches
+    and @first_words == goal.first_words
     and (every placement in @placements { placement.kind == goal.kind(placement.spot) })
     and goal.has_pools(@pools, @trail())
     and goal.has_groups(@groups, @trail())
@@ -230,7 +230,7 @@ spec fn Board.can_draft<M: Mixer>(self, goal: Goal, kind: Int, spot: Int) -> Boo
     and goal.is_right(trail)
     and goal.kind(spot) == kind
     and same_labels(@pages, goal.pages)
-    and @stretches == goal.stretches
+    and @first_words == goal.first_words
     and goal.has_pools(@pools, trail)
     and goal.has_groups(@groups, @trail())
     and goal.rest(trail).fills(@pools)
@@ -316,13 +316,13 @@ proof fn rest_keeps_away(
   require goal.is_sound(), 0 <= group < goal.airs.size, goal.has(spot), goal.is_in(spot, group)
   require trail.has(spot), same_labels(pages, goal.pages), goal.has_pools(pools, trail)
   require neighbor.channel == goal.channel(spot), neighbor.spacing == pools[goal.kind(spot)].spacing
-  claim goal.rest(trail).keeps_away(neighbor, goal.rosters[group], pools, goal.stretches, pages)
+  claim goal.rest(trail).keeps_away(neighbor, goal.rosters[group], pools, goal.first_words, pages)
 
   prove goal.suits(group) and goal.is_spaced(group)
   prove every spots in goal.spots {
     every other in spots.list {
       if other != spot and is_rostered(goal.rosters[group], other / block_bits) {
-        neighbor.is_far_from(other, pools, goal.stretches, pages)
+        neighbor.is_far_from(other, pools, goal.first_words, pages)
       }
     }
   } by {
@@ -338,7 +338,7 @@ proof fn placement_can_be_drafted<M: Mixer>(
 ) {
   require kind_at(start.pages, spot / block_bits) == kind, same_rows(board.pages, start.pages)
   require have_waiting(board.pools, start.pools, kind, -1), board.trail() == start.trail()
-  require board.stretches == start.stretches, identical(board.groups, start.groups)
+  require board.first_words == start.first_words, identical(board.groups, start.groups)
   claim every goal: Goal {
     if start.keeps(goal) { goal.has_pools(board.pools, start.trail() + [spot]) }
   }
@@ -369,7 +369,7 @@ proof fn past_is_kept(
 proof fn failure_changes_nothing<M: Mixer>(start: Board<M>, board: Board<M>) {
   require only_draft(board.pages, start.pages), are_unchanged(board.groups, start.groups)
   require identical(board.placements, start.placements), identical(board.losses, start.losses)
-  require have_waiting(board.pools, start.pools, 0, 0), board.stretches == start.stretches
+  require have_waiting(board.pools, start.pools, 0, 0), board.first_words == start.first_words
   require if are_settled(start.pages) { are_settled(board.pages) }
   claim every goal: Goal {
     if start.keeps(goal) { board.keeps(goal) }
@@ -396,13 +396,13 @@ proof fn placement_is_kept<M: Mixer>(
   }
 
   require if are_settled(start.pages) { are_settled(board.pages) }
-  require board.stretches == start.stretches, are_unchanged(drafted.groups, start.groups)
+  require board.first_words == start.first_words, are_unchanged(drafted.groups, start.groups)
   require if are_apart(start.pools[kind].seats) {
     have_placed(
       board.groups,
       drafted.groups,
       start.pools[kind].seats,
-      channel_at(start.pages, start.stretches, spot),
+      channel_at(start.pages, start.first_words, spot),
     )
   }
 
@@ -463,7 +463,8 @@ proof fn undoing_is_kept<M: Mixer>(start: Board<M>, board: Board<M>, goal: Goal)
   require board.losses.size == last.losses_before,
     logs(start.losses, start.pages, board.losses, board.pages)
   require same_labels(board.pages, start.pages), same_drafted(board.pages, start.pages)
-  require have_waiting(board.pools, start.pools, last.kind, 1), board.stretches == start.stretches
+  require have_waiting(board.pools, start.pools, last.kind, 1),
+    board.first_words == start.first_words
   require if are_apart(start.pools[last.kind].seats) {
     have_undone(board.groups, start.groups, start.pools[last.kind].seats)
   }
@@ -479,7 +480,7 @@ proof fn closing_is_kept<M: Mixer>(start: Board<M>, board: Board<M>, goal: Goal,
   require logs(board.losses, board.pages, start.losses, start.pages)
   require same_labels(board.pages, start.pages), same_drafted(board.pages, start.pages)
   require identical(board.placements, start.placements), identical(board.groups, start.groups)
-  require board.pools == start.pools, board.stretches == start.stretches
+  require board.pools == start.pools, board.first_words == start.first_words
   require every other: Spot {
     if other != spot and row.has(block_at(start.pages, other / block_bits), other % block_bits) {
       row.has(block_at(board.pages, other / block_bits), other % block_bits)

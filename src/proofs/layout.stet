@@ -9,7 +9,7 @@ spec fn are_shifted(words: [Word], before: [Word], origin: Int) -> Bool {
 spec fn Layout.has_candidates(self, problem: Problem) -> Bool {
   @pieces.size == problem.kinds.size and every k, kind in problem.kinds {
     every channel: Channel {
-      if is_listed(kind.candidates, channel) { is_cut(@pieces[k], @stretches, channel - @origin) }
+      if is_listed(kind.candidates, channel) { is_cut(@pieces[k], @first_words, channel - @origin) }
     }
   }
 }

@@ -7,7 +7,7 @@ pub spec fn air_of(solved: Solution, problem: Problem, layout: Layout, g: Int) -
 
   Air {
     marks: Marks { list: solved.by_group[g] },
-    first_words: layout.stretches,
+    first_words: layout.first_words,
     used: stretches_in(solved.by_kind, problem.groups[g].kinds, layout),
   }
 }
@@ -16,11 +16,11 @@ spec fn stretches_in(by_kind: [List<Int>], kinds: [Int], layout: Layout) -> List
   opaque
 
   claim every stretch in result { is_used(by_kind, kinds, layout, stretch) }
-  claim every stretch in 0..min(layout.stretches.size, 1 << 56) {
+  claim every stretch in 0..min(layout.first_words.size, 1 << 56) {
     if is_used(by_kind, kinds, layout, stretch) { result.has(Size(stretch)) }
   }
 
-  range_list(0, min(layout.stretches.size, 1 << 56))
+  range_list(0, min(layout.first_words.size, 1 << 56))
     .filter(stretch => is_used(by_kind, kinds, layout, stretch))
     .map(stretch => Size(stretch))
 }
@@ -29,7 +29,7 @@ spec fn is_used(by_kind: [List<Int>], kinds: [Int], layout: Layout, stretch: Int
   any kind in kinds {
     0 <= kind < by_kind.size == layout.pieces.size and any piece in layout.pieces[kind] {
       piece.stretch == stretch
-        and any channel in by_kind[kind] { piece.has(layout.stretches, channel) }
+        and any channel in by_kind[kind] { piece.has(layout.first_words, channel) }
     }
   }
 }
@@ -67,7 +67,7 @@ pub proof fn air_lies_in(solved: Solution, problem: Problem, layout: Layout, g: 
   prove every kind in problem.groups[g].kinds {
     every channel in solved.by_kind[kind] {
       every piece in layout.pieces[kind] {
-        if piece.has(layout.stretches, channel) { air.used.has(piece.stretch) }
+        if piece.has(layout.first_words, channel) { air.used.has(piece.stretch) }
       }
     }
   } by {
@@ -78,7 +78,7 @@ pub proof fn air_lies_in(solved: Solution, problem: Problem, layout: Layout, g: 
 spec fn Board.is_blank<M: Mixer>(self, problem: Problem, layout: Layout, mixers: [M]) -> Bool {
   @placements.is_empty()
     and are_settled(@pages)
-    and @stretches == layout.stretches
+    and @first_words == layout.first_words
     and @pools.size == problem.kinds.size
     and (every kind, pool in @pools { pool.waiting == problem.kinds[kind].transmitters.size })
     and (every kind, pool in @pools { pool.spacing == problem.kinds[kind].spacing })
@@ -142,9 +142,9 @@ spec fn same_mixers<M: Mixer>(groups: [GroupState<M>], before: [GroupState<M>]) 
 }
 
 // Where a channel is among a kind's slots.
-spec fn spot_of(channel: Int, first_slot: Int, pieces: [Piece], stretches: [Size]) -> Int {
-  i = pieces.find_where(piece => piece.has(stretches, channel)) else return -1
-  block_bits * (first_slot + i) + channel - 64 * stretches[pieces[i].stretch]
+spec fn spot_of(channel: Int, first_slot: Int, pieces: [Piece], first_words: [Size]) -> Int {
+  i = pieces.find_where(piece => piece.has(first_words, channel)) else return -1
+  block_bits * (first_slot + i) + channel - 64 * first_words[pieces[i].stretch]
 }
 
 // Whether a spot of the kind is open, and stands for this channel.
@@ -160,17 +160,17 @@ spec fn stands_for(
   0 <= spot < 1 << 56
     and pool.first_slot <= slot < pool.end_slot
     and kind_at(pages, slot) == kind
-    and channel_at(pages, layout.stretches, spot) == channel
+    and channel_at(pages, layout.first_words, spot) == channel
     and row.has(block_at(pages, slot), spot % block_bits)
     and 0 <= kind < layout.pieces.size
     and any piece in layout.pieces[kind] {
-      piece.stretch == stretch_at(pages, slot) and piece.has(layout.stretches, channel)
+      piece.stretch == stretch_at(pages, slot) and piece.has(layout.first_words, channel)
     }
 }
 
 // Whether each of the goal's spots stands for the solution's channel in the same place.
 spec fn Goal.mirrors(self, solved: Solution, layout: Layout) -> Bool {
-  @stretches == layout.stretches
+  @first_words == layout.first_words
     and @spots.size == @pools.size == solved.by_kind.size
     and every kind, spots in @spots {
       spots.list.size == solved.by_kind[kind].size and every i, spot in spots.list {
@@ -287,7 +287,7 @@ proof fn solution_is_kept<M: Mixer>(
           channel,
           board.pools[kind].first_slot,
           layout.pieces[kind],
-          layout.stretches,
+          layout.first_words,
         )
       ),
     }),
@@ -295,7 +295,7 @@ proof fn solution_is_kept<M: Mixer>(
     rosters: board.groups.map(group => group.rosters),
     pools: board.pools,
     pages: board.pages,
-    stretches: board.stretches,
+    first_words: board.first_words,
   }
 
   prove every kind, spots in goal.spots {
