@@ -117,7 +117,7 @@ fn placement_faults(site: Site, channel: Channel, a: Int) -> List<Fault> {
     faults.push(:not_allowed)
   }
 
-  steps = site.grid.steps_within(site.spacing_of(transmitter))
+  steps = site.spacing_steps(transmitter)
   if site.protected.has_any(channel - steps, channel + steps) {
     faults.push(if site.protected.has(channel) { :on_protected } else { :near_protected })
   }

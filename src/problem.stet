@@ -168,7 +168,7 @@ fn find_kinds(site: Site, groups_of: [List<Int>]) -> List<Kind> {
       every other_key, others in alike { key == other_key or are_apart(members, others) }
     }
 
-    spacing = site.grid.steps_within(site.spacing_of(transmitter))
+    spacing = site.spacing_steps(transmitter)
     needs = (usable_runs(transmitter), spacing)
     candidates = known.get_or_insert_by(needs, () => unprotected(needs.0, site.protected, spacing))
     prove offer(candidates, site, transmitter)

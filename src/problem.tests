@@ -69,7 +69,7 @@ test "groups and candidates are those that a minute and a channel at a time woul
     Site { transmitters, protected, .. } = site
     expect find_groups(site) == plain_groups(transmitters)
     for transmitter in transmitters {
-      spacing = site.grid.steps_within(site.spacing_of(transmitter))
+      spacing = site.spacing_steps(transmitter)
       expect candidates_of(transmitter, protected, spacing)
         == plain_candidates(transmitter, protected, spacing)
     }

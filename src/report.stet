@@ -91,7 +91,7 @@ fn shut_out(site: Site) -> List<Text> {
   var lines = List<Text>()
   for transmitter in site.transmitters {
     if transmitter.fixed is not none { continue }
-    spacing = site.grid.steps_within(site.spacing_of(transmitter))
+    spacing = site.spacing_steps(transmitter)
     if not problem.candidates_of(transmitter, site.protected, spacing).is_empty() { continue }
 
     are_protected = problem.candidates_of(transmitter, site.protected, 0).is_empty()

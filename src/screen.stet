@@ -119,7 +119,7 @@ fn is_clear(site: Site, channels: [Channel], minute: Int, edit distances: Distan
 // Whether a transmitter keeps its own spacing from the others that are on air. Without one it only
 // needs a channel of its own, which is left to `measure`.
 fn is_spaced(site: Site, channels: [Channel], members: [Size], a: Size) -> Bool {
-  steps = site.grid.steps_within(site.spacing_of(site.transmitters[a]))
+  steps = site.spacing_steps(site.transmitters[a])
   steps == 0 or members.all(b => b == a or gap(channels[a], channels[b]) > steps)
 }
 
