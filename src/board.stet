@@ -584,6 +584,9 @@ inline fn Page.strike_span(edit self, i: row.BitCount, first: Int, last: Int) {
   @drafted |= row.bit(i)
 }
 
+// Of the kinds that a placement has left without room so far, the one with the earliest turn.
+data Blamed { kind: Size? = none, turn: Int = Int.max_value() }
+
 // Takes what's ruled out from the drafts of the group's kinds. Returns one that's left without
 // room.
 inline fn GroupState.strike<M: Mixer>(
@@ -603,13 +606,13 @@ inline fn GroupState.strike<M: Mixer>(
     }
   }
 
-  var starved: Size? = none, earliest = Int.max_value()
+  var blamed = Blamed {}
   for roster in @rosters {
     invariant every rest: Rest {
       if rest.fills(pools)
           and rest.is_open_in(old pages)
           and rest.escapes(@rosters, old pages, ruled_out) {
-        starved is none and rest.is_open_in(pages)
+        blamed.kind is none and rest.is_open_in(pages)
       }
     }
 
@@ -621,35 +624,40 @@ inline fn GroupState.strike<M: Mixer>(
 
     suspects = page.strike(slots, ruled_out)
     proof rest_stays_open(@rosters, roster, slots, ruled_out, old pages, before, pages)
-    row.each_bit(suspects, i => {
-      invariant every rest: Rest {
-        if rest.fills(pools)
-            and rest.is_open_in(old pages)
-            and rest.escapes(@rosters, old pages, ruled_out) {
-          starved is none
-        }
-      }
+    starved = find_starved(roster.page, suspects, pools, pages)
+    @blame(starved, roster, pools, pages, edit blamed)
+  }
 
-      other = pages[roster.page].kinds[i]
-      pool = pools[other]
+  blamed.kind
+}
 
-      // On a fine grid, a kind has thousands of slots, so its channels are only counted once.
-      if comes_up_again(pool, roster.page, suspects & (~u64(1) <<% i), pages) { return }
-      if not has_room(pool, pages) {
-        place = roster.slots_before + (roster.slots & (row.bit(i) - 1)).count_ones()
-        turn = @turns[place - (64 * roster.page + i - pool.first_slot)]
-        if turn < earliest { (starved, earliest) = (other, turn) }
-      }
-    })
+// Returns those of a page's suspects whose kinds have no room, with at most one for each kind.
+inline fn find_starved(page: Size, suspects: u64, pools: [Pool], pages: [Page]) -> u64 {
+  claim every rest: Rest {
+    if rest.fills(pools) and rest.is_open_in(pages) { result == 0 }
+  }
+
+  var starved: u64 = 0, pending = suspects
+  while pending != 0 {
+    i = masks.first_set_bit(pending)
+    pending = masks.clear_first_set_bit(pending)
+    pool = pools[pages[page].kinds[i]]
+
+    // On a fine grid, a kind has thousands of slots, so its channels are only counted once.
+    if comes_up_again(pool, page, pending, pages) { continue }
+    if not has_room(pool, pages) { starved |= row.bit(i) }
   }
 
   starved
 }
 
-// Whether a kind has one of a page's `later` suspects, or a live slot in a later page. Once that's
-// struck, either it's a suspect too, or it has a channel for the kind's only transmitter.
-inline fn comes_up_again(pool: Pool, page: Size, later: u64, pages: [Page]) -> Bool {
-  var number = page, slots = later
+// Whether `strike` has yet to reach another of a kind's slots, so that the kind needn't be judged
+// now. That's one of this page's `pending` suspects, or a live slot in a later page.
+//
+// No starved kind is missed that way. A live slot becomes a suspect when it's struck, unless its
+// kind has just one transmitter and the slot still has a channel for it.
+inline fn comes_up_again(pool: Pool, page: Size, pending: u64, pages: [Page]) -> Bool {
+  var number = page, slots = pending
   while 64 * number + slots.trailing_zeros() < pool.end_slot {
     if slots != 0 { return true }
     number += 1
@@ -657,6 +665,33 @@ inline fn comes_up_again(pool: Pool, page: Size, later: u64, pages: [Page]) -> B
   }
 
   false
+}
+
+// Moves the blame to the kind of any starved slot whose turn is earlier.
+inline fn GroupState.blame<M: Mixer>(
+  self,
+  starved: u64,
+  roster: Roster,
+  pools: [Pool],
+  pages: [Page],
+  edit blamed: Blamed,
+) {
+  claim if starved == 0 { blamed == old blamed }
+
+  row.each_bit(starved, i => {
+    kind = pages[roster.page].kinds[i]
+    turn = @turn_of(pools[kind], roster, i)
+    if turn < blamed.turn { blamed = Blamed { kind, turn } }
+  })
+}
+
+// Returns the turn of the kind that has slot i of a roster's page. It's kept with the kind's first
+// slot, which may be in an earlier page.
+inline fn GroupState.turn_of<M: Mixer>(self, pool: Pool, roster: Roster, i: row.BitCount) -> Int {
+  earlier_slots = roster.slots & (row.bit(i) - 1)
+  position_in_group = roster.slots_before + earlier_slots.count_ones()
+  position_in_kind = 64 * roster.page + i - pool.first_slot
+  @turns[position_in_group - position_in_kind]
 }
 
 // What a placement adds to `work` for each group that it reaches.
