@@ -31,6 +31,14 @@ pub data Pool {
   seats: List<Seat>,
 }
 
+inline fn Pool.is_all_placed(self) -> Bool { @waiting == 0 }
+
+// A kind's words count among its groups' `waiting_words` until all of it is placed. Returns how
+// many of them don't.
+inline fn Pool.retired_words(self) -> Size {
+  if @is_all_placed() { @words } else { 0 }
+}
+
 // A group that a kind is in, and which of the group's `turns` is the kind's.
 pub data Seat { group: Size, turn: Size }
 
@@ -293,14 +301,14 @@ pub inline fn Board.place<M: Mixer>(edit self, kind: Size, spot: Spot) -> Size? 
     }
   }
 
-  words = @call(kind)
+  @call(kind)
   @work += @waiting_kinds.size
   proof placement_can_be_drafted(old self, self, kind, spot)
-  starved = @draft_placement(kind, spot, words)
+  starved = @draft_placement(kind, spot)
   spec drafted = self
   if starved is not none {
     @drop_drafts()
-    _ = @send_back(kind)
+    @send_back(kind)
     proof failure_changes_nothing(old self, self)
     return starved
   }
@@ -312,27 +320,25 @@ pub inline fn Board.place<M: Mixer>(edit self, kind: Size, spot: Spot) -> Size? 
     losses_before: @losses.size,
   })
 
-  @spare[kind] += if words == 0 { 1.0 } else { F64.infinity() }
+  @spare[kind] += if @pools[kind].is_all_placed() { F64.infinity() } else { 1.0 }
   @settle_drafts()
-  place_in_groups(@pools[kind].seats, @channel_at(spot), words, edit @groups)
+  place_in_groups(@pools[kind], @channel_at(spot), edit @groups)
   proof placement_is_kept(old self, drafted, self, kind, spot)
   none
 }
 
-inline fn place_in_groups<M: Mixer>(
-  seats: [Seat],
-  channel: Channel,
-  words: Size,
-  edit groups: [GroupState<M>],
-) {
-  claim if are_apart(seats) { have_placed(groups, old groups, seats, channel) }
+inline fn place_in_groups<M: Mixer>(pool: Pool, channel: Channel, edit groups: [GroupState<M>]) {
+  claim if are_apart(pool.seats) { have_placed(groups, old groups, pool.seats, channel) }
 
-  for at, seat in seats {
-    invariant if are_apart(seats) { have_placed(groups, old groups, seats[..at], channel) }
+  retired_words = pool.retired_words()
+  for at, seat in pool.seats {
+    invariant if are_apart(pool.seats) {
+      have_placed(groups, old groups, pool.seats[..at], channel)
+    }
 
     edit group = groups[seat.group]
     group.mixer.place(channel)
-    group.waiting_words -= words
+    group.waiting_words -= retired_words
   }
 }
 
@@ -350,25 +356,22 @@ pub inline fn Board.undo<M: Mixer>(edit self) -> Placement {
   @losses.truncate(placement.losses_before)
   @spare[placement.kind] = placement.spare_before
 
-  words = @send_back(placement.kind)
   @last_turn += 1
-  undo_in_groups(@pools[placement.kind].seats, words, @last_turn, edit @groups)
+  undo_in_groups(@pools[placement.kind], @last_turn, edit @groups)
+  @send_back(placement.kind)
   placement
 }
 
-inline fn undo_in_groups<M: Mixer>(
-  seats: [Seat],
-  words: Size,
-  turn: Int,
-  edit groups: [GroupState<M>],
-) {
-  claim if are_apart(seats) { have_undone(groups, old groups, seats) }
+// The pool has to be as the placement left it.
+inline fn undo_in_groups<M: Mixer>(pool: Pool, turn: Int, edit groups: [GroupState<M>]) {
+  claim if are_apart(pool.seats) { have_undone(groups, old groups, pool.seats) }
 
-  for seat in seats {
+  retired_words = pool.retired_words()
+  for seat in pool.seats {
     edit group = groups[seat.group]
     group.mixer.undo()
-    group.waiting_words += words
-    if words > 0 { group.turns[seat.turn] = turn }
+    group.waiting_words += retired_words
+    if pool.is_all_placed() { group.turns[seat.turn] = turn }
   }
 }
 
@@ -426,41 +429,39 @@ inline fn Board.channel_at<M: Mixer>(self, spot: Spot) -> Channel {
   64 * @first_words[@pages[slot >> 6].stretches[slot & 63]] + spot % block_bits
 }
 
-// Takes one of a kind's transmitters from those that wait. Returns how many words stop waiting,
-// which is none unless it was the last.
-inline fn Board.call<M: Mixer>(edit self, kind: Size) -> Size {
+// Takes one of a kind's transmitters from those that wait.
+inline fn Board.call<M: Mixer>(edit self, kind: Size) {
   claim same_rows(@pages, old @pages), have_waiting(@pools, old @pools, kind, -1)
 
   @pools[kind].waiting -= 1
-  if @pools[kind].waiting > 0 { return 0 }
+  if @pools[kind].waiting > 0 { return }
 
   @positions[@waiting_kinds[@waiting_kinds.size - 1]] = @positions[kind]
   _ = @waiting_kinds.swap_remove(@positions[kind])
   @flip_waiting(kind)
 }
 
-// Reverses `call`, and returns how many words wait again.
-inline fn Board.send_back<M: Mixer>(edit self, kind: Size) -> Size {
+// Reverses `call`.
+inline fn Board.send_back<M: Mixer>(edit self, kind: Size) {
   claim same_rows(@pages, old @pages), have_waiting(@pools, old @pools, kind, 1)
 
   @pools[kind].waiting += 1
-  if @pools[kind].waiting > 1 { return 0 }
+  if @pools[kind].waiting > 1 { return }
 
   @positions[kind] = @waiting_kinds.size
   @waiting_kinds.push(kind)
   @flip_waiting(kind)
 }
 
-inline fn Board.flip_waiting<M: Mixer>(edit self, kind: Size) -> Size {
+inline fn Board.flip_waiting<M: Mixer>(edit self, kind: Size) {
   claim same_rows(@pages, old @pages)
 
   pool = @pools[kind]
   for slot in pool.first_slot..pool.end_slot { @pages[slot >> 6].waiting ^= row.bit(slot) }
-  pool.words
 }
 
 // Drafts what a placement rules out, a group at a time, until some kind is left without room.
-inline fn Board.draft_placement<M: Mixer>(edit self, kind: Size, spot: Spot, words: Size) -> Size? {
+inline fn Board.draft_placement<M: Mixer>(edit self, kind: Size, spot: Spot) -> Size? {
   claim only_draft(@pages, old @pages), are_unchanged(@groups, old @groups)
   claim if are_settled(old @pages) { are_listed(@pages, @drafted_pages) }
   claim every goal: Goal {
@@ -470,6 +471,7 @@ inline fn Board.draft_placement<M: Mixer>(edit self, kind: Size, spot: Spot, wor
   }
 
   channel = @channel_at(spot)
+  (is_last_of_kind, retired_words) = (@pools[kind].is_all_placed(), @pools[kind].retired_words())
   @drafted_pages.clear()
   @last_turn += 1
   for seat in @pools[kind].seats {
@@ -479,10 +481,10 @@ inline fn Board.draft_placement<M: Mixer>(edit self, kind: Size, spot: Spot, wor
     }
 
     edit group = @groups[seat.group]
-    if words > 0 { group.turns[seat.turn] = @last_turn }
-    if group.waiting_words == words { continue }
+    if is_last_of_kind { group.turns[seat.turn] = @last_turn }
+    if group.waiting_words == retired_words { continue }
 
-    @work += group_work(group.window_words, group.waiting_words - words)
+    @work += group_work(group.window_words, group.waiting_words - retired_words)
     if @is_spaced {
       neighbor = Neighbor { channel, spacing: @pools[kind].spacing }
       prove every goal: Goal {
