@@ -90,14 +90,15 @@ fn main() -> u8 {
   exit.code
 }
 
-// Prints the help, or says what's wrong with the command line. cli words its hints from an option's
-// type, and both are wrong for --keep.
+// cli words an option's hints from its type, and both of those for --keep are wrong: its file is
+// never output, and it can't be repeated.
+const generated_keep_hints = "(- for standard input or output) (can be repeated)"
+const keep_hint = "(- for standard input)"
+
+// Prints the help, or says what's wrong with the command line.
 fn report_usage(stop: cli.Error) -> u8 {
   if stop.reason is not :help { return cli.report(stop) }
-  for line in stop.help {
-    Console.print(line.replace("input or output) (can be repeated)", "input)"))
-  }
-
+  for line in stop.help { Console.print(line.replace(generated_keep_hints, keep_hint)) }
   0
 }
 
@@ -118,9 +119,8 @@ fn run_plan(site_file: cli.FileOrDash, options: PlanOptions) -> Exit {
     }
   }
 
-  if options.keep is [file] { refuse_two_stdins(site_file, file) }
-  site = load(site_file, text => parse.site(text))
-  old_plan = if options.keep is [file] { load_old_plan(site, file) } else { OldPlan {} }
+  old_file = options.keep.first()
+  (site, old_plan) = load_plan_inputs(site_file, old_file)
   start = Clock.monotonic()
   plan = planner.plan(site, options.time, old_plan)
   if options.stats {
@@ -132,7 +132,7 @@ fn run_plan(site_file: cli.FileOrDash, options: PlanOptions) -> Exit {
   match plan.outcome {
     :assigned(channels) => {
       print_plan(site, channels)
-      if options.keep is [_] and report.placed_afresh(site, old_plan) is some(line) { tell(line) }
+      if old_file is not none and report.placed_afresh(site, old_plan) is some(line) { tell(line) }
     }
     :impossible(reason) => {
       for line in report.impossibility(site, reason) { tell("impossible: {line}") }
@@ -147,6 +147,17 @@ fn run_plan(site_file: cli.FileOrDash, options: PlanOptions) -> Exit {
 
   exit_for(plan.outcome)
 }
+
+// With no file for it, the old plan is empty.
+fn load_plan_inputs(site_file: cli.FileOrDash, old_file: cli.FileOrDash?) -> (Site, OldPlan) {
+  file = old_file else return (load_site(site_file), OldPlan {})
+  refuse_two_stdins(site_file, file)
+  site = load_site(site_file)
+  old_plan = load_old_plan(site, file)
+  (site, old_plan)
+}
+
+fn load_site(file: cli.FileOrDash) -> Site { load(file, text => parse.site(text)) }
 
 fn load_old_plan(site: Site, file: cli.FileOrDash) -> OldPlan {
   old_plan = load(file, text => parse.old_plan(site, text))
@@ -193,7 +204,7 @@ fn exit_for(outcome: planner.Outcome) -> Exit {
 
 fn run_audit(site_file: cli.FileOrDash, assignment_file: cli.FileOrDash) -> Exit {
   refuse_two_stdins(site_file, assignment_file)
-  site = load(site_file, text => parse.site(text))
+  site = load_site(site_file)
   channels = load(assignment_file, text => parse.assignment(site, text))
   print_audit(site, channels)
 }
