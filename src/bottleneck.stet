@@ -72,9 +72,7 @@ pub fn find_all(problem: Problem) -> List<Bottleneck> {
 fn bottleneck_of(count: Size, words: [Word], fixed: [Channel], protected: Channels) -> Bottleneck {
   claim if have_room(words, count, fixed, protected) { result.has_room() }
 
-  part = Bottleneck { count, candidates: channels_in(words), fixed, protected }
-
-  part
+  Bottleneck { count, candidates: channels_in(words), fixed, protected }
 }
 
 // Returns the band of each reach, and that of all of them together if it fits in a block.

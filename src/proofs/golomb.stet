@@ -5,11 +5,6 @@ pub proof fn signal_misses(marks: [Int], a: Int, b: Int, c: Int) {
   claim not marks.has(a + b - c)
 }
 
-pub proof fn target_is_missed(marks: [Int], target: Int, a: Int, b: Int, c: Int) {
-  require misses(marks, target), marks.has(a), marks.has(b), marks.has(c), c != a, c != b
-  claim a + b - c != target
-}
-
 pub proof fn ruler_is_distinct(marks: [Int]) {
   require is_ruler(marks)
   claim are_distinct(marks)
